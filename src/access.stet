@@ -1,12 +1,15 @@
 // Who is calling, and which rows they may reach. A statement takes each table from one of these
 // functions.
 
+import error
 import json { Json }
 import keys
 import sql { Row }
 import server/auth
-import server/http { Staff }
+import server/http { SignedIn, Staff }
 import server/tables
+import server/verbs { NoDatabase }
+import ./language { Language }
 
 // ## Callers
 
@@ -37,7 +40,23 @@ pub fn sign_in(request: http.SignInRequest, admin_token: keys.Key) -> auth.SignI
   })
 }
 
+// Someone who may change a notice's paragraphs in one language.
+pub check Editor { pub language: Language }
+
+pub Editor is verbs.Caller<Text> {
+  checks = ["editor"]
+
+  fn admit(take by: SignedIn<Text>, _: (), edit _tx: NoDatabase) -> Editor {
+    match Role.all[by.role] {
+      :english_editor => Editor { language: :en }
+      :french_editor => Editor { language: :fr }
+      :reviser | :admin => fail error.forbidden("only an editor may do that")
+    }
+  }
+}
+
 // ## Tables
+// Everyone who's signed in works for the same publisher, so notices have no owner.
 
 pub type Accounts {}
 
@@ -49,3 +68,8 @@ Accounts is tables.OfMember {
 pub fn accounts(admin: Staff<Text>) -> sql.Writable<Accounts, sql.Everyone> {
   Accounts.whole().for_staff(admin)
 }
+
+pub type Notices {}
+Notices is tables.Shared { name = "notice" }
+
+pub fn notices() -> sql.Writable<Notices, sql.Everyone> { Notices.rows() }

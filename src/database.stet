@@ -21,5 +21,6 @@ pub Migrations is db.Schema {
         insert into account (name, role) values ('admin', 'admin')
         """,
     ),
+    db.step("create_notice", "create table notice (id bigserial primary key, name text not null)"),
   ]
 }

@@ -39,3 +39,33 @@ test "only the admin adds accounts" {
     expect admin().post("/accounts", `{"name":"eve","role":"queen"}`).status() == 400
   })
 }
+
+test "a token works until it's replaced or revoked" {
+  with_server(() => {
+    ann = add_account("ann", :reviser)
+    expect ann.get("/notices").status() == 200 and anonymous().get("/notices").status() == 401
+    expect ann.post("/accounts/2/token", "").status() == 403
+    expect ann.delete("/accounts/2/token").status() == 403
+
+    renewed = with_token("ann", admin().post("/accounts/2/token", "").text_at("token"))
+    expect ann.get("/notices").status() == 401 and renewed.get("/notices").status() == 200
+
+    expect admin().delete("/accounts/2/token").status() == 204
+    expect renewed.get("/notices").status() == 401
+  })
+}
+
+// ## Notices
+
+test "editors start notices, and everyone can list them" {
+  with_server(() => {
+    (ann, rae) = (add_account("ann", :english_editor), add_account("rae", :reviser))
+    expect rae.post("/notices", `{"name":"Roads"}`).status() == 403
+    expect ann.post("/notices", `{"name":"Roads"}`).int_at("id") == 1
+    expect ann.post("/notices", `{"name":"Ferries"}`).int_at("id") == 2
+
+    first = rae.get("/notices?limit=1")
+    expect first.text_at("items.0.name") == "Roads"
+    expect rae.get("/notices?after={first.text_at("next")}").text_at("items.0.name") == "Ferries"
+  })
+}

@@ -1,0 +1,36 @@
+// The routes for notices as a whole.
+import json { Json }
+import sql { Row }
+import server/db { Page, Tx }
+import server/http { Created, SignedIn }
+import server/owned
+import server/row
+import server/verbs { Verbs }
+import ./access { Editor }
+
+pub fn add_routes(edit router: http.Router<Text>) {
+  router.change("POST /notices", add_notice)
+  router.read("GET /notices", list_notices)
+}
+
+// A working name. It isn't published, so a notice's title is a paragraph like any other.
+type Name = Text where 1 <= it.char_count() <= 200
+
+data NewNotice is Json { name: Name }
+data Added is Json, Row { id: Int }
+
+fn add_notice(_: Editor, edit tx: Tx, new: NewNotice) -> Created<Added> {
+  Created(
+    row.required(
+      tx.execute_one<Added>(
+        "insert into {access.notices()} (name) values ({new.name}) returning id"
+      )
+    )
+  )
+}
+
+data Listed is Json, Row { id: Int, name: Text }
+
+fn list_notices(_: SignedIn<Text>, paging: owned.Wanted<100>) -> Page<Listed> {
+  db.page<Listed>(access.notices(), "id", paging.page())
+}
