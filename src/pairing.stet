@@ -1,0 +1,149 @@
+// A pairing is some English paragraphs and the French ones that match them. Only this module can
+// change one, so it alone decides what's out of date.
+import json { Json }
+import sql { Row }
+import ./language { Language }
+import ./paragraph { Paragraph }
+import ./refusal { Refusal }
+import ./words { Words }
+
+pub type PairingId = distinct Int
+pub PairingId is Json
+pub PairingId is Row
+
+// A side needs a look if the other side's words have changed since a reviser confirmed them. Each
+// paragraph has a mark too, since a join can bring stale and current paragraphs into one side.
+pub data Side { paragraphs: List<Paragraph> = [], needs_look: Bool = false }
+
+pub fn Side.is_empty(self) -> Bool { @paragraphs.is_empty() }
+
+pub spec fn Side.words(self) -> [Text] { @paragraphs.flat_map(paragraph => paragraph.words) }
+
+fn Side.shows_its_marks(self) -> Bool {
+  @needs_look or @paragraphs.all(paragraph => not paragraph.is_out_of_date)
+}
+
+fn Side.mark(edit self, is_out_of_date: Bool) {
+  claim @needs_look == is_out_of_date and @paragraphs.size == (old @paragraphs).size
+  claim every at, paragraph in @paragraphs {
+    identical(paragraph, Paragraph { ..(old @paragraphs)[at], is_out_of_date })
+  }
+
+  @needs_look = is_out_of_date
+  for edit paragraph in @paragraphs { paragraph.is_out_of_date = is_out_of_date }
+}
+
+pub type Pairing {
+  pub readonly id: PairingId,
+  pub readonly version: Int,  // It rises whenever the paragraphs or their marks change.
+  pub readonly en: Side,
+  pub readonly fr: Side,
+}
+  claim is_consistent(@en, @fr)
+
+// A stale paragraph or a missing language always leaves a side to be looked at. So a join can't
+// hide either one in a pairing that was confirmed.
+fn is_consistent(en: Side, fr: Side) -> Bool {
+  en.shows_its_marks()
+    and fr.shows_its_marks()
+    and (en.needs_look or fr.needs_look or not (en.is_empty() or fr.is_empty()))
+}
+
+pub fn Pairing.untranslated(id: PairingId, language: Language, take first: Paragraph) -> Pairing {
+  written = Side { needs_look: first.is_out_of_date, paragraphs: [first] }
+  missing = Side { needs_look: true }
+  match language {
+    :en => Pairing { id, version: 1, en: written, fr: missing }
+    :fr => Pairing { id, version: 1, en: missing, fr: written }
+  }
+}
+
+pub fn Pairing.side(self, language: Language) -> read Side {
+  if language == :en { @en } else { @fr }
+}
+
+pub fn Pairing.is_confirmed(self) -> Bool { not @en.needs_look and not @fr.needs_look }
+
+// Whether everything that translates this language is marked.
+pub spec fn Pairing.has_stale_counterparts(self, language: Language) -> Bool {
+  other = @side(language.other())
+  other.needs_look and every paragraph in other.paragraphs { paragraph.is_out_of_date }
+}
+
+// Every change to a side's words goes through here.
+fn Pairing.change_words(edit self, language: Language, change: fn(edit Side)) {
+  if language == :en {
+    change(edit @en)
+    @fr.mark(true)
+  } else {
+    change(edit @fr)
+    @en.mark(true)
+  }
+
+  @version += 1
+}
+
+pub fn Pairing.insert(edit self, language: Language, at: Size, take paragraph: Paragraph) {
+  require at <= @side(language).paragraphs.size
+  claim @has_stale_counterparts(language) and @version > old @version
+
+  @change_words(language, side => {
+    side.needs_look = side.needs_look or paragraph.is_out_of_date
+    side.paragraphs.insert(at, Paragraph { ..paragraph, is_out_of_date: side.needs_look })
+  })
+}
+
+pub fn Pairing.rewrite(edit self, language: Language, at: Size, words: Words) {
+  require at < @side(language).paragraphs.size
+  claim @side(language).paragraphs[at].words == words
+  claim if (old self).side(language).paragraphs[at].words == words {
+    identical(self, old self)
+  } else {
+    @has_stale_counterparts(language) and @version > old @version
+  }
+
+  // Rewriting a stale translation doesn't make it current.
+  claim @side(language).needs_look == (old self).side(language).needs_look
+
+  if @side(language).paragraphs[at].words == words { return }
+  @change_words(language, side => side.paragraphs[at].rewrite(words))
+}
+
+pub fn Pairing.confirm(edit self, version_read: Int) {
+  claim succeeds
+    == (version_read == old @version and not (old @en).is_empty() and not (old @fr).is_empty())
+  claim if succeeds { @is_confirmed() } else { identical(self, old self) }
+
+  if version_read != @version { fail Refusal.changed_since_read }
+  if @en.is_empty() or @fr.is_empty() { fail Refusal.one_sided }
+  if @is_confirmed() { return }
+
+  @en.mark(false)
+  @fr.mark(false)
+  @version += 1
+}
+
+pub type Status =
+  | confirmed
+  | english_missing
+  | french_missing
+  | english_out_of_date
+  | french_out_of_date
+  | both_rewritten
+
+pub Status is Json
+
+pub fn Pairing.status(self) -> Status {
+  claim (result == :confirmed) == @is_confirmed()
+
+  if @en.is_empty() { return :english_missing }
+  if @fr.is_empty() { return :french_missing }
+  status_of_marks(@en.needs_look, @fr.needs_look)
+}
+
+table status_of_marks(english_needs_look: Bool, french_needs_look: Bool) -> Status {
+  false | false => :confirmed
+  true  | false => :english_out_of_date
+  false | true  => :french_out_of_date
+  true  | true  => :both_rewritten
+}

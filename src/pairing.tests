@@ -1,0 +1,52 @@
+import ./paragraph { ParagraphId }
+
+fn words_of(text: Str) -> Words { words.parse(text) else panic("the test's text has no words") }
+
+fn written(id: Int, text: Str) -> Paragraph {
+  Paragraph { id: ParagraphId(id), words: words_of(text) }
+}
+
+fn confirmed() -> Pairing {
+  var pairing = Pairing.untranslated(PairingId(1), :en, written(2, "Road closed."))
+  pairing.insert(:fr, 0, written(3, "Route fermée."))
+  pairing.confirm(pairing.version)
+  pairing
+}
+
+test "a pairing with one language can't be confirmed" {
+  var pairing = Pairing.untranslated(PairingId(1), :fr, written(2, "Route fermée."))
+  expect pairing.status() == :english_missing
+  expect pairing.confirm(1) fails :one_sided
+}
+
+test "a rewrite marks the other language" {
+  var pairing = confirmed()
+  pairing.rewrite(:fr, 0, words_of("Route ouverte."))
+  expect pairing.status() == :english_out_of_date
+  expect pairing.en.paragraphs[0].is_out_of_date and not pairing.fr.paragraphs[0].is_out_of_date
+}
+
+test "saving the same words changes nothing" {
+  var pairing = confirmed()
+  pairing.rewrite(:en, 0, words_of(" Road\nclosed. "))
+  expect pairing == confirmed()
+}
+
+test "putting the old words back doesn't stand in for a reviser" {
+  var pairing = confirmed()
+  pairing.rewrite(:en, 0, words_of("Road open."))
+  pairing.rewrite(:en, 0, words_of("Road closed."))
+  expect pairing.status() == :french_out_of_date
+}
+
+test "when both sides are rewritten, both wait for a reviser who has read them" {
+  var pairing = confirmed()
+  pairing.rewrite(:en, 0, words_of("Road open."))
+  version_read = pairing.version
+  pairing.rewrite(:fr, 0, words_of("Route ouverte."))
+  expect pairing.status() == :both_rewritten
+  expect pairing.confirm(version_read) fails :changed_since_read
+
+  pairing.confirm(pairing.version)
+  expect pairing.status() == :confirmed
+}

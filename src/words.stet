@@ -1,0 +1,38 @@
+// A paragraph is its words. How they were spaced or encoded isn't kept, so neither can make a
+// translation stale.
+import unicode
+
+pub type Words = List<Text> where it.size > 0
+
+// Returns none if there's nothing to read, or if the text has a control character. Only ASCII white
+// space separates words, so the no-break space of "Avis\u{a0}:" is kept, and is never split at.
+pub fn parse(text: Str) -> Words? {
+  words = unicode.nfc(text).words().map(word => Text(word))
+  if words.all(is_invisible) or words.any(has_control) { return none }
+  Words.of(words)
+}
+
+pub fn spell(words: [Text]) -> Text { words.join(" ") }
+
+fn is_invisible(word: Text) -> Bool {
+  unicode.words(word).all(part => part.chars.all(unicode.is_default_ignorable))
+}
+
+fn has_control(word: Text) -> Bool { word.chars.any(c => Int(c) is 0..=0x1f | 0x7f..=0x9f) }
+
+test "spacing and the encoding of accents aren't kept" {
+  expect parse("  Route \t fermée\r\n") == parse("Route ferme\u{301}e")
+  expect parse("Route fermée") == Words(["Route", "fermée"])
+}
+
+test "a no-break space is part of its word" {
+  expect parse("Avis\u{a0}: fermée") == Words(["Avis\u{a0}:", "fermée"])
+}
+
+test "a text needs something to read, and no control characters" {
+  expect parse(each("", " \n", "\u{a0}", "\u{200b} \u{202f}", "a\u{0}b", "a \u{1b}")) is none
+}
+
+test "words read back as they're spelled" (text: Text) {
+  if parse(text) is some(words) { expect parse(spell(words)) == words }
+}
