@@ -1,6 +1,5 @@
 import ./paragraph { ParagraphId }
-
-fn words_of(text: Str) -> Words { words.parse(text) else panic("the test's text has no words") }
+import ./sketch { words_of }
 
 fn written(id: Int, text: Str) -> Paragraph {
   Paragraph { id: ParagraphId(id), words: words_of(text) }

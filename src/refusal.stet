@@ -1,5 +1,9 @@
 // Why a change to a notice was refused. A case's name is the code that the client gets.
 pub table Refusal    | status: u16 | message: Literal {
+  no_such_paragraph  | 404         | "the notice has no such paragraph"
+  no_such_pairing    | 404         | "the notice has no such pairing"
+  other_language     | 403         | "that paragraph is in the other language"
+  not_in_pairing     | 409         | "that paragraph isn't in that pairing"
   changed_since_read | 409         | "it has changed since you read it"
   one_sided          | 409         | "the pairing has no paragraph in one of the languages"
 }
