@@ -8,3 +8,6 @@ limits src/main.stet
   // One file says which rows a statement can reach. Plain SQL can reach any.
   only src/access may use server/tables
   nobody may use db.unchecked
+
+  // A draft's rows are only written by store.change, which locks their notice.
+  only src/store may use src/access.pairings, src/access.paragraphs

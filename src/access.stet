@@ -73,3 +73,17 @@ pub type Notices {}
 Notices is tables.Shared { name = "notice" }
 
 pub fn notices() -> sql.Writable<Notices, sql.Everyone> { Notices.rows() }
+
+pub type Pairings {}
+Pairings is tables.Shared { name = "pairing" }
+
+pub fn pairings(notice_id: Int) -> sql.Writable<Pairings, sql.Everyone> {
+  Pairings.rows().where("notice_id = {notice_id}")
+}
+
+pub type Paragraphs {}
+Paragraphs is tables.Shared { name = "paragraph" }
+
+pub fn paragraphs(notice_id: Int) -> sql.Writable<Paragraphs, sql.Everyone> {
+  Paragraphs.rows().where("notice_id = {notice_id}")
+}

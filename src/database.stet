@@ -22,5 +22,35 @@ pub Migrations is db.Schema {
         """,
     ),
     db.step("create_notice", "create table notice (id bigserial primary key, name text not null)"),
+    // The foreign key puts each paragraph in one pairing, whose position serves both languages.
+    db.step(
+      "create_pairing_and_paragraph",
+      """
+        alter table notice
+          add revision bigint not null default 0,
+          add last_id bigint not null default 0;
+        create table pairing (
+          notice_id bigint not null references notice,
+          id bigint not null,
+          position bigint not null,
+          version bigint not null,
+          english_needs_look boolean not null,
+          french_needs_look boolean not null,
+          primary key (notice_id, id),
+          unique (notice_id, position) deferrable initially deferred);
+        create table paragraph (
+          notice_id bigint not null,
+          id bigint not null,
+          pairing_id bigint not null,
+          language text not null check (language in ('en', 'fr')),
+          position bigint not null,
+          text text not null check (text <> ''),
+          version bigint not null,
+          is_out_of_date boolean not null,
+          primary key (notice_id, id),
+          foreign key (notice_id, pairing_id) references pairing,
+          unique (notice_id, pairing_id, language, position) deferrable initially deferred)
+        """,
+    ),
   ]
 }

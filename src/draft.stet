@@ -12,6 +12,10 @@ pub type Draft { pub readonly pairings: List<Pairing> = [], pub readonly last_id
 
 pub fn Draft.empty() -> Draft { Draft {} }
 
+pub fn Draft.restore(take pairings: List<Pairing>, last_id: Int) -> Draft {
+  Draft { pairings, last_id }
+}
+
 fn Draft.new_id(edit self) -> Int {
   @last_id += 1
   @last_id

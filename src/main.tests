@@ -1,9 +1,11 @@
 // These tests run the real server beside an empty database, on a simulated network and clock.
 import json
 import keys { FakeKeys }
+import tasks
 import server/db { Schema }
-import server/scenarios { Reply, TestClient, anonymous, as_user }
+import server/scenarios { Reply, TestClient, anonymous, as_user, kill, start }
 import server/test_db
+import ./view { SideView, View }
 
 with scenarios
 
@@ -24,6 +26,37 @@ fn admin() -> TestClient { with_token("admin", admin_token) }
 fn add_account(name: Str, role: Role) -> TestClient {
   body = json.object().put("name", name).put("role", role).finish()
   with_token(name, admin().post("/accounts", body).text_at("token"))
+}
+
+// Two editors and a reviser, who work on notice 1.
+data Team { english: TestClient, french: TestClient, reviser: TestClient }
+
+fn Team.new() -> Team {
+  english = add_account("ann", :english_editor)
+  expect english.post("/notices", `{"name":"Roads"}`).int_at("id") == 1
+  Team {
+    english,
+    french: add_account("luc", :french_editor),
+    reviser: add_account("rae", :reviser),
+  }
+}
+
+fn Team.view(self) -> View { json.decode<View>(@reviser.get("/notices/1").body) }
+
+// The notice in the notation of sketch.tests.
+fn Team.sketch(self) -> Text {
+  @view().pairings.map(row => "{sketch_of(row.en)}|{sketch_of(row.fr)}").join(" / ")
+}
+
+fn sketch_of(side: SideView) -> Text {
+  side.paragraphs.map(each => each.text + if each.is_out_of_date { "*" } else { "" }).join(",")
+}
+
+fn add(editor: TestClient, text: Str, pairing: Int? = none) -> Reply {
+  editor.post(
+    "/notices/1/paragraphs",
+    json.object().put("text", text).put("pairing", pairing).finish(),
+  )
 }
 
 // ## Accounts
@@ -67,5 +100,49 @@ test "editors start notices, and everyone can list them" {
     first = rae.get("/notices?limit=1")
     expect first.text_at("items.0.name") == "Roads"
     expect rae.get("/notices?after={first.text_at("next")}").text_at("items.0.name") == "Ferries"
+  })
+}
+
+// ## Writing
+
+test "each editor adds paragraphs in their own language, and they outlast a restart" {
+  with_server(() => {
+    team = Team()
+    pairing = add(team.english, "Road  closed.").int_at("pairing_id")
+    expect team.view().pairings[0].status == :french_missing
+    expect add(team.french, "Route fermée.", pairing).status() == 201
+    expect add(team.french, "Merci.").status() == 201
+
+    kill()
+    start([])
+    expect team.sketch() == "Road closed.*|Route fermée.* / |Merci."
+  })
+}
+
+test "a paragraph that's refused leaves the notice as it was" {
+  with_server(() => {
+    team = Team()
+    expect add(team.reviser, "Hello").status() == 403
+    expect add(team.english, " ").text_at("field") == "text"
+    expect add(team.english, "Hello", 7).text_at("code") == "no_such_pairing"
+    expect team.english.post("/notices/2/paragraphs", `{"text":"Hello"}`).status() == 404
+    expect team.view().revision == 0 and team.sketch() == ""
+  })
+}
+
+test "paragraphs that are added at once are all kept" {
+  with_server(() => {
+    team = Team()
+    _ = tasks.map_index(6, i => add(if i % 2 == 0 { team.english } else { team.french }, "{i}"))
+    expect team.sketch().split_text(" / ").list().sorted().join(" ") == "0| 2| 4| |1 |3 |5"
+  })
+}
+
+test "a retry doesn't add a paragraph twice, even if a reply is lost" {
+  with_server(() => {
+    team = Team()
+    retrying = team.english.with_header("idempotency-key", "k")
+    _ = simulate(only: [:lost_reply], () => add(retrying, "A"))
+    expect add(retrying, "A").status() == 201 and team.sketch() == "A|"
   })
 }

@@ -7,10 +7,13 @@ import server/owned
 import server/row
 import server/verbs { Verbs }
 import ./access { Editor }
+import ./store
+import ./view { View }
 
 pub fn add_routes(edit router: http.Router<Text>) {
   router.change("POST /notices", add_notice)
   router.read("GET /notices", list_notices)
+  router.query("GET /notices/:id", show_notice)
 }
 
 // A working name. It isn't published, so a notice's title is a paragraph like any other.
@@ -34,3 +37,5 @@ data Listed is Json, Row { id: Int, name: Text }
 fn list_notices(_: SignedIn<Text>, paging: owned.Wanted<100>) -> Page<Listed> {
   db.page<Listed>(access.notices(), "id", paging.page())
 }
+
+fn show_notice(_: SignedIn<Text>, edit tx: Tx, id: Int) -> View { View.of(store.read(edit tx, id)) }

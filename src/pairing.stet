@@ -58,6 +58,10 @@ pub fn Pairing.untranslated(id: PairingId, language: Language, take first: Parag
   }
 }
 
+pub fn Pairing.restore(id: PairingId, version: Int, take en: Side, take fr: Side) -> Pairing? {
+  if is_consistent(en, fr) { Pairing { id, version, en, fr } } else { none }
+}
+
 pub fn Pairing.side(self, language: Language) -> read Side {
   if language == :en { @en } else { @fr }
 }

@@ -1,3 +1,5 @@
+import error
+
 // Why a change to a notice was refused. A case's name is the code that the client gets.
 pub table Refusal    | status: u16 | message: Literal {
   no_such_paragraph  | 404         | "the notice has no such paragraph"
@@ -7,3 +9,5 @@ pub table Refusal    | status: u16 | message: Literal {
   changed_since_read | 409         | "it has changed since you read it"
   one_sided          | 409         | "the pairing has no paragraph in one of the languages"
 }
+
+pub fn Refusal.error(self) -> error.Error { error.new(@status, "{@message}", code: "{self}") }

@@ -14,6 +14,9 @@ pub fn parse(text: Str) -> Words? {
 
 pub fn spell(words: [Text]) -> Text { words.join(" ") }
 
+// Undoes `spell`, without checking the words again.
+pub fn of_spelling(text: Str) -> Words { Words(text.split(' ').map(word => Text(word))) }
+
 fn is_invisible(word: Text) -> Bool {
   unicode.words(word).all(part => part.chars.all(unicode.is_default_ignorable))
 }
@@ -34,5 +37,7 @@ test "a text needs something to read, and no control characters" {
 }
 
 test "words read back as they're spelled" (text: Text) {
-  if parse(text) is some(words) { expect parse(spell(words)) == words }
+  if parse(text) is some(words) {
+    expect parse(spell(words)) == words and of_spelling(spell(words)) == words
+  }
 }

@@ -1,0 +1,38 @@
+// The routes by which editors change their own language's paragraphs.
+import error
+import json { Json }
+import server/db { Tx }
+import server/http { Created }
+import server/verbs { Verbs }
+import ./access { Editor }
+import ./draft { Draft, Place }
+import ./pairing { PairingId }
+import ./paragraph { ParagraphId }
+import ./store
+import ./words { Words }
+
+pub fn add_routes(edit router: http.Router<Text>) {
+  router.change("POST /notices/:notice_id/paragraphs", add)
+}
+
+// Where a paragraph is after a change, and the version to send with the next one.
+data Placed is Json { id: ParagraphId, version: Int, pairing_id: PairingId }
+
+fn placed(within: Draft, id: ParagraphId) -> Placed {
+  spot = within.find(id)
+  Placed { id, version: within.at(spot).version, pairing_id: within.pairings[spot.pairing].id }
+}
+
+fn read_words(text: Str) -> Words {
+  error.check_field("text", words.parse(text), "needs a word, and no control characters")
+}
+
+data NewParagraph is Json { text: Text, before: ParagraphId? = none, pairing: PairingId? = none }
+
+fn add(editor: Editor, edit tx: Tx, notice_id: Int, new: NewParagraph) -> Created<Placed> {
+  written = read_words(new.text)
+  Created(store.change(edit tx, notice_id, notice => {
+    id = notice.add(editor.language, written, Place { before: new.before, pairing: new.pairing })
+    placed(notice, id)
+  }))
+}

@@ -1,0 +1,152 @@
+// Loads a notice's draft from its rows, and saves what a change did to it.
+import error
+import sql { Row }
+import server/db { Tx }
+import ./access
+import ./draft { Draft }
+import ./language { Language }
+import ./pairing { Pairing, PairingId, Side }
+import ./paragraph { Paragraph, ParagraphId }
+import ./refusal { Refusal }
+import ./words
+
+// The revision rises with each change to the draft's paragraphs, their order or their marks.
+pub data Notice { id: Int, name: Text, revision: Int, draft: Draft }
+
+// The transaction has to be a snapshot, since this takes several statements.
+pub fn read(edit tx: Tx, id: Int) -> Notice {
+  row = error.found(tx.find<NoticeRow>(access.notices(), id))
+  notice_of(row, load_rows(edit tx, id))
+}
+
+// Every change to a draft goes through here. It locks the notice first, so that changes take turns,
+// and each sees all of the last one.
+pub fn change<T: Owned>(edit tx: Tx, id: Int, apply: fn(edit Draft) -> T fails Refusal) -> T {
+  row = error.found(tx.find_for_update<NoticeRow>(access.notices(), id))
+  before = load_rows(edit tx, id)
+  var changed = notice_of(row, before).draft
+  outcome = apply(edit changed) catch refusal { fail refusal.error() }
+
+  after = rows_of(id, changed)
+  save_rows(edit tx, id, before, after)
+  revision = if after.pairings == before.pairings { row.revision } else { row.revision + 1 }
+  tx.save(access.notices(), row, NoticeRow { ..copy row, revision, last_id: changed.last_id })
+  outcome
+}
+
+// ## Rows
+
+data NoticeRow is Row { id: Int, name: Text, revision: Int, last_id: Int }
+
+data PairingRow is Row {
+  notice_id: Int,
+  id: PairingId,
+  position: Int,
+  version: Int,
+  english_needs_look: Bool,
+  french_needs_look: Bool,
+}
+
+data ParagraphRow is Row {
+  notice_id: Int,
+  id: ParagraphId,
+  pairing_id: PairingId,
+  language: Language,
+  position: Int,
+  text: Text,
+  version: Int,
+  is_out_of_date: Bool,
+}
+
+// Each list is in order of position.
+data Rows { pairings: List<PairingRow> = [], paragraphs: List<ParagraphRow> = [] }
+
+fn load_rows(edit tx: Tx, id: Int) -> Rows {
+  Rows {
+    pairings: tx.all<PairingRow>("select * from {access.pairings(id)} order by position"),
+    paragraphs: tx.all<ParagraphRow>("select * from {access.paragraphs(id)} order by position"),
+  }
+}
+
+fn save_rows(edit tx: Tx, id: Int, before: Rows, after: Rows) {
+  _ = tx.insert_all(access.pairings(id), not_among(before.pairings, after.pairings), """
+    (notice_id, id) do update set position = excluded.position, version = excluded.version,
+      english_needs_look = excluded.english_needs_look,
+      french_needs_look = excluded.french_needs_look
+    """)
+
+  _ = tx.insert_all(access.paragraphs(id), not_among(before.paragraphs, after.paragraphs), """
+    (notice_id, id) do update set pairing_id = excluded.pairing_id, position = excluded.position,
+      text = excluded.text, version = excluded.version, is_out_of_date = excluded.is_out_of_date
+    """)
+}
+
+fn not_among<R: Key + Copy + Owned>(known: [R], rows: [R]) -> List<R> {
+  skipped = Set.of(known)
+  rows.filter(row => not skipped.has(row))
+}
+
+// ## Between rows and drafts
+
+fn notice_of(notice: NoticeRow, rows: Rows) -> Notice {
+  var sides = Map<(PairingId, Language), List<Paragraph>>()
+  for row in rows.paragraphs {
+    sides.get_or_insert((row.pairing_id, row.language), []).push(Paragraph {
+      id: row.id,
+      words: words.of_spelling(row.text),
+      version: row.version,
+      is_out_of_date: row.is_out_of_date,
+    })
+  }
+
+  var pairings = List<Pairing>()
+  for row in rows.pairings {
+    en = Side {
+      paragraphs: sides.swap_remove((row.id, :en)) else [],
+      needs_look: row.english_needs_look,
+    }
+
+    fr = Side {
+      paragraphs: sides.swap_remove((row.id, :fr)) else [],
+      needs_look: row.french_needs_look,
+    }
+
+    pairings.push(
+      Pairing.restore(row.id, row.version, en, fr) else panic("a stored pairing's marks disagree")
+    )
+  }
+
+  draft = Draft.restore(pairings, notice.last_id)
+  Notice { id: notice.id, name: notice.name, revision: notice.revision, draft }
+}
+
+fn rows_of(notice_id: Int, saved: Draft) -> Rows {
+  var rows = Rows {}
+  for at, pairing in saved.pairings {
+    rows.pairings.push(PairingRow {
+      notice_id,
+      id: pairing.id,
+      position: at,
+      version: pairing.version,
+      english_needs_look: pairing.en.needs_look,
+      french_needs_look: pairing.fr.needs_look,
+    })
+
+    for language in Language.all {
+      for position, paragraph in pairing.side(language).paragraphs {
+        rows.paragraphs.push(ParagraphRow {
+          notice_id,
+          id: paragraph.id,
+          pairing_id: pairing.id,
+          language,
+          position,
+          text: words.spell(paragraph.words),
+          version: paragraph.version,
+          is_out_of_date: paragraph.is_out_of_date,
+        })
+      }
+    }
+  }
+
+  rows
+}

@@ -1,0 +1,43 @@
+// The side-by-side view of a notice.
+import json { Json }
+import ./pairing { Pairing, PairingId, Side, Status }
+import ./paragraph { Paragraph, ParagraphId }
+import ./store { Notice }
+import ./words
+
+pub data View is Json { id: Int, name: Text, revision: Int, pairings: List<PairingView> }
+pub data PairingView { id: PairingId, version: Int, status: Status, en: SideView, fr: SideView }
+pub data SideView { needs_look: Bool, paragraphs: List<ParagraphView> }
+pub data ParagraphView { id: ParagraphId, version: Int, text: Text, is_out_of_date: Bool }
+
+pub fn View.of(notice: Notice) -> View {
+  View {
+    id: notice.id,
+    name: notice.name,
+    revision: notice.revision,
+    pairings: notice.draft.pairings.map(pairing_view),
+  }
+}
+
+fn pairing_view(shown: Pairing) -> PairingView {
+  PairingView {
+    id: shown.id,
+    version: shown.version,
+    status: shown.status(),
+    en: side_view(shown.en),
+    fr: side_view(shown.fr),
+  }
+}
+
+fn side_view(side: Side) -> SideView {
+  SideView { needs_look: side.needs_look, paragraphs: side.paragraphs.map(paragraph_view) }
+}
+
+fn paragraph_view(shown: Paragraph) -> ParagraphView {
+  ParagraphView {
+    id: shown.id,
+    version: shown.version,
+    text: words.spell(shown.words),
+    is_out_of_date: shown.is_out_of_date,
+  }
+}
