@@ -55,6 +55,21 @@ pub Editor is verbs.Caller<Text> {
   }
 }
 
+pub check Reviser { pub account_id: Int }
+
+pub Reviser is verbs.Caller<Text> {
+  checks = ["reviser"]
+
+  fn admit(take by: SignedIn<Text>, _: (), edit _tx: NoDatabase) -> Reviser {
+    if Role.all[by.role] != :reviser { fail error.forbidden("only a reviser may do that") }
+    Reviser { account_id: account_id(by) }
+  }
+}
+
+pub fn account_id(caller: SignedIn<Text>) -> Int {
+  caller.id.to_int() else panic("sign_in gives an account's number as its id")
+}
+
 // ## Tables
 // Everyone who's signed in works for the same publisher, so notices have no owner.
 

@@ -13,6 +13,7 @@ import ./words { Words }
 
 pub fn add_routes(edit router: http.Router<Text>) {
   router.change("POST /notices/:notice_id/paragraphs", add)
+  router.change("PUT /notices/:notice_id/paragraphs/:id", rewrite)
 }
 
 // Where a paragraph is after a change, and the version to send with the next one.
@@ -35,4 +36,14 @@ fn add(editor: Editor, edit tx: Tx, notice_id: Int, new: NewParagraph) -> Create
     id = notice.add(editor.language, written, Place { before: new.before, pairing: new.pairing })
     placed(notice, id)
   }))
+}
+
+data Rewrite is Json { version: Int, text: Text }
+
+fn rewrite(editor: Editor, edit tx: Tx, notice_id: Int, id: ParagraphId, sent: Rewrite) -> Placed {
+  written = read_words(sent.text)
+  store.change(edit tx, notice_id, notice => {
+    notice.rewrite(editor.language, id, sent.version, written)
+    placed(notice, id)
+  })
 }

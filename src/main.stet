@@ -13,11 +13,13 @@ import ./accounts
 import ./database
 import ./editing
 import ./notices
+import ./revising
 
 fn add_routes(edit router: http.Router<Text>) {
   accounts.add_routes(edit router)
   notices.add_routes(edit router)
   editing.add_routes(edit router)
+  revising.add_routes(edit router)
   router.health("/healthz", () => true)
 }
 

@@ -5,7 +5,7 @@ import tasks
 import server/db { Schema }
 import server/scenarios { Reply, TestClient, anonymous, as_user, kill, start }
 import server/test_db
-import ./view { SideView, View }
+import ./view { PairingView, ParagraphView, SideView, View }
 
 with scenarios
 
@@ -57,6 +57,33 @@ fn add(editor: TestClient, text: Str, pairing: Int? = none) -> Reply {
     "/notices/1/paragraphs",
     json.object().put("text", text).put("pairing", pairing).finish(),
   )
+}
+
+// Finds a paragraph by its text.
+fn Team.paragraph(self, text: Str) -> ParagraphView {
+  all = @view().pairings.flat_map(row => row.en.paragraphs + row.fr.paragraphs)
+  all.first_where(each => each.text == text) else panic("no such text")
+}
+
+fn rewrite(editor: TestClient, seen: ParagraphView, text: Str) -> Reply {
+  body = json.object().put("version", seen.version).put("text", text).finish()
+  editor.put("/notices/1/paragraphs/{seen.id}", body)
+}
+
+fn confirm(client: TestClient, seen: PairingView) -> Reply {
+  body = json.object().put("version", seen.version).finish()
+  client.post("/notices/1/pairings/{seen.id}/confirm", body)
+}
+
+// A team whose notice has a confirmed pairing for each text, with its lower case as the French.
+fn Team.with_confirmed(texts: [Str]) -> Team {
+  team = Team()
+  for text in texts {
+    _ = add(team.french, text.lower_ascii(), add(team.english, text).int_at("pairing_id"))
+  }
+
+  for row in team.view().pairings { expect confirm(team.reviser, row).status() == 204 }
+  team
 }
 
 // ## Accounts
@@ -144,5 +171,54 @@ test "a retry doesn't add a paragraph twice, even if a reply is lost" {
     retrying = team.english.with_header("idempotency-key", "k")
     _ = simulate(only: [:lost_reply], () => add(retrying, "A"))
     expect add(retrying, "A").status() == 201 and team.sketch() == "A|"
+  })
+}
+
+// ## Rewriting and confirming
+
+test "a rewrite leaves its counterpart out of date until a reviser confirms it" {
+  with_server(() => {
+    team = Team.with_confirmed(["A", "B"])
+    expect rewrite(team.french, team.paragraph("A"), "Z").text_at("code") == "other_language"
+    expect rewrite(team.english, team.paragraph("A"), "Z").int_at("version") == 2
+    expect team.sketch() == "Z|a* / B|b"
+
+    stale = team.view().pairings[0]
+    expect stale.status == :french_out_of_date and stale.fr.needs_look and not stale.en.needs_look
+    for other in [team.english, team.french, admin()] {
+      expect confirm(other, stale).status() == 403
+    }
+
+    expect rewrite(team.french, team.paragraph("a"), "z").status() == 200
+    expect team.view().pairings[0].status == :both_rewritten
+    expect confirm(team.reviser, stale).text_at("code") == "changed_since_read"
+    expect confirm(team.reviser, team.view().pairings[0]).status() == 204
+    expect team.sketch() == "Z|z / B|b"
+  })
+}
+
+test "of two rewrites at once, one is kept and the other is told" {
+  with_server(() => {
+    team = Team.with_confirmed(["A"])
+    (seen, texts) = (team.paragraph("A"), ["Y", "Z"])
+    statuses = simulate(only: [], () => {
+      tasks.map_index(2, i => rewrite(team.english, seen, texts[i]).status())
+    })
+
+    expect statuses.sorted() == [200, 409]
+    expect team.sketch() == if statuses[0] == 200 { "Y|a*" } else { "Z|a*" }
+  })
+}
+
+test "a confirmation never covers a rewrite that races it" {
+  with_server(() => {
+    team = Team.with_confirmed(["A"])
+    _ = rewrite(team.english, team.paragraph("A"), "Y")
+    (row, seen) = (team.view().pairings[0], team.paragraph("Y"))
+    _ = simulate(only: [], () => tasks.map_index(2, i => {
+      if i == 0 { confirm(team.reviser, row) } else { rewrite(team.english, seen, "Z") }
+    }))
+
+    expect team.sketch() == "Z|a*"
   })
 }
