@@ -67,8 +67,31 @@ fn Draft.find_own(self, language: Language, id: ParagraphId) -> Spot {
   spot
 }
 
+// Every change to a paragraph names the version that its editor read.
+fn Draft.find_as_read(self, language: Language, id: ParagraphId, version: Int) -> Spot {
+  spot = @find_own(language, id)
+  if @at(spot).version != version { fail Refusal.changed_since_read }
+  spot
+}
+
 fn Draft.find_pairing(self, id: PairingId) -> Size {
   @pairings.find_where(pairing => pairing.id == id) else fail Refusal.no_such_pairing
+}
+
+// The next paragraph in the same language.
+fn Draft.spot_after(self, spot: Spot) -> Spot? {
+  within = Spot { ..spot, index: spot.index + 1 }
+  if @has_spot(within) { within } else { @first_spot_after(spot.pairing, spot.language) }
+}
+
+fn Draft.first_spot_after(self, pairing: Size, language: Language) -> Spot? {
+  for at in pairing + 1..@pairings.size {
+    if not @pairings[at].side(language).is_empty() {
+      return Spot { pairing: at, language, index: 0 }
+    }
+  }
+
+  none
 }
 
 // ## Places
@@ -115,7 +138,6 @@ pub fn Draft.add(edit self, language: Language, take words: Words, place: Place)
   id
 }
 
-// `version` is the paragraph's, as the editor read it.
 pub fn Draft.rewrite(edit self, language: Language, id: ParagraphId, version: Int, words: Words) {
   claim confirms_nothing(old @pairings, @pairings)
   claim if succeeds {
@@ -124,8 +146,7 @@ pub fn Draft.rewrite(edit self, language: Language, id: ParagraphId, version: In
       and (old self).at(spot).version == version
   }
 
-  spot = @find_own(language, id)
-  if @at(spot).version != version { fail Refusal.changed_since_read }
+  spot = @find_as_read(language, id, version)
   @pairings[spot.pairing].rewrite(language, spot.index, words)
 }
 
@@ -137,4 +158,90 @@ pub fn Draft.confirm(edit self, id: PairingId, version: Int) {
   }
 
   @pairings[@find_pairing(id)].confirm(version)
+}
+
+// ## Splitting and joining
+
+pub spec fn paragraphs_in(pairings: [Pairing], language: Language) -> [Paragraph] {
+  pairings.flat_map(pairing => pairing.side(language).paragraphs)
+}
+
+pub spec fn words_in(pairings: [Pairing], language: Language) -> [Text] {
+  pairings.flat_map(pairing => pairing.side(language).words())
+}
+
+pub spec fn needs_look_in(pairings: [Pairing], language: Language) -> Bool {
+  any pairing in pairings { pairing.side(language).needs_look }
+}
+
+// Whether this language has the same words, the other has the same paragraphs with the same marks,
+// and each needs a look only if it did before.
+pub spec fn keeps_words_and_marks(before: [Pairing], after: [Pairing], language: Language) -> Bool {
+  words_in(after, language) == words_in(before, language)
+    and identical(paragraphs_in(after, language.other()), paragraphs_in(before, language.other()))
+    and needs_look_in(after, :en) == needs_look_in(before, :en)
+    and needs_look_in(after, :fr) == needs_look_in(before, :fr)
+}
+
+// The paragraph keeps its first `at` words. Returns the new paragraph, which has the rest.
+pub fn Draft.split(
+  edit self,
+  language: Language,
+  id: ParagraphId,
+  version: Int,
+  at: Size,
+) -> ParagraphId {
+  claim keeps_words_and_marks(old @pairings, @pairings, language)
+
+  spot = @find_as_read(language, id, version)
+  if not (0 < at < @at(spot).words.size) { fail Refusal.not_between_words }
+  rest = ParagraphId(@new_id())
+  @pairings[spot.pairing].split(language, spot.index, at, rest)
+  rest
+}
+
+// If the two are in different pairings, those become one. So do any between them, which have only
+// the other language.
+pub fn Draft.join(
+  edit self,
+  language: Language,
+  id: ParagraphId,
+  version: Int,
+  next_id: ParagraphId,
+  next_version: Int,
+) {
+  claim keeps_words_and_marks(old @pairings, @pairings, language)
+
+  first = @find_as_read(language, id, version)
+  next = @find_as_read(language, next_id, next_version)
+  if @spot_after(first) != next { fail Refusal.not_adjacent }
+
+  for _ in first.pairing..next.pairing { @merge_with_next(first.pairing) }
+  @pairings[first.pairing].join(language, first.index)
+}
+
+fn Draft.merge_with_next(edit self, at: Size) {
+  require at + 1 < @pairings.size
+  claim every language: Language { keeps_words_and_marks(old @pairings, @pairings, language) }
+
+  next = @pairings.remove(at + 1)
+  @pairings[at].absorb(next)
+  proof merging_keeps_side(old @pairings, @pairings, at, :en)
+  proof merging_keeps_side(old @pairings, @pairings, at, :fr)
+}
+
+proof fn merging_keeps_side(before: [Pairing], after: [Pairing], at: Int, language: Language) {
+  require 0 <= at and at + 1 < before.size and after.size == before.size - 1
+  require identical(after[..at], before[..at]) and identical(after[at + 1..], before[at + 2..])
+  require identical(
+    after[at].side(language).paragraphs,
+    before[at].side(language).paragraphs + before[at + 1].side(language).paragraphs,
+  )
+  claim identical(paragraphs_in(after, language), paragraphs_in(before, language))
+  claim words_in(after, language) == words_in(before, language)
+
+  prove identical(before, before[..at] + [before[at]] + [before[at + 1]] + before[at + 2..])
+  prove identical(after, before[..at] + [after[at]] + before[at + 2..])
+  prove after[at].side(language).words()
+    == before[at].side(language).words() + before[at + 1].side(language).words()
 }

@@ -52,3 +52,61 @@ test "an editor can't rewrite the other language, or words that they haven't rea
   expect notice.rewrite(:en, id, 1, words_of("Z")) fails :changed_since_read
   expect notice.rewrite(:en, ParagraphId(99), 1, words_of("Z")) fails :no_such_paragraph
 }
+
+// ## Splitting and joining
+
+fn after_splitting(sketch: Str, text: Str, at: Size) -> Text {
+  var notice = drawn(sketch)
+  _ = notice.split(:en, id_of(notice, text), 1, at)
+  sketch_of(notice)
+}
+
+test "a split stays in its pairing, and needs a word on each side" {
+  expect after_splitting("A B C,D|a / E|e", "A B C", 2) == "A B,C,D|a / E|e"
+  expect after_splitting("A B|a", "A B", each(0, 2, 3)) fails :not_between_words
+}
+
+fn Draft.join_texts(edit self, first: Str, second: Str) {
+  (one, other) = (@at(@find(id_of(self, first))), @at(@find(id_of(self, second))))
+  @join(:en, one.id, one.version, other.id, other.version)
+}
+
+fn after_joining(sketch: Str) -> (Text, List<pairing.Status>) {
+  var notice = drawn(sketch)
+  notice.join_texts("A", "B")
+  (sketch_of(notice), notice.pairings.map(row => row.status()))
+}
+
+test after_joining {
+  "Z,A,B,C|a"             => ("Z,A B,C|a", [:confirmed])
+  "Z,A|a / B,C|b,c / D|d" => ("Z,A B,C|a,b,c / D|d", [:confirmed, :confirmed])
+  "A| / B|"               => ("A B|", [:french_missing])
+}
+
+test "a join doesn't hide words that have no translation" {
+  expect after_joining("A|a / B|") == ("A B|a", [:french_out_of_date])
+  expect after_joining("A|a / |x / |y / B|b") == ("A B|a,x,y,b", [:english_out_of_date])
+}
+
+test "only a paragraph and the next can be joined" {
+  expect after_joining(
+    each("B,A|a", "A,C,B|a", "A|a / C|c / B|b", "A|a / C,B|b", "A,C|a / B|b")
+  ) fails :not_adjacent
+  expect after_joining("A|B") fails :other_language
+}
+
+test "joining to a stale pairing leaves the current translation unmarked" {
+  var notice = drawn("A|a / B|b")
+  notice.rewrite(:en, id_of(notice, "B"), 1, words_of("Z"))
+  notice.join_texts("A", "Z")
+  expect sketch_of(notice) == "A Z|a,b*"
+}
+
+test "a stale paragraph is still stale when it's split or joined" {
+  var notice = drawn("A|a / B C|b")
+  notice.rewrite(:fr, id_of(notice, "b"), 1, words_of("z"))
+  _ = notice.split(:en, id_of(notice, "B C"), 1, 1)
+  expect sketch_of(notice) == "A|a / B*,C*|z"
+  notice.join_texts("A", "B")
+  expect sketch_of(notice) == "A B*,C*|a,z"
+}

@@ -3,7 +3,7 @@
 import json { Json }
 import sql { Row }
 import ./language { Language }
-import ./paragraph { Paragraph }
+import ./paragraph { Paragraph, ParagraphId }
 import ./refusal { Refusal }
 import ./words { Words }
 
@@ -31,6 +31,29 @@ fn Side.mark(edit self, is_out_of_date: Bool) {
 
   @needs_look = is_out_of_date
   for edit paragraph in @paragraphs { paragraph.is_out_of_date = is_out_of_date }
+}
+
+fn Side.split(edit self, at: Size, word: Size, id: ParagraphId) {
+  require at < @paragraphs.size and 0 < word < @paragraphs[at].words.size
+  claim @words() == (old self).words() and @needs_look == old @needs_look
+  claim not @is_empty() and (@shows_its_marks() or not (old self).shows_its_marks())
+
+  rest = @paragraphs[at].split_off(word, id)
+  @paragraphs.insert(at + 1, rest)
+}
+
+fn Side.join(edit self, at: Size) {
+  require at + 1 < @paragraphs.size
+  claim @words() == (old self).words() and @needs_look == old @needs_look
+  claim not @is_empty() and (@shows_its_marks() or not (old self).shows_its_marks())
+
+  next = @paragraphs.remove(at + 1)
+  @paragraphs[at].append(next)
+}
+
+fn Side.append(edit self, take next: Side) {
+  @needs_look = @needs_look or next.needs_look
+  @paragraphs.append(next.paragraphs)
 }
 
 pub type Pairing {
@@ -124,6 +147,47 @@ pub fn Pairing.confirm(edit self, version_read: Int) {
 
   @en.mark(false)
   @fr.mark(false)
+  @version += 1
+}
+
+// Whether only this language's paragraph breaks differ.
+pub spec fn differs_only_in_breaks(before: Pairing, after: Pairing, language: Language) -> Bool {
+  after.side(language).words() == before.side(language).words()
+    and after.side(language).needs_look == before.side(language).needs_look
+    and identical(after.side(language.other()), before.side(language.other()))
+}
+
+pub fn Pairing.split(edit self, language: Language, at: Size, word: Size, id: ParagraphId) {
+  require at < @side(language).paragraphs.size
+  require 0 < word < @side(language).paragraphs[at].words.size
+  claim differs_only_in_breaks(old self, self, language)
+
+  if language == :en { @en.split(at, word, id) } else { @fr.split(at, word, id) }
+  @version += 1
+}
+
+// Joins a paragraph to the one after it.
+pub fn Pairing.join(edit self, language: Language, at: Size) {
+  require at + 1 < @side(language).paragraphs.size
+  claim differs_only_in_breaks(old self, self, language)
+
+  if language == :en { @en.join(at) } else { @fr.join(at) }
+  @version += 1
+}
+
+// Each paragraph keeps its own mark, so one that was current is still shown as current.
+pub fn Pairing.absorb(edit self, take next: Pairing) {
+  claim every language: Language {
+    identical(
+      @side(language).paragraphs,
+      (old self).side(language).paragraphs + (old next).side(language).paragraphs,
+    )
+      and @side(language).needs_look
+        == ((old self).side(language).needs_look or (old next).side(language).needs_look)
+  }
+
+  @en.append(next.en)
+  @fr.append(next.fr)
   @version += 1
 }
 

@@ -7,6 +7,8 @@ pub table Refusal    | status: u16 | message: Literal {
   other_language     | 403         | "that paragraph is in the other language"
   not_in_pairing     | 409         | "that paragraph isn't in that pairing"
   changed_since_read | 409         | "it has changed since you read it"
+  not_between_words  | 422         | "a split needs a word on each side"
+  not_adjacent       | 409         | "the second doesn't come straight after the first"
   one_sided          | 409         | "the pairing has no paragraph in one of the languages"
 }
 
