@@ -14,6 +14,8 @@ import ./words { Words }
 pub fn add_routes(edit router: http.Router<Text>) {
   router.change("POST /notices/:notice_id/paragraphs", add)
   router.change("PUT /notices/:notice_id/paragraphs/:id", rewrite)
+  router.change("POST /notices/:notice_id/paragraphs/:id/split", split)
+  router.change("POST /notices/:notice_id/paragraphs/:id/join", join)
 }
 
 // Where a paragraph is after a change, and the version to send with the next one.
@@ -44,6 +46,25 @@ fn rewrite(editor: Editor, edit tx: Tx, notice_id: Int, id: ParagraphId, sent: R
   written = read_words(sent.text)
   store.change(edit tx, notice_id, notice => {
     notice.rewrite(editor.language, id, sent.version, written)
+    placed(notice, id)
+  })
+}
+
+data Split is Json { version: Int, at: Size }
+data Halves is Json { first: Placed, second: Placed }
+
+fn split(editor: Editor, edit tx: Tx, notice_id: Int, id: ParagraphId, sent: Split) -> Halves {
+  store.change(edit tx, notice_id, notice => {
+    rest = notice.split(editor.language, id, sent.version, sent.at)
+    Halves { first: placed(notice, id), second: placed(notice, rest) }
+  })
+}
+
+data Join is Json { version: Int, next: ParagraphId, next_version: Int }
+
+fn join(editor: Editor, edit tx: Tx, notice_id: Int, id: ParagraphId, sent: Join) -> Placed {
+  store.change(edit tx, notice_id, notice => {
+    notice.join(editor.language, id, sent.version, sent.next, sent.next_version)
     placed(notice, id)
   })
 }

@@ -222,3 +222,47 @@ test "a confirmation never covers a rewrite that races it" {
     expect team.sketch() == "Z|a*"
   })
 }
+
+// ## Splitting and joining
+
+fn split(editor: TestClient, seen: ParagraphView, at: Int) -> Reply {
+  body = json.object().put("version", seen.version).put("at", at).finish()
+  editor.post("/notices/1/paragraphs/{seen.id}/split", body)
+}
+
+fn join(editor: TestClient, first: ParagraphView, next: ParagraphView) -> Reply {
+  body = json.object()
+    .put("version", first.version)
+    .put("next", next.id)
+    .put("next_version", next.version)
+  editor.post("/notices/1/paragraphs/{first.id}/join", body.finish())
+}
+
+test "splits and joins regroup the pairings, and leave them confirmed" {
+  with_server(() => {
+    team = Team.with_confirmed(["A B", "C", "D"])
+    whole = team.paragraph("A B")
+    expect split(team.english, whole, 2).text_at("code") == "not_between_words"
+    expect split(team.english, whole, -1).status() == 400
+    expect split(team.english, whole, 1).int_at("first.version") == 2
+    expect split(team.english, whole, 1).text_at("code") == "changed_since_read"
+    expect team.sketch() == "A,B|a b / C|c / D|d"
+
+    expect join(team.english, team.paragraph("B"), team.paragraph("D")).status() == 409
+    expect join(team.french, team.paragraph("a b"), team.paragraph("c")).status() == 200
+    expect team.sketch() == "A,B,C|a b c / D|d"
+    expect team.view().pairings.all(row => row.status == :confirmed)
+  })
+}
+
+test "two editors can join across the same pairing at once" {
+  with_server(() => {
+    team = Team.with_confirmed(["A", "B", "C"])
+    seen = ["A", "B", "b", "c"].map(text => team.paragraph(text))
+    statuses = simulate(only: [], () => tasks.map_index(2, i => {
+      join(if i == 0 { team.english } else { team.french }, seen[2 * i], seen[2 * i + 1]).status()
+    }))
+
+    expect statuses == [200, 200] and team.sketch() == "A B,C|a,b c"
+  })
+}

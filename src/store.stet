@@ -79,6 +79,13 @@ fn save_rows(edit tx: Tx, id: Int, before: Rows, after: Rows) {
     (notice_id, id) do update set pairing_id = excluded.pairing_id, position = excluded.position,
       text = excluded.text, version = excluded.version, is_out_of_date = excluded.is_out_of_date
     """)
+
+  // These come last, once no paragraph that's kept still refers to a pairing that has gone.
+  gone_paragraphs =
+    not_among(after.paragraphs.map(row => row.id), before.paragraphs.map(row => row.id))
+  tx.execute("delete from {access.paragraphs(id)} where id = any({gone_paragraphs})")
+  gone_pairings = not_among(after.pairings.map(row => row.id), before.pairings.map(row => row.id))
+  tx.execute("delete from {access.pairings(id)} where id = any({gone_pairings})")
 }
 
 fn not_among<R: Key + Copy + Owned>(known: [R], rows: [R]) -> List<R> {
