@@ -150,6 +150,19 @@ pub fn Draft.rewrite(edit self, language: Language, id: ParagraphId, version: In
   @pairings[spot.pairing].rewrite(language, spot.index, words)
 }
 
+// The counterparts stay, out of date, since only their own editor may remove them.
+pub fn Draft.remove(edit self, language: Language, id: ParagraphId, version: Int) {
+  claim confirms_nothing(old @pairings, @pairings)
+
+  spot = @find_as_read(language, id, version)
+  @pairings[spot.pairing].remove(language, spot.index)
+  @drop_empty_pairings()
+}
+
+fn Draft.drop_empty_pairings(edit self) {
+  @pairings.retain(pairing => not (pairing.en.is_empty() and pairing.fr.is_empty()))
+}
+
 // `version` is the pairing's, as the reviser read it.
 pub fn Draft.confirm(edit self, id: PairingId, version: Int) {
   claim @pairings.size == (old @pairings).size

@@ -53,6 +53,16 @@ test "an editor can't rewrite the other language, or words that they haven't rea
   expect notice.rewrite(:en, ParagraphId(99), 1, words_of("Z")) fails :no_such_paragraph
 }
 
+test "a removal marks the counterparts, and a pairing goes with its last paragraph" {
+  var notice = drawn("A,B|a / C|c")
+  notice.remove(:en, id_of(notice, "A"), 1)
+  notice.remove(:en, id_of(notice, "C"), 1)
+  expect sketch_of(notice) == "B|a* / |c*"
+
+  notice.remove(:fr, id_of(notice, "c"), 1)
+  expect sketch_of(notice) == "B|a*"
+}
+
 // ## Splitting and joining
 
 fn after_splitting(sketch: Str, text: Str, at: Size) -> Text {

@@ -14,6 +14,7 @@ import ./words { Words }
 pub fn add_routes(edit router: http.Router<Text>) {
   router.change("POST /notices/:notice_id/paragraphs", add)
   router.change("PUT /notices/:notice_id/paragraphs/:id", rewrite)
+  router.change("DELETE /notices/:notice_id/paragraphs/:id", remove)
   router.change("POST /notices/:notice_id/paragraphs/:id/split", split)
   router.change("POST /notices/:notice_id/paragraphs/:id/join", join)
 }
@@ -48,6 +49,12 @@ fn rewrite(editor: Editor, edit tx: Tx, notice_id: Int, id: ParagraphId, sent: R
     notice.rewrite(editor.language, id, sent.version, written)
     placed(notice, id)
   })
+}
+
+data Removal is http.Query { version: Int }
+
+fn remove(editor: Editor, edit tx: Tx, notice_id: Int, id: ParagraphId, sent: Removal) {
+  store.change(edit tx, notice_id, notice => notice.remove(editor.language, id, sent.version))
 }
 
 data Split is Json { version: Int, at: Size }

@@ -223,6 +223,28 @@ test "a confirmation never covers a rewrite that races it" {
   })
 }
 
+// ## Removing
+
+fn remove(editor: TestClient, seen: ParagraphView) -> Reply {
+  editor.delete("/notices/1/paragraphs/{seen.id}?version={seen.version}")
+}
+
+test "each editor removes their own side, as they read it" {
+  with_server(() => {
+    team = Team.with_confirmed(["A", "B"])
+    seen = team.paragraph("A")
+    _ = rewrite(team.english, seen, "Z")
+    expect remove(team.english, seen).text_at("code") == "changed_since_read"
+    expect remove(team.french, team.paragraph("Z")).status() == 403
+    expect remove(team.english, team.paragraph("Z")).status() == 204
+    expect team.sketch() == "|a* / B|b"
+    expect confirm(team.reviser, team.view().pairings[0]).text_at("code") == "one_sided"
+
+    expect remove(team.french, team.paragraph("a")).status() == 204
+    expect team.sketch() == "B|b"
+  })
+}
+
 // ## Splitting and joining
 
 fn split(editor: TestClient, seen: ParagraphView, at: Int) -> Reply {

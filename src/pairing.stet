@@ -136,6 +136,13 @@ pub fn Pairing.rewrite(edit self, language: Language, at: Size, words: Words) {
   @change_words(language, side => side.paragraphs[at].rewrite(words))
 }
 
+pub fn Pairing.remove(edit self, language: Language, at: Size) {
+  require at < @side(language).paragraphs.size
+  claim @has_stale_counterparts(language) and @version > old @version
+
+  @change_words(language, side => { side.paragraphs.remove(at) })
+}
+
 pub fn Pairing.confirm(edit self, version_read: Int) {
   claim succeeds
     == (version_read == old @version and not (old @en).is_empty() and not (old @fr).is_empty())
