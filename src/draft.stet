@@ -1,7 +1,7 @@
 // A notice as it's being edited. There's one list of pairings, and they hold the paragraphs. So a
 // paragraph can't be outside a pairing, and the languages can't have different orders.
-import json { Json }
 import ./language { Language }
+import ./lists
 import ./pairing { Pairing, PairingId }
 import ./paragraph { Paragraph, ParagraphId }
 import ./refusal { Refusal }
@@ -98,7 +98,7 @@ fn Draft.first_spot_after(self, pairing: Size, language: Language) -> Spot? {
 
 // Where an editor wants a paragraph: before another of theirs, or else last. If a pairing is named,
 // that's within it. Otherwise it's within the notice.
-pub data Place is Json { before: ParagraphId? = none, pairing: PairingId? = none }
+pub data Place { before: ParagraphId? = none, pairing: PairingId? = none }
 
 type Gap = before_pairing(Size) | inside(pairing: Size, index: Size)
 
@@ -257,4 +257,55 @@ proof fn merging_keeps_side(before: [Pairing], after: [Pairing], at: Int, langua
   prove identical(after, before[..at] + [after[at]] + before[at + 2..])
   prove after[at].side(language).words()
     == before[at].side(language).words() + before[at + 1].side(language).words()
+}
+
+// ## Moving
+
+// A paragraph that's alone on its side takes its counterparts along, unless the editor names
+// another pairing for it. One of several goes alone, since nothing says which translated words are
+// its own.
+pub fn Draft.move(edit self, language: Language, id: ParagraphId, version: Int, place: Place) {
+  claim confirms_nothing(old @pairings, @pairings)
+
+  from = @find_as_read(language, id, version)
+  is_alone = @pairings[from.pairing].side(language).paragraphs.size == 1
+  match @kept_inside(from, @gap(language, place)) {
+    :inside(at, index) if at == from.pairing => @pairings[at].reorder(language, from.index, index)
+    :before_pairing(at) if is_alone => lists.move_before(edit @pairings, from.pairing, at)
+    :inside(at, index) if is_alone and place.pairing is none => @carry_into(from, at, index)
+    gap => {
+      moved = copy @at(from)
+      @pairings[from.pairing].remove(language, from.index)
+      @put(language, gap, moved)
+      @drop_empty_pairings()
+    }
+  }
+}
+
+// A paragraph that only moves to the start or the end of its own pairing stays in it.
+fn Draft.kept_inside(self, from: Spot, gap: Gap) -> Gap {
+  :before_pairing(at) = gap else return gap
+  if at == from.pairing { return :inside(at, 0) }
+
+  following = @first_spot_after(from.pairing, from.language)?.pairing else @pairings.size
+  if at != following { return gap }
+  :inside(from.pairing, @pairings[from.pairing].side(from.language).paragraphs.size)
+}
+
+// A paragraph that lands among another pairing's can't keep one of its own, so the two become one.
+fn Draft.carry_into(edit self, from: Spot, target: Size, index: Size) {
+  carried = @pairings.remove(from.pairing)
+  edit host = @pairings[if target > from.pairing { target - 1 } else { target }]
+  last = host.side(from.language).paragraphs.size
+  host.absorb(carried)
+  host.reorder(from.language, last, index)
+}
+
+// Moves both languages, to just before another pairing or else last.
+pub fn Draft.move_pairing(edit self, id: PairingId, before: PairingId?) {
+  claim is_permutation(@pairings, old @pairings)
+
+  from = @find_pairing(id)
+  at = if before is some(next) { @find_pairing(next) } else { @pairings.size }
+  lists.move_before(edit @pairings, from, at)
 }

@@ -120,3 +120,60 @@ test "a stale paragraph is still stale when it's split or joined" {
   notice.join_texts("A", "B")
   expect sketch_of(notice) == "A B*,C*|a,z"
 }
+
+// ## Moving
+
+fn after_moving(text: Str, before: Str?, beside: Str?) -> Text {
+  var notice = drawn("A|a / B,C|b / |x / D|d")
+  notice.move(:en, id_of(notice, text), 1, notice.place(before, beside))
+  sketch_of(notice)
+}
+
+test "a paragraph that's alone on its side takes its translation along" {
+  expect after_moving("A", none, none) == "B,C|b / |x / D|d / A|a"
+  expect after_moving("A", "D", none) == "B,C|b / |x / A|a / D|d"
+  expect after_moving("D", "A", none) == "D|d / A|a / B,C|b / |x"
+  expect after_moving("A", "C", none) == "B,A,C|b*,a* / |x / D|d"
+  expect after_moving("D", "C", none) == "A|a / B,D,C|b*,d* / |x"
+}
+
+test "one of several paragraphs moves alone, and marks what it leaves" {
+  expect after_moving("B", "A", none) == "B| / A|a / C|b* / |x / D|d"
+  expect after_moving("C", none, none) == "A|a / B|b* / |x / D|d / C|"
+}
+
+test "a move to either end of a pairing stays in it" {
+  expect after_moving("C", "B", none) == "A|a / C,B|b* / |x / D|d"
+  expect after_moving("B", "D", none) == "A|a / C,B|b* / |x / D|d"
+}
+
+test "a move that changes no order marks nothing" {
+  (text, before) =
+    each(("A", some("A")), ("A", some("B")), ("B", some("C")), ("C", some("D")), ("D", none))
+  expect after_moving(text, before, none) == "A|a / B,C|b / |x / D|d"
+}
+
+test "naming a pairing moves the paragraph into it, without its translation" {
+  expect after_moving("A", none, "x") == "|a* / B,C|b / A*|x* / D|d"
+  expect after_moving("C", "D", "d") == "A|a / B|b* / |x / C,D|d*"
+}
+
+test "two drafts that were written apart can be paired" {
+  var notice = drawn("A| / |a")
+  notice.move(:fr, id_of(notice, "a"), 1, notice.place(beside: "A"))
+  expect sketch_of(notice) == "A*|a*"
+}
+
+test "a stale paragraph is still stale after a move" {
+  var notice = drawn("A,B|a / C|c")
+  notice.rewrite(:fr, id_of(notice, "a"), 1, words_of("z"))
+  notice.move(:en, id_of(notice, "B"), 1, notice.place(beside: "c"))
+  expect sketch_of(notice) == "A*|z* / C,B*|c*"
+}
+
+test "a whole pairing moves without going stale" {
+  var notice = drawn("A|a / B,C|b / D|d")
+  notice.move_pairing(pairing_of(notice, "B"), pairing_of(notice, "A"))
+  notice.move_pairing(pairing_of(notice, "A"), none)
+  expect sketch_of(notice) == "B,C|b / D|d / A|a"
+}

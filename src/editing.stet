@@ -17,6 +17,8 @@ pub fn add_routes(edit router: http.Router<Text>) {
   router.change("DELETE /notices/:notice_id/paragraphs/:id", remove)
   router.change("POST /notices/:notice_id/paragraphs/:id/split", split)
   router.change("POST /notices/:notice_id/paragraphs/:id/join", join)
+  router.change("POST /notices/:notice_id/paragraphs/:id/move", move)
+  router.change("POST /notices/:notice_id/pairings/:id/move", move_pairing)
 }
 
 // Where a paragraph is after a change, and the version to send with the next one.
@@ -74,4 +76,23 @@ fn join(editor: Editor, edit tx: Tx, notice_id: Int, id: ParagraphId, sent: Join
     notice.join(editor.language, id, sent.version, sent.next, sent.next_version)
     placed(notice, id)
   })
+}
+
+data Move is Json { version: Int, before: ParagraphId? = none, pairing: PairingId? = none }
+
+fn move(editor: Editor, edit tx: Tx, notice_id: Int, id: ParagraphId, sent: Move) -> Placed {
+  store.change(edit tx, notice_id, notice => {
+    notice.move(editor.language, id, sent.version, Place {
+      before: sent.before,
+      pairing: sent.pairing,
+    })
+
+    placed(notice, id)
+  })
+}
+
+data PairingMove is Json { before: PairingId? = none }
+
+fn move_pairing(_: Editor, edit tx: Tx, notice_id: Int, id: PairingId, sent: PairingMove) {
+  store.change(edit tx, notice_id, notice => notice.move_pairing(id, sent.before))
 }

@@ -288,3 +288,27 @@ test "two editors can join across the same pairing at once" {
     expect statuses == [200, 200] and team.sketch() == "A B,C|a,b c"
   })
 }
+
+// ## Moving
+
+fn move(editor: TestClient, seen: ParagraphView, before: ParagraphView) -> Reply {
+  body = json.object().put("version", seen.version).put("before", before.id).finish()
+  editor.post("/notices/1/paragraphs/{seen.id}/move", body)
+}
+
+test "a move in one language keeps the pairings in one order" {
+  with_server(() => {
+    team = Team.with_confirmed(["A", "B C", "D"])
+    expect move(team.french, team.paragraph("d"), team.paragraph("a")).status() == 200
+    expect team.sketch() == "D|d / A|a / B C|b c"
+
+    _ = split(team.english, team.paragraph("B C"), 1)
+    first = team.view().pairings[0].id
+    expect team.reviser.post("/notices/1/pairings/{first}/move", `{}`).status() == 403
+    expect team.english.post("/notices/1/pairings/{first}/move", `{}`).status() == 204
+    expect team.sketch() == "A|a / B,C|b c / D|d"
+
+    expect move(team.english, team.paragraph("C"), team.paragraph("A")).status() == 200
+    expect team.sketch() == "C| / A|a / B|b c* / D|d"
+  })
+}

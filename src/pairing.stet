@@ -3,6 +3,7 @@
 import json { Json }
 import sql { Row }
 import ./language { Language }
+import ./lists
 import ./paragraph { Paragraph, ParagraphId }
 import ./refusal { Refusal }
 import ./words { Words }
@@ -40,6 +41,7 @@ fn Side.split(edit self, at: Size, word: Size, id: ParagraphId) {
 
   rest = @paragraphs[at].split_off(word, id)
   @paragraphs.insert(at + 1, rest)
+  proof one_break_keeps_words(old self, self, at)
 }
 
 fn Side.join(edit self, at: Size) {
@@ -49,6 +51,20 @@ fn Side.join(edit self, at: Size) {
 
   next = @paragraphs.remove(at + 1)
   @paragraphs[at].append(next)
+  proof one_break_keeps_words(self, old self, at)
+}
+
+proof fn one_break_keeps_words(joined: Side, parted: Side, at: Int) {
+  require 0 <= at < joined.paragraphs.size and parted.paragraphs.size == joined.paragraphs.size + 1
+  require identical(parted.paragraphs[..at], joined.paragraphs[..at])
+  require identical(parted.paragraphs[at + 2..], joined.paragraphs[at + 1..])
+  require joined.paragraphs[at].words
+    == parted.paragraphs[at].words + parted.paragraphs[at + 1].words
+  claim joined.words() == parted.words()
+
+  (whole, parts) = (joined.paragraphs, parted.paragraphs)
+  prove identical(whole, whole[..at] + [whole[at]] + whole[at + 1..])
+  prove identical(parts, whole[..at] + [parts[at]] + [parts[at + 1]] + whole[at + 1..])
 }
 
 fn Side.append(edit self, take next: Side) {
@@ -141,6 +157,20 @@ pub fn Pairing.remove(edit self, language: Language, at: Size) {
   claim @has_stale_counterparts(language) and @version > old @version
 
   @change_words(language, side => { side.paragraphs.remove(at) })
+}
+
+// Moves a paragraph to just before the one that's now at `before`, or last if that's the side's
+// size.
+pub fn Pairing.reorder(edit self, language: Language, from: Size, before: Size) {
+  require from < @side(language).paragraphs.size and before <= @side(language).paragraphs.size
+  claim if before == from or before == from + 1 {
+    identical(self, old self)
+  } else {
+    @has_stale_counterparts(language) and @version > old @version
+  }
+
+  if before == from or before == from + 1 { return }
+  @change_words(language, side => lists.move_before(edit side.paragraphs, from, before))
 }
 
 pub fn Pairing.confirm(edit self, version_read: Int) {

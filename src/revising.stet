@@ -1,4 +1,4 @@
-// The routes that act on a whole pairing.
+// The routes by which revisers confirm pairings.
 import json { Json }
 import server/db { Tx }
 import server/http
