@@ -309,3 +309,26 @@ pub fn Draft.move_pairing(edit self, id: PairingId, before: PairingId?) {
   at = if before is some(next) { @find_pairing(next) } else { @pairings.size }
   lists.move_before(edit @pairings, from, at)
 }
+
+// ## Regrouping, by a reviser
+
+pub fn Draft.merge(edit self, id: PairingId, next_id: PairingId) {
+  claim every language: Language { keeps_words_and_marks(old @pairings, @pairings, language) }
+
+  at = @find_pairing(id)
+  if @find_pairing(next_id) != at + 1 { fail Refusal.not_adjacent }
+  @merge_with_next(at)
+}
+
+// The pairing keeps `en` English and `fr` French paragraphs. Returns the one that has the rest.
+pub fn Draft.divide(edit self, id: PairingId, version: Int, en: Size, fr: Size) -> PairingId {
+  claim every language: Language { keeps_words_and_marks(old @pairings, @pairings, language) }
+
+  at = @find_pairing(id)
+  rest_id = PairingId(@new_id())
+  rest = @pairings[at].divide(version, en, fr, rest_id)
+  @pairings.insert(at + 1, rest)
+  proof merging_keeps_side(@pairings, old @pairings, at, :en)
+  proof merging_keeps_side(@pairings, old @pairings, at, :fr)
+  rest_id
+}

@@ -177,3 +177,27 @@ test "a whole pairing moves without going stale" {
   notice.move_pairing(pairing_of(notice, "A"), none)
   expect sketch_of(notice) == "B,C|b / D|d / A|a"
 }
+
+// ## Regrouping
+
+test "a pairing is merged only with the next" {
+  var notice = drawn("A|a / B|b / C|c")
+  (first, second, third) =
+    (pairing_of(notice, "A"), pairing_of(notice, "B"), pairing_of(notice, "C"))
+  expect notice.merge(first, each(first, third)) fails :not_adjacent
+  expect notice.merge(second, first) fails :not_adjacent
+  notice.merge(first, second)
+  expect sketch_of(notice) == "A,B|a,b / C|c" and notice.pairings[0].is_confirmed()
+}
+
+test "dividing leaves both languages in each half, and clears nothing" {
+  var notice = drawn("A,B,C|a,b")
+  notice.rewrite(:en, id_of(notice, "A"), 1, words_of("Z"))
+  (id, version) = (notice.pairings[0].id, notice.pairings[0].version)
+  (en, fr) = each((0, 1), (1, 0), (3, 1), (1, 2))
+  expect notice.divide(id, version, en, fr) fails :half_is_one_sided
+  expect notice.divide(id, version - 1, 2, 1) fails :changed_since_read
+
+  _ = notice.divide(id, version, 2, 1)
+  expect sketch_of(notice) == "Z,B|a* / C|b*"
+}

@@ -312,3 +312,26 @@ test "a move in one language keeps the pairings in one order" {
     expect team.sketch() == "C| / A|a / B|b c* / D|d"
   })
 }
+
+// ## Regrouping
+
+test "a reviser merges and divides pairings" {
+  with_server(() => {
+    team = Team.with_confirmed(["A", "B", "C"])
+    ids = team.view().pairings.map(row => row.id)
+    path = "/notices/1/pairings/{ids[0]}"
+    merge = json.object().put("next", ids[1]).finish()
+    expect team.english.post("{path}/merge", merge).status() == 403
+    expect team.reviser.post("{path}/merge", merge).status() == 204
+    expect team.sketch() == "A,B|a,b / C|c"
+
+    division = json.object()
+      .put("version", team.view().pairings[0].version)
+      .put("en", 1)
+      .put("fr", 1)
+      .finish()
+    expect team.french.post("{path}/divide", division).status() == 403
+    second = team.reviser.post("{path}/divide", division).int_at("second")
+    expect team.sketch() == "A|a / B|b / C|c" and Int(team.view().pairings[1].id) == second
+  })
+}

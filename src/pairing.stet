@@ -72,6 +72,12 @@ fn Side.append(edit self, take next: Side) {
   @paragraphs.append(next.paragraphs)
 }
 
+fn Side.split_off(edit self, at: Size) -> Side {
+  require at <= @paragraphs.size
+
+  Side { paragraphs: @paragraphs.split_off(at), needs_look: @needs_look }
+}
+
 pub type Pairing {
   pub readonly id: PairingId,
   pub readonly version: Int,  // It rises whenever the paragraphs or their marks change.
@@ -226,6 +232,29 @@ pub fn Pairing.absorb(edit self, take next: Pairing) {
   @en.append(next.en)
   @fr.append(next.fr)
   @version += 1
+}
+
+// Keeps this many paragraphs in each language, and returns the rest as a new pairing. Nothing says
+// which half a change was in, so a side that needed a look needs one in both.
+pub fn Pairing.divide(edit self, version_read: Int, en: Size, fr: Size, id: PairingId) -> Pairing {
+  claim if succeeds {
+    version_read == old @version and every language: Language {
+      identical(
+        @side(language).paragraphs + result.side(language).paragraphs,
+        (old self).side(language).paragraphs,
+      )
+        and @side(language).needs_look == (old self).side(language).needs_look
+        and result.side(language).needs_look == (old self).side(language).needs_look
+    }
+  }
+
+  if version_read != @version { fail Refusal.changed_since_read }
+  if not (0 < en < @en.paragraphs.size and 0 < fr < @fr.paragraphs.size) {
+    fail Refusal.half_is_one_sided
+  }
+
+  @version += 1
+  Pairing { id, version: 1, en: @en.split_off(en), fr: @fr.split_off(fr) }
 }
 
 pub type Status =
