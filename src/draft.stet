@@ -3,11 +3,12 @@
 import ./language { Language }
 import ./lists
 import ./pairing { Pairing, PairingId }
-import ./paragraph { Paragraph, ParagraphId }
+import ./paragraph { CommentId, Paragraph, ParagraphId }
 import ./refusal { Refusal }
+import ./spans { Span }
 import ./words { Words }
 
-// Pairings and paragraphs take their ids from one counter, so an id is never used again.
+// Pairings, paragraphs and comments take their ids from one counter, so an id is never used again.
 pub type Draft { pub readonly pairings: List<Pairing> = [], pub readonly last_id: Int = 0 }
 
 pub fn Draft.empty() -> Draft { Draft {} }
@@ -331,4 +332,24 @@ pub fn Draft.divide(edit self, id: PairingId, version: Int, en: Size, fr: Size) 
   proof merging_keeps_side(@pairings, old @pairings, at, :en)
   proof merging_keeps_side(@pairings, old @pairings, at, :fr)
   rest_id
+}
+
+// ## Comments
+
+// Puts a new comment on some words of a paragraph in either language. With no `end`, they run to
+// the paragraph's. Returns the comment's id, and those words.
+pub fn Draft.comment(
+  edit self,
+  id: ParagraphId,
+  version: Int,
+  start: Size,
+  end: Size?,
+) -> (CommentId, Text) {
+  spot = @find_as_read(@find(id).language, id, version)
+  stop = end else @at(spot).words.size
+  if not (start < stop <= @at(spot).words.size) { fail Refusal.not_in_paragraph }
+
+  comment = CommentId(@new_id())
+  @pairings[spot.pairing].attach(spot.language, spot.index, comment, Span { start, end: stop })
+  (comment, words.spell(@at(spot).words[start..stop]))
 }

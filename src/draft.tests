@@ -201,3 +201,38 @@ test "dividing leaves both languages in each half, and clears nothing" {
   _ = notice.divide(id, version, 2, 1)
   expect sketch_of(notice) == "Z,B|a* / C|b*"
 }
+
+// ## Comments
+
+fn Draft.commented_words(self, id: CommentId) -> List<Text> {
+  @pairings.flat_map(row => row.en.paragraphs + row.fr.paragraphs).filter_map(each => {
+    span = try each.comments.get(id)
+    words.spell(each.words[span.start..span.end])
+  })
+}
+
+test "a comment stays on its words through a split, a join, a move and a rewrite" {
+  var notice = drawn("Z|z / A B C D|a")
+  (comment, quote) = notice.comment(id_of(notice, "A B C D"), 1, 1, 3)
+  expect quote == "B C" and notice.pairings.all(row => row.is_confirmed())
+
+  _ = notice.split(:en, id_of(notice, "A B C D"), 1, 2)
+  expect notice.commented_words(comment) == ["B", "C"]
+  notice.join_texts("A B", "C D")
+  notice.join_texts("Z", "A B C D")
+  expect notice.commented_words(comment) == ["B C"]
+
+  _ = notice.split(:en, id_of(notice, "Z A B C D"), 2, 2)
+  notice.move(:en, id_of(notice, "B C D"), 1, notice.place("Z A"))
+  notice.rewrite(:en, id_of(notice, "B C D"), 1, words_of("Y B C"))
+  expect notice.commented_words(comment) == ["B C"]
+}
+
+test "a comment is on words that are there, as its author read them" {
+  var notice = drawn("A B|a")
+  id = id_of(notice, "A B")
+  (start, end) = each((1, 1), (1, 0), (0, 3))
+  expect notice.comment(id, 1, start, end) fails :not_in_paragraph
+  expect notice.comment(id, 2, 0, 1) fails :changed_since_read
+  expect notice.comment(id, 1, 0, none).1 == "A B"
+}

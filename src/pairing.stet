@@ -4,8 +4,9 @@ import json { Json }
 import sql { Row }
 import ./language { Language }
 import ./lists
-import ./paragraph { Paragraph, ParagraphId }
+import ./paragraph { CommentId, Paragraph, ParagraphId }
 import ./refusal { Refusal }
+import ./spans { Span }
 import ./words { Words }
 
 pub type PairingId = distinct Int
@@ -177,6 +178,14 @@ pub fn Pairing.reorder(edit self, language: Language, from: Size, before: Size) 
 
   if before == from or before == from + 1 { return }
   @change_words(language, side => lists.move_before(edit side.paragraphs, from, before))
+}
+
+// A comment isn't a change, so it leaves the versions as they are.
+pub fn Pairing.attach(edit self, language: Language, at: Size, comment: CommentId, span: Span) {
+  require at < @side(language).paragraphs.size
+
+  edit side = if language == :en { @en } else { @fr }
+  side.paragraphs[at].comments[comment] = span
 }
 
 pub fn Pairing.confirm(edit self, version_read: Int) {

@@ -8,6 +8,7 @@ pub table Refusal    | status: u16 | message: Literal {
   not_in_pairing     | 409         | "that paragraph isn't in that pairing"
   changed_since_read | 409         | "it has changed since you read it"
   not_between_words  | 422         | "a split needs a word on each side"
+  not_in_paragraph   | 422         | "a comment needs one or more of the paragraph's words"
   half_is_one_sided  | 422         | "each half needs a paragraph in both languages"
   not_adjacent       | 409         | "the second doesn't come straight after the first"
   one_sided          | 409         | "the pairing has no paragraph in one of the languages"

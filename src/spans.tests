@@ -1,0 +1,42 @@
+import sim
+import ./sketch { words_of }
+
+// The span is in brackets, both in `marked` and in the result.
+fn followed(marked: Str, rewritten: Str) -> Text {
+  shown = words_of(marked)
+  start = shown.find_where(word => word.starts_with("[")) else panic("no span starts")
+  last = shown.find_where(word => word.ends_with("]")) else panic("no span ends")
+  before = words_of(marked.replace("[", "").replace("]", ""))
+  after = words_of(rewritten)
+
+  span = Rewrite(before, after).follow(Span { start, end: last + 1 })
+  inside = "[{words.spell(after[span.start..span.end])}]"
+  words.spell(after[..span.start] + [inside] + after[span.end..])
+}
+
+test followed {
+  "closed [on Monday] only", "now closed on Monday"    => "now closed [on Monday]"
+  "closed [on Monday] only", "closed on Easter Monday only" => "closed [on Easter Monday] only"
+  "closed on [Mondy] only", "closed on Monday morning only" => "closed on [Monday morning] only"
+  "[closed on Monday] only", "on Monday only"          => "[on Monday] only"
+  "closed [on Monday] only", "closed only"             => "[closed only]"
+  "a [b] c", "x y"                                     => "[x y]"
+  "[Pay now.] The road is shut.", "The road is shut. Pay now." => "The road is shut. [Pay now.]"
+  "the road and [the] bridge", "the road and a bridge" => "the road and [a] bridge"
+  "a b [a] c", "z a b a c"                             => "z a b [a] c"
+}
+
+type Letter = a | b | c
+type Letters = List<Letter> where it.size > 0
+
+fn spelled(letters: Letters) -> Words { Words(letters.map(letter => Text(letter.name))) }
+
+test "a span always lands inside the new words, and stays put if they're the same" (
+  before: Letters,
+  after: Letters,
+) {
+  start = Sim.below(before.size)
+  span = Span { start, end: start + 1 + Sim.below(before.size - start) }
+  expect Rewrite(spelled(before), spelled(after)).follow(span).end <= after.size
+  expect Rewrite(spelled(before), spelled(before)).follow(span) == span
+}
