@@ -10,4 +10,4 @@ limits src/main.stet
   nobody may use db.unchecked
 
   // A draft's rows are only written by store.change, which locks their notice.
-  only src/store may use src/access.pairings, src/access.paragraphs
+  only src/store may use src/access.pairings, src/access.paragraphs, src/access.anchors

@@ -74,15 +74,15 @@ pub fn account_id(caller: SignedIn<Text>) -> Int {
 // Everyone who's signed in works for the same publisher, so notices have no owner.
 
 pub type Accounts {}
-
-Accounts is tables.OfMember {
-  name = "account"
-  member_column = "id"
-}
+Accounts is tables.Shared { name = "account" }
 
 pub fn accounts(admin: Staff<Text>) -> sql.Writable<Accounts, sql.Everyone> {
   Accounts.whole().for_staff(admin)
 }
+
+pub data AccountName is Row { id: Int, name: Text }
+
+pub fn account_names() -> sql.Rows<AccountName> { "select id, name from {Accounts.rows()}" }
 
 pub type Notices {}
 Notices is tables.Shared { name = "notice" }
@@ -101,4 +101,18 @@ Paragraphs is tables.Shared { name = "paragraph" }
 
 pub fn paragraphs(notice_id: Int) -> sql.Writable<Paragraphs, sql.Everyone> {
   Paragraphs.rows().where("notice_id = {notice_id}")
+}
+
+pub type Anchors {}
+Anchors is tables.Shared { name = "anchor" }
+
+pub fn anchors(notice_id: Int) -> sql.Writable<Anchors, sql.Everyone> {
+  Anchors.rows().where("notice_id = {notice_id}")
+}
+
+pub type Comments {}
+Comments is tables.Shared { name = "comment" }
+
+pub fn comments(notice_id: Int) -> sql.Writable<Comments, sql.Everyone> {
+  Comments.rows().where("notice_id = {notice_id}")
 }

@@ -52,5 +52,30 @@ pub Migrations is db.Schema {
           unique (notice_id, pairing_id, language, position) deferrable initially deferred)
         """,
     ),
+    // A comment has an anchor in each paragraph that has some of its words.
+    db.step(
+      "create_comment_and_anchor",
+      """
+        create table comment (
+          notice_id bigint not null references notice,
+          id bigint not null,
+          author_id bigint not null references account,
+          text text not null,
+          quote text not null,
+          is_resolved boolean not null default false,
+          created_at timestamptz not null default now(),
+          primary key (notice_id, id));
+        create table anchor (
+          notice_id bigint not null,
+          paragraph_id bigint not null,
+          comment_id bigint not null,
+          start_word bigint not null,
+          end_word bigint not null,
+          check (0 <= start_word and start_word < end_word),
+          primary key (notice_id, paragraph_id, comment_id),
+          foreign key (notice_id, paragraph_id) references paragraph,
+          foreign key (notice_id, comment_id) references comment deferrable initially deferred)
+        """,
+    ),
   ]
 }

@@ -10,6 +10,7 @@ import server/db { Db, Tx }
 import server/http
 import ./access { Role }
 import ./accounts
+import ./comments
 import ./database
 import ./editing
 import ./notices
@@ -20,6 +21,7 @@ fn add_routes(edit router: http.Router<Text>) {
   notices.add_routes(edit router)
   editing.add_routes(edit router)
   revising.add_routes(edit router)
+  comments.add_routes(edit router)
   router.health("/healthz", () => true)
 }
 

@@ -6,6 +6,7 @@ import server/db { Schema }
 import server/scenarios { Reply, TestClient, anonymous, as_user, kill, start }
 import server/test_db
 import ./view { PairingView, ParagraphView, SideView, View }
+import ./words
 
 with scenarios
 
@@ -333,5 +334,59 @@ test "a reviser merges and divides pairings" {
     expect team.french.post("{path}/divide", division).status() == 403
     second = team.reviser.post("{path}/divide", division).int_at("second")
     expect team.sketch() == "A|a / B|b / C|c" and Int(team.view().pairings[1].id) == second
+  })
+}
+
+// ## Comments
+
+fn comment(client: TestClient, seen: ParagraphView, start: Int, end: Int) -> Reply {
+  body = json.object().put("version", seen.version).put("text", "Check this.")
+  client.post(
+    "/notices/1/paragraphs/{seen.id}/comments",
+    body.put("start", start).put("end", end).finish(),
+  )
+}
+
+fn Team.commented_words(self) -> List<Text> {
+  all = @view().pairings.flat_map(row => row.en.paragraphs + row.fr.paragraphs)
+  all.flat_map(each => {
+    each.comments.map(anchor => words.spell(words.of_spelling(each.text)[anchor.start..anchor.end]))
+  })
+}
+
+test "a comment follows its words, and outlasts them" {
+  with_server(() => {
+    team = Team.with_confirmed(["A", "B C D"])
+    revision = team.view().revision
+    expect comment(team.french, team.paragraph("B C D"), 1, 4).text_at("code") == "not_in_paragraph"
+    expect comment(team.french, team.paragraph("B C D"), 1, 3).status() == 201
+    expect team.view().revision == revision and team.sketch() == "A|a / B C D|b c d"
+
+    _ = join(team.english, team.paragraph("A"), team.paragraph("B C D"))
+    expect team.commented_words() == ["C D"]
+    _ = split(team.english, team.paragraph("A B C D"), 3)
+    _ = rewrite(team.english, team.paragraph("A B C"), "A C")
+    expect team.commented_words() == ["C", "D"]
+
+    _ = remove(team.english, team.paragraph("A C"))
+    _ = remove(team.english, team.paragraph("D"))
+    expect team.commented_words().is_empty()
+    expect team.view().comments.map(each => "{each.author} on {each.quote}: {each.text}")
+      == ["luc on C D: Check this."]
+  })
+}
+
+test "a comment is resolved and reopened within its own notice" {
+  with_server(() => {
+    team = Team.with_confirmed(["A"])
+    id = comment(team.reviser, team.paragraph("a"), 0, 1).int_at("id")
+    _ = team.english.post("/notices", `{"name":"Ferries"}`)
+    expect team.french.patch("/notices/2/comments/{id}", `{"is_resolved":true}`).status() == 404
+
+    for is_resolved in [true, false] {
+      body = json.object().put("is_resolved", is_resolved).finish()
+      expect team.french.patch("/notices/1/comments/{id}", body).status() == 204
+      expect team.view().comments[0].is_resolved == is_resolved
+    }
   })
 }

@@ -6,8 +6,9 @@ import ./access
 import ./draft { Draft }
 import ./language { Language }
 import ./pairing { Pairing, PairingId, Side }
-import ./paragraph { Paragraph, ParagraphId }
+import ./paragraph { CommentId, Paragraph, ParagraphId }
 import ./refusal { Refusal }
+import ./spans { Span }
 import ./words
 
 // The revision rises with each change to the draft's paragraphs, their order or their marks.
@@ -58,13 +59,25 @@ data ParagraphRow is Row {
   is_out_of_date: Bool,
 }
 
-// Each list is in order of position.
-data Rows { pairings: List<PairingRow> = [], paragraphs: List<ParagraphRow> = [] }
+data AnchorRow is Row {
+  notice_id: Int,
+  paragraph_id: ParagraphId,
+  comment_id: CommentId,
+  start_word: Size,
+  end_word: Size,
+}
+
+data Rows {
+  pairings: List<PairingRow> = [],
+  paragraphs: List<ParagraphRow> = [],
+  anchors: List<AnchorRow> = [],
+}
 
 fn load_rows(edit tx: Tx, id: Int) -> Rows {
   Rows {
     pairings: tx.all<PairingRow>("select * from {access.pairings(id)} order by position"),
     paragraphs: tx.all<ParagraphRow>("select * from {access.paragraphs(id)} order by position"),
+    anchors: tx.all<AnchorRow>("select * from {access.anchors(id)} order by comment_id"),
   }
 }
 
@@ -80,12 +93,26 @@ fn save_rows(edit tx: Tx, id: Int, before: Rows, after: Rows) {
       text = excluded.text, version = excluded.version, is_out_of_date = excluded.is_out_of_date
     """)
 
+  save_anchors(edit tx, id, before.anchors, after.anchors)
+
   // These come last, once no paragraph that's kept still refers to a pairing that has gone.
   gone_paragraphs =
     not_among(after.paragraphs.map(row => row.id), before.paragraphs.map(row => row.id))
   tx.execute("delete from {access.paragraphs(id)} where id = any({gone_paragraphs})")
   gone_pairings = not_among(after.pairings.map(row => row.id), before.pairings.map(row => row.id))
   tx.execute("delete from {access.pairings(id)} where id = any({gone_pairings})")
+}
+
+fn save_anchors(edit tx: Tx, id: Int, before: [AnchorRow], after: [AnchorRow]) {
+  gone = not_among(after, before)
+  (paragraph_ids, comment_ids) =
+    (gone.map(row => row.paragraph_id), gone.map(row => row.comment_id))
+  tx.execute("""
+    delete from {access.anchors(id)} where (paragraph_id, comment_id) in
+      (select * from unnest({paragraph_ids}::bigint[], {comment_ids}::bigint[]))
+    """)
+
+  _ = tx.insert_all(access.anchors(id), not_among(before, after))
 }
 
 fn not_among<R: Key + Copy + Owned>(known: [R], rows: [R]) -> List<R> {
@@ -96,6 +123,14 @@ fn not_among<R: Key + Copy + Owned>(known: [R], rows: [R]) -> List<R> {
 // ## Between rows and drafts
 
 fn notice_of(notice: NoticeRow, rows: Rows) -> Notice {
+  var anchors = Map<ParagraphId, Map<CommentId, Span>>()
+  for row in rows.anchors {
+    anchors.get_or_insert(row.paragraph_id, Map())[row.comment_id] = Span {
+      start: row.start_word,
+      end: row.end_word,
+    }
+  }
+
   var sides = Map<(PairingId, Language), List<Paragraph>>()
   for row in rows.paragraphs {
     sides.get_or_insert((row.pairing_id, row.language), []).push(Paragraph {
@@ -103,6 +138,7 @@ fn notice_of(notice: NoticeRow, rows: Rows) -> Notice {
       words: words.of_spelling(row.text),
       version: row.version,
       is_out_of_date: row.is_out_of_date,
+      comments: anchors.swap_remove(row.id) else Map(),
     })
   }
 
@@ -151,9 +187,21 @@ fn rows_of(notice_id: Int, saved: Draft) -> Rows {
           version: paragraph.version,
           is_out_of_date: paragraph.is_out_of_date,
         })
+
+        rows.anchors.append(anchors_of(notice_id, paragraph))
       }
     }
   }
 
   rows
+}
+
+fn anchors_of(notice_id: Int, saved: Paragraph) -> List<AnchorRow> {
+  saved.comments.map((comment_id, span) => AnchorRow {
+    notice_id,
+    paragraph_id: saved.id,
+    comment_id,
+    start_word: span.start,
+    end_word: span.end,
+  })
 }

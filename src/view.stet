@@ -1,21 +1,40 @@
 // The side-by-side view of a notice.
 import json { Json }
+import ./comments { Comment }
 import ./pairing { Pairing, PairingId, Side, Status }
-import ./paragraph { Paragraph, ParagraphId }
+import ./paragraph { CommentId, Paragraph, ParagraphId }
 import ./store { Notice }
 import ./words
 
-pub data View is Json { id: Int, name: Text, revision: Int, pairings: List<PairingView> }
+pub data View is Json {
+  id: Int,
+  name: Text,
+  revision: Int,
+  pairings: List<PairingView>,
+  comments: List<Comment>,
+}
+
 pub data PairingView { id: PairingId, version: Int, status: Status, en: SideView, fr: SideView }
 pub data SideView { needs_look: Bool, paragraphs: List<ParagraphView> }
-pub data ParagraphView { id: ParagraphId, version: Int, text: Text, is_out_of_date: Bool }
 
-pub fn View.of(notice: Notice) -> View {
+pub data ParagraphView {
+  id: ParagraphId,
+  version: Int,
+  text: Text,
+  is_out_of_date: Bool,
+  comments: List<Anchor>,
+}
+
+// The words of a paragraph that a comment is on.
+pub data Anchor { id: CommentId, start: Size, end: Size }
+
+pub fn View.of(notice: Notice, take comments: List<Comment>) -> View {
   View {
     id: notice.id,
     name: notice.name,
     revision: notice.revision,
     pairings: notice.draft.pairings.map(pairing_view),
+    comments,
   }
 }
 
@@ -39,5 +58,6 @@ fn paragraph_view(shown: Paragraph) -> ParagraphView {
     version: shown.version,
     text: words.spell(shown.words),
     is_out_of_date: shown.is_out_of_date,
+    comments: shown.comments.map((id, span) => Anchor { id, start: span.start, end: span.end }),
   }
 }
