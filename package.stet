@@ -11,3 +11,4 @@ limits src/main.stet
 
   // A draft's rows are only written by store.change, which locks their notice.
   only src/store may use src/access.pairings, src/access.paragraphs, src/access.anchors
+  only src/publishing may use src/access.editions

@@ -116,3 +116,10 @@ Comments is tables.Shared { name = "comment" }
 pub fn comments(notice_id: Int) -> sql.Writable<Comments, sql.Everyone> {
   Comments.rows().where("notice_id = {notice_id}")
 }
+
+pub type Editions {}
+Editions is tables.Shared { name = "edition" }
+
+pub fn editions(notice_id: Int) -> sql.Writable<Editions, sql.Everyone> {
+  Editions.rows().where("notice_id = {notice_id}")
+}

@@ -1,5 +1,6 @@
 // The tables.
 import server/db
+import server/db_rules
 import server/idempotency_sql
 
 pub type Migrations {}
@@ -77,5 +78,20 @@ pub Migrations is db.Schema {
           foreign key (notice_id, comment_id) references comment deferrable initially deferred)
         """,
     ),
+    db.step(
+      "create_edition",
+      """
+        create table edition (
+          notice_id bigint not null references notice,
+          revision bigint not null,
+          reviser_id bigint not null references account,
+          published_at timestamptz not null default now(),
+          en text[] not null,
+          fr text[] not null,
+          primary key (notice_id, revision))
+        """,
+    ),
+    db_rules.on_update("edition_is_final", "edition", "false"),
+    db_rules.on_delete("edition_is_kept", "edition", "false"),
   ]
 }

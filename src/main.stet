@@ -14,6 +14,7 @@ import ./comments
 import ./database
 import ./editing
 import ./notices
+import ./publishing
 import ./revising
 
 fn add_routes(edit router: http.Router<Text>) {
@@ -22,6 +23,7 @@ fn add_routes(edit router: http.Router<Text>) {
   editing.add_routes(edit router)
   revising.add_routes(edit router)
   comments.add_routes(edit router)
+  publishing.add_routes(edit router)
   router.health("/healthz", () => true)
 }
 

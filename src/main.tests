@@ -1,4 +1,5 @@
 // These tests run the real server beside an empty database, on a simulated network and clock.
+import error
 import json
 import keys { FakeKeys }
 import tasks
@@ -387,6 +388,106 @@ test "a comment is resolved and reopened within its own notice" {
       body = json.object().put("is_resolved", is_resolved).finish()
       expect team.french.patch("/notices/1/comments/{id}", body).status() == 204
       expect team.view().comments[0].is_resolved == is_resolved
+    }
+  })
+}
+
+// ## Publishing
+
+fn publish(client: TestClient, revision: Int) -> Reply {
+  client.post("/notices/1/publish", json.object().put("revision", revision).finish())
+}
+
+fn Team.publish(self) -> Reply { publish(@reviser, @view().revision) }
+
+fn published(query: Str = "") -> Text {
+  reply = anonymous().get("/published/1{query}")
+  "{reply.json_at("en")} {reply.json_at("fr")}"
+}
+
+test "an empty notice can't be published" {
+  with_server(() => {
+    team = Team()
+    expect team.reviser.get("/notices/1").json_at("blockers") == `[{"type":"empty_notice"}]`
+    expect team.publish().text_at("code") == "blocked"
+  })
+}
+
+test "the view lists every blocker, and publication waits for the last" {
+  with_server(() => {
+    team = Team.with_confirmed(["A", "B", "C", "D"])
+    for text in ["A", "C"] {
+      _ = rewrite(team.english, team.paragraph(text), "{text} too")
+    }
+
+    for text in ["b", "c"] {
+      _ = rewrite(team.french, team.paragraph(text), "{text} aussi")
+    }
+
+    _ = add(team.english, "E")
+    _ = add(team.french, "f")
+
+    shown = team.reviser.get("/notices/1")
+    expect List.filled_by(shown.int_at("blockers.size"), i => shown.text_at("blockers.{i}.status"))
+      == [
+        "french_out_of_date", "english_out_of_date", "both_rewritten", "french_missing",
+        "english_missing",
+      ]
+    expect shown.int_at("blockers.2.id") == shown.int_at("pairings.2.id")
+
+    _ = remove(team.english, team.paragraph("E"))
+    _ = remove(team.french, team.paragraph("f"))
+    for row in team.view().pairings[..3] {
+      expect team.publish().text_at("code") == "blocked"
+      expect anonymous().get("/published/1").status() == 404
+      _ = confirm(team.reviser, row)
+    }
+
+    expect team.view().blockers.is_empty()
+    expect publish(team.english, team.view().revision).status() == 403
+    expect team.publish().status() == 201
+    expect published() == `["A too","B","C too","D"] ["a","b aussi","c aussi","d"]`
+  })
+}
+
+test "an edition stays as it was while the draft moves on" {
+  with_server(() => {
+    team = Team.with_confirmed(["A", "B"])
+    first = team.publish().int_at("revision")
+    expect team.publish().text_at("code") == "already_published"
+
+    _ = move(team.english, team.paragraph("B"), team.paragraph("A"))
+    expect published() == `["A","B"] ["a","b"]` and team.view().published_revision == first
+    expect publish(team.reviser, first).text_at("code") == "changed_since_read"
+    expect team.publish().status() == 201
+    expect published() == `["B","A"] ["b","a"]`
+    expect published("?revision={first}") == `["A","B"] ["a","b"]`
+
+    with db.Pool = db.new_pool(), db.Db = test_db.of_scene() {
+      expect db.execute("update {access.editions(1)} set en = fr") fails error.Error {
+        status: 500,
+        ..,
+      }
+
+      expect db.execute("delete from {access.editions(1)}") fails error.Error { status: 500, .. }
+    }
+  })
+}
+
+test "a rewrite that races a publication isn't published" {
+  with_server(() => {
+    team = Team.with_confirmed(["A"])
+    (revision, seen) = (team.view().revision, team.paragraph("A"))
+    statuses = simulate(only: [], () => tasks.map_index(2, i => {
+      if i == 0 { return publish(team.reviser, revision).status() }
+      rewrite(team.english, seen, "Z").status()
+    }))
+
+    expect statuses[1] == 200 and team.sketch() == "Z|a*"
+    if statuses[0] == 201 {
+      expect published() == `["A"] ["a"]`
+    } else {
+      expect statuses[0] == 409 and anonymous().get("/published/1").status() == 404
     }
   })
 }

@@ -7,8 +7,6 @@ import server/owned
 import server/row
 import server/verbs { Verbs }
 import ./access { Editor }
-import ./comments
-import ./store
 import ./view { View }
 
 pub fn add_routes(edit router: http.Router<Text>) {
@@ -39,6 +37,4 @@ fn list_notices(_: SignedIn<Text>, paging: owned.Wanted<100>) -> Page<Listed> {
   db.page<Listed>(access.notices(), "id", paging.page())
 }
 
-fn show_notice(_: SignedIn<Text>, edit tx: Tx, id: Int) -> View {
-  View.of(store.read(edit tx, id), comments.of_notice(edit tx, id))
-}
+fn show_notice(_: SignedIn<Text>, edit tx: Tx, id: Int) -> View { View.read(edit tx, id) }

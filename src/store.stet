@@ -20,6 +20,12 @@ pub fn read(edit tx: Tx, id: Int) -> Notice {
   notice_of(row, load_rows(edit tx, id))
 }
 
+// Reads a notice, and keeps it from changing until the transaction ends.
+pub fn lock(edit tx: Tx, id: Int) -> Notice {
+  row = error.found(tx.find_for_update<NoticeRow>(access.notices(), id))
+  notice_of(row, load_rows(edit tx, id))
+}
+
 // Every change to a draft goes through here. It locks the notice first, so that changes take turns,
 // and each sees all of the last one.
 pub fn change<T: Owned>(edit tx: Tx, id: Int, apply: fn(edit Draft) -> T fails Refusal) -> T {

@@ -1,15 +1,20 @@
 // The side-by-side view of a notice.
 import json { Json }
+import server/db { Tx }
 import ./comments { Comment }
+import ./edition { Blocker }
 import ./pairing { Pairing, PairingId, Side, Status }
 import ./paragraph { CommentId, Paragraph, ParagraphId }
-import ./store { Notice }
+import ./publishing
+import ./store
 import ./words
 
 pub data View is Json {
   id: Int,
   name: Text,
   revision: Int,
+  published_revision: Int?,
+  blockers: List<Blocker>,
   pairings: List<PairingView>,
   comments: List<Comment>,
 }
@@ -28,13 +33,16 @@ pub data ParagraphView {
 // The words of a paragraph that a comment is on.
 pub data Anchor { id: CommentId, start: Size, end: Size }
 
-pub fn View.of(notice: Notice, take comments: List<Comment>) -> View {
+pub fn View.read(edit tx: Tx, id: Int) -> View {
+  notice = store.read(edit tx, id)
   View {
     id: notice.id,
     name: notice.name,
     revision: notice.revision,
+    published_revision: publishing.last_published_revision(edit tx, id),
+    blockers: edition.blockers(notice.draft),
     pairings: notice.draft.pairings.map(pairing_view),
-    comments,
+    comments: comments.of_notice(edit tx, id),
   }
 }
 

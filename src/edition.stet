@@ -1,0 +1,53 @@
+// What blocks a draft's publication, and the text that's published once nothing does.
+import json { Json }
+import ./draft { Draft }
+import ./language { Language }
+import ./pairing { PairingId, Status }
+import ./refusal { Refusal }
+import ./words
+
+pub type Blocker = empty_notice | pairing(Unconfirmed)
+pub data Unconfirmed { id: PairingId, status: Status }
+pub Blocker is Json { tag = :member("type") }
+
+pub fn blockers(notice: Draft) -> List<Blocker> {
+  claim result.is_empty() == is_ready(notice)
+  claim every each in notice.pairings {
+    each.is_confirmed() or result.has(:pairing(Unconfirmed { id: each.id, status: each.status() }))
+  }
+
+  if notice.pairings.is_empty() { return [:empty_notice] }
+  notice.pairings
+    .filter(each => not each.is_confirmed())
+    .map(each => :pairing(Unconfirmed { id: each.id, status: each.status() }))
+}
+
+pub spec fn is_ready(notice: Draft) -> Bool {
+  notice.pairings.size > 0 and every each in notice.pairings { each.is_confirmed() }
+}
+
+// Each language's paragraphs. Only a draft with no blockers can make one.
+pub type Edition { pub readonly en: List<Text>, pub readonly fr: List<Text> }
+
+pub fn Edition.of(notice: Draft) -> Edition {
+  claim succeeds == is_ready(notice)
+
+  // No reader is given a passage that's out of date, or that the other language's readers lack.
+  claim if succeeds {
+    every each in notice.pairings {
+      every language: Language {
+        not each.side(language).is_empty()
+          and every paragraph in each.side(language).paragraphs { not paragraph.is_out_of_date }
+      }
+    }
+  }
+
+  if not blockers(notice).is_empty() { fail Refusal.blocked }
+  Edition { en: texts(notice, :en), fr: texts(notice, :fr) }
+}
+
+fn texts(notice: Draft, language: Language) -> List<Text> {
+  notice.pairings.flat_map(each => {
+    each.side(language).paragraphs.map(paragraph => words.spell(paragraph.words))
+  })
+}
