@@ -3,8 +3,10 @@ import json { Json }
 import sql { Row }
 import server/db { Tx }
 import server/http { Created, SignedIn }
+import server/row
 import server/verbs { Verbs }
 import ./access
+import ./limits
 import ./paragraph { CommentId, ParagraphId }
 import ./store
 
@@ -49,6 +51,10 @@ fn add(
   (comment, quote) = store.change(edit tx, notice_id, notice => {
     notice.comment(id, new.version, new.start, new.end)
   })
+
+  // The change has locked the notice, so this count stays true.
+  count = row.required(tx.one<Int>("select count(*) from {access.comments(notice_id)}"))
+  limits.check_comments(count + 1)
 
   tx.execute("""
     insert into {access.comments(notice_id)} (notice_id, id, author_id, text, quote)

@@ -23,6 +23,8 @@ pub spec fn Span.has(self, word: Int) -> Bool { @start <= word < @end }
 pub type Rewrite {
   before: Words,
   after: Words,
+  spaced_before: Text,
+  spaced_after: Text,
 
   // For each old word, the new ones that stand for it. That's itself if it was kept, and otherwise
   // whatever is now between its kept neighbors, which may be nothing.
@@ -39,7 +41,7 @@ pub fn Rewrite.new(before: Words, after: Words) -> Rewrite {
   }
 
   successors.grow_to(before.size, (gap_start, after.size))
-  Rewrite { before, after, successors }
+  Rewrite { before, after, spaced_before: spaced(before), spaced_after: spaced(after), successors }
 }
 
 // A span stays on its words, or else goes to the ones that replaced them. If they were deleted, it
@@ -49,19 +51,25 @@ pub fn Rewrite.follow(self, span: Span) -> Span {
   (start, end) = (@successors[span.start].0, @successors[span.end - 1].1)
 
   // A diff takes a phrase that has moved for one that was deleted.
-  if @after[start..end] != phrase
-      and only_place(phrase, @before) is not none
-      and only_place(phrase, @after) is some(at) {
+  if @after[start..end] != phrase and @moved_to(phrase) is some(at) {
     return Span { start: at, end: at + phrase.size }
   }
 
   if start < end { Span { start, end } } else { Span.of_all(@after) }
 }
 
-// Where the phrase begins, if it's there exactly once.
-fn only_place(phrase: [Text], within: [Text]) -> Size? {
-  (wanted, text) = (" {words.spell(phrase)} ", " {words.spell(within)} ")
+// Where a phrase now begins, if it's there exactly once both before and after.
+fn Rewrite.moved_to(self, phrase: [Text]) -> Size? {
+  wanted = spaced(phrase)
+  at = try only_offset(wanted, @spaced_after)
+  if only_offset(wanted, @spaced_before) is none { return none }
+  @spaced_after.bytes[..at].count(byte => byte == ' ')
+}
+
+// With a space at each end, a search only finds whole words.
+fn spaced(phrase: [Text]) -> Text { " {words.spell(phrase)} " }
+
+fn only_offset(wanted: Str, text: Str) -> Size? {
   at = try text.bytes.find_bytes(wanted)
-  if text.bytes[at + 1..].contains(wanted) { return none }
-  text.bytes[..at].count(byte => byte == ' ')
+  if text.bytes[at + 1..].contains(wanted) { none } else { at }
 }

@@ -5,6 +5,7 @@ import server/db { Tx }
 import ./access
 import ./draft { Draft }
 import ./language { Language }
+import ./limits
 import ./pairing { Pairing, PairingId, Side }
 import ./paragraph { CommentId, Paragraph, ParagraphId }
 import ./refusal { Refusal }
@@ -35,6 +36,7 @@ pub fn change<T: Owned>(edit tx: Tx, id: Int, apply: fn(edit Draft) -> T fails R
   outcome = apply(edit changed) catch refusal { fail refusal.error() }
 
   after = rows_of(id, changed)
+  limits.check_draft(after.paragraphs.map(each => each.text.size), after.anchors.size)
   save_rows(edit tx, id, before, after)
   revision = if after.pairings == before.pairings { row.revision } else { row.revision + 1 }
   tx.save(access.notices(), row, NoticeRow { ..copy row, revision, last_id: changed.last_id })

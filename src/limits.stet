@@ -1,0 +1,41 @@
+// Each change loads its whole notice, so these keep one from growing too large to edit.
+import error
+
+const max_paragraphs = 2000  // in both languages together
+const max_paragraph_bytes = 20_000
+const max_notice_bytes = 1_000_000
+const max_comments = 2000
+const max_anchors = 10_000  // A comment has one in each paragraph that has some of its words.
+
+pub fn check_draft(paragraph_bytes: [Int], anchor_count: Int) {
+  if paragraph_bytes.size > max_paragraphs {
+    fail exceeded(max_paragraphs, "paragraphs in a notice")
+  }
+
+  if paragraph_bytes.any(size => size > max_paragraph_bytes) {
+    fail exceeded(max_paragraph_bytes, "bytes in a paragraph")
+  }
+
+  if paragraph_bytes.sum() > max_notice_bytes {
+    fail exceeded(max_notice_bytes, "bytes in a notice")
+  }
+
+  if anchor_count > max_anchors { fail exceeded(max_anchors, "commented passages in a notice") }
+}
+
+pub fn check_comments(count: Int) {
+  if count > max_comments { fail exceeded(max_comments, "comments on a notice") }
+}
+
+fn exceeded(limit: Int, what: Literal) -> error.Error {
+  error.new(422, "there can be at most {limit} {what}", code: "too_large")
+}
+
+test "a draft may reach each limit, and not pass it" {
+  expect check_draft(List.filled(2000, 500), 10_000) succeeds
+  expect check_draft(List.filled(50, 20_000), 0) succeeds
+  expect check_draft(List.filled(2001, 1), 0) fails error.Error { status: 422, .. }
+  expect check_draft([20_001], 0) fails error.Error { status: 422, .. }
+  expect check_draft(List.filled(50, 20_000) + [1], 0) fails error.Error { status: 422, .. }
+  expect check_draft([1], 10_001) fails error.Error { status: 422, .. }
+}

@@ -1,0 +1,114 @@
+#!/usr/bin/env python3
+"""Fills a notice to its limits, and sends every kind of change to the built server."""
+import http.client
+import json
+import os
+import subprocess
+import time
+
+ADMIN_TOKEN = "the-admin-token-for-this-script"
+NOTICE = "/notices/1"
+slowest = {}
+
+
+def call(token, method, path, body=None, status=None):
+    """Expects the given status, or else any success."""
+    connection = http.client.HTTPConnection("127.0.0.1", int(os.environ["PORT"]), timeout=60)
+    headers = {"authorization": f"Bearer {token}", "content-type": "application/json"}
+    started = time.monotonic()
+    connection.request(method, path, None if body is None else json.dumps(body), headers)
+    reply = connection.getresponse()
+    text = reply.read()
+    connection.close()
+
+    route = method + " " + "".join(c for c in path if not c.isdigit())
+    slowest[route] = max(slowest.get(route, 0), time.monotonic() - started)
+    assert reply.status == status if status else reply.status < 300, (path, reply.status, text[:200])
+    return json.loads(text) if "json" in reply.getheader("content-type", "") else text
+
+
+def wait_for_server():
+    for _ in range(600):
+        try:
+            return call(ADMIN_TOKEN, "GET", "/healthz")
+        except ConnectionError:
+            time.sleep(0.1)
+    raise SystemExit("the server didn't start")
+
+
+def run():
+    english, french, reviser = (
+        call(ADMIN_TOKEN, "POST", "/accounts", {"name": role, "role": role})["token"]
+        for role in ("english_editor", "french_editor", "reviser")
+    )
+    call(english, "POST", "/notices", {"name": "Largest"})
+
+    def add(editor, text, status=None, **place):
+        return call(editor, "POST", f"{NOTICE}/paragraphs", {"text": text, **place}, status)
+
+    def act(editor, action, paragraph, status=None, **body):
+        path = f"{NOTICE}/paragraphs/{paragraph['id']}/{action}"
+        return call(editor, "POST", path, {"version": paragraph["version"], **body}, status)
+
+    def rewrite(paragraph, text):
+        body = {"version": paragraph["version"], "text": text}
+        return call(english, "PUT", f"{NOTICE}/paragraphs/{paragraph['id']}", body)
+
+    # One-letter words are the most that fit, and repeats make comments the hardest to follow.
+    longest = "a " * 9999 + "aa"
+    add(english, longest + "a", status=422)
+    add(english, "a" + "\u0301\u0323" * 10_000, status=422)
+    first = add(english, "a " * 5000 + "x" + " a" * 4999)
+    second = add(french, "b", pairing=first["pairing_id"])
+    for start in range(1, 2001):
+        act(reviser, "comments", first, text="é" * 2000, start=start, end=start + 5000)
+    act(reviser, "comments", first, status=422, text="One too many.")
+    for _ in range(1946):
+        add(english, "c", pairing=first["pairing_id"])
+    for _ in range(48):
+        last = add(french, longest)
+
+    for text in (longest, "b a " * 4999 + "b a", longest):
+        first = rewrite(first, text)
+
+    # Each split is in the middle of every comment, which makes the most anchors.
+    pieces = []
+    for at in (4000, 3500, 3000, 2500):
+        halves = act(english, "split", first, at=at)
+        first = halves["first"]
+        pieces.append(halves["second"])
+    add(english, "One too many.", status=422)
+    call(french, "DELETE", f"{NOTICE}/paragraphs/{second['id']}?version=1")
+    act(english, "split", first, status=422, at=2250)
+    for piece in reversed(pieces):
+        first = act(english, "join", first, next=piece["id"], next_version=piece["version"])
+
+    call(french, "POST", f"{NOTICE}/pairings/{last['pairing_id']}/move", {"before": first["pairing_id"]})
+    act(french, "move", last, pairing=first["pairing_id"])
+
+    pairings = call(reviser, "GET", NOTICE)["pairings"]
+    whole = f"{NOTICE}/pairings/{pairings[0]['id']}"
+    for pairing in pairings[1:]:
+        call(reviser, "POST", f"{whole}/merge", {"next": pairing["id"]})
+    version = call(reviser, "GET", NOTICE)["pairings"][0]["version"]
+    call(reviser, "POST", f"{whole}/divide", {"version": version, "en": 1, "fr": 1})
+    for pairing in call(reviser, "GET", NOTICE)["pairings"]:
+        call(reviser, "POST", f"{NOTICE}/pairings/{pairing['id']}/confirm", {"version": pairing["version"]})
+
+    view = call(reviser, "GET", NOTICE)
+    assert len(view["pairings"][0]["en"]["paragraphs"][0]["comments"]) == len(view["comments"]) == 2000
+    call(reviser, "POST", f"{NOTICE}/publish", {"revision": view["revision"]})
+    edition = call(reviser, "GET", "/published/1")
+    assert edition["en"] == [longest] + ["c"] * 1946 and edition["fr"] == [longest] * 48
+
+
+settings = {**os.environ, "ADMIN_TOKEN": ADMIN_TOKEN}
+server = subprocess.Popen([os.environ["PROGRAM"]], env=settings)
+try:
+    wait_for_server()
+    run()
+finally:
+    server.terminate()
+    server.wait()
+    for route, seconds in slowest.items():
+        print(f"{seconds:6.3f} s  {route}")
