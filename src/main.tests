@@ -491,3 +491,31 @@ test "a rewrite that races a publication isn't published" {
     }
   })
 }
+
+// ## The side-by-side page
+
+test "the page shows both languages, the blockers and the open comments" {
+  with_server(() => {
+    team = Team.with_confirmed(["A B C D", "E"])
+    path = "/notices/1/side-by-side"
+    expect anonymous().get(path).status() == 401
+    expect team.french.get(path).contains("Ready to publish.")
+
+    for (start, end) in [(2, 3), (1, 3)] {
+      _ = comment(team.reviser, team.paragraph("a b c d"), start, end)
+    }
+
+    resolved = comment(team.reviser, team.paragraph("e"), 0, 1).int_at("id")
+    _ = team.french.patch("/notices/1/comments/{resolved}", `{"is_resolved":true}`)
+    _ = comment(team.french, team.paragraph("E"), 0, 1)
+    _ = remove(team.english, team.paragraph("E"))
+    _ = rewrite(team.english, team.paragraph("A B C D"), "<script>")
+
+    shown = team.french.get(path).body
+    expect shown.contains("&lt;script&gt;") and not shown.contains("<script>")
+    expect shown.contains(`<p class="out-of-date">a <mark>b c</mark> d</p>`)
+    expect shown.contains("</a>: French is out of date") and shown.contains("</a>: No English")
+    expect shown.count("<aside>") == 3
+    expect shown.contains("Comments on removed text</h2><aside><b>luc</b> on <q>E</q>")
+  })
+}

@@ -4,15 +4,18 @@ import sql { Row }
 import server/db { Page, Tx }
 import server/http { Created, SignedIn }
 import server/owned
+import server/page
 import server/row
 import server/verbs { Verbs }
 import ./access { Editor }
+import ./side_by_side
 import ./view { View }
 
 pub fn add_routes(edit router: http.Router<Text>) {
   router.change("POST /notices", add_notice)
   router.read("GET /notices", list_notices)
   router.query("GET /notices/:id", show_notice)
+  router.query("GET /notices/:id/side-by-side", show_page)
 }
 
 // A working name. It isn't published, so a notice's title is a paragraph like any other.
@@ -38,3 +41,7 @@ fn list_notices(_: SignedIn<Text>, paging: owned.Wanted<100>) -> Page<Listed> {
 }
 
 fn show_notice(_: SignedIn<Text>, edit tx: Tx, id: Int) -> View { View.read(edit tx, id) }
+
+fn show_page(_: SignedIn<Text>, edit tx: Tx, id: Int) -> http.Response {
+  page.html(200, side_by_side.render(View.read(edit tx, id)))
+}

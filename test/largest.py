@@ -95,6 +95,7 @@ def run():
     for pairing in call(reviser, "GET", NOTICE)["pairings"]:
         call(reviser, "POST", f"{NOTICE}/pairings/{pairing['id']}/confirm", {"version": pairing["version"]})
 
+    assert b"Ready to publish." in call(reviser, "GET", f"{NOTICE}/side-by-side")
     view = call(reviser, "GET", NOTICE)
     assert len(view["pairings"][0]["en"]["paragraphs"][0]["comments"]) == len(view["comments"]) == 2000
     call(reviser, "POST", f"{NOTICE}/publish", {"revision": view["revision"]})
