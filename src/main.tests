@@ -3,7 +3,9 @@ import error
 import json
 import keys { FakeKeys }
 import tasks
+import server/access_test { Customer }
 import server/db { Schema }
+import server/request_search
 import server/scenarios { Reply, TestClient, anonymous, as_user, kill, start }
 import server/test_db
 import ./view { PairingView, ParagraphView, SideView, View }
@@ -518,4 +520,64 @@ test "the page shows both languages, the blockers and the open comments" {
     expect shown.count("<aside>") == 3
     expect shown.contains("Comments on removed text</h2><aside><b>luc</b> on <q>E</q>")
   })
+}
+
+// ## Every route
+
+// The requests here are the examples that the two tests below start from.
+fn set_up(name: Str) -> Customer {
+  english = add_account("{name} in English", :english_editor)
+  french = add_account("{name} in French", :french_editor)
+  reviser = add_account("{name} revising", :reviser)
+  notice_id = english.post("/notices", json.object().put("name", name).finish()).int_at("id")
+  path = "/notices/{notice_id}"
+
+  // Pairings, paragraphs and comments are numbered from 1 in each notice.
+  for (client, method, route, body) in [
+    (english, "POST", "paragraphs", `{"text":"A B C"}`),
+    (french, "POST", "paragraphs", `{"text":"a b c","pairing":2}`),
+    (french, "POST", "paragraphs/1/comments", `{"version":1,"text":"Why?","start":0,"end":2}`),
+    (english, "PATCH", "comments/4", `{"is_resolved":true}`),
+    (english, "POST", "paragraphs/1/split", `{"version":1,"at":1}`),
+    (french, "POST", "paragraphs/3/split", `{"version":1,"at":1}`),
+    (reviser, "POST", "pairings/2/divide", `{"version":4,"en":1,"fr":1}`),
+    (english, "POST", "pairings/7/move", `{"before":2}`),
+    (english, "POST", "paragraphs/1/move", `{"version":2,"before":5}`),
+    (reviser, "POST", "pairings/2/merge", `{"next":7}`),
+    (english, "POST", "paragraphs/1/join", `{"version":2,"next":5,"next_version":1}`),
+    (english, "PUT", "paragraphs/1", `{"version":3,"text":"A B"}`),
+    (french, "DELETE", "paragraphs/6?version=1", ""),
+    (reviser, "POST", "pairings/2/confirm", `{"version":9}`),
+    (reviser, "POST", "publish", `{"revision":12}`),
+    (english, "POST", "paragraphs", `{"text":"Z","before":1}`),
+  ] {
+    expect client.call(method, "{path}/{route}", body).status() < 300
+  }
+
+  revisers_routes = """
+    POST /notices/:id/publish /notices/:notice_id/pairings/:id/confirm
+    /notices/:notice_id/pairings/:id/merge /notices/:notice_id/pairings/:id/divide
+    """.replace("\n", " ")
+
+  Customer {
+    people: [english, french, reviser],
+    staff: [admin()],
+    staff_only: ["/accounts/*"],
+    refused: [(english, revisers_routes), (french, revisers_routes)],
+    never_changes: [
+      ([french, reviser], "select id, text from paragraph where language = 'en' order by id"),
+      ([english, reviser], "select id, text from paragraph where language = 'fr' order by id"),
+      ([english, french], "select * from edition"),
+    ],
+  }
+}
+
+test "no route lets an editor change the other language, or do a reviser's job" {
+  set_time_limit(10m)
+  access_test.run(with_server, set_up, [:shared("/*")], read_rows: test_db.rows)
+}
+
+test "no sequence of requests gets a 500" (seed: request_search.Seed) {
+  set_time_limit(10m)
+  request_search.run(with_server, seed, set_up)
 }
