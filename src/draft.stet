@@ -68,7 +68,11 @@ fn Draft.find_own(self, language: Language, id: ParagraphId) -> Spot {
   spot
 }
 
-// Every change to a paragraph names the version that its editor read.
+// An editor may change a paragraph that's in their language, and is still as they read it.
+pub spec fn Draft.may_edit(self, language: Language, id: ParagraphId, version: Int) -> Bool {
+  @find(id) returns spot and spot.language == language and @at(spot).version == version
+}
+
 fn Draft.find_as_read(self, language: Language, id: ParagraphId, version: Int) -> Spot {
   spot = @find_own(language, id)
   if @at(spot).version != version { fail Refusal.changed_since_read }
@@ -141,11 +145,7 @@ pub fn Draft.add(edit self, language: Language, take words: Words, place: Place)
 
 pub fn Draft.rewrite(edit self, language: Language, id: ParagraphId, version: Int, words: Words) {
   claim confirms_nothing(old @pairings, @pairings)
-  claim if succeeds {
-    (old self).find(id) returns spot
-      and spot.language == language
-      and (old self).at(spot).version == version
-  }
+  claim succeeds == (old self).may_edit(language, id, version)
 
   spot = @find_as_read(language, id, version)
   @pairings[spot.pairing].rewrite(language, spot.index, words)
@@ -154,6 +154,7 @@ pub fn Draft.rewrite(edit self, language: Language, id: ParagraphId, version: In
 // The counterparts stay, out of date, since only their own editor may remove them.
 pub fn Draft.remove(edit self, language: Language, id: ParagraphId, version: Int) {
   claim confirms_nothing(old @pairings, @pairings)
+  claim succeeds == (old self).may_edit(language, id, version)
 
   spot = @find_as_read(language, id, version)
   @pairings[spot.pairing].remove(language, spot.index)
@@ -206,6 +207,7 @@ pub fn Draft.split(
   at: Size,
 ) -> ParagraphId {
   claim keeps_words_and_marks(old @pairings, @pairings, language)
+  claim if succeeds { (old self).may_edit(language, id, version) }
 
   spot = @find_as_read(language, id, version)
   if not (0 < at < @at(spot).words.size) { fail Refusal.not_between_words }
@@ -225,6 +227,10 @@ pub fn Draft.join(
   next_version: Int,
 ) {
   claim keeps_words_and_marks(old @pairings, @pairings, language)
+  claim if succeeds {
+    (old self).may_edit(language, id, version)
+      and (old self).may_edit(language, next_id, next_version)
+  }
 
   first = @find_as_read(language, id, version)
   next = @find_as_read(language, next_id, next_version)
@@ -267,6 +273,7 @@ proof fn merging_keeps_side(before: [Pairing], after: [Pairing], at: Int, langua
 // its own.
 pub fn Draft.move(edit self, language: Language, id: ParagraphId, version: Int, place: Place) {
   claim confirms_nothing(old @pairings, @pairings)
+  claim if succeeds { (old self).may_edit(language, id, version) }
 
   from = @find_as_read(language, id, version)
   is_alone = @pairings[from.pairing].side(language).paragraphs.size == 1

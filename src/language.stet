@@ -9,3 +9,5 @@ pub table Language.other(self) -> Language {
   :en => :fr
   :fr => :en
 }
+
+claim every language: Language { language.other() != language }

@@ -229,6 +229,7 @@ pub fn Pairing.join(edit self, language: Language, at: Size) {
 
 // Each paragraph keeps its own mark, so one that was current is still shown as current.
 pub fn Pairing.absorb(edit self, take next: Pairing) {
+  claim @version > old @version
   claim every language: Language {
     identical(
       @side(language).paragraphs,
