@@ -262,8 +262,6 @@ proof fn merging_keeps_side(before: [Pairing], after: [Pairing], at: Int, langua
 
   prove identical(before, before[..at] + [before[at]] + [before[at + 1]] + before[at + 2..])
   prove identical(after, before[..at] + [after[at]] + before[at + 2..])
-  prove after[at].side(language).words()
-    == before[at].side(language).words() + before[at + 1].side(language).words()
 }
 
 // ## Moving

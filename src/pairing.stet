@@ -64,7 +64,6 @@ proof fn one_break_keeps_words(joined: Side, parted: Side, at: Int) {
   claim joined.words() == parted.words()
 
   (whole, parts) = (joined.paragraphs, parted.paragraphs)
-  prove identical(whole, whole[..at] + [whole[at]] + whole[at + 1..])
   prove identical(parts, whole[..at] + [parts[at]] + [parts[at + 1]] + whole[at + 1..])
 }
 

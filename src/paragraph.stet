@@ -97,7 +97,6 @@ pub fn Paragraph.append(edit self, next: Paragraph) {
   }
 
   for comment, span in next.comments {
-    invariant @words == old @words and @is_out_of_date == old @is_out_of_date
     invariant every other: CommentId, word: Int {
       if (old self).has_comment(other, word)
           or (not _rest.has(other) and next.has_comment(other, word - @words.size)) {
