@@ -3,7 +3,7 @@
 import ./language { Language }
 import ./lists
 import ./pairing { Pairing, PairingId }
-import ./paragraph { CommentId, Paragraph, ParagraphId }
+import ./paragraph { CommentId, Paragraph, ParagraphId, has_joined, has_split }
 import ./refusal { Refusal }
 import ./spans { Span }
 import ./words { Words }
@@ -81,6 +81,17 @@ fn Draft.find_as_read(self, language: Language, id: ParagraphId, version: Int) -
 
 fn Draft.find_pairing(self, id: PairingId) -> Size {
   @pairings.find_where(pairing => pairing.id == id) else fail Refusal.no_such_pairing
+}
+
+// Whether no paragraph in their language comes between them.
+pub spec fn Draft.are_adjacent(self, first: Spot, next: Spot) -> Bool {
+  if next.pairing == first.pairing { return next.index == first.index + 1 }
+  first.pairing < next.pairing < @pairings.size
+    and first.index + 1 == @pairings[first.pairing].side(first.language).paragraphs.size
+    and next.index == 0
+    and every at in first.pairing + 1..next.pairing {
+      @pairings[at].side(first.language).is_empty()
+    }
 }
 
 // The next paragraph in the same language.
@@ -198,6 +209,23 @@ pub spec fn keeps_words_and_marks(before: [Pairing], after: [Pairing], language:
     and needs_look_in(after, :fr) == needs_look_in(before, :fr)
 }
 
+// Whether `whole` is in the place of the pairings from `first` to `last`, and has their marks: a
+// side needs a look just if it did in one of them. Every other pairing is untouched.
+pub spec fn regroups_only(before: [Pairing], after: [Pairing], first: Int, last: Int) -> Bool {
+  first <= last
+    and lists.differ_only_at(before, after, first, old_count: last + 1 - first, count: 1)
+    and after[first].id == before[first].id
+    and after[first].en.needs_look == needs_look_in(before[first..last + 1], :en)
+    and after[first].fr.needs_look == needs_look_in(before[first..last + 1], :fr)
+}
+
+// Whether those pairings became one, which has their paragraphs, untouched and in order.
+pub spec fn has_merged(before: [Pairing], after: [Pairing], first: Int, last: Int) -> Bool {
+  regroups_only(before, after, first, last)
+    and identical(after[first].en.paragraphs, paragraphs_in(before[first..last + 1], :en))
+    and identical(after[first].fr.paragraphs, paragraphs_in(before[first..last + 1], :fr))
+}
+
 // The paragraph keeps its first `at` words. Returns the new paragraph, which has the rest.
 pub fn Draft.split(
   edit self,
@@ -207,7 +235,20 @@ pub fn Draft.split(
   at: Size,
 ) -> ParagraphId {
   claim keeps_words_and_marks(old @pairings, @pairings, language)
-  claim if succeeds { (old self).may_edit(language, id, version) }
+  claim succeeds
+    == ((old self).may_edit(language, id, version)
+      and 0 < at < (old self).at((old self).find(id)).words.size)
+
+  claim if succeeds and (old self).find(id) returns spot {
+    regroups_only(old @pairings, @pairings, spot.pairing, spot.pairing)
+      and has_split(
+        (old @pairings)[spot.pairing].side(language).paragraphs,
+        @pairings[spot.pairing].side(language).paragraphs,
+        spot.index,
+        at,
+        result,
+      )
+  }
 
   spot = @find_as_read(language, id, version)
   if not (0 < at < @at(spot).words.size) { fail Refusal.not_between_words }
@@ -227,21 +268,39 @@ pub fn Draft.join(
   next_version: Int,
 ) {
   claim keeps_words_and_marks(old @pairings, @pairings, language)
-  claim if succeeds {
-    (old self).may_edit(language, id, version)
+  claim succeeds
+    == ((old self).may_edit(language, id, version)
       and (old self).may_edit(language, next_id, next_version)
+      and (old self).are_adjacent((old self).find(id), (old self).find(next_id)))
+
+  claim if succeeds
+      and (old self).find(id) returns first
+      and (old self).find(next_id) returns next {
+    regroups_only(old @pairings, @pairings, first.pairing, next.pairing)
+      and has_joined(
+        paragraphs_in((old @pairings)[first.pairing..next.pairing + 1], language),
+        @pairings[first.pairing].side(language).paragraphs,
+        first.index,
+      )
   }
 
   first = @find_as_read(language, id, version)
   next = @find_as_read(language, next_id, next_version)
   if @spot_after(first) != next { fail Refusal.not_adjacent }
 
-  for _ in first.pairing..next.pairing { @merge_with_next(first.pairing) }
+  for last in first.pairing..next.pairing {
+    invariant has_merged(old @pairings, @pairings, first.pairing, last)
+    invariant keeps_words_and_marks(old @pairings, @pairings, language)
+
+    @merge_with_next(first.pairing)
+  }
+
   @pairings[first.pairing].join(language, first.index)
 }
 
 fn Draft.merge_with_next(edit self, at: Size) {
   require at + 1 < @pairings.size
+  claim has_merged(old @pairings, @pairings, at, at + 1)
   claim every language: Language { keeps_words_and_marks(old @pairings, @pairings, language) }
 
   next = @pairings.remove(at + 1)
@@ -320,6 +379,9 @@ pub fn Draft.move_pairing(edit self, id: PairingId, before: PairingId?) {
 
 pub fn Draft.merge(edit self, id: PairingId, next_id: PairingId) {
   claim every language: Language { keeps_words_and_marks(old @pairings, @pairings, language) }
+  claim if succeeds and (old self).find_pairing(id) returns at {
+    has_merged(old @pairings, @pairings, at, at + 1) and (old @pairings)[at + 1].id == next_id
+  }
 
   at = @find_pairing(id)
   if @find_pairing(next_id) != at + 1 { fail Refusal.not_adjacent }
@@ -329,6 +391,14 @@ pub fn Draft.merge(edit self, id: PairingId, next_id: PairingId) {
 // The pairing keeps `en` English and `fr` French paragraphs. Returns the one that has the rest.
 pub fn Draft.divide(edit self, id: PairingId, version: Int, en: Size, fr: Size) -> PairingId {
   claim every language: Language { keeps_words_and_marks(old @pairings, @pairings, language) }
+
+  // Merging the halves would undo it, and each needs a look just where the other does.
+  claim if succeeds and (old self).find_pairing(id) returns at {
+    (old @pairings)[at].version == version
+      and has_merged(@pairings, old @pairings, at, at + 1)
+      and @pairings[at].en.needs_look == @pairings[at + 1].en.needs_look
+      and @pairings[at].fr.needs_look == @pairings[at + 1].fr.needs_look
+  }
 
   at = @find_pairing(id)
   rest_id = PairingId(@new_id())

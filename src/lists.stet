@@ -5,3 +5,18 @@ pub fn move_before<T>(edit items: List<T>, from: Size, before: Size) {
   moved = items.remove(from)
   items.insert(if before > from { before - 1 } else { before }, moved)
 }
+
+// Whether `count` items stand where `old_count` did, from `at` on, and all others are untouched.
+pub spec fn differ_only_at<T: Exact>(
+  before: [T],
+  after: [T],
+  at: Int,
+  old_count: Int,
+  count: Int,
+) -> Bool {
+  0 <= at <= at + old_count <= before.size
+    and 0 <= count
+    and after.size == before.size - old_count + count
+    and identical(after[..at], before[..at])
+    and identical(after[at + count..], before[at + old_count..])
+}

@@ -4,7 +4,7 @@ import json { Json }
 import sql { Row }
 import ./language { Language }
 import ./lists
-import ./paragraph { CommentId, Paragraph, ParagraphId }
+import ./paragraph { CommentId, Paragraph, ParagraphId, has_joined, has_split }
 import ./refusal { Refusal }
 import ./spans { Span }
 import ./words { Words }
@@ -37,6 +37,7 @@ fn Side.mark(edit self, is_out_of_date: Bool) {
 
 fn Side.split(edit self, at: Size, word: Size, id: ParagraphId) {
   require at < @paragraphs.size and 0 < word < @paragraphs[at].words.size
+  claim has_split(old @paragraphs, @paragraphs, at, word, id)
   claim @words() == (old self).words() and @needs_look == old @needs_look
   claim not @is_empty() and (@shows_its_marks() or not (old self).shows_its_marks())
 
@@ -47,6 +48,7 @@ fn Side.split(edit self, at: Size, word: Size, id: ParagraphId) {
 
 fn Side.join(edit self, at: Size) {
   require at + 1 < @paragraphs.size
+  claim has_joined(old @paragraphs, @paragraphs, at)
   claim @words() == (old self).words() and @needs_look == old @needs_look
   claim not @is_empty() and (@shows_its_marks() or not (old self).shows_its_marks())
 
@@ -212,6 +214,7 @@ pub fn Pairing.split(edit self, language: Language, at: Size, word: Size, id: Pa
   require at < @side(language).paragraphs.size
   require 0 < word < @side(language).paragraphs[at].words.size
   claim differs_only_in_breaks(old self, self, language)
+  claim has_split((old self).side(language).paragraphs, @side(language).paragraphs, at, word, id)
 
   if language == :en { @en.split(at, word, id) } else { @fr.split(at, word, id) }
   @version += 1
@@ -221,6 +224,7 @@ pub fn Pairing.split(edit self, language: Language, at: Size, word: Size, id: Pa
 pub fn Pairing.join(edit self, language: Language, at: Size) {
   require at + 1 < @side(language).paragraphs.size
   claim differs_only_in_breaks(old self, self, language)
+  claim has_joined((old self).side(language).paragraphs, @side(language).paragraphs, at)
 
   if language == :en { @en.join(at) } else { @fr.join(at) }
   @version += 1

@@ -1,5 +1,6 @@
 import json { Json }
 import sql { Row }
+import ./lists
 import ./spans { Rewrite, Span }
 import ./words { Words }
 
@@ -32,11 +33,18 @@ pub fn Paragraph.rewrite(edit self, take words: Words) {
   @version += 1
 }
 
+// The first half keeps the paragraph's id, and both keep its mark.
+pub spec fn Paragraph.splits_into(self, first: Paragraph, rest: Paragraph) -> Bool {
+  first.id == @id
+    and first.words + rest.words == @words
+    and first.is_out_of_date == @is_out_of_date
+    and rest.is_out_of_date == @is_out_of_date
+}
+
 // Keeps the first `at` words, and returns the rest as a new paragraph.
 pub fn Paragraph.split_off(edit self, at: Size, id: ParagraphId) -> Paragraph {
   require 0 < at < @words.size
-  claim @words + result.words == old @words and @words.size == at
-  claim @is_out_of_date == old @is_out_of_date and result.is_out_of_date == old @is_out_of_date
+  claim (old self).splits_into(self, result) and @words.size == at and result.id == id
 
   // Each word has just the comments that it had, so a comment may now be on both halves.
   claim every comment: CommentId {
@@ -83,9 +91,15 @@ fn Paragraph.comments_within(self, start: Size, end: Size) -> Map<CommentId, Spa
   kept
 }
 
+// It has the first one's id, and is stale just if one of the two was.
+pub spec fn Paragraph.is_join_of(self, first: Paragraph, next: Paragraph) -> Bool {
+  @id == first.id
+    and @words == first.words + next.words
+    and @is_out_of_date == (first.is_out_of_date or next.is_out_of_date)
+}
+
 pub fn Paragraph.append(edit self, next: Paragraph) {
-  claim @words == old @words + next.words
-  claim @is_out_of_date == (old @is_out_of_date or next.is_out_of_date)
+  claim @is_join_of(old self, next)
 
   // Each word still has its comments. One that was on both now runs from its first word to its
   // last.
@@ -115,4 +129,26 @@ pub fn Paragraph.append(edit self, next: Paragraph) {
   @words = Words(@words + next.words)
   @is_out_of_date = @is_out_of_date or next.is_out_of_date
   @version += 1
+}
+
+// ## Among other paragraphs
+
+// Whether the one at `at` was split after this many words, and the others are untouched.
+pub spec fn has_split(
+  before: [Paragraph],
+  after: [Paragraph],
+  at: Int,
+  word: Int,
+  rest: ParagraphId,
+) -> Bool {
+  lists.differ_only_at(before, after, at, old_count: 1, count: 2)
+    and before[at].splits_into(after[at], after[at + 1])
+    and after[at].words.size == word
+    and after[at + 1].id == rest
+}
+
+// Whether the one at `at` was joined to the next, and the others are untouched.
+pub spec fn has_joined(before: [Paragraph], after: [Paragraph], at: Int) -> Bool {
+  lists.differ_only_at(before, after, at, old_count: 2, count: 1)
+    and after[at].is_join_of(before[at], before[at + 1])
 }
