@@ -1,5 +1,7 @@
 // A notice as it's being edited. There's one list of pairings, and they hold the paragraphs. So a
 // paragraph can't be outside a pairing, and the languages can't have different orders.
+part draft_lemmas
+
 import ./language { Language }
 import ./lists
 import ./pairing { Pairing, PairingId }
@@ -28,6 +30,25 @@ pub spec fn confirms_nothing(before: [Pairing], after: [Pairing]) -> Bool {
   every pairing in after { not pairing.is_confirmed() or before.has(pairing) }
 }
 
+// One language's paragraphs, as a reader sees them: in one list, with no pairings or marks.
+pub spec fn contents_in(pairings: [Pairing], language: Language) -> [Paragraph] {
+  pairings.flat_map(pairing => pairing.side(language).contents())
+}
+
+// Whether one language now has these paragraphs, and the other has just those that it had.
+pub spec fn Draft.is_edit_of(
+  self,
+  before: Draft,
+  language: Language,
+  contents: [Paragraph],
+) -> Bool {
+  identical(contents_in(@pairings, language), contents)
+    and identical(
+      contents_in(@pairings, language.other()),
+      contents_in(before.pairings, language.other()),
+    )
+}
+
 // ## Finding things
 
 // A paragraph's pairing, and its position on its side of that.
@@ -42,6 +63,19 @@ pub fn Draft.at(self, spot: Spot) -> read Paragraph {
   require @has_spot(spot)
 
   @pairings[spot.pairing].side(spot.language).paragraphs[spot.index]
+}
+
+// Where a position on one side of a pairing is, among all of that language's paragraphs.
+pub spec fn position_in(pairings: [Pairing], language: Language, at: Int, index: Int) -> Int {
+  require 0 <= at <= pairings.size
+
+  contents_in(pairings[..at], language).size + index
+}
+
+pub spec fn Draft.position(self, spot: Spot) -> Int {
+  require @has_spot(spot)
+
+  position_in(@pairings, spot.language, spot.pairing, spot.index)
 }
 
 pub fn Draft.find(self, id: ParagraphId) -> Spot {
@@ -74,6 +108,11 @@ pub spec fn Draft.may_edit(self, language: Language, id: ParagraphId, version: I
 }
 
 fn Draft.find_as_read(self, language: Language, id: ParagraphId, version: Int) -> Spot {
+  claim succeeds == @may_edit(language, id, version)
+  claim if succeeds {
+    @find(id) == result and @has_spot(result) and result.language == language
+  }
+
   spot = @find_own(language, id)
   if @at(spot).version != version { fail Refusal.changed_since_read }
   spot
@@ -118,7 +157,39 @@ pub data Place { before: ParagraphId? = none, pairing: PairingId? = none }
 
 type Gap = before_pairing(Size) | inside(pairing: Size, index: Size)
 
+// How many of the language's paragraphs come before a place.
+pub spec fn Draft.place_position(self, language: Language, place: Place) -> Int {
+  if place.before is some(id) and @find(id) returns spot { return @position(spot) }
+  if place.pairing is some(id) and @find_pairing(id) returns at {
+    return position_in(@pairings, language, at + 1, 0)
+  }
+
+  contents_in(@pairings, language).size
+}
+
+spec fn Draft.has_gap(self, language: Language, gap: Gap) -> Bool {
+  match gap {
+    :before_pairing(at) => at <= @pairings.size
+    :inside(at, index) =>
+      at < @pairings.size and index <= @pairings[at].side(language).paragraphs.size
+  }
+}
+
+spec fn Draft.gap_position(self, language: Language, gap: Gap) -> Int {
+  require @has_gap(language, gap)
+
+  match gap {
+    :before_pairing(at) => position_in(@pairings, language, at, 0)
+    :inside(at, index) => position_in(@pairings, language, at, index)
+  }
+}
+
 fn Draft.gap(self, language: Language, place: Place) -> Gap {
+  claim if succeeds {
+    @has_gap(language, result)
+      and @gap_position(language, result) == @place_position(language, place)
+  }
+
   next = if place.before is some(id) { some(@find_own(language, id)) } else { none }
   if place.pairing is some(id) {
     at = @find_pairing(id)
@@ -132,7 +203,17 @@ fn Draft.gap(self, language: Language, place: Place) -> Gap {
 }
 
 fn Draft.put(edit self, language: Language, gap: Gap, take paragraph: Paragraph) {
+  proved require @has_gap(language, gap)
   claim confirms_nothing(old @pairings, @pairings)
+  claim @is_edit_of(
+    old self,
+    language,
+    lists.inserted(
+      contents_in(old @pairings, language),
+      (old self).gap_position(language, gap),
+      (old paragraph).content(),
+    ),
+  )
 
   match gap {
     :before_pairing(at) => {
@@ -147,6 +228,12 @@ fn Draft.put(edit self, language: Language, gap: Gap, take paragraph: Paragraph)
 
 pub fn Draft.add(edit self, language: Language, take words: Words, place: Place) -> ParagraphId {
   claim confirms_nothing(old @pairings, @pairings)
+  claim if succeeds {
+    before = contents_in(old @pairings, language)
+    at = (old self).place_position(language, place)
+    added = Paragraph { id: result, words: old words }
+    @is_edit_of(old self, language, lists.inserted(before, at, added))
+  }
 
   gap = @gap(language, place)
   id = ParagraphId(@new_id())
@@ -157,15 +244,39 @@ pub fn Draft.add(edit self, language: Language, take words: Words, place: Place)
 pub fn Draft.rewrite(edit self, language: Language, id: ParagraphId, version: Int, words: Words) {
   claim confirms_nothing(old @pairings, @pairings)
   claim succeeds == (old self).may_edit(language, id, version)
+  claim if succeeds and (old self).find(id) returns spot {
+    before = contents_in(old @pairings, language)
+    at = (old self).position(spot)
+    @has_spot(spot)
+      and @at(spot).words == words
+      and @at(spot).is_rewrite_of((old self).at(spot))
+      and @is_edit_of(old self, language, before.with_item_at(at, @at(spot).content()))
+  }
+
+  // Other words mark their own counterparts, and nothing else. The same words change nothing.
+  claim if succeeds and (old self).find(id) returns spot {
+    if words == (old self).at(spot).words {
+      identical(@pairings, old @pairings)
+    } else {
+      lists.differ_only_at(old @pairings, @pairings, spot.pairing, old_count: 1, count: 1)
+        and @pairings[spot.pairing].has_stale_counterparts(language)
+    }
+  }
 
   spot = @find_as_read(language, id, version)
   @pairings[spot.pairing].rewrite(language, spot.index, words)
+  proof contents_around(old @pairings, spot.pairing, language)
+  proof contents_around(@pairings, spot.pairing, language)
 }
 
 // The counterparts stay, out of date, since only their own editor may remove them.
 pub fn Draft.remove(edit self, language: Language, id: ParagraphId, version: Int) {
   claim confirms_nothing(old @pairings, @pairings)
   claim succeeds == (old self).may_edit(language, id, version)
+  claim if succeeds and (old self).find(id) returns spot {
+    before = contents_in(old @pairings, language)
+    @is_edit_of(old self, language, before.without((old self).position(spot)))
+  }
 
   spot = @find_as_read(language, id, version)
   @pairings[spot.pairing].remove(language, spot.index)
@@ -173,7 +284,14 @@ pub fn Draft.remove(edit self, language: Language, id: ParagraphId, version: Int
 }
 
 fn Draft.drop_empty_pairings(edit self) {
+  claim every pairing in @pairings { (old @pairings).has(pairing) }
+  claim every language: Language {
+    identical(contents_in(@pairings, language), contents_in(old @pairings, language))
+  }
+
   @pairings.retain(pairing => not (pairing.en.is_empty() and pairing.fr.is_empty()))
+  proof empty_pairings_hold_nothing(old @pairings, :en)
+  proof empty_pairings_hold_nothing(old @pairings, :fr)
 }
 
 // `version` is the pairing's, as the reviser read it.
@@ -181,6 +299,10 @@ pub fn Draft.confirm(edit self, id: PairingId, version: Int) {
   claim @pairings.size == (old @pairings).size
   claim every at, before in old @pairings {
     @pairings[at] == before or (before.id == id and before.version == version)
+  }
+
+  claim every language: Language {
+    identical(contents_in(@pairings, language), contents_in(old @pairings, language))
   }
 
   @pairings[@find_pairing(id)].confirm(version)
@@ -307,20 +429,6 @@ fn Draft.merge_with_next(edit self, at: Size) {
   @pairings[at].absorb(next)
   proof merging_keeps_side(old @pairings, @pairings, at, :en)
   proof merging_keeps_side(old @pairings, @pairings, at, :fr)
-}
-
-proof fn merging_keeps_side(before: [Pairing], after: [Pairing], at: Int, language: Language) {
-  require 0 <= at and at + 1 < before.size and after.size == before.size - 1
-  require identical(after[..at], before[..at]) and identical(after[at + 1..], before[at + 2..])
-  require identical(
-    after[at].side(language).paragraphs,
-    before[at].side(language).paragraphs + before[at + 1].side(language).paragraphs,
-  )
-  claim identical(paragraphs_in(after, language), paragraphs_in(before, language))
-  claim words_in(after, language) == words_in(before, language)
-
-  prove identical(before, before[..at] + [before[at]] + [before[at + 1]] + before[at + 2..])
-  prove identical(after, before[..at] + [after[at]] + before[at + 2..])
 }
 
 // ## Moving

@@ -1,9 +1,22 @@
 // Moves an item to just before the one that's now at `before`, or last if that's the list's size.
 pub fn move_before<T>(edit items: List<T>, from: Size, before: Size) {
   require from < items.size and before <= items.size
+  claim identical(items, moved_before(old items, from, before))
 
   moved = items.remove(from)
   items.insert(if before > from { before - 1 } else { before }, moved)
+}
+
+pub spec fn moved_before<T: Exact>(items: [T], from: Int, before: Int) -> [T] {
+  require 0 <= from < items.size and 0 <= before <= items.size
+
+  inserted(items.without(from), if before > from { before - 1 } else { before }, items[from])
+}
+
+pub spec fn inserted<T: Exact>(items: [T], at: Int, item: T) -> [T] {
+  require 0 <= at <= items.size
+
+  items[..at] + [item] + items[at..]
 }
 
 // Whether `count` items stand where `old_count` did, from `at` on, and all others are untouched.

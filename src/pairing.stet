@@ -21,6 +21,8 @@ pub fn Side.is_empty(self) -> Bool { @paragraphs.is_empty() }
 
 pub spec fn Side.words(self) -> [Text] { @paragraphs.flat_map(paragraph => paragraph.words) }
 
+pub spec fn Side.contents(self) -> [Paragraph] { @paragraphs.map(paragraph => paragraph.content()) }
+
 fn Side.shows_its_marks(self) -> Bool {
   @needs_look or @paragraphs.all(paragraph => not paragraph.is_out_of_date)
 }
@@ -30,6 +32,8 @@ fn Side.mark(edit self, is_out_of_date: Bool) {
   claim every at, paragraph in @paragraphs {
     identical(paragraph, Paragraph { ..(old @paragraphs)[at], is_out_of_date })
   }
+
+  claim identical(@contents(), (old self).contents())
 
   @needs_look = is_out_of_date
   for edit paragraph in @paragraphs { paragraph.is_out_of_date = is_out_of_date }
@@ -121,6 +125,18 @@ pub spec fn Pairing.has_stale_counterparts(self, language: Language) -> Bool {
   other.needs_look and every paragraph in other.paragraphs { paragraph.is_out_of_date }
 }
 
+// Whether it's `before` with these paragraphs in one language, and the same ones in the other.
+pub spec fn Pairing.is_edit_of(
+  self,
+  before: Pairing,
+  language: Language,
+  contents: [Paragraph],
+) -> Bool {
+  @id == before.id
+    and identical(@side(language).contents(), contents)
+    and identical(@side(language.other()).contents(), before.side(language.other()).contents())
+}
+
 // Every change to a side's words goes through here.
 fn Pairing.change_words(edit self, language: Language, change: fn(edit Side)) {
   if language == :en {
@@ -137,6 +153,11 @@ fn Pairing.change_words(edit self, language: Language, change: fn(edit Side)) {
 pub fn Pairing.insert(edit self, language: Language, at: Size, take paragraph: Paragraph) {
   require at <= @side(language).paragraphs.size
   claim @has_stale_counterparts(language) and @version > old @version
+  claim @is_edit_of(
+    old self,
+    language,
+    lists.inserted((old self).side(language).contents(), at, paragraph.content()),
+  )
 
   @change_words(language, side => {
     side.needs_look = side.needs_look or paragraph.is_out_of_date
@@ -153,6 +174,14 @@ pub fn Pairing.rewrite(edit self, language: Language, at: Size, words: Words) {
     @has_stale_counterparts(language) and @version > old @version
   }
 
+  claim @is_edit_of(
+    old self,
+    language,
+    (old self).side(language).contents().with_item_at(at, @side(language).paragraphs[at].content()),
+  )
+
+  claim @side(language).paragraphs[at].is_rewrite_of((old self).side(language).paragraphs[at])
+
   // Rewriting a stale translation doesn't make it current.
   claim @side(language).needs_look == (old self).side(language).needs_look
 
@@ -163,6 +192,7 @@ pub fn Pairing.rewrite(edit self, language: Language, at: Size, words: Words) {
 pub fn Pairing.remove(edit self, language: Language, at: Size) {
   require at < @side(language).paragraphs.size
   claim @has_stale_counterparts(language) and @version > old @version
+  claim @is_edit_of(old self, language, (old self).side(language).contents().without(at))
 
   @change_words(language, side => { side.paragraphs.remove(at) })
 }

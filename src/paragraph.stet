@@ -20,11 +20,19 @@ pub data Paragraph {
   comments: Map<CommentId, Span> = Map(),  // The words that each is about.
 }
 
+// All but its mark, which is all that a change to other paragraphs may touch.
+pub spec fn Paragraph.content(self) -> Paragraph { Paragraph { ..self, is_out_of_date: false } }
+
 pub spec fn Paragraph.has_comment(self, id: CommentId, word: Int) -> Bool {
   @comments.get(id) is some(span) and span.has(word)
 }
 
+pub spec fn Paragraph.is_rewrite_of(self, before: Paragraph) -> Bool {
+  @id == before.id and @is_out_of_date == before.is_out_of_date
+}
+
 pub fn Paragraph.rewrite(edit self, take words: Words) {
+  claim @is_rewrite_of(old self) and @words == old words
   claim every id: CommentId { @comments.has(id) == (old @comments).has(id) }
 
   comparison = Rewrite(@words, words)
