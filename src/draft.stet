@@ -140,6 +140,14 @@ fn Draft.spot_after(self, spot: Spot) -> Spot? {
 }
 
 fn Draft.first_spot_after(self, pairing: Size, language: Language) -> Spot? {
+  claim if result is some(spot) {
+    @has_spot(spot) and pairing < spot.pairing and spot.language == language and spot.index == 0
+  }
+
+  claim every at in pairing + 1..(result?.pairing else @pairings.size) {
+    @pairings[at].side(language).is_empty()
+  }
+
   for at in pairing + 1..@pairings.size {
     if not @pairings[at].side(language).is_empty() {
       return Spot { pairing: at, language, index: 0 }
@@ -156,6 +164,19 @@ fn Draft.first_spot_after(self, pairing: Size, language: Language) -> Spot? {
 pub data Place { before: ParagraphId? = none, pairing: PairingId? = none }
 
 type Gap = before_pairing(Size) | inside(pairing: Size, index: Size)
+
+// Whether what a place names is there, in the editor's language and in the pairing that's named.
+pub spec fn Draft.has_place(self, language: Language, place: Place) -> Bool {
+  id = place.before
+    else return if place.pairing is some(named) { @find_pairing(named) succeeds } else { true }
+  @find(id) returns spot
+    and spot.language == language
+    and if place.pairing is some(named) {
+      @find_pairing(named) returns at and at == spot.pairing
+    } else {
+      true
+    }
+}
 
 // How many of the language's paragraphs come before a place.
 pub spec fn Draft.place_position(self, language: Language, place: Place) -> Int {
@@ -175,16 +196,26 @@ spec fn Draft.has_gap(self, language: Language, gap: Gap) -> Bool {
   }
 }
 
-spec fn Draft.gap_position(self, language: Language, gap: Gap) -> Int {
-  require @has_gap(language, gap)
-
-  match gap {
-    :before_pairing(at) => position_in(@pairings, language, at, 0)
-    :inside(at, index) => position_in(@pairings, language, at, index)
+spec fn Gap.pairing_and_index(self) -> (Int, Int) {
+  match self {
+    :before_pairing(at) => (at, 0)
+    :inside(at, index) => (at, index)
   }
 }
 
+spec fn Draft.gap_position(self, language: Language, gap: Gap) -> Int {
+  require @has_gap(language, gap)
+
+  (at, index) = gap.pairing_and_index()
+  position_in(@pairings, language, at, index)
+}
+
 fn Draft.gap(self, language: Language, place: Place) -> Gap {
+  claim succeeds == @has_place(language, place)
+  claim if succeeds and place.pairing is none and result is :inside(at, index) {
+    @has_spot(Spot { pairing: at, language, index })
+  }
+
   claim if succeeds {
     @has_gap(language, result)
       and @gap_position(language, result) == @place_position(language, place)
@@ -228,6 +259,7 @@ fn Draft.put(edit self, language: Language, gap: Gap, take paragraph: Paragraph)
 
 pub fn Draft.add(edit self, language: Language, take words: Words, place: Place) -> ParagraphId {
   claim confirms_nothing(old @pairings, @pairings)
+  claim succeeds == (old self).has_place(language, place)
   claim if succeeds {
     before = contents_in(old @pairings, language)
     at = (old self).place_position(language, place)
@@ -433,54 +465,136 @@ fn Draft.merge_with_next(edit self, at: Size) {
 
 // ## Moving
 
+// Whether each language has each of its paragraphs just as often, with its words and its comments.
+pub spec fn keeps_every_paragraph(before: [Pairing], after: [Pairing]) -> Bool {
+  is_permutation(contents_in(after, :en), contents_in(before, :en))
+    and is_permutation(contents_in(after, :fr), contents_in(before, :fr))
+}
+
+// Whether, besides, one paragraph went just before the one that was at `to`, and the rest of its
+// language stayed in order.
+pub spec fn has_moved(before: [Pairing], after: [Pairing], from: Spot, to: Int) -> Bool {
+  require 0 <= from.pairing < before.size
+
+  contents = contents_in(before, from.language)
+  position = position_in(before, from.language, from.pairing, from.index)
+  position < contents.size
+    and 0 <= to <= contents.size
+    and identical(contents_in(after, from.language), lists.moved_before(contents, position, to))
+    and keeps_every_paragraph(before, after)
+}
+
 // A paragraph that's alone on its side takes its counterparts along, unless the editor names
 // another pairing for it. One of several goes alone, since nothing says which translated words are
 // its own.
 pub fn Draft.move(edit self, language: Language, id: ParagraphId, version: Int, place: Place) {
   claim confirms_nothing(old @pairings, @pairings)
-  claim if succeeds { (old self).may_edit(language, id, version) }
+  claim succeeds
+    == ((old self).may_edit(language, id, version) and (old self).has_place(language, place))
+
+  claim if succeeds and (old self).find(id) returns from {
+    has_moved(old @pairings, @pairings, from, (old self).place_position(language, place))
+  }
 
   from = @find_as_read(language, id, version)
   is_alone = @pairings[from.pairing].side(language).paragraphs.size == 1
   match @kept_inside(from, @gap(language, place)) {
-    :inside(at, index) if at == from.pairing => @pairings[at].reorder(language, from.index, index)
-    :before_pairing(at) if is_alone => lists.move_before(edit @pairings, from.pairing, at)
+    :inside(at, index) if at == from.pairing => @reorder(from, index)
+    :before_pairing(at) if is_alone => @carry_before(from, at)
     :inside(at, index) if is_alone and place.pairing is none => @carry_into(from, at, index)
-    gap => {
-      moved = copy @at(from)
-      @pairings[from.pairing].remove(language, from.index)
-      @put(language, gap, moved)
-      @drop_empty_pairings()
-    }
+    gap => @move_alone(from, gap)
   }
+}
+
+fn Draft.reorder(edit self, from: Spot, index: Size) {
+  proved require @has_spot(from) and @has_gap(from.language, :inside(from.pairing, index))
+  claim confirms_nothing(old @pairings, @pairings)
+  claim has_moved(
+    old @pairings,
+    @pairings,
+    from,
+    (old self).gap_position(from.language, :inside(from.pairing, index)),
+  )
+
+  @pairings[from.pairing].reorder(from.language, from.index, index)
+  proof reordering_moves_one(old @pairings, @pairings, from, index)
+}
+
+fn Draft.carry_before(edit self, from: Spot, at: Size) {
+  proved require is_alone_at(@pairings, from) and at <= @pairings.size
+  claim confirms_nothing(old @pairings, @pairings)
+  claim has_moved(old @pairings, @pairings, from, position_in(old @pairings, from.language, at, 0))
+
+  lists.move_before(edit @pairings, from.pairing, at)
+  proof carrying_before_moves_one(old @pairings, @pairings, from, at)
+}
+
+fn Draft.move_alone(edit self, from: Spot, gap: Gap) {
+  proved require @has_spot(from) and @has_gap(from.language, gap)
+  proved require not (gap is :inside(at, _) and at == from.pairing)
+  claim confirms_nothing(old @pairings, @pairings)
+  claim has_moved(old @pairings, @pairings, from, (old self).gap_position(from.language, gap))
+
+  moved = copy @at(from)
+  @pairings[from.pairing].remove(from.language, from.index)
+  spec place = gap.pairing_and_index()
+  proof removal_shifts_positions(old @pairings, @pairings, from, place.0, place.1)
+  @put(from.language, gap, moved)
+  @drop_empty_pairings()
+  proof lists.moving_keeps_items(
+    contents_in(old @pairings, from.language),
+    (old self).position(from),
+    (old self).gap_position(from.language, gap),
+  )
 }
 
 // A paragraph that only moves to the start or the end of its own pairing stays in it.
 fn Draft.kept_inside(self, from: Spot, gap: Gap) -> Gap {
+  proved require @has_spot(from) and @has_gap(from.language, gap)
+  claim @has_gap(from.language, result)
+  claim @gap_position(from.language, result) == @gap_position(from.language, gap)
+  claim result == gap or (result is :inside(at, _) and at == from.pairing)
+
   :before_pairing(at) = gap else return gap
   if at == from.pairing { return :inside(at, 0) }
 
   following = @first_spot_after(from.pairing, from.language)?.pairing else @pairings.size
   if at != following { return gap }
+  proof empty_sides_take_no_positions(@pairings, from.language, from.pairing, at)
   :inside(from.pairing, @pairings[from.pairing].side(from.language).paragraphs.size)
 }
 
 // A paragraph that lands among another pairing's can't keep one of its own, so the two become one.
 fn Draft.carry_into(edit self, from: Spot, target: Size, index: Size) {
+  proved require is_alone_at(@pairings, from) and target != from.pairing
+  proved require target < @pairings.size
+    and index < @pairings[target].side(from.language).paragraphs.size
+  claim confirms_nothing(old @pairings, @pairings)
+  claim has_moved(
+    old @pairings,
+    @pairings,
+    from,
+    position_in(old @pairings, from.language, target, index),
+  )
+
   carried = @pairings.remove(from.pairing)
   edit host = @pairings[if target > from.pairing { target - 1 } else { target }]
   last = host.side(from.language).paragraphs.size
   host.absorb(carried)
   host.reorder(from.language, last, index)
+  proof carrying_into_moves_one(old @pairings, @pairings, from, target, index)
 }
 
 // Moves both languages, to just before another pairing or else last.
 pub fn Draft.move_pairing(edit self, id: PairingId, before: PairingId?) {
   claim is_permutation(@pairings, old @pairings)
+  claim keeps_every_paragraph(old @pairings, @pairings)
 
   from = @find_pairing(id)
   at = if before is some(next) { @find_pairing(next) } else { @pairings.size }
   lists.move_before(edit @pairings, from, at)
+  proof moving_a_pairing_keeps_paragraphs(old @pairings, from, at, :en)
+  proof moving_a_pairing_keeps_paragraphs(old @pairings, from, at, :fr)
 }
 
 // ## Regrouping, by a reviser

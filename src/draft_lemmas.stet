@@ -42,3 +42,276 @@ proof fn empty_pairings_hold_nothing(pairings: [Pairing], language: Language) {
     pairing => pairing.side(language).contents(),
   )
 }
+
+// ## Moving
+
+spec fn is_alone_at(pairings: [Pairing], spot: Spot) -> Bool {
+  spot.pairing < pairings.size
+    and spot.index == 0
+    and pairings[spot.pairing].side(spot.language).paragraphs.size == 1
+}
+
+proof fn contents_cut(pairings: [Pairing], at: Int, language: Language) {
+  require 0 <= at <= pairings.size
+  claim identical(
+    contents_in(pairings, language),
+    contents_in(pairings[..at], language) + contents_in(pairings[at..], language),
+  )
+
+  prove identical(pairings, pairings[..at] + pairings[at..])
+}
+
+proof fn moving_within<T: Exact>(start: [T], middle: [T], end: [T], from: Int, before: Int) {
+  require 0 <= from < middle.size and 0 <= before <= middle.size
+  claim identical(
+    lists.moved_before(start + middle + end, start.size + from, start.size + before),
+    start + lists.moved_before(middle, from, before) + end,
+  )
+}
+
+proof fn reordering_moves_one(before: [Pairing], after: [Pairing], from: Spot, index: Int) {
+  require lists.differ_only_at(before, after, from.pairing, old_count: 1, count: 1)
+  require from.index < before[from.pairing].side(from.language).paragraphs.size
+  require 0 <= index <= before[from.pairing].side(from.language).paragraphs.size
+  require after[from.pairing].is_edit_of(
+    before[from.pairing],
+    from.language,
+    lists.moved_before(before[from.pairing].side(from.language).contents(), from.index, index),
+  )
+  claim has_moved(before, after, from, position_in(before, from.language, from.pairing, index))
+
+  (at, language) = (from.pairing, from.language)
+  contents_around(before, at, language)
+  contents_around(after, at, language)
+  contents_around(before, at, language.other())
+  contents_around(after, at, language.other())
+  start = contents_in(before[..at], language)
+  moving_within(
+    start,
+    before[at].side(language).contents(),
+    contents_in(before[at + 1..], language),
+    from.index,
+    index,
+  )
+  lists.moving_keeps_items(
+    contents_in(before, language),
+    start.size + from.index,
+    start.size + index,
+  )
+}
+
+proof fn contents_without(pairings: [Pairing], at: Int, language: Language) {
+  require 0 <= at < pairings.size
+  claim identical(
+    contents_in(pairings.without(at), language),
+    contents_in(pairings[..at], language) + contents_in(pairings[at + 1..], language),
+  )
+}
+
+proof fn contents_with(pairings: [Pairing], at: Int, added: Pairing, language: Language) {
+  require 0 <= at <= pairings.size
+  claim identical(
+    contents_in(lists.inserted(pairings, at, added), language),
+    contents_in(pairings[..at], language)
+      + added.side(language).contents()
+      + contents_in(pairings[at..], language),
+  )
+}
+
+proof fn moving_a_pairing_keeps_paragraphs(
+  pairings: [Pairing],
+  from: Int,
+  at: Int,
+  language: Language,
+) {
+  require 0 <= from < pairings.size and 0 <= at <= pairings.size
+  claim is_permutation(
+    contents_in(lists.moved_before(pairings, from, at), language),
+    contents_in(pairings, language),
+  )
+
+  to = if at > from { at - 1 } else { at }
+  contents_around(pairings, from, language)
+  contents_without(pairings, from, language)
+  contents_cut(pairings.without(from), to, language)
+  contents_with(pairings.without(from), to, pairings[from], language)
+}
+
+// A pairing's paragraphs come after those of each earlier one.
+proof fn positions_rise(pairings: [Pairing], language: Language, first: Int, later: Int) {
+  require 0 <= first < later <= pairings.size
+  claim position_in(pairings, language, first, pairings[first].side(language).paragraphs.size)
+    <= position_in(pairings, language, later, 0)
+    <= contents_in(pairings, language).size
+
+  contents_around(pairings[..later], first, language)
+  contents_cut(pairings, later, language)
+}
+
+proof fn empty_sides_take_no_positions(
+  pairings: [Pairing],
+  language: Language,
+  first: Int,
+  later: Int,
+) {
+  require 0 <= first < later <= pairings.size
+  require every at in first + 1..later { pairings[at].side(language).is_empty() }
+  claim position_in(pairings, language, later, 0)
+    == position_in(pairings, language, first, pairings[first].side(language).paragraphs.size)
+  decreases later
+
+  contents_around(pairings[..later], later - 1, language)
+  if later > first + 1 {
+    empty_sides_take_no_positions(pairings, language, first, later - 1)
+  }
+}
+
+// What taking out a pairing does to the language in which it has one paragraph.
+proof fn taking_out_shifts_positions(pairings: [Pairing], from: Spot, at: Int) {
+  require is_alone_at(pairings, from) and 0 <= at <= pairings.size
+  claim {
+    (language, rest) = (from.language, pairings.without(from.pairing))
+    position = position_in(pairings, language, from.pairing, 0)
+    to = position_in(pairings, language, at, 0)
+    position < contents_in(pairings, language).size
+      and to <= contents_in(pairings, language).size
+      and identical(
+        contents_in(pairings, language)[position],
+        pairings[from.pairing].side(language).contents()[0],
+      )
+      and identical(contents_in(rest, language), contents_in(pairings, language).without(position))
+      and if at > from.pairing {
+        to > position and position_in(rest, language, at - 1, 0) == to - 1
+      } else {
+        to <= position and position_in(rest, language, at, 0) == to
+      }
+  }
+
+  contents_around(pairings, from.pairing, from.language)
+  contents_without(pairings, from.pairing, from.language)
+  if at > from.pairing {
+    positions_rise(pairings, from.language, from.pairing, at)
+    contents_around(pairings[..at], from.pairing, from.language)
+    contents_without(pairings[..at], from.pairing, from.language)
+    prove identical(pairings.without(from.pairing)[..at - 1], pairings[..at].without(from.pairing))
+  } else if at < from.pairing {
+    positions_rise(pairings, from.language, at, from.pairing)
+  }
+}
+
+proof fn carrying_before_moves_one(before: [Pairing], after: [Pairing], from: Spot, at: Int) {
+  require is_alone_at(before, from) and 0 <= at <= before.size
+  require identical(after, lists.moved_before(before, from.pairing, at))
+  claim has_moved(before, after, from, position_in(before, from.language, at, 0))
+
+  (rest, to) = (before.without(from.pairing), if at > from.pairing { at - 1 } else { at })
+  taking_out_shifts_positions(before, from, at)
+  contents_cut(rest, to, from.language)
+  contents_with(rest, to, before[from.pairing], from.language)
+  moving_a_pairing_keeps_paragraphs(before, from.pairing, at, :en)
+  moving_a_pairing_keeps_paragraphs(before, from.pairing, at, :fr)
+}
+
+proof fn carrying_into_moves_one(
+  before: [Pairing],
+  after: [Pairing],
+  from: Spot,
+  target: Int,
+  index: Int,
+) {
+  require is_alone_at(before, from) and 0 <= target < before.size and target != from.pairing
+  require 0 <= index < before[target].side(from.language).paragraphs.size
+  require {
+    (carried, host, language) = (before[from.pairing], before[target], from.language)
+    at = if target > from.pairing { target - 1 } else { target }
+    lists.differ_only_at(before.without(from.pairing), after, at, old_count: 1, count: 1)
+      and identical(
+        after[at].side(language).contents(),
+        lists.inserted(host.side(language).contents(), index, carried.side(language).contents()[0]),
+      )
+      and identical(
+        after[at].side(language.other()).contents(),
+        host.side(language.other()).contents() + carried.side(language.other()).contents(),
+      )
+  }
+
+  claim has_moved(before, after, from, position_in(before, from.language, target, index))
+
+  (rest, at) =
+    (before.without(from.pairing), if target > from.pairing { target - 1 } else { target })
+  (language, other) = (from.language, from.language.other())
+  position = position_in(before, language, from.pairing, 0)
+  to = position_in(before, language, target, index)
+  prove identical(rest[at], before[target])
+  prove is_permutation(contents_in(after, other), contents_in(before, other)) by {
+    contents_around(before, from.pairing, other)
+    contents_without(before, from.pairing, other)
+    contents_around(rest, at, other)
+    contents_around(after, at, other)
+  }
+
+  taking_out_shifts_positions(before, from, target)
+  positions_rise(before, language, target, max(target + 1, from.pairing))
+  prove identical(
+    contents_in(after, language),
+    lists.inserted(
+      contents_in(rest, language),
+      position_in(rest, language, at, index),
+      before[from.pairing].side(language).contents()[0],
+    ),
+  ) by {
+    contents_around(rest, at, language)
+    contents_around(after, at, language)
+  }
+
+  lists.moving_keeps_items(contents_in(before, language), position, to)
+}
+
+// What removing a paragraph does to a position in another pairing, or between two.
+proof fn removal_shifts_positions(
+  before: [Pairing],
+  after: [Pairing],
+  from: Spot,
+  at: Int,
+  index: Int,
+) {
+  require lists.differ_only_at(before, after, from.pairing, old_count: 1, count: 1)
+  require from.index < before[from.pairing].side(from.language).paragraphs.size
+  require after[from.pairing].is_edit_of(
+    before[from.pairing],
+    from.language,
+    before[from.pairing].side(from.language).contents().without(from.index),
+  )
+  require 0 <= at <= before.size
+  require index == 0
+    or (at < before.size
+      and at != from.pairing
+      and 0 < index <= before[at].side(from.language).paragraphs.size)
+  claim {
+    (language, other) = (from.language, from.language.other())
+    position = position_in(before, language, from.pairing, from.index)
+    to = position_in(before, language, at, index)
+    position < contents_in(before, language).size
+      and to <= contents_in(before, language).size
+      and identical(
+        contents_in(before, language)[position],
+        before[from.pairing].side(language).paragraphs[from.index].content(),
+      )
+      and identical(contents_in(after, language), contents_in(before, language).without(position))
+      and identical(contents_in(after, other), contents_in(before, other))
+      and position_in(after, language, at, index) == if to > position { to - 1 } else { to }
+  }
+
+  contents_around(before, from.pairing, from.language)
+  contents_around(after, from.pairing, from.language)
+  contents_around(before, from.pairing, from.language.other())
+  contents_around(after, from.pairing, from.language.other())
+  if at > from.pairing {
+    positions_rise(before, from.language, from.pairing, at)
+    contents_around(before[..at], from.pairing, from.language)
+    contents_around(after[..at], from.pairing, from.language)
+    if at < before.size { positions_rise(before, from.language, at, before.size) }
+  } else if at < from.pairing {
+    positions_rise(before, from.language, at, from.pairing)
+  }
+}

@@ -13,6 +13,11 @@ pub spec fn moved_before<T: Exact>(items: [T], from: Int, before: Int) -> [T] {
   inserted(items.without(from), if before > from { before - 1 } else { before }, items[from])
 }
 
+pub proof fn moving_keeps_items<T: Exact>(items: [T], from: Int, before: Int) {
+  require 0 <= from < items.size and 0 <= before <= items.size
+  claim is_permutation(moved_before(items, from, before), items)
+}
+
 pub spec fn inserted<T: Exact>(items: [T], at: Int, item: T) -> [T] {
   require 0 <= at <= items.size
 

@@ -207,6 +207,12 @@ pub fn Pairing.reorder(edit self, language: Language, from: Size, before: Size) 
     @has_stale_counterparts(language) and @version > old @version
   }
 
+  claim @is_edit_of(
+    old self,
+    language,
+    lists.moved_before((old self).side(language).contents(), from, before),
+  )
+
   if before == from or before == from + 1 { return }
   @change_words(language, side => lists.move_before(edit side.paragraphs, from, before))
 }
