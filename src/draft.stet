@@ -642,6 +642,23 @@ pub fn Draft.comment(
   start: Size,
   end: Size?,
 ) -> (CommentId, Text) {
+  claim if succeeds and (old self).find(id) returns spot {
+    (before, after) = ((old @pairings)[spot.pairing], @pairings[spot.pairing])
+    language = spot.language
+    read_by_author = (old self).at(spot)
+    read_by_author.version == version
+      and regroups_only(old @pairings, @pairings, spot.pairing, spot.pairing)
+      and identical(after.side(language.other()), before.side(language.other()))
+      and lists.differ_only_at(
+        before.side(language).paragraphs,
+        after.side(language).paragraphs,
+        spot.index,
+        old_count: 1,
+        count: 1,
+      )
+      and @at(spot).has_gained(read_by_author, result.0, start, end else read_by_author.words.size)
+  }
+
   spot = @find_as_read(@find(id).language, id, version)
   stop = end else @at(spot).words.size
   if not (start < stop <= @at(spot).words.size) { fail Refusal.not_in_paragraph }

@@ -220,6 +220,14 @@ pub fn Pairing.reorder(edit self, language: Language, from: Size, before: Size) 
 // A comment isn't a change, so it leaves the versions as they are.
 pub fn Pairing.attach(edit self, language: Language, at: Size, comment: CommentId, span: Span) {
   require at < @side(language).paragraphs.size
+  claim @version == old @version
+    and @side(language).needs_look == (old self).side(language).needs_look
+  claim identical(@side(language.other()), (old self).side(language.other()))
+  claim {
+    (before, after) = ((old self).side(language).paragraphs, @side(language).paragraphs)
+    lists.differ_only_at(before, after, at, old_count: 1, count: 1)
+      and after[at].has_gained(before[at], comment, span.start, span.end)
+  }
 
   edit side = if language == :en { @en } else { @fr }
   side.paragraphs[at].comments[comment] = span

@@ -27,13 +27,15 @@ pub spec fn Paragraph.has_comment(self, id: CommentId, word: Int) -> Bool {
   @comments.get(id) is some(span) and span.has(word)
 }
 
+// It has the same mark and the same comments, though they may be on other words.
 pub spec fn Paragraph.is_rewrite_of(self, before: Paragraph) -> Bool {
-  @id == before.id and @is_out_of_date == before.is_out_of_date
+  @id == before.id
+    and @is_out_of_date == before.is_out_of_date
+    and every comment: CommentId { @comments.has(comment) == before.comments.has(comment) }
 }
 
 pub fn Paragraph.rewrite(edit self, take words: Words) {
   claim @is_rewrite_of(old self) and @words == old words
-  claim every id: CommentId { @comments.has(id) == (old @comments).has(id) }
 
   comparison = Rewrite(@words, words)
   for _, edit span in @comments { span = comparison.follow(span) }
@@ -41,30 +43,29 @@ pub fn Paragraph.rewrite(edit self, take words: Words) {
   @version += 1
 }
 
-// The first half keeps the paragraph's id, and both keep its mark.
+// The first half keeps the paragraph's id, and both keep its mark. Each word has just the comments
+// that it had, so a comment may now be on both halves.
 pub spec fn Paragraph.splits_into(self, first: Paragraph, rest: Paragraph) -> Bool {
   first.id == @id
     and first.words + rest.words == @words
     and first.is_out_of_date == @is_out_of_date
     and rest.is_out_of_date == @is_out_of_date
+    and every comment: CommentId {
+      every word in 0..@words.size {
+        @has_comment(comment, word)
+          == if word < first.words.size {
+            first.has_comment(comment, word)
+          } else {
+            rest.has_comment(comment, word - first.words.size)
+          }
+      }
+    }
 }
 
 // Keeps the first `at` words, and returns the rest as a new paragraph.
 pub fn Paragraph.split_off(edit self, at: Size, id: ParagraphId) -> Paragraph {
   require 0 < at < @words.size
   claim (old self).splits_into(self, result) and @words.size == at and result.id == id
-
-  // Each word has just the comments that it had, so a comment may now be on both halves.
-  claim every comment: CommentId {
-    every word in 0..(old @words).size {
-      (old self).has_comment(comment, word)
-        == if word < at {
-          @has_comment(comment, word)
-        } else {
-          result.has_comment(comment, word - at)
-        }
-    }
-  }
 
   rest = Paragraph {
     id,
@@ -99,26 +100,31 @@ fn Paragraph.comments_within(self, start: Size, end: Size) -> Map<CommentId, Spa
   kept
 }
 
-// It has the first one's id, and is stale just if one of the two was.
+// It has the first one's id, and is stale just if one of the two was. Each word still has its
+// comments, and one that was on both now runs from its first word to its last.
 pub spec fn Paragraph.is_join_of(self, first: Paragraph, next: Paragraph) -> Bool {
   @id == first.id
     and @words == first.words + next.words
     and @is_out_of_date == (first.is_out_of_date or next.is_out_of_date)
+    and every comment: CommentId {
+      @comments.has(comment) == (first.comments.has(comment) or next.comments.has(comment))
+    }
+    and every comment: CommentId, word: Int {
+      if first.has_comment(comment, word) or next.has_comment(comment, word - first.words.size) {
+        @has_comment(comment, word)
+      }
+    }
 }
 
 pub fn Paragraph.append(edit self, next: Paragraph) {
   claim @is_join_of(old self, next)
 
-  // Each word still has its comments. One that was on both now runs from its first word to its
-  // last.
-  claim every comment: CommentId, word: Int {
-    if (old self).has_comment(comment, word)
-        or next.has_comment(comment, word - (old @words).size) {
-      @has_comment(comment, word)
-    }
-  }
-
   for comment, span in next.comments {
+    invariant every other: CommentId {
+      @comments.has(other)
+        == ((old @comments).has(other) or (next.comments.has(other) and not _rest.has(other)))
+    }
+
     invariant every other: CommentId, word: Int {
       if (old self).has_comment(other, word)
           or (not _rest.has(other) and next.has_comment(other, word - @words.size)) {
@@ -137,6 +143,21 @@ pub fn Paragraph.append(edit self, next: Paragraph) {
   @words = Words(@words + next.words)
   @is_out_of_date = @is_out_of_date or next.is_out_of_date
   @version += 1
+}
+
+// Whether it has one more comment, on these words, and is otherwise as it was.
+pub spec fn Paragraph.has_gained(
+  self,
+  before: Paragraph,
+  comment: CommentId,
+  start: Int,
+  end: Int,
+) -> Bool {
+  identical(self, Paragraph { ..before, comments: @comments })
+    and (@comments.get(comment) is some(span) and span.start == start and span.end == end)
+    and every other: CommentId {
+      other == comment or @comments.get(other) == before.comments.get(other)
+    }
 }
 
 // ## Among other paragraphs
