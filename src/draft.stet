@@ -12,8 +12,30 @@ import ./words { Words }
 
 // Pairings, paragraphs and comments take their ids from one counter, so an id is never used again.
 pub type Draft { pub readonly pairings: List<Pairing> = [], pub readonly last_id: Int = 0 }
+  claim every method { @last_id >= old @last_id }
+  claim every method { pairings_follow(old @pairings, @pairings, old @last_id) }
+  claim every method {
+    if has_unique_pairings(old @pairings, old @last_id) { has_unique_pairings(@pairings, @last_id) }
+  }
 
-pub fn Draft.empty() -> Draft { Draft {} }
+// Whether no two have the same id, and none has an id that's yet to be given out.
+pub spec fn has_unique_pairings(pairings: [Pairing], last_id: Int) -> Bool {
+  pairings.all_distinct(pairing => pairing.id)
+    and every pairing in pairings { Int(pairing.id) <= last_id }
+}
+
+// Whether each pairing either has a new id, or is a later state of one that was there.
+pub spec fn pairings_follow(before: [Pairing], after: [Pairing], last_id: Int) -> Bool {
+  every pairing in after {
+    Int(pairing.id) > last_id or any earlier in before { pairing.follows(earlier) }
+  }
+}
+
+pub fn Draft.empty() -> Draft {
+  claim has_unique_pairings(result.pairings, result.last_id)
+
+  Draft {}
+}
 
 pub fn Draft.restore(take pairings: List<Pairing>, last_id: Int) -> Draft {
   Draft { pairings, last_id }
@@ -329,6 +351,15 @@ fn Draft.drop_empty_pairings(edit self) {
 // `version` is the pairing's, as the reviser read it.
 pub fn Draft.confirm(edit self, id: PairingId, version: Int) {
   claim @pairings.size == (old @pairings).size
+  claim if (old self).find_pairing(id) returns at {
+    before = (old @pairings)[at]
+    succeeds
+        == (before.version == version and not before.en.is_empty() and not before.fr.is_empty())
+      and (fails or @pairings[at].is_confirmed())
+  } else {
+    fails
+  }
+
   claim every at, before in old @pairings {
     @pairings[at] == before or (before.id == id and before.version == version)
   }

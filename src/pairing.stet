@@ -23,6 +23,17 @@ pub spec fn Side.words(self) -> [Text] { @paragraphs.flat_map(paragraph => parag
 
 pub spec fn Side.contents(self) -> [Paragraph] { @paragraphs.map(paragraph => paragraph.content()) }
 
+// Whether they have the same paragraphs, words and marks. Their comments may differ.
+pub spec fn Side.reads_as(self, other: Side) -> Bool {
+  @needs_look == other.needs_look
+    and @paragraphs.size == other.paragraphs.size
+    and every at, paragraph in @paragraphs {
+      paragraph.id == other.paragraphs[at].id
+        and paragraph.words == other.paragraphs[at].words
+        and paragraph.is_out_of_date == other.paragraphs[at].is_out_of_date
+    }
+}
+
 fn Side.shows_its_marks(self) -> Bool {
   @needs_look or @paragraphs.all(paragraph => not paragraph.is_out_of_date)
 }
@@ -91,6 +102,15 @@ pub type Pairing {
   pub readonly fr: Side,
 }
   claim is_consistent(@en, @fr)
+  claim every pub method { @follows(old self) }
+
+// Whether it's a later state of `before`. If the version is the same, so is all that a reviser
+// read.
+pub spec fn Pairing.follows(self, before: Pairing) -> Bool {
+  @id == before.id
+    and @version >= before.version
+    and (@version > before.version or (@en.reads_as(before.en) and @fr.reads_as(before.fr)))
+}
 
 // A stale paragraph or a missing language always leaves a side to be looked at. So a join can't
 // hide either one in a pairing that was confirmed.
@@ -257,7 +277,7 @@ pub spec fn differs_only_in_breaks(before: Pairing, after: Pairing, language: La
 pub fn Pairing.split(edit self, language: Language, at: Size, word: Size, id: ParagraphId) {
   require at < @side(language).paragraphs.size
   require 0 < word < @side(language).paragraphs[at].words.size
-  claim differs_only_in_breaks(old self, self, language)
+  claim differs_only_in_breaks(old self, self, language) and @version > old @version
   claim has_split((old self).side(language).paragraphs, @side(language).paragraphs, at, word, id)
 
   if language == :en { @en.split(at, word, id) } else { @fr.split(at, word, id) }
@@ -267,7 +287,7 @@ pub fn Pairing.split(edit self, language: Language, at: Size, word: Size, id: Pa
 // Joins a paragraph to the one after it.
 pub fn Pairing.join(edit self, language: Language, at: Size) {
   require at + 1 < @side(language).paragraphs.size
-  claim differs_only_in_breaks(old self, self, language)
+  claim differs_only_in_breaks(old self, self, language) and @version > old @version
   claim has_joined((old self).side(language).paragraphs, @side(language).paragraphs, at)
 
   if language == :en { @en.join(at) } else { @fr.join(at) }
