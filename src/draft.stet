@@ -18,6 +18,10 @@ pub type Draft { pub readonly pairings: List<Pairing> = [], pub readonly last_id
     if has_unique_pairings(old @pairings, old @last_id) { has_unique_pairings(@pairings, @last_id) }
   }
 
+  claim every pub method {
+    keeps_track_of_paragraphs(old @pairings, old @last_id, @pairings, @last_id)
+  }
+
 // Whether no two have the same id, and none has an id that's yet to be given out.
 pub spec fn has_unique_pairings(pairings: [Pairing], last_id: Int) -> Bool {
   pairings.all_distinct(pairing => pairing.id)
@@ -31,8 +35,35 @@ pub spec fn pairings_follow(before: [Pairing], after: [Pairing], last_id: Int) -
   }
 }
 
+// Whether each paragraph is there just once, and none has an id that's yet to be given out.
+pub spec fn has_unique_paragraphs(pairings: [Pairing], last_id: Int) -> Bool {
+  all = contents_in(pairings, :en) + contents_in(pairings, :fr)
+  all.all_distinct(paragraph => paragraph.id)
+    and every paragraph in all { Int(paragraph.id) <= last_id }
+}
+
+// Whether each paragraph either has a new id, or is a later state of one that was there.
+pub spec fn paragraphs_follow(before: [Paragraph], after: [Paragraph], last_id: Int) -> Bool {
+  every paragraph in after {
+    Int(paragraph.id) > last_id or any earlier in before { paragraph.follows(earlier) }
+  }
+}
+
+pub spec fn keeps_track_of_paragraphs(
+  before: [Pairing],
+  last_before: Int,
+  after: [Pairing],
+  last_after: Int,
+) -> Bool {
+  opaque
+  paragraphs_follow(contents_in(before, :en), contents_in(after, :en), last_before)
+    and paragraphs_follow(contents_in(before, :fr), contents_in(after, :fr), last_before)
+    and (has_unique_paragraphs(after, last_after) or not has_unique_paragraphs(before, last_before))
+}
+
 pub fn Draft.empty() -> Draft {
   claim has_unique_pairings(result.pairings, result.last_id)
+  claim has_unique_paragraphs(result.pairings, result.last_id)
 
   Draft {}
 }
@@ -321,6 +352,14 @@ pub fn Draft.rewrite(edit self, language: Language, id: ParagraphId, version: In
   @pairings[spot.pairing].rewrite(language, spot.index, words)
   proof contents_around(old @pairings, spot.pairing, language)
   proof contents_around(@pairings, spot.pairing, language)
+  proof local_change_in_list(
+    old @pairings,
+    @last_id,
+    @pairings,
+    @last_id,
+    language,
+    (old self).position(spot),
+  )
 }
 
 // The counterparts stay, out of date, since only their own editor may remove them.
@@ -439,6 +478,7 @@ pub fn Draft.split(
   if not (0 < at < @at(spot).words.size) { fail Refusal.not_between_words }
   rest = ParagraphId(@new_id())
   @pairings[spot.pairing].split(language, spot.index, at, rest)
+  proof local_change_keeps_track(old @pairings, old @last_id, @pairings, @last_id, spot)
   rest
 }
 
@@ -475,17 +515,21 @@ pub fn Draft.join(
 
   for last in first.pairing..next.pairing {
     invariant has_merged(old @pairings, @pairings, first.pairing, last)
+    invariant has_same_contents(old @pairings, @pairings) and @last_id == old @last_id
     invariant keeps_words_and_marks(old @pairings, @pairings, language)
 
     @merge_with_next(first.pairing)
   }
 
+  spec merged = @pairings
   @pairings[first.pairing].join(language, first.index)
+  proof local_change_keeps_track(merged, @last_id, @pairings, @last_id, first)
 }
 
 fn Draft.merge_with_next(edit self, at: Size) {
   require at + 1 < @pairings.size
   claim has_merged(old @pairings, @pairings, at, at + 1)
+  claim has_same_contents(old @pairings, @pairings) and @last_id == old @last_id
   claim every language: Language { keeps_words_and_marks(old @pairings, @pairings, language) }
 
   next = @pairings.remove(at + 1)
@@ -696,5 +740,6 @@ pub fn Draft.comment(
 
   comment = CommentId(@new_id())
   @pairings[spot.pairing].attach(spot.language, spot.index, comment, Span { start, end: stop })
+  proof local_change_keeps_track(old @pairings, old @last_id, @pairings, @last_id, spot)
   (comment, words.spell(@at(spot).words[start..stop]))
 }

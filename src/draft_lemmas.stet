@@ -10,9 +10,15 @@ proof fn merging_keeps_side(before: [Pairing], after: [Pairing], at: Int, langua
   )
   claim identical(paragraphs_in(after, language), paragraphs_in(before, language))
   claim words_in(after, language) == words_in(before, language)
+  claim identical(contents_in(after, language), contents_in(before, language))
 
   prove identical(before, before[..at] + [before[at]] + [before[at + 1]] + before[at + 2..])
   prove identical(after, before[..at] + [after[at]] + before[at + 2..])
+}
+
+spec fn has_same_contents(before: [Pairing], after: [Pairing]) -> Bool {
+  identical(contents_in(after, :en), contents_in(before, :en))
+    and identical(contents_in(after, :fr), contents_in(before, :fr))
 }
 
 proof fn contents_around(pairings: [Pairing], at: Int, language: Language) {
@@ -314,4 +320,100 @@ proof fn removal_shifts_positions(
   } else if at < from.pairing {
     positions_rise(before, from.language, at, from.pairing)
   }
+}
+
+// ## Ids and versions
+
+// One paragraph became a later state of itself, and either took in the next or gave rise to one.
+spec fn is_local_change(
+  before: [Paragraph],
+  after: [Paragraph],
+  at: Int,
+  last_before: Int,
+  last_after: Int,
+) -> Bool {
+  last_before <= last_after
+    and (lists.differ_only_at(before, after, at, old_count: 1, count: 1)
+      or lists.differ_only_at(before, after, at, old_count: 2, count: 1)
+      or (lists.differ_only_at(before, after, at, old_count: 1, count: 2)
+        and last_before < Int(after[at + 1].id) <= last_after))
+    and after[at].follows(before[at])
+}
+
+proof fn local_change_in_list(
+  before: [Pairing],
+  last_before: Int,
+  after: [Pairing],
+  last_after: Int,
+  language: Language,
+  at: Int,
+) {
+  require identical(contents_in(after, language.other()), contents_in(before, language.other()))
+  require is_local_change(
+    contents_in(before, language),
+    contents_in(after, language),
+    at,
+    last_before,
+    last_after,
+  )
+  claim keeps_track_of_paragraphs(before, last_before, after, last_after)
+}
+
+proof fn local_change_within(
+  start: [Paragraph],
+  before: pairing.Side,
+  after: pairing.Side,
+  end: [Paragraph],
+  at: Int,
+  last_before: Int,
+  last_after: Int,
+) {
+  require is_local_change(before.paragraphs, after.paragraphs, at, last_before, last_after)
+  claim is_local_change(
+    start + before.contents() + end,
+    start + after.contents() + end,
+    start.size + at,
+    last_before,
+    last_after,
+  )
+}
+
+proof fn local_change_keeps_track(
+  before: [Pairing],
+  last_before: Int,
+  after: [Pairing],
+  last_after: Int,
+  spot: Spot,
+) {
+  require lists.differ_only_at(before, after, spot.pairing, old_count: 1, count: 1)
+  require {
+    (was, now, language) = (before[spot.pairing], after[spot.pairing], spot.language)
+    identical(now.side(language.other()).contents(), was.side(language.other()).contents())
+      and is_local_change(
+        was.side(language).paragraphs,
+        now.side(language).paragraphs,
+        spot.index,
+        last_before,
+        last_after,
+      )
+  }
+
+  claim keeps_track_of_paragraphs(before, last_before, after, last_after)
+
+  (at, language) = (spot.pairing, spot.language)
+  contents_around(before, at, language)
+  contents_around(after, at, language)
+  contents_around(before, at, language.other())
+  contents_around(after, at, language.other())
+  (start, end) = (contents_in(before[..at], language), contents_in(before[at + 1..], language))
+  local_change_within(
+    start,
+    before[at].side(language),
+    after[at].side(language),
+    end,
+    spot.index,
+    last_before,
+    last_after,
+  )
+  local_change_in_list(before, last_before, after, last_after, language, start.size + spot.index)
 }

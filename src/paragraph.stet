@@ -20,6 +20,13 @@ pub data Paragraph {
   comments: Map<CommentId, Span> = Map(),  // The words that each is about.
 }
 
+// Whether it's a later state of `before`. If the version is the same, so are the words.
+pub spec fn Paragraph.follows(self, before: Paragraph) -> Bool {
+  @id == before.id
+    and @version >= before.version
+    and (@version > before.version or @words == before.words)
+}
+
 // All but its mark, which is all that a change to other paragraphs may touch.
 pub spec fn Paragraph.content(self) -> Paragraph { Paragraph { ..self, is_out_of_date: false } }
 
@@ -29,7 +36,7 @@ pub spec fn Paragraph.has_comment(self, id: CommentId, word: Int) -> Bool {
 
 // It has the same mark and the same comments, though they may be on other words.
 pub spec fn Paragraph.is_rewrite_of(self, before: Paragraph) -> Bool {
-  @id == before.id
+  @follows(before)
     and @is_out_of_date == before.is_out_of_date
     and every comment: CommentId { @comments.has(comment) == before.comments.has(comment) }
 }
@@ -46,7 +53,7 @@ pub fn Paragraph.rewrite(edit self, take words: Words) {
 // The first half keeps the paragraph's id, and both keep its mark. Each word has just the comments
 // that it had, so a comment may now be on both halves.
 pub spec fn Paragraph.splits_into(self, first: Paragraph, rest: Paragraph) -> Bool {
-  first.id == @id
+  first.follows(self)
     and first.words + rest.words == @words
     and first.is_out_of_date == @is_out_of_date
     and rest.is_out_of_date == @is_out_of_date
@@ -103,7 +110,7 @@ fn Paragraph.comments_within(self, start: Size, end: Size) -> Map<CommentId, Spa
 // It has the first one's id, and is stale just if one of the two was. Each word still has its
 // comments, and one that was on both now runs from its first word to its last.
 pub spec fn Paragraph.is_join_of(self, first: Paragraph, next: Paragraph) -> Bool {
-  @id == first.id
+  @follows(first)
     and @words == first.words + next.words
     and @is_out_of_date == (first.is_out_of_date or next.is_out_of_date)
     and every comment: CommentId {
