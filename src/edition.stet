@@ -1,8 +1,9 @@
 // What blocks a draft's publication, and the text that's published once nothing does.
 import json { Json }
-import ./draft { Draft }
+import ./draft { Draft, paragraphs_in }
 import ./language { Language }
 import ./pairing { PairingId, Status }
+import ./paragraph { Paragraph }
 import ./refusal { Refusal }
 import ./words
 
@@ -29,8 +30,20 @@ pub spec fn is_ready(notice: Draft) -> Bool {
 // Each language's paragraphs. Only a draft with no blockers can make one.
 pub type Edition { pub readonly en: List<Text>, pub readonly fr: List<Text> }
 
+// Whether each language has just the draft's paragraphs, in order, with a space between words.
+pub spec fn Edition.is_text_of(self, notice: Draft) -> Bool {
+  spells_out(@en, paragraphs_in(notice.pairings, :en))
+    and spells_out(@fr, paragraphs_in(notice.pairings, :fr))
+}
+
+spec fn spells_out(texts: [Text], paragraphs: [Paragraph]) -> Bool {
+  texts.size == paragraphs.size
+    and every at, paragraph in paragraphs { texts[at] == paragraph.words.join(" ") }
+}
+
 pub fn Edition.of(notice: Draft) -> Edition {
   claim succeeds == is_ready(notice)
+  claim if succeeds { result.is_text_of(notice) }
 
   // No reader is given a passage that's out of date, or that the other language's readers lack.
   claim if succeeds {
@@ -47,6 +60,8 @@ pub fn Edition.of(notice: Draft) -> Edition {
 }
 
 fn texts(notice: Draft, language: Language) -> List<Text> {
+  claim spells_out(result, paragraphs_in(notice.pairings, language))
+
   notice.pairings.flat_map(each => {
     each.side(language).paragraphs.map(paragraph => words.spell(paragraph.words))
   })

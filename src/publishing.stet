@@ -6,7 +6,6 @@ import server/db { Tx }
 import server/http { Anyone, Created }
 import server/verbs { Verbs }
 import ./access { Reviser }
-import ./edition { Edition }
 import ./refusal { Refusal }
 import ./store
 
@@ -20,8 +19,7 @@ data Receipt is Json, Row { revision: Int, published_at: Moment }
 
 fn publish(reviser: Reviser, edit tx: Tx, id: Int, sent: Publication) -> Created<Receipt> {
   notice = store.lock(edit tx, id)
-  if notice.revision != sent.revision { fail Refusal.changed_since_read.error() }
-  text = Edition.of(notice.draft) catch refusal { fail refusal.error() }
+  text = notice.edition(sent.revision) catch refusal { fail refusal.error() }
 
   Created(
     tx.execute_one<Receipt>("""

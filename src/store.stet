@@ -6,14 +6,12 @@ import ./access
 import ./draft { Draft }
 import ./language { Language }
 import ./limits
+import ./notice { Notice }
 import ./pairing { Pairing, PairingId, Side }
 import ./paragraph { CommentId, Paragraph, ParagraphId }
 import ./refusal { Refusal }
 import ./spans { Span }
 import ./words
-
-// The revision rises with each change to the draft's paragraphs, their order or their marks.
-pub data Notice { id: Int, name: Text, revision: Int, draft: Draft }
 
 // The transaction has to be a snapshot, since this takes several statements.
 pub fn read(edit tx: Tx, id: Int) -> Notice {
@@ -32,14 +30,14 @@ pub fn lock(edit tx: Tx, id: Int) -> Notice {
 pub fn change<T: Owned>(edit tx: Tx, id: Int, apply: fn(edit Draft) -> T fails Refusal) -> T {
   row = error.found(tx.find_for_update<NoticeRow>(access.notices(), id))
   before = load_rows(edit tx, id)
-  var changed = notice_of(row, before).draft
-  outcome = apply(edit changed) catch refusal { fail refusal.error() }
+  var changed = notice_of(row, before)
+  outcome = changed.change(apply) catch refusal { fail refusal.error() }
 
-  after = rows_of(id, changed)
+  after = rows_of(id, changed.draft)
   limits.check_draft(after.paragraphs.map(each => each.text.size), after.anchors.size)
   save_rows(edit tx, id, before, after)
-  revision = if after.pairings == before.pairings { row.revision } else { row.revision + 1 }
-  tx.save(access.notices(), row, NoticeRow { ..copy row, revision, last_id: changed.last_id })
+  (revision, last_id) = (changed.revision, changed.draft.last_id)
+  tx.save(access.notices(), row, NoticeRow { ..copy row, revision, last_id })
   outcome
 }
 
@@ -167,8 +165,7 @@ fn notice_of(notice: NoticeRow, rows: Rows) -> Notice {
     )
   }
 
-  draft = Draft.restore(pairings, notice.last_id)
-  Notice { id: notice.id, name: notice.name, revision: notice.revision, draft }
+  Notice.restore(notice.id, notice.name, notice.revision, Draft.restore(pairings, notice.last_id))
 }
 
 fn rows_of(notice_id: Int, saved: Draft) -> Rows {
