@@ -1,11 +1,10 @@
 // Runs generated edits on a draft, beside a model that knows nothing of pairings or marks: two
-// plain lists of paragraphs, and the passages that a reviser has approved. No word is used twice.
-import random
+// plain lists of paragraphs, and the passages that a reviser has approved.
 import ./draft { Draft, Place }
+import ./edits { Author, Edit, listed }
 import ./language { Language }
 import ./pairing { Pairing }
 import ./paragraph { CommentId, Paragraph, ParagraphId }
-import ./words { Words }
 
 data Plain { id: ParagraphId, words: List<Text> }
 data Passage { en: List<Text>, fr: List<Text> }
@@ -14,12 +13,6 @@ data Model {
   sides: Map<Language, List<Plain>> = Map.of_pairs([(Language.en, []), (Language.fr, [])]),
   approved: List<Passage> = [],
   commented: List<(CommentId, Text)> = [],
-  last_word: Int = 0,
-}
-
-fn Model.new_words(edit self, count: Int) -> Words {
-  @last_word += count
-  Words(List.filled_by(count, i => "w{@last_word - i}"))
 }
 
 // Whether it's one or more approved passages, end to end.
@@ -39,127 +32,99 @@ fn passage_of(shown: Pairing) -> Passage {
   }
 }
 
-fn listed(notice: Draft, language: Language) -> List<Paragraph> {
-  notice.pairings.flat_map(each => copy each.side(language).paragraphs)
-}
-
 fn plain(notice: Draft, language: Language) -> List<Plain> {
   listed(notice, language).map(each => Plain { id: each.id, words: each.words })
 }
 
-data Run { rng: random.Rng, notice: Draft = Draft.empty(), model: Model = Model {} }
-
-// Goes before some paragraph or last, and half of the time names that paragraph's pairing.
-fn Run.any_place(edit self, language: Language) -> (Place, Size) {
-  side = plain(@notice, language)
-  at = @rng.below(side.size + 1)
-  before = side.get(at)?.id
-  if @rng.below(2) == 0 or @notice.pairings.is_empty() { return (Place { before }, at) }
-  if before is some(id) {
-    return (Place { before, pairing: @notice.pairings[@notice.find(id).pairing].id }, at)
-  }
-
-  host = @rng.below(@notice.pairings.size)
-  up_to_host = @notice.pairings[..host + 1].sum(each => each.side(language).paragraphs.size)
-  (Place { pairing: @notice.pairings[host].id }, up_to_host)
+fn Model.position(self, language: Language, id: ParagraphId) -> Size {
+  @sides[language].find_where(each => each.id == id) else panic("no such paragraph")
 }
 
-fn Run.add(edit self, language: Language) {
-  (place, at) = @any_place(language)
-  written = @model.new_words(1 + @rng.below(4))
-  @model.sides[language].insert(at, Plain {
-    id: @notice.add(language, written, place),
-    words: written,
-  })
+fn Model.position_of_place(self, notice: Draft, language: Language, place: Place) -> Size {
+  if place.before is some(id) { return @position(language, id) }
+  host =
+    notice.pairings.find_where(each => each.id == place.pairing) else return @sides[language].size
+  notice.pairings[..host + 1].sum(each => each.side(language).paragraphs.size)
 }
 
-type Edit = rewrite | remove | split | join | move | comment
-
-fn Run.edit_paragraph(edit self, language: Language, kind: Edit) {
-  all = listed(@notice, language)
-  if all.is_empty() { return }
-  at = @rng.below(all.size)
-  (target, word) = (all[at], @rng.below(all[at].words.size))
-  match kind {
-    :rewrite => {
-      written = Words(target.words[..word] + @model.new_words(1) + target.words[word + 1..])
-      @notice.rewrite(language, target.id, target.version, written)
-      @model.sides[language][at].words = written
+// Makes the edit in both the draft and the model.
+fn Model.apply(edit self, edit notice: Draft, step: Edit) {
+  before = copy notice
+  new_id = step.apply(edit notice) else 0
+  match step {
+    :add(language, words, place) => {
+      at = @position_of_place(before, language, place)
+      @sides[language].insert(at, Plain { id: ParagraphId(new_id), words })
     }
-    :remove => {
-      @notice.remove(language, target.id, target.version)
-      @model.sides[language].remove(at)
+    :rewrite(language, target, words) => {
+      at = @position(language, target.id)
+      @sides[language][at].words = words
     }
-    :split => if word > 0 {
-      id = @notice.split(language, target.id, target.version, word)
-      rest = @model.sides[language][at].words.split_off(word)
-      @model.sides[language].insert(at + 1, Plain { id, words: rest })
+    :remove(language, target) => {
+      at = @position(language, target.id)
+      @sides[language].remove(at)
     }
-    :join => if all.get(at + 1) is some(next) {
-      @notice.join(language, target.id, target.version, next.id, next.version)
-      rest = @model.sides[language].remove(at + 1).words
-      @model.sides[language][at].words.append(rest)
+    :split(language, target, word) => {
+      at = @position(language, target.id)
+      rest = @sides[language][at].words.split_off(word)
+      @sides[language].insert(at + 1, Plain { id: ParagraphId(new_id), words: rest })
     }
-    :move => {
-      (place, to) = @any_place(language)
-      @notice.move(language, target.id, target.version, place)
-      moved = @model.sides[language].remove(at)
-      @model.sides[language].insert(if to > at { to - 1 } else { to }, moved)
-      @accept_new_order(language.other())
+    :join(language, target, _) => {
+      at = @position(language, target.id)
+      rest = @sides[language].remove(at + 1).words
+      @sides[language][at].words.append(rest)
     }
-    :comment => {
-      (id, _) = @notice.comment(target.id, target.version, word, none)
-      for each in target.words[word..] { @model.commented.push((id, each)) }
+    :move(language, target, place) => {
+      (at, to) = (@position(language, target.id), @position_of_place(before, language, place))
+      moved = @sides[language].remove(at)
+      @sides[language].insert(if to > at { to - 1 } else { to }, moved)
+      @accept_new_order(notice, language.other())
     }
-  }
-}
-
-// A move may reorder the other language, but can't otherwise change it.
-fn Run.accept_new_order(edit self, language: Language) {
-  now = plain(@notice, language)
-  expect now.sorted_by(each => Int(each.id))
-    == @model.sides[language].sorted_by(each => Int(each.id))
-  @model.sides[language] = now
-}
-
-type Revision = confirm | merge | divide
-
-fn Run.revise(edit self, kind: Revision) {
-  if @notice.pairings.is_empty() { return }
-  at = @rng.below(@notice.pairings.size)
-  target = copy @notice.pairings[at]
-  fewest = min(target.en.paragraphs.size, target.fr.paragraphs.size)
-  match kind {
-    :confirm => if fewest > 0 {
-      @notice.confirm(target.id, target.version)
-      expect @notice.pairings[at].is_confirmed()
-      @model.approved.push_unique(passage_of(target))
+    :comment(target, start, end) => for word in target.words[start..(end else target.words.size)] {
+      @commented.push((CommentId(new_id), word))
     }
-    :merge => if @notice.pairings.get(at + 1)?.id is some(next) { @notice.merge(target.id, next) }
-    :divide => if fewest > 1 {
-      _ = @notice.divide(target.id, target.version, 1 + @rng.below(fewest - 1), 1)
-      if target.is_confirmed() {
-        for half in @notice.pairings[at..at + 2] { @model.approved.push_unique(passage_of(half)) }
+    :move_pairing(id, next) => {
+      ids = notice.pairings.map(each => each.id)
+      expect next == id or ids.get(1 + (ids.find(id) else panic("it has gone"))) == next
+      for language in Language.all { @accept_new_order(notice, language) }
+    }
+    :confirm(id, _) => {
+      expect notice.pairings.any(each => each.id == id and each.is_confirmed())
+      for each in before.pairings {
+        if each.id == id { @approved.push_unique(passage_of(each)) }
+      }
+    }
+    :merge(_, _) => {}
+    :divide(id, _, _, _) => if before.pairings.any(each => each.id == id and each.is_confirmed()) {
+      for half in notice.pairings {
+        if half.id == id or Int(half.id) == new_id { @approved.push_unique(passage_of(half)) }
       }
     }
   }
 }
 
-fn Run.check(self) {
-  all = listed(@notice, :en) + listed(@notice, :fr)
-  for language in Language.all { expect plain(@notice, language) == @model.sides[language] }
-  expect Set.of(all.map(each => each.id)).size == all.size
-  expect Set.of(@notice.pairings.map(each => each.id)).size == @notice.pairings.size
+// A move may reorder a language, but can't otherwise change it.
+fn Model.accept_new_order(edit self, notice: Draft, language: Language) {
+  now = plain(notice, language)
+  expect now.sorted_by(each => Int(each.id)) == @sides[language].sorted_by(each => Int(each.id))
+  @sides[language] = now
+}
 
-  for each in @notice.pairings {
+fn Model.check(self, notice: Draft) {
+  all = listed(notice, :en) + listed(notice, :fr)
+  for language in Language.all { expect plain(notice, language) == @sides[language] }
+  expect Set.of(all.map(each => each.id)).size == all.size
+  expect Set.of(notice.pairings.map(each => each.id)).size == notice.pairings.size
+
+  for each in notice.pairings {
     passage = passage_of(each)
     expect passage.en.size + passage.fr.size > 0
-    if each.is_confirmed() { expect @model.has_approved(passage.en, passage.fr) }
+    if each.is_confirmed() { expect @has_approved(passage.en, passage.fr) }
   }
 
   for each in all {
     for _, span in each.comments { expect span.end <= each.words.size }
-    for (id, word) in @model.commented {
+    for (id, word) in @commented {
       if each.words.find(word) is some(at) {
         expect each.comments.get(id) is some(span) and span.start <= at < span.end
       }
@@ -168,16 +133,9 @@ fn Run.check(self) {
 }
 
 test "any edits keep the words, the comments and the reviser's say" (seed: u64) {
-  var run = Run { rng: random.new(seed) }
+  var author = Author(seed), notice = Draft.empty(), model = Model {}
   for _ in 0..80 {
-    language = Language.all[run.rng.below(2)]
-    match run.rng.below(12) {
-      0..=2 => run.add(language)
-      3..=4 => run.revise(:confirm)
-      5 => run.revise(Revision.all[run.rng.below(Revision.all.size)])
-      else => run.edit_paragraph(language, Edit.all[run.rng.below(Edit.all.size)])
-    }
-
-    run.check()
+    model.apply(edit notice, author.next_edit(notice))
+    model.check(notice)
   }
 }
