@@ -28,6 +28,8 @@ Words and marks:
   A no-break space is part of its word. Case and punctuation count. Control characters are refused.
 - Adding or removing a paragraph, or reordering a pairing's paragraphs, changes that side's words. So a
   first translation is `both_rewritten` until it's confirmed.
+- A paragraph that's added to a side that needs a look, or moves there without its counterparts, is
+  out of date. A paragraph that's out of date stays so wherever it moves.
 - Putting the old words back doesn't clear a mark.
 - A paragraph that's joined from a stale one and a current one is stale. In a merged pairing, every
   other paragraph keeps its own mark, and a side needs a look if it did in either.
