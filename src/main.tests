@@ -8,6 +8,12 @@ import server/db { Schema }
 import server/request_search
 import server/scenarios { Reply, TestClient, anonymous, as_user, kill, start }
 import server/test_db
+import ./draft { Draft, Place }
+import ./edits { Author, Edit }
+import ./language { Language }
+import ./notice { Notice }
+import ./pairing { Side }
+import ./paragraph { Paragraph }
 import ./view { PairingView, ParagraphView, SideView, View }
 import ./words
 
@@ -342,7 +348,7 @@ test "a reviser merges and divides pairings" {
 
 // ## Comments
 
-fn comment(client: TestClient, seen: ParagraphView, start: Int, end: Int) -> Reply {
+fn comment(client: TestClient, seen: ParagraphView, start: Int, end: Int?) -> Reply {
   body = json.object().put("version", seen.version).put("text", "Check this.")
   client.post(
     "/notices/1/paragraphs/{seen.id}/comments",
@@ -519,6 +525,122 @@ test "the page shows both languages, the blockers and the open comments" {
     expect shown.contains("</a>: French is out of date") and shown.contains("</a>: No English")
     expect shown.count("<aside>") == 3
     expect shown.contains("Comments on removed text</h2><aside><b>luc</b> on <q>E</q>")
+  })
+}
+
+// ## Generated edits
+
+fn Team.editor(self, language: Language) -> read TestClient {
+  if language == :en { @english } else { @french }
+}
+
+fn Team.send(self, step: Edit) -> Reply {
+  (paragraphs, pairings) = ("/notices/1/paragraphs", "/notices/1/pairings")
+  match step {
+    :add(language, written, place) => {
+      body = json.object().put("text", written.join(" ")).put("before", place.before)
+      @editor(language).post(paragraphs, body.put("pairing", place.pairing).finish())
+    }
+    :rewrite(language, target, written) =>
+      rewrite(@editor(language), as_seen(target), written.join(" "))
+    :remove(language, target) => remove(@editor(language), as_seen(target))
+    :split(language, target, at) => split(@editor(language), as_seen(target), at)
+    :join(language, target, next) => join(@editor(language), as_seen(target), as_seen(next))
+    :move(language, target, place) => {
+      body = json.object().put("version", target.version).put("before", place.before)
+      @editor(language)
+        .post("{paragraphs}/{target.id}/move", body.put("pairing", place.pairing).finish())
+    }
+    :comment(target, first, end) => comment(@reviser, as_seen(target), first, end)
+    :move_pairing(id, before) =>
+      @french.post("{pairings}/{id}/move", json.object().put("before", before).finish())
+    :confirm(id, version) =>
+      @reviser.post("{pairings}/{id}/confirm", json.object().put("version", version).finish())
+    :merge(id, next) =>
+      @reviser.post("{pairings}/{id}/merge", json.object().put("next", next).finish())
+    :divide(id, version, en, fr) => {
+      body = json.object().put("version", version).put("en", en).put("fr", fr)
+      @reviser.post("{pairings}/{id}/divide", body.finish())
+    }
+  }
+}
+
+fn as_seen(kept: Paragraph) -> ParagraphView {
+  ParagraphView {
+    id: kept.id,
+    version: kept.version,
+    text: kept.words.join(" "),
+    is_out_of_date: kept.is_out_of_date,
+    comments: kept.comments
+      .map((id, span) => view.Anchor { id, start: span.start, end: span.end })
+      .sorted_by(anchor => Int(anchor.id)),
+  }
+}
+
+fn side_as_seen(kept: Side) -> SideView {
+  SideView { needs_look: kept.needs_look, paragraphs: kept.paragraphs.map(as_seen) }
+}
+
+// Makes an edit on the server, and in a notice that's never saved or loaded.
+fn Team.edit_both(self, edit kept: Notice, step: Edit) {
+  _ = kept.change(edited => step.apply(edit edited))
+  expect @send(step).status() is 200 | 201 | 204
+
+  shown = @view()
+  expect shown.revision == kept.revision
+  expect shown.pairings == kept.draft.pairings.map(each => PairingView {
+    id: each.id,
+    version: each.version,
+    status: each.status(),
+    en: side_as_seen(each.en),
+    fr: side_as_seen(each.fr),
+  })
+}
+
+// Gives the first blocked pairing a language that it lacks, or else confirms it.
+fn unblocking_edit(kept: Draft) -> Edit? {
+  if kept.pairings.is_empty() { return :add(:en, words.Words(["A"]), Place {}) }
+  blocked = try kept.pairings.first_where(each => not each.is_confirmed())
+  lacking = Language.all.first_where(language => blocked.side(language).is_empty())
+    else return :confirm(blocked.id, blocked.version)
+  :add(lacking, words.Words(["A"]), Place { pairing: blocked.id })
+}
+
+test "any edits are saved, shown and published as they'd be in memory" (seed: u64) {
+  set_time_limit(2m)
+  with_server(() => {
+    team = Team()
+
+    // Each notice numbers its rows from 1, so a statement that forgot its notice would reach these.
+    _ = team.english.post("/notices", `{"name":"Ferries"}`)
+    _ = team.english.post("/notices/2/paragraphs", `{"text":"A B"}`)
+    expect team.french.post("/notices/2/paragraphs/1/comments", `{"version":1,"text":"Why?"}`)
+        .status()
+      == 201
+    bystander = team.reviser.get("/notices/2").body
+
+    var author = Author(seed)
+    var kept = Notice.restore(1, "Roads", 0, Draft.empty())
+    var comment_count = 0
+    for _ in 0..60 {
+      step = author.next_edit(kept.draft)
+      team.edit_both(edit kept, step)
+      if step is :comment(_, _, _) { comment_count += 1 }
+    }
+
+    while unblocking_edit(kept.draft) is some(step) {
+      expect team.publish().text_at("code") == "blocked"
+      team.edit_both(edit kept, step)
+    }
+
+    expect team.view().comments.size == comment_count
+    expect team.reviser.get("/notices/2").body == bystander
+    expect team.publish().status() == 201
+    edition = json.parse(anonymous().get("/published/1").body)
+    for language in Language.all {
+      expect edition.at(language.name).decode<List<Text>>()
+        == edits.listed(kept.draft, language).map(each => each.words.join(" "))
+    }
   })
 }
 
