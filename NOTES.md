@@ -49,6 +49,7 @@ Comments:
   from its first to its last.
 - After a rewrite, a comment is on its words if they're still there, or else on those that replaced
   them. If they were just deleted, it's on the whole paragraph.
+- A comment can be resolved and reopened, but never reworded or deleted.
 - If its paragraphs are removed, it stays on the notice, with the first 300 bytes that it quoted.
 
 Publication and limits:

@@ -93,5 +93,14 @@ pub Migrations is db.Schema {
     ),
     db_rules.on_update("edition_is_final", "edition", "false"),
     db_rules.on_delete("edition_is_kept", "edition", "false"),
+    db_rules.on_update(
+      "comment_is_final",
+      "comment",
+      """
+        (new.notice_id, new.id, new.author_id, new.text, new.quote, new.created_at)
+          = (old.notice_id, old.id, old.author_id, old.text, old.quote, old.created_at)
+        """,
+    ),
+    db_rules.on_delete("comment_is_kept", "comment", "false"),
   ]
 }

@@ -400,6 +400,25 @@ test "a comment is resolved and reopened within its own notice" {
   })
 }
 
+test "the database refuses to reword or delete a comment, even one whose words have gone" {
+  with_server(() => {
+    team = Team.with_confirmed(["A"])
+    _ = comment(team.reviser, team.paragraph("A"), 0, 1)
+    expect remove(team.english, team.paragraph("A")).status() == 204
+
+    with db.Pool = db.new_pool(), db.Db = test_db.of_scene() {
+      expect db.execute("update {access.comments(1)} set text = 'Fine.'") fails error.Error {
+        status: 500,
+        ..,
+      }
+
+      expect db.execute("delete from {access.comments(1)}") fails error.Error { status: 500, .. }
+    }
+
+    expect team.view().comments.map(each => each.text) == ["Check this."]
+  })
+}
+
 // ## Publishing
 
 fn publish(client: TestClient, revision: Int) -> Reply {
