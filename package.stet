@@ -12,3 +12,12 @@ limits src/main.stet
   // A draft's rows are only written by store.change, which locks their notice.
   only src/store may use src/access.pairings, src/access.paragraphs, src/access.anchors
   only src/publishing may use src/access.editions
+
+  // The proofs are about edits, so nothing but loading may set a mark, a version or a revision.
+  only src/store may use src/notice.Notice.restore, src/draft.Draft.restore, src/pairing.Pairing.restore
+
+  // Only the revisers' routes confirm or regroup, and publishing can't skip the revision's check.
+  only src/revising may use src/draft.Draft.confirm, src/draft.Draft.merge, src/draft.Draft.divide
+  only src/draft may use src/pairing.Pairing.confirm
+  only src/publishing may use src/notice.Notice.edition
+  only src/notice may use src/edition.Edition.of

@@ -18,6 +18,10 @@ pub type Draft { pub readonly pairings: List<Pairing> = [], pub readonly last_id
     if has_unique_pairings(old @pairings, old @last_id) { has_unique_pairings(@pairings, @last_id) }
   }
 
+  claim every pub method except [confirm, split, join, merge, divide, comment] {
+    confirms_nothing(old @pairings, @pairings)
+  }
+
   claim every pub method {
     keeps_track_of_paragraphs(old @pairings, old @last_id, @pairings, @last_id)
   }
