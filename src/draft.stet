@@ -137,6 +137,10 @@ pub spec fn Draft.position(self, spot: Spot) -> Int {
 
 pub fn Draft.find(self, id: ParagraphId) -> Spot {
   claim if succeeds { @has_spot(result) and @at(result).id == id }
+  claim succeeds == any pairing in @pairings {
+    pairing.en.paragraphs.any(each => each.id == id)
+      or pairing.fr.paragraphs.any(each => each.id == id)
+  }
 
   for at, pairing in @pairings {
     for language in Language.all {
@@ -176,6 +180,9 @@ fn Draft.find_as_read(self, language: Language, id: ParagraphId, version: Int) -
 }
 
 fn Draft.find_pairing(self, id: PairingId) -> Size {
+  claim if succeeds { result < @pairings.size and @pairings[result].id == id }
+  claim succeeds == any pairing in @pairings { pairing.id == id }
+
   @pairings.find_where(pairing => pairing.id == id) else fail Refusal.no_such_pairing
 }
 
