@@ -395,7 +395,7 @@ fn Draft.drop_empty_pairings(edit self) {
 
   @pairings.retain(pairing => not (pairing.en.is_empty() and pairing.fr.is_empty()))
   proof empty_pairings_hold_nothing(old @pairings, :en)
-  proof empty_pairings_hold_nothing(old @pairings, :fr)
+  proof empty_pairings_hold_nothing(old @pairings, :fr)  // French is kept for the same reason.
 }
 
 // `version` is the pairing's, as the reviser read it.

@@ -29,8 +29,6 @@ proof fn contents_around(pairings: [Pairing], at: Int, language: Language) {
       + pairings[at].side(language).contents()
       + contents_in(pairings[at + 1..], language),
   )
-
-  prove identical(pairings, pairings[..at] + [pairings[at]] + pairings[at + 1..])
 }
 
 proof fn empty_pairings_hold_nothing(pairings: [Pairing], language: Language) {
@@ -40,12 +38,6 @@ proof fn empty_pairings_hold_nothing(pairings: [Pairing], language: Language) {
       language,
     ),
     contents_in(pairings, language),
-  )
-
-  filter_flat_map(
-    pairings,
-    pairing => not (pairing.en.is_empty() and pairing.fr.is_empty()),
-    pairing => pairing.side(language).contents(),
   )
 }
 
@@ -63,8 +55,6 @@ proof fn contents_cut(pairings: [Pairing], at: Int, language: Language) {
     contents_in(pairings, language),
     contents_in(pairings[..at], language) + contents_in(pairings[at..], language),
   )
-
-  prove identical(pairings, pairings[..at] + pairings[at..])
 }
 
 proof fn moving_within<T: Exact>(start: [T], middle: [T], end: [T], from: Int, before: Int) {
@@ -87,7 +77,6 @@ proof fn reordering_moves_one(before: [Pairing], after: [Pairing], from: Spot, i
   claim has_moved(before, after, from, position_in(before, from.language, from.pairing, index))
 
   (at, language) = (from.pairing, from.language)
-  contents_around(before, at, language)
   contents_around(after, at, language)
   contents_around(before, at, language.other())
   contents_around(after, at, language.other())
@@ -149,9 +138,6 @@ proof fn positions_rise(pairings: [Pairing], language: Language, first: Int, lat
   claim position_in(pairings, language, first, pairings[first].side(language).paragraphs.size)
     <= position_in(pairings, language, later, 0)
     <= contents_in(pairings, language).size
-
-  contents_around(pairings[..later], first, language)
-  contents_cut(pairings, later, language)
 }
 
 proof fn empty_sides_take_no_positions(
@@ -166,7 +152,6 @@ proof fn empty_sides_take_no_positions(
     == position_in(pairings, language, first, pairings[first].side(language).paragraphs.size)
   decreases later
 
-  contents_around(pairings[..later], later - 1, language)
   if later > first + 1 {
     empty_sides_take_no_positions(pairings, language, first, later - 1)
   }
@@ -191,17 +176,6 @@ proof fn taking_out_shifts_positions(pairings: [Pairing], from: Spot, at: Int) {
       } else {
         to <= position and position_in(rest, language, at, 0) == to
       }
-  }
-
-  contents_around(pairings, from.pairing, from.language)
-  contents_without(pairings, from.pairing, from.language)
-  if at > from.pairing {
-    positions_rise(pairings, from.language, from.pairing, at)
-    contents_around(pairings[..at], from.pairing, from.language)
-    contents_without(pairings[..at], from.pairing, from.language)
-    prove identical(pairings.without(from.pairing)[..at - 1], pairings[..at].without(from.pairing))
-  } else if at < from.pairing {
-    positions_rise(pairings, from.language, at, from.pairing)
   }
 }
 
@@ -359,25 +333,6 @@ proof fn local_change_in_list(
   claim keeps_track_of_paragraphs(before, last_before, after, last_after)
 }
 
-proof fn local_change_within(
-  start: [Paragraph],
-  before: pairing.Side,
-  after: pairing.Side,
-  end: [Paragraph],
-  at: Int,
-  last_before: Int,
-  last_after: Int,
-) {
-  require is_local_change(before.paragraphs, after.paragraphs, at, last_before, last_after)
-  claim is_local_change(
-    start + before.contents() + end,
-    start + after.contents() + end,
-    start.size + at,
-    last_before,
-    last_after,
-  )
-}
-
 proof fn local_change_keeps_track(
   before: [Pairing],
   last_before: Int,
@@ -403,17 +358,6 @@ proof fn local_change_keeps_track(
   (at, language) = (spot.pairing, spot.language)
   contents_around(before, at, language)
   contents_around(after, at, language)
-  contents_around(before, at, language.other())
-  contents_around(after, at, language.other())
   (start, end) = (contents_in(before[..at], language), contents_in(before[at + 1..], language))
-  local_change_within(
-    start,
-    before[at].side(language),
-    after[at].side(language),
-    end,
-    spot.index,
-    last_before,
-    last_after,
-  )
   local_change_in_list(before, last_before, after, last_after, language, start.size + spot.index)
 }
