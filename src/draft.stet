@@ -53,6 +53,7 @@ pub spec fn paragraphs_follow(before: [Paragraph], after: [Paragraph], last_id: 
   }
 }
 
+// Whether no paragraph is repeated, changes its language, or has other words at the same version.
 pub spec fn keeps_track_of_paragraphs(
   before: [Pairing],
   last_before: Int,
@@ -72,6 +73,7 @@ pub fn Draft.empty() -> Draft {
   Draft {}
 }
 
+// The database's keys keep the ids apart, and `last_id` is saved with the rows that use it.
 pub fn Draft.restore(take pairings: List<Pairing>, last_id: Int) -> Draft {
   Draft { pairings, last_id }
 }
@@ -444,8 +446,8 @@ pub spec fn keeps_words_and_marks(before: [Pairing], after: [Pairing], language:
     and needs_look_in(after, :fr) == needs_look_in(before, :fr)
 }
 
-// Whether `whole` is in the place of the pairings from `first` to `last`, and has their marks: a
-// side needs a look just if it did in one of them. Every other pairing is untouched.
+// Whether one pairing stands where those from `first` to `last` did, and has their marks: a side
+// needs a look just if it did in one of them. Every other pairing is untouched.
 pub spec fn regroups_only(before: [Pairing], after: [Pairing], first: Int, last: Int) -> Bool {
   first <= last
     and lists.differ_only_at(before, after, first, old_count: last + 1 - first, count: 1)
@@ -674,13 +676,29 @@ fn Draft.carry_into(edit self, from: Spot, target: Size, index: Size) {
 // Moves both languages, to just before another pairing or else last.
 pub fn Draft.move_pairing(edit self, id: PairingId, before: PairingId?) {
   claim is_permutation(@pairings, old @pairings)
+  claim if (old self).find_pairing(id) returns from
+      and (old self).position_before(before) returns at {
+    succeeds and identical(@pairings, lists.moved_before(old @pairings, from, at))
+  } else {
+    fails
+  }
+
   claim keeps_every_paragraph(old @pairings, @pairings)
 
   from = @find_pairing(id)
-  at = if before is some(next) { @find_pairing(next) } else { @pairings.size }
+  at = @position_before(before)
   lists.move_before(edit @pairings, from, at)
   proof moving_a_pairing_keeps_paragraphs(old @pairings, from, at, :en)
   proof moving_a_pairing_keeps_paragraphs(old @pairings, from, at, :fr)
+}
+
+fn Draft.position_before(self, next: PairingId?) -> Size {
+  claim succeeds == (next is none or any pairing in @pairings { pairing.id == next })
+  claim if succeeds {
+    result <= @pairings.size and @pairings.get(result)?.id == next
+  }
+
+  if next is some(id) { @find_pairing(id) } else { @pairings.size }
 }
 
 // ## Regrouping, by a reviser
@@ -704,6 +722,8 @@ pub fn Draft.divide(edit self, id: PairingId, version: Int, en: Size, fr: Size) 
   claim if succeeds and (old self).find_pairing(id) returns at {
     (old @pairings)[at].version == version
       and has_merged(@pairings, old @pairings, at, at + 1)
+      and @pairings[at].en.paragraphs.size == en
+      and @pairings[at].fr.paragraphs.size == fr
       and @pairings[at].en.needs_look == @pairings[at + 1].en.needs_look
       and @pairings[at].fr.needs_look == @pairings[at + 1].fr.needs_look
   }
