@@ -68,25 +68,65 @@ one of those in src/refusal.stet, or `too_large`. A change to a notice can be re
 `Idempotency-Key` header.
 
 ## What's proved, and what's tested
-These are proved of the editing code, for every draft and every call that returns:
-- A split or a join leaves its language's words as they were, in order, and leaves the other
-  language's paragraphs and their marks untouched. A language needs a look afterward only if it did
-  before, so neither one blocks or unblocks publication. The same goes for merging and dividing.
-- Rewriting a paragraph with other words marks all of its pairing's counterparts, and doesn't clear
-  its own side. After adding, rewriting, removing or moving a paragraph, any pairing that's
-  confirmed was already there, exactly as it is.
-- A paragraph is rewritten, removed, split, joined or moved only for its own language, at the version
-  that was read. A pairing is confirmed only at the version that was read, and with both languages.
-- An edition can be made exactly when there are pairings and all are confirmed. No paragraph is then
-  out of date, and no pairing lacks a language. Every unconfirmed pairing is among the blockers.
-- Cutting one paragraph in two, or appending one to another, keeps each word's comments, and replacing
-  its words drops none. That they then survive regrouping, moves and saving is only tested.
+### Proved
+These hold of the editing code, for every draft in memory and every call that returns. The numbers
+are those of the rules in NOTES.md.
 
-That each paragraph is in one pairing, and both languages have one order, follows from how a draft is
-stored, and the database's keys check it. The database also refuses to change or delete an edition.
+- **Every paragraph is there once (1).** No edit repeats a paragraph or a pairing, or moves a
+  paragraph into the other language. Adding, rewriting or removing one leaves every other paragraph
+  in order, with its words, version and comments. A move keeps all of the paragraphs in both
+  languages. An added or moved paragraph, or a moved pairing, lands at the place that was asked for,
+  and the rest of the editor's language stays in order.
+- **Splits and joins change no word, and make nothing stale (2).** Both halves of a split keep the
+  paragraph's mark, and a joined paragraph is stale just if one of its two was. No other paragraph
+  changes. Where pairings become one, a side needs a look just if it did in one of them, and all
+  other pairings are untouched. Merging and dividing change no paragraph, and each half of a divided
+  pairing needs a look where the whole did.
+- **Changed words wait for a reviser (3).** Rewriting a paragraph with other words marks all of its
+  counterparts, doesn't clear its own side, and touches no other pairing. After adding, rewriting,
+  removing or moving, any pairing that's confirmed was already there, exactly as it is. A
+  confirmation changes only the pairing that it names.
+- **Nothing stale is published (4).** An edition can be made exactly when the revision is the one
+  that was read, there are pairings, and all are confirmed. No paragraph is then out of date, and no
+  pairing lacks a language. Its text is the draft's paragraphs, in order. Every unconfirmed pairing is
+  among the blockers.
+- **Nobody acts on words that they haven't seen (5).** A paragraph's version rises whenever its words
+  change. A pairing's rises whenever its paragraphs, their words or their marks do, as in a split, a
+  join or a confirmation that clears a mark. The revision rises with any of those, or a change of
+  order. None of the three ever falls. A paragraph is rewritten, removed, split, joined, moved or
+  commented on, and a pairing is confirmed or divided, only at the version that was read.
+- **Comments stay with their text (6).** Through a split or a join, each word keeps its comments. A
+  rewritten paragraph keeps all of its comments. A move, a merge, a division or a confirmation
+  changes none, and a new comment is on just the words that were asked for.
+- **An editor changes only one language's words (7).** An edit that's made for one language is
+  refused for a paragraph in the other, and leaves the words of the other's paragraphs as they were.
+- **Valid edits are accepted.** That's proved of adding, rewriting, removing, splitting, joining,
+  moving and confirming, before the size limits are checked.
 
-The rest is only tested: reading text into words, where a moved paragraph lands, that a valid split,
-join or move is accepted, which words a comment is on after a rewrite, an edition's text and the check
-of its revision, saving and loading, roles, races, retries, the limits and the views.
-src/draft_model.tests compares generated edits with a plain model, src/main.tests runs the server on
-Postgres, and test/largest.py fills a notice to its limits in the built program.
+The claims about ids and versions are on the draft's type, and the one about the revision is on the
+function that every change goes through, so they cover edits that are added later.
+
+### Where the proofs stop
+They don't see SQL, HTTP or sign-in. So they take it as given that a route passes on the caller's
+language and the version that was sent, and that a draft is loaded as it was saved. Those about ids
+and the revision also need its ids to be unique, and none above the notice's counter. That's proved
+of an empty draft, and after each edit of one that had it.
+
+### Checked in other ways
+- A draft is one list of pairings that hold the paragraphs, so a paragraph can't be outside a pairing,
+  and both languages have one order. The database's keys check that too.
+- At run time, the database refuses to change or delete an edition, and to reword or delete a comment.
+  Loading refuses a pairing whose marks disagree.
+- The limits in package.stet let only the revisers' modules confirm, merge, divide or publish.
+
+### Only tested
+- Which pairing an added or moved paragraph goes into, where its counterparts land, just which marks
+  an addition, a removal or a move sets, and that an emptied pairing goes. src/marks.tests works out
+  every mark after each generated edit, and src/draft_model.tests compares the same edits with a plain
+  model.
+- Which words a comment is on after a rewrite, and that they're inside the paragraph.
+- That a valid merge, division or comment is accepted, and that the revision stays when nothing changes.
+- Saving and loading. Generated edits go into rows and back in src/store.tests. In src/main.tests they
+  go through the server and Postgres, as far as a published edition.
+- Reading text into words, roles, races, retries, the views and the limits. test/largest.py fills a
+  notice to its limits in the built program.
