@@ -487,6 +487,12 @@ pub fn Draft.split(
       )
   }
 
+  // Each half has something to read.
+  claim if succeeds and (old self).find(id) returns spot {
+    halves = @pairings[spot.pairing].side(language).paragraphs[spot.index..spot.index + 2]
+    not words.is_blank(halves[0].words) and not words.is_blank(halves[1].words)
+  }
+
   spot = @find_as_read(language, id, version)
   if not (0 < at < @at(spot).words.size) { fail Refusal.not_between_words }
   rest = ParagraphId(@new_id())

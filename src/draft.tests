@@ -1,3 +1,4 @@
+import ./edits { Author, listed }
 import ./sketch { drawn, id_of, pairing_of, sketch_of, words_of }
 
 // Names a place by the texts of its paragraphs.
@@ -235,4 +236,24 @@ test "a comment is on words that are there, as its author read them" {
   expect notice.comment(id, 1, start, end) fails :not_in_paragraph
   expect notice.comment(id, 2, 0, 1) fails :changed_since_read
   expect notice.comment(id, 1, 0, none).1 == "A B"
+}
+
+// ## Blank paragraphs
+
+fn could_be_added(written: [Text]) -> Bool { words.parse(words.spell(written)) is not none }
+
+test "no edit leaves a paragraph that couldn't have been added" (seed: u64) {
+  var author = Author(seed)
+  var notice = drawn("\u{a0} A \u{200b} B|a \u{202f} \u{ad} / C \u{feff}|\u{3000} c \u{a0} d")
+  for _ in 0..40 {
+    step = author.next_edit(notice)
+    if step is :rewrite(_, _, written) and not could_be_added(written) { continue }  // a 400
+    _ = step.apply(edit notice) catch :not_between_words {
+      :split(_, target, at) = step else panic("only a split is refused for that")
+      expect not (could_be_added(target.words[..at]) and could_be_added(target.words[at..]))
+      continue
+    }
+
+    expect (listed(notice, :en) + listed(notice, :fr)).all(each => could_be_added(each.words))
+  }
 }

@@ -8,7 +8,7 @@ pub type Words = List<Text> where it.size > 0
 // space separates words, so the no-break space of "Avis\u{a0}:" is kept, and is never split at.
 pub fn parse(text: Str) -> Words? {
   words = unicode.nfc(text).words().map(word => Text(word))
-  if words.all(is_invisible) or words.any(has_control) { return none }
+  if is_blank(words) or words.any(has_control) { return none }
   Words.of(words)
 }
 
@@ -16,6 +16,9 @@ pub fn spell(words: [Text]) -> Text { words.join(" ") }
 
 // Undoes `spell`, without checking the words again.
 pub fn of_spelling(text: Str) -> Words { Words(text.split(' ').map(word => Text(word))) }
+
+// Whether a reader would see nothing, as with no words, or only a no-break space.
+pub fn is_blank(words: [Text]) -> Bool { words.all(is_invisible) }
 
 fn is_invisible(word: Text) -> Bool {
   unicode.words(word).all(part => part.chars.all(unicode.is_default_ignorable))
