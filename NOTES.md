@@ -26,6 +26,8 @@ The spec is a short brief. These are the choices that its owner is likeliest to 
 Words and marks:
 - Runs of ASCII white space become one space, and accents are composed (NFC), so neither is a change.
   A no-break space is part of its word. Case and punctuation count. Control characters are refused.
+- A paragraph needs something to read, and so does each half of a split. No-break and zero-width spaces
+  aren't enough.
 - Adding or removing a paragraph, or reordering a pairing's paragraphs, changes that side's words. So a
   first translation is `both_rewritten` until it's confirmed.
 - A paragraph that's added to a side that needs a look, or moves there without its counterparts, is

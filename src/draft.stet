@@ -472,9 +472,15 @@ pub fn Draft.split(
   at: Size,
 ) -> ParagraphId {
   claim keeps_words_and_marks(old @pairings, @pairings, language)
-  claim succeeds
-    == ((old self).may_edit(language, id, version)
-      and 0 < at < (old self).at((old self).find(id)).words.size)
+  claim if (old self).may_edit(language, id, version) {
+    whole = (old self).at((old self).find(id)).words
+    succeeds
+      == (0 < at < whole.size
+        and not words.is_blank(whole[..at])
+        and not words.is_blank(whole[at..]))
+  } else {
+    fails
+  }
 
   claim if succeeds and (old self).find(id) returns spot {
     regroups_only(old @pairings, @pairings, spot.pairing, spot.pairing)
@@ -494,7 +500,7 @@ pub fn Draft.split(
   }
 
   spot = @find_as_read(language, id, version)
-  if not (0 < at < @at(spot).words.size) { fail Refusal.not_between_words }
+  if not words.can_split(@at(spot).words, at) { fail Refusal.not_between_words }
   rest = ParagraphId(@new_id())
   @pairings[spot.pairing].split(language, spot.index, at, rest)
   proof local_change_keeps_track(old @pairings, old @last_id, @pairings, @last_id, spot)

@@ -290,7 +290,7 @@ test "splits and joins regroup the pairings, and leave them confirmed" {
 test "a split can't leave a paragraph with nothing to read" {
   with_server(() => {
     team = Team.with_confirmed(["A \u{a0}"])
-    expect split(team.french, team.paragraph("a \u{a0}"), 1).status() == 422
+    expect split(team.french, team.paragraph("a \u{a0}"), 1).text_at("code") == "not_between_words"
     expect team.publish().status() == 201 and published() == "[\"A \u{a0}\"] [\"a \u{a0}\"]"
   })
 }

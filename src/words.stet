@@ -20,6 +20,11 @@ pub fn of_spelling(text: Str) -> Words { Words(text.split(' ').map(word => Text(
 // Whether a reader would see nothing, as with no words, or only a no-break space.
 pub fn is_blank(words: [Text]) -> Bool { words.all(is_invisible) }
 
+// Whether there's something to read both in the first `at` words and in the rest.
+pub fn can_split(words: [Text], at: Size) -> Bool {
+  0 < at < words.size and not is_blank(words[..at]) and not is_blank(words[at..])
+}
+
 fn is_invisible(word: Text) -> Bool {
   unicode.words(word).all(part => part.chars.all(unicode.is_default_ignorable))
 }
