@@ -125,6 +125,14 @@ test "a token works until it's replaced or revoked" {
   })
 }
 
+test "the admin isn't told that ADMIN_TOKEN was revoked or replaced, since it still works" {
+  with_server(() => {
+    expect admin().delete("/accounts/1/token").status() == 409
+    expect admin().post("/accounts/1/token", "").status() == 409
+    expect admin().get("/notices").status() == 200
+  })
+}
+
 // ## Notices
 
 test "editors start notices, and everyone can list them" {
