@@ -125,6 +125,34 @@ test "a token works until it's replaced or revoked" {
   })
 }
 
+test "an account's only working token is the last that it was given, whichever account it is" {
+  with_server(() => {
+    boss = add_account("boss", :admin)
+    var holders = Map.of_pairs([(1, admin())])
+    for at, role in Role.all { holders[at + 3] = add_account(role.name, role) }
+
+    for id, first in holders {
+      var given = List<TestClient>(), working: Size? = 0
+      given.push(first)
+      for method in ["POST", "DELETE", "DELETE", "POST", "POST"] {
+        reply = boss.call(method, "/accounts/{id}/token", "")
+        match reply.status() {
+          201 => {
+            working = given.size
+            given.push(with_token("holder", reply.text_at("token")))
+          }
+          204 => working = none
+          else => expect id == 1 and reply.status() == 409
+        }
+
+        for at, holder in given {
+          expect holder.get("/notices").status() == if working == at { 200 } else { 401 }
+        }
+      }
+    }
+  })
+}
+
 test "the admin isn't told that ADMIN_TOKEN was revoked or replaced, since it still works" {
   with_server(() => {
     expect admin().delete("/accounts/1/token").status() == 409
