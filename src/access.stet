@@ -20,7 +20,7 @@ pub Role is Json
 pub Role is Row
 
 // The first migration adds this account.
-const admin_id: Str = "1"
+const admin_id = 1
 
 data TokenOwner is Row { id: Int, role: Role }
 
@@ -31,7 +31,7 @@ pub fn sign_in(request: http.SignInRequest, admin_token: keys.Key) -> auth.SignI
   }
 
   if proof is not none {
-    return auth.by_proof_lookup(proof, _ => :found(copy admin_id, Int(Role.admin)))
+    return auth.by_proof_lookup(proof, _ => :found("{admin_id}", Int(Role.admin)))
   }
 
   auth.by_hash(request.bearer(), hash => {
@@ -78,6 +78,15 @@ Accounts is tables.Shared { name = "account" }
 
 pub fn accounts(admin: Staff<Text>) -> sql.Writable<Accounts, sql.Everyone> {
   Accounts.whole().for_staff(admin)
+}
+
+// An account whose token is to change. No statement can change the one that's a setting.
+pub fn token_holder(admin: Staff<Text>, id: Int) -> sql.Writable<Accounts, sql.Everyone> {
+  if id == admin_id {
+    fail error.conflict("that account's token is ADMIN_TOKEN, so change the setting and restart")
+  }
+
+  accounts(admin).where("id = {id}")
 }
 
 pub data AccountName is Row { id: Int, name: Text }

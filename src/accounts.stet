@@ -31,10 +31,10 @@ fn add_account(admin: Staff<Text>, edit tx: Tx, new: NewAccount) -> http.Respons
 
 fn replace_token(admin: Staff<Text>, edit tx: Tx, id: Int) -> http.Response {
   token = auth.new_token()
-  tx.must_change("update {access.accounts(admin)} set token_hash = {token.hash} where id = {id}")
+  tx.must_change("update {access.token_holder(admin, id)} set token_hash = {token.hash}")
   http.json_with_token(201, "token", token)
 }
 
 fn revoke_token(admin: Staff<Text>, edit tx: Tx, id: Int) {
-  tx.must_change("update {access.accounts(admin)} set token_hash = null where id = {id}")
+  tx.must_change("update {access.token_holder(admin, id)} set token_hash = null")
 }

@@ -102,5 +102,13 @@ pub Migrations is db.Schema {
         """,
     ),
     db_rules.on_delete("comment_is_kept", "comment", "false"),
+    // A stored token for the first account would outlive a change of ADMIN_TOKEN.
+    db.step(
+      "admin_has_no_stored_token",
+      """
+        update account set token_hash = null where id = 1;
+        alter table account add check (id <> 1 or token_hash is null)
+        """,
+    ),
   ]
 }
