@@ -26,6 +26,28 @@ test followed {
   "a b [a] c", "z a b a c"                             => "z a b [a] c"
 }
 
+test "a comment goes with its sentence, though other sentences have the same words" {
+  expect followed(
+    "Pay [the fee] today. The road is shut until we set the fee for trucks.",
+    "The road is shut until we set the fee for trucks. Pay the fee today.",
+  ) == "The road is shut until we set the fee for trucks. Pay [the fee] today."
+
+  expect followed(
+    "[The road] is shut. The road opens soon.",
+    "The ferry runs. The road is shut. The road opens soon.",
+  ) == "The ferry runs. [The road] is shut. The road opens soon."
+}
+
+test "a comment on several sentences is still on them all when they change places" {
+  expect followed("[Pay now. The road is shut.]", "The road is shut. Pay now.")
+    == "[The road is shut. Pay now.]"
+}
+
+test "a comment on a deleted sentence doesn't take another sentence's words for its own" {
+  expect followed("[Residents must register.] Residents must pay.", "Residents must pay.")
+    == "[Residents must pay.]"
+}
+
 type Letter = a | b | c
 type Letters = List<Letter> where it.size > 0
 
