@@ -1,3 +1,4 @@
+import random
 import sim
 import ./sketch { words_of }
 
@@ -61,4 +62,50 @@ test "a span always lands inside the new words, and stays put if they're the sam
   span = Span { start, end: start + 1 + Sim.below(before.size - start) }
   expect Rewrite(spelled(before), spelled(after)).follow(span).end <= after.size
   expect Rewrite(spelled(before), spelled(before)).follow(span) == span
+}
+
+// Different sentences, which share most of their words.
+fn any_sentences(edit rng: random.Rng, count: Int) -> List<List<Text>> {
+  endings = ["c.", "c?", "c\u{a0}!", "c…", "c.\"", "c.\u{a0}»", "c. »"]
+  var made = List<List<Text>>()
+  for _ in 0..count {
+    opening = List.filled_by(rng.below(4), _ => Text(["a", "b"][rng.below(2)]))
+    made.push_unique(opening + words_of(endings[rng.below(endings.size)]))
+  }
+
+  made
+}
+
+// Each word of these sentences, as its sentence's number and its position in that.
+fn origins(sentences: [List<Text>], order: [Int]) -> List<(Int, Int)> {
+  order.flat_map(number => List.filled_by(sentences[number].size, at => (number, at)))
+}
+
+test "a comment keeps to its words however sentences are moved, added or deleted" (seed: u64) {
+  var rng = random.new(seed)
+  sentences = any_sentences(edit rng, 8)
+  old_count = 1 + rng.below(sentences.size)
+  var order = List.filled_by(sentences.size, number => number)
+  before = origins(sentences, order[..old_count])
+  rng.shuffle(edit order)
+  after = origins(sentences, order[..1 + rng.below(order.size)])
+
+  comparison = Rewrite(
+    Words(before.map(((number, at)) => copy sentences[number][at])),
+    Words(after.map(((number, at)) => copy sentences[number][at])),
+  )
+
+  has_new_words = after.any(((number, _)) => number >= old_count)
+  for start in 0..before.size {
+    for end in start + 1..=before.size {
+      span = comparison.follow(Span { start, end })
+      kept = before[start..end].filter_map(word => after.find(word))
+      expect kept.all(at => span.start <= at < span.end)
+
+      // New words may be taken to replace those that were deleted.
+      if kept.size == end - start or not has_new_words {
+        expect span == Span { start: kept.min() else 0, end: (kept.max() else after.size - 1) + 1 }
+      }
+    }
+  }
 }
