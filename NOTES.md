@@ -51,6 +51,9 @@ Comments:
   from its first to its last.
 - After a rewrite, a comment is on its words if they're still there, or else on those that replaced
   them. If they were just deleted, it's on the whole paragraph.
+- A comment follows a sentence that moves within its paragraph, and one on several covers them all.
+  If its words were both moved and changed, or are repeated in the sentences that changed, it may be
+  put on the wrong words, or on the whole paragraph.
 - A comment can be resolved and reopened, but never reworded or deleted.
 - If its paragraphs are removed, it stays on the notice, with the first 300 bytes that it quoted.
 

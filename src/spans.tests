@@ -39,6 +39,20 @@ test "a comment goes with its sentence, though other sentences have the same wor
   ) == "The ferry runs. [The road] is shut. The road opens soon."
 }
 
+test "a comment is found in a sentence that was both moved and reworded" {
+  expect followed(
+    "Pay [the fee] now. We set the fee for all cars.",
+    "We set the fee for all cars. Pay the fee today.",
+  ) == "We set the fee for all cars. Pay [the fee] today."
+}
+
+test "a comment stays whole if it runs from a kept sentence into a reworded one" {
+  expect followed(
+    "Go [now. Pay] us. The road is shut all week.",
+    "The road is shut all week. Go now. Pay them.",
+  ) == "The road is shut all week. Go [now. Pay] them."
+}
+
 test "a comment on several sentences is still on them all when they change places" {
   expect followed("[Pay now. The road is shut.]", "The road is shut. Pay now.")
     == "[The road is shut. Pay now.]"
