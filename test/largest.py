@@ -3,6 +3,7 @@
 import http.client
 import json
 import os
+import random
 import subprocess
 import time
 
@@ -50,9 +51,9 @@ def run():
         path = f"{NOTICE}/paragraphs/{paragraph['id']}/{action}"
         return call(editor, "POST", path, {"version": paragraph["version"], **body}, status)
 
-    def rewrite(paragraph, text):
+    def rewrite(paragraph, text, status=None):
         body = {"version": paragraph["version"], "text": text}
-        return call(english, "PUT", f"{NOTICE}/paragraphs/{paragraph['id']}", body)
+        return call(english, "PUT", f"{NOTICE}/paragraphs/{paragraph['id']}", body, status)
 
     # One-letter words are the most that fit, and repeats make comments the hardest to follow.
     longest = "a " * 9999 + "aa"
@@ -68,6 +69,10 @@ def run():
     for _ in range(48):
         last = add(french, longest)
 
+    # These are as much as a request can hold, and it would take seconds to follow the comments.
+    mixed = " ".join(random.Random(1).choices("ab", k=65_000))
+    for text in ("a " * 65_000, "x a " * 32_000, mixed):
+        rewrite(first, text, status=422)
     for text in (longest, "b a " * 4999 + "b a", longest):
         first = rewrite(first, text)
 
