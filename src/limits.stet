@@ -2,7 +2,7 @@
 import error
 
 const max_paragraphs = 2000  // in both languages together
-const max_paragraph_bytes = 20_000
+pub const max_paragraph_bytes = 20_000
 const max_notice_bytes = 1_000_000
 const max_comments = 2000
 const max_anchors = 10_000  // A comment has one in each paragraph that has some of its words.

@@ -12,10 +12,18 @@ import ./access { Role }
 import ./accounts
 import ./comments
 import ./database
+import ./draft { Draft }
 import ./editing
+import ./limits
 import ./notices
 import ./publishing
 import ./revising
+import ./words
+
+// A rewrite takes time for each word and each comment, so its size is checked before it's made.
+claim before Draft.rewrite(_, _, _, _, written) {
+  words.spell(written).size <= limits.max_paragraph_bytes
+}
 
 fn add_routes(edit router: http.Router<Text>) {
   accounts.add_routes(edit router)
