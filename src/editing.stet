@@ -6,6 +6,7 @@ import server/http { Created }
 import server/verbs { Verbs }
 import ./access { Editor }
 import ./draft { Draft, Place }
+import ./limits
 import ./pairing { PairingId }
 import ./paragraph { ParagraphId }
 import ./store
@@ -30,7 +31,11 @@ fn placed(within: Draft, id: ParagraphId) -> Placed {
 }
 
 fn read_words(text: Str) -> Words {
-  error.check_field("text", words.parse(text), "needs a word, and no control characters")
+  claim if succeeds { words.spell(result).size <= limits.max_paragraph_bytes }
+
+  written = error.check_field("text", words.parse(text), "needs a word, and no control characters")
+  limits.check_paragraph(words.spell(written).size)
+  written
 }
 
 data NewParagraph is Json { text: Text, before: ParagraphId? = none, pairing: PairingId? = none }

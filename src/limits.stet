@@ -12,15 +12,19 @@ pub fn check_draft(paragraph_bytes: [Int], anchor_count: Int) {
     fail exceeded(max_paragraphs, "paragraphs in a notice")
   }
 
-  if paragraph_bytes.any(size => size > max_paragraph_bytes) {
-    fail exceeded(max_paragraph_bytes, "bytes in a paragraph")
-  }
+  for size in paragraph_bytes { check_paragraph(size) }
 
   if paragraph_bytes.sum() > max_notice_bytes {
     fail exceeded(max_notice_bytes, "bytes in a notice")
   }
 
   if anchor_count > max_anchors { fail exceeded(max_anchors, "commented passages in a notice") }
+}
+
+pub fn check_paragraph(bytes: Int) {
+  claim succeeds == (bytes <= max_paragraph_bytes)
+
+  if bytes > max_paragraph_bytes { fail exceeded(max_paragraph_bytes, "bytes in a paragraph") }
 }
 
 pub fn check_comments(count: Int) {
