@@ -760,6 +760,7 @@ pub fn Draft.comment(
   start: Size,
   end: Size?,
 ) -> (CommentId, Text) {
+  claim if succeeds { old @last_id < Int(result.0) <= @last_id }
   claim if succeeds and (old self).find(id) returns spot {
     (before, after) = ((old @pairings)[spot.pairing], @pairings[spot.pairing])
     language = spot.language
