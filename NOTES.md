@@ -10,6 +10,12 @@ The spec is a short brief. These are the choices that its owner is likeliest to 
 - **Does an editor who updates a stale translation clear it?** Not here. Both sides have then been
   rewritten, and only a reviser clears them.
 - **Do open comments block publication?** Not here. The spec names only stale translations.
+- **Should a comment say when its words were lost?** Not here. If a rewrite deletes them, or both moves
+  and changes them, it covers the whole paragraph, and only its quote shows what it was about.
+- **Should resolved comments count toward the limits?** Here they do, and none can be deleted, not even
+  a blank one. So a notice that has had 2,000 can never have another.
+- **Should a browser be able to open the side-by-side page?** Here it needs a token in a header, like
+  the rest of the API, so it has to be saved to a file or shown by another program.
 
 ## Rules that must always hold
 1. Every paragraph belongs to exactly one pairing, and pairings run in the same order in both

@@ -78,10 +78,10 @@ are those of the rules in NOTES.md.
   languages. An added or moved paragraph, or a moved pairing, lands at the place that was asked for,
   and the rest of the editor's language stays in order.
 - **Splits and joins change no word, and make nothing stale (2).** Both halves of a split keep the
-  paragraph's mark, and a joined paragraph is stale just if one of its two was. No other paragraph
-  changes. Where pairings become one, a side needs a look just if it did in one of them, and all
-  other pairings are untouched. Merging and dividing change no paragraph, and each half of a divided
-  pairing needs a look where the whole did.
+  paragraph's mark, and neither is blank. A joined paragraph is stale just if one of its two was. No
+  other paragraph changes. Where pairings become one, a side needs a look just if it did in one of
+  them, and all other pairings are untouched. Merging and dividing change no paragraph, and each half
+  of a divided pairing needs a look where the whole did.
 - **Changed words wait for a reviser (3).** Rewriting a paragraph with other words marks all of its
   counterparts, doesn't clear its own side, and touches no other pairing. After adding, rewriting,
   removing or moving, any pairing that's confirmed was already there, exactly as it is. A
@@ -104,7 +104,8 @@ are those of the rules in NOTES.md.
   moving and confirming, before the size limits are checked.
 
 The claims about ids and versions are on the draft's type, and the one about the revision is on the
-function that every change goes through, so they cover edits that are added later.
+function that every change goes through, so they cover edits that are added later. It's also proved
+that no route starts a rewrite with more text than a paragraph may hold.
 
 ### Where the proofs stop
 They don't see SQL, HTTP or sign-in. So they take it as given that a route passes on the caller's
@@ -125,8 +126,10 @@ of an empty draft, and after each edit of one that had it.
   every mark after each generated edit, and src/draft_model.tests compares the same edits with a plain
   model.
 - Which words a comment is on after a rewrite, and that they're inside the paragraph.
+  src/spans.tests works that out exactly for sentences that are moved, added or deleted.
+- Which text counts as blank, and that no edit besides a split leaves a blank paragraph.
 - That a valid merge, division or comment is accepted, and that the revision stays when nothing changes.
 - Saving and loading. Generated edits go into rows and back in src/store.tests. In src/main.tests they
   go through the server and Postgres, as far as a published edition.
-- Reading text into words, roles, races, retries, the views and the limits. test/largest.py fills a
-  notice to its limits in the built program.
+- Reading text into words, roles, tokens, races, retries, the views and the other limits.
+  test/largest.py fills a notice to its limits in the built program.
