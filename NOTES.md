@@ -3,19 +3,10 @@
 ## Open questions
 The spec is a short brief. These are the choices that its owner is likeliest to want otherwise.
 
-- **Does a move in one language reorder the other?** Here it does, when the paragraph is alone on
-  its side of a pairing: the whole pairing moves, and nothing goes out of date. A paragraph that
-  moves away from others in its pairing goes alone, since nobody can tell which translated words
-  are its own.
-- **Does an editor who updates a stale translation clear it?** Not here. Both sides have then been
-  rewritten, and only a reviser clears them.
-- **Do open comments block publication?** Not here. The spec names only stale translations.
-- **Should a comment say when its words were lost?** Not here. If a rewrite deletes them, or both moves
-  and changes them, it covers the whole paragraph, and only its quote shows what it was about.
-- **Should resolved comments count toward the limits?** Here they do, and none can be deleted, not even
-  a blank one. So a notice that has had 2,000 can never have another.
-- **Should a browser be able to open the side-by-side page?** Here it needs a token in a header, like
-  the rest of the API, so it has to be saved to a file or shown by another program.
+- **Should a browser's sign-in expire?** Not here, since the owner named only signing out and a change
+  of token. A browser keeps it for 400 days, even if it's closed, so sign out on a shared computer.
+- **Should a comment warn when it lands on the same words in another place?** Not here. Words are
+  compared by their text, so a rewrite that takes a comment from one "$40" to another doesn't flag it.
 
 ## Rules that must always hold
 1. Every paragraph belongs to exactly one pairing, and pairings run in the same order in both
@@ -27,18 +18,22 @@ The spec is a short brief. These are the choices that its owner is likeliest to 
 5. Nobody confirms, publishes or overwrites words that they haven't seen.
 6. A comment stays with its text, and is never lost.
 7. An editor changes only their own language's words, and only a reviser confirms or publishes.
+8. Nobody reads a draft without a token that's valid now, and a browser's sign-in alone never changes a
+   notice or an account.
+9. A comment that a rewrite puts on other words always says so.
 
 ## Other rules
 Words and marks:
 - Runs of ASCII white space become one space, and accents are composed (NFC), so neither is a change.
   A no-break space is part of its word. Case and punctuation count. Control characters are refused.
 - A paragraph needs something to read, and so does each half of a split. No-break and zero-width spaces
-  aren't enough.
+  aren't enough. Blank paragraphs in older drafts are left as they are.
 - Adding or removing a paragraph, or reordering a pairing's paragraphs, changes that side's words. So a
   first translation is `both_rewritten` until it's confirmed.
 - A paragraph that's added to a side that needs a look, or moves there without its counterparts, is
   out of date. A paragraph that's out of date stays so wherever it moves.
-- Putting the old words back doesn't clear a mark.
+- Only a reviser clears a stale translation. Updating it doesn't, and nor does putting the old words
+  back.
 - A paragraph that's joined from a stale one and a current one is stale. In a merged pairing, every
   other paragraph keeps its own mark, and a side needs a look if it did in either.
 - Removing a paragraph leaves its counterparts. A pairing goes when its last paragraph does, with no
@@ -48,6 +43,8 @@ Words and marks:
 Places, when no `pairing` is named:
 - A paragraph that's put between two pairings, or last, gets a pairing of its own. One that's put
   between two paragraphs of a pairing goes into it.
+- A paragraph that's alone on its side of a pairing takes its translation along when it moves, and
+  between pairings nothing goes out of date. One that moves away from others in its pairing goes alone.
 - A move to the start or the end of its own pairing stays in it.
 - A paragraph that's alone on its side, and moves into the middle of another pairing, brings its
   counterparts to the end of that pairing. If the editor names a `pairing`, they stay behind.
@@ -60,11 +57,30 @@ Comments:
 - A comment follows a sentence that moves within its paragraph, and one on several covers them all.
   If its words were both moved and changed, or are repeated in the sentences that changed, it may be
   put on the wrong words, or on the whole paragraph.
+- A comment's `words_changed` is false at first. It becomes true when a rewrite leaves it on words that
+  aren't exactly those that it was on in that paragraph just before, or when a paragraph that it's on is
+  removed. No other edit sets it, and it stays true even if the old words come back.
+- On the page, such a comment says "The words have changed since this comment", beside its quote.
+- A comment from before there was a `words_changed` starts as false, unless it's on no paragraph.
 - A comment can be resolved and reopened, but never reworded or deleted.
 - If its paragraphs are removed, it stays on the notice, with the first 300 bytes that it quoted.
 
+Browsers and accounts:
+- An editor's or a reviser's token signs a browser in. Any other, an admin's included, gets the form
+  again with one and the same message, and leaves the browser signed in or out as it was.
+- A browser's sign-in opens the list of notices and the side-by-side pages, and nothing else. It ends on
+  signing out, which leaves the account's other browsers alone, and as soon as the token is replaced or
+  revoked. A token never appears in an address or a page.
+- A browser that isn't signed in is led to the form, whether or not the notice exists. It then lands on
+  the page that it asked for, or else at the top of the list, and never on another site.
+- A request with an `Authorization` header is judged by that alone, whatever cookie it has. It's never
+  led to the form, its side-by-side page has no sign-out button, and it isn't shown the list at `/`.
+- Only admins list accounts. `has_token` is false while a token is revoked, and always true for account 1.
+
 Publication and limits:
+- Comments never block publication, even if they're open or their words have changed.
 - An empty notice can't be published, and a revision is published once. The draft can still be edited.
 - Everyone who's signed in sees every draft. A notice's name and comments are never published.
 - A notice has at most 2,000 paragraphs, 1,000,000 bytes of text, 2,000 comments and 10,000 commented
-  passages. A paragraph has at most 20,000 bytes, and a comment 2,000 characters.
+  passages. A paragraph has at most 20,000 bytes, and a comment 2,000 characters. Resolved comments
+  count toward the limits.
