@@ -42,6 +42,7 @@ A `?` marks an optional field, and `…` stands for `/notices/:id`.
 | Who | Request | Fields | What it does |
 |-|-|-|-|
 | Admin | `POST /accounts` | `name`, `role` | Adds an `english_editor`, `french_editor`, `reviser` or `admin`, and gives their token |
+| Admin | `GET /accounts` | `after?`, `limit?` | Lists each account's `id`, `name`, `role` and `has_token`, in order of id |
 | Admin | `POST`, `DELETE /accounts/:id/token` | | Replaces or revokes a token. Account 1 gets 409, since its token is the setting `ADMIN_TOKEN` |
 | Signed in | `GET /notices` | `after?`, `limit?` | Lists notices |
 | Signed in | `GET …` | | Both languages by pairing, with the blockers and comments |

@@ -89,6 +89,12 @@ pub fn token_holder(admin: Staff<Text>, id: Int) -> sql.Writable<Accounts, sql.E
   accounts(admin).where("id = {id}")
 }
 
+pub data AccountSummary is Json, Row { id: Int, name: Text, role: Role, has_token: Bool }
+
+pub fn account_summaries(admin: Staff<Text>) -> sql.Rows<AccountSummary> {
+  "select id, name, role, id = {admin_id} or token_hash is not null as has_token from {accounts(admin)}"
+}
+
 pub data AccountName is Row { id: Int, name: Text }
 
 pub fn account_names() -> sql.Rows<AccountName> { "select id, name from {Accounts.rows()}" }

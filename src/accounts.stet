@@ -1,14 +1,16 @@
-// The admin adds accounts, and hands out their tokens.
+// The admin adds and lists accounts, and hands out their tokens.
 import json { Json }
 import server/auth
-import server/db { Tx }
+import server/db { Page, Tx }
 import server/http { Staff }
+import server/owned
 import server/row
 import server/verbs { Verbs }
-import ./access { Role }
+import ./access { AccountSummary, Role }
 
 pub fn add_routes(edit router: http.Router<Text>) {
   router.change("POST /accounts", add_account)
+  router.read("GET /accounts", list_accounts)
   router.change("DELETE /accounts/:id/token", revoke_token)
 
   // A token is never stored, so a retry can't be sent the same one. It gets a new one.
@@ -27,6 +29,10 @@ fn add_account(admin: Staff<Text>, edit tx: Tx, new: NewAccount) -> http.Respons
     """))
 
   http.json(201, json.object().put("id", id).finish()).with_token("token", token)
+}
+
+fn list_accounts(admin: Staff<Text>, paging: owned.Wanted<100>) -> Page<AccountSummary> {
+  db.page<AccountSummary>(access.account_summaries(admin), "id", paging.page())
 }
 
 fn replace_token(admin: Staff<Text>, edit tx: Tx, id: Int) -> http.Response {

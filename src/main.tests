@@ -161,6 +161,35 @@ test "the admin isn't told that ADMIN_TOKEN was revoked or replaced, since it st
   })
 }
 
+test "only an admin lists accounts, and sees which have a token" {
+  with_server(() => {
+    _ = add_account("Ann", :english_editor)
+    rae = add_account("Rae", :reviser)
+    _ = admin().delete("/accounts/2/token")
+    expect admin().get("/accounts").json_at("items")
+      == `[{"id":1,"name":"admin","role":"admin","has_token":true},`
+        + `{"id":2,"name":"Ann","role":"english_editor","has_token":false},`
+        + `{"id":3,"name":"Rae","role":"reviser","has_token":true}]`
+
+    ann = with_token("Ann", admin().post("/accounts/2/token", "").text_at("token"))
+    expect admin().get("/accounts").json_at("items.1.has_token") == "true"
+    expect ann.get("/accounts").status() == 403 and rae.get("/accounts").status() == 403
+    expect anonymous().get("/accounts").status() == 401
+  })
+}
+
+test "accounts come in pages, in order of id" {
+  with_server(() => {
+    (zoe, _) = (add_account("Zoe", :admin), add_account("Ann", :english_editor))
+    _ = admin().delete("/accounts/3/token")
+    first = zoe.get("/accounts?limit=2")
+    expect first.int_at("items.size") == 2 and first.text_at("items.1.name") == "Zoe"
+
+    rest = zoe.get("/accounts?limit=2&after={first.text_at("next")}")
+    expect rest.int_at("items.size") == 1 and rest.text_at("items.0.name") == "Ann"
+  })
+}
+
 // ## Notices
 
 test "editors start notices, and everyone can list them" {
