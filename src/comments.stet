@@ -1,4 +1,5 @@
-// What comments say, and who wrote them. The draft knows which words each is on.
+// What comments say, and who wrote them. The draft knows which words each is on, and whether those
+// have changed.
 import json { Json }
 import sql { Row }
 import server/db { Tx }
@@ -21,6 +22,7 @@ pub data Comment is Json, Row {
   author: Text,
   text: Text,
   quote: Text,
+  words_changed: Bool,
   is_resolved: Bool,
   created_at: Moment,
 }

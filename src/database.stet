@@ -110,5 +110,15 @@ pub Migrations is db.Schema {
         alter table account add check (id <> 1 or token_hash is null)
         """,
     ),
+    // Earlier rewrites left no trace, but a comment with no anchor has lost its paragraphs.
+    db.step(
+      "add_comment_words_changed",
+      """
+        alter table comment add words_changed boolean not null default false;
+        update comment set words_changed = true where not exists (
+          select 1 from anchor
+          where anchor.notice_id = comment.notice_id and anchor.comment_id = comment.id)
+        """,
+    ),
   ]
 }

@@ -11,7 +11,12 @@ import ./spans { Span }
 import ./words { Words }
 
 // Pairings, paragraphs and comments take their ids from one counter, so an id is never used again.
-pub type Draft { pub readonly pairings: List<Pairing> = [], pub readonly last_id: Int = 0 }
+pub type Draft {
+  pub readonly pairings: List<Pairing> = [],
+  pub readonly last_id: Int = 0,
+  // The comments whose words have changed. A comment may be on several paragraphs, or on none.
+  pub readonly flagged: Set<CommentId> = Set(),
+}
   claim every method { @last_id >= old @last_id }
   claim every method { pairings_follow(old @pairings, @pairings, old @last_id) }
   claim every method {
@@ -74,8 +79,12 @@ pub fn Draft.empty() -> Draft {
 }
 
 // The database's keys keep the ids apart, and `last_id` is saved with the rows that use it.
-pub fn Draft.restore(take pairings: List<Pairing>, last_id: Int) -> Draft {
-  Draft { pairings, last_id }
+pub fn Draft.restore(
+  take pairings: List<Pairing>,
+  last_id: Int,
+  take flagged: Set<CommentId>,
+) -> Draft {
+  Draft { pairings, last_id, flagged }
 }
 
 fn Draft.new_id(edit self) -> Int {
@@ -362,7 +371,9 @@ pub fn Draft.rewrite(edit self, language: Language, id: ParagraphId, version: In
   }
 
   spot = @find_as_read(language, id, version)
+  replaced = copy @at(spot)
   @pairings[spot.pairing].rewrite(language, spot.index, words)
+  @flagged.add_all(@at(spot).comments_on_other_words(replaced))
   proof contents_around(old @pairings, spot.pairing, language)
   proof contents_around(@pairings, spot.pairing, language)
   proof local_change_in_list(
@@ -385,6 +396,7 @@ pub fn Draft.remove(edit self, language: Language, id: ParagraphId, version: Int
   }
 
   spot = @find_as_read(language, id, version)
+  @flagged.extend(@at(spot).comments.keys())
   @pairings[spot.pairing].remove(language, spot.index)
   @drop_empty_pairings()
 }

@@ -238,6 +238,35 @@ test "a comment is on words that are there, as its author read them" {
   expect notice.comment(id, 1, 0, none).1 == "A B"
 }
 
+test "a rewrite is judged by the words that a comment was on just before, in that paragraph" {
+  var notice = drawn("A B C D|a")
+  (comment, _) = notice.comment(id_of(notice, "A B C D"), 1, 1, 3)
+  _ = notice.split(:en, id_of(notice, "A B C D"), 1, 2)
+  notice.rewrite(:en, id_of(notice, "A B"), 2, words_of("A B X"))
+  notice.join_texts("A B X", "C D")
+  notice.rewrite(:en, id_of(notice, "A B X C D"), 4, words_of("Y B X C"))
+  expect notice.commented_words(comment) == ["B X C"] and notice.flagged.is_empty()
+
+  notice.rewrite(:en, id_of(notice, "Y B X C"), 5, words_of("Y B C"))
+  expect notice.commented_words(comment) == ["B C"] and notice.flagged.has(comment)
+}
+
+test "a comment is flagged if its word is deleted, or changes only in case or punctuation" {
+  var notice = drawn("A B C|a")
+  (comment, _) = notice.comment(id_of(notice, "A B C"), 1, 1, 2)
+  notice.rewrite(:en, id_of(notice, "A B C"), 1, words_of(each("A C", "A b C", "A B, C")))
+  expect notice.flagged.has(comment)
+}
+
+test "a comment stays flagged when it's back on its old words" {
+  var notice = drawn("A B C|a")
+  id = id_of(notice, "A B C")
+  (comment, quote) = notice.comment(id, 1, 1, 2)
+  notice.rewrite(:en, id, 1, words_of("A X C"))
+  notice.rewrite(:en, id, 2, words_of("A B C"))
+  expect notice.commented_words(comment) == [quote] and notice.flagged.has(comment)
+}
+
 // ## Blank paragraphs
 
 fn could_be_added(written: [Text]) -> Bool { words.parse(words.spell(written)) is not none }

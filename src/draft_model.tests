@@ -13,6 +13,7 @@ data Model {
   sides: Map<Language, List<Plain>> = Map.of_pairs([(Language.en, []), (Language.fr, [])]),
   approved: List<Passage> = [],
   commented: List<(CommentId, Text)> = [],
+  flagged: Set<CommentId> = Set(),
 }
 
 // Whether it's one or more approved passages, end to end.
@@ -34,6 +35,11 @@ fn passage_of(shown: Pairing) -> Passage {
 
 fn plain(notice: Draft, language: Language) -> List<Plain> {
   listed(notice, language).map(each => Plain { id: each.id, words: each.words })
+}
+
+fn words_under(comment: CommentId, shown: Paragraph) -> Text {
+  span = shown.comments[comment]
+  shown.words[span.start..span.end].join(" ")
 }
 
 fn Model.position(self, language: Language, id: ParagraphId) -> Size {
@@ -59,10 +65,15 @@ fn Model.apply(edit self, edit notice: Draft, step: Edit) {
     :rewrite(language, target, words) => {
       at = @position(language, target.id)
       @sides[language][at].words = words
+      rewritten = listed(notice, language)[at]
+      for id, _ in target.comments {
+        if words_under(id, rewritten) != words_under(id, target) { @flagged.add(id) }
+      }
     }
     :remove(language, target) => {
       at = @position(language, target.id)
       @sides[language].remove(at)
+      for id, _ in target.comments { @flagged.add(id) }
     }
     :split(language, target, word) => {
       at = @position(language, target.id)
@@ -129,6 +140,12 @@ fn Model.check(self, notice: Draft) {
         expect each.comments.get(id) is some(span) and span.start <= at < span.end
       }
     }
+  }
+
+  // Whatever the edits were, a comment that has lost one of its words says so.
+  expect notice.flagged == @flagged
+  for (id, word) in @commented {
+    expect notice.flagged.has(id) or all.any(each => each.words.has(word))
   }
 }
 

@@ -2,6 +2,7 @@
 import error
 import json
 import keys { FakeKeys }
+import sql
 import tasks
 import server/access_test { Customer }
 import server/db { Schema }
@@ -492,6 +493,98 @@ test "the database refuses to reword or delete a comment, even one whose words h
   })
 }
 
+// ## Comments whose words have changed
+
+fn Team.flags(self) -> List<Bool> { @view().comments.map(each => each.words_changed) }
+
+const warning: Str = "The words have changed since this comment"
+
+test "a comment that's put on other words says so for good, and blocks nothing" {
+  with_server(() => {
+    first = "The fee is $40 for residents and $60 for others."
+    second = "The fee is $60 for others and $45 for residents."
+    team = Team.with_confirmed([first])
+    _ = comment(team.reviser, team.paragraph(first), 3, 4)
+    expect team.reviser.get("/notices/1").json_at("comments.0.words_changed") == "false"
+    expect not team.reviser.get("/notices/1/side-by-side").contains(warning)
+
+    _ = rewrite(team.english, team.paragraph(first), second)
+    expect team.flags() == [true] and team.view().comments[0].quote == "$40"
+    expect team.reviser.get("/notices/1/side-by-side").body
+      .contains("<q>$40</q> <strong>({warning})")
+
+    _ = rewrite(team.english, team.paragraph(second), first)
+    expect team.flags() == [true] and team.commented_words() == ["$60"]
+    _ = confirm(team.reviser, team.view().pairings[0])
+    expect team.publish().status() == 201 and team.flags() == [true]
+  })
+}
+
+test "a rewrite flags only the comments whose own words it changes" {
+  with_server(() => {
+    text = "The road is closed. Use the ferry."
+    team = Team.with_confirmed([text])
+    _ = comment(team.reviser, team.paragraph(text), 6, 7)
+    _ = comment(team.reviser, team.paragraph(text), 0, none)
+    _ = rewrite(team.english, team.paragraph(text), " The road is closed.  Use the ferry.")
+    expect team.flags() == [false, false]
+
+    _ = rewrite(team.english, team.paragraph(text), "The road is closed today. Use the ferry.")
+    anchor = team.view().pairings[0].en.paragraphs[0].comments[0]
+    expect anchor.start == 7 and anchor.end == 8 and team.flags() == [false, true]
+    expect team.reviser.get("/notices/1/side-by-side").body.count(warning) == 1
+  })
+}
+
+test "splits and joins don't flag a comment, but removing one of its paragraphs does" {
+  with_server(() => {
+    (whole, first, rest) =
+      ("The road is closed. Use the ferry.", "The road is closed.", "Use the ferry.")
+    team = Team.with_confirmed([whole])
+    _ = comment(team.reviser, team.paragraph(whole), 3, 5)
+    expect split(team.english, team.paragraph(whole), 4).status() == 200 and team.flags() == [false]
+    _ = join(team.english, team.paragraph(first), team.paragraph(rest))
+    expect team.flags() == [false]
+    expect split(team.english, team.paragraph(whole), 4).status() == 200 and team.flags() == [false]
+
+    _ = remove(team.english, team.paragraph(rest))
+    expect team.flags() == [true] and team.commented_words() == ["closed."]
+  })
+}
+
+test "a rewrite that races a comment's resolution loses neither" {
+  with_server(() => {
+    team = Team.with_confirmed(["A"])
+    seen = team.paragraph("A")
+    id = comment(team.reviser, seen, 0, 1).int_at("id")
+    statuses = simulate(only: [], () => tasks.map_index(2, i => {
+      if i == 0 { return rewrite(team.english, seen, "Z").status() }
+      team.french.patch("/notices/1/comments/{id}", `{"is_resolved":true}`).status()
+    }))
+
+    expect statuses == [200, 204] and team.flags() == [true] and team.view().comments[0].is_resolved
+  })
+}
+
+// Both notices have a comment 3, and only the first one's is still on a paragraph.
+const comments_before_flags: Sql = """
+  insert into notice (name, last_id) values ('Roads', 4), ('Ferries', 3);
+  insert into pairing values (1, 2, 0, 1, false, true);
+  insert into paragraph values (1, 1, 2, 'en', 0, 'Z', 2, false);
+  insert into comment (notice_id, id, author_id, text, quote)
+    values (1, 3, 1, 'Why?', 'A'), (1, 4, 1, 'Why?', 'B'), (2, 3, 1, 'Why?', 'C');
+  insert into anchor values (1, 1, 3, 0, 1)
+  """
+
+test "a comment that was already saved starts unflagged, unless it's on no paragraph" {
+  test_db.run(main, database.Migrations.steps[..11], inserts: [comments_before_flags], () => {
+    for (notice_id, flags) in [(1, "[false, true]"), (2, "[true]")] {
+      shown = json.decode<View>(admin().get("/notices/{notice_id}").body)
+      expect "{shown.comments.map(each => each.words_changed)}" == flags
+    }
+  })
+}
+
 // ## Publishing
 
 fn publish(client: TestClient, revision: Int) -> Reply {
@@ -687,6 +780,8 @@ fn Team.edit_both(self, edit kept: Notice, step: Edit) {
     en: side_as_seen(each.en),
     fr: side_as_seen(each.fr),
   })
+
+  for each in shown.comments { expect each.words_changed == kept.draft.flagged.has(each.id) }
 }
 
 // Gives the first blocked pairing a language that it lacks, or else confirms it.

@@ -50,6 +50,17 @@ pub fn Paragraph.rewrite(edit self, take words: Words) {
   @version += 1
 }
 
+// The comments whose words here aren't exactly those that they were on in `before`.
+pub fn Paragraph.comments_on_other_words(self, before: Paragraph) -> Set<CommentId> {
+  var found = Set<CommentId>()
+  for comment, was in before.comments {
+    now = @comments.get(comment) else panic("a rewritten paragraph keeps its comments")
+    if @words[now.start..now.end] != before.words[was.start..was.end] { found.add(comment) }
+  }
+
+  found
+}
+
 // The first half keeps the paragraph's id, and both keep its mark. Each word has just the comments
 // that it had, so a comment may now be on both halves.
 pub spec fn Paragraph.splits_into(self, first: Paragraph, rest: Paragraph) -> Bool {

@@ -99,5 +99,11 @@ fn highlighted(shown: ParagraphView, open: Set<CommentId>) -> List<Html> {
 }
 
 fn note(shown: Comment) -> Html {
-  "<aside><b>{shown.author}</b> on <q>{shown.quote}</q>: {shown.text}</aside>"
+  warning: Html = if shown.words_changed {
+    " <strong>(The words have changed since this comment)</strong>"
+  } else {
+    ""
+  }
+
+  "<aside><b>{shown.author}</b> on <q>{shown.quote}</q>{warning}: {shown.text}</aside>"
 }

@@ -77,6 +77,7 @@ data Rows {
   pairings: List<PairingRow> = [],
   paragraphs: List<ParagraphRow> = [],
   anchors: List<AnchorRow> = [],
+  flagged: List<CommentId> = [],
 }
 
 fn load_rows(edit tx: Tx, id: Int) -> Rows {
@@ -84,6 +85,7 @@ fn load_rows(edit tx: Tx, id: Int) -> Rows {
     pairings: tx.all<PairingRow>("select * from {access.pairings(id)} order by position"),
     paragraphs: tx.all<ParagraphRow>("select * from {access.paragraphs(id)} order by position"),
     anchors: tx.all<AnchorRow>("select * from {access.anchors(id)} order by comment_id"),
+    flagged: tx.all<CommentId>("select id from {access.comments(id)} where words_changed"),
   }
 }
 
@@ -100,6 +102,11 @@ fn save_rows(edit tx: Tx, id: Int, before: Rows, after: Rows) {
     """)
 
   save_anchors(edit tx, id, before.anchors, after.anchors)
+
+  newly_flagged = not_among(before.flagged, after.flagged)
+  tx.execute(
+    "update {access.comments(id)} set words_changed = true where id = any({newly_flagged})"
+  )
 
   // These come last, once no paragraph that's kept still refers to a pairing that has gone.
   gone_paragraphs =
@@ -165,11 +172,12 @@ fn notice_of(notice: NoticeRow, rows: Rows) -> Notice {
     )
   }
 
-  Notice.restore(notice.id, notice.name, notice.revision, Draft.restore(pairings, notice.last_id))
+  restored = Draft.restore(pairings, notice.last_id, Set.of(rows.flagged))
+  Notice.restore(notice.id, notice.name, notice.revision, restored)
 }
 
 fn rows_of(notice_id: Int, saved: Draft) -> Rows {
-  var rows = Rows {}
+  var rows = Rows { flagged: saved.flagged.keys() }
   for at, pairing in saved.pairings {
     rows.pairings.push(PairingRow {
       notice_id,

@@ -6,6 +6,7 @@ fn as_loaded(rows: Rows) -> Rows {
     pairings: rows.pairings.reversed().sorted_by(row => row.position),
     paragraphs: rows.paragraphs.reversed().sorted_by(row => row.position),
     anchors: rows.anchors.reversed().sorted_by(row => Int(row.comment_id)),
+    flagged: rows.flagged.reversed(),
   }
 }
 

@@ -8,5 +8,6 @@
   td.needs-look { background: #fff4dc; }
   p.out-of-date { border-left: 4px solid #b45309; padding-left: .5rem; }
   aside { margin: .25rem 0 .5rem 1rem; font-size: .875rem; color: #1e40af; }
+  aside strong { color: #b45309; }
   mark { background: #dbeafe; }
 </style>
