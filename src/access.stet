@@ -4,8 +4,10 @@
 import error
 import json { Json }
 import keys
+import sha256
 import sql { Row }
 import server/auth
+import server/db { Tx }
 import server/http { SignedIn, Staff }
 import server/tables
 import server/verbs { NoDatabase }
@@ -26,6 +28,8 @@ data TokenOwner is Row { id: Int, role: Role }
 
 // The admin's token is a setting. Every other is stored, as its hash.
 pub fn sign_in(request: http.SignInRequest, admin_token: keys.Key) -> auth.SignIn<Text> {
+  if not has_authorization(request) { return sign_in_browser(request) }
+
   proof = auth.verify_key("ADMIN_TOKEN", request.bearer(), admin_token) catch e {
     return auth.key_unavailable(e)
   }
@@ -38,6 +42,12 @@ pub fn sign_in(request: http.SignInRequest, admin_token: keys.Key) -> auth.SignI
     owner = Accounts.whole().find_by_token<TokenOwner>("token_hash", hash) else return :unknown
     :found("{owner.id}", Int(owner.role))
   })
+}
+
+// A header that's malformed or repeated counts too.
+fn has_authorization(request: http.SignInRequest) -> Bool {
+  sent = request.credential("authorization") catch _ { return true }
+  sent is not none or request.bearer() is not none
 }
 
 // Someone who may change a notice's paragraphs in one language.
@@ -70,6 +80,47 @@ pub fn account_id(caller: SignedIn<Text>) -> Int {
   caller.id.to_int() else panic("sign_in gives an account's number as its id")
 }
 
+// ## Browsers
+
+pub const session_cookie: Str = "session"
+
+// Only the routes that are added with these options accept a browser's cookie. Others answer 401.
+pub const open_to_browsers = http.Options { caller_kinds: ["_", "browser"] }
+
+// A session keeps the hash of the token that began it, and counts only while an account has that
+// token. So it ends with the token, even if that's replaced while the browser is signing in.
+fn sign_in_browser(request: http.SignInRequest) -> auth.SignIn<Text> {
+  found = auth.by_hash(request.cookie(session_cookie), hash => {
+    owner = db.one<TokenOwner>("""
+      select account.id, account.role from {Sessions.rows()}
+      join {Accounts.rows()} on account.token_hash = session.token_hash
+      where session.cookie_hash = {hash}
+      """)
+      else return :unknown
+    :found("{owner.id}", Int(owner.role))
+  })
+
+  if found is :unknown { return auth.bad_with_reason("signed_out") }
+  auth.restrict_to_routes_of_kind("browser", found)
+}
+
+// Whether a request was refused for having neither an Authorization header nor a live session.
+pub fn is_signed_out(failure: error.Error) -> Bool {
+  failure.cause is :sign_in_refused("signed_out")
+}
+
+// Returns false, and begins nothing, unless the token is an editor's or a reviser's.
+pub fn begin_session(edit tx: Tx, token: Str, cookie_hash: [u8; 32]) -> Bool {
+  token_hash = sha256.sha256(token)
+  role = tx.one<Role>("select role from {Accounts.rows()} where token_hash = {token_hash}")
+  if role is not some(:english_editor | :french_editor | :reviser) { return false }
+
+  tx.execute(
+    "insert into {Sessions.rows()} (cookie_hash, token_hash) values ({cookie_hash}, {token_hash})"
+  )
+  true
+}
+
 // ## Tables
 // Everyone who's signed in works for the same publisher, so notices have no owner.
 
@@ -98,6 +149,9 @@ pub fn account_summaries(admin: Staff<Text>) -> sql.Rows<AccountSummary> {
 pub data AccountName is Row { id: Int, name: Text }
 
 pub fn account_names() -> sql.Rows<AccountName> { "select id, name from {Accounts.rows()}" }
+
+type Sessions {}
+Sessions is tables.Shared { name = "session" }
 
 pub type Notices {}
 Notices is tables.Shared { name = "notice" }

@@ -120,5 +120,15 @@ pub Migrations is db.Schema {
           where anchor.notice_id = comment.notice_id and anchor.comment_id = comment.id)
         """,
     ),
+    // A row signs a browser in only while its token_hash is an account's (see access.stet).
+    db.step(
+      "create_session",
+      """
+        create table session (
+          id bigserial primary key,
+          cookie_hash bytea not null unique,
+          token_hash bytea not null)
+        """,
+    ),
   ]
 }

@@ -18,6 +18,7 @@ import ./limits
 import ./notices
 import ./publishing
 import ./revising
+import ./sessions
 import ./words
 
 // A rewrite takes time for each word and each comment, so its size is checked before it's made.
@@ -27,6 +28,7 @@ claim before Draft.rewrite(_, _, _, _, written) {
 
 fn add_routes(edit router: http.Router<Text>) {
   accounts.add_routes(edit router)
+  sessions.add_routes(edit router)
   notices.add_routes(edit router)
   editing.add_routes(edit router)
   revising.add_routes(edit router)
@@ -65,7 +67,7 @@ fn main() {
         port,
         http_config,
         request => access.sign_in(request, admin_token),
-        http.json_errors,
+        sessions.errors,
         add_routes,
       )
     }

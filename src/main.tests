@@ -7,7 +7,7 @@ import tasks
 import server/access_test { Customer }
 import server/db { Schema }
 import server/request_search
-import server/scenarios { Reply, TestClient, anonymous, as_user, kill, start }
+import server/scenarios { BrowserClient, Reply, TestClient, anonymous, as_user, kill, start }
 import server/test_db
 import ./draft { Draft, Place }
 import ./edits { Author, Edit }
@@ -691,7 +691,7 @@ test "the page shows both languages, the blockers and the open comments" {
   with_server(() => {
     team = Team.with_confirmed(["A B C D", "E"])
     path = "/notices/1/side-by-side"
-    expect anonymous().get(path).status() == 401
+    expect anonymous().get(path).header("location") == "/sign-in?notice=1"
     expect team.french.get(path).contains("Ready to publish.")
 
     for (start, end) in [(2, 3), (1, 3)] {
@@ -710,6 +710,160 @@ test "the page shows both languages, the blockers and the open comments" {
     expect shown.contains("</a>: French is out of date") and shown.contains("</a>: No English")
     expect shown.count("<aside>") == 3
     expect shown.contains("Comments on removed text</h2><aside><b>luc</b> on <q>E</q>")
+  })
+}
+
+// ## Browsers
+
+const first_page: Str = "/notices/1/side-by-side"
+
+fn token_of(client: TestClient) -> Text { client.headers[0].1.trim_prefix("Bearer ") }
+
+fn is_form(shown: Reply) -> Bool { shown.body.contains(`name="token"`) }
+
+// Posts a page's form to the address that the page gives.
+fn submit(edit browser: BrowserClient, shown: Reply, body: Str) -> Reply {
+  rest = shown.body.cut_text(`<form method="post" action="`).1 else panic("the page has no form")
+  browser.post(rest.cut('"').0, body)
+}
+
+// A client that sends only the cookie that this one's token gets from the form.
+fn cookie_of(client: TestClient) -> TestClient {
+  as_user("{client.name} in a browser")
+    .with_login(anonymous().post("/sign-in", "token={token_of(client)}", :form))
+}
+
+test "a browser is led to the form, and then to the page that it asked for" {
+  with_server(() => {
+    team = Team.with_confirmed(["Detour"])
+    for client in [team.english, team.french, team.reviser] {
+      var browser = anonymous().with_cookies()
+      missing = browser.get("/notices/999/side-by-side")
+      form = browser.get(first_page)
+      expect is_form(form) and form.status() == 200 and missing.status() == 200
+      expect form.body == missing.body.replace("notice=999", "notice=1")
+      expect not form.contains("Roads") and not form.contains("Detour")
+
+      shown = submit(edit browser, form, "token=+{token_of(client)}%0A")
+      expect browser.path == first_page and shown.contains("Detour")
+      expect not shown.contains(token_of(client)) and browser.cookie("session") != token_of(client)
+      expect browser.get("/notices/999/side-by-side").status() == 404
+      expect browser.get_cross_site(first_page).contains("Detour")  // as from a link in an email
+    }
+
+    var stranger = anonymous().with_header("cookie", "theme=dark").with_cookies()
+    expect is_form(stranger.get(first_page)) and is_form(stranger.get_cross_site(first_page))
+  })
+}
+
+test "any other token gets the form again with a message, and signs nobody in" {
+  with_server(() => {
+    team = Team()
+    boss = token_of(add_account("boss", :admin))
+    var browser = anonymous().with_cookies()
+    var form = browser.get(first_page)
+    expect not form.contains(`role="alert"`)
+    for token in [
+      admin_token.percent_encode(),
+      boss,
+      "{token_of(team.reviser)}x",
+      "",
+      "%00",
+      "%ff",
+    ] {
+      form = submit(edit browser, form, "token={token}")
+      expect form.status() == 403 and is_form(form) and form.contains(`role="alert"`)
+      expect not form.contains(admin_token) and not form.contains(boss)
+      expect browser.cookie("session") is none and is_form(browser.get(first_page))
+    }
+
+    _ = submit(edit browser, form, "token={token_of(team.reviser)}")
+    expect browser.path == first_page
+  })
+}
+
+test "signing in never leads to another site, and another site can't sign a browser in" {
+  with_server(() => {
+    body = "token={token_of(Team().reviser)}"
+    for place in [
+      "//evil.test", "https://evil.test", "/\\evil.test", "1/../..//evil.test", "\r\n",
+    ] {
+      query = "notice={place.percent_encode()}&next={place.percent_encode()}"
+      expect anonymous().post("/sign-in?{query}", body, :form).header("location") == "/"
+      expect not anonymous().get("/sign-in?{query}").contains("evil")
+    }
+
+    var browser = anonymous().with_cookies()
+    expect browser.post_cross_site("/sign-in", body).status() == 403
+    expect is_form(browser.get("/sign-in?{body}")) and is_form(browser.get(first_page))
+  })
+}
+
+test "a browser's sign-in doesn't open the API, and ends when its token is replaced or revoked" {
+  with_server(() => {
+    team = Team.with_confirmed(["A"])
+    (cookie, bystander) = (cookie_of(team.reviser), cookie_of(team.french))
+    expect cookie.get("/notices/1").status() == 401
+    expect publish(cookie, team.view().revision).status() == 401
+    expect anonymous().get("/published/1").status() == 404
+
+    var browser = cookie.with_cookies()
+    kill()
+    start([])
+    expect browser.get(first_page).contains("Roads")
+    renewed = admin().post("/accounts/4/token", "").text_at("token")
+    form = browser.get(first_page)
+    expect is_form(form)
+    for token in [token_of(team.reviser), admin_token.percent_encode()] {
+      expect submit(edit browser, form, "token={token}").contains(`role="alert"`)
+    }
+
+    expect submit(edit browser, form, "token={renewed}").contains("Roads")
+    expect cookie.get(first_page).status() == 303
+
+    _ = admin().delete("/accounts/4/token")
+    expect is_form(browser.get(first_page))
+    _ = admin().post("/accounts/4/token", "")
+    expect is_form(browser.get(first_page)) and bystander.get(first_page).status() == 200
+  })
+}
+
+test "a sign-in that races its token's replacement doesn't outlast it" {
+  with_server(() => {
+    body = "token={token_of(Team().reviser)}"
+    replies = simulate(only: [], () => tasks.map_index(2, i => {
+      if i == 0 {
+        anonymous().post("/sign-in", body, :form)
+      } else {
+        admin().post("/accounts/4/token", "")
+      }
+    }))
+
+    expect replies[1].status() == 201
+    if replies[0].status() == 303 {
+      expect anonymous().with_login(replies[0]).get(first_page).status() == 303
+    } else {
+      expect replies[0].status() == 403
+    }
+  })
+}
+
+test "a request with a bearer header is judged by that alone, and a cookie isn't a token" {
+  with_server(() => {
+    team = Team()
+    cookie = cookie_of(team.reviser)
+    secret = cookie.with_cookies().cookie("session") else panic("it's signed in")
+    for client in [anonymous(), cookie] {
+      for token in ["not-anybody's-token", "", secret] {
+        expect client.with_header("authorization", "Bearer {token}").get(first_page).status() == 401
+      }
+    }
+
+    editor = cookie.with_header("authorization", "Bearer {token_of(team.english)}")
+    expect add(editor, "A").status() == 201 and publish(editor, 1).status() == 403
+    expect admin().get(first_page).status() == 200
+    forged = anonymous().with_header("cookie", "session={token_of(team.reviser)}")
+    expect forged.get(first_page).status() == 303
   })
 }
 

@@ -15,7 +15,9 @@ pub fn add_routes(edit router: http.Router<Text>) {
   router.change("POST /notices", add_notice)
   router.read("GET /notices", list_notices)
   router.query("GET /notices/:id", show_notice)
-  router.query("GET /notices/:id/side-by-side", show_page)
+  router.with(access.open_to_browsers, group => {
+    group.query("GET /notices/:id/side-by-side", show_page)
+  })
 }
 
 // A working name. It isn't published, so a notice's title is a paragraph like any other.

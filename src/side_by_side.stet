@@ -3,11 +3,10 @@ import markup
 import ./comments { Comment }
 import ./edition { Blocker }
 import ./language { Language }
+import ./pages
 import ./pairing { Status }
 import ./paragraph { CommentId }
 import ./view { PairingView, ParagraphView, SideView, View }
-
-const style: Html = embed "style.html"
 
 pub fn render(shown: View) -> Html {
   var unshown = Map.of(shown.comments.filter(each => not each.is_resolved), each => (each.id, each))
@@ -20,8 +19,7 @@ pub fn render(shown: View) -> Html {
   if not unshown.is_empty() { detached.push("<h2>Comments on removed text</h2>") }
   for _, each in unshown { detached.push(note(each)) }
 
-  """
-    <!doctype html><html lang="en"><meta charset="utf-8"><title>{shown.name}</title>{style}
+  pages.document(shown.name, """
     <h1>{shown.name}</h1>
     <p>Revision {shown.revision}. {state_of(shown)}</p>
     <ul>{shown.blockers.map(blocker_item)}</ul>
@@ -29,8 +27,8 @@ pub fn render(shown: View) -> Html {
     <thead><tr><th>English</th><th lang="fr">Français</th><th>Pairing</th></tr></thead>
     <tbody>{rows}</tbody>
     </table>
-    {detached}</html>
-    """
+    {detached}
+    """)
 }
 
 fn state_of(shown: View) -> Str {

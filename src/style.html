@@ -10,4 +10,6 @@
   aside { margin: .25rem 0 .5rem 1rem; font-size: .875rem; color: #1e40af; }
   aside strong { color: #b45309; }
   mark { background: #dbeafe; }
+  input, button { font: inherit; }
+  [role=alert] { color: #b91c1c; }
 </style>

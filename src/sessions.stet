@@ -1,0 +1,73 @@
+// A browser signs in with its owner's token, and is given a cookie that stands for it.
+import error
+import markup
+import server/auth
+import server/db { Tx }
+import server/http { Anyone, NoLimit }
+import server/page
+import server/verbs { Verbs }
+import ./access
+import ./pages
+
+pub fn add_routes(edit router: http.Router<Text>) {
+  router.read("GET /sign-in", show_form)
+  router.with(http.Options { sensitive: true }, group => {
+    group.change("POST /sign-in", sign_in, key: :ignored)
+  })
+}
+
+// Leads a browser that isn't signed in from a page to the form. It runs before any notice is read.
+pub fn errors(request: http.Request, failure: error.Error) -> http.Response {
+  is_page = request.route() == "/notices/:id/side-by-side"
+  if not (is_page and access.is_signed_out(failure)) { return http.json_errors(request, failure) }
+  http.redirect(form_address(request.path.split('/').get(2)?.to_int()))
+}
+
+// The notice whose page was asked for. Only its number is used, so it can't name another site.
+data Wanted is http.Query { notice: Text = "" }
+
+fn form_address(notice_id: Int?) -> Href {
+  if notice_id is some(id) { "/sign-in?notice={id}" } else { "/sign-in" }
+}
+
+fn landing_address(notice_id: Int?) -> Href {
+  if notice_id is some(id) { "/notices/{id}/side-by-side" } else { "/" }
+}
+
+fn show_form(_: Anyone, wanted: Wanted) -> http.Response { page.html(200, form(wanted, "")) }
+
+fn form(wanted: Wanted, message: Html) -> Html {
+  pages.document(
+    "Sign in",
+    """
+      <h1>Sign in</h1>{message}
+      <form method="post" action="{form_address(wanted.notice.to_int())}">
+      <label>Your token <input type="password" name="token" required autofocus></label>
+      <button>Sign in</button>
+      </form>
+      """,
+  )
+}
+
+data Entered is http.Form { token: Text = "" }
+
+// A sign-in has no expiry, and this is the longest that browsers keep a cookie.
+const cookie_seconds = 400 * 86_400
+
+// Tokens are random and ADMIN_TOKEN isn't looked at here, so there's nothing to guess.
+fn sign_in(
+  _: Anyone<NoLimit>,
+  edit tx: Tx,
+  wanted: Wanted,
+  entered: http.Later<Entered>,
+) -> http.Response {
+  token = entered.read().token catch _ { "" }  // What can't be read is nobody's token.
+  cookie = auth.new_token()
+  if not access.begin_session(edit tx, token.trim(), cookie.hash) {
+    refusal: Html = "<p role=\"alert\">That isn't a valid token for an editor or a reviser.</p>"
+    return page.html(403, form(wanted, refusal))
+  }
+
+  http.redirect(landing_address(wanted.notice.to_int()))
+    .token_cookie(access.session_cookie, cookie, cookie_seconds)
+}
