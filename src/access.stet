@@ -9,6 +9,7 @@ import sql { Row }
 import server/auth
 import server/db { Tx }
 import server/http { SignedIn, Staff }
+import server/row
 import server/tables
 import server/verbs { NoDatabase }
 import ./language { Language }
@@ -77,7 +78,7 @@ pub Reviser is verbs.Caller<Text> {
 }
 
 pub fn account_id(caller: SignedIn<Text>) -> Int {
-  caller.id.to_int() else panic("sign_in gives an account's number as its id")
+  caller.id.cut('/').0.to_int() else panic("sign_in begins an id with the account's number")
 }
 
 // ## Browsers
@@ -87,21 +88,36 @@ pub const session_cookie: Str = "session"
 // Only the routes that are added with these options accept a browser's cookie. Others answer 401.
 pub const open_to_browsers = http.Options { caller_kinds: ["_", "browser"] }
 
+data SessionOwner is Row { session_id: Int, account_id: Int, role: Role }
+
 // A session keeps the hash of the token that began it, and counts only while an account has that
 // token. So it ends with the token, even if that's replaced while the browser is signing in.
 fn sign_in_browser(request: http.SignInRequest) -> auth.SignIn<Text> {
   found = auth.by_hash(request.cookie(session_cookie), hash => {
-    owner = db.one<TokenOwner>("""
-      select account.id, account.role from {Sessions.rows()}
+    owner = db.one<SessionOwner>("""
+      select session.id as session_id, account.id as account_id, account.role
+      from {Sessions.rows()}
       join {Accounts.rows()} on account.token_hash = session.token_hash
       where session.cookie_hash = {hash}
       """)
       else return :unknown
-    :found("{owner.id}", Int(owner.role))
+    :found("{owner.account_id}/{owner.session_id}", Int(owner.role))
   })
 
   if found is :unknown { return auth.bad_with_reason("signed_out") }
   auth.restrict_to_routes_of_kind("browser", found)
+}
+
+pub type Browser { account_id: Int, session_id: Int }
+
+// Returns none for a caller who sent a bearer token, whose id has no session after the account.
+pub fn browser_of(caller: SignedIn<Text>) -> Browser? {
+  session_id = try caller.id.cut('/').1?.to_int()
+  Browser { account_id: account_id(caller), session_id }
+}
+
+pub fn Browser.account_name(self, edit tx: Tx) -> Text {
+  row.required(tx.one<Text>("select name from {Accounts.rows()} where id = {@account_id}"))
 }
 
 // Whether a request was refused for having neither an Authorization header nor a live session.

@@ -756,6 +756,50 @@ test "a browser is led to the form, and then to the page that it asked for" {
   })
 }
 
+test "a browser that goes straight to the form lands on the notices, newest first" {
+  with_server(() => {
+    (ann, rae) = (add_account("Ann", :english_editor), add_account("<Rae>", :reviser))
+    var browser = anonymous().with_cookies()
+    form = browser.get("/")
+    expect is_form(form) and browser.path == "/sign-in"
+    empty = submit(edit browser, form, "token={token_of(rae)}")
+    expect browser.path == "/" and empty.contains("There are no notices yet.")
+
+    for name in ["Road closure", "Fees", "<script>"] {
+      _ = ann.post("/notices", json.object().put("name", name).finish())
+    }
+
+    expect browser.get("/").body.contains(
+      `<ul><li><a href="/notices/3/side-by-side">&lt;script&gt;</a></li>`
+        + `<li><a href="/notices/2/side-by-side">Fees</a></li>`
+        + `<li><a href="/notices/1/side-by-side">Road closure</a></li></ul>`
+    )
+
+    for path in ["/", first_page] {
+      shown = browser.get(path)
+      expect shown.body.contains("Signed in as <b>&lt;Rae&gt;</b>")
+      expect shown.header("cache-control").contains("no-store")
+        and not shown.contains(token_of(rae))
+    }
+
+    expect not rae.get(first_page).contains("Signed in as") and rae.get("/").status() == 404
+  })
+}
+
+test "a long list of notices comes in pages" {
+  notices: Sql = "insert into notice (name) select 'Notice ' || n from generate_series(1, 101) n"
+  test_db.run(main, database.Migrations.steps, inserts: [notices], () => {
+    cookie = cookie_of(add_account("rae", :reviser))
+    newest = cookie.get("/").body
+    expect newest.count("<li>") == 100 and newest.contains(">Notice 101<")
+
+    link = newest.cut_text(`">Older notices`).0.cut_last('"').1 else panic("there's no link")
+    oldest = cookie.get(link).body
+    expect oldest.count("<li>") == 1 and oldest.contains(">Notice 1<")
+    expect not oldest.contains("Older notices")
+  })
+}
+
 test "any other token gets the form again with a message, and signs nobody in" {
   with_server(() => {
     team = Team()
@@ -1021,6 +1065,11 @@ fn set_up(name: Str) -> Customer {
     POST /notices/:id/publish /notices/:notice_id/pairings/:id/confirm
     /notices/:notice_id/pairings/:id/merge /notices/:notice_id/pairings/:id/divide
     """.replace("\n", " ")
+
+  // Without an example of each browser's route, the searches spend minutes looking for one.
+  login = reviser.post("/sign-in?notice={notice_id}", "token={token_of(reviser)}", :form)
+  browser = as_user("{name} in a browser").with_login(login)
+  expect browser.get("/").status() == 200
 
   Customer {
     people: [english, french, reviser],

@@ -18,7 +18,7 @@ pub fn add_routes(edit router: http.Router<Text>) {
 
 // Leads a browser that isn't signed in from a page to the form. It runs before any notice is read.
 pub fn errors(request: http.Request, failure: error.Error) -> http.Response {
-  is_page = request.route() == "/notices/:id/side-by-side"
+  is_page = request.route() is "/" | "/notices/:id/side-by-side"
   if not (is_page and access.is_signed_out(failure)) { return http.json_errors(request, failure) }
   http.redirect(form_address(request.path.split('/').get(2)?.to_int()))
 }

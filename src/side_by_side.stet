@@ -3,7 +3,6 @@ import markup
 import ./comments { Comment }
 import ./edition { Blocker }
 import ./language { Language }
-import ./pages
 import ./pairing { Status }
 import ./paragraph { CommentId }
 import ./view { PairingView, ParagraphView, SideView, View }
@@ -19,7 +18,7 @@ pub fn render(shown: View) -> Html {
   if not unshown.is_empty() { detached.push("<h2>Comments on removed text</h2>") }
   for _, each in unshown { detached.push(note(each)) }
 
-  pages.document(shown.name, """
+  """
     <h1>{shown.name}</h1>
     <p>Revision {shown.revision}. {state_of(shown)}</p>
     <ul>{shown.blockers.map(blocker_item)}</ul>
@@ -28,7 +27,7 @@ pub fn render(shown: View) -> Html {
     <tbody>{rows}</tbody>
     </table>
     {detached}
-    """)
+    """
 }
 
 fn state_of(shown: View) -> Str {

@@ -10,6 +10,8 @@
   aside { margin: .25rem 0 .5rem 1rem; font-size: .875rem; color: #1e40af; }
   aside strong { color: #b45309; }
   mark { background: #dbeafe; }
+  header { display: flex; flex-wrap: wrap; gap: .5rem 1rem; align-items: baseline; }
+  header a { margin-right: auto; }
   input, button { font: inherit; }
   [role=alert] { color: #b91c1c; }
 </style>
