@@ -120,6 +120,10 @@ pub fn Browser.account_name(self, edit tx: Tx) -> Text {
   row.required(tx.one<Text>("select name from {Accounts.rows()} where id = {@account_id}"))
 }
 
+pub fn Browser.end_session(self, edit tx: Tx) {
+  tx.execute("delete from {Sessions.rows()} where id = {@session_id}")
+}
+
 // Whether a request was refused for having neither an Authorization header nor a live session.
 pub fn is_signed_out(failure: error.Error) -> Bool {
   failure.cause is :sign_in_refused("signed_out")

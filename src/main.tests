@@ -872,6 +872,27 @@ test "a browser's sign-in doesn't open the API, and ends when its token is repla
   })
 }
 
+test "signing out from either page ends that browser's sign-in, and no other" {
+  with_server(() => {
+    team = Team()
+    other = cookie_of(team.reviser)
+    for path in ["/", first_page] {
+      cookie = cookie_of(team.reviser)
+      var browser = cookie.with_cookies()
+      shown = browser.get(path)
+      expect browser.post_cross_site("/sign-out", "").status() == 403
+      expect shown.contains("<button>Sign out</button>") and cookie.get(path).status() == 200
+
+      expect is_form(submit(edit browser, shown, "")) and browser.cookie("session") is none
+      expect is_form(browser.get("/")) and is_form(browser.get(first_page))
+      expect cookie.get(path).status() == 303          // A copy of the cookie is of no use either.
+      expect is_form(submit(edit browser, shown, ""))  // as from a tab that was left open
+    }
+
+    expect other.get(first_page).status() == 200 and team.reviser.get(first_page).status() == 200
+  })
+}
+
 test "a sign-in that races its token's replacement doesn't outlast it" {
   with_server(() => {
     body = "token={token_of(Team().reviser)}"
@@ -1069,7 +1090,7 @@ fn set_up(name: Str) -> Customer {
   // Without an example of each browser's route, the searches spend minutes looking for one.
   login = reviser.post("/sign-in?notice={notice_id}", "token={token_of(reviser)}", :form)
   browser = as_user("{name} in a browser").with_login(login)
-  expect browser.get("/").status() == 200
+  expect browser.get("/").status() == 200 and browser.post("/sign-out", "", :form).status() == 303
 
   Customer {
     people: [english, french, reviser],

@@ -16,7 +16,8 @@ pub fn document(title: Str, body: Html) -> Html {
 // ended.
 pub fn signed_in(account_name: Str, title: Str, content: Html) -> http.Response {
   whole = document(title, """
-    <header><a href="/">All notices</a><span>Signed in as <b>{account_name}</b></span></header>
+    <header><a href="/">All notices</a><span>Signed in as <b>{account_name}</b></span>
+    <form method="post" action="/sign-out"><button>Sign out</button></form></header>
     {content}
     """)
 

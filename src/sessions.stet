@@ -3,7 +3,7 @@ import error
 import markup
 import server/auth
 import server/db { Tx }
-import server/http { Anyone, NoLimit }
+import server/http { Anyone, NoLimit, SignedIn }
 import server/page
 import server/verbs { Verbs }
 import ./access
@@ -14,12 +14,19 @@ pub fn add_routes(edit router: http.Router<Text>) {
   router.with(http.Options { sensitive: true }, group => {
     group.change("POST /sign-in", sign_in, key: :ignored)
   })
+
+  router.with(access.open_to_browsers, group => {
+    group.change("POST /sign-out", sign_out, key: :ignored)
+  })
 }
 
 // Leads a browser that isn't signed in from a page to the form. It runs before any notice is read.
 pub fn errors(request: http.Request, failure: error.Error) -> http.Response {
-  is_page = request.route() is "/" | "/notices/:id/side-by-side"
-  if not (is_page and access.is_signed_out(failure)) { return http.json_errors(request, failure) }
+  is_for_browsers = request.route() is "/" | "/notices/:id/side-by-side" | "/sign-out"
+  if not (is_for_browsers and access.is_signed_out(failure)) {
+    return http.json_errors(request, failure)
+  }
+
   http.redirect(form_address(request.path.split('/').get(2)?.to_int()))
 }
 
@@ -70,4 +77,9 @@ fn sign_in(
 
   http.redirect(landing_address(wanted.notice.to_int()))
     .token_cookie(access.session_cookie, cookie, cookie_seconds)
+}
+
+fn sign_out(caller: SignedIn<Text>, edit tx: Tx) -> http.Response {
+  error.found(access.browser_of(caller)).end_session(edit tx)
+  http.redirect("/sign-in").cookie(access.session_cookie, "", 0)
 }
