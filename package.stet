@@ -9,6 +9,9 @@ limits src/main.stet
   only src/access may use server/tables
   nobody may use db.unchecked
 
+  // Only the two pages and signing out accept a browser's cookie.
+  only src/notices, src/sessions may use src/access.open_to_browsers
+
   // A draft's rows are only written by store.change, which locks their notice.
   only src/store may use src/access.pairings, src/access.paragraphs, src/access.anchors
   only src/publishing may use src/access.editions

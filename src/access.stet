@@ -86,7 +86,7 @@ pub fn account_id(caller: SignedIn<Text>) -> Int {
 pub const session_cookie: Str = "session"
 
 // Only the routes that are added with these options accept a browser's cookie. Others answer 401.
-pub const open_to_browsers = http.Options { caller_kinds: ["_", "browser"] }
+pub fn open_to_browsers() -> http.Options { http.Options { caller_kinds: ["_", "browser"] } }
 
 data SessionOwner is Row { session_id: Int, account_id: Int, role: Role }
 

@@ -1052,16 +1052,14 @@ test "any edits are saved, shown and published as they'd be in memory" (seed: u6
 
 // ## Every route
 
-// The requests here are the examples that the two tests below start from.
-fn set_up(name: Str) -> Customer {
-  english = add_account("{name} in English", :english_editor)
-  french = add_account("{name} in French", :french_editor)
-  reviser = add_account("{name} revising", :reviser)
-  notice_id = english.post("/notices", json.object().put("name", name).finish()).int_at("id")
-  path = "/notices/{notice_id}"
-
-  // Pairings, paragraphs and comments are numbered from 1 in each notice.
-  for (client, method, route, body) in [
+// One or more requests for each route that changes a notice, which work in this order. Pairings,
+// paragraphs and comments are numbered from 1 in each notice.
+fn changes_by(
+  english: TestClient,
+  french: TestClient,
+  reviser: TestClient,
+) -> List<(TestClient, Text, Text, Text)> {
+  [
     (english, "POST", "paragraphs", `{"text":"A B C"}`),
     (french, "POST", "paragraphs", `{"text":"a b c","pairing":2}`),
     (french, "POST", "paragraphs/1/comments", `{"version":1,"text":"Why?","start":0,"end":2}`),
@@ -1078,7 +1076,38 @@ fn set_up(name: Str) -> Customer {
     (reviser, "POST", "pairings/2/confirm", `{"version":9}`),
     (reviser, "POST", "publish", `{"revision":12}`),
     (english, "POST", "paragraphs", `{"text":"Z","before":1}`),
-  ] {
+  ]
+}
+
+test "a browser's cookie is refused for each request that works with its owner's token" {
+  with_server(() => {
+    team = Team()
+    for (client, method, route, body) in changes_by(team.english, team.french, team.reviser) {
+      before = team.reviser.get("/notices/1").body
+      expect cookie_of(client).call(method, "/notices/1/{route}", body).status() == 401
+      expect team.reviser.get("/notices/1").body == before
+      expect client.call(method, "/notices/1/{route}", body).status() < 300
+    }
+
+    cookie = cookie_of(team.english)
+    for path in ["/notices", "/notices/1", "/accounts"] { expect cookie.get(path).status() == 401 }
+    expect cookie.post("/notices", `{"name":"Fees"}`).status() == 401
+    expect cookie.post("/accounts", `{"name":"eve","role":"admin"}`).status() == 401
+    for method in ["POST", "DELETE"] {
+      expect cookie.call(method, "/accounts/2/token", "").status() == 401
+    }
+  })
+}
+
+// The requests here are the examples that the two tests below start from.
+fn set_up(name: Str) -> Customer {
+  english = add_account("{name} in English", :english_editor)
+  french = add_account("{name} in French", :french_editor)
+  reviser = add_account("{name} revising", :reviser)
+  notice_id = english.post("/notices", json.object().put("name", name).finish()).int_at("id")
+  path = "/notices/{notice_id}"
+
+  for (client, method, route, body) in changes_by(english, french, reviser) {
     expect client.call(method, "{path}/{route}", body).status() < 300
   }
 
@@ -1112,5 +1141,7 @@ test "no route lets an editor change the other language, or do a reviser's job" 
 
 test "no sequence of requests gets a 500" (seed: request_search.Seed) {
   set_time_limit(10m)
-  request_search.run(with_server, seed, set_up)
+
+  // None of the people is a browser, so none can sign out.
+  request_search.run(with_server, seed, set_up, except: ["POST /sign-out"])
 }

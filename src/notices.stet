@@ -18,7 +18,7 @@ pub fn add_routes(edit router: http.Router<Text>) {
   router.change("POST /notices", add_notice)
   router.read("GET /notices", list_notices)
   router.query("GET /notices/:id", show_notice)
-  router.with(access.open_to_browsers, group => {
+  router.with(access.open_to_browsers(), group => {
     group.query("GET /", show_list)
     group.query("GET /notices/:id/side-by-side", show_page)
   })

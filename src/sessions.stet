@@ -15,7 +15,7 @@ pub fn add_routes(edit router: http.Router<Text>) {
     group.change("POST /sign-in", sign_in, key: :ignored)
   })
 
-  router.with(access.open_to_browsers, group => {
+  router.with(access.open_to_browsers(), group => {
     group.change("POST /sign-out", sign_out, key: :ignored)
   })
 }
