@@ -12,20 +12,33 @@ NOTICE = "/notices/1"
 slowest = {}
 
 
-def call(token, method, path, body=None, status=None):
+def send(headers, method, path, body=None, status=None):
     """Expects the given status, or else any success."""
     connection = http.client.HTTPConnection("127.0.0.1", int(os.environ["PORT"]), timeout=60)
-    headers = {"authorization": f"Bearer {token}", "content-type": "application/json"}
     started = time.monotonic()
-    connection.request(method, path, None if body is None else json.dumps(body), headers)
+    connection.request(method, path, body, headers)
     reply = connection.getresponse()
     text = reply.read()
     connection.close()
 
-    route = method + " " + "".join(c for c in path if not c.isdigit())
+    route = method + " " + "".join(c for c in path.split("?")[0] if not c.isdigit())
     slowest[route] = max(slowest.get(route, 0), time.monotonic() - started)
     assert reply.status == status if status else reply.status < 300, (path, reply.status, text[:200])
+    return reply, text
+
+
+def call(token, method, path, body=None, status=None):
+    headers = {"authorization": f"Bearer {token}", "content-type": "application/json"}
+    reply, text = send(headers, method, path, None if body is None else json.dumps(body), status)
     return json.loads(text) if "json" in reply.getheader("content-type", "") else text
+
+
+def sign_in(token):
+    """Returns the headers that a browser sends once it has entered this token."""
+    form = {"content-type": "application/x-www-form-urlencoded"}
+    send(form, "POST", "/sign-in", "token=" + "x" * 131_000, status=403)
+    reply, _ = send(form, "POST", "/sign-in", f"token={token}", status=303)
+    return {"cookie": reply.getheader("set-cookie").split(";")[0]}
 
 
 def wait_for_server():
@@ -73,6 +86,10 @@ def run():
     mixed = " ".join(random.Random(1).choices("ab", k=65_000))
     for text in ("a " * 65_000, "x a " * 32_000, mixed):
         rewrite(first, text, status=422)
+
+    # Every comment keeps its words here, so all of them have to be compared.
+    first = rewrite(first, "a " * 5000 + "x" + " a" * 4998 + " z")
+    assert not any(comment["words_changed"] for comment in call(reviser, "GET", NOTICE)["comments"])
     for text in (longest, "b a " * 4999 + "b a", longest):
         first = rewrite(first, text)
 
@@ -106,6 +123,20 @@ def run():
     call(reviser, "POST", f"{NOTICE}/publish", {"revision": view["revision"]})
     edition = call(reviser, "GET", "/published/1")
     assert edition["en"] == [longest] + ["c"] * 1946 and edition["fr"] == [longest] * 48
+
+    browser = sign_in(reviser)
+    _, page = send(browser, "GET", f"{NOTICE}/side-by-side")
+    assert page.count(b"The words have changed since this comment") == 2000
+    call(english, "DELETE", f"{NOTICE}/paragraphs/{first['id']}?version={first['version']}")
+
+    # A full page of each list, with the names that take the most room.
+    for _ in range(100):
+        call(english, "POST", "/notices", {"name": '"' * 200})
+        call(ADMIN_TOKEN, "POST", "/accounts", {"name": "\U0001f600" * 100, "role": "reviser"})
+    assert send(browser, "GET", "/")[1].count(b"<li>") == 100
+    assert len(call(ADMIN_TOKEN, "GET", "/accounts")["items"]) == 100
+    send(browser, "POST", "/sign-out", status=303)
+    send(browser, "GET", "/", status=303)
 
 
 settings = {**os.environ, "ADMIN_TOKEN": ADMIN_TOKEN}
