@@ -31,6 +31,10 @@ pub type Draft {
     keeps_track_of_paragraphs(old @pairings, old @last_id, @pairings, @last_id)
   }
 
+  // A flag is never cleared, and only a rewrite or a removal sets one.
+  claim every method { @flagged.has_all(old @flagged) }
+  claim every method except [rewrite, remove] { @flagged == old @flagged }
+
 // Whether no two have the same id, and none has an id that's yet to be given out.
 pub spec fn has_unique_pairings(pairings: [Pairing], last_id: Int) -> Bool {
   pairings.all_distinct(pairing => pairing.id)
@@ -370,6 +374,15 @@ pub fn Draft.rewrite(edit self, language: Language, id: ParagraphId, version: In
     }
   }
 
+  // A comment that's put on other words says so, and no other comment is flagged.
+  claim if succeeds and (old self).find(id) returns spot {
+    every comment: CommentId {
+      @flagged.has(comment)
+        == ((old @flagged).has(comment)
+          or @at(spot).words_under(comment) != (old self).at(spot).words_under(comment))
+    }
+  }
+
   spot = @find_as_read(language, id, version)
   replaced = copy @at(spot)
   @pairings[spot.pairing].rewrite(language, spot.index, words)
@@ -393,6 +406,14 @@ pub fn Draft.remove(edit self, language: Language, id: ParagraphId, version: Int
   claim if succeeds and (old self).find(id) returns spot {
     before = contents_in(old @pairings, language)
     @is_edit_of(old self, language, before.without((old self).position(spot)))
+  }
+
+  // The paragraph's comments are flagged, and no others.
+  claim if succeeds and (old self).find(id) returns spot {
+    every comment: CommentId {
+      @flagged.has(comment)
+        == ((old @flagged).has(comment) or (old self).at(spot).comments.has(comment))
+    }
   }
 
   spot = @find_as_read(language, id, version)

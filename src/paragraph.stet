@@ -50,8 +50,19 @@ pub fn Paragraph.rewrite(edit self, take words: Words) {
   @version += 1
 }
 
+// The words that a comment is on here, which are none if it isn't on this paragraph.
+pub spec fn Paragraph.words_under(self, comment: CommentId) -> [Text] {
+  span = @comments.get(comment) else return []
+  @words[min(span.start, @words.size)..min(span.end, @words.size)]
+}
+
 // The comments whose words here aren't exactly those that they were on in `before`.
 pub fn Paragraph.comments_on_other_words(self, before: Paragraph) -> Set<CommentId> {
+  claim every comment: CommentId {
+    result.has(comment)
+      == (before.comments.has(comment) and @words_under(comment) != before.words_under(comment))
+  }
+
   var found = Set<CommentId>()
   for comment, was in before.comments {
     now = @comments.get(comment) else panic("a rewritten paragraph keeps its comments")
