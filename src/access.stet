@@ -83,7 +83,8 @@ pub fn account_id(caller: SignedIn<Text>) -> Int {
 
 // ## Browsers
 
-pub const session_cookie: Str = "session"
+// Programs on one host share their cookies, whatever their ports, so the name is this one's own.
+pub const session_cookie: Str = "paired_session"
 
 // Only the routes that are added with these options accept a browser's cookie. Others answer 401.
 pub fn open_to_browsers() -> http.Options { http.Options { caller_kinds: ["_", "browser"] } }

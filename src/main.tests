@@ -746,7 +746,8 @@ test "a browser is led to the form, and then to the page that it asked for" {
 
       shown = submit(edit browser, form, "token=+{token_of(client)}%0A")
       expect browser.path == first_page and shown.contains("Detour")
-      expect not shown.contains(token_of(client)) and browser.cookie("session") != token_of(client)
+      expect not shown.contains(token_of(client))
+        and browser.cookie(access.session_cookie) != token_of(client)
       expect browser.get("/notices/999/side-by-side").status() == 404
       expect browser.get_cross_site(first_page).contains("Detour")  // as from a link in an email
     }
@@ -818,7 +819,7 @@ test "any other token gets the form again with a message, and signs nobody in" {
       form = submit(edit browser, form, "token={token}")
       expect form.status() == 403 and is_form(form) and form.contains(`role="alert"`)
       expect not form.contains(admin_token) and not form.contains(boss)
-      expect browser.cookie("session") is none and is_form(browser.get(first_page))
+      expect browser.cookie(access.session_cookie) is none and is_form(browser.get(first_page))
     }
 
     _ = submit(edit browser, form, "token={token_of(team.reviser)}")
@@ -883,7 +884,8 @@ test "signing out from either page ends that browser's sign-in, and no other" {
       expect browser.post_cross_site("/sign-out", "").status() == 403
       expect shown.contains("<button>Sign out</button>") and cookie.get(path).status() == 200
 
-      expect is_form(submit(edit browser, shown, "")) and browser.cookie("session") is none
+      expect is_form(submit(edit browser, shown, ""))
+        and browser.cookie(access.session_cookie) is none
       expect is_form(browser.get("/")) and is_form(browser.get(first_page))
       expect cookie.get(path).status() == 303          // A copy of the cookie is of no use either.
       expect is_form(submit(edit browser, shown, ""))  // as from a tab that was left open
@@ -917,7 +919,7 @@ test "a request with a bearer header is judged by that alone, and a cookie isn't
   with_server(() => {
     team = Team()
     cookie = cookie_of(team.reviser)
-    secret = cookie.with_cookies().cookie("session") else panic("it's signed in")
+    secret = cookie.with_cookies().cookie(access.session_cookie) else panic("it's signed in")
     for client in [anonymous(), cookie] {
       for token in ["not-anybody's-token", "", secret] {
         expect client.with_header("authorization", "Bearer {token}").get(first_page).status() == 401
@@ -927,7 +929,7 @@ test "a request with a bearer header is judged by that alone, and a cookie isn't
     editor = cookie.with_header("authorization", "Bearer {token_of(team.english)}")
     expect add(editor, "A").status() == 201 and publish(editor, 1).status() == 403
     expect admin().get(first_page).status() == 200
-    forged = anonymous().with_header("cookie", "session={token_of(team.reviser)}")
+    forged = anonymous().with_header("cookie", "{access.session_cookie}={token_of(team.reviser)}")
     expect forged.get(first_page).status() == 303
   })
 }
