@@ -25,19 +25,27 @@ Then, with curl and jq, take a notice from its first paragraph to publication:
     api "$rae" /notices/1/pairings/2/confirm --json '{"version":2}'
     api "$ann" /notices/1/paragraphs/1/split --json '{"version":1,"at":4}'
     api "$rae" /notices/1 | jq -c .blockers  # [], since no word has changed
-    api "$rae" /notices/1/side-by-side > notice.html
     api "$rae" /notices/1/publish --json '{"revision":4}'
     curl -s 127.0.0.1:8080/published/1
+
+To read notices side by side, open http://127.0.0.1:8080/ in a browser, and enter an editor's or a
+reviser's token. If browsers reach the server by another name, list that in HOSTS. Behind a proxy with
+TLS, set `STET_BEHIND_PROXY=https`, so that the sign-in's cookie is never sent without it.
+
+When you upgrade from a build without `words_changed`, stop its copies first, since their edits flag
+no comments.
 
 ## The API
 A *pairing* is some English paragraphs and the French ones that match them. Its `status` is
 `confirmed`, `english_out_of_date`, `french_out_of_date`, `both_rewritten`, `english_missing` or
 `french_missing`, and all but the first block publication. Each of its sides says if it `needs_look`,
-and each paragraph if it `is_out_of_date`.
+and each paragraph if it `is_out_of_date`. A comment's `words_changed` says that a rewrite has put it on
+other words, or that a paragraph that it was on has been removed.
 
 Send the `version` of the paragraph or pairing, or the `revision` of the notice, that you read. If it
 has changed since, you get 409 `changed_since_read`. Words are separated by spaces and counted from 0.
-A `?` marks an optional field, and `…` stands for `/notices/:id`.
+A `?` marks an optional field, and `…` stands for `/notices/:id`. *Signed in* means any bearer token.
+A browser's sign-in opens only the routes that say *browser*, which lead to the form without it.
 
 | Who | Request | Fields | What it does |
 |-|-|-|-|
@@ -46,7 +54,10 @@ A `?` marks an optional field, and `…` stands for `/notices/:id`.
 | Admin | `POST`, `DELETE /accounts/:id/token` | | Replaces or revokes a token. Account 1 gets 409, since its token is the setting `ADMIN_TOKEN` |
 | Signed in | `GET /notices` | `after?`, `limit?` | Lists notices |
 | Signed in | `GET …` | | Both languages by pairing, with the blockers and comments |
-| Signed in | `GET …/side-by-side` | | The same, as a web page |
+| Signed in, or browser | `GET …/side-by-side` | | The same, as a web page |
+| Anyone | `GET`, `POST /sign-in` | `token`, as a form | Signs a browser in, and leads it to the page of `?notice=`, or else to `/` |
+| Browser | `GET /` | `after?`, `limit?` | Lists notices, newest first, as a web page |
+| Browser | `POST /sign-out` | | Ends its sign-in |
 | Editor | `POST /notices` | `name` | Starts a notice |
 | Editor | `POST …/paragraphs` | `text`, `before?`, `pairing?` | Adds a paragraph in the editor's language |
 | Editor | `PUT …/paragraphs/:id` | `version`, `text` | Rewrites it |
@@ -99,6 +110,10 @@ are those of the rules in NOTES.md.
 - **Comments stay with their text (6).** Through a split or a join, each word keeps its comments. A
   rewritten paragraph keeps all of its comments. A move, a merge, a division or a confirmation
   changes none, and a new comment is on just the words that were asked for.
+- **A comment that's put on other words is flagged (9).** A rewrite flags just the comments whose words
+  in that paragraph, compared as text, aren't those that they were on before it. A removal flags just
+  the paragraph's comments. No other edit flags one, and no edit clears a flag. Saving the flag, and
+  showing it as `words_changed` and on the page, are only tested.
 - **An editor changes only one language's words (7).** An edit that's made for one language is
   refused for a paragraph in the other, and leaves the words of the other's paragraphs as they were.
 - **Valid edits are accepted.** That's proved of adding, rewriting, removing, splitting, joining,
@@ -120,6 +135,8 @@ of an empty draft, and after each edit of one that had it.
 - At run time, the database refuses to change or delete an edition, and to reword or delete a comment.
   Loading refuses a pairing whose marks disagree.
 - The limits in package.stet let only the revisers' modules confirm, merge, divide or publish.
+- The server library refuses a browser's cookie on every route that doesn't ask for it, and refuses to
+  redirect to another site.
 
 ### Only tested
 - Which pairing an added or moved paragraph goes into, where its counterparts land, just which marks
@@ -128,9 +145,12 @@ of an empty draft, and after each edit of one that had it.
   model.
 - Which words a comment is on after a rewrite, and that they're inside the paragraph.
   src/spans.tests works that out exactly for sentences that are moved, added or deleted.
+- That a new comment isn't flagged, and which older ones the upgrade flags.
 - Which text counts as blank, and that no edit besides a split leaves a blank paragraph.
 - That a valid merge, division or comment is accepted, and that the revision stays when nothing changes.
 - Saving and loading. Generated edits go into rows and back in src/store.tests. In src/main.tests they
   go through the server and Postgres, as far as a published edition.
-- Reading text into words, roles, tokens, races, retries, the views and the other limits.
+- Signing a browser in and out (8), that this ends with the token, and that its cookie is refused on the
+  other routes. The tests read the pages' HTML, and don't run a real browser.
+- Reading text into words, roles, tokens, the lists, races, retries, the views and the other limits.
   test/largest.py fills a notice to its limits in the built program.
