@@ -72,7 +72,8 @@ Browsers and accounts:
   signing out, which leaves the account's other browsers alone, and as soon as the token is replaced or
   revoked. A token never appears in an address or a page.
 - A browser that isn't signed in is led to the form, whether or not the notice exists. It then lands on
-  the page that it asked for, or else at the top of the list, and never on another site.
+  the page that it asked for, or else at the top of the list, and never on another site. Once it's
+  signed in, a notice that doesn't exist gets the API's usual 404.
 - A request with an `Authorization` header is judged by that alone, whatever cookie it has. It's never
   led to the form, its side-by-side page has no sign-out button, and it isn't shown the list at `/`.
 - Only admins list accounts. `has_token` is false while a token is revoked, and always true for account 1.
