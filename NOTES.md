@@ -3,10 +3,9 @@
 ## Open questions
 The spec is a short brief. These are the choices that its owner is likeliest to want otherwise.
 
-- **Should a browser's sign-in expire?** Not here, since the owner named only signing out and a change
-  of token. A browser keeps it for 400 days, even if it's closed, so sign out on a shared computer.
-- **Should a comment warn when it lands on the same words in another place?** Not here. Words are
-  compared by their text, so a rewrite that takes a comment from one "$40" to another doesn't flag it.
+- **When there are several ways to keep as many words, should changes line up with sentences?** Not here,
+  since the owner asked only to keep the most. If "The road is closed." is removed from before "The ferry
+  runs.", the removed run may be "road is closed. The", and a division follows the runs that are shown.
 
 ## Rules that must always hold
 1. Every paragraph belongs to exactly one pairing, and pairings run in the same order in both
@@ -21,6 +20,10 @@ The spec is a short brief. These are the choices that its owner is likeliest to 
 8. Nobody reads a draft without a token that's valid now, and a browser's sign-in alone never changes a
    notice or an account.
 9. A comment that a rewrite puts on other words always says so.
+10. No change is hidden or invented: where a side has runs of changes, the kept and removed ones spell
+    exactly its confirmed words, and the kept and added ones exactly its present words.
+11. A word becomes a confirmed word only by a reviser's confirmation, and a confirmed pairing shows no
+    changes.
 
 ## Other rules
 Words and marks:
@@ -49,6 +52,23 @@ Places, when no `pairing` is named:
 - A paragraph that's alone on its side, and moves into the middle of another pairing, brings its
   counterparts to the end of that pairing. If the editor names a `pairing`, they stay behind.
 
+Changes since a confirmation:
+- A new pairing has no confirmed words. Adding, rewriting, removing, splitting and reordering leave them
+  alone, so changes build up. A paragraph that moves alone is removed from one pairing and added to another.
+- A pairing's confirmed words move with it, and go when it does. When pairings become one, theirs run on
+  in order, and those of a pairing that moved into another come last.
+- A removed run belongs with the first word that replaced it, or else with the word before it, or else
+  at the side's start. The page shows it in that word's paragraph.
+- A division shares the confirmed words out, losing and repeating none. Kept words go with their
+  paragraph, and a removed run with the word that it belongs with.
+- The page strikes removed words through and underlines added ones, and has a key if it shows either.
+  Removed words are never highlighted, even in the middle of a comment's. A side with no paragraphs left
+  still shows them.
+- A side with words but no confirmed ones says "New", and isn't underlined. An unconfirmed pairing with
+  both languages and no changes says "No words have changed since confirmation", and still needs a reviser.
+- In a draft from before there were confirmed words, a side's start as its present ones, or as none if the
+  other side needs a look.
+
 Comments:
 - A split within a comment's words puts it on both halves. If they're joined, it covers all the words
   from its first to its last.
@@ -60,7 +80,8 @@ Comments:
 - A comment's `words_changed` is false at first. It becomes true when a rewrite leaves it on words that
   aren't exactly those that it was on in that paragraph just before, or when a paragraph that it's on is
   removed. No other edit sets it, and it stays true even if the old words come back.
-- On the page, such a comment says "The words have changed since this comment", beside its quote.
+- Words are compared by their text, so a comment that lands on the same words elsewhere isn't flagged.
+- On the page, a flagged comment says "The words have changed since this comment", beside its quote.
 - A comment from before there was a `words_changed` starts as false, unless it's on no paragraph.
 - A comment can be resolved and reopened, but never reworded or deleted.
 - If its paragraphs are removed, it stays on the notice, with the first 300 bytes that it quoted.
@@ -71,6 +92,8 @@ Browsers and accounts:
 - A browser's sign-in opens the list of notices and the side-by-side pages, and nothing else. It ends on
   signing out, which leaves the account's other browsers alone, and as soon as the token is replaced or
   revoked. A token never appears in an address or a page.
+- A sign-in also ends 12 hours after it began, however much it's used, and even if the browser keeps its
+  cookie. Those from before there was this limit have ended.
 - A browser that isn't signed in is led to the form, whether or not the notice exists. It then lands on
   the page that it asked for, or else at the top of the list, and never on another site. Once it's
   signed in, a notice that doesn't exist gets the API's usual 404.
@@ -85,3 +108,6 @@ Publication and limits:
 - A notice has at most 2,000 paragraphs, 1,000,000 bytes of text, 2,000 comments and 10,000 commented
   passages. A paragraph has at most 20,000 bytes, and a comment 2,000 characters. Resolved comments
   count toward the limits.
+- Confirmed words don't count toward those limits. A confirmation gets 422 `too_large` if it would raise
+  the bytes of all of a notice's `confirmed_text`s together, and leave them over 2,000,000. Nothing else
+  is refused for that, though merging two pairings adds the space between their words.
