@@ -86,6 +86,8 @@ pub fn account_id(caller: SignedIn<Text>) -> Int {
 // Programs on one host share their cookies, whatever their ports, so the name is this one's own.
 pub const session_cookie: Str = "paired_session"
 
+pub const session_lifetime = 12h
+
 // Only the routes that are added with these options accept a browser's cookie. Others answer 401.
 pub fn open_to_browsers() -> http.Options { http.Options { caller_kinds: ["_", "browser"] } }
 
@@ -99,7 +101,7 @@ fn sign_in_browser(request: http.SignInRequest) -> auth.SignIn<Text> {
       select session.id as session_id, account.id as account_id, account.role
       from {Sessions.rows()}
       join {Accounts.rows()} on account.token_hash = session.token_hash
-      where session.cookie_hash = {hash}
+      where session.cookie_hash = {hash} and session.began_at > now() - {session_lifetime}
       """)
       else return :unknown
     :found("{owner.account_id}/{owner.session_id}", Int(owner.role))

@@ -130,5 +130,10 @@ pub Migrations is db.Schema {
           token_hash bytea not null)
         """,
     ),
+    // Nothing says when the earlier ones began, so they end now.
+    db.step(
+      "add_session_began_at",
+      "delete from session; alter table session add began_at timestamptz not null default now()",
+    ),
   ]
 }

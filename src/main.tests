@@ -7,7 +7,9 @@ import tasks
 import server/access_test { Customer }
 import server/db { Schema }
 import server/request_search
-import server/scenarios { BrowserClient, Reply, TestClient, anonymous, as_user, kill, start }
+import server/scenarios {
+  BrowserClient, Reply, TestClient, anonymous, as_user, kill, move_clock, start,
+}
 import server/test_db
 import ./draft { Draft, Place }
 import ./edits { Author, Edit }
@@ -892,6 +894,45 @@ test "signing out from either page ends that browser's sign-in, and no other" {
     }
 
     expect other.get(first_page).status() == 200 and team.reviser.get(first_page).status() == 200
+  })
+}
+
+test "a sign-in ends 12 hours after it began, even if the browser keeps its cookie" {
+  with_server(() => {
+    team = Team()
+    cookie = cookie_of(team.reviser)
+    move_clock(11h + 59m)
+    later = cookie_of(team.reviser)
+    expect cookie.get("/").status() == 200 and cookie.get(first_page).status() == 200
+
+    move_clock(2m)
+    expect cookie.get("/").header("location") == "/sign-in"
+    expect cookie.get(first_page).header("location") == "/sign-in?notice=1"
+    expect later.get("/").status() == 200 and team.reviser.get(first_page).status() == 200
+
+    var browser = cookie.with_cookies()
+    form = browser.get("/")
+    expect is_form(form)
+    expect submit(edit browser, form, "token={token_of(team.reviser)}").contains("Roads")
+    expect cookie.get("/").status() == 303
+  })
+}
+
+const old_secret: Str = "0123456789abcdef0123456789abcdef0123456789abcdef0123456789abcdef"
+
+// The cookie and the token are the same text here.
+const session_before_expiry: Sql = """
+  insert into account (name, role, token_hash) values ('rae', 'reviser',
+    sha256('0123456789abcdef0123456789abcdef0123456789abcdef0123456789abcdef'));
+  insert into session (cookie_hash, token_hash) select token_hash, token_hash from account where id = 2
+  """
+
+test "a sign-in from before they had a time limit has ended" {
+  test_db.run(main, database.Migrations.steps[..14], inserts: [session_before_expiry], () => {
+    cookie = anonymous().with_header("cookie", "{access.session_cookie}={old_secret}")
+    expect cookie.get("/").header("location") == "/sign-in"
+    expect test_db.rows("select id from session").is_empty()
+    expect cookie_of(with_token("rae", old_secret)).get("/").status() == 200
   })
 }
 

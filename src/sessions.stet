@@ -58,9 +58,6 @@ fn form(wanted: Wanted, message: Html) -> Html {
 
 data Entered is http.Form { token: Text = "" }
 
-// A sign-in has no expiry, and this is the longest that browsers keep a cookie.
-const cookie_seconds = 400 * 86_400
-
 // Tokens are random and ADMIN_TOKEN isn't looked at here, so there's nothing to guess.
 fn sign_in(
   _: Anyone<NoLimit>,
@@ -76,7 +73,7 @@ fn sign_in(
   }
 
   http.redirect(landing_address(wanted.notice.to_int()))
-    .token_cookie(access.session_cookie, cookie, cookie_seconds)
+    .token_cookie(access.session_cookie, cookie, access.session_lifetime.seconds())
 }
 
 fn sign_out(caller: SignedIn<Text>, edit tx: Tx) -> http.Response {
