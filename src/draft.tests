@@ -203,6 +203,41 @@ test "dividing leaves both languages in each half, and clears nothing" {
   expect sketch_of(notice) == "Z,B|a* / C|b*"
 }
 
+// ## Confirmed words
+
+fn Draft.confirmed(self) -> Text {
+  @pairings.map(row => "{row.en.confirmed.join(" ")}|{row.fr.confirmed.join(" ")}").join(" / ")
+}
+
+fn confirmed_after_moving(text: Str, before: Str?, beside: Str?) -> Text {
+  var notice = drawn("A|a / B,C|b / D|d")
+  notice.move(:en, id_of(notice, text), 1, notice.place(before, beside))
+  notice.confirmed()
+}
+
+test confirmed_after_moving {
+  "A", none, none => "B C|b / D|d / A|a"
+  "A", "C", none  => "B C A|b a / D|d"
+  "A", "C", "b"   => "A|a / B C|b / D|d"
+  "C", "B", none  => "A|a / B C|b / D|d"
+  "C", none, none => "A|a / B C|b / D|d / |"
+}
+
+test "a pairing that loses its last paragraph goes, with its confirmed words" {
+  var notice = drawn("A|a / B|b")
+  notice.remove(:fr, id_of(notice, "a"), 1)
+  expect notice.confirmed() == "A|a / B|b"
+  notice.move(:en, id_of(notice, "A"), 1, notice.place(beside: "b"))
+  expect notice.confirmed() == "B|b"
+}
+
+test "a join keeps the confirmed words of a pairing that it passes over" {
+  var notice = drawn("A|a / X|x / B|b")
+  notice.remove(:en, id_of(notice, "X"), 1)
+  notice.join_texts("A", "B")
+  expect notice.confirmed() == "A X B|a x b"
+}
+
 // ## Comments
 
 fn Draft.commented_words(self, id: CommentId) -> List<Text> {

@@ -19,6 +19,7 @@ import ./pairing { Side }
 import ./paragraph { Paragraph }
 import ./view { PairingView, ParagraphView, SideView, View }
 import ./words
+import ./store
 
 with scenarios
 
@@ -585,6 +586,44 @@ test "a comment that was already saved starts unflagged, unless it's on no parag
       expect "{shown.comments.map(each => each.words_changed)}" == flags
     }
   })
+}
+
+// ## Changes since a confirmation
+
+// Notice 1 has a pairing with each status, and its rows aren't in the order of their positions.
+const pairings_before_confirmed_words: Sql = """
+  insert into notice (name, last_id) values ('Roads', 30), ('Ferries', 30);
+  insert into pairing values
+    (1, 1, 0, 1, false, false), (1, 2, 1, 1, false, true), (1, 3, 2, 1, true, false),
+    (1, 4, 3, 1, true, true), (1, 5, 4, 1, false, true), (1, 6, 5, 1, true, false),
+    (2, 1, 0, 1, false, false);
+  insert into paragraph values
+    (1, 11, 1, 'en', 1, 'C', 1, false), (1, 12, 1, 'en', 0, 'A B', 1, false),
+    (1, 13, 1, 'fr', 1, 'b c', 1, false), (1, 14, 1, 'fr', 0, 'a', 1, false),
+    (1, 15, 2, 'en', 0, 'D', 1, false), (1, 16, 2, 'fr', 0, 'd', 1, true),
+    (1, 17, 3, 'en', 0, 'E', 1, true), (1, 18, 3, 'fr', 0, 'e', 1, false),
+    (1, 19, 4, 'en', 0, 'F', 1, true), (1, 20, 4, 'fr', 0, 'f', 1, true),
+    (1, 21, 5, 'en', 0, 'G', 1, false), (1, 22, 6, 'fr', 0, 'h', 1, false),
+    (2, 11, 1, 'en', 0, 'Z', 1, false), (2, 12, 1, 'fr', 0, 'z', 1, false)
+  """
+
+test "a saved side's confirmed words start as its present ones, unless the other needs a look" {
+  test_db.run(
+    main,
+    database.Migrations.steps[..14],
+    inserts: [pairings_before_confirmed_words],
+    () => {
+      with db.Pool = db.new_pool(), db.Db = test_db.of_scene() {
+        for (id, expected) in [(1, "A B C|a b c / |d / E| / | / | / |"), (2, "Z|z")] {
+          saved = db.snapshot(tx => store.read(edit tx, id)).draft.pairings
+          expect saved
+              .map(each => "{words.spell(each.en.confirmed)}|{words.spell(each.fr.confirmed)}")
+              .join(" / ")
+            == expected
+        }
+      }
+    },
+  )
 }
 
 // ## Publishing

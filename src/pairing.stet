@@ -1,7 +1,8 @@
 // A pairing is some English paragraphs and the French ones that match them. Only this module can
-// change one, so it alone decides what's out of date.
+// change one, so it alone decides what's out of date, and which words are confirmed.
 import json { Json }
 import sql { Row }
+import ./changes
 import ./language { Language }
 import ./lists
 import ./paragraph { CommentId, Paragraph, ParagraphId, has_joined, has_split }
@@ -15,11 +16,22 @@ pub PairingId is Row
 
 // A side needs a look if the other side's words have changed since a reviser confirmed them. Each
 // paragraph has a mark too, since a join can bring stale and current paragraphs into one side.
-pub data Side { paragraphs: List<Paragraph> = [], needs_look: Bool = false }
+pub data Side {
+  paragraphs: List<Paragraph> = [],
+  needs_look: Bool = false,
+  confirmed: List<Text> = [],  // Its words when a reviser last confirmed them.
+}
 
 pub fn Side.is_empty(self) -> Bool { @paragraphs.is_empty() }
 
 pub spec fn Side.words(self) -> [Text] { @paragraphs.flat_map(paragraph => paragraph.words) }
+
+// The same as `words`, for code that runs.
+pub fn Side.present(self) -> List<Text> {
+  claim result == @words()
+
+  @paragraphs.flat_map(paragraph => copy paragraph.words)
+}
 
 pub spec fn Side.contents(self) -> [Paragraph] { @paragraphs.map(paragraph => paragraph.content()) }
 
@@ -48,6 +60,11 @@ fn Side.mark(edit self, is_out_of_date: Bool) {
 
   @needs_look = is_out_of_date
   for edit paragraph in @paragraphs { paragraph.is_out_of_date = is_out_of_date }
+}
+
+fn Side.confirm(edit self) {
+  @mark(false)
+  @confirmed = @present()
 }
 
 fn Side.split(edit self, at: Size, word: Size, id: ParagraphId) {
@@ -87,12 +104,16 @@ proof fn one_break_keeps_words(joined: Side, parted: Side, at: Int) {
 fn Side.append(edit self, take next: Side) {
   @needs_look = @needs_look or next.needs_look
   @paragraphs.append(next.paragraphs)
+  @confirmed.append(next.confirmed)
 }
 
 fn Side.split_off(edit self, at: Size) -> Side {
   require at <= @paragraphs.size
 
-  Side { paragraphs: @paragraphs.split_off(at), needs_look: @needs_look }
+  whole = @present()
+  paragraphs = @paragraphs.split_off(at)
+  staying = changes.confirmed_with_first(@present().size, @confirmed, whole)
+  Side { paragraphs, needs_look: @needs_look, confirmed: @confirmed.split_off(staying) }
 }
 
 pub type Pairing {
@@ -102,6 +123,7 @@ pub type Pairing {
   pub readonly fr: Side,
 }
   claim is_consistent(@en, @fr)
+  claim hides_no_change(@en, @fr)
   claim every pub method { @follows(old self) }
 
 // Whether it's a later state of `before`. If the version is the same, so is all that a reviser
@@ -120,6 +142,12 @@ fn is_consistent(en: Side, fr: Side) -> Bool {
     and (en.needs_look or fr.needs_look or not (en.is_empty() or fr.is_empty()))
 }
 
+// A side whose words aren't the confirmed ones always leaves the other to be looked at.
+fn hides_no_change(en: Side, fr: Side) -> Bool {
+  (fr.needs_look or en.confirmed == en.present())
+    and (en.needs_look or fr.confirmed == fr.present())
+}
+
 pub fn Pairing.untranslated(id: PairingId, language: Language, take first: Paragraph) -> Pairing {
   written = Side { needs_look: first.is_out_of_date, paragraphs: [first] }
   missing = Side { needs_look: true }
@@ -130,7 +158,8 @@ pub fn Pairing.untranslated(id: PairingId, language: Language, take first: Parag
 }
 
 pub fn Pairing.restore(id: PairingId, version: Int, take en: Side, take fr: Side) -> Pairing? {
-  if is_consistent(en, fr) { Pairing { id, version, en, fr } } else { none }
+  if not (is_consistent(en, fr) and hides_no_change(en, fr)) { return none }
+  Pairing { id, version, en, fr }
 }
 
 pub fn Pairing.side(self, language: Language) -> read Side {
@@ -262,8 +291,8 @@ pub fn Pairing.confirm(edit self, version_read: Int) {
   if @en.is_empty() or @fr.is_empty() { fail Refusal.one_sided }
   if @is_confirmed() { return }
 
-  @en.mark(false)
-  @fr.mark(false)
+  @en.confirm()
+  @fr.confirm()
   @version += 1
 }
 
@@ -312,7 +341,7 @@ pub fn Pairing.absorb(edit self, take next: Pairing) {
 }
 
 // Keeps this many paragraphs in each language, and returns the rest as a new pairing. Nothing says
-// which half a change was in, so a side that needed a look needs one in both.
+// which half translates a change, so a side that needed a look needs one in both.
 pub fn Pairing.divide(edit self, version_read: Int, en: Size, fr: Size, id: PairingId) -> Pairing {
   claim if succeeds {
     version_read == old @version and every language: Language {

@@ -38,6 +38,13 @@ test "putting the old words back doesn't stand in for a reviser" {
   expect pairing.status() == :french_out_of_date
 }
 
+test "a pairing can't be restored with a change that nobody has to look at" {
+  (whole, other_words) = (confirmed(), words_of("Road open."))
+  expect Pairing.restore(whole.id, whole.version, whole.en, whole.fr) == whole
+  expect Pairing.restore(whole.id, 1, Side { ..whole.en, confirmed: other_words }, whole.fr) is none
+  expect Pairing.restore(whole.id, 1, whole.en, Side { ..whole.fr, confirmed: [] }) is none
+}
+
 test "when both sides are rewritten, both wait for a reviser who has read them" {
   var pairing = confirmed()
   pairing.rewrite(:en, 0, words_of("Road open."))

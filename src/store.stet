@@ -11,7 +11,7 @@ import ./pairing { Pairing, PairingId, Side }
 import ./paragraph { CommentId, Paragraph, ParagraphId }
 import ./refusal { Refusal }
 import ./spans { Span }
-import ./words
+import ./words { Words }
 
 // The transaction has to be a snapshot, since this takes several statements.
 pub fn read(edit tx: Tx, id: Int) -> Notice {
@@ -52,6 +52,8 @@ data PairingRow is Row {
   version: Int,
   english_needs_look: Bool,
   french_needs_look: Bool,
+  english_confirmed: Text,
+  french_confirmed: Text,
 }
 
 data ParagraphRow is Row {
@@ -93,7 +95,8 @@ fn save_rows(edit tx: Tx, id: Int, before: Rows, after: Rows) {
   _ = tx.insert_all(access.pairings(id), not_among(before.pairings, after.pairings), """
     (notice_id, id) do update set position = excluded.position, version = excluded.version,
       english_needs_look = excluded.english_needs_look,
-      french_needs_look = excluded.french_needs_look
+      french_needs_look = excluded.french_needs_look,
+      english_confirmed = excluded.english_confirmed, french_confirmed = excluded.french_confirmed
     """)
 
   _ = tx.insert_all(access.paragraphs(id), not_among(before.paragraphs, after.paragraphs), """
@@ -148,7 +151,7 @@ fn notice_of(notice: NoticeRow, rows: Rows) -> Notice {
   for row in rows.paragraphs {
     sides.get_or_insert((row.pairing_id, row.language), []).push(Paragraph {
       id: row.id,
-      words: words.of_spelling(row.text),
+      words: Words(words.of_spelling(row.text)),
       version: row.version,
       is_out_of_date: row.is_out_of_date,
       comments: anchors.swap_remove(row.id) else Map(),
@@ -160,11 +163,13 @@ fn notice_of(notice: NoticeRow, rows: Rows) -> Notice {
     en = Side {
       paragraphs: sides.swap_remove((row.id, :en)) else [],
       needs_look: row.english_needs_look,
+      confirmed: words.of_spelling(row.english_confirmed),
     }
 
     fr = Side {
       paragraphs: sides.swap_remove((row.id, :fr)) else [],
       needs_look: row.french_needs_look,
+      confirmed: words.of_spelling(row.french_confirmed),
     }
 
     pairings.push(
@@ -186,6 +191,8 @@ fn rows_of(notice_id: Int, saved: Draft) -> Rows {
       version: pairing.version,
       english_needs_look: pairing.en.needs_look,
       french_needs_look: pairing.fr.needs_look,
+      english_confirmed: words.spell(pairing.en.confirmed),
+      french_confirmed: words.spell(pairing.fr.confirmed),
     })
 
     for language in Language.all {

@@ -15,7 +15,9 @@ pub fn parse(text: Str) -> Words? {
 pub fn spell(words: [Text]) -> Text { words.join(" ") }
 
 // Undoes `spell`, without checking the words again.
-pub fn of_spelling(text: Str) -> Words { Words(text.split(' ').map(word => Text(word))) }
+pub fn of_spelling(text: Str) -> List<Text> {
+  if text.is_empty() { [] } else { text.split(' ').map(word => Text(word)) }
+}
 
 // Whether a reader would see nothing, as with no words, or only a no-break space.
 pub fn is_blank(words: [Text]) -> Bool { words.all(is_invisible) }

@@ -1,0 +1,77 @@
+// Works out each side's confirmed words after each generated edit, from those before it.
+import ./changes
+import ./draft { Draft }
+import ./edits { Author, Edit }
+import ./language { Language }
+import ./pairing { PairingId, Side }
+import ./paragraph
+
+fn words_of(side: Side) -> List<Text> { side.paragraphs.flat_map(each => copy each.words) }
+
+// The confirmed words that go with each of a side's present words.
+fn shares_of(side: Side) -> List<List<Text>> {
+  runs = changes.between(side.confirmed, words_of(side))
+  if runs.is_empty() { return side.confirmed.map(word => [word]) }
+
+  var shares = List.filled(words_of(side).size, List<Text>()), seen = 0
+  for at, run in runs {
+    is_replaced = runs.get(at + 1)?.kind == :added
+    for word in run.words {
+      match run.kind {
+        :kept => shares[seen].push(word)
+        :removed => shares[if is_replaced or seen == 0 { seen } else { seen - 1 }].push(word)
+        :added => {}
+      }
+
+      if run.kind != :removed { seen += 1 }
+    }
+  }
+
+  shares
+}
+
+fn expected(before: Draft, step: Edit, after: Draft, language: Language) -> List<List<Text>> {
+  var kept = Map.of(before.pairings, each => (each.id, copy each.side(language).confirmed))
+  gone = before.pairings
+    .filter(each => not after.pairings.any(other => other.id == each.id))
+    .flat_map(each => copy each.side(language).confirmed)
+
+  match step {
+    :confirm(id, _) => kept[id] = words_of(side_in(before, id, language))
+    :merge(id, _) => kept[id].append(gone)
+    :join(_, target, _) => kept[pairing_with(after, target.id)].append(gone)
+    :move(_, target, place) => if place.pairing is none {
+      kept.get_or_insert(pairing_with(after, target.id), []).append(gone)
+    }
+    :divide(id, _, _, _) => {
+      shares = shares_of(side_in(before, id, language))
+      count = words_of(side_in(after, id, language)).size
+      kept[id] = shares[..count].flat_map(share => copy share)
+      kept[PairingId(after.last_id)] = shares[count..].flat_map(share => copy share)
+    }
+    :add(_, _, _) | :rewrite(_, _, _) | :remove(_, _) | :split(_, _, _) => {}
+    :comment(_, _, _) | :move_pairing(_, _) => {}
+  }
+
+  after.pairings.map(each => copy (kept.get(each.id) else []))
+}
+
+fn side_in(notice: Draft, id: PairingId, language: Language) -> Side {
+  copy notice.pairings.first_where(each => each.id == id)?.side(language) else panic("it's there")
+}
+
+fn pairing_with(notice: Draft, id: paragraph.ParagraphId) -> PairingId {
+  notice.pairings[notice.find(id).pairing].id
+}
+
+test "each side's confirmed words follow it through any edits" (seed: u64) {
+  var author = Author(seed), notice = Draft.empty()
+  for _ in 0..120 {
+    (before, step) = (copy notice, author.next_edit(notice))
+    _ = step.apply(edit notice)
+    for language in Language.all {
+      expect notice.pairings.map(each => copy each.side(language).confirmed)
+        == expected(before, step, notice, language)
+    }
+  }
+}
