@@ -20,6 +20,7 @@ import ./paragraph { Paragraph }
 import ./view { PairingView, ParagraphView, SideView, View }
 import ./words
 import ./store
+import ./changes
 
 with scenarios
 
@@ -91,9 +92,14 @@ fn confirm(client: TestClient, seen: PairingView) -> Reply {
 
 // A team whose notice has a confirmed pairing for each text, with its lower case as the French.
 fn Team.with_confirmed(texts: [Str]) -> Team {
+  french = texts.map(text => text.lower_ascii())
+  Team.with_translated(List.filled_by(texts.size, at => (texts[at], french[at][..])))
+}
+
+fn Team.with_translated(texts: [(Str, Str)]) -> Team {
   team = Team()
-  for text in texts {
-    _ = add(team.french, text.lower_ascii(), add(team.english, text).int_at("pairing_id"))
+  for (english, french) in texts {
+    _ = add(team.french, french, add(team.english, english).int_at("pairing_id"))
   }
 
   for row in team.view().pairings { expect confirm(team.reviser, row).status() == 204 }
@@ -294,11 +300,13 @@ test "a confirmation never covers a rewrite that races it" {
     team = Team.with_confirmed(["A"])
     _ = rewrite(team.english, team.paragraph("A"), "Y")
     (row, seen) = (team.view().pairings[0], team.paragraph("Y"))
-    _ = simulate(only: [], () => tasks.map_index(2, i => {
+    replies = simulate(only: [], () => tasks.map_index(2, i => {
       if i == 0 { confirm(team.reviser, row) } else { rewrite(team.english, seen, "Z") }
     }))
 
     expect team.sketch() == "Z|a*"
+    expect team.view().pairings[0].en.confirmed_text
+      == if replies[0].status() == 204 { "Y" } else { "A" }
   })
 }
 
@@ -589,6 +597,136 @@ test "a comment that was already saved starts unflagged, unless it's on no parag
 }
 
 // ## Changes since a confirmation
+
+fn runs_of(side: SideView) -> Text {
+  side.changes.map(run => "{run.kind.name} <{run.text}>").join(", ")
+}
+
+fn Team.reword(self, language: Language, from: Str, to: Str) {
+  expect rewrite(@editor(language), @paragraph(from), to).status() == 200
+}
+
+// Divides the first pairing after one paragraph in each language.
+fn Team.divide_first(self) {
+  whole = @view().pairings[0]
+  expect @send(:divide(whole.id, whole.version, 1, 1)).status() == 200
+}
+
+test "changes build up on each side until the next confirmation" {
+  with_server(() => {
+    english = "Apply within 30 days. The Minister may refuse."
+    french = "Demandez dans les 30 jours. Le ministre peut refuser."
+    team = Team()
+    _ = add(team.french, french, add(team.english, english).int_at("pairing_id"))
+    new = team.reviser.get("/notices/1")
+    for (side, text) in [("pairings.0.en", english), ("pairings.0.fr", french)] {
+      expect new.json_at("{side}.confirmed_text") == `""`
+      expect new.json_at("{side}.changes") == "[\{\"type\":\"added\",\"text\":\"{text}\"}]"
+    }
+
+    _ = confirm(team.reviser, team.view().pairings[0])
+    confirmed = team.reviser.get("/notices/1")
+    for (side, text) in [("pairings.0.en", english), ("pairings.0.fr", french)] {
+      expect confirmed.text_at("{side}.confirmed_text") == text
+      expect confirmed.json_at("{side}.changes") == "[]"
+    }
+
+    later = english.replace("30", "45")
+    team.reword(:en, english, later)
+    team.reword(:en, later, later.replace("may", "must"))
+    stale = team.view().pairings[0]
+    expect stale.en.confirmed_text == english and runs_of(stale.fr) == ""
+    expect runs_of(stale.en)
+      == "kept <Apply within>, removed <30>, added <45>, kept <days. The Minister>, "
+        + "removed <may>, added <must>, kept <refuse.>"
+
+    team.reword(:fr, french, french.replace("30", "45"))
+    both = team.view().pairings[0]
+    expect both.status == :both_rewritten and both.en.changes == stale.en.changes
+    expect runs_of(both.fr)
+      == "kept <Demandez dans les>, removed <30>, added <45>, kept <jours. Le ministre peut refuser.>"
+
+    expect confirm(team.reviser, stale).status() == 409 and team.view().pairings[0] == both
+    _ = confirm(team.reviser, both)
+    done = team.view().pairings[0]
+    expect done.en.confirmed_text == "Apply within 45 days. The Minister must refuse."
+    expect done.fr.confirmed_text == french.replace("30", "45")
+    expect runs_of(done.en) == "" and runs_of(done.fr) == ""
+    expect team.publish().status() == 201 and not published().contains("30")
+  })
+}
+
+const closed: Str = "The road is closed."
+
+test "words that are put back show no changes, and still need a reviser" {
+  with_server(() => {
+    team = Team.with_translated([(closed, "Route fermée.")])
+    team.reword(:en, closed, "The raod is closed.")
+    team.reword(:en, "The raod is closed.", closed)
+    row = team.view().pairings[0]
+    expect runs_of(row.en) == "" and runs_of(row.fr) == "" and row.status == :french_out_of_date
+    expect team.publish().text_at("code") == "blocked"
+  })
+}
+
+test "a replaced word goes through a join, a split and a division with the word that replaced it" {
+  with_server(() => {
+    team =
+      Team.with_translated([(closed, "Route fermée."), ("Use the ferry.", "Prenez le traversier.")])
+    team.reword(:en, "Use the ferry.", "Take the ferry.")
+    _ = join(team.english, team.paragraph(closed), team.paragraph("Take the ferry."))
+    joined = team.view().pairings[0].en
+    expect joined.confirmed_text == "The road is closed. Use the ferry."
+    expect runs_of(joined) == "kept <{closed}>, removed <Use>, added <Take>, kept <the ferry.>"
+
+    expect split(team.english, joined.paragraphs[0], 4).status() == 200
+    expect team.view().pairings[0].en.changes == joined.changes
+
+    team.divide_first()
+    halves = team.view().pairings
+    expect halves.map(each => each.en.confirmed_text) == [closed, "Use the ferry."]
+    expect halves.map(each => runs_of(each.en))
+      == ["", "removed <Use>, added <Take>, kept <the ferry.>"]
+    expect halves.map(each => each.fr.confirmed_text) == ["Route fermée.", "Prenez le traversier."]
+  })
+}
+
+test "a word that nothing replaced goes through a division with the word before it" {
+  with_server(() => {
+    (english, french) = ("{closed} Sorry. Use the ferry.", "Route fermée. Prenez le traversier.")
+    team = Team.with_translated([(english, french)])
+    team.reword(:en, english, "{closed} Use the ferry.")
+    _ = split(team.english, team.paragraph("{closed} Use the ferry."), 4)
+    _ = split(team.french, team.paragraph(french), 2)
+    team.divide_first()
+    expect team.view().pairings.map(each => runs_of(each.en))
+      == ["kept <{closed}>, removed <Sorry.>", ""]
+  })
+}
+
+test "a paragraph that moves alone is removed from one pairing and added to another" {
+  with_server(() => {
+    english = "{closed} Use the ferry."
+    team = Team.with_translated([
+      (english, "Route fermée. Prenez le traversier."),
+      ("Call us.", "Appelez-nous."),
+    ])
+
+    _ = split(team.english, team.paragraph(english), 4)
+    rows = team.view().pairings
+    expect rows.all(row => row.en.changes.is_empty() and row.fr.changes.is_empty())
+
+    moved = team.paragraph("Use the ferry.")
+    body = json.object().put("version", moved.version).put("pairing", rows[1].id).finish()
+    expect team.english.post("/notices/1/paragraphs/{moved.id}/move", body).status() == 200
+    expect team.view().pairings.map(row => runs_of(row.en))
+      == ["kept <{closed}>, removed <Use the ferry.>", "kept <Call us.>, added <Use the ferry.>"]
+
+    _ = remove(team.french, team.paragraph("Appelez-nous."))
+    emptied = team.view().pairings[1].fr
+    expect emptied.paragraphs.is_empty() and runs_of(emptied) == "removed <Appelez-nous.>"
+  })
+}
 
 // Notice 1 has a pairing with each status, and its rows aren't in the order of their positions.
 const pairings_before_confirmed_words: Sql = """
@@ -1064,7 +1202,14 @@ fn as_seen(kept: Paragraph) -> ParagraphView {
 }
 
 fn side_as_seen(kept: Side) -> SideView {
-  SideView { needs_look: kept.needs_look, paragraphs: kept.paragraphs.map(as_seen) }
+  present = kept.paragraphs.flat_map(each => copy each.words)
+  SideView {
+    needs_look: kept.needs_look,
+    paragraphs: kept.paragraphs.map(as_seen),
+    confirmed_text: kept.confirmed.join(" "),
+    changes: changes.between(kept.confirmed, present)
+      .map(run => view.RunView { kind: run.kind, text: run.words.join(" ") }),
+  }
 }
 
 // Makes an edit on the server, and in a notice that's never saved or loaded.

@@ -1,6 +1,7 @@
 // The side-by-side view of a notice.
 import json { Json }
 import server/db { Tx }
+import ./changes { Kind }
 import ./comments { Comment }
 import ./edition { Blocker }
 import ./pairing { Pairing, PairingId, Side, Status }
@@ -20,7 +21,16 @@ pub data View is Json {
 }
 
 pub data PairingView { id: PairingId, version: Int, status: Status, en: SideView, fr: SideView }
-pub data SideView { needs_look: Bool, paragraphs: List<ParagraphView> }
+
+pub data SideView {
+  needs_look: Bool,
+  paragraphs: List<ParagraphView>,
+  confirmed_text: Text,
+  changes: List<RunView>,
+}
+
+pub data RunView { kind: Kind, text: Text }
+pub RunView is Json { kind as "type" }
 
 pub data ParagraphView {
   id: ParagraphId,
@@ -57,7 +67,14 @@ fn pairing_view(shown: Pairing) -> PairingView {
 }
 
 fn side_view(side: Side) -> SideView {
-  SideView { needs_look: side.needs_look, paragraphs: side.paragraphs.map(paragraph_view) }
+  present = side.present()
+  SideView {
+    needs_look: side.needs_look,
+    paragraphs: side.paragraphs.map(paragraph_view),
+    confirmed_text: words.spell(side.confirmed),
+    changes: changes.between(side.confirmed, present)
+      .map(run => RunView { kind: run.kind, text: words.spell(run.words) }),
+  }
 }
 
 fn paragraph_view(shown: Paragraph) -> ParagraphView {
