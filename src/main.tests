@@ -606,6 +606,11 @@ fn Team.reword(self, language: Language, from: Str, to: Str) {
   expect rewrite(@editor(language), @paragraph(from), to).status() == 200
 }
 
+fn Team.page(self) -> Text { copy @reviser.get(first_page).body }
+
+const new_label: Str = `<p class="label" lang="en">New</p>`
+const unchanged_remark: Str = "No words have changed since confirmation"
+
 // Divides the first pairing after one paragraph in each language.
 fn Team.divide_first(self) {
   whole = @view().pairings[0]
@@ -624,6 +629,9 @@ test "changes build up on each side until the next confirmation" {
       expect new.json_at("{side}.changes") == "[\{\"type\":\"added\",\"text\":\"{text}\"}]"
     }
 
+    expect team.page().count(new_label) == 2 and not team.page().contains("<ins>")
+    expect team.page().contains(english) and not team.page().contains(unchanged_remark)
+
     _ = confirm(team.reviser, team.view().pairings[0])
     confirmed = team.reviser.get("/notices/1")
     for (side, text) in [("pairings.0.en", english), ("pairings.0.fr", french)] {
@@ -640,6 +648,12 @@ test "changes build up on each side until the next confirmation" {
       == "kept <Apply within>, removed <30>, added <45>, kept <days. The Minister>, "
         + "removed <may>, added <must>, kept <refuse.>"
 
+    expect team.page().contains(
+      ">Apply within <del>30</del> <ins>45</ins> days. The Minister <del>may</del> <ins>must</ins> refuse.<"
+    )
+
+    expect team.page().contains("Key: ") and not team.page().contains(unchanged_remark)
+
     team.reword(:fr, french, french.replace("30", "45"))
     both = team.view().pairings[0]
     expect both.status == :both_rewritten and both.en.changes == stale.en.changes
@@ -652,6 +666,10 @@ test "changes build up on each side until the next confirmation" {
     expect done.en.confirmed_text == "Apply within 45 days. The Minister must refuse."
     expect done.fr.confirmed_text == french.replace("30", "45")
     expect runs_of(done.en) == "" and runs_of(done.fr) == ""
+    for sign in ["<del>", "<ins>", "Key: ", new_label, unchanged_remark] {
+      expect not team.page().contains(sign)
+    }
+
     expect team.publish().status() == 201 and not published().contains("30")
   })
 }
@@ -665,7 +683,7 @@ test "words that are put back show no changes, and still need a reviser" {
     team.reword(:en, "The raod is closed.", closed)
     row = team.view().pairings[0]
     expect runs_of(row.en) == "" and runs_of(row.fr) == "" and row.status == :french_out_of_date
-    expect team.publish().text_at("code") == "blocked"
+    expect team.publish().text_at("code") == "blocked" and team.page().contains(unchanged_remark)
   })
 }
 
@@ -681,6 +699,8 @@ test "a replaced word goes through a join, a split and a division with the word 
 
     expect split(team.english, joined.paragraphs[0], 4).status() == 200
     expect team.view().pairings[0].en.changes == joined.changes
+    expect team.page()
+      .contains(`closed.</p><p class=""><del>Use</del> <ins>Take</ins> the ferry.</p>`)
 
     team.divide_first()
     halves = team.view().pairings
@@ -697,6 +717,8 @@ test "a word that nothing replaced goes through a division with the word before 
     team = Team.with_translated([(english, french)])
     team.reword(:en, english, "{closed} Use the ferry.")
     _ = split(team.english, team.paragraph("{closed} Use the ferry."), 4)
+    expect team.page().contains(`closed. <del>Sorry.</del></p><p class="">Use the ferry.</p>`)
+
     _ = split(team.french, team.paragraph(french), 2)
     team.divide_first()
     expect team.view().pairings.map(each => runs_of(each.en))
@@ -725,6 +747,34 @@ test "a paragraph that moves alone is removed from one pairing and added to anot
     _ = remove(team.french, team.paragraph("Appelez-nous."))
     emptied = team.view().pairings[1].fr
     expect emptied.paragraphs.is_empty() and runs_of(emptied) == "removed <Appelez-nous.>"
+    expect team.page().contains("<p><del>Appelez-nous.</del></p>")
+    expect not team.page().contains(new_label) and not team.page().contains(unchanged_remark)
+  })
+}
+
+test "a comment's highlight stays on its words, and removed markup is shown as text" {
+  with_server(() => {
+    fee = "The fee is <b>$40</b> today."
+    team = Team.with_translated([(fee, "Les droits sont de 40 $.")])
+    _ = comment(team.reviser, team.paragraph(fee), 3, 5)
+    team.reword(:en, fee, "The fee is $45 today.")
+    anchor = team.paragraph("The fee is $45 today.").comments[0]
+    expect anchor.start == 3 and anchor.end == 5
+    expect team.page().contains(
+      ">The fee is <del>&lt;b&gt;$40&lt;/b&gt;</del> <mark><ins>$45</ins> today.</mark></p>"
+    )
+  })
+}
+
+test "words that were removed from a side's start, or from among a comment's, aren't highlighted" {
+  with_server(() => {
+    team = Team.with_confirmed(["A B C D E F"])
+    team.reword(:en, "A B C D E F", "B C E F")
+    _ = split(team.english, team.paragraph("B C E F"), 1)
+    _ = comment(team.reviser, team.paragraph("B"), 0, 1)
+    _ = comment(team.reviser, team.paragraph("C E F"), 0, 2)
+    expect team.page().contains("><del>A</del> <mark>B</mark></p>")
+    expect team.page().contains("><mark>C</mark> <del>D</del> <mark>E</mark> F</p>")
   })
 }
 

@@ -1,5 +1,6 @@
 // The view of a notice, as a web page. It leaves out resolved comments.
 import markup
+import ./changes { Kind }
 import ./comments { Comment }
 import ./edition { Blocker }
 import ./language { Language }
@@ -21,7 +22,7 @@ pub fn render(shown: View) -> Html {
   """
     <h1>{shown.name}</h1>
     <p>Revision {shown.revision}. {state_of(shown)}</p>
-    <ul>{shown.blockers.map(blocker_item)}</ul>
+    <ul>{shown.blockers.map(blocker_item)}</ul>{key(shown)}
     <table>
     <thead><tr><th>English</th><th lang="fr">Français</th><th>Pairing</th></tr></thead>
     <tbody>{rows}</tbody>
@@ -44,6 +45,14 @@ fn blocker_item(blocker: Blocker) -> Html {
   }
 }
 
+fn key(shown: View) -> Html {
+  if not shown.pairings.any(each => shows_changes(each.en) or shows_changes(each.fr)) { return "" }
+  """
+    <p class="label">Key: since the last confirmation, <del>struck-through words</del> were removed,
+    and <ins>underlined words</ins> were added.</p>
+    """
+}
+
 table describe(status: Status) -> Str {
   :confirmed           => "Confirmed"
   :english_missing     => "No English"
@@ -56,11 +65,29 @@ table describe(status: Status) -> Str {
 fn row(shown: PairingView, open: Set<CommentId>, edit unshown: Map<CommentId, Comment>) -> Html {
   english = cell(shown.en, :en, open, edit unshown)
   french = cell(shown.fr, :fr, open, edit unshown)
+  remark: Html = if waits_with_no_changes(shown) {
+    "<p class=\"label\">No words have changed since confirmation</p>"
+  } else {
+    ""
+  }
+
   """
     <tr id="pairing-{Int(shown.id)}">{english}{french}
-    <td><p>{Int(shown.id)}: {describe(shown.status)}</p></td></tr>
+    <td><p>{Int(shown.id)}: {describe(shown.status)}</p>{remark}</td></tr>
     """
 }
+
+fn waits_with_no_changes(shown: PairingView) -> Bool {
+  shown.status is :english_out_of_date | :french_out_of_date | :both_rewritten
+    and shown.en.changes.is_empty()
+    and shown.fr.changes.is_empty()
+}
+
+fn is_new(side: SideView) -> Bool {
+  side.confirmed_text.is_empty() and not side.paragraphs.is_empty()
+}
+
+fn shows_changes(side: SideView) -> Bool { not side.changes.is_empty() and not is_new(side) }
 
 fn cell(
   side: SideView,
@@ -69,9 +96,24 @@ fn cell(
   edit unshown: Map<CommentId, Comment>,
 ) -> Html {
   var parts = List<Html>()
+  if is_new(side) { parts.push("<p class=\"label\" lang=\"en\">New</p>") }
+
+  pieces = pieces_of(side)
+  if side.paragraphs.is_empty() and shows_changes(side) { parts.push("<p>{marked(pieces)}</p>") }
+
+  var start: Size = 0
   for each in side.paragraphs {
+    comments = comments_by_word(each, open)
+    end = start + comments.size
+    own = pieces[
+      pieces.partition_point(piece => piece.at < start)..pieces.partition_point(
+        piece => piece.at < end
+      )
+    ]
+
     class = if each.is_out_of_date { "out-of-date" } else { "" }
-    parts.push("<p class=\"{class}\">{highlighted(each, open)}</p>")
+    parts.push("<p class=\"{class}\">{highlighted(own, start, comments)}</p>")
+    start = end
     for anchor in each.comments {
       if unshown.swap_remove(anchor.id) is some(comment) { parts.push(note(comment)) }
     }
@@ -81,17 +123,76 @@ fn cell(
   "<td lang=\"{language.name}\" class=\"{class}\">{parts}</td>"
 }
 
-fn highlighted(shown: ParagraphView, open: Set<CommentId>) -> List<Html> {
-  all = shown.text.split(' ').list()
-  var parts = List<Html>(), done = 0
-  for anchor in shown.comments.filter(each => open.has(each.id)).sorted_by(each => each.start) {
-    start = max(anchor.start, done)  // Comments may overlap.
-    if anchor.end <= start { continue }
-    parts.push("{all[done..start].join(" ")} <mark>{all[start..anchor.end].join(" ")}</mark> ")
-    done = anchor.end
+// A present word, or a whole removed run. `at` is the position on its side of that word, or of the
+// one that the run belongs with.
+data Piece { kind: Kind, text: Str, at: Size }
+
+fn pieces_of(side: SideView) -> List<Piece> {
+  var pieces = List<Piece>()
+  if not shows_changes(side) {
+    for each in side.paragraphs {
+      for text in each.text.split(' ') { pieces.push(Piece { kind: :kept, text, at: pieces.size }) }
+    }
+
+    return pieces
   }
 
-  parts.push("{all[done..].join(" ")}")
+  for run in side.changes {
+    if run.kind == :removed {
+      pieces.push(Piece { kind: :removed, text: run.text, at: run.at })
+      continue
+    }
+
+    for offset, text in run.text.split(' ').list() {
+      pieces.push(Piece { kind: run.kind, text, at: run.at + offset })
+    }
+  }
+
+  pieces
+}
+
+// The open comment that each word is highlighted for, if any.
+fn comments_by_word(shown: ParagraphView, open: Set<CommentId>) -> List<CommentId?> {
+  var comments = List<CommentId?>()
+  for anchor in shown.comments.filter(each => open.has(each.id)).sorted_by(each => each.start) {
+    comments.grow_to(anchor.start, none)
+
+    // Where comments overlap, the earlier one has the word.
+    comments.grow_to(anchor.end, anchor.id)
+  }
+
+  comments.grow_to(shown.text.count(" ") + 1, none)
+  comments
+}
+
+// The pieces of a paragraph whose first word is at `start`. No comment is on a removed word.
+fn highlighted(pieces: [Piece], start: Size, comments: [CommentId?]) -> List<Html> {
+  var parts = List<Html>()
+  for stretch in pieces.chunks_by(piece => comment_on(piece, start, comments)) {
+    if not parts.is_empty() { parts.push(" ") }
+    is_commented = comment_on(stretch[0], start, comments) is not none
+    parts.push(if is_commented { "<mark>{marked(stretch)}</mark>" } else { "{marked(stretch)}" })
+  }
+
+  parts
+}
+
+fn comment_on(piece: Piece, start: Size, comments: [CommentId?]) -> CommentId? {
+  if piece.kind == :removed { none } else { comments[piece.at - start] }
+}
+
+fn marked(pieces: [Piece]) -> List<Html> {
+  var parts = List<Html>()
+  for run in pieces.chunks_by(piece => piece.kind) {
+    if not parts.is_empty() { parts.push(" ") }
+    text = run.map(piece => piece.text).join(" ")
+    parts.push(match run[0].kind {
+      :kept => "{text}"
+      :removed => "<del>{text}</del>"
+      :added => "<ins>{text}</ins>"
+    })
+  }
+
   parts
 }
 

@@ -10,6 +10,9 @@
   aside { margin: .25rem 0 .5rem 1rem; font-size: .875rem; color: #1e40af; }
   aside strong { color: #b45309; }
   mark { background: #dbeafe; }
+  del { text-decoration: line-through; color: #991b1b; }
+  ins { text-decoration: underline 2px; color: #166534; }
+  p.label { font-size: .875rem; font-style: italic; }
   header { display: flex; flex-wrap: wrap; gap: .5rem 1rem; align-items: baseline; }
   header a { margin-right: auto; }
   input, button { font: inherit; }

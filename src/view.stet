@@ -29,8 +29,13 @@ pub data SideView {
   changes: List<RunView>,
 }
 
-pub data RunView { kind: Kind, text: Text }
-pub RunView is Json { kind as "type" }
+// `at` is the run's place among the present words (see changes.Run), which only the page needs.
+pub data RunView { kind: Kind, text: Text, at: Size = 0 }
+
+pub RunView is Json {
+  kind as "type"
+  skip at
+}
 
 pub data ParagraphView {
   id: ParagraphId,
@@ -66,14 +71,14 @@ fn pairing_view(shown: Pairing) -> PairingView {
   }
 }
 
-fn side_view(side: Side) -> SideView {
+pub fn side_view(side: Side) -> SideView {
   present = side.present()
   SideView {
     needs_look: side.needs_look,
     paragraphs: side.paragraphs.map(paragraph_view),
     confirmed_text: words.spell(side.confirmed),
     changes: changes.between(side.confirmed, present)
-      .map(run => RunView { kind: run.kind, text: words.spell(run.words) }),
+      .map(run => RunView { kind: run.kind, text: words.spell(run.words), at: run.at }),
   }
 }
 
