@@ -778,6 +778,39 @@ test "words that were removed from a side's start, or from among a comment's, ar
   })
 }
 
+// The first pairing's removed English is 1,999,993 bytes, and its French is one more.
+const nearly_full_of_confirmed_words: Sql = """
+  insert into notice (name, last_id) values ('Roads', 3);
+  insert into pairing values (1, 1, 0, 1, false, true, repeat('é', 999996) || 'A', 'a');
+  insert into paragraph values (1, 2, 1, 'fr', 0, 'a', 1, true)
+  """
+
+test "of two confirmations at once that would pass 2,000,000 bytes together, one is refused" {
+  set_time_limit(2m)
+  test_db.run(main, database.Migrations.steps, inserts: [nearly_full_of_confirmed_words], () => {
+    team = Team {
+      english: add_account("ann", :english_editor),
+      french: add_account("luc", :french_editor),
+      reviser: add_account("rae", :reviser),
+    }
+
+    for text in ["B C", "D E"] {
+      _ = add(team.french, text.lower_ascii(), add(team.english, text).int_at("pairing_id"))
+    }
+
+    rows = team.view().pairings[1..]
+    replies = tasks.map_index(2, i => confirm(team.reviser, rows[i]))
+    refused = if replies[0].status() == 204 { 1 } else { 0 }
+    expect replies[1 - refused].status() == 204 and replies[refused].status() == 422
+    expect replies[refused].text_at("code") == "too_large"
+    expect team.view().pairings[1 + refused] == rows[refused]
+
+    // Removing the first pairing's last paragraph makes room.
+    _ = remove(team.french, team.paragraph("a"))
+    expect confirm(team.reviser, rows[refused]).status() == 204
+  })
+}
+
 // Notice 1 has a pairing with each status, and its rows aren't in the order of their positions.
 const pairings_before_confirmed_words: Sql = """
   insert into notice (name, last_id) values ('Roads', 30), ('Ferries', 30);

@@ -4,8 +4,11 @@ import server/db { Tx }
 import server/http
 import server/verbs { Verbs }
 import ./access { Reviser }
+import ./draft { Draft }
+import ./limits
 import ./pairing { PairingId }
 import ./store
+import ./words
 
 pub fn add_routes(edit router: http.Router<Text>) {
   router.change("POST /notices/:notice_id/pairings/:id/confirm", confirm)
@@ -16,7 +19,19 @@ pub fn add_routes(edit router: http.Router<Text>) {
 data Confirmation is Json { version: Int }
 
 fn confirm(_: Reviser, edit tx: Tx, notice_id: Int, id: PairingId, sent: Confirmation) {
-  store.change(edit tx, notice_id, notice => notice.confirm(id, sent.version))
+  (before, after) = store.change(edit tx, notice_id, notice => {
+    bytes_before = confirmed_bytes(notice)
+    notice.confirm(id, sent.version)
+    (bytes_before, confirmed_bytes(notice))
+  })
+
+  limits.check_confirmation(before, after)  // A refusal rolls the change back.
+}
+
+fn confirmed_bytes(notice: Draft) -> Int {
+  notice.pairings.sum(
+    each => words.spell(each.en.confirmed).size + words.spell(each.fr.confirmed).size
+  )
 }
 
 data Merge is Json { next: PairingId }
