@@ -135,26 +135,15 @@ pub Migrations is db.Schema {
       "add_session_began_at",
       "delete from session; alter table session add began_at timestamptz not null default now()",
     ),
-    // A side's words are as they were confirmed, unless the other side needs a look. Then nothing
-    // says what they were. The defaults go, so that an older build can't save a pairing without
-    // them.
+    // These are only read where the other side needs a look, and nothing says what those words
+    // were. The defaults go, so that an older build can't save a pairing without them.
     db.step(
       "add_pairing_confirmed",
       """
         alter table pairing
           add english_confirmed text not null default '',
           add french_confirmed text not null default '';
-        alter table pairing alter english_confirmed drop default, alter french_confirmed drop default;
-        update pairing set english_confirmed = side.text from (
-          select notice_id, pairing_id, string_agg(text, ' ' order by position) as text
-          from paragraph where language = 'en' group by notice_id, pairing_id) side
-        where (side.notice_id, side.pairing_id) = (pairing.notice_id, pairing.id)
-          and not french_needs_look;
-        update pairing set french_confirmed = side.text from (
-          select notice_id, pairing_id, string_agg(text, ' ' order by position) as text
-          from paragraph where language = 'fr' group by notice_id, pairing_id) side
-        where (side.notice_id, side.pairing_id) = (pairing.notice_id, pairing.id)
-          and not english_needs_look
+        alter table pairing alter english_confirmed drop default, alter french_confirmed drop default
         """,
     ).block_rollback(),
   ]

@@ -781,7 +781,7 @@ test "words that were removed from a side's start, or from among a comment's, ar
 // The first pairing's removed English is 1,999,993 bytes, and its French is one more.
 const nearly_full_of_confirmed_words: Sql = """
   insert into notice (name, last_id) values ('Roads', 3);
-  insert into pairing values (1, 1, 0, 1, false, true, repeat('é', 999996) || 'A', 'a');
+  insert into pairing values (1, 1, 0, 1, false, true, repeat('é', 999996) || 'A', '');
   insert into paragraph values (1, 2, 1, 'fr', 0, 'a', 1, true)
   """
 

@@ -143,9 +143,8 @@ fn is_consistent(en: Side, fr: Side) -> Bool {
 }
 
 // A side whose words aren't the confirmed ones always leaves the other to be looked at.
-fn hides_no_change(en: Side, fr: Side) -> Bool {
-  (fr.needs_look or en.confirmed == en.present())
-    and (en.needs_look or fr.confirmed == fr.present())
+spec fn hides_no_change(en: Side, fr: Side) -> Bool {
+  (fr.needs_look or en.confirmed == en.words()) and (en.needs_look or fr.confirmed == fr.words())
 }
 
 pub fn Pairing.untranslated(id: PairingId, language: Language, take first: Paragraph) -> Pairing {
@@ -157,9 +156,12 @@ pub fn Pairing.untranslated(id: PairingId, language: Language, take first: Parag
   }
 }
 
+// A side's confirmed words are its present ones unless the other side needs a look, so they only
+// have to be saved then.
 pub fn Pairing.restore(id: PairingId, version: Int, take en: Side, take fr: Side) -> Pairing? {
-  if not (is_consistent(en, fr) and hides_no_change(en, fr)) { return none }
-  Pairing { id, version, en, fr }
+  if not fr.needs_look { en.confirmed = en.present() }
+  if not en.needs_look { fr.confirmed = fr.present() }
+  if is_consistent(en, fr) { Pairing { id, version, en, fr } } else { none }
 }
 
 pub fn Pairing.side(self, language: Language) -> read Side {

@@ -41,8 +41,8 @@ test "putting the old words back doesn't stand in for a reviser" {
 test "a pairing can't be restored with a change that nobody has to look at" {
   (whole, other_words) = (confirmed(), words_of("Road open."))
   expect Pairing.restore(whole.id, whole.version, whole.en, whole.fr) == whole
-  expect Pairing.restore(whole.id, 1, Side { ..whole.en, confirmed: other_words }, whole.fr) is none
-  expect Pairing.restore(whole.id, 1, whole.en, Side { ..whole.fr, confirmed: [] }) is none
+  (en, fr) = (Side { ..whole.en, confirmed: other_words }, Side { ..whole.fr, confirmed: [] })
+  expect Pairing.restore(whole.id, whole.version, en, fr) == whole
 }
 
 test "when both sides are rewritten, both wait for a reviser who has read them" {

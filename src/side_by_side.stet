@@ -105,12 +105,8 @@ fn cell(
   for each in side.paragraphs {
     comments = comments_by_word(each, open)
     end = start + comments.size
-    own = pieces[
-      pieces.partition_point(piece => piece.at < start)..pieces.partition_point(
-        piece => piece.at < end
-      )
-    ]
-
+    first = pieces.partition_point(piece => piece.at < start)
+    own = pieces[first..pieces.partition_point(piece => piece.at < end)]
     class = if each.is_out_of_date { "out-of-date" } else { "" }
     parts.push("<p class=\"{class}\">{highlighted(own, start, comments)}</p>")
     start = end

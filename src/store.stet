@@ -52,6 +52,7 @@ data PairingRow is Row {
   version: Int,
   english_needs_look: Bool,
   french_needs_look: Bool,
+  // Each of these is empty unless the other side needs a look (see Pairing.restore).
   english_confirmed: Text,
   french_confirmed: Text,
 }
@@ -191,8 +192,8 @@ fn rows_of(notice_id: Int, saved: Draft) -> Rows {
       version: pairing.version,
       english_needs_look: pairing.en.needs_look,
       french_needs_look: pairing.fr.needs_look,
-      english_confirmed: words.spell(pairing.en.confirmed),
-      french_confirmed: words.spell(pairing.fr.confirmed),
+      english_confirmed: if pairing.fr.needs_look { words.spell(pairing.en.confirmed) } else { "" },
+      french_confirmed: if pairing.en.needs_look { words.spell(pairing.fr.confirmed) } else { "" },
     })
 
     for language in Language.all {
