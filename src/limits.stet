@@ -1,5 +1,6 @@
 // Each change loads its whole notice, so these keep one from growing too large to edit.
 import error
+import server/http
 
 const max_paragraphs = 2000  // in both languages together
 pub const max_paragraph_bytes = 20_000
@@ -7,6 +8,10 @@ const max_notice_bytes = 1_000_000
 const max_comments = 2000
 const max_anchors = 10_000  // A comment has one in each paragraph that has some of its words.
 const max_confirmed_bytes = 2_000_000
+
+// For the routes that compare confirmed words with present ones. In a full notice that has changed
+// all through, that can take about 2 s or 200 MB, which is too near the server's usual limits.
+pub fn for_comparing() -> http.Options { http.Options { cpu: 15s, memory: 512 << 20 } }
 
 pub fn check_draft(paragraph_bytes: [Int], anchor_count: Int) {
   if paragraph_bytes.size > max_paragraphs {

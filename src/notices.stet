@@ -10,6 +10,7 @@ import server/page
 import server/row
 import server/verbs { Verbs }
 import ./access { Editor }
+import ./limits
 import ./pages
 import ./side_by_side
 import ./view { View }
@@ -17,10 +18,12 @@ import ./view { View }
 pub fn add_routes(edit router: http.Router<Text>) {
   router.change("POST /notices", add_notice)
   router.read("GET /notices", list_notices)
-  router.query("GET /notices/:id", show_notice)
-  router.with(access.open_to_browsers(), group => {
-    group.query("GET /", show_list)
-    group.query("GET /notices/:id/side-by-side", show_page)
+  router.with(access.open_to_browsers(), group => group.query("GET /", show_list))
+  router.with(limits.for_comparing(), slow => {
+    slow.query("GET /notices/:id", show_notice)
+    slow.with(access.open_to_browsers(), group => {
+      group.query("GET /notices/:id/side-by-side", show_page)
+    })
   })
 }
 

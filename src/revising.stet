@@ -13,7 +13,9 @@ import ./words
 pub fn add_routes(edit router: http.Router<Text>) {
   router.change("POST /notices/:notice_id/pairings/:id/confirm", confirm)
   router.change("POST /notices/:notice_id/pairings/:id/merge", merge)
-  router.change("POST /notices/:notice_id/pairings/:id/divide", divide)
+  router.with(limits.for_comparing(), slow => {
+    slow.change("POST /notices/:notice_id/pairings/:id/divide", divide)
+  })
 }
 
 data Confirmation is Json { version: Int }

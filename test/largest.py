@@ -1,36 +1,10 @@
 #!/usr/bin/env python3
 """Fills a notice to its limits, and sends every kind of change to the built server."""
-import http.client
-import json
-import os
 import random
-import subprocess
-import time
 
-ADMIN_TOKEN = "the-admin-token-for-this-script"
+from serving import ADMIN_TOKEN, call, hire_team, send, with_server
+
 NOTICE = "/notices/1"
-slowest = {}
-
-
-def send(headers, method, path, body=None, status=None):
-    """Expects the given status, or else any success."""
-    connection = http.client.HTTPConnection("127.0.0.1", int(os.environ["PORT"]), timeout=60)
-    started = time.monotonic()
-    connection.request(method, path, body, headers)
-    reply = connection.getresponse()
-    text = reply.read()
-    connection.close()
-
-    route = method + " " + "".join(c for c in path.split("?")[0] if not c.isdigit())
-    slowest[route] = max(slowest.get(route, 0), time.monotonic() - started)
-    assert reply.status == status if status else reply.status < 300, (path, reply.status, text[:200])
-    return reply, text
-
-
-def call(token, method, path, body=None, status=None):
-    headers = {"authorization": f"Bearer {token}", "content-type": "application/json"}
-    reply, text = send(headers, method, path, None if body is None else json.dumps(body), status)
-    return json.loads(text) if "json" in reply.getheader("content-type", "") else text
 
 
 def sign_in(token):
@@ -41,20 +15,8 @@ def sign_in(token):
     return {"cookie": reply.getheader("set-cookie").split(";")[0]}
 
 
-def wait_for_server():
-    for _ in range(600):
-        try:
-            return call(ADMIN_TOKEN, "GET", "/healthz")
-        except ConnectionError:
-            time.sleep(0.1)
-    raise SystemExit("the server didn't start")
-
-
 def run():
-    english, french, reviser = (
-        call(ADMIN_TOKEN, "POST", "/accounts", {"name": role, "role": role})["token"]
-        for role in ("english_editor", "french_editor", "reviser")
-    )
+    english, french, reviser = hire_team()
     call(english, "POST", "/notices", {"name": "Largest"})
 
     def add(editor, text, status=None, **place):
@@ -139,13 +101,4 @@ def run():
     send(browser, "GET", "/", status=303)
 
 
-settings = {**os.environ, "ADMIN_TOKEN": ADMIN_TOKEN}
-server = subprocess.Popen([os.environ["PROGRAM"]], env=settings)
-try:
-    wait_for_server()
-    run()
-finally:
-    server.terminate()
-    server.wait()
-    for route, seconds in slowest.items():
-        print(f"{seconds:6.3f} s  {route}")
+with_server(run)
