@@ -89,6 +89,8 @@ fn replacement(removed: [Text], added: [Text], at: Size) -> List<Run> {
 
 // How many of the confirmed words go with the first `count` of the present ones.
 pub fn confirmed_with_first(count: Size, confirmed: [Text], present: [Text]) -> Size {
+  claim confirmed != present or result == count
+
   if confirmed == present { return count }
   between(confirmed, present).filter(run => run.at < count).sum(run => match run.kind {
     :kept => min(run.words.size, count - run.at)

@@ -31,6 +31,12 @@ pub type Draft {
     keeps_track_of_paragraphs(old @pairings, old @last_id, @pairings, @last_id)
   }
 
+  // Only a confirmation adds a confirmed word, and only a removal or a move drops or reorders any.
+  claim every method except [confirm] { confirms_no_word(old @pairings, @pairings) }
+  claim every pub method except [confirm, remove, move, move_pairing] {
+    keeps_confirmed_words(old @pairings, @pairings)
+  }
+
   // A flag is never cleared, and only a rewrite or a removal sets one.
   claim every method { @flagged.has_all(old @flagged) }
   claim every method except [rewrite, remove] { @flagged == old @flagged }
@@ -100,6 +106,26 @@ fn Draft.new_id(edit self) -> Int {
 // an editor's words from being published with no reviser.
 pub spec fn confirms_nothing(before: [Pairing], after: [Pairing]) -> Bool {
   every pairing in after { not pairing.is_confirmed() or before.has(pairing) }
+}
+
+pub spec fn confirmed_in(pairings: [Pairing], language: Language) -> [Text] {
+  pairings.flat_map(pairing => pairing.side(language).confirmed)
+}
+
+pub spec fn keeps_confirmed_words(before: [Pairing], after: [Pairing]) -> Bool {
+  confirmed_in(after, :en) == confirmed_in(before, :en)
+    and confirmed_in(after, :fr) == confirmed_in(before, :fr)
+}
+
+pub spec fn times_confirmed(pairings: [Pairing], language: Language, word: Text) -> Int {
+  pairings.sum(pairing => pairing.side(language).confirmed.count(each => each == word))
+}
+
+// Whether no word is among a language's confirmed words more often than it was.
+pub spec fn confirms_no_word(before: [Pairing], after: [Pairing]) -> Bool {
+  every language: Language, word: Text {
+    times_confirmed(after, language, word) <= times_confirmed(before, language, word)
+  }
 }
 
 // One language's paragraphs, as a reader sees them: in one list, with no pairings or marks.
@@ -315,6 +341,7 @@ fn Draft.gap(self, language: Language, place: Place) -> Gap {
 fn Draft.put(edit self, language: Language, gap: Gap, take paragraph: Paragraph) {
   proved require @has_gap(language, gap)
   claim confirms_nothing(old @pairings, @pairings)
+  claim keeps_confirmed_words(old @pairings, @pairings)
   claim @is_edit_of(
     old self,
     language,
@@ -443,6 +470,12 @@ pub fn Draft.confirm(edit self, id: PairingId, version: Int) {
       and (fails or @pairings[at].is_confirmed())
   } else {
     fails
+  }
+
+  claim if succeeds and (old self).find_pairing(id) returns at {
+    every language: Language {
+      @pairings[at].side(language).confirmed == (old @pairings)[at].side(language).words()
+    }
   }
 
   claim every at, before in old @pairings {
@@ -575,6 +608,7 @@ pub fn Draft.join(
     invariant has_merged(old @pairings, @pairings, first.pairing, last)
     invariant has_same_contents(old @pairings, @pairings) and @last_id == old @last_id
     invariant keeps_words_and_marks(old @pairings, @pairings, language)
+    invariant keeps_confirmed_words(old @pairings, @pairings)
 
     @merge_with_next(first.pairing)
   }
@@ -587,6 +621,7 @@ pub fn Draft.join(
 fn Draft.merge_with_next(edit self, at: Size) {
   require at + 1 < @pairings.size
   claim has_merged(old @pairings, @pairings, at, at + 1)
+  claim keeps_confirmed_words(old @pairings, @pairings)
   claim has_same_contents(old @pairings, @pairings) and @last_id == old @last_id
   claim every language: Language { keeps_words_and_marks(old @pairings, @pairings, language) }
 
@@ -594,6 +629,7 @@ fn Draft.merge_with_next(edit self, at: Size) {
   @pairings[at].absorb(next)
   proof merging_keeps_side(old @pairings, @pairings, at, :en)
   proof merging_keeps_side(old @pairings, @pairings, at, :fr)
+  proof merging_keeps_confirmed_words(old @pairings, @pairings, at)
 }
 
 // ## Moving
@@ -779,6 +815,7 @@ pub fn Draft.divide(edit self, id: PairingId, version: Int, en: Size, fr: Size) 
   @pairings.insert(at + 1, rest)
   proof merging_keeps_side(@pairings, old @pairings, at, :en)
   proof merging_keeps_side(@pairings, old @pairings, at, :fr)
+  proof merging_keeps_confirmed_words(@pairings, old @pairings, at)
   rest_id
 }
 

@@ -16,6 +16,16 @@ proof fn merging_keeps_side(before: [Pairing], after: [Pairing], at: Int, langua
   prove identical(after, before[..at] + [after[at]] + before[at + 2..])
 }
 
+proof fn merging_keeps_confirmed_words(before: [Pairing], after: [Pairing], at: Int) {
+  require lists.differ_only_at(before, after, at, old_count: 2, count: 1)
+  require after[at].en.confirmed == before[at].en.confirmed + before[at + 1].en.confirmed
+  require after[at].fr.confirmed == before[at].fr.confirmed + before[at + 1].fr.confirmed
+  claim keeps_confirmed_words(before, after)
+
+  prove identical(before, before[..at] + [before[at]] + [before[at + 1]] + before[at + 2..])
+  prove identical(after, before[..at] + [after[at]] + before[at + 2..])
+}
+
 spec fn has_same_contents(before: [Pairing], after: [Pairing]) -> Bool {
   identical(contents_in(after, :en), contents_in(before, :en))
     and identical(contents_in(after, :fr), contents_in(before, :fr))

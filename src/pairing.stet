@@ -57,6 +57,7 @@ fn Side.mark(edit self, is_out_of_date: Bool) {
   }
 
   claim identical(@contents(), (old self).contents())
+  claim @words() == (old self).words() and @confirmed == old @confirmed
 
   @needs_look = is_out_of_date
   for edit paragraph in @paragraphs { paragraph.is_out_of_date = is_out_of_date }
@@ -109,6 +110,12 @@ fn Side.append(edit self, take next: Side) {
 
 fn Side.split_off(edit self, at: Size) -> Side {
   require at <= @paragraphs.size
+  claim identical(@paragraphs + result.paragraphs, old @paragraphs) and @paragraphs.size == at
+  claim @needs_look == old @needs_look and result.needs_look == old @needs_look
+  claim @confirmed + result.confirmed == old @confirmed
+  claim if old @confirmed == (old self).words() {
+    @confirmed == @words() and result.confirmed == result.words()
+  }
 
   whole = @present()
   paragraphs = @paragraphs.split_off(at)
@@ -125,6 +132,9 @@ pub type Pairing {
   claim is_consistent(@en, @fr)
   claim hides_no_change(@en, @fr)
   claim every pub method { @follows(old self) }
+  claim every pub method except [confirm, absorb, divide] {
+    @en.confirmed == (old @en).confirmed and @fr.confirmed == (old @fr).confirmed
+  }
 
 // Whether it's a later state of `before`. If the version is the same, so is all that a reviser
 // read.
@@ -148,6 +158,8 @@ spec fn hides_no_change(en: Side, fr: Side) -> Bool {
 }
 
 pub fn Pairing.untranslated(id: PairingId, language: Language, take first: Paragraph) -> Pairing {
+  claim result.en.confirmed.is_empty() and result.fr.confirmed.is_empty()
+
   written = Side { needs_look: first.is_out_of_date, paragraphs: [first] }
   missing = Side { needs_look: true }
   match language {
@@ -288,6 +300,9 @@ pub fn Pairing.confirm(edit self, version_read: Int) {
   claim succeeds
     == (version_read == old @version and not (old @en).is_empty() and not (old @fr).is_empty())
   claim if succeeds { @is_confirmed() } else { identical(self, old self) }
+  claim if succeeds {
+    @en.confirmed == (old @en).words() and @fr.confirmed == (old @fr).words()
+  }
 
   if version_read != @version { fail Refusal.changed_since_read }
   if @en.is_empty() or @fr.is_empty() { fail Refusal.one_sided }
@@ -335,6 +350,8 @@ pub fn Pairing.absorb(edit self, take next: Pairing) {
     )
       and @side(language).needs_look
         == ((old self).side(language).needs_look or (old next).side(language).needs_look)
+      and @side(language).confirmed
+        == (old self).side(language).confirmed + (old next).side(language).confirmed
   }
 
   @en.append(next.en)
@@ -353,6 +370,8 @@ pub fn Pairing.divide(edit self, version_read: Int, en: Size, fr: Size, id: Pair
       )
         and @side(language).needs_look == (old self).side(language).needs_look
         and result.side(language).needs_look == (old self).side(language).needs_look
+        and @side(language).confirmed + result.side(language).confirmed
+          == (old self).side(language).confirmed
     }
   }
 

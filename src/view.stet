@@ -62,6 +62,9 @@ pub fn View.read(edit tx: Tx, id: Int) -> View {
 }
 
 fn pairing_view(shown: Pairing) -> PairingView {
+  claim result.status != :confirmed
+    or (result.en.changes.is_empty() and result.fr.changes.is_empty())
+
   PairingView {
     id: shown.id,
     version: shown.version,
@@ -72,6 +75,8 @@ fn pairing_view(shown: Pairing) -> PairingView {
 }
 
 pub fn side_view(side: Side) -> SideView {
+  claim result.changes.is_empty() == (side.confirmed == side.words())
+
   present = side.present()
   SideView {
     needs_look: side.needs_look,
