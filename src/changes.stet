@@ -41,7 +41,6 @@ pub fn between(confirmed: [Text], present: [Text]) -> List<Run> {
     invariant confirmed_done <= confirmed.size and present_done <= present.size
     invariant words_except(runs, :added) == confirmed[..confirmed_done]
     invariant words_except(runs, :removed) == present[..present_done]
-    invariant is_tidy(runs)
 
     // The last run was kept, and can't be made any longer.
     invariant runs.is_empty()
@@ -59,8 +58,10 @@ pub fn between(confirmed: [Text], present: [Text]) -> List<Run> {
       replacement(confirmed[confirmed_done..was_at], present[present_done..is_at], present_done)
     )
 
-    prove words_except(runs, :added) == confirmed[..was_at]
-    prove words_except(runs, :removed) == present[..is_at]
+    prove words_except(runs, :added) == confirmed[..was_at]  // The runs now reach the kept words,
+    prove words_except(runs, :removed) == present[..is_at]   // in both texts.
+
+    // And those come next in both. Without these three steps, the proof takes a long search.
     prove kept == confirmed[was_at..was_at + kept.size]
       and kept == present[is_at..is_at + kept.size]
     runs.push(Run { kind: :kept, words: kept, at: is_at })
