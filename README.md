@@ -29,11 +29,13 @@ Then, with curl and jq, take a notice from its first paragraph to publication:
     curl -s 127.0.0.1:8080/published/1
 
 To read notices side by side, open http://127.0.0.1:8080/ in a browser, and enter an editor's or a
-reviser's token. If browsers reach the server by another name, list that in HOSTS. Behind a proxy with
-TLS, set `STET_BEHIND_PROXY=https`, so that the sign-in's cookie is never sent without it.
+reviser's token. That signs it in for 12 hours. If browsers reach the server by another name, list that
+in HOSTS. Behind a proxy with TLS, set `STET_BEHIND_PROXY=https`, so that the sign-in's cookie is never
+sent without it.
 
-When you upgrade from a build without `words_changed`, stop its copies first, since their edits flag
-no comments.
+When you upgrade from a build without `confirmed_text`, stop its copies first. They can't save a pairing
+once the database is upgraded, they don't end sign-ins on time, and they won't start again. The upgrade
+signs every browser out.
 
 ## The API
 A *pairing* is some English paragraphs and the French ones that match them. Its `status` is
@@ -41,6 +43,15 @@ A *pairing* is some English paragraphs and the French ones that match them. Its 
 `french_missing`, and all but the first block publication. Each of its sides says if it `needs_look`,
 and each paragraph if it `is_out_of_date`. A comment's `words_changed` says that a rewrite has put it on
 other words, or that a paragraph that it was on has been removed.
+
+Each side also has `confirmed_text`, its words when they were last confirmed, and `changes`, which
+compares those with its present words, ignoring paragraph breaks. That's `[]` if they're the same, and
+otherwise runs in reading order, such as `{"type":"removed","text":"30"}`, whose types are `kept`,
+`removed` and `added`. The side-by-side page strikes removed words through, and underlines added ones.
+
+The runs keep as many words as possible, **as long as that leaves at most 500 words removed or added on
+that side.** Past that limit they may keep fewer, and still spell both texts exactly. A full notice that
+has changed all through opens in about 2 s, and may take 250 MB to do so.
 
 Send the `version` of the paragraph or pairing, or the `revision` of the notice, that you read. If it
 has changed since, you get 409 `changed_since_read`. Words are separated by spaces and counted from 0.
@@ -116,12 +127,22 @@ are those of the rules in NOTES.md.
   showing it as `words_changed` and on the page, are only tested.
 - **An editor changes only one language's words (7).** An edit that's made for one language is
   refused for a paragraph in the other, and leaves the words of the other's paragraphs as they were.
+- **No change is hidden or invented (10).** Comparing two lists of words gives no runs just if they're
+  the same. Otherwise the kept and removed runs are exactly the confirmed words, and the kept and added
+  ones exactly the present words. No run is empty, neighbors differ in type, and a removed run never
+  directly follows an added one. A side's `changes` are empty just if its words are the confirmed ones.
+  Turning the runs into JSON and into the page is only tested.
+- **Only a confirmation confirms words (11).** It sets both sides' confirmed words to their present ones.
+  After any other edit, no word is among a language's confirmed words more often than it was. Adding,
+  rewriting, splitting, joining, merging, dividing and commenting leave a language's confirmed words,
+  read through the whole notice, exactly as they were. A side whose words aren't its confirmed ones
+  always leaves the other needing a look, so a confirmed pairing's `changes` are empty.
 - **Valid edits are accepted.** That's proved of adding, rewriting, removing, splitting, joining,
   moving and confirming, before the size limits are checked.
 
-The claims about ids and versions are on the draft's type, and the one about the revision is on the
-function that every change goes through, so they cover edits that are added later. It's also proved
-that no route starts a rewrite with more text than a paragraph may hold.
+The claims about ids, versions and confirmed words are on the draft's and the pairing's types, and the
+one about the revision is on the function that every change goes through, so they cover edits that are
+added later. It's also proved that no route starts a rewrite with more text than a paragraph may hold.
 
 ### Where the proofs stop
 They don't see SQL, HTTP or sign-in. So they take it as given that a route passes on the caller's
@@ -145,12 +166,18 @@ of an empty draft, and after each edit of one that had it.
   model.
 - Which words a comment is on after a rewrite, and that they're inside the paragraph.
   src/spans.tests works that out exactly for sentences that are moved, added or deleted.
+- Which pairing has which confirmed words after an edit, such as where a division cuts them, and that a
+  removal or a move drops only those of a pairing that goes. src/confirmed.tests works them out after each
+  generated edit, and src/side_by_side.tests checks that the page puts removed words where a division would.
+- That the runs keep as many words as possible. src/changes.tests compares that with a plain search.
+- The limit on confirmed words, and the confirmed words that older drafts start with.
 - That a new comment isn't flagged, and which older ones the upgrade flags.
 - Which text counts as blank, and that no edit besides a split leaves a blank paragraph.
 - That a valid merge, division or comment is accepted, and that the revision stays when nothing changes.
 - Saving and loading. Generated edits go into rows and back in src/store.tests. In src/main.tests they
   go through the server and Postgres, as far as a published edition.
-- Signing a browser in and out (8), that this ends with the token, and that its cookie is refused on the
-  other routes. The tests read the pages' HTML, and don't run a real browser.
+- Signing a browser in and out (8), that this ends with the token or after 12 hours, and that its cookie
+  is refused on the other routes. The tests read the pages' HTML, and don't run a real browser.
 - Reading text into words, roles, tokens, the lists, races, retries, the views and the other limits.
-  test/largest.py fills a notice to its limits in the built program.
+  test/largest.py fills a notice to its limits in the built program, and test/most_changed.py gives one
+  the most confirmed words and runs that fit.
