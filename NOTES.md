@@ -3,9 +3,9 @@
 ## Open questions
 The spec is a short brief. These are the choices that its owner is likeliest to want otherwise.
 
-- **When there are several ways to keep as many words, should changes line up with sentences?** Not here,
-  since the owner asked only to keep the most. If "The road is closed." is removed from before "The ferry
-  runs.", the removed run may be "road is closed. The", and a division follows the runs that are shown.
+- **What should a restore do with a paragraph that would be left with only no-break or zero-width spaces?**
+  A paragraph needs something to read, so here it goes, and those confirmed words join the paragraph before
+  it, or else the next. If they're all that was confirmed, a changed side gets 409 `nothing_confirmed`.
 
 ## Rules that must always hold
 1. Every paragraph belongs to exactly one pairing, and pairings run in the same order in both
@@ -24,6 +24,8 @@ The spec is a short brief. These are the choices that its owner is likeliest to 
     exactly its confirmed words, and the kept and added ones exactly its present words.
 11. A word becomes a confirmed word only by a reviser's confirmation, and a confirmed pairing shows no
     changes.
+12. After a restore, the side has exactly its confirmed words, and the other language's words are as they were.
+13. Lining changes up with sentences never keeps fewer words.
 
 ## Other rules
 Words and marks:
@@ -57,6 +59,10 @@ Changes since a confirmation:
   alone, so changes build up. A paragraph that moves alone is removed from one pairing and added to another.
 - A pairing's confirmed words move with it, and go when it does. When pairings become one, theirs run on
   in order, and those of a pairing that moved into another come last.
+- A run that only removes words, or only adds them, can sometimes sit earlier or later with as many words
+  kept. If any such place makes it finish at a sentence's end, it takes the first of those, even if that's
+  beside another change. Sentences end where they do for comments, among the confirmed words for a removed
+  run, and the present ones for an added run.
 - A removed run belongs with the first word that replaced it, or else with the word before it, or else
   at the side's start. The page shows it in that word's paragraph.
 - A division shares the confirmed words out, losing and repeating none. Kept words go with their
@@ -68,6 +74,16 @@ Changes since a confirmation:
   both languages and no changes says "No words have changed since confirmation", and still needs a reviser.
 - In a draft from before there were confirmed words, a side's start as its present ones, or as none if the
   other side needs a look.
+
+Restoring a side's confirmed words:
+- Each paragraph keeps its id and place, loses its added words, and gets back the removed runs that belong
+  with its words. One that's left with no words goes. A side with no paragraphs gets one, with all the words.
+- For versions, marks and comments, that's a rewrite of each paragraph that changes, a removal of each that
+  goes, or an addition. So the pairing still waits for a reviser.
+- Other pairings are left alone, so the words of a paragraph that moved to one are then in both.
+- A side with no confirmed words gets 409 `nothing_confirmed`, once the version has been checked. Any other
+  side with no changes is left alone, and no version or revision rises.
+- The size limits apply, and a refusal changes nothing.
 
 Comments:
 - A split within a comment's words puts it on both halves. If they're joined, it covers all the words
