@@ -26,50 +26,92 @@ pub spec fn is_tidy(runs: [Run]) -> Bool {
   }
 }
 
-// Keeps as many words as possible, unless that would leave more than 500 removed or added. Past
-// that, the library's search may keep fewer, so that its time stays in proportion to the words.
 pub fn between(confirmed: [Text], present: [Text]) -> List<Run> {
   claim result.is_empty() == (confirmed == present) and is_tidy(result)
   claim result.is_empty()
     or (words_except(result, :added) == confirmed and words_except(result, :removed) == present)
 
-  var runs = List<Run>(), confirmed_done: Size = 0, present_done: Size = 0
-  if confirmed == present { return runs }
+  if confirmed == present { return [] }
+  runs_around(most_kept(confirmed, present), confirmed, present)
+}
+
+// Where each kept word is, among the confirmed words and among the present ones.
+data Kept { was_at: List<Size> = [], is_at: List<Size> = [] }
+
+spec fn rise_within(positions: [Size], words: [Text]) -> Bool {
+  (every position in positions { position < words.size })
+    and every at in 1..positions.size { positions[at - 1] < positions[at] }
+}
+
+spec fn Kept.is_in(self, confirmed: [Text], present: [Text]) -> Bool {
+  @was_at.size == @is_at.size
+    and rise_within(@was_at, confirmed)
+    and rise_within(@is_at, present)
+    and every at in 0..@was_at.size { confirmed[@was_at[at]] == present[@is_at[at]] }
+}
+
+// The position just after the first `count` kept words.
+fn after_first(count: Size, positions: [Size]) -> Size {
+  if count == 0 { 0 } else { positions[count - 1] + 1 }
+}
+
+// Keeps as many words as possible, unless that would leave more than 500 removed or added. Past
+// that, the library's search may keep fewer, so that its time stays in proportion to the words.
+fn most_kept(confirmed: [Text], present: [Text]) -> Kept {
+  claim result.is_in(confirmed, present)
 
   // The library only says where a kept run may start, and the words themselves say how long it is.
+  var kept = Kept {}
   for change in diff.items(confirmed, present) {
-    invariant confirmed_done <= confirmed.size and present_done <= present.size
-    invariant words_except(runs, :added) == confirmed[..confirmed_done]
-    invariant words_except(runs, :removed) == present[..present_done]
-
-    // The last run was kept, and can't be made any longer.
-    invariant runs.is_empty()
-      or (runs[runs.size - 1].kind == :kept
-        and (confirmed_done == confirmed.size
-          or present_done == present.size
-          or confirmed[confirmed_done] != present[present_done]))
+    invariant kept.is_in(confirmed, present)
 
     :same(was_at, is_at) = change else continue
-    if was_at < confirmed_done or is_at < present_done { continue }
-    kept = present[is_at..].common_prefix(confirmed[was_at..])
-    if kept.is_empty() { continue }
+    count = kept.was_at.size
+    if was_at < after_first(count, kept.was_at) or is_at < after_first(count, kept.is_at) {
+      continue
+    }
 
+    for offset in 0..present[is_at..].common_prefix(confirmed[was_at..]).size {
+      kept.was_at.push(was_at + offset)
+      kept.is_at.push(is_at + offset)
+    }
+  }
+
+  kept
+}
+
+fn runs_around(kept: Kept, confirmed: [Text], present: [Text]) -> List<Run> {
+  from confirmed, present
+  proved require kept.is_in(confirmed, present)
+  claim words_except(result, :added) == confirmed and words_except(result, :removed) == present
+  claim is_tidy(result)
+
+  var runs = List<Run>(), done: Size = 0, confirmed_done: Size = 0, present_done: Size = 0
+  while done < kept.was_at.size {
+    (was_at, is_at, count) = (kept.was_at[done], kept.is_at[done], kept.run_size(done))
     runs.append(
       replacement(confirmed[confirmed_done..was_at], present[present_done..is_at], present_done)
     )
 
-    prove words_except(runs, :added) == confirmed[..was_at]  // The runs now reach the kept words,
-    prove words_except(runs, :removed) == present[..is_at]   // in both texts.
-
-    // And those come next in both. Without these three steps, the proof takes a long search.
-    prove kept == confirmed[was_at..was_at + kept.size]
-      and kept == present[is_at..is_at + kept.size]
-    runs.push(Run { kind: :kept, words: kept, at: is_at })
-    confirmed_done = was_at + kept.size
-    present_done = is_at + kept.size
+    runs.push(Run { kind: :kept, words: present[is_at..is_at + count], at: is_at })
+    done += count
+    confirmed_done = was_at + count
+    present_done = is_at + count
   }
 
   runs + replacement(confirmed[confirmed_done..], present[present_done..], present_done)
+}
+
+// How many kept words, from this one on, have nothing removed or added between them.
+fn Kept.run_size(self, first: Size) -> Size {
+  var count: Size = 1
+  while first + count < @was_at.size
+      and @was_at[first + count] == @was_at[first] + count
+      and @is_at[first + count] == @is_at[first] + count {
+    count += 1
+  }
+
+  count
 }
 
 // The runs for what was removed and added after this many of the present words. A removed run
