@@ -1,6 +1,7 @@
 // Compares the words that a reviser confirmed with those that are there now.
 import diff
 import json { Json }
+import ./sentences
 
 pub type Kind = kept | removed | added
 pub Kind is Json
@@ -32,7 +33,9 @@ pub fn between(confirmed: [Text], present: [Text]) -> List<Run> {
     or (words_except(result, :added) == confirmed and words_except(result, :removed) == present)
 
   if confirmed == present { return [] }
-  runs_around(most_kept(confirmed, present), confirmed, present)
+  var kept = most_kept(confirmed, present)
+  kept.line_up(confirmed, present)
+  runs_around(kept, confirmed, present)
 }
 
 // Where each kept word is, among the confirmed words and among the present ones.
@@ -78,6 +81,48 @@ fn most_kept(confirmed: [Text], present: [Text]) -> Kept {
   }
 
   kept
+}
+
+// Moves each run that only removes words, or only adds them, to the first place where it finishes a
+// sentence. `most_kept` leaves each as late as it can be, so only earlier places have to be tried.
+fn Kept.line_up(edit self, confirmed: [Text], present: [Text]) {
+  for last_place in 1..=@was_at.size {
+    // A run that moves may meet another of its kind, and the two may then move on as one.
+    var place = last_place
+    loop {
+      removed = skipped_after(place, @was_at, confirmed)
+      added = skipped_after(place, @is_at, present)
+      if (removed > 0) == (added > 0) { break }
+      earlier = if removed > 0 {
+        move_run(place, edit @was_at, confirmed)
+      } else {
+        move_run(place, edit @is_at, present)
+      }
+
+      if earlier == place { break }
+      place = earlier
+    }
+  }
+}
+
+// How many words are left out between the first `count` kept ones and the rest.
+fn skipped_after(count: Size, positions: [Size], words: [Text]) -> Size {
+  (positions.get(count) else words.size) - after_first(count, positions)
+}
+
+// A run's place is the number of kept words before it. It can pass the last of those if it ends
+// with the same word, which is then kept instead. Returns its new place.
+fn move_run(place: Size, edit positions: List<Size>, words: [Text]) -> Size {
+  (start, size) = (after_first(place, positions), skipped_after(place, positions, words))
+  var best = place
+  for earlier in reverse 0..place {
+    passed = positions[earlier]
+    if passed != start - (place - earlier) or words[passed] != words[passed + size] { break }
+    if sentences.ends_at(words, passed + size) { best = earlier }
+  }
+
+  for at in best..place { positions[at] += size }
+  best
 }
 
 fn runs_around(kept: Kept, confirmed: [Text], present: [Text]) -> List<Run> {

@@ -25,6 +25,31 @@ test compared {
   "40\u{a0}$ net", "40 $ net" => "[-40\u{a0}$] [+40 $] net"
 }
 
+// Both texts are compared each way round, so that the run is removed and then added.
+fn lined_up(longer: Str, shorter: Str) -> Text {
+  removal = compared(longer, shorter)
+  expect compared(shorter, longer) == removal.replace("[-", "[+")
+  removal
+}
+
+test lined_up {
+  "The road is closed. The ferry runs.", "The ferry runs." => "[-The road is closed.] The ferry runs."
+  "Go. A b c? A b d!", "Go. A b d!"                        => "Go. [-A b c?] A b d!"
+  "A b… A b… A b… C", "A b… A b… C"                        => "[-A b…] A b… A b… C"
+  "A b. c. d b. c.", "A b. c."                             => "A b. [-c. d b.] c."
+  "A (b.) A c", "A c"                                      => "[-A (b.)] A c"
+  "« A b. » « A c. »", "« A c. »"                          => "[-« A b. »] « A c. »"
+  "x » b. » c", "x » c"                                    => "x » [-b. »] c"
+  "A b; A c", "A c"                                        => "A [-b; A] c"
+  "A b A b", "A b"                                         => "A b [-A b]"
+}
+
+test "a run may move next to another change or past it, but a replacement stays" {
+  expect compared("Hello. A b. A c.", "Hi. A c.") == "[-Hello. A b.] [+Hi.] A c."
+  expect compared("Go. A b c. A b d.", "Go. A x b d.") == "Go. [-A b c.] A [+x] b d."
+  expect compared("A b. A c.", "A x c.") == "A [-b. A] [+x] c."
+}
+
 // The confirmed words, with a "|" where they're shared out.
 fn shared_out(confirmed: Str, first: Str, rest: Str) -> Text {
   (before, after) = (listed(confirmed), listed("{first} {rest}"))
@@ -33,15 +58,16 @@ fn shared_out(confirmed: Str, first: Str, rest: Str) -> Text {
 }
 
 test shared_out {
-  "A B C", "A B", "C"     => "A B|C"
-  "", "A", "B"            => "|"
-  "A B C", "A", "X C"     => "A|B C"
-  "A B C", "A X", "Y C"   => "A B|C"
-  "A B C", "A", "C"       => "A B|C"
-  "A B C", "B", "C"       => "A B|C"
-  "A B C", "A", "B"       => "A|B C"
-  "A B", "X", "A B"       => "|A B"
-  "A B C D", "X A B", "C" => "A B|C D"
+  "A B C", "A B", "C"          => "A B|C"
+  "", "A", "B"                 => "|"
+  "A B C", "A", "X C"          => "A|B C"
+  "A B C", "A X", "Y C"        => "A B|C"
+  "A B C", "A", "C"            => "A B|C"
+  "A B C", "B", "C"            => "A B|C"
+  "A B C", "A", "B"            => "A|B C"
+  "A B", "X", "A B"            => "|A B"
+  "A B C D", "X A B", "C"      => "A B|C D"
+  "Z. A b. A c.", "Z.", "A c." => "Z. A b.|A c."
 }
 
 // The most words that can be kept, by the textbook's table.
@@ -61,7 +87,11 @@ fn most_in_common(confirmed: [Text], present: [Text]) -> Int {
 
 fn drawn_words(edit rng: random.Rng, count: Int, vocabulary: Int) -> List<Text> {
   var drawn = List<Text>()
-  for _ in 0..count { drawn.push("w{rng.below(vocabulary)}") }
+  for _ in 0..count {
+    number = rng.below(vocabulary)
+    drawn.push(if number % 3 == 1 { "w{number}." } else { "w{number}" })
+  }
+
   drawn
 }
 
@@ -85,4 +115,50 @@ test "exactly 500 changed words in a long side are found, though a rare word has
   expect most_in_common(confirmed, present) == 5001 - 250
   expect between(confirmed, present).filter(run => run.kind != :kept).sum(run => run.words.size)
     == 500
+}
+
+// Tries a run at every place in its own text, and returns where it would start at those that keep
+// the same words and finish a sentence. A place can't take in words of the text's other runs.
+fn sentence_places(text: [Text], is_kept: [Bool], start: Size, size: Size) -> List<Int> {
+  var places = List<Int>()
+  for other in 0..=text.size - size {
+    (low, high) = (min(start, other), max(start, other) + size)
+    if is_kept[low..start].has(false) or is_kept[start + size..high].has(false) { continue }
+    if text[..other] + text[other + size..] != text[..start] + text[start + size..] { continue }
+    if other + size == text.size or text[other + size - 1].ends_with(".") { places.push(other) }
+  }
+
+  places
+}
+
+test "a run that only removes or only adds is at the first place where it finishes a sentence" (
+  seed: u64,
+) {
+  var rng = random.new(seed)
+  for _ in 0..50 {
+    vocabulary = 2 + rng.below(4)
+    confirmed = drawn_words(edit rng, rng.below(16), vocabulary)
+    present = drawn_words(edit rng, rng.below(16), vocabulary)
+    runs = between(confirmed, present)
+    for at, run in runs {
+      is_replacement = runs[max(at - 1, 0)..].first_items(if at == 0 { 2 } else { 3 })
+          .count(each => each.kind != :kept)
+        > 1
+      if run.kind == :kept or is_replacement { continue }
+
+      (text, unseen) = if run.kind == :removed {
+        (confirmed, Kind.added)
+      } else {
+        (present, Kind.removed)
+      }
+
+      is_kept = runs
+        .filter(each => each.kind != unseen)
+        .flat_map(each => List.filled(each.words.size, each.kind == :kept))
+      start = runs[..at].filter(each => each.kind != unseen).sum(each => each.words.size)
+      if sentence_places(text, is_kept, start, run.words.size).first() is some(first) {
+        expect start == first
+      }
+    }
+  }
 }

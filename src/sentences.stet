@@ -14,24 +14,27 @@ pub fn kept_words(before: [Text], after: [Text]) -> List<(Size, Size)> {
   kept
 }
 
-// A sentence ends at a stop, and takes in any quotes or brackets that close after it. So does
-// "Mr.", which only makes two runs of words to follow where there could be one.
 fn starts_by_sentence(words: [Text]) -> Map<List<Text>, List<Size>> {
-  var starts = Map<List<Text>, List<Size>>(), start: Size = 0, has_stopped = false
-  for at, word in words {
-    (bare, _) = unicode.split_suffix_where(word, is_closing)
-    if bare.is_empty() { continue }
-    if has_stopped {
-      starts.get_or_insert(copy words[start..at], []).push(start)
-      start = at
-    }
-
-    has_stopped = [".", "?", "!", "…"].any(stop => bare.ends_with(stop))
+  var starts = Map<List<Text>, List<Size>>(), start: Size = 0
+  for end in 1..=words.size {
+    if not ends_at(words, end) { continue }
+    starts.get_or_insert(copy words[start..end], []).push(start)
+    start = end
   }
 
-  starts.get_or_insert(copy words[start..], []).push(start)
   starts
 }
+
+// Whether a sentence ends after this many words. It ends at a stop, and takes in any quotes or
+// brackets that close after it. So does "Mr.", which only makes two where there could be one.
+pub fn ends_at(words: [Text], count: Size) -> Bool {
+  if count == words.size { return true }
+  if bare(words[count]).is_empty() { return false }
+  last = words[..count].last_where(word => not bare(word).is_empty()) else return false
+  [".", "?", "!", "…"].any(stop => bare(last).ends_with(stop))
+}
+
+fn bare(word: Str) -> Str { unicode.split_suffix_where(word, is_closing).0 }
 
 fn is_closing(c: Char) -> Bool {
   c is '"' | '\'' | '”' | '’' | '»' | ')' | ']' or c.is_space()
