@@ -180,9 +180,39 @@ pub fn confirmed_with_first(count: Size, confirmed: [Text], present: [Text]) -> 
   claim confirmed != present or result == count
 
   if confirmed == present { return count }
-  between(confirmed, present).filter(run => run.at < count).sum(run => match run.kind {
-    :kept => min(run.words.size, count - run.at)
-    :removed => run.words.size
-    :added => 0
-  })
+  confirmed_counts(confirmed, present)[count]
+}
+
+// Shares the confirmed words out among parts of the present ones, which have these sizes.
+pub fn shares(confirmed: [Text], present: [Text], sizes: [Size]) -> List<List<Text>> {
+  require confirmed != present and not sizes.is_empty()
+  claim result.size == sizes.size and result.flat_map(share => share) == confirmed
+
+  counts = confirmed_counts(confirmed, present)
+  var made = List<List<Text>>(), confirmed_done: Size = 0, present_done: Size = 0
+  for size in sizes[..sizes.size - 1] {
+    present_done += size
+    made.push(copy confirmed[confirmed_done..counts[present_done]])
+    confirmed_done = counts[present_done]
+  }
+
+  made.push(copy confirmed[confirmed_done..])
+  made
+}
+
+// For each number of present words, from none to all, how many confirmed words go with them. The
+// two texts have to differ, or there are no runs to go by.
+fn confirmed_counts(confirmed: [Text], present: [Text]) -> List<Size> {
+  var counts = List<Size>(), done: Size = 0
+  for run in between(confirmed, present) {
+    counts.grow_to(run.at + 1, done)
+    if run.kind == :kept {
+      for offset in 1..run.words.size { counts.push(done + offset) }
+    }
+
+    if run.kind != :added { done += run.words.size }
+  }
+
+  counts.grow_to(present.size + 1, done)
+  counts
 }

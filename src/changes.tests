@@ -70,6 +70,22 @@ test shared_out {
   "Z. A b. A c.", "Z.", "A c." => "Z. A b.|A c."
 }
 
+// The present words have a "," between their parts, and so do the confirmed ones that are returned.
+fn shared_among(confirmed: Str, parts: Str) -> Text {
+  sizes: List<Size> = parts.split(',').map(part => listed(part).size)
+  shares(listed(confirmed), listed(parts.replace(",", " ")), sizes)
+    .map(share => share.join(" "))
+    .join(",")
+}
+
+test shared_among {
+  "A B C", "X"       => "A B C"
+  "A B C D E", "B,D" => "A B C,D E"
+  "A B C", "A,X,Y,C" => "A,B,,C"
+  "A B", "X,A,Y,B,Z" => ",A,,B,"
+  "A B C", "B C,A"   => "A B C,"
+}
+
 // The most words that can be kept, by the textbook's table.
 fn most_in_common(confirmed: [Text], present: [Text]) -> Int {
   var above = List.filled(present.size + 1, 0)
