@@ -37,9 +37,9 @@ pub type Draft {
     keeps_confirmed_words(old @pairings, @pairings)
   }
 
-  // A flag is never cleared, and only a rewrite or a removal sets one.
+  // A flag is never cleared, and only an edit that rewrites or removes a paragraph sets one.
   claim every method { @flagged.has_all(old @flagged) }
-  claim every method except [rewrite, remove] { @flagged == old @flagged }
+  claim every method except [rewrite, remove, put_back] { @flagged == old @flagged }
 
 // Whether no two have the same id, and none has an id that's yet to be given out.
 pub spec fn has_unique_pairings(pairings: [Pairing], last_id: Int) -> Bool {
@@ -458,6 +458,24 @@ fn Draft.drop_empty_pairings(edit self) {
   @pairings.retain(pairing => not (pairing.en.is_empty() and pairing.fr.is_empty()))
   proof empty_pairings_hold_nothing(old @pairings, :en)
   proof empty_pairings_hold_nothing(old @pairings, :fr)  // French is kept for the same reason.
+}
+
+// Restores one side's confirmed words. `version` is the pairing's, as the editor read it.
+pub fn Draft.put_back(edit self, language: Language, id: PairingId, version: Int) {
+  at = @find_pairing(id)
+  if version != @pairings[at].version { fail Refusal.changed_since_read }
+  before = copy @pairings[at].side(language)
+  confirmed = Words.of(copy before.confirmed) else fail Refusal.nothing_confirmed
+  if before.present() == confirmed { return }
+  if before.is_empty() {
+    only = Paragraph { id: ParagraphId(@new_id()), words: confirmed }
+    @put(language, :inside(at, 0), only)
+    return
+  }
+
+  @pairings[at].put_back(language)
+  after = @pairings[at].side(language)
+  @flagged.add_all(paragraph.displaced_comments(before.paragraphs, after.paragraphs))
 }
 
 // `version` is the pairing's, as the reviser read it.

@@ -238,6 +238,84 @@ test "a join keeps the confirmed words of a pairing that it passes over" {
   expect notice.confirmed() == "A X B|a x b"
 }
 
+// ## Restoring
+
+fn Draft.reword(edit self, language: Language, from: Str, to: Str) {
+  id = id_of(self, from)
+  @rewrite(language, id, @at(@find(id)).version, words_of(to))
+}
+
+fn Draft.put_back_first(edit self, language: Language) {
+  @put_back(language, @pairings[0].id, @pairings[0].version)
+}
+
+// Both sides are written as in a sketch. The paragraphs that stay are numbered as in `present`.
+fn after_restoring(confirmed: Str, present: Str) -> Text {
+  var notice = drawn("{confirmed}|a")
+  notice.remove(:en, id_of(notice, confirmed), 1)
+  var ids = List<ParagraphId>()
+  for text in present.split(',') {
+    ids.push(notice.add(:en, words_of(text), notice.place(beside: "a")))
+  }
+
+  notice.put_back_first(:en)
+  listed(notice, :en)
+    .map(each => "{1 + (ids.find(each.id) else panic("it's new"))}:{words.spell(each.words)}")
+    .join(",")
+}
+
+test after_restoring {
+  "A B C", "X"         => "1:A B C"
+  "A B C D E", "B,D"   => "1:A B C,2:D E"
+  "A B C D", "A X,Y,D" => "1:A B C,3:D"
+  "A B C D", "A,X Y D" => "1:A,2:B C D"
+  "A B", "X,A,Y,B,Z"   => "2:A,4:B"
+  "A B C", "B C,A"     => "1:A B C"
+}
+
+test "a restore raises only the versions of paragraphs that it changes, and clears no mark" {
+  var notice = drawn("A|a / B|b")
+  notice.reword(:en, "B", "Z")
+  notice.reword(:fr, "a", "y")
+  notice.merge(pairing_of(notice, "A"), pairing_of(notice, "Z"))
+  expect sketch_of(notice) == "A*,Z|y,b*"
+
+  notice.put_back_first(:en)
+  expect sketch_of(notice) == "A*,B|y*,b*"
+  expect listed(notice, :en).map(each => each.version) == [1, 3]
+}
+
+test "a side with no paragraphs gets one, which is out of date if the side needs a look" {
+  var notice = drawn("A,B|a")
+  notice.reword(:fr, "a", "z")
+  for text in ["A", "B"] { notice.remove(:en, id_of(notice, text), 1) }
+  notice.put_back_first(:en)
+  expect sketch_of(notice) == "A B*|z*"
+}
+
+test "a restore leaves a paragraph that has moved to another pairing where it is" {
+  var notice = drawn("A,B|a / C|c")
+  notice.move(:en, id_of(notice, "B"), 1, notice.place(beside: "c"))
+  notice.put_back_first(:en)
+  expect sketch_of(notice) == "A B|a* / C,B|c*"
+}
+
+test "a side with no changes is left alone, and one with no confirmed words is refused" {
+  var notice = drawn("A|a / B|")
+  (before, (first, second)) = (copy notice, (copy notice.pairings[0], copy notice.pairings[1]))
+  notice.put_back(:en, first.id, first.version)
+  expect notice.put_back(:en, first.id, first.version - 1) fails :changed_since_read
+  expect notice.put_back(each(Language.all), second.id, second.version) fails :nothing_confirmed
+  expect notice.put_back(:en, PairingId(99), 1) fails :no_such_pairing
+  expect notice == before
+}
+
+test "a restored paragraph may have 20,000 bytes, and no more" {
+  longest = "é".repeat(9999) + " B"
+  expect after_restoring(longest, "X") == "1:{longest}"
+  expect after_restoring(longest + "B", "X") fails :too_large
+}
+
 // ## Comments
 
 fn Draft.commented_words(self, id: CommentId) -> List<Text> {
@@ -300,6 +378,20 @@ test "a comment stays flagged when it's back on its old words" {
   notice.rewrite(:en, id, 1, words_of("A X C"))
   notice.rewrite(:en, id, 2, words_of("A B C"))
   expect notice.commented_words(comment) == [quote] and notice.flagged.has(comment)
+}
+
+test "a restore flags the comments on the words that it takes away, and keeps the rest in place" {
+  var notice = drawn("A B C D|a")
+  notice.reword(:en, "A B C D", "B X D")
+  added = notice.add(:en, words_of("Y"), notice.place(beside: "a"))
+  (on_kept, _) = notice.comment(id_of(notice, "B X D"), 2, 0, 1)
+  (on_replaced, _) = notice.comment(id_of(notice, "B X D"), 2, 1, 2)
+  (on_gone, _) = notice.comment(added, 1, 0, none)
+
+  notice.put_back_first(:en)
+  expect [on_kept, on_replaced, on_gone].map(id => notice.commented_words(id).join(","))
+    == ["B", "C", ""]
+  expect notice.flagged == Set.of([on_replaced, on_gone])
 }
 
 // ## Blank paragraphs

@@ -4,6 +4,7 @@ import json { Json }
 import sql { Row }
 import ./changes
 import ./language { Language }
+import ./limits
 import ./lists
 import ./paragraph { CommentId, Paragraph, ParagraphId, has_joined, has_split }
 import ./refusal { Refusal }
@@ -121,6 +122,25 @@ fn Side.split_off(edit self, at: Size) -> Side {
   paragraphs = @paragraphs.split_off(at)
   staying = changes.confirmed_with_first(@present().size, @confirmed, whole)
   Side { paragraphs, needs_look: @needs_look, confirmed: @confirmed.split_off(staying) }
+}
+
+// The confirmed words that each paragraph would have after a restore. One with none would go.
+fn Side.shares(self) -> List<List<Text>> {
+  changes.shares(@confirmed, @present(), @paragraphs.map(paragraph => paragraph.words.size))
+}
+
+fn Side.put_back(edit self, shares: [List<Text>]) {
+  require shares.size == @paragraphs.size
+
+  var staying = List<Paragraph>()
+  for at, paragraph in @paragraphs {
+    share = Words.of(copy shares[at]) else continue
+    var restored = copy paragraph
+    if share != restored.words { restored.rewrite(share) }
+    staying.push(restored)
+  }
+
+  @paragraphs = staying
 }
 
 pub type Pairing {
@@ -278,6 +298,19 @@ pub fn Pairing.reorder(edit self, language: Language, from: Size, before: Size) 
 
   if before == from or before == from + 1 { return }
   @change_words(language, side => lists.move_before(edit side.paragraphs, from, before))
+}
+
+// Gives a changed side's paragraphs their confirmed words again.
+pub fn Pairing.put_back(edit self, language: Language) {
+  require not @side(language).is_empty() and @side(language).confirmed != @side(language).present()
+
+  // A rewrite takes time for each word and each comment, so the sizes are checked first.
+  shares = @side(language).shares()
+  if shares.any(share => words.spell(share).size > limits.max_paragraph_bytes) {
+    fail Refusal.too_large
+  }
+
+  @change_words(language, side => side.put_back(shares))
 }
 
 // A comment isn't a change, so it leaves the versions as they are.

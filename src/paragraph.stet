@@ -210,3 +210,17 @@ pub spec fn has_joined(before: [Paragraph], after: [Paragraph], at: Int) -> Bool
   lists.differ_only_at(before, after, at, old_count: 2, count: 1)
     and after[at].is_join_of(before[at], before[at + 1])
 }
+
+// The comments on these paragraphs that are now on other words, or whose paragraph has gone.
+pub fn displaced_comments(before: [Paragraph], after: [Paragraph]) -> Set<CommentId> {
+  var found = Set<CommentId>()
+  for was in before {
+    if after.first_where(each => each.id == was.id) is some(now) {
+      found.add_all(now.comments_on_other_words(was))
+    } else {
+      found.extend(was.comments.keys())
+    }
+  }
+
+  found
+}

@@ -12,6 +12,8 @@ pub table Refusal    | status: u16 | message: Literal {
   half_is_one_sided  | 422         | "each half needs a paragraph in both languages"
   not_adjacent       | 409         | "the second doesn't come straight after the first"
   one_sided          | 409         | "the pairing has no paragraph in one of the languages"
+  nothing_confirmed  | 409         | "that side has no confirmed words to put back"
+  too_large          | 422         | "a paragraph would have too many bytes"
   blocked            | 409         | "the notice's blockers have to be cleared first"
   already_published  | 409         | "that revision has been published"
 }
