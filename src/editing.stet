@@ -20,6 +20,9 @@ pub fn add_routes(edit router: http.Router<Text>) {
   router.change("POST /notices/:notice_id/paragraphs/:id/join", join)
   router.change("POST /notices/:notice_id/paragraphs/:id/move", move)
   router.change("POST /notices/:notice_id/pairings/:id/move", move_pairing)
+  router.with(limits.for_comparing(), slow => {
+    slow.change("POST /notices/:notice_id/pairings/:id/restore", restore)
+  })
 }
 
 // Where a paragraph is after a change, and the version to send with the next one.
@@ -100,4 +103,10 @@ data PairingMove is Json { before: PairingId? = none }
 
 fn move_pairing(_: Editor, edit tx: Tx, notice_id: Int, id: PairingId, sent: PairingMove) {
   store.change(edit tx, notice_id, notice => notice.move_pairing(id, sent.before))
+}
+
+data Restoration is Json { version: Int }
+
+fn restore(editor: Editor, edit tx: Tx, notice_id: Int, id: PairingId, sent: Restoration) {
+  store.change(edit tx, notice_id, notice => notice.put_back(editor.language, id, sent.version))
 }

@@ -847,6 +847,155 @@ test "a saved side's confirmed words start as its present ones, unless the other
   )
 }
 
+// ## Restoring
+
+fn restore(client: TestClient, seen: PairingView) -> Reply {
+  body = json.object().put("version", seen.version).finish()
+  client.post("/notices/1/pairings/{seen.id}/restore", body)
+}
+
+fn Team.restore_first(self, language: Language) -> Reply {
+  restore(@editor(language), @view().pairings[0])
+}
+
+// A team whose notice has one confirmed pairing, with two English paragraphs.
+fn Team.with_two_to_one(first: Str, second: Str, french: Str) -> Team {
+  team = Team()
+  pairing = add(team.french, french).int_at("pairing_id")
+  for text in [first, second] { _ = add(team.english, text, pairing) }
+  expect confirm(team.reviser, team.view().pairings[0]).status() == 204
+  team
+}
+
+const apply_in_english: Str = "Apply within 30 days."
+const apply_in_french: Str = "Demandez dans les 30 jours."
+
+test "a restore puts the confirmed words back, and still waits for a reviser" {
+  with_server(() => {
+    team = Team.with_translated([(apply_in_english, apply_in_french)])
+    team.reword(:en, apply_in_english, "Apply within 45 days.")
+    rewritten = team.paragraph("Apply within 45 days.")
+    expect team.restore_first(:en).status() == 204
+
+    (shown, restored) = (team.view(), team.paragraph(apply_in_english))
+    row = shown.pairings[0]
+    expect restored.id == rewritten.id and restored.version > rewritten.version
+    expect row.en.changes.is_empty() and row.fr.changes.is_empty()
+    expect row.status == :french_out_of_date and team.publish().text_at("code") == "blocked"
+    expect team.restore_first(:en).status() == 204 and team.view() == shown
+  })
+}
+
+test "a restore leaves the other language's changes" {
+  with_server(() => {
+    team = Team.with_translated([(apply_in_english, apply_in_french)])
+    team.reword(:en, apply_in_english, "Apply within 45 days.")
+    team.reword(:fr, apply_in_french, "Demandez dans les 45 jours.")
+    expect team.restore_first(:fr).status() == 204
+    expect team.sketch() == "Apply within 45 days.*|{apply_in_french}*"
+
+    row = team.view().pairings[0]
+    expect row.status == :both_rewritten and runs_of(row.fr) == ""
+    expect runs_of(row.en) == "kept <Apply within>, removed <30>, added <45>, kept <days.>"
+  })
+}
+
+test "an added paragraph is shown as a whole sentence, and goes in a restore" {
+  with_server(() => {
+    (fee, refusal, permit) =
+      ("The fee is $40.", "The Minister may refuse.", "The permit lasts one year.")
+    team = Team.with_two_to_one(fee, refusal, "Droits de 40 $. Refus possible.")
+    confirmed = team.view().pairings[0].en.paragraphs
+    body = json.object().put("text", permit).put("before", confirmed[1].id).finish()
+    expect team.english.post("/notices/1/paragraphs", body).status() == 201
+    expect runs_of(team.view().pairings[0].en) == "kept <{fee}>, added <{permit}>, kept <{refusal}>"
+    for text in [fee, "<ins>{permit}</ins>", refusal] { expect team.page().contains(">{text}</p>") }
+
+    expect team.restore_first(:en).status() == 204
+    expect team.view().pairings[0].en.paragraphs == confirmed
+  })
+}
+
+test "a removed paragraph is shown as a whole sentence, and comes back in its neighbor" {
+  with_server(() => {
+    team = Team.with_two_to_one(closed, "The ferry runs.", "Route fermée. Le traversier circule.")
+    second = team.paragraph("The ferry runs.")
+    _ = remove(team.english, team.paragraph(closed))
+    expect runs_of(team.view().pairings[0].en) == "removed <{closed}>, kept <The ferry runs.>"
+    expect team.page().contains("><del>{closed}</del> The ferry runs.</p>")
+
+    expect team.restore_first(:en).status() == 204
+    [only] = team.view().pairings[0].en.paragraphs else panic("there should be one paragraph")
+    expect only.id == second.id and only.text == "The road is closed. The ferry runs."
+  })
+}
+
+test "a side with no paragraphs is restored to a new one" {
+  with_server(() => {
+    team = Team.with_translated([("Call us.", "Appelez-nous.")])
+    removed = team.paragraph("Appelez-nous.")
+    _ = remove(team.french, removed)
+    expect team.restore_first(:fr).status() == 204 and team.sketch() == "Call us.*|Appelez-nous."
+    expect team.paragraph("Appelez-nous.").id != removed.id
+    expect team.view().pairings[0].status == :english_out_of_date
+  })
+}
+
+test "a restore needs confirmed words, the present version and an editor" {
+  with_server(() => {
+    team = Team()
+    _ = add(team.french, "Appelez-nous.", add(team.english, "Call us.").int_at("pairing_id"))
+    too_soon = team.restore_first(:en)
+    expect too_soon.status() == 409 and too_soon.text_at("code") == "nothing_confirmed"
+
+    _ = confirm(team.reviser, team.view().pairings[0])
+    seen = team.view().pairings[0]
+    team.reword(:en, "Call us.", "Write to us.")
+    too_late = restore(team.english, seen)
+    expect too_late.status() == 409 and too_late.text_at("code") == "changed_since_read"
+    for other in [team.reviser, admin()] {
+      expect restore(other, team.view().pairings[0]).status() == 403
+    }
+
+    expect team.sketch() == "Write to us.|Appelez-nous.*"
+  })
+}
+
+test "a restore that would make a paragraph too large changes nothing" {
+  with_server(() => {
+    team = Team.with_two_to_one("a".repeat(15_000), "b".repeat(15_000), "Annexe.")
+    _ = remove(team.english, team.paragraph("b".repeat(15_000)))
+    before = team.view()
+    refused = team.restore_first(:en)
+    expect refused.status() == 422 and refused.text_at("code") == "too_large"
+    expect team.view() == before
+
+    // Nor can all of the words come back in a new paragraph.
+    _ = remove(team.english, team.paragraph("a".repeat(15_000)))
+    emptied = team.view()
+    expect team.restore_first(:en).text_at("code") == "too_large" and team.view() == emptied
+  })
+}
+
+test "a restore never undoes a rewrite or a confirmation that races it" {
+  with_server(() => {
+    team = Team.with_confirmed(["A"])
+    team.reword(:en, "A", "Y")
+    (row, seen) = (team.view().pairings[0], team.paragraph("Y"))
+    statuses = simulate(only: [], () => tasks.map_index(3, i => match i {
+      0 => restore(team.english, row).status()
+      1 => rewrite(team.english, seen, "Z").status()
+      else => confirm(team.reviser, row).status()
+    }))
+
+    // The rewrite is at the paragraph's version, which a confirmation doesn't raise.
+    outcome = (statuses, team.sketch(), team.view().pairings[0].en.confirmed_text)
+    expect outcome == ([204, 409, 409], "A|a*", "A")
+      or outcome == ([409, 200, 409], "Z|a*", "A")
+      or outcome == ([409, 200, 204], "Z|a*", "Y")
+  })
+}
+
 // ## Publishing
 
 fn publish(client: TestClient, revision: Int) -> Reply {
@@ -1385,6 +1534,8 @@ fn changes_by(
     (french, "DELETE", "paragraphs/6?version=1", ""),
     (reviser, "POST", "pairings/2/confirm", `{"version":9}`),
     (reviser, "POST", "publish", `{"revision":12}`),
+    (french, "PUT", "paragraphs/3", `{"version":2,"text":"z"}`),
+    (french, "POST", "pairings/2/restore", `{"version":11}`),
     (english, "POST", "paragraphs", `{"text":"Z","before":1}`),
   ]
 }
