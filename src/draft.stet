@@ -467,6 +467,7 @@ pub fn Draft.put_back(edit self, language: Language, id: PairingId, version: Int
   before = copy @pairings[at].side(language)
   confirmed = Words.of(copy before.confirmed) else fail Refusal.nothing_confirmed
   if before.present() == confirmed { return }
+  if words.is_blank(confirmed) { fail Refusal.nothing_confirmed }
   if before.is_empty() {
     only = Paragraph { id: ParagraphId(@new_id()), words: confirmed }
     @put(language, :inside(at, 0), only)

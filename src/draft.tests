@@ -398,6 +398,30 @@ test "a restore flags the comments on the words that it takes away, and keeps th
 
 fn could_be_added(written: [Text]) -> Bool { words.parse(words.spell(written)) is not none }
 
+test "a restore gives words that can't be seen to a paragraph that has something to read" {
+  expect after_restoring("A \u{a0} B", "A,\u{a0} X,B") == "1:A \u{a0},3:B"
+  expect after_restoring("\u{200b} A \u{a0}", "X \u{200b},A,Y,Z \u{a0}") == "2:\u{200b} A \u{a0}"
+}
+
+test "a restore leaves an older draft's blank paragraph as it is" {
+  var notice = drawn("A|a")
+  _ = notice.add(:en, Words(["\u{a0}"]), notice.place(beside: "a"))
+  notice.confirm(notice.pairings[0].id, notice.pairings[0].version)
+  notice.reword(:en, "A", "Z")
+  notice.put_back_first(:en)
+  expect sketch_of(notice) == "A,\u{a0}|a*"
+}
+
+test "a side isn't restored if a division has left it no confirmed word that can be read" {
+  var notice = drawn("A \u{a0}|a,b")
+  notice.reword(:en, "A \u{a0}", "A \u{a0} X")
+  _ = notice.split(:en, id_of(notice, "A \u{a0} X"), 2, 1)
+  id = notice.divide(notice.pairings[0].id, notice.pairings[0].version, 1, 1)
+  if each(false, true) { notice.remove(:en, id_of(notice, "\u{a0} X"), 1) }
+  expect notice.confirmed() == "A|a / \u{a0}|b"
+  expect notice.put_back(:en, id, notice.pairings[1].version) fails :nothing_confirmed
+}
+
 test "no edit leaves a paragraph that couldn't have been added" (seed: u64) {
   var author = Author(seed)
   var notice = drawn("\u{a0} A \u{200b} B|a \u{202f} \u{ad} / C \u{feff}|\u{3000} c \u{a0} d")

@@ -126,7 +126,19 @@ fn Side.split_off(edit self, at: Size) -> Side {
 
 // The confirmed words that each paragraph would have after a restore. One with none would go.
 fn Side.shares(self) -> List<List<Text>> {
-  changes.shares(@confirmed, @present(), @paragraphs.map(paragraph => paragraph.words.size))
+  own = changes.shares(@confirmed, @present(), @paragraphs.map(paragraph => paragraph.words.size))
+
+  // So would one that's left with nothing to read. Its words go to the paragraph before it, or else
+  // to the first that stays. An older draft may have a blank one, which stays if it's unchanged.
+  stays = List.filled_by(own.size, at => not words.is_blank(own[at]) or own[at] == @paragraphs[at].words)
+  var host = stays.find(true) else panic("some confirmed word can be read")
+  var shares = List.filled(own.size, List<Text>())
+  for at, share in own {
+    if stays[at] { host = at }
+    shares[host].extend(share)
+  }
+
+  shares
 }
 
 fn Side.put_back(edit self, shares: [List<Text>]) {
@@ -303,6 +315,7 @@ pub fn Pairing.reorder(edit self, language: Language, from: Size, before: Size) 
 // Gives a changed side's paragraphs their confirmed words again.
 pub fn Pairing.put_back(edit self, language: Language) {
   require not @side(language).is_empty() and @side(language).confirmed != @side(language).present()
+  require not words.is_blank(@side(language).confirmed)
 
   // A rewrite takes time for each word and each comment, so the sizes are checked first.
   shares = @side(language).shares()
