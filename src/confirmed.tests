@@ -50,7 +50,7 @@ fn expected(before: Draft, step: Edit, after: Draft, language: Language) -> List
       kept[PairingId(after.last_id)] = shares[count..].flat_map(share => copy share)
     }
     :add(_, _, _) | :rewrite(_, _, _) | :remove(_, _) | :split(_, _, _) => {}
-    :comment(_, _, _) | :move_pairing(_, _) => {}
+    :comment(_, _, _) | :move_pairing(_, _) | :put_back(_, _, _) => {}
   }
 
   after.pairings.map(each => copy (kept.get(each.id) else []))
@@ -72,6 +72,51 @@ test "each side's confirmed words follow it through any edits" (seed: u64) {
     for language in Language.all {
       expect notice.pairings.map(each => copy each.side(language).confirmed)
         == expected(before, step, notice, language)
+    }
+  }
+}
+
+// Each paragraph's id, version and words after a restore, from the words that go with its own.
+fn restored_paragraphs(side: Side, new_id: Int) -> List<(Int, Int, List<Text>)> {
+  if side.paragraphs.is_empty() { return [(new_id, 1, side.confirmed)] }
+  var shares = shares_of(side), restored = List<(Int, Int, List<Text>)>()
+  for each in side.paragraphs {
+    own = shares[..each.words.size].flat_map(share => copy share)
+    shares.remove_range(0, each.words.size)
+    version = if own == each.words { each.version } else { each.version + 1 }
+    if not own.is_empty() { restored.push((Int(each.id), version, own)) }
+  }
+
+  restored
+}
+
+fn check_restoring(before: Draft, at: Size, language: Language) {
+  var after = copy before
+  (was, side) = (before.pairings[at], before.pairings[at].side(language))
+  if side.confirmed.is_empty() {
+    expect after.put_back(language, was.id, was.version) fails :nothing_confirmed
+    return
+  }
+
+  after.put_back(language, was.id, was.version)
+  now = after.pairings[at]
+  expect now.side(language).paragraphs
+      .map(each => (Int(each.id), each.version, copy each.words[..]))
+    == restored_paragraphs(side, before.last_id + 1)
+  expect words_of(now.side(language)) == side.confirmed
+  expect words_of(now.side(language.other())) == words_of(was.side(language.other()))
+  expect now.is_confirmed() == was.is_confirmed()
+  expect (after == before) == (words_of(side) == side.confirmed)
+}
+
+test "after any edits, each paragraph of any side gets back the words that go with its own" (
+  seed: u64,
+) {
+  var author = Author(seed), notice = Draft.empty()
+  for _ in 0..6 {
+    for _ in 0..20 { _ = author.next_edit(notice).apply(edit notice) }
+    for at in 0..notice.pairings.size {
+      for language in Language.all { check_restoring(notice, at, language) }
     }
   }
 }

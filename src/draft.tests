@@ -394,6 +394,16 @@ test "a restore flags the comments on the words that it takes away, and keeps th
   expect notice.flagged == Set.of([on_replaced, on_gone])
 }
 
+test "a restore that reorders a comment's words treats it as retyping them would" {
+  var notice = drawn("A B C D|a")
+  notice.reword(:en, "A B C D", "D X C")
+  (comment, _) = notice.comment(id_of(notice, "D X C"), 2, 0, none)
+  var retyped = copy notice
+  retyped.reword(:en, "D X C", "A B C D")
+  notice.put_back_first(:en)
+  expect notice == retyped and notice.flagged.has(comment)
+}
+
 // ## Blank paragraphs
 
 fn could_be_added(written: [Text]) -> Bool { words.parse(words.spell(written)) is not none }

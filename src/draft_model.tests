@@ -3,7 +3,7 @@
 import ./draft { Draft, Place }
 import ./edits { Author, Edit, listed }
 import ./language { Language }
-import ./pairing { Pairing }
+import ./pairing { Pairing, PairingId }
 import ./paragraph { CommentId, Paragraph, ParagraphId }
 
 data Plain { id: ParagraphId, words: List<Text> }
@@ -105,11 +105,54 @@ fn Model.apply(edit self, edit notice: Draft, step: Edit) {
         if each.id == id { @approved.push_unique(passage_of(each)) }
       }
     }
+    :put_back(language, id, _) => @put_back(before, notice, language, id)
     :merge(_, _) => {}
     :divide(id, _, _, _) => if before.pairings.any(each => each.id == id and each.is_confirmed()) {
       for half in notice.pairings {
         if half.id == id or Int(half.id) == new_id { @approved.push_unique(passage_of(half)) }
       }
+    }
+  }
+}
+
+// The side's paragraphs give way to ones that spell its confirmed words. confirmed.tests checks
+// which paragraph has which.
+fn Model.put_back(edit self, before: Draft, notice: Draft, language: Language, id: PairingId) {
+  at = before.pairings.find_where(each => each.id == id) else panic("no such pairing")
+  (was, now) = (before.pairings[at].side(language), notice.pairings[at].side(language))
+  expect now.paragraphs.flat_map(each => copy each.words) == was.confirmed
+
+  end = @position_of_place(before, language, Place { pairing: id })
+  restored = now.paragraphs.map(each => Plain { id: each.id, words: each.words })
+  @sides[language] =
+    @sides[language][..end - was.paragraphs.size] + restored + @sides[language][end..]
+
+  var stayed = List<Text>()
+  for each in was.paragraphs {
+    other = now.paragraphs.first_where(other => other.id == each.id) else {
+      for comment, _ in each.comments { @flagged.add(comment) }
+      continue
+    }
+
+    common = each.words.filter(word => other.words.has(word))
+    is_reordered = common != other.words.filter(word => each.words.has(word))
+    stayed.extend(common)
+    for comment, _ in each.comments {
+      if words_under(comment, other) == words_under(comment, each) { continue }
+      @flagged.add(comment)
+
+      // As in any rewrite, one whose words were both moved and changed may not keep them all.
+      if is_reordered {
+        @commented.retain(((on, word)) => on != comment or not common.has(word))
+      }
+    }
+  }
+
+  // A comment doesn't return to a word that it had lost, or follow one to another paragraph.
+  for (comment, word) in copy @commented {
+    if was.confirmed.has(word) and not stayed.has(word) {
+      expect @flagged.has(comment)
+      @commented.retain(each => each != (comment, word))
     }
   }
 }

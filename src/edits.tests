@@ -17,6 +17,7 @@ pub type Edit =
   | move(language: Language, target: Paragraph, place: Place)
   | comment(target: Paragraph, start: Size, end: Size?)
   | move_pairing(id: PairingId, before: PairingId?)
+  | put_back(language: Language, id: PairingId, version: Int)
   | confirm(id: PairingId, version: Int)
   | merge(id: PairingId, next: PairingId)
   | divide(id: PairingId, version: Int, en: Size, fr: Size)
@@ -33,6 +34,7 @@ pub fn Edit.apply(self, edit to: Draft) -> Int? {
     :move(language, target, place) => to.move(language, target.id, target.version, place)
     :comment(target, start, end) => return Int(to.comment(target.id, target.version, start, end).0)
     :move_pairing(id, before) => to.move_pairing(id, before)
+    :put_back(language, id, version) => to.put_back(language, id, version)
     :confirm(id, version) => to.confirm(id, version)
     :merge(id, next) => to.merge(id, next)
     :divide(id, version, en, fr) => return Int(to.divide(id, version, en, fr))
@@ -52,10 +54,11 @@ pub fn Author.new(seed: u64) -> Author { Author { rng: random.new(seed) } }
 pub fn Author.next_edit(edit self, notice: Draft) -> Edit {
   loop {
     language = Language.all[@rng.below(2)]
-    chosen = match @rng.below(14) {
+    chosen = match @rng.below(15) {
       0..=2 =>
         some(Edit.add(language, Words(@new_words(1 + @rng.below(4))), @any_place(notice, language)))
       3..=6 => @pairing_edit(notice)
+      7 => @restoration(notice, language)
       else => @paragraph_edit(notice, language)
     }
 
@@ -118,4 +121,19 @@ fn Author.pairing_edit(edit self, notice: Draft) -> Edit? {
       :divide(target.id, target.version, 1 + @rng.below(en - 1), 1 + @rng.below(fr - 1))
     else => if min(en, fr) > 0 { :confirm(target.id, target.version) } else { none }
   }
+}
+
+// The words of a paragraph that has moved away would come back as a second copy, so only
+// confirmed.tests restores those.
+fn Author.restoration(edit self, notice: Draft, language: Language) -> Edit? {
+  target = try @rng.choice(notice.pairings.filter(each => {
+    confirmed = each.side(language).confirmed
+    elsewhere = notice.pairings
+      .filter(other => other.id != each.id)
+      .flat_map(other => other.side(language).present())
+    not words.is_blank(confirmed)
+      and Set.of(confirmed + elsewhere).size == confirmed.size + elsewhere.size
+  }))
+
+  :put_back(language, target.id, target.version)
 }

@@ -1410,6 +1410,8 @@ fn Team.send(self, step: Edit) -> Reply {
     :comment(target, first, end) => comment(@reviser, as_seen(target), first, end)
     :move_pairing(id, before) =>
       @french.post("{pairings}/{id}/move", json.object().put("before", before).finish())
+    :put_back(language, id, version) => @editor(language)
+      .post("{pairings}/{id}/restore", json.object().put("version", version).finish())
     :confirm(id, version) =>
       @reviser.post("{pairings}/{id}/confirm", json.object().put("version", version).finish())
     :merge(id, next) =>

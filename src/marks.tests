@@ -17,7 +17,8 @@ fn written_language(step: Edit) -> Language? {
     :add(language, _, _)
       | :rewrite(language, _, _)
       | :remove(language, _)
-      | :move(language, _, _) => language
+      | :move(language, _, _)
+      | :put_back(language, _, _) => language
     :split(_, _, _) | :join(_, _, _) | :comment(_, _, _) | :move_pairing(_, _) => none
     :confirm(_, _) | :merge(_, _) | :divide(_, _, _, _) => none
   }
@@ -53,8 +54,11 @@ fn check_side(before: Draft, step: Edit, now: Pairing, language: Language) {
   earlier = edits.listed(before, language)
 
   for shown in side.paragraphs {
+    // A restore rewrites a paragraph, so it doesn't take on the mark of one that had its new words.
     was_stale = earlier.any(each => {
-      each.is_out_of_date and (each.id == shown.id or each.words.any(word => shown.words.has(word)))
+      has_its_words =
+        step is not :put_back(_, _, _) and each.words.any(word => shown.words.has(word))
+      each.is_out_of_date and (each.id == shown.id or has_its_words)
     })
 
     // Nobody has matched a newcomer to the words that its side is already behind on.

@@ -130,7 +130,8 @@ fn Side.shares(self) -> List<List<Text>> {
 
   // So would one that's left with nothing to read. Its words go to the paragraph before it, or else
   // to the first that stays. An older draft may have a blank one, which stays if it's unchanged.
-  stays = List.filled_by(own.size, at => not words.is_blank(own[at]) or own[at] == @paragraphs[at].words)
+  stays =
+    List.filled_by(own.size, at => not words.is_blank(own[at]) or own[at] == @paragraphs[at].words)
   var host = stays.find(true) else panic("some confirmed word can be read")
   var shares = List.filled(own.size, List<Text>())
   for at, share in own {
