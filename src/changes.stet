@@ -27,10 +27,17 @@ pub spec fn is_tidy(runs: [Run]) -> Bool {
   }
 }
 
+pub spec fn kept_count(runs: [Run]) -> Int {
+  runs.sum(run => if run.kind == :kept { run.words.size } else { 0 })
+}
+
 pub fn between(confirmed: [Text], present: [Text]) -> List<Run> {
   claim result.is_empty() == (confirmed == present) and is_tidy(result)
   claim result.is_empty()
     or (words_except(result, :added) == confirmed and words_except(result, :removed) == present)
+
+  // Lining the runs up with sentences keeps as many words as the comparison did.
+  claim result.is_empty() or kept_count(result) == most_kept(confirmed, present).was_at.size
 
   if confirmed == present { return [] }
   var kept = most_kept(confirmed, present)
@@ -86,10 +93,17 @@ fn most_kept(confirmed: [Text], present: [Text]) -> Kept {
 // Moves each run that only removes words, or only adds them, to the first place where it finishes a
 // sentence. `most_kept` leaves each as late as it can be, so only earlier places have to be tried.
 fn Kept.line_up(edit self, confirmed: [Text], present: [Text]) {
+  proved require @is_in(confirmed, present)
+  claim @is_in(confirmed, present) and @was_at.size == (old @was_at).size
+
   for last_place in 1..=@was_at.size {
+    invariant @is_in(confirmed, present) and @was_at.size == (old @was_at).size
+
     // A run that moves may meet another of its kind, and the two may then move on as one.
     var place = last_place
     loop {
+      invariant @is_in(confirmed, present) and @was_at.size == (old @was_at).size
+
       removed = skipped_after(place, @was_at, confirmed)
       added = skipped_after(place, @is_at, present)
       if (removed > 0) == (added > 0) { break }
@@ -113,9 +127,16 @@ fn skipped_after(count: Size, positions: [Size], words: [Text]) -> Size {
 // A run's place is the number of kept words before it. It can pass the last of those if it ends
 // with the same word, which is then kept instead. Returns its new place.
 fn move_run(place: Size, edit positions: List<Size>, words: [Text]) -> Size {
+  proved require rise_within(positions, words)
+  claim rise_within(positions, words) and positions.size == (old positions).size
+  claim every at in 0..positions.size { words[positions[at]] == words[(old positions)[at]] }
+
   (start, size) = (after_first(place, positions), skipped_after(place, positions, words))
   var best = place
   for earlier in reverse 0..place {
+    invariant earlier <= best <= place
+    invariant every at in earlier..place { words[positions[at]] == words[positions[at] + size] }
+
     passed = positions[earlier]
     if passed != start - (place - earlier) or words[passed] != words[passed + size] { break }
     if sentences.ends_at(words, passed + size) { best = earlier }
@@ -129,15 +150,31 @@ fn runs_around(kept: Kept, confirmed: [Text], present: [Text]) -> List<Run> {
   from confirmed, present
   proved require kept.is_in(confirmed, present)
   claim words_except(result, :added) == confirmed and words_except(result, :removed) == present
-  claim is_tidy(result)
+  claim is_tidy(result) and kept_count(result) == kept.was_at.size
 
   var runs = List<Run>(), done: Size = 0, confirmed_done: Size = 0, present_done: Size = 0
   while done < kept.was_at.size {
+    invariant done <= kept.was_at.size and kept_count(runs) == done and is_tidy(runs)
+    invariant confirmed_done == after_first(done, kept.was_at)
+    invariant present_done == after_first(done, kept.is_at)
+    invariant words_except(runs, :added) == confirmed[..confirmed_done]
+    invariant words_except(runs, :removed) == present[..present_done]
+
+    // The last run was kept, and can't be made any longer.
+    invariant runs.is_empty()
+      or (runs[runs.size - 1].kind == :kept
+        and (done == kept.was_at.size
+          or kept.was_at[done] != confirmed_done
+          or kept.is_at[done] != present_done))
+
     (was_at, is_at, count) = (kept.was_at[done], kept.is_at[done], kept.run_size(done))
     runs.append(
       replacement(confirmed[confirmed_done..was_at], present[present_done..is_at], present_done)
     )
 
+    prove words_except(runs, :added) == confirmed[..was_at]  // The runs now reach the kept words,
+    prove words_except(runs, :removed) == present[..is_at]   // in both texts.
+    prove confirmed[was_at..was_at + count] == present[is_at..is_at + count]
     runs.push(Run { kind: :kept, words: present[is_at..is_at + count], at: is_at })
     done += count
     confirmed_done = was_at + count
