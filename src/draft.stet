@@ -5,7 +5,7 @@ part draft_lemmas
 import ./language { Language }
 import ./lists
 import ./pairing { Pairing, PairingId }
-import ./paragraph { CommentId, Paragraph, ParagraphId, has_joined, has_split }
+import ./paragraph { CommentId, Paragraph, ParagraphId, are_rewrites_of, has_joined, has_split }
 import ./refusal { Refusal }
 import ./spans { Span }
 import ./words { Words }
@@ -462,21 +462,65 @@ fn Draft.drop_empty_pairings(edit self) {
 
 // Restores one side's confirmed words. `version` is the pairing's, as the editor read it.
 pub fn Draft.put_back(edit self, language: Language, id: PairingId, version: Int) {
+  claim if fails { identical(self, old self) }
+  claim if (old self).find_pairing(id) returns at and (old @pairings)[at].version == version {
+    succeeds
+      or fails Refusal.too_large
+      or (fails Refusal.nothing_confirmed
+        and words.is_blank((old @pairings)[at].side(language).confirmed))
+  } else {
+    fails
+  }
+
+  // The side has exactly its confirmed words, and the other language's words are as they were.
+  claim if succeeds and (old self).find_pairing(id) returns at {
+    lists.differ_only_at(old @pairings, @pairings, at, old_count: 1, count: 1)
+      and @pairings[at].has_restored((old @pairings)[at], language)
+      and not @pairings[at].side(language).is_empty()
+  }
+
+  // Other words mark their counterparts. The same words change nothing.
+  claim if succeeds and (old self).find_pairing(id) returns at {
+    (was, now) = ((old @pairings)[at].side(language), @pairings[at].side(language))
+    if was.words() == was.confirmed {
+      identical(self, old self)
+    } else {
+      @pairings[at].has_stale_counterparts(language)
+        and if was.is_empty() {
+          now.paragraphs.size == 1
+        } else {
+          are_rewrites_of(now.paragraphs, was.paragraphs)
+        }
+    }
+  }
+
+  // A comment that's put on other words, or whose paragraph goes, says so. No other is flagged.
+  claim if succeeds and (old self).find_pairing(id) returns at {
+    (was, now) = ((old @pairings)[at].side(language), @pairings[at].side(language))
+    was.words() == was.confirmed or every comment: CommentId {
+      @flagged.has(comment)
+        == ((old @flagged).has(comment)
+          or any each in was.paragraphs { each.displaces(comment, now.paragraphs) })
+    }
+  }
+
   at = @find_pairing(id)
   if version != @pairings[at].version { fail Refusal.changed_since_read }
   before = copy @pairings[at].side(language)
-  confirmed = Words.of(copy before.confirmed) else fail Refusal.nothing_confirmed
-  if before.present() == confirmed { return }
-  if words.is_blank(confirmed) { fail Refusal.nothing_confirmed }
+  if not before.confirmed.is_empty() and before.present() == before.confirmed { return }
+  if words.is_blank(before.confirmed) { fail Refusal.nothing_confirmed }
   if before.is_empty() {
-    only = Paragraph { id: ParagraphId(@new_id()), words: confirmed }
-    @put(language, :inside(at, 0), only)
+    only = Paragraph { id: ParagraphId(@new_id()), words: Words(copy before.confirmed) }
+    @pairings[at].insert(language, 0, only)
+    proof side_change_keeps_track(old @pairings, old @last_id, @pairings, @last_id, at, language)
     return
   }
 
   @pairings[at].put_back(language)
   after = @pairings[at].side(language)
   @flagged.add_all(paragraph.displaced_comments(before.paragraphs, after.paragraphs))
+  proof rewrites_keep_track(before.paragraphs, after.paragraphs)
+  proof side_change_keeps_track(old @pairings, @last_id, @pairings, @last_id, at, language)
 }
 
 // `version` is the pairing's, as the reviser read it.

@@ -371,3 +371,88 @@ proof fn local_change_keeps_track(
   (start, end) = (contents_in(before[..at], language), contents_in(before[at + 1..], language))
   local_change_in_list(before, last_before, after, last_after, language, start.size + spot.index)
 }
+
+proof fn rewrites_keep_track(before: [Paragraph], after: [Paragraph]) {
+  require are_rewrites_of(after, before)
+  claim every now in after {
+    any was in before { now.follows(was) }
+  }
+
+  claim after.all_distinct(each => each.id) or not before.all_distinct(each => each.id)
+  decreases before.size
+
+  if after.is_empty() { return }
+  earlier = before[..before.size - 1]
+  if are_rewrites_of(after, earlier) {
+    rewrites_keep_track(earlier, after)
+  } else {
+    rewrites_keep_track(earlier, after[..after.size - 1])
+  }
+}
+
+// Whether each paragraph is a later state of one that was there or has a new id, and none is
+// repeated.
+spec fn keeps_track(
+  before: [Paragraph],
+  last_before: Int,
+  after: [Paragraph],
+  last_after: Int,
+) -> Bool {
+  last_before <= last_after
+    and (after.all_distinct(each => each.id) or not before.all_distinct(each => each.id))
+    and every now in after {
+      last_before < Int(now.id) <= last_after or any was in before { now.follows(was) }
+    }
+}
+
+proof fn keeps_track_within(
+  start: [Paragraph],
+  before: [Paragraph],
+  last_before: Int,
+  after: [Paragraph],
+  last_after: Int,
+  end: [Paragraph],
+) {
+  require keeps_track(before, last_before, after, last_after)
+  claim paragraphs_follow(start + before + end, start + after + end, last_before)
+  claim if (start + before + end).all_distinct(each => each.id)
+      and every each in start + before + end { Int(each.id) <= last_before } {
+    (start + after + end).all_distinct(each => each.id)
+      and every each in start + after + end { Int(each.id) <= last_after }
+  }
+}
+
+proof fn side_change_keeps_track(
+  before: [Pairing],
+  last_before: Int,
+  after: [Pairing],
+  last_after: Int,
+  at: Int,
+  language: Language,
+) {
+  require lists.differ_only_at(before, after, at, old_count: 1, count: 1)
+  require identical(
+    after[at].side(language.other()).contents(),
+    before[at].side(language.other()).contents(),
+  )
+  require keeps_track(
+    before[at].side(language).contents(),
+    last_before,
+    after[at].side(language).contents(),
+    last_after,
+  )
+  claim keeps_track_of_paragraphs(before, last_before, after, last_after)
+
+  contents_around(before, at, :en)
+  contents_around(after, at, :en)
+  contents_around(before, at, :fr)
+  contents_around(after, at, :fr)
+  (was, now) = (before[at].side(language).contents(), after[at].side(language).contents())
+  (start, end) = (contents_in(before[..at], language), contents_in(before[at + 1..], language))
+  keeps_track_within(start, was, last_before, now, last_after, end)
+  if language == :en {
+    keeps_track_within(start, was, last_before, now, last_after, end + contents_in(before, :fr))
+  } else {
+    keeps_track_within(contents_in(before, :en) + start, was, last_before, now, last_after, end)
+  }
+}

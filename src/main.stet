@@ -16,6 +16,7 @@ import ./draft { Draft }
 import ./editing
 import ./limits
 import ./notices
+import ./paragraph { Paragraph }
 import ./publishing
 import ./revising
 import ./sessions
@@ -23,6 +24,11 @@ import ./words
 
 // A rewrite takes time for each word and each comment, so its size is checked before it's made.
 claim before Draft.rewrite(_, _, _, _, written) {
+  words.spell(written).size <= limits.max_paragraph_bytes
+}
+
+// So is each of those that a restore makes.
+claim before Paragraph.rewrite(_, written) {
   words.spell(written).size <= limits.max_paragraph_bytes
 }
 

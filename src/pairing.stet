@@ -6,7 +6,7 @@ import ./changes
 import ./language { Language }
 import ./limits
 import ./lists
-import ./paragraph { CommentId, Paragraph, ParagraphId, has_joined, has_split }
+import ./paragraph { CommentId, Paragraph, ParagraphId, are_rewrites_of, has_joined, has_split }
 import ./refusal { Refusal }
 import ./spans { Span }
 import ./words { Words }
@@ -126,6 +126,8 @@ fn Side.split_off(edit self, at: Size) -> Side {
 
 // The confirmed words that each paragraph would have after a restore. One with none would go.
 fn Side.shares(self) -> List<List<Text>> {
+  claim result.size == @paragraphs.size and result.flat_map(share => share) == @confirmed
+
   own = changes.shares(@confirmed, @present(), @paragraphs.map(paragraph => paragraph.words.size))
 
   // So would one that's left with nothing to read. Its words go to the paragraph before it, or else
@@ -135,6 +137,11 @@ fn Side.shares(self) -> List<List<Text>> {
   var host = stays.find(true) else panic("some confirmed word can be read")
   var shares = List.filled(own.size, List<Text>())
   for at, share in own {
+    invariant shares.size == own.size and host < own.size
+    invariant shares.flat_map(each => each) == own[..at].flat_map(each => each)
+    invariant every later in host + 1..own.size { shares[later].is_empty() }
+    invariant every earlier in at..host { not stays[earlier] }
+
     if stays[at] { host = at }
     shares[host].extend(share)
   }
@@ -144,6 +151,9 @@ fn Side.shares(self) -> List<List<Text>> {
 
 fn Side.put_back(edit self, shares: [List<Text>]) {
   require shares.size == @paragraphs.size
+  claim @words() == shares.flat_map(share => share)
+    and are_rewrites_of(@paragraphs, old @paragraphs)
+  claim @shows_its_marks() or not (old self).shows_its_marks()
 
   var staying = List<Paragraph>()
   for at, paragraph in @paragraphs {
@@ -313,10 +323,26 @@ pub fn Pairing.reorder(edit self, language: Language, from: Size, before: Size) 
   @change_words(language, side => lists.move_before(edit side.paragraphs, from, before))
 }
 
+// Whether one side has exactly its confirmed words, and needs a look if it did before. The other
+// has the same paragraphs.
+pub spec fn Pairing.has_restored(self, before: Pairing, language: Language) -> Bool {
+  @is_edit_of(before, language, @side(language).contents())
+    and @side(language).words() == before.side(language).confirmed
+    and @side(language).needs_look == before.side(language).needs_look
+}
+
 // Gives a changed side's paragraphs their confirmed words again.
 pub fn Pairing.put_back(edit self, language: Language) {
   require not @side(language).is_empty() and @side(language).confirmed != @side(language).present()
   require not words.is_blank(@side(language).confirmed)
+  claim if succeeds {
+    @has_restored(old self, language)
+      and @has_stale_counterparts(language)
+      and @version > old @version
+      and are_rewrites_of(@side(language).paragraphs, (old self).side(language).paragraphs)
+  } else {
+    fails Refusal.too_large and identical(self, old self)
+  }
 
   // A rewrite takes time for each word and each comment, so the sizes are checked first.
   shares = @side(language).shares()
