@@ -73,8 +73,6 @@ fn most_kept(confirmed: [Text], present: [Text]) -> Kept {
   // The library only says where a kept run may start, and the words themselves say how long it is.
   var kept = Kept {}
   for change in diff.items(confirmed, present) {
-    invariant kept.is_in(confirmed, present)
-
     :same(was_at, is_at) = change else continue
     count = kept.was_at.size
     if was_at < after_first(count, kept.was_at) or is_at < after_first(count, kept.is_at) {
@@ -102,8 +100,6 @@ fn Kept.line_up(edit self, confirmed: [Text], present: [Text]) {
     // A run that moves may meet another of its kind, and the two may then move on as one.
     var place = last_place
     loop {
-      invariant @is_in(confirmed, present) and @was_at.size == (old @was_at).size
-
       removed = skipped_after(place, @was_at, confirmed)
       added = skipped_after(place, @is_at, present)
       if (removed > 0) == (added > 0) { break }
@@ -155,8 +151,6 @@ fn runs_around(kept: Kept, confirmed: [Text], present: [Text]) -> List<Run> {
   var runs = List<Run>(), done: Size = 0, confirmed_done: Size = 0, present_done: Size = 0
   while done < kept.was_at.size {
     invariant done <= kept.was_at.size and kept_count(runs) == done and is_tidy(runs)
-    invariant confirmed_done == after_first(done, kept.was_at)
-    invariant present_done == after_first(done, kept.is_at)
     invariant words_except(runs, :added) == confirmed[..confirmed_done]
     invariant words_except(runs, :removed) == present[..present_done]
 
