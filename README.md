@@ -51,7 +51,21 @@ otherwise runs in reading order, such as `{"type":"removed","text":"30"}`, whose
 
 The runs keep as many words as possible, **as long as that leaves at most 500 words removed or added on
 that side.** Past that limit they may keep fewer, and still spell both texts exactly. A full notice that
-has changed all through opens in about 2 s, and may take 250 MB to do so.
+has changed all through opens or is restored in about 2 s, and may take 260 MB to do so.
+
+A run that only removes words, or only adds them, can sometimes sit earlier or later with as many words
+kept. It takes the first such place where it finishes at a sentence's end, if there is one. A sentence ends
+at `.`, `?`, `!` or `…`, after any closing quotes or brackets. That rule doesn't cover:
+- **A replacement,** which is a removed run with an added one right after it. If "The road is closed. The
+  old ferry runs." becomes "The new ferry runs.", what's struck through is "road is closed. The old".
+- **A run that can't reach a sentence's end** with the same words kept. It stays as late as it can be.
+- **Paragraph breaks and abbreviations.** A heading with no stop doesn't end a sentence, and "Mr." does.
+- **Which words are kept.** If a removed sentence shares words with its neighbors, it may be shown in pieces.
+
+A *restore* puts back the confirmed words of the editor's own side, and the pairing still waits for a
+reviser. Words go to the paragraph in which the page shows them. Paragraph breaks aren't confirmed, so a
+removed paragraph comes back as part of a neighbor. If that would pass a size limit, the restore gets 422
+`too_large` and changes nothing. NOTES.md has the details.
 
 Send the `version` of the paragraph or pairing, or the `revision` of the notice, that you read. If it
 has changed since, you get 409 `changed_since_read`. Words are separated by spaces and counted from 0.
@@ -77,6 +91,7 @@ A browser's sign-in opens only the routes that say *browser*, which lead to the 
 | Editor | `POST …/paragraphs/:id/join` | `version`, `next`, `next_version` | Joins it to the next, and merges their pairings |
 | Editor | `POST …/paragraphs/:id/move` | `version`, `before?`, `pairing?` | Moves it (see NOTES.md) |
 | Editor | `POST …/pairings/:id/move` | `before?` | Moves a pairing before another, or last |
+| Editor | `POST …/pairings/:id/restore` | `version` | Puts back the confirmed words of the editor's side. If it has none, that's 409 `nothing_confirmed` |
 | Reviser | `POST …/pairings/:id/confirm` | `version` | Confirms that its sides match |
 | Reviser | `POST …/pairings/:id/merge` | `next` | Merges it with the next |
 | Reviser | `POST …/pairings/:id/divide` | `version`, `en`, `fr` | Divides it after that many paragraphs in each language |
@@ -87,7 +102,7 @@ A browser's sign-in opens only the routes that say *browser*, which lead to the 
 
 A paragraph goes `before` another in its language, or else last. With `pairing`, that's within the
 pairing, which is how to add a translation. An error is `{"error": "…"}`, and has a `code` if it's
-one of those in src/refusal.stet, or `too_large`. A change to a notice can be retried safely under an
+one of those in src/refusal.stet. A change to a notice can be retried safely under an
 `Idempotency-Key` header.
 
 ## What's proved, and what's tested
@@ -107,7 +122,7 @@ are those of the rules in NOTES.md.
   of a divided pairing needs a look where the whole did.
 - **Changed words wait for a reviser (3).** Rewriting a paragraph with other words marks all of its
   counterparts, doesn't clear its own side, and touches no other pairing. After adding, rewriting,
-  removing or moving, any pairing that's confirmed was already there, exactly as it is. A
+  removing, moving or restoring, any pairing that's confirmed was already there, exactly as it is. A
   confirmation changes only the pairing that it names.
 - **Nothing stale is published (4).** An edition can be made exactly when the revision is the one
   that was read, there are pairings, and all are confirmed. No paragraph is then out of date, and no
@@ -117,14 +132,15 @@ are those of the rules in NOTES.md.
   change. A pairing's rises whenever its paragraphs, their words or their marks do, as in a split, a
   join or a confirmation that clears a mark. The revision rises with any of those, or a change of
   order. None of the three ever falls. A paragraph is rewritten, removed, split, joined, moved or
-  commented on, and a pairing is confirmed or divided, only at the version that was read.
+  commented on, and a pairing is confirmed, divided or restored, only at the version that was read.
 - **Comments stay with their text (6).** Through a split or a join, each word keeps its comments. A
-  rewritten paragraph keeps all of its comments. A move, a merge, a division or a confirmation
-  changes none, and a new comment is on just the words that were asked for.
+  rewritten paragraph keeps all of its comments, and so does one that stays in a restore. A move, a merge,
+  a division or a confirmation changes none, and a new comment is on just the words that were asked for.
 - **A comment that's put on other words is flagged (9).** A rewrite flags just the comments whose words
   in that paragraph, compared as text, aren't those that they were on before it. A removal flags just
-  the paragraph's comments. No other edit flags one, and no edit clears a flag. Saving the flag, and
-  showing it as `words_changed` and on the page, are only tested.
+  the paragraph's comments. A restore flags just those that it puts on other words, or whose paragraph
+  goes. No other edit flags one, and no edit clears a flag. Saving the flag, and showing it as
+  `words_changed` and on the page, are only tested.
 - **An editor changes only one language's words (7).** An edit that's made for one language is
   refused for a paragraph in the other, and leaves the words of the other's paragraphs as they were.
 - **No change is hidden or invented (10).** Comparing two lists of words gives no runs just if they're
@@ -134,15 +150,24 @@ are those of the rules in NOTES.md.
   Turning the runs into JSON and into the page is only tested.
 - **Only a confirmation confirms words (11).** It sets both sides' confirmed words to their present ones.
   After any other edit, no word is among a language's confirmed words more often than it was. Adding,
-  rewriting, splitting, joining, merging, dividing and commenting leave a language's confirmed words,
+  rewriting, splitting, joining, merging, dividing, restoring and commenting leave a language's confirmed words,
   read through the whole notice, exactly as they were. A side whose words aren't its confirmed ones
   always leaves the other needing a look, so a confirmed pairing's `changes` are empty.
+- **A restore gives a side exactly its confirmed words (12).** The other language's paragraphs keep their
+  words, and no other pairing changes. The paragraphs that stay keep their ids, order and marks, and a side
+  that had none gets one. The counterparts are marked, and the side needs a look if it did. A side with no
+  changes is left exactly as it is, and a refused restore changes nothing. Which paragraph gets which words
+  is only tested.
+- **Lining changes up with sentences keeps as many words (13)** as the comparison had kept before it. Where
+  a run lands is only tested.
 - **Valid edits are accepted.** That's proved of adding, rewriting, removing, splitting, joining,
-  moving and confirming, before the size limits are checked.
+  moving and confirming, before the size limits are checked. A restore at the right version is refused only
+  as too large, or if no confirmed word can be read. Just which ones are too large is only tested.
 
 The claims about ids, versions and confirmed words are on the draft's and the pairing's types, and the
 one about the revision is on the function that every change goes through, so they cover edits that are
-added later. It's also proved that no route starts a rewrite with more text than a paragraph may hold.
+added later. It's also proved that no route starts a rewrite with more text than a paragraph may hold,
+even as part of a restore.
 
 ### Where the proofs stop
 They don't see SQL, HTTP or sign-in. So they take it as given that a route passes on the caller's
@@ -164,12 +189,15 @@ of an empty draft, and after each edit of one that had it.
   an addition, a removal or a move sets, and that an emptied pairing goes. src/marks.tests works out
   every mark after each generated edit, and src/draft_model.tests compares the same edits with a plain
   model.
-- Which words a comment is on after a rewrite, and that they're inside the paragraph.
+- Which words a comment is on after a rewrite or a restore, and that they're inside the paragraph.
   src/spans.tests works that out exactly for sentences that are moved, added or deleted.
 - Which pairing has which confirmed words after an edit, such as where a division cuts them, and that a
   removal or a move drops only those of a pairing that goes. src/confirmed.tests works them out after each
   generated edit, and src/side_by_side.tests checks that the page puts removed words where a division would.
-- That the runs keep as many words as possible. src/changes.tests compares that with a plain search.
+- That the runs keep as many words as possible, and line up with sentences. src/changes.tests compares both
+  with plain searches.
+- Which words each paragraph gets back in a restore, and so which paragraphs go. src/confirmed.tests works
+  that out for every side of generated drafts.
 - The limit on confirmed words, and the confirmed words that older drafts start with.
 - That a new comment isn't flagged, and which older ones the upgrade flags.
 - Which text counts as blank, and that no edit besides a split leaves a blank paragraph.
@@ -180,4 +208,4 @@ of an empty draft, and after each edit of one that had it.
   is refused on the other routes. The tests read the pages' HTML, and don't run a real browser.
 - Reading text into words, roles, tokens, the lists, races, retries, the views and the other limits.
   test/largest.py fills a notice to its limits in the built program, and test/most_changed.py gives one
-  the most confirmed words and runs that fit.
+  the most confirmed words and runs that fit. test/most_restored.py restores a side that fills one.
