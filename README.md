@@ -107,8 +107,9 @@ one of those in src/refusal.stet. A change to a notice can be retried safely und
 
 ## What's proved, and what's tested
 ### Proved
-These hold of the editing code, for every draft in memory and every call that returns. The numbers
-are those of the rules in NOTES.md.
+These hold of the editing code, for every draft. The numbers are those of the rules in NOTES.md. A
+paragraph's *counterparts* are the other language's paragraphs in its pairing. Its *mark* says whether
+it's out of date, or *stale*.
 
 - **Every paragraph is there once (1).** No edit repeats a paragraph or a pairing, or moves a
   paragraph into the other language. Adding, rewriting or removing one leaves every other paragraph
@@ -117,13 +118,14 @@ are those of the rules in NOTES.md.
   and the rest of the editor's language stays in order.
 - **Splits and joins change no word, and make nothing stale (2).** Both halves of a split keep the
   paragraph's mark, and neither is blank. A joined paragraph is stale just if one of its two was. No
-  other paragraph changes. Where pairings become one, a side needs a look just if it did in one of
-  them, and all other pairings are untouched. Merging and dividing change no paragraph, and each half
-  of a divided pairing needs a look where the whole did.
+  other paragraph changes. Where a join or a merge makes pairings one, a side needs a look just if it
+  did in one of them, and all other pairings are untouched. Merging and dividing change no paragraph,
+  and each half of a divided pairing needs a look where the whole did.
 - **Changed words wait for a reviser (3).** Rewriting a paragraph with other words marks all of its
   counterparts, doesn't clear its own side, and touches no other pairing. After adding, rewriting,
   removing, moving or restoring, any pairing that's confirmed was already there, exactly as it is. A
-  confirmation changes only the pairing that it names.
+  confirmation changes only the pairing that it names. A whole pairing can be moved, or emptied and so
+  removed, with no confirmation.
 - **Nothing stale is published (4).** An edition can be made exactly when the revision is the one
   that was read, there are pairings, and all are confirmed. No paragraph is then out of date, and no
   pairing lacks a language. Its text is the draft's paragraphs, in order. Every unconfirmed pairing is
@@ -133,36 +135,36 @@ are those of the rules in NOTES.md.
   join or a confirmation that clears a mark. The revision rises with any of those, or a change of
   order. None of the three ever falls. A paragraph is rewritten, removed, split, joined, moved or
   commented on, and a pairing is confirmed, divided or restored, only at the version that was read.
+  Moving a whole pairing, or merging two, asks for no version.
 - **Comments stay with their text (6).** Through a split or a join, each word keeps its comments. A
   rewritten paragraph keeps all of its comments, and so does one that stays in a restore. A move, a merge,
   a division or a confirmation changes none, and a new comment is on just the words that were asked for.
-- **A comment that's put on other words is flagged (9).** A rewrite flags just the comments whose words
-  in that paragraph, compared as text, aren't those that they were on before it. A removal flags just
-  the paragraph's comments. A restore flags just those that it puts on other words, or whose paragraph
-  goes. No other edit flags one, and no edit clears a flag. Saving the flag, and showing it as
-  `words_changed` and on the page, are only tested.
+  Which words a comment is on after a rewrite or a restore is only tested.
+- **A comment that a rewrite puts on other words is flagged (9).** A rewrite flags just those comments.
+  Words are compared as text, so one that lands on the same words elsewhere in the paragraph isn't flagged.
+  A removal flags just the paragraph's comments. A restore flags just those that it puts on other words,
+  or whose paragraph goes. No other edit flags one, even a join that stretches it over more words, and no
+  edit clears a flag.
 - **An editor changes only one language's words (7).** An edit that's made for one language is
   refused for a paragraph in the other, and leaves the words of the other's paragraphs as they were.
+  A move may take those paragraphs along, and so change their order.
 - **No change is hidden or invented (10).** Comparing two lists of words gives no runs just if they're
   the same. Otherwise the kept and removed runs are exactly the confirmed words, and the kept and added
   ones exactly the present words. No run is empty, neighbors differ in type, and a removed run never
   directly follows an added one. A side's `changes` are empty just if its words are the confirmed ones.
-  Turning the runs into JSON and into the page is only tested.
 - **Only a confirmation confirms words (11).** It sets both sides' confirmed words to their present ones.
-  After any other edit, no word is among a language's confirmed words more often than it was. Adding,
-  rewriting, splitting, joining, merging, dividing, restoring and commenting leave a language's confirmed words,
-  read through the whole notice, exactly as they were. A side whose words aren't its confirmed ones
-  always leaves the other needing a look, so a confirmed pairing's `changes` are empty.
+  No other edit adds a confirmed word. Read through the whole notice, only a removal or a move drops or
+  reorders any. If a side's words aren't its confirmed ones, the other side needs a look, so a confirmed
+  pairing's `changes` are empty.
 - **A restore gives a side exactly its confirmed words (12).** The other language's paragraphs keep their
   words, and no other pairing changes. The paragraphs that stay keep their ids, order and marks, and a side
   that had none gets one. The counterparts are marked, and the side needs a look if it did. A side with no
   changes is left exactly as it is, and a refused restore changes nothing. Which paragraph gets which words
-  is only tested.
-- **Lining changes up with sentences keeps as many words (13)** as the comparison had kept before it. Where
-  a run lands is only tested.
-- **Valid edits are accepted.** That's proved of adding, rewriting, removing, splitting, joining,
-  moving and confirming, before the size limits are checked. A restore at the right version is refused only
-  as too large, or if no confirmed word can be read. Just which ones are too large is only tested.
+  is only tested, and the breaks between them may not be where they were when the side was confirmed.
+- **Lining changes up with sentences never keeps fewer words (13).** Where a run lands is only tested.
+- **Valid edits are accepted, apart from the size limits.** That's proved of adding, rewriting, removing,
+  splitting, joining, moving and confirming. A restore at the right version is refused only as too large,
+  or if the side has no confirmed words, or only blank ones. Which restores are too large is only tested.
 
 The claims about ids, versions and confirmed words are on the draft's and the pairing's types, and the
 one about the revision is on the function that every change goes through, so they cover edits that are
@@ -170,10 +172,13 @@ added later. It's also proved that no route starts a rewrite with more text than
 even as part of a restore.
 
 ### Where the proofs stop
-They don't see SQL, HTTP or sign-in. So they take it as given that a route passes on the caller's
-language and the version that was sent, and that a draft is loaded as it was saved. Those about ids
-and the revision also need its ids to be unique, and none above the notice's counter. That's proved
-of an empty draft, and after each edit of one that had it.
+- They don't see SQL, HTTP or sign-in. So it's only tested that a route passes on the caller's language
+  and the version that was sent, and that a draft is loaded as it was saved. So is showing the runs and
+  the comments' flags in the JSON and on the page.
+- It's only tested that an edit which makes a notice too large is refused, and isn't saved.
+- They say what an edit does if it finishes. They don't rule out its crashing or running out of time.
+- Those about ids and the revision need a draft's ids to be unique, and none above the notice's counter.
+  It's proved that an empty draft is like that, and that every edit keeps it so.
 
 ### Checked in other ways
 - A draft is one list of pairings that hold the paragraphs, so a paragraph can't be outside a pairing,
