@@ -867,6 +867,16 @@ fn Team.with_two_to_one(first: Str, second: Str, french: Str) -> Team {
   team
 }
 
+fn Team.first_english(self) -> List<ParagraphView> { copy @view().pairings[0].en.paragraphs }
+
+// Restores the first pairing's English, and returns the texts of its paragraphs.
+fn Team.restored_english(self) -> List<Text> {
+  expect @restore_first(:en).status() == 204
+  row = @view().pairings[0]
+  expect row.en.changes.is_empty() and row.status == :french_out_of_date
+  row.en.paragraphs.map(each => each.text)
+}
+
 const apply_in_english: Str = "Apply within 30 days."
 const apply_in_french: Str = "Demandez dans les 30 jours."
 
@@ -916,17 +926,86 @@ test "an added paragraph is shown as a whole sentence, and goes in a restore" {
   })
 }
 
-test "a removed paragraph is shown as a whole sentence, and comes back in its neighbor" {
+test "a removed paragraph is shown as a whole sentence, and comes back as a new one" {
   with_server(() => {
     team = Team.with_two_to_one(closed, "The ferry runs.", "Route fermée. Le traversier circule.")
-    second = team.paragraph("The ferry runs.")
-    _ = remove(team.english, team.paragraph(closed))
+    (first, second) = (team.paragraph(closed), team.paragraph("The ferry runs."))
+    _ = remove(team.english, first)
     expect runs_of(team.view().pairings[0].en) == "removed <{closed}>, kept <The ferry runs.>"
     expect team.page().contains("><del>{closed}</del> The ferry runs.</p>")
 
-    expect team.restore_first(:en).status() == 204
-    [only] = team.view().pairings[0].en.paragraphs else panic("there should be one paragraph")
-    expect only.id == second.id and only.text == "The road is closed. The ferry runs."
+    expect team.restored_english() == [closed, "The ferry runs."]
+    expect team.paragraph(closed).id != first.id and team.paragraph("The ferry runs.") == second
+  })
+}
+
+test "rewritten paragraphs get their own words back, and keep their ids" {
+  with_server(() => {
+    team = Team.with_two_to_one("Road closure", "The bridge is shut.", "Texte.")
+    ids = team.first_english().map(each => each.id)
+    team.reword(:en, "Road closure", "Ferry notice")
+    team.reword(:en, "The bridge is shut.", "A bridge is shut.")
+    expect team.restored_english() == ["Road closure", "The bridge is shut."]
+    expect team.first_english().map(each => each.id) == ids
+
+    // These are the confirmed words, but not the confirmed paragraphs.
+    team.reword(:en, "Road closure", "Road closure The")
+    team.reword(:en, "The bridge is shut.", "bridge is shut.")
+    expect team.restored_english() == ["Road closure", "The bridge is shut."]
+  })
+}
+
+test "a paragraph's first sentence comes back to it, and not to the heading before it" {
+  with_server(() => {
+    permit = "A permit costs $40. It lasts a year."
+    team = Team.with_two_to_one("Fees", permit, "Texte.")
+    team.reword(:en, permit, "It lasts a year.")
+    expect team.restored_english() == ["Fees", permit]
+  })
+}
+
+test "a restore leaves the paragraphs around an added one as they are, whatever words they share" {
+  with_server(() => {
+    team = Team.with_two_to_one("The fee is $40.", "The Minister may refuse.", "Texte.")
+    _ = comment(team.reviser, team.paragraph("The Minister may refuse."), 1, 2)
+    confirmed = team.first_english()
+    body = json.object().put("text", "The Deputy Minister signs it.").put("before", confirmed[1].id)
+    expect team.english.post("/notices/1/paragraphs", body.finish()).status() == 201
+
+    expect team.restored_english() == ["The fee is $40.", "The Minister may refuse."]
+    expect team.first_english() == confirmed
+    expect team.commented_words() == ["Minister"] and team.flags() == [false]
+  })
+}
+
+test "a restore puts paragraphs back in order, with their comments" {
+  with_server(() => {
+    team = Team.with_two_to_one("A one.", "B two.", "Texte.")
+    for each in team.first_english() { _ = comment(team.reviser, each, 0, none) }
+    confirmed = team.first_english()
+    expect move(team.english, confirmed[1], confirmed[0]).status() == 200
+
+    expect team.restored_english() == ["A one.", "B two."]
+    expect team.first_english() == confirmed and team.flags() == [false, false]
+  })
+}
+
+test "a split stays through a restore" {
+  with_server(() => {
+    team = Team.with_translated([("Apply within 30 days. Pay at the desk.", "Texte.")])
+    later = "Apply within 45 days. Pay at the desk."
+    team.reword(:en, "Apply within 30 days. Pay at the desk.", later)
+    _ = split(team.english, team.paragraph(later), 4)
+    expect team.restored_english() == ["Apply within 30 days.", "Pay at the desk."]
+  })
+}
+
+test "a join stays through a restore" {
+  with_server(() => {
+    team = Team.with_two_to_one("Call us.", "We open at 9.", "Texte.")
+    team.reword(:en, "We open at 9.", "We open at 8.")
+    _ = join(team.english, team.paragraph("Call us."), team.paragraph("We open at 8."))
+    expect team.restored_english() == ["Call us. We open at 9."]
   })
 }
 
@@ -961,17 +1040,33 @@ test "a restore needs confirmed words, the present version and an editor" {
   })
 }
 
+test "paragraphs that fitted when they were confirmed fit when they're restored" {
+  with_server(() => {
+    (first, second) = ("a".repeat(15_000), "b".repeat(15_000))
+    team = Team.with_two_to_one(first, second, "Annexe.")
+    team.reword(:en, first, "To come.")
+    team.reword(:en, second, "To follow.")
+    expect team.restored_english() == [first, second]
+
+    for staying in [1, 0] {
+      for each in team.first_english()[staying..] { _ = remove(team.english, each) }
+      expect team.restored_english() == [first, second]
+    }
+  })
+}
+
 test "a restore that would make a paragraph too large changes nothing" {
   with_server(() => {
     team = Team.with_two_to_one("a".repeat(15_000), "b".repeat(15_000), "Annexe.")
-    _ = remove(team.english, team.paragraph("b".repeat(15_000)))
+    team.reword(:en, "b".repeat(15_000), "b")
+    _ = join(team.english, team.paragraph("a".repeat(15_000)), team.paragraph("b"))
     before = team.view()
     refused = team.restore_first(:en)
     expect refused.status() == 422 and refused.text_at("code") == "too_large"
     expect team.view() == before
 
     // Nor can all of the words come back in a new paragraph.
-    _ = remove(team.english, team.paragraph("a".repeat(15_000)))
+    _ = remove(team.english, team.first_english()[0])
     emptied = team.view()
     expect team.restore_first(:en).text_at("code") == "too_large" and team.view() == emptied
   })
