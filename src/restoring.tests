@@ -1,0 +1,73 @@
+// Confirms a side, changes it at random and restores it. There are only a few different words, so
+// a comparison of the whole side can't tell which paragraph a word came from.
+import random
+import ./draft { Draft, Place }
+import ./edits { listed }
+import ./language { Language }
+import ./paragraph { Paragraph }
+import ./sketch { drawn }
+import ./words { Words }
+
+fn any_words(edit rng: random.Rng) -> Words {
+  Words(List.filled_by(1 + rng.below(3), _ => Text(["A", "B", "C."][rng.below(3)])))
+}
+
+// Rewrites, adds, removes, reorders or comments on a paragraph of the only pairing.
+fn change_any(edit notice: Draft, language: Language, edit rng: random.Rng) {
+  all = listed(notice, language)
+  place = Place { before: all.get(rng.below(all.size + 1))?.id, pairing: notice.pairings[0].id }
+  target = all.get(rng.below(all.size + 1)) else {
+    _ = notice.add(language, any_words(edit rng), place)
+    return
+  }
+
+  match rng.below(4) {
+    0 => notice.rewrite(language, target.id, target.version, any_words(edit rng))
+    1 => notice.remove(language, target.id, target.version)
+    2 => notice.move(language, target.id, target.version, place)
+    else => _ = notice.comment(target.id, target.version, rng.below(target.words.size), none)
+  }
+}
+
+fn check_restored(confirmed: [Paragraph], before: Draft, after: Draft, language: Language) {
+  (was, now) = (listed(before, language), listed(after, language))
+  expect now.map(each => each.words) == confirmed.map(each => each.words)
+
+  for at, each in confirmed {
+    own = was.first_where(other => other.id == each.id) else {
+      expect Int(now[at].id) > before.last_id or after == before
+      continue
+    }
+
+    expect now[at].id == own.id
+    if own.words != each.words { continue }
+    expect now[at] == own
+    for comment, _ in own.comments {
+      expect after.flagged.has(comment) == before.flagged.has(comment)
+    }
+  }
+}
+
+test "after any rewriting, adding, removing and reordering, a restore gives just what was confirmed" (
+  seed: u64,
+) {
+  var rng = random.new(seed), notice = drawn("A|a")
+  (id, language) = (notice.pairings[0].id, Language.all[rng.below(2)])
+  for _ in 0..10 {
+    for _ in 0..rng.below(3) {
+      _ = notice.add(language, any_words(edit rng), Place { pairing: id })
+    }
+
+    notice.confirm(id, notice.pairings[0].version)
+    confirmed = listed(notice, language)
+    for _ in 0..rng.below(8) { change_any(edit notice, language, edit rng) }
+
+    before = copy notice
+    notice.put_back(language, id, notice.pairings[0].version)
+    check_restored(confirmed, before, notice, language)
+
+    restored = copy notice
+    notice.put_back(language, id, notice.pairings[0].version)
+    expect notice == restored
+  }
+}
