@@ -726,6 +726,28 @@ test "a word that nothing replaced goes through a division with the word before 
   })
 }
 
+test "words that were deleted from a paragraph's start go through a division with it" {
+  is_merged_first = each(true, false)
+  with_server(() => {
+    lake = "The lake is open."
+    (ice, gate) = ("Keep off the ice.", "Park by the gate.")
+    team = Team.with_translated([
+      (lake, "Le lac est ouvert."),
+      ("{ice} {gate}", "Évitez la glace. Garez-vous près du portail."),
+    ])
+
+    [first, second] = team.view().pairings else panic("there should be two pairings")
+    if is_merged_first { _ = team.send(:merge(first.id, second.id)) }
+    team.reword(:en, "{ice} {gate}", gate)
+    if not is_merged_first { _ = team.send(:merge(first.id, second.id)) }
+
+    team.divide_first()
+    expect team.view().pairings.map(each => runs_of(each.en))
+      == ["", "removed <{ice}>, kept <{gate}>"]
+    expect team.page().contains("><del>{ice}</del> {gate}</p>")
+  })
+}
+
 test "a paragraph that moves alone is removed from one pairing and added to another" {
   with_server(() => {
     english = "{closed} Use the ferry."
