@@ -4,7 +4,7 @@ import ./draft { Draft }
 import ./edits { Author, Edit }
 import ./language { Language }
 import ./pairing { PairingId, Side }
-import ./paragraph
+import ./paragraph { ParagraphId }
 
 fn words_of(side: Side) -> List<Text> { side.paragraphs.flat_map(each => copy each.words) }
 
@@ -60,7 +60,7 @@ fn side_in(notice: Draft, id: PairingId, language: Language) -> Side {
   copy notice.pairings.first_where(each => each.id == id)?.side(language) else panic("it's there")
 }
 
-fn pairing_with(notice: Draft, id: paragraph.ParagraphId) -> PairingId {
+fn pairing_with(notice: Draft, id: ParagraphId) -> PairingId {
   notice.pairings[notice.find(id).pairing].id
 }
 
@@ -117,6 +117,31 @@ test "after any edits, each paragraph of any side gets back the words that go wi
     for _ in 0..20 { _ = author.next_edit(notice).apply(edit notice) }
     for at in 0..notice.pairings.size {
       for language in Language.all { check_restoring(notice, at, language) }
+    }
+  }
+}
+
+// The words that each paragraph had when it was last confirmed. After a split or a join, it takes a
+// comparison to say, so those paragraphs are left out until they're confirmed again.
+fn note_own_words(edit own: Map<ParagraphId, List<Text>>, step: Edit, after: Draft) {
+  if step is :split(_, target, _) | :join(_, target, _) { _ = own.swap_remove(target.id) }
+  :confirm(id, _) = step else return
+  for language in Language.all {
+    for each in side_in(after, id, language).paragraphs { own[each.id] = each.words }
+  }
+}
+
+test "unless paragraphs are moved, the words that one has lost stay in its pairing" (seed: u64) {
+  var author = Author(seed), notice = Draft.empty(), own = Map<ParagraphId, List<Text>>()
+  for _ in 0..200 {
+    step = author.next_edit(notice)
+    if step is :move(_, _, _) { continue }
+    _ = step.apply(edit notice)
+    note_own_words(edit own, step, notice)
+    for side in notice.pairings.flat_map(each => [copy each.en, copy each.fr]) {
+      for each in side.paragraphs {
+        expect (own.get(each.id) else []).all(word => side.confirmed.has(word))
+      }
     }
   }
 }
