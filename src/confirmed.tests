@@ -1,19 +1,17 @@
-// Works out each side's confirmed words after each generated edit, from those before it.
-import ./changes
+// Works out each side's confirmed paragraphs after each generated edit, from those before it.
 import ./draft { Draft }
 import ./edits { Author, Edit }
 import ./language { Language }
 import ./pairing { PairingId, Side }
-import ./paragraph { ParagraphId }
 
 fn words_of(side: Side) -> List<Text> { side.paragraphs.flat_map(each => copy each.words) }
 
-// The confirmed words that go with each of a side's present words.
-fn shares_of(side: Side) -> List<List<Text>> {
-  runs = changes.between(side.confirmed, words_of(side))
-  if runs.is_empty() { return side.confirmed.map(word => [word]) }
+// The confirmed words that go with each of the present ones.
+fn shares_of(past: [Text], present: [Text]) -> List<List<Text>> {
+  runs = changes.between(past, present)
+  if runs.is_empty() { return past.map(word => [word]) }
 
-  var shares = List.filled(words_of(side).size, List<Text>()), seen = 0
+  var shares = List.filled(present.size, List<Text>()), seen = 0
   for at, run in runs {
     is_replaced = runs.get(at + 1)?.kind == :added
     for word in run.words {
@@ -30,27 +28,92 @@ fn shares_of(side: Side) -> List<List<Text>> {
   shares
 }
 
-fn expected(before: Draft, step: Edit, after: Draft, language: Language) -> List<List<Text>> {
+fn after_split(
+  list: [Confirmed],
+  whole: Paragraph,
+  at: Size,
+  rest: ParagraphId,
+) -> List<Confirmed> {
+  list.flat_map(each => {
+    if each.id != whole.id { return [each] }
+    shares = shares_of(each.words, whole.words)
+    [(whole.id, shares[..at]), (rest, shares[at..])].filter_map(((id, half)) => {
+      Confirmed { id, words: try Words.of(half.flat_map(share => copy share)) }
+    })
+  })
+}
+
+fn after_join(list: [Confirmed], first: ParagraphId, next: ParagraphId) -> List<Confirmed> {
+  var made = List<Confirmed>()
+  for each in list {
+    if each.id == next and made.last()?.id == first {
+      made[made.size - 1].words.extend(each.words)
+    } else if each.id == next and not list.any(other => other.id == first) {
+      made.push(Confirmed { id: first, words: each.words })
+    } else {
+      made.push(each)
+    }
+  }
+
+  made
+}
+
+// A paragraph that both sides had confirmed stands for the first's only if it's on that side.
+fn run_on(sides: [Side]) -> List<Confirmed> {
+  var made = List<Confirmed>()
+  for at, side in sides {
+    for each in side.confirmed {
+      made.push(each)
+      twin = made[..made.size - 1].find_where(other => other.id == each.id) else continue
+      is_on_first = sides[..at].any(earlier => earlier.paragraphs.any(own => own.id == each.id))
+      made[if is_on_first { made.size - 1 } else { twin }].id = none
+    }
+  }
+
+  made
+}
+
+fn as_they_are(side: Side) -> List<Confirmed> {
+  side.paragraphs.map(each => Confirmed { id: each.id, words: each.words })
+}
+
+fn expected(before: Draft, step: Edit, after: Draft, language: Language) -> List<List<Confirmed>> {
   var kept = Map.of(before.pairings, each => (each.id, copy each.side(language).confirmed))
   gone = before.pairings
     .filter(each => not after.pairings.any(other => other.id == each.id))
-    .flat_map(each => copy each.side(language).confirmed)
+    .map(each => copy each.side(language))
 
   match step {
-    :confirm(id, _) => kept[id] = words_of(side_in(before, id, language))
-    :merge(id, _) => kept[id].append(gone)
-    :join(_, target, _) => kept[pairing_with(after, target.id)].append(gone)
-    :move(_, target, place) => if place.pairing is none {
-      kept.get_or_insert(pairing_with(after, target.id), []).append(gone)
+    :confirm(id, _) => kept[id] = as_they_are(side_in(before, id, language))
+    :put_back(restored, id, _) => if restored == language
+        and after != before
+        and not side_in(before, id, language).is_empty() {
+      kept[id] = as_they_are(side_in(after, id, language))
+    }
+    :merge(id, _) => kept[id] = run_on([side_in(before, id, language)] + gone)
+    :split(_, target, at) => {
+      id = pairing_with(after, target.id)
+      kept[id] = after_split(kept[id], target, at, ParagraphId(after.last_id))
+    }
+    :join(_, target, next) => {
+      id = pairing_with(after, target.id)
+      kept[id] = after_join(run_on([side_in(before, id, language)] + gone), target.id, next.id)
+    }
+    :move(_, target, place) => if place.pairing is none and not gone.is_empty() {
+      id = pairing_with(after, target.id)
+      kept[id] = run_on([side_in(before, id, language)] + gone)
     }
     :divide(id, _, _, _) => {
-      shares = shares_of(side_in(before, id, language))
-      count = words_of(side_in(after, id, language)).size
-      kept[id] = shares[..count].flat_map(share => copy share)
-      kept[PairingId(after.last_id)] = shares[count..].flat_map(share => copy share)
+      second = side_in(after, PairingId(after.last_id), language).paragraphs
+      var rest = List<Confirmed>()
+      while kept[id].any(each => second.any(own => own.id == each.id)) {
+        rest.insert(0, kept[id].pop() else panic("it has one"))
+      }
+
+      kept[PairingId(after.last_id)] = rest
     }
-    :add(_, _, _) | :rewrite(_, _, _) | :remove(_, _) | :split(_, _, _) => {}
-    :comment(_, _, _) | :move_pairing(_, _) | :put_back(_, _, _) => {}
+    :add(_, _, _) | :rewrite(_, _, _) | :remove(_, _) => {}
+    :comment(_, _, _) | :move_pairing(_, _) => {}
   }
 
   after.pairings.map(each => copy (kept.get(each.id) else []))
@@ -64,7 +127,7 @@ fn pairing_with(notice: Draft, id: ParagraphId) -> PairingId {
   notice.pairings[notice.find(id).pairing].id
 }
 
-test "each side's confirmed words follow it through any edits" (seed: u64) {
+test "each side's confirmed paragraphs follow it through any edits" (seed: u64) {
   var author = Author(seed), notice = Draft.empty()
   for _ in 0..120 {
     (before, step) = (copy notice, author.next_edit(notice))
@@ -78,8 +141,8 @@ test "each side's confirmed words follow it through any edits" (seed: u64) {
 
 // Each paragraph's id, version and words after a restore, from the words that go with its own.
 fn restored_paragraphs(side: Side, new_id: Int) -> List<(Int, Int, List<Text>)> {
-  if side.paragraphs.is_empty() { return [(new_id, 1, side.confirmed)] }
-  var shares = shares_of(side), restored = List<(Int, Int, List<Text>)>()
+  if side.paragraphs.is_empty() { return [(new_id, 1, side.past())] }
+  var shares = shares_of(side.past(), words_of(side)), restored = List<(Int, Int, List<Text>)>()
   for each in side.paragraphs {
     own = shares[..each.words.size].flat_map(share => copy share)
     shares.remove_range(0, each.words.size)
@@ -93,7 +156,7 @@ fn restored_paragraphs(side: Side, new_id: Int) -> List<(Int, Int, List<Text>)> 
 fn check_restoring(before: Draft, at: Size, language: Language) {
   var after = copy before
   (was, side) = (before.pairings[at], before.pairings[at].side(language))
-  if side.confirmed.is_empty() {
+  if side.past().is_empty() {
     expect after.put_back(language, was.id, was.version) fails :nothing_confirmed
     return
   }
@@ -103,10 +166,10 @@ fn check_restoring(before: Draft, at: Size, language: Language) {
   expect now.side(language).paragraphs
       .map(each => (Int(each.id), each.version, copy each.words[..]))
     == restored_paragraphs(side, before.last_id + 1)
-  expect words_of(now.side(language)) == side.confirmed
+  expect words_of(now.side(language)) == side.past()
   expect words_of(now.side(language.other())) == words_of(was.side(language.other()))
   expect now.is_confirmed() == was.is_confirmed()
-  expect (after == before) == (words_of(side) == side.confirmed)
+  expect (after == before) == (words_of(side) == side.past())
 }
 
 test "after any edits, each paragraph of any side gets back the words that go with its own" (
@@ -140,7 +203,7 @@ test "unless paragraphs are moved, the words that one has lost stay in its pairi
     note_own_words(edit own, step, notice)
     for side in notice.pairings.flat_map(each => [copy each.en, copy each.fr]) {
       for each in side.paragraphs {
-        expect (own.get(each.id) else []).all(word => side.confirmed.has(word))
+        expect (own.get(each.id) else []).all(word => side.past().has(word))
       }
     }
   }

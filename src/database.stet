@@ -146,5 +146,19 @@ pub Migrations is db.Schema {
         alter table pairing alter english_confirmed drop default, alter french_confirmed drop default
         """,
     ).block_rollback(),
+    // Older rows have words and no paragraphs (see confirmed.shared_among). The defaults go again.
+    db.step(
+      "add_pairing_confirmed_paragraphs",
+      """
+        alter table pairing
+          add english_confirmed_ids bigint[] not null default '\{}',
+          add english_confirmed_sizes bigint[] not null default '\{}',
+          add french_confirmed_ids bigint[] not null default '\{}',
+          add french_confirmed_sizes bigint[] not null default '\{}';
+        alter table pairing
+          alter english_confirmed_ids drop default, alter english_confirmed_sizes drop default,
+          alter french_confirmed_ids drop default, alter french_confirmed_sizes drop default
+        """,
+    ).block_rollback(),
   ]
 }

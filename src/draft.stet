@@ -2,6 +2,7 @@
 // paragraph can't be outside a pairing, and the languages can't have different orders.
 part draft_lemmas
 
+import ./confirmed
 import ./language { Language }
 import ./lists
 import ./pairing { Pairing, PairingId }
@@ -109,7 +110,7 @@ pub spec fn confirms_nothing(before: [Pairing], after: [Pairing]) -> Bool {
 }
 
 pub spec fn confirmed_in(pairings: [Pairing], language: Language) -> [Text] {
-  pairings.flat_map(pairing => pairing.side(language).confirmed)
+  pairings.flat_map(pairing => pairing.side(language).confirmed_words())
 }
 
 pub spec fn keeps_confirmed_words(before: [Pairing], after: [Pairing]) -> Bool {
@@ -118,7 +119,7 @@ pub spec fn keeps_confirmed_words(before: [Pairing], after: [Pairing]) -> Bool {
 }
 
 pub spec fn times_confirmed(pairings: [Pairing], language: Language, word: Text) -> Int {
-  pairings.sum(pairing => pairing.side(language).confirmed.count(each => each == word))
+  pairings.sum(pairing => pairing.side(language).confirmed_words().count(each => each == word))
 }
 
 // Whether no word is among a language's confirmed words more often than it was.
@@ -467,7 +468,7 @@ pub fn Draft.put_back(edit self, language: Language, id: PairingId, version: Int
     succeeds
       or fails Refusal.too_large
       or (fails Refusal.nothing_confirmed
-        and words.is_blank((old @pairings)[at].side(language).confirmed))
+        and words.is_blank((old @pairings)[at].side(language).past()))
   } else {
     fails
   }
@@ -482,7 +483,7 @@ pub fn Draft.put_back(edit self, language: Language, id: PairingId, version: Int
   // Other words mark their counterparts. The same words change nothing.
   claim if succeeds and (old self).find_pairing(id) returns at {
     (was, now) = ((old @pairings)[at].side(language), @pairings[at].side(language))
-    if was.words() == was.confirmed {
+    if was.words() == was.confirmed_words() {
       identical(self, old self)
     } else {
       @pairings[at].has_stale_counterparts(language)
@@ -497,7 +498,7 @@ pub fn Draft.put_back(edit self, language: Language, id: PairingId, version: Int
   // A comment that's put on other words, or whose paragraph goes, says so. No other is flagged.
   claim if succeeds and (old self).find_pairing(id) returns at {
     (was, now) = ((old @pairings)[at].side(language), @pairings[at].side(language))
-    was.words() == was.confirmed or every comment: CommentId {
+    was.words() == was.confirmed_words() or every comment: CommentId {
       @flagged.has(comment)
         == ((old @flagged).has(comment)
           or any each in was.paragraphs { each.displaces(comment, now.paragraphs) })
@@ -507,10 +508,10 @@ pub fn Draft.put_back(edit self, language: Language, id: PairingId, version: Int
   at = @find_pairing(id)
   if version != @pairings[at].version { fail Refusal.changed_since_read }
   before = copy @pairings[at].side(language)
-  if not before.confirmed.is_empty() and before.present() == before.confirmed { return }
-  if words.is_blank(before.confirmed) { fail Refusal.nothing_confirmed }
+  if not before.confirmed.is_empty() and before.present() == before.past() { return }
+  if words.is_blank(before.past()) { fail Refusal.nothing_confirmed }
   if before.is_empty() {
-    only = Paragraph { id: ParagraphId(@new_id()), words: Words(copy before.confirmed) }
+    only = Paragraph { id: ParagraphId(@new_id()), words: Words(before.past()) }
     @pairings[at].insert(language, 0, only)
     proof side_change_keeps_track(old @pairings, old @last_id, @pairings, @last_id, at, language)
     return
@@ -537,7 +538,10 @@ pub fn Draft.confirm(edit self, id: PairingId, version: Int) {
 
   claim if succeeds and (old self).find_pairing(id) returns at {
     every language: Language {
-      @pairings[at].side(language).confirmed == (old @pairings)[at].side(language).words()
+      confirmed.is_same(
+        @pairings[at].side(language).confirmed,
+        (old @pairings)[at].side(language).paragraphs,
+      )
     }
   }
 

@@ -206,7 +206,7 @@ test "dividing leaves both languages in each half, and clears nothing" {
 // ## Confirmed words
 
 fn Draft.confirmed(self) -> Text {
-  @pairings.map(row => "{row.en.confirmed.join(" ")}|{row.fr.confirmed.join(" ")}").join(" / ")
+  @pairings.map(row => "{row.en.past().join(" ")}|{row.fr.past().join(" ")}").join(" / ")
 }
 
 fn confirmed_after_moving(text: Str, before: Str?, beside: Str?) -> Text {
@@ -236,6 +236,40 @@ test "a join keeps the confirmed words of a pairing that it passes over" {
   notice.remove(:en, id_of(notice, "X"), 1)
   notice.join_texts("A", "B")
   expect notice.confirmed() == "A X B|a x b"
+}
+
+// Each confirmed English paragraph's words.
+fn Draft.confirmed_english(self) -> Text {
+  @pairings.map(row => row.en.confirmed.map(each => each.words.join(" ")).join(",")).join(" / ")
+}
+
+fn Draft.divide_first(edit self, en: Size) {
+  _ = @divide(@pairings[0].id, @pairings[0].version, en, 1)
+}
+
+fn divided_without(removed: Str, at: Size) -> Text {
+  var notice = drawn("A,B,C,D|a,b")
+  for text in removed.split(',') { notice.remove(:en, id_of(notice, text), 1) }
+  _ = notice.add(:en, words_of("N"), notice.place(beside: "a"))
+  notice.divide_first(at)
+  notice.confirmed_english()
+}
+
+test divided_without {
+  "A", 1   => "A,B / C,D"
+  "B", 1   => "A,B / C,D"
+  "C", 1   => "A / B,C,D"
+  "B,C", 1 => "A,B,C / D"
+  "D", 3   => "A,B,C,D / "
+}
+
+test "a paragraph that was confirmed in two pairings stands for the one that has it" {
+  var notice = drawn("A,B,C|a / D|d")
+  notice.move(:en, id_of(notice, "B"), 1, notice.place("D", "d"))
+  notice.confirm(notice.pairings[1].id, notice.pairings[1].version)
+  notice.merge(notice.pairings[0].id, notice.pairings[1].id)
+  notice.divide_first(2)
+  expect notice.confirmed_english() == "A,B,C / B,D"
 }
 
 // ## Restoring

@@ -18,8 +18,10 @@ proof fn merging_keeps_side(before: [Pairing], after: [Pairing], at: Int, langua
 
 proof fn merging_keeps_confirmed_words(before: [Pairing], after: [Pairing], at: Int) {
   require lists.differ_only_at(before, after, at, old_count: 2, count: 1)
-  require after[at].en.confirmed == before[at].en.confirmed + before[at + 1].en.confirmed
-  require after[at].fr.confirmed == before[at].fr.confirmed + before[at + 1].fr.confirmed
+  require after[at].en.confirmed_words()
+    == before[at].en.confirmed_words() + before[at + 1].en.confirmed_words()
+  require after[at].fr.confirmed_words()
+    == before[at].fr.confirmed_words() + before[at + 1].fr.confirmed_words()
   claim keeps_confirmed_words(before, after)
 
   prove identical(before, before[..at] + [before[at]] + [before[at + 1]] + before[at + 2..])

@@ -120,7 +120,7 @@ fn Model.apply(edit self, edit notice: Draft, step: Edit) {
 fn Model.put_back(edit self, before: Draft, notice: Draft, language: Language, id: PairingId) {
   at = before.pairings.find_where(each => each.id == id) else panic("no such pairing")
   (was, now) = (before.pairings[at].side(language), notice.pairings[at].side(language))
-  expect now.paragraphs.flat_map(each => copy each.words) == was.confirmed
+  expect now.paragraphs.flat_map(each => copy each.words) == was.past()
 
   end = @position_of_place(before, language, Place { pairing: id })
   restored = now.paragraphs.map(each => Plain { id: each.id, words: each.words })
@@ -150,7 +150,7 @@ fn Model.put_back(edit self, before: Draft, notice: Draft, language: Language, i
 
   // A comment doesn't return to a word that it had lost, or follow one to another paragraph.
   for (comment, word) in copy @commented {
-    if was.confirmed.has(word) and not stayed.has(word) {
+    if was.past().has(word) and not stayed.has(word) {
       expect @flagged.has(comment)
       @commented.retain(each => each != (comment, word))
     }

@@ -16,11 +16,11 @@ pub fn add_routes(edit router: http.Router<Text>) {
   router.change("POST /notices/:notice_id/paragraphs", add)
   router.change("PUT /notices/:notice_id/paragraphs/:id", rewrite)
   router.change("DELETE /notices/:notice_id/paragraphs/:id", remove)
-  router.change("POST /notices/:notice_id/paragraphs/:id/split", split)
   router.change("POST /notices/:notice_id/paragraphs/:id/join", join)
   router.change("POST /notices/:notice_id/paragraphs/:id/move", move)
   router.change("POST /notices/:notice_id/pairings/:id/move", move_pairing)
   router.with(limits.for_comparing(), slow => {
+    slow.change("POST /notices/:notice_id/paragraphs/:id/split", split)
     slow.change("POST /notices/:notice_id/pairings/:id/restore", restore)
   })
 }

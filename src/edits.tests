@@ -127,7 +127,7 @@ fn Author.pairing_edit(edit self, notice: Draft) -> Edit? {
 // confirmed.tests restores those.
 fn Author.restoration(edit self, notice: Draft, language: Language) -> Edit? {
   target = try @rng.choice(notice.pairings.filter(each => {
-    confirmed = each.side(language).confirmed
+    confirmed = each.side(language).past()
     elsewhere = notice.pairings
       .filter(other => other.id != each.id)
       .flat_map(other => other.side(language).present())

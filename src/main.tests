@@ -803,7 +803,8 @@ test "words that were removed from a side's start, or from among a comment's, ar
 // The first pairing's removed English is 1,999,993 bytes, and its French is one more.
 const nearly_full_of_confirmed_words: Sql = """
   insert into notice (name, last_id) values ('Roads', 3);
-  insert into pairing values (1, 1, 0, 1, false, true, repeat('é', 999996) || 'A', '');
+  insert into pairing values (1, 1, 0, 1, false, true, repeat('é', 999996) || 'A', '',
+    '\{9}', '\{1}', '\{}', '\{}');
   insert into paragraph values (1, 2, 1, 'fr', 0, 'a', 1, true)
   """
 
@@ -860,13 +861,47 @@ test "a saved side's confirmed words start as its present ones, unless the other
         for (id, expected) in [(1, "A B C|a b c / |d / E| / | / | / |"), (2, "Z|z")] {
           saved = db.snapshot(tx => store.read(edit tx, id)).draft.pairings
           expect saved
-              .map(each => "{words.spell(each.en.confirmed)}|{words.spell(each.fr.confirmed)}")
+              .map(each => "{words.spell(each.en.past())}|{words.spell(each.fr.past())}")
               .join(" / ")
             == expected
         }
       }
     },
   )
+}
+
+// The English is unchanged in pairing 1, changed in 2, and removed in 3.
+const pairings_before_confirmed_paragraphs: Sql = """
+  insert into notice (name, last_id) values ('Roads', 30);
+  insert into pairing values
+    (1, 1, 0, 1, true, true, 'A B C', 'z'), (1, 2, 1, 1, false, true, 'D E F G', ''),
+    (1, 3, 2, 1, false, true, 'H I', '');
+  insert into paragraph values
+    (1, 11, 1, 'en', 0, 'A B', 1, true), (1, 12, 1, 'en', 1, 'C', 1, true),
+    (1, 13, 1, 'fr', 0, 'a', 1, true), (1, 14, 2, 'en', 0, 'D', 2, false),
+    (1, 15, 2, 'en', 1, 'N', 1, false), (1, 16, 2, 'en', 2, 'E X G', 2, false),
+    (1, 17, 2, 'fr', 0, 'd', 1, true), (1, 18, 3, 'fr', 0, 'h', 1, true)
+  """
+
+test "a saved side's confirmed words start in the paragraphs where the page shows them" {
+  steps = database.Migrations.steps[..16]
+  test_db.run(main, steps, inserts: [pairings_before_confirmed_paragraphs], () => {
+    team = Team {
+      english: add_account("ann", :english_editor),
+      french: add_account("luc", :french_editor),
+      reviser: add_account("rae", :reviser),
+    }
+
+    team.reword(:en, "C", "Y")
+    team.reword(:en, "A B", "A B C")
+    with db.Pool = db.new_pool(), db.Db = test_db.of_scene() {
+      saved = db.snapshot(tx => store.read(edit tx, 1)).draft.pairings
+      expect saved
+          .flat_map(row => row.en.confirmed + row.fr.confirmed)
+          .map(each => "{each.id.map(id => Int(id)) else 0}:{words.spell(each.words)}")
+        == ["11:A B", "12:C", "13:z", "14:D", "16:E F G", "17:d", "0:H I", "18:h"]
+    }
+  })
 }
 
 // ## Restoring
@@ -1557,8 +1592,8 @@ fn side_as_seen(kept: Side) -> SideView {
   SideView {
     needs_look: kept.needs_look,
     paragraphs: kept.paragraphs.map(as_seen),
-    confirmed_text: kept.confirmed.join(" "),
-    changes: changes.between(kept.confirmed, present)
+    confirmed_text: kept.past().join(" "),
+    changes: changes.between(kept.past(), present)
       .map(run => view.RunView { kind: run.kind, text: run.words.join(" ") }),
   }
 }

@@ -1,8 +1,9 @@
 // A pairing is some English paragraphs and the French ones that match them. Only this module can
-// change one, so it alone decides what's out of date, and which words are confirmed.
+// change one, so it alone decides what's out of date, and what is confirmed.
 import json { Json }
 import sql { Row }
 import ./changes
+import ./confirmed { Confirmed }
 import ./language { Language }
 import ./limits
 import ./lists
@@ -20,7 +21,7 @@ pub PairingId is Row
 pub data Side {
   paragraphs: List<Paragraph> = [],
   needs_look: Bool = false,
-  confirmed: List<Text> = [],  // Its words when a reviser last confirmed them.
+  confirmed: List<Confirmed> = [],  // Its paragraphs when a reviser last confirmed them.
 }
 
 pub fn Side.is_empty(self) -> Bool { @paragraphs.is_empty() }
@@ -33,6 +34,17 @@ pub fn Side.present(self) -> List<Text> {
 
   @paragraphs.flat_map(paragraph => copy paragraph.words)
 }
+
+pub spec fn Side.confirmed_words(self) -> [Text] { confirmed.words_in(@confirmed) }
+
+// The same as `confirmed_words`, for code that runs.
+pub fn Side.past(self) -> List<Text> {
+  claim result == @confirmed_words()
+
+  @confirmed.flat_map(each => copy each.words)
+}
+
+pub fn Side.is_unchanged(self) -> Bool { confirmed.is_same(@confirmed, @paragraphs) }
 
 pub spec fn Side.contents(self) -> [Paragraph] { @paragraphs.map(paragraph => paragraph.content()) }
 
@@ -66,7 +78,7 @@ fn Side.mark(edit self, is_out_of_date: Bool) {
 
 fn Side.confirm(edit self) {
   @mark(false)
-  @confirmed = @present()
+  @confirmed = confirmed.of(@paragraphs)
 }
 
 fn Side.split(edit self, at: Size, word: Size, id: ParagraphId) {
@@ -75,6 +87,7 @@ fn Side.split(edit self, at: Size, word: Size, id: ParagraphId) {
   claim @words() == (old self).words() and @needs_look == old @needs_look
   claim not @is_empty() and (@shows_its_marks() or not (old self).shows_its_marks())
 
+  confirmed.split(edit @confirmed, @paragraphs[at], at, word, id)
   rest = @paragraphs[at].split_off(word, id)
   @paragraphs.insert(at + 1, rest)
   proof one_break_keeps_words(old self, self, at)
@@ -87,6 +100,7 @@ fn Side.join(edit self, at: Size) {
   claim not @is_empty() and (@shows_its_marks() or not (old self).shows_its_marks())
 
   next = @paragraphs.remove(at + 1)
+  confirmed.join(edit @confirmed, @paragraphs[at].id, next.id, at)
   @paragraphs[at].append(next)
   proof one_break_keeps_words(self, old self, at)
 }
@@ -104,6 +118,8 @@ proof fn one_break_keeps_words(joined: Side, parted: Side, at: Int) {
 }
 
 fn Side.append(edit self, take next: Side) {
+  confirmed.release_ids(edit @confirmed, @paragraphs, next.confirmed)
+  confirmed.release_ids(edit next.confirmed, next.paragraphs, @confirmed)
   @needs_look = @needs_look or next.needs_look
   @paragraphs.append(next.paragraphs)
   @confirmed.append(next.confirmed)
@@ -114,21 +130,18 @@ fn Side.split_off(edit self, at: Size) -> Side {
   claim identical(@paragraphs + result.paragraphs, old @paragraphs) and @paragraphs.size == at
   claim @needs_look == old @needs_look and result.needs_look == old @needs_look
   claim @confirmed + result.confirmed == old @confirmed
-  claim if old @confirmed == (old self).words() {
-    @confirmed == @words() and result.confirmed == result.words()
-  }
+  claim if (old self).is_unchanged() { @is_unchanged() and result.is_unchanged() }
 
-  whole = @present()
+  staying = if @is_unchanged() { at } else { confirmed.count_before(@confirmed, @paragraphs[at..]) }
   paragraphs = @paragraphs.split_off(at)
-  staying = changes.confirmed_with_first(@present().size, @confirmed, whole)
   Side { paragraphs, needs_look: @needs_look, confirmed: @confirmed.split_off(staying) }
 }
 
 // The confirmed words that each paragraph would have after a restore. One with none would go.
 fn Side.shares(self) -> List<List<Text>> {
-  claim result.size == @paragraphs.size and result.flat_map(share => share) == @confirmed
+  claim result.size == @paragraphs.size and result.flat_map(share => share) == @confirmed_words()
 
-  own = changes.shares(@confirmed, @present(), @paragraphs.map(paragraph => paragraph.words.size))
+  own = changes.shares(@past(), @present(), @paragraphs.map(paragraph => paragraph.words.size))
 
   // So would one that's left with nothing to read. Its words go to the paragraph before it, or else
   // to the first that stays. An older draft may have a blank one, which stays if it's unchanged.
@@ -164,6 +177,7 @@ fn Side.put_back(edit self, shares: [List<Text>]) {
   }
 
   @paragraphs = staying
+  @confirmed = confirmed.of(@paragraphs)
 }
 
 pub type Pairing {
@@ -176,7 +190,8 @@ pub type Pairing {
   claim hides_no_change(@en, @fr)
   claim every pub method { @follows(old self) }
   claim every pub method except [confirm, absorb, divide] {
-    @en.confirmed == (old @en).confirmed and @fr.confirmed == (old @fr).confirmed
+    @en.confirmed_words() == (old @en).confirmed_words()
+      and @fr.confirmed_words() == (old @fr).confirmed_words()
   }
 
 // Whether it's a later state of `before`. If the version is the same, so is all that a reviser
@@ -195,9 +210,9 @@ fn is_consistent(en: Side, fr: Side) -> Bool {
     and (en.needs_look or fr.needs_look or not (en.is_empty() or fr.is_empty()))
 }
 
-// A side whose words aren't the confirmed ones always leaves the other to be looked at.
+// A side whose paragraphs aren't the confirmed ones always leaves the other to be looked at.
 spec fn hides_no_change(en: Side, fr: Side) -> Bool {
-  (fr.needs_look or en.confirmed == en.words()) and (en.needs_look or fr.confirmed == fr.words())
+  (fr.needs_look or en.is_unchanged()) and (en.needs_look or fr.is_unchanged())
 }
 
 pub fn Pairing.untranslated(id: PairingId, language: Language, take first: Paragraph) -> Pairing {
@@ -211,11 +226,11 @@ pub fn Pairing.untranslated(id: PairingId, language: Language, take first: Parag
   }
 }
 
-// A side's confirmed words are its present ones unless the other side needs a look, so they only
-// have to be saved then.
+// A side's confirmed paragraphs are its present ones unless the other side needs a look, so they
+// only have to be saved then.
 pub fn Pairing.restore(id: PairingId, version: Int, take en: Side, take fr: Side) -> Pairing? {
-  if not fr.needs_look { en.confirmed = en.present() }
-  if not en.needs_look { fr.confirmed = fr.present() }
+  if not fr.needs_look { en.confirmed = confirmed.of(en.paragraphs) }
+  if not en.needs_look { fr.confirmed = confirmed.of(fr.paragraphs) }
   if is_consistent(en, fr) { Pairing { id, version, en, fr } } else { none }
 }
 
@@ -327,14 +342,14 @@ pub fn Pairing.reorder(edit self, language: Language, from: Size, before: Size) 
 // has the same paragraphs.
 pub spec fn Pairing.has_restored(self, before: Pairing, language: Language) -> Bool {
   @is_edit_of(before, language, @side(language).contents())
-    and @side(language).words() == before.side(language).confirmed
+    and @side(language).words() == before.side(language).confirmed_words()
     and @side(language).needs_look == before.side(language).needs_look
 }
 
 // Gives a changed side's paragraphs their confirmed words again.
 pub fn Pairing.put_back(edit self, language: Language) {
-  require not @side(language).is_empty() and @side(language).confirmed != @side(language).present()
-  require not words.is_blank(@side(language).confirmed)
+  require not @side(language).is_empty() and @side(language).past() != @side(language).present()
+  require not words.is_blank(@side(language).past())
   claim if succeeds {
     @has_restored(old self, language)
       and @has_stale_counterparts(language)
@@ -374,7 +389,8 @@ pub fn Pairing.confirm(edit self, version_read: Int) {
     == (version_read == old @version and not (old @en).is_empty() and not (old @fr).is_empty())
   claim if succeeds { @is_confirmed() } else { identical(self, old self) }
   claim if succeeds {
-    @en.confirmed == (old @en).words() and @fr.confirmed == (old @fr).words()
+    confirmed.is_same(@en.confirmed, (old @en).paragraphs)
+      and confirmed.is_same(@fr.confirmed, (old @fr).paragraphs)
   }
 
   if version_read != @version { fail Refusal.changed_since_read }
@@ -423,8 +439,8 @@ pub fn Pairing.absorb(edit self, take next: Pairing) {
     )
       and @side(language).needs_look
         == ((old self).side(language).needs_look or (old next).side(language).needs_look)
-      and @side(language).confirmed
-        == (old self).side(language).confirmed + (old next).side(language).confirmed
+      and @side(language).confirmed_words()
+        == (old self).side(language).confirmed_words() + (old next).side(language).confirmed_words()
   }
 
   @en.append(next.en)

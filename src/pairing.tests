@@ -5,7 +5,7 @@ fn written(id: Int, text: Str) -> Paragraph {
   Paragraph { id: ParagraphId(id), words: words_of(text) }
 }
 
-fn confirmed() -> Pairing {
+fn confirmed_pairing() -> Pairing {
   var pairing = Pairing.untranslated(PairingId(1), :en, written(2, "Road closed."))
   pairing.insert(:fr, 0, written(3, "Route fermée."))
   pairing.confirm(pairing.version)
@@ -19,34 +19,37 @@ test "a pairing with one language can't be confirmed" {
 }
 
 test "a rewrite marks the other language" {
-  var pairing = confirmed()
+  var pairing = confirmed_pairing()
   pairing.rewrite(:fr, 0, words_of("Route ouverte."))
   expect pairing.status() == :english_out_of_date
   expect pairing.en.paragraphs[0].is_out_of_date and not pairing.fr.paragraphs[0].is_out_of_date
 }
 
 test "saving the same words changes nothing" {
-  var pairing = confirmed()
+  var pairing = confirmed_pairing()
   pairing.rewrite(:en, 0, words_of(" Road\nclosed. "))
-  expect pairing == confirmed()
+  expect pairing == confirmed_pairing()
 }
 
 test "putting the old words back doesn't stand in for a reviser" {
-  var pairing = confirmed()
+  var pairing = confirmed_pairing()
   pairing.rewrite(:en, 0, words_of("Road open."))
   pairing.rewrite(:en, 0, words_of("Road closed."))
   expect pairing.status() == :french_out_of_date
 }
 
 test "a pairing can't be restored with a change that nobody has to look at" {
-  (whole, other_words) = (confirmed(), words_of("Road open."))
+  (whole, other_words) = (confirmed_pairing(), words_of("Road open."))
   expect Pairing.restore(whole.id, whole.version, whole.en, whole.fr) == whole
-  (en, fr) = (Side { ..whole.en, confirmed: other_words }, Side { ..whole.fr, confirmed: [] })
+  (en, fr) = (
+    Side { ..whole.en, confirmed: [Confirmed { id: none, words: other_words }] },
+    Side { ..whole.fr, confirmed: [] },
+  )
   expect Pairing.restore(whole.id, whole.version, en, fr) == whole
 }
 
 test "when both sides are rewritten, both wait for a reviser who has read them" {
-  var pairing = confirmed()
+  var pairing = confirmed_pairing()
   pairing.rewrite(:en, 0, words_of("Road open."))
   version_read = pairing.version
   pairing.rewrite(:fr, 0, words_of("Route ouverte."))

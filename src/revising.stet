@@ -4,11 +4,11 @@ import server/db { Tx }
 import server/http
 import server/verbs { Verbs }
 import ./access { Reviser }
+import ./confirmed
 import ./draft { Draft }
 import ./limits
 import ./pairing { PairingId }
 import ./store
-import ./words
 
 pub fn add_routes(edit router: http.Router<Text>) {
   router.change("POST /notices/:notice_id/pairings/:id/confirm", confirm)
@@ -32,7 +32,7 @@ fn confirm(_: Reviser, edit tx: Tx, notice_id: Int, id: PairingId, sent: Confirm
 
 fn confirmed_bytes(notice: Draft) -> Int {
   notice.pairings.sum(
-    each => words.spell(each.en.confirmed).size + words.spell(each.fr.confirmed).size
+    each => confirmed.spell(each.en.confirmed).size + confirmed.spell(each.fr.confirmed).size
   )
 }
 

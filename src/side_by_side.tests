@@ -36,16 +36,16 @@ test "after any edits, a side shows its paragraphs and its confirmed words, each
       continue
     }
 
-    expect words_outside(whole.text(), "ins") == escaped(side.confirmed)
+    expect words_outside(whole.text(), "ins") == escaped(side.past())
     shown = whole.text().split_text("</p>").list()
     var count = 0
     for at, each in side.paragraphs {
       expect words_outside(shown[at], "del") == escaped(each.words)
 
-      // A division after this paragraph would keep just the confirmed words that are shown so far.
+      // Each removed run is in the paragraph of the word that it belongs with.
       count += each.words.size
       expect words_outside(shown[..at + 1].join(""), "ins").size
-        == changes.confirmed_with_first(count, side.confirmed, side.present())
+        == changes.confirmed_with_first(count, side.past(), side.present())
     }
   }
 }

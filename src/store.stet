@@ -3,6 +3,7 @@ import error
 import sql { Row }
 import server/db { Tx }
 import ./access
+import ./confirmed { Confirmed }
 import ./draft { Draft }
 import ./language { Language }
 import ./limits
@@ -52,9 +53,14 @@ data PairingRow is Row {
   version: Int,
   english_needs_look: Bool,
   french_needs_look: Bool,
-  // Each of these is empty unless the other side needs a look (see Pairing.restore).
+  // A side's confirmed words, and the id and number of words of each paragraph that they make up.
+  // They're empty unless the other side needs a look (see Pairing.restore).
   english_confirmed: Text,
+  english_confirmed_ids: List<ParagraphId?>,
+  english_confirmed_sizes: List<Size>,
   french_confirmed: Text,
+  french_confirmed_ids: List<ParagraphId?>,
+  french_confirmed_sizes: List<Size>,
 }
 
 data ParagraphRow is Row {
@@ -97,7 +103,11 @@ fn save_rows(edit tx: Tx, id: Int, before: Rows, after: Rows) {
     (notice_id, id) do update set position = excluded.position, version = excluded.version,
       english_needs_look = excluded.english_needs_look,
       french_needs_look = excluded.french_needs_look,
-      english_confirmed = excluded.english_confirmed, french_confirmed = excluded.french_confirmed
+      english_confirmed = excluded.english_confirmed, french_confirmed = excluded.french_confirmed,
+      english_confirmed_ids = excluded.english_confirmed_ids,
+      english_confirmed_sizes = excluded.english_confirmed_sizes,
+      french_confirmed_ids = excluded.french_confirmed_ids,
+      french_confirmed_sizes = excluded.french_confirmed_sizes
     """)
 
   _ = tx.insert_all(access.paragraphs(id), not_among(before.paragraphs, after.paragraphs), """
@@ -161,16 +171,22 @@ fn notice_of(notice: NoticeRow, rows: Rows) -> Notice {
 
   var pairings = List<Pairing>()
   for row in rows.pairings {
+    english = sides.swap_remove((row.id, :en)) else []
     en = Side {
-      paragraphs: sides.swap_remove((row.id, :en)) else [],
+      confirmed: confirmed_of(
+        english, row.english_confirmed, row.english_confirmed_ids, row.english_confirmed_sizes,
+      ),
+      paragraphs: english,
       needs_look: row.english_needs_look,
-      confirmed: words.of_spelling(row.english_confirmed),
     }
 
+    french = sides.swap_remove((row.id, :fr)) else []
     fr = Side {
-      paragraphs: sides.swap_remove((row.id, :fr)) else [],
+      confirmed: confirmed_of(
+        french, row.french_confirmed, row.french_confirmed_ids, row.french_confirmed_sizes,
+      ),
+      paragraphs: french,
       needs_look: row.french_needs_look,
-      confirmed: words.of_spelling(row.french_confirmed),
     }
 
     pairings.push(
@@ -182,9 +198,31 @@ fn notice_of(notice: NoticeRow, rows: Rows) -> Notice {
   Notice.restore(notice.id, notice.name, notice.revision, restored)
 }
 
+fn confirmed_of(
+  paragraphs: [Paragraph],
+  text: Str,
+  ids: [ParagraphId?],
+  sizes: [Size],
+) -> List<Confirmed> {
+  var left = words.of_spelling(text)
+  if sizes.is_empty() {
+    return confirmed.shared_among(paragraphs, Words.of(left) else return [])
+  }
+
+  var list = List<Confirmed>()
+  for at, size in reverse sizes {
+    list.push(Confirmed { id: ids[at], words: Words(left.split_off(left.size - size)) })
+  }
+
+  list.reverse()
+  list
+}
+
 fn rows_of(notice_id: Int, saved: Draft) -> Rows {
   var rows = Rows { flagged: saved.flagged.keys() }
   for at, pairing in saved.pairings {
+    en: [Confirmed] = if pairing.fr.needs_look { pairing.en.confirmed } else { [] }
+    fr: [Confirmed] = if pairing.en.needs_look { pairing.fr.confirmed } else { [] }
     rows.pairings.push(PairingRow {
       notice_id,
       id: pairing.id,
@@ -192,8 +230,12 @@ fn rows_of(notice_id: Int, saved: Draft) -> Rows {
       version: pairing.version,
       english_needs_look: pairing.en.needs_look,
       french_needs_look: pairing.fr.needs_look,
-      english_confirmed: if pairing.fr.needs_look { words.spell(pairing.en.confirmed) } else { "" },
-      french_confirmed: if pairing.en.needs_look { words.spell(pairing.fr.confirmed) } else { "" },
+      english_confirmed: confirmed.spell(en),
+      english_confirmed_ids: en.map(each => each.id),
+      english_confirmed_sizes: en.map(each => each.words.size),
+      french_confirmed: confirmed.spell(fr),
+      french_confirmed_ids: fr.map(each => each.id),
+      french_confirmed_sizes: fr.map(each => each.words.size),
     })
 
     for language in Language.all {

@@ -75,14 +75,14 @@ fn pairing_view(shown: Pairing) -> PairingView {
 }
 
 pub fn side_view(side: Side) -> SideView {
-  claim result.changes.is_empty() == (side.confirmed == side.words())
+  claim result.changes.is_empty() == (side.confirmed_words() == side.words())
 
-  present = side.present()
+  (confirmed, present) = (side.past(), side.present())
   SideView {
     needs_look: side.needs_look,
     paragraphs: side.paragraphs.map(paragraph_view),
-    confirmed_text: words.spell(side.confirmed),
-    changes: changes.between(side.confirmed, present)
+    confirmed_text: words.spell(confirmed),
+    changes: changes.between(confirmed, present)
       .map(run => RunView { kind: run.kind, text: words.spell(run.words), at: run.at }),
   }
 }

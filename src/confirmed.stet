@@ -1,0 +1,105 @@
+// A side's paragraphs as a reviser confirmed them, and how they follow splits, joins and
+// regrouping.
+import ./changes
+import ./paragraph { Paragraph, ParagraphId }
+import ./words { Words }
+
+// `id` is the paragraph that stands for it, which may have been removed or have moved away.
+pub data Confirmed { id: ParagraphId?, words: Words }
+
+pub spec fn words_in(list: [Confirmed]) -> [Text] { list.flat_map(each => each.words) }
+
+pub fn spell(list: [Confirmed]) -> Text { list.map(each => words.spell(each.words)).join(" ") }
+
+// Whether it has just these paragraphs, with their present words.
+pub fn is_same(list: [Confirmed], paragraphs: [Paragraph]) -> Bool {
+  list.size == paragraphs.size and every at, each in list {
+    each.id == paragraphs[at].id and each.words == paragraphs[at].words
+  }
+}
+
+pub fn of(paragraphs: [Paragraph]) -> List<Confirmed> {
+  claim is_same(result, paragraphs)
+
+  paragraphs.map(each => Confirmed { id: each.id, words: each.words })
+}
+
+// For a draft that was saved with only its confirmed words. Each paragraph gets those that the page
+// shows in it.
+pub fn shared_among(paragraphs: [Paragraph], take all: Words) -> List<Confirmed> {
+  if paragraphs.is_empty() { return [Confirmed { id: none, words: all }] }
+  present = paragraphs.flat_map(each => copy each.words)
+  if present == all { return of(paragraphs) }
+
+  var list = List<Confirmed>()
+  for at, share in changes.shares(all, present, paragraphs.map(each => each.words.size)) {
+    list.push(Confirmed { id: paragraphs[at].id, words: Words.of(copy share) else continue })
+  }
+
+  list
+}
+
+// `likely` is the paragraph's position on its side.
+fn find(list: [Confirmed], id: ParagraphId, likely: Size) -> Size? {
+  if list.get(likely)?.id == id { likely } else { list.find_where(each => each.id == id) }
+}
+
+// The paragraph at `at` is about to be split after this many words. A half that gets none of its
+// confirmed words is as good as added.
+pub fn split(
+  edit list: List<Confirmed>,
+  whole: Paragraph,
+  at: Size,
+  word: Size,
+  rest: ParagraphId,
+) {
+  require 0 < word < whole.words.size
+  claim words_in(list) == words_in(old list)
+
+  own = find(list, whole.id, at) else return
+  all = copy list[own].words
+  count = changes.confirmed_with_first(word, all, whole.words)
+  if count == 0 {
+    list[own].id = rest
+  } else if count < all.size {
+    list[own].words = Words(copy all[..count])
+    list.insert(own + 1, Confirmed { id: rest, words: Words(copy all[count..]) })
+  }
+}
+
+// The paragraph at `at` is about to be joined to the next. If both were confirmed, but not one
+// straight after the other, they're still remembered apart.
+pub fn join(edit list: List<Confirmed>, first: ParagraphId, next: ParagraphId, at: Size) {
+  claim words_in(list) == words_in(old list)
+
+  second = find(list, next, at + 1) else return
+  own = find(list, first, at) else {
+    list[second].id = first
+    return
+  }
+
+  if second == own + 1 {
+    joined = list.remove(second)
+    list[own].words.append(joined.words)
+  }
+}
+
+// A paragraph that has moved may have been confirmed on two sides. Before those become one, the
+// side that doesn't have it lets go of its id, so that it stands for just one.
+pub fn release_ids(edit list: List<Confirmed>, paragraphs: [Paragraph], other: [Confirmed]) {
+  claim words_in(list) == words_in(old list)
+  claim is_same(list, paragraphs) or not is_same(old list, paragraphs)
+
+  wanted = Set.of(other.filter_map(each => each.id))
+  for edit each in list {
+    if each.id is some(id) and wanted.has(id) and not paragraphs.any(own => own.id == id) {
+      each.id = none
+    }
+  }
+}
+
+// How many come before the first that's one of these paragraphs, or all if none is.
+pub fn count_before(list: [Confirmed], paragraphs: [Paragraph]) -> Size {
+  ids = Set.of(paragraphs.map(each => each.id))
+  list.find_where(each => each.id is some(id) and ids.has(id)) else list.size
+}
