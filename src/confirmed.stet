@@ -103,3 +103,34 @@ pub fn count_before(list: [Confirmed], paragraphs: [Paragraph]) -> Size {
   ids = Set.of(paragraphs.map(each => each.id))
   list.find_where(each => each.id is some(id) and ids.has(id)) else list.size
 }
+
+// ## Restoring
+
+// Whether a restore has nothing to put back. A paragraph that was removed and typed again in its
+// place will do for the confirmed one.
+pub fn is_in_place(list: [Confirmed], paragraphs: [Paragraph]) -> Bool {
+  list.size == paragraphs.size and every at, each in list {
+    each.words == paragraphs[at].words
+      and (each.id == paragraphs[at].id or not paragraphs.any(own => own.id == each.id))
+  }
+}
+
+// A split can leave one with nothing to read. Its words go to the one before it, or else the next.
+// An older draft may have a blank paragraph, which stays if it's unchanged.
+pub fn readable(list: [Confirmed], paragraphs: [Paragraph]) -> List<Confirmed> {
+  var made = List<Confirmed>(), leading = List<Text>()
+  for each in list {
+    stays = not words.is_blank(each.words)
+      or paragraphs.any(own => own.id == each.id and own.words == each.words)
+    if stays {
+      made.push(Confirmed { id: each.id, words: Words(leading + each.words) })
+      leading.clear()
+    } else if made.is_empty() {
+      leading.extend(each.words)
+    } else {
+      made[made.size - 1].words.extend(each.words)
+    }
+  }
+
+  made
+}

@@ -85,9 +85,7 @@ fn expected(before: Draft, step: Edit, after: Draft, language: Language) -> List
 
   match step {
     :confirm(id, _) => kept[id] = as_they_are(side_in(before, id, language))
-    :put_back(restored, id, _) => if restored == language
-        and after != before
-        and not side_in(before, id, language).is_empty() {
+    :put_back(restored, id, _) => if restored == language and after != before {
       kept[id] = as_they_are(side_in(after, id, language))
     }
     :merge(id, _) => kept[id] = run_on([side_in(before, id, language)] + gone)
@@ -139,15 +137,27 @@ test "each side's confirmed paragraphs follow it through any edits" (seed: u64) 
   }
 }
 
-// Each paragraph's id, version and words after a restore, from the words that go with its own.
-fn restored_paragraphs(side: Side, new_id: Int) -> List<(Int, Int, List<Text>)> {
-  if side.paragraphs.is_empty() { return [(new_id, 1, side.past())] }
-  var shares = shares_of(side.past(), words_of(side)), restored = List<(Int, Int, List<Text>)>()
-  for each in side.paragraphs {
-    own = shares[..each.words.size].flat_map(share => copy share)
-    shares.remove_range(0, each.words.size)
-    version = if own == each.words { each.version } else { each.version + 1 }
-    if not own.is_empty() { restored.push((Int(each.id), version, own)) }
+// Whether the only difference, if any, is that paragraphs were removed and typed again.
+fn has_its_paragraphs(side: Side) -> Bool {
+  ids = side.paragraphs.map(each => each.id)
+  side.confirmed.map(each => each.words) == side.paragraphs.map(each => each.words)
+    and side.confirmed.all(each => {
+      at = ids.find(each.id else return true) else return true
+      side.confirmed[at] == each
+    })
+}
+
+// Each paragraph's id, version and words after a restore.
+fn restored_paragraphs(side: Side, last_id: Int) -> List<(Int, Int, List<Text>)> {
+  var restored = List<(Int, Int, List<Text>)>(), new_id = last_id
+  for each in if has_its_paragraphs(side) { as_they_are(side) } else { copy side.confirmed } {
+    if side.paragraphs.first_where(own => own.id == each.id) is some(own) {
+      version = if own.words == each.words { own.version } else { own.version + 1 }
+      restored.push((Int(own.id), version, each.words))
+    } else {
+      new_id += 1
+      restored.push((new_id, 1, each.words))
+    }
   }
 
   restored
@@ -165,14 +175,14 @@ fn check_restoring(before: Draft, at: Size, language: Language) {
   now = after.pairings[at]
   expect now.side(language).paragraphs
       .map(each => (Int(each.id), each.version, copy each.words[..]))
-    == restored_paragraphs(side, before.last_id + 1)
+    == restored_paragraphs(side, before.last_id)
   expect words_of(now.side(language)) == side.past()
   expect words_of(now.side(language.other())) == words_of(was.side(language.other()))
   expect now.is_confirmed() == was.is_confirmed()
-  expect (after == before) == (words_of(side) == side.past())
+  expect (after == before) == has_its_paragraphs(side)
 }
 
-test "after any edits, each paragraph of any side gets back the words that go with its own" (
+test "after any edits, any side gets back its confirmed paragraphs, as they were split and joined" (
   seed: u64,
 ) {
   var author = Author(seed), notice = Draft.empty()

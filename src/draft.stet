@@ -6,7 +6,7 @@ import ./confirmed
 import ./language { Language }
 import ./lists
 import ./pairing { Pairing, PairingId }
-import ./paragraph { CommentId, Paragraph, ParagraphId, are_rewrites_of, has_joined, has_split }
+import ./paragraph { CommentId, Paragraph, ParagraphId, has_joined, has_split }
 import ./refusal { Refusal }
 import ./spans { Span }
 import ./words { Words }
@@ -461,7 +461,7 @@ fn Draft.drop_empty_pairings(edit self) {
   proof empty_pairings_hold_nothing(old @pairings, :fr)  // French is kept for the same reason.
 }
 
-// Restores one side's confirmed words. `version` is the pairing's, as the editor read it.
+// Restores one side's confirmed paragraphs. `version` is the pairing's, as the editor read it.
 pub fn Draft.put_back(edit self, language: Language, id: PairingId, version: Int) {
   claim if fails { identical(self, old self) }
   claim if (old self).find_pairing(id) returns at and (old @pairings)[at].version == version {
@@ -480,25 +480,20 @@ pub fn Draft.put_back(edit self, language: Language, id: PairingId, version: Int
       and not @pairings[at].side(language).is_empty()
   }
 
-  // Other words mark their counterparts. The same words change nothing.
+  // Other paragraphs mark their counterparts. The same ones change nothing.
   claim if succeeds and (old self).find_pairing(id) returns at {
-    (was, now) = ((old @pairings)[at].side(language), @pairings[at].side(language))
-    if was.words() == was.confirmed_words() {
+    was = (old @pairings)[at].side(language)
+    if confirmed.is_in_place(was.confirmed, was.paragraphs) {
       identical(self, old self)
     } else {
       @pairings[at].has_stale_counterparts(language)
-        and if was.is_empty() {
-          now.paragraphs.size == 1
-        } else {
-          are_rewrites_of(now.paragraphs, was.paragraphs)
-        }
     }
   }
 
   // A comment that's put on other words, or whose paragraph goes, says so. No other is flagged.
   claim if succeeds and (old self).find_pairing(id) returns at {
     (was, now) = ((old @pairings)[at].side(language), @pairings[at].side(language))
-    was.words() == was.confirmed_words() or every comment: CommentId {
+    confirmed.is_in_place(was.confirmed, was.paragraphs) or every comment: CommentId {
       @flagged.has(comment)
         == ((old @flagged).has(comment)
           or any each in was.paragraphs { each.displaces(comment, now.paragraphs) })
@@ -508,20 +503,13 @@ pub fn Draft.put_back(edit self, language: Language, id: PairingId, version: Int
   at = @find_pairing(id)
   if version != @pairings[at].version { fail Refusal.changed_since_read }
   before = copy @pairings[at].side(language)
-  if not before.confirmed.is_empty() and before.present() == before.past() { return }
+  if not before.is_empty() and confirmed.is_in_place(before.confirmed, before.paragraphs) { return }
   if words.is_blank(before.past()) { fail Refusal.nothing_confirmed }
-  if before.is_empty() {
-    only = Paragraph { id: ParagraphId(@new_id()), words: Words(before.past()) }
-    @pairings[at].insert(language, 0, only)
-    proof side_change_keeps_track(old @pairings, old @last_id, @pairings, @last_id, at, language)
-    return
-  }
 
-  @pairings[at].put_back(language)
+  @pairings[at].put_back(language, edit @last_id)
   after = @pairings[at].side(language)
   @flagged.add_all(paragraph.displaced_comments(before.paragraphs, after.paragraphs))
-  proof rewrites_keep_track(before.paragraphs, after.paragraphs)
-  proof side_change_keeps_track(old @pairings, @last_id, @pairings, @last_id, at, language)
+  proof side_change_keeps_track(old @pairings, old @last_id, @pairings, @last_id, at, language)
 }
 
 // `version` is the pairing's, as the reviser read it.

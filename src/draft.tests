@@ -283,28 +283,67 @@ fn Draft.put_back_first(edit self, language: Language) {
   @put_back(language, @pairings[0].id, @pairings[0].version)
 }
 
-// Both sides are written as in a sketch. The paragraphs that stay are numbered as in `present`.
-fn after_restoring(confirmed: Str, present: Str) -> Text {
-  var notice = drawn("{confirmed}|a")
-  notice.remove(:en, id_of(notice, confirmed), 1)
-  var ids = List<ParagraphId>()
-  for text in present.split(',') {
-    ids.push(notice.add(:en, words_of(text), notice.place(beside: "a")))
-  }
-
-  notice.put_back_first(:en)
-  listed(notice, :en)
-    .map(each => "{1 + (ids.find(each.id) else panic("it's new"))}:{words.spell(each.words)}")
+// The English after a restore. A paragraph that's new ends with "+".
+fn Draft.restored_english(edit self) -> Text {
+  last_id = @last_id
+  @put_back_first(:en)
+  @pairings[0].en.paragraphs
+    .map(each => words.spell(each.words) + if Int(each.id) > last_id { "+" } else { "" })
     .join(",")
 }
 
-test after_restoring {
-  "A B C", "X"         => "1:A B C"
-  "A B C D E", "B,D"   => "1:A B C,2:D E"
-  "A B C D", "A X,Y,D" => "1:A B C,3:D"
-  "A B C D", "A,X Y D" => "1:A,2:B C D"
-  "A B", "X,A,Y,B,Z"   => "2:A,4:B"
-  "A B C", "B C,A"     => "1:A B C"
+// The first paragraph is rewritten, and split after this many words.
+fn restored_after_splitting(sketch: Str, text: Str, at: Size) -> Text {
+  var notice = drawn("{sketch}|a")
+  notice.reword(:en, sketch.cut(',').0, text)
+  first = copy notice.pairings[0].en.paragraphs[0]
+  _ = notice.split(:en, first.id, first.version, at)
+  notice.restored_english()
+}
+
+test restored_after_splitting {
+  "A B C D E", "B D", 1   => "A B C,D E"
+  "A B C D", "A X Y D", 2 => "A B C,D"
+  "A B C D", "A X Y D", 1 => "A,B C D"
+  "A B", "X A B", 1       => "A B"
+  "A B", "A B X", 2       => "A B"
+  "A B C", "B C A", 2     => "A B C"
+  "A,B C", "A B", 1       => "A,B C"
+}
+
+test "a restore undoes a join of paragraphs that were swapped, or had another between them" {
+  var swapped = drawn("A,B|a")
+  swapped.move(:en, id_of(swapped, "B"), 1, swapped.place("A"))
+  swapped.join_texts("B", "A")
+  expect swapped.restored_english() == "A+,B"
+
+  var parted = drawn("A,X,B|a")
+  parted.remove(:en, id_of(parted, "X"), 1)
+  parted.join_texts("A", "B")
+  expect parted.restored_english() == "A,X+,B+"
+}
+
+test "a restore discards the words that a join or a merge brought in" {
+  var notice = drawn("N| / A|a / M|")
+  notice.join_texts("N", "A")
+  notice.merge(notice.pairings[0].id, notice.pairings[1].id)
+  expect notice.restored_english() == "A"
+}
+
+test "a paragraph that moves away and comes back is still itself" {
+  var notice = drawn("A,B|a / C|c")
+  notice.move(:en, id_of(notice, "B"), 1, notice.place(beside: "c"))
+  notice.move(:en, id_of(notice, "B"), 1, notice.place("A", "a"))
+  expect notice.restored_english() == "A,B"
+}
+
+test "a side whose paragraph was removed and typed again is left alone" {
+  var notice = drawn("A,B|a")
+  notice.remove(:en, id_of(notice, "B"), 1)
+  _ = notice.add(:en, words_of("B"), notice.place(beside: "a"))
+  before = copy notice
+  notice.put_back_first(:en)
+  expect notice == before
 }
 
 test "a restore raises only the versions of paragraphs that it changes, and clears no mark" {
@@ -319,19 +358,19 @@ test "a restore raises only the versions of paragraphs that it changes, and clea
   expect listed(notice, :en).map(each => each.version) == [1, 3]
 }
 
-test "a side with no paragraphs gets one, which is out of date if the side needs a look" {
+test "a paragraph that comes back is out of date if its side needs a look" {
   var notice = drawn("A,B|a")
   notice.reword(:fr, "a", "z")
   for text in ["A", "B"] { notice.remove(:en, id_of(notice, text), 1) }
   notice.put_back_first(:en)
-  expect sketch_of(notice) == "A B*|z*"
+  expect sketch_of(notice) == "A*,B*|z*"
 }
 
 test "a restore leaves a paragraph that has moved to another pairing where it is" {
   var notice = drawn("A,B|a / C|c")
   notice.move(:en, id_of(notice, "B"), 1, notice.place(beside: "c"))
   notice.put_back_first(:en)
-  expect sketch_of(notice) == "A B|a* / C,B|c*"
+  expect sketch_of(notice) == "A,B|a* / C,B|c*"
 }
 
 test "a side with no changes is left alone, and one with no confirmed words is refused" {
@@ -346,8 +385,8 @@ test "a side with no changes is left alone, and one with no confirmed words is r
 
 test "a restored paragraph may have 20,000 bytes, and no more" {
   longest = "é".repeat(9999) + " B"
-  expect after_restoring(longest, "X") == "1:{longest}"
-  expect after_restoring(longest + "B", "X") fails :too_large
+  expect restored_after_splitting(longest, "X Y", 1) == longest
+  expect restored_after_splitting(longest + "B", "X Y", 1) fails :too_large
 }
 
 // ## Comments
@@ -443,8 +482,13 @@ test "a restore that reorders a comment's words treats it as retyping them would
 fn could_be_added(written: [Text]) -> Bool { words.parse(words.spell(written)) is not none }
 
 test "a restore gives words that can't be seen to a paragraph that has something to read" {
-  expect after_restoring("A \u{a0} B", "A,\u{a0} X,B") == "1:A \u{a0},3:B"
-  expect after_restoring("\u{200b} A \u{a0}", "X \u{200b},A,Y,Z \u{a0}") == "2:\u{200b} A \u{a0}"
+  expect restored_after_splitting("A \u{a0},B", "A \u{a0} X", 1) == "A \u{a0},B"
+  expect restored_after_splitting("\u{200b} A,B", "X \u{200b} A", 2) == "\u{200b} A,B"
+
+  var notice = drawn("A,\u{a0} B|a")
+  notice.reword(:en, "\u{a0} B", "X \u{a0} B")
+  _ = notice.split(:en, id_of(notice, "X \u{a0} B"), 2, 2)
+  expect notice.restored_english() == "A \u{a0},B"
 }
 
 test "a restore leaves an older draft's blank paragraph as it is" {
@@ -454,6 +498,10 @@ test "a restore leaves an older draft's blank paragraph as it is" {
   notice.reword(:en, "A", "Z")
   notice.put_back_first(:en)
   expect sketch_of(notice) == "A,\u{a0}|a*"
+
+  // Once it has been removed, it doesn't come back as a paragraph.
+  notice.remove(:en, listed(notice, :en)[1].id, 1)
+  expect notice.restored_english() == "A \u{a0}"
 }
 
 test "a side isn't restored if a division has left it no confirmed word that can be read" {

@@ -374,24 +374,6 @@ proof fn local_change_keeps_track(
   local_change_in_list(before, last_before, after, last_after, language, start.size + spot.index)
 }
 
-proof fn rewrites_keep_track(before: [Paragraph], after: [Paragraph]) {
-  require are_rewrites_of(after, before)
-  claim every now in after {
-    any was in before { now.follows(was) }
-  }
-
-  claim after.all_distinct(each => each.id) or not before.all_distinct(each => each.id)
-  decreases before.size
-
-  if after.is_empty() { return }
-  earlier = before[..before.size - 1]
-  if are_rewrites_of(after, earlier) {
-    rewrites_keep_track(earlier, after)
-  } else {
-    rewrites_keep_track(earlier, after[..after.size - 1])
-  }
-}
-
 // Whether each paragraph is a later state of one that was there or has a new id, and none is
 // repeated.
 spec fn keeps_track(

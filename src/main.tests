@@ -894,13 +894,11 @@ test "a saved side's confirmed words start in the paragraphs where the page show
 
     team.reword(:en, "C", "Y")
     team.reword(:en, "A B", "A B C")
-    with db.Pool = db.new_pool(), db.Db = test_db.of_scene() {
-      saved = db.snapshot(tx => store.read(edit tx, 1)).draft.pairings
-      expect saved
-          .flat_map(row => row.en.confirmed + row.fr.confirmed)
-          .map(each => "{each.id.map(id => Int(id)) else 0}:{words.spell(each.words)}")
-        == ["11:A B", "12:C", "13:z", "14:D", "16:E F G", "17:d", "0:H I", "18:h"]
-    }
+    for row in team.view().pairings { expect restore(team.english, row).status() == 204 }
+    expect team.restore_first(:fr).status() == 204
+    expect team.sketch() == "A B*,C*|z* / D,E F G|d* / H I|h*"
+    expect ["A B", "C", "z", "D", "E F G", "H I"].map(text => Int(team.paragraph(text).id))
+      == [11, 12, 13, 14, 16, 31]
   })
 }
 

@@ -9,6 +9,11 @@ fn words_of(shown: Pairing, language: Language) -> List<Text> {
   shown.side(language).paragraphs.flat_map(each => copy each.words)
 }
 
+// A restore may rewrite paragraphs, and leave their side with the same words.
+fn texts_of(shown: Pairing, language: Language) -> List<Text> {
+  shown.side(language).paragraphs.map(each => each.words.join(" "))
+}
+
 fn all_words_of(shown: Pairing) -> List<Text> { words_of(shown, :en) + words_of(shown, :fr) }
 
 // The language whose words an edit may change or reorder.
@@ -49,7 +54,7 @@ fn check_side(before: Draft, step: Edit, now: Pairing, language: Language) {
 
   (other, sources) = (language.other(), sources_of(now, before, step))
   faces_other_words = written_language(step) == other
-    and (sources.is_empty() or sources.any(each => words_of(each, other) != words_of(now, other)))
+    and (sources.is_empty() or sources.any(each => texts_of(each, other) != texts_of(now, other)))
   needed_look = sources.any(each => each.side(language).needs_look)
   earlier = edits.listed(before, language)
 

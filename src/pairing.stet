@@ -2,12 +2,11 @@
 // change one, so it alone decides what's out of date, and what is confirmed.
 import json { Json }
 import sql { Row }
-import ./changes
 import ./confirmed { Confirmed }
 import ./language { Language }
 import ./limits
 import ./lists
-import ./paragraph { CommentId, Paragraph, ParagraphId, are_rewrites_of, has_joined, has_split }
+import ./paragraph { CommentId, Paragraph, ParagraphId, has_joined, has_split }
 import ./refusal { Refusal }
 import ./spans { Span }
 import ./words { Words }
@@ -137,46 +136,26 @@ fn Side.split_off(edit self, at: Size) -> Side {
   Side { paragraphs, needs_look: @needs_look, confirmed: @confirmed.split_off(staying) }
 }
 
-// The confirmed words that each paragraph would have after a restore. One with none would go.
-fn Side.shares(self) -> List<List<Text>> {
-  claim result.size == @paragraphs.size and result.flat_map(share => share) == @confirmed_words()
-
-  own = changes.shares(@past(), @present(), @paragraphs.map(paragraph => paragraph.words.size))
-
-  // So would one that's left with nothing to read. Its words go to the paragraph before it, or else
-  // to the first that stays. An older draft may have a blank one, which stays if it's unchanged.
-  stays =
-    List.filled_by(own.size, at => not words.is_blank(own[at]) or own[at] == @paragraphs[at].words)
-  var host = stays.find(true) else panic("some confirmed word can be read")
-  var shares = List.filled(own.size, List<Text>())
-  for at, share in own {
-    invariant shares.size == own.size and host < own.size
-    invariant shares.flat_map(each => each) == own[..at].flat_map(each => each)
-    invariant every later in host + 1..own.size { shares[later].is_empty() }
-    invariant every earlier in at..host { not stays[earlier] }
-
-    if stays[at] { host = at }
-    shares[host].extend(share)
-  }
-
-  shares
-}
-
-fn Side.put_back(edit self, shares: [List<Text>]) {
-  require shares.size == @paragraphs.size
-  claim @words() == shares.flat_map(share => share)
-    and are_rewrites_of(@paragraphs, old @paragraphs)
+// A paragraph that comes back takes the id after `last_id`.
+fn Side.put_back(edit self, wanted: [Confirmed], edit last_id: Int) {
+  claim @words() == confirmed.words_in(wanted) and @is_unchanged()
   claim @shows_its_marks() or not (old self).shows_its_marks()
 
-  var staying = List<Paragraph>()
-  for at, paragraph in @paragraphs {
-    share = Words.of(copy shares[at]) else continue
-    var restored = copy paragraph
-    if share != restored.words { restored.rewrite(share) }
-    staying.push(restored)
+  var restored = List<Paragraph>()
+  for each in wanted {
+    at = @paragraphs.find_where(own => own.id == each.id) else {
+      last_id += 1
+      id = ParagraphId(last_id)
+      restored.push(Paragraph { id, words: each.words, is_out_of_date: @needs_look })
+      continue
+    }
+
+    var own = @paragraphs.remove(at)
+    if own.words != each.words { own.rewrite(each.words) }
+    restored.push(own)
   }
 
-  @paragraphs = staying
+  @paragraphs = restored
   @confirmed = confirmed.of(@paragraphs)
 }
 
@@ -346,26 +325,24 @@ pub spec fn Pairing.has_restored(self, before: Pairing, language: Language) -> B
     and @side(language).needs_look == before.side(language).needs_look
 }
 
-// Gives a changed side's paragraphs their confirmed words again.
-pub fn Pairing.put_back(edit self, language: Language) {
-  require not @side(language).is_empty() and @side(language).past() != @side(language).present()
+// Gives a side its confirmed paragraphs again.
+pub fn Pairing.put_back(edit self, language: Language, edit last_id: Int) {
   require not words.is_blank(@side(language).past())
   claim if succeeds {
     @has_restored(old self, language)
       and @has_stale_counterparts(language)
       and @version > old @version
-      and are_rewrites_of(@side(language).paragraphs, (old self).side(language).paragraphs)
   } else {
-    fails Refusal.too_large and identical(self, old self)
+    fails Refusal.too_large and identical(self, old self) and last_id == old last_id
   }
 
   // A rewrite takes time for each word and each comment, so the sizes are checked first.
-  shares = @side(language).shares()
-  if shares.any(share => words.spell(share).size > limits.max_paragraph_bytes) {
+  wanted = confirmed.readable(@side(language).confirmed, @side(language).paragraphs)
+  if wanted.any(each => words.spell(each.words).size > limits.max_paragraph_bytes) {
     fail Refusal.too_large
   }
 
-  @change_words(language, side => side.put_back(shares))
+  @change_words(language, side => side.put_back(wanted, edit last_id))
 }
 
 // A comment isn't a change, so it leaves the versions as they are.

@@ -211,15 +211,6 @@ pub spec fn has_joined(before: [Paragraph], after: [Paragraph], at: Int) -> Bool
     and after[at].is_join_of(before[at], before[at + 1])
 }
 
-// Whether these are some of the paragraphs in `before`, in the same order, and at most rewritten.
-pub spec fn are_rewrites_of(after: [Paragraph], before: [Paragraph]) -> Bool {
-  now = after.last() else return true
-  was = before.last() else return false
-  earlier = before[..before.size - 1]
-  are_rewrites_of(after, earlier)
-    or (now.is_rewrite_of(was) and are_rewrites_of(after[..after.size - 1], earlier))
-}
-
 // Whether a comment that was on it is now on other words there, or it has gone.
 pub spec fn Paragraph.displaces(self, comment: CommentId, after: [Paragraph]) -> Bool {
   at = after.find_where(each => each.id == @id) else return @comments.has(comment)

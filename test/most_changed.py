@@ -73,7 +73,7 @@ def run():
     assert len(whole["en"]["changes"]) == 999_800
     assert page.count(b"<del>") == 499_900 + 1  # The key has one too.
 
-    # Each paragraph would be twice as large as it may be.
+    # The notice would be twice as large as it may be.
     call(english, "POST", f"{NOTICE}/pairings/{whole['id']}/restore", {"version": whole["version"]}, 422)
 
     act("divide", whole, version=whole["version"], en=25, fr=1)

@@ -10,8 +10,7 @@ def run():
     rng = random.Random(1)
 
     def drawn(at, count=9000):
-        """One-letter words are the most that fit, and repeats are the hardest to compare. Each
-        paragraph has a first word of its own, so that its confirmed words come back to it."""
+        """One-letter words are the most that fit, and repeats are the hardest to compare."""
         return f"#{at} " + " ".join(rng.choices("ab.", k=count - 1))
 
     def start():
