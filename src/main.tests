@@ -15,7 +15,7 @@ import ./draft { Draft, Place }
 import ./edits { Author, Edit }
 import ./language { Language }
 import ./notice { Notice }
-import ./pairing { Side }
+import ./pairing { PairingId, Side }
 import ./paragraph { Paragraph }
 import ./view { PairingView, ParagraphView, SideView, View }
 import ./words
@@ -1271,6 +1271,26 @@ test "the page shows both languages, the blockers and the open comments" {
     expect shown.contains("</a>: French is out of date") and shown.contains("</a>: No English")
     expect shown.count("<aside>") == 3
     expect shown.contains("Comments on removed text</h2><aside><b>luc</b> on <q>E</q>")
+  })
+}
+
+// The version that a pairing's row on the page gives.
+fn version_shown(page: Str, id: PairingId) -> Int? {
+  row = try page.cut_text("<tr id=\"pairing-{id}\">").1?.cut_text("</tr>").0
+  row.cut_text(">Version ").1?.cut('<').0.to_int()
+}
+
+test "the page gives the version that confirms the words that it shows, and no others" {
+  with_server(() => {
+    team = Team.with_confirmed(["A"])
+    seen = team.view().pairings[0]
+    expect seen.version == 3 and version_shown(team.page(), seen.id) == 3
+
+    team.reword(:en, "A", "Z")
+    refused = confirm(team.reviser, seen)
+    expect refused.status() == 409 and refused.text_at("code") == "changed_since_read"
+    expect version_shown(team.page(), seen.id) == 4
+    expect team.send(:confirm(seen.id, 4)).status() == 204
   })
 }
 
