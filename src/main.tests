@@ -1666,6 +1666,8 @@ test "any edits are saved, shown and published as they'd be in memory" (seed: u6
     }
 
     while unblocking_edit(kept.draft) is some(step) {
+      page = team.page()
+      for each in kept.draft.pairings { expect version_shown(page, each.id) == each.version }
       expect team.publish().text_at("code") == "blocked"
       team.edit_both(edit kept, step)
     }
