@@ -73,7 +73,7 @@ fn row(shown: PairingView, open: Set<CommentId>, edit unshown: Map<CommentId, Co
 
   """
     <tr id="pairing-{Int(shown.id)}">{english}{french}
-    <td><p>{Int(shown.id)}: {describe(shown.status)}</p>{remark}</td></tr>
+    <td><p>{Int(shown.id)}: {describe(shown.status)}</p><p>Version {shown.version}</p>{remark}</td></tr>
     """
 }
 
