@@ -1476,6 +1476,34 @@ test "signing out from either page ends that browser's sign-in, and no other" {
   })
 }
 
+fn with_named_server(scene: fn()) {
+  test_db.run(main, database.Migrations.steps, settings: ["HOSTS=notices.example"], scene)
+}
+
+// A browser sends no Sec-Fetch-* headers over plain HTTP, unless it's to localhost.
+fn by_name(client: TestClient, origin: Str = "http://notices.example") -> TestClient {
+  client.with_host("notices.example")
+    .with_header("origin", origin)
+    .with_header("accept", "text/html")
+}
+
+fn leads_to_form(reply: Reply) -> Bool {
+  reply.status() == 303 and reply.header("location").cut('?').0 == "/sign-in"
+}
+
+test "over plain HTTP, signing out leads to the form even if the sign-in has ended" {
+  with_named_server(() => {
+    cookie = cookie_of(Team().reviser)
+    expect by_name(cookie, "https://evil.example").post("/sign-out", "", :form).status() == 403
+    expect by_name(cookie).get("/").status() == 200
+
+    for client in [cookie, cookie, anonymous()] {
+      reply = by_name(client).post("/sign-out", "", :form)
+      expect reply.status() == 303 and reply.header("location") == "/sign-in"
+    }
+  })
+}
+
 test "a sign-in ends 12 hours after it began, even if the browser keeps its cookie" {
   with_server(() => {
     team = Team()
