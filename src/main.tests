@@ -1504,6 +1504,38 @@ test "over plain HTTP, signing out leads to the form even if the sign-in has end
   })
 }
 
+// The same client as each kind of browser, on one of this site's pages.
+fn as_browsers(client: TestClient) -> List<TestClient> {
+  local = client.with_header("origin", "http://127.0.0.1:8090")
+  navigating = local.with_header("sec-fetch-mode", "navigate")
+  [client, by_name(client), navigating.with_header("sec-fetch-site", "same-origin")]
+}
+
+test "each browser's route leads to the form, however the sign-in ended and whatever headers come" {
+  with_named_server(() => {
+    team = Team()
+    expired = cookie_of(team.french)
+    move_clock(12h + 1m)
+    (signed_out, revoked) = (cookie_of(team.reviser), cookie_of(team.english))
+    _ = signed_out.post("/sign-out", "", :form)
+    _ = admin().delete("/accounts/2/token")
+    forged = anonymous().with_header("cookie", "{access.session_cookie}=x")
+
+    for client in [anonymous(), forged, expired, signed_out, revoked] {
+      for browser in as_browsers(client) {
+        expect leads_to_form(browser.get("/")) and leads_to_form(browser.get(first_page))
+        expect leads_to_form(browser.post("/sign-out", "", :form))
+        expect browser.get("/notices/1").status() == 401
+
+        with_token = browser.with_header("authorization", "Bearer not-anybody's-token")
+        expect with_token.post("/sign-out", "", :form).status() == 401
+      }
+
+      expect by_name(client, "https://evil.example").post("/sign-out", "", :form).status() == 403
+    }
+  })
+}
+
 test "a sign-in ends 12 hours after it began, even if the browser keeps its cookie" {
   with_server(() => {
     team = Team()
