@@ -73,8 +73,9 @@ fn main() {
         port,
         http_config,
         request => access.sign_in(request, admin_token),
-        sessions.errors,
+        http.json_errors,
         add_routes,
+        order: sessions.LeadToForm {},
       )
     }
   })

@@ -20,14 +20,21 @@ pub fn add_routes(edit router: http.Router<Text>) {
   })
 }
 
-// Leads a browser that isn't signed in from a page to the form. It runs before any notice is read.
-pub fn errors(request: http.Request, failure: error.Error) -> http.Response {
-  is_for_browsers = request.route() is "/" | "/notices/:id/side-by-side" | "/sign-out"
-  if not (is_for_browsers and access.is_signed_out(failure)) {
-    return http.json_errors(request, failure)
-  }
+// Leads a browser that isn't signed in from a page to the form, before any notice is read. An
+// `errors` function won't do, since its redirect of a POST may be sent with the refusal's status.
+pub data LeadToForm {}
 
-  http.redirect(form_address(request.path.split('/').get(2)?.to_int()))
+pub LeadToForm is http.Order<Text> {
+  fn answer(self, edit arrived: http.Arrived<Text>, steps: http.OrderSteps<Text>) -> http.Response {
+    arrived.require_path()
+    route = arrived.require_route()
+    is_for_browsers = arrived.pattern(route) is "/" | "/notices/:id/side-by-side" | "/sign-out"
+    notice_id = arrived.request().path.split('/').get(2)?.to_int()
+    arrived.run(steps, route) catch failure {
+      if not (is_for_browsers and access.is_signed_out(failure)) { fail failure }
+      http.redirect(form_address(notice_id))
+    }
+  }
 }
 
 // The notice whose page was asked for. Only its number is used, so it can't name another site.
