@@ -504,6 +504,57 @@ test "the database refuses to reword or delete a comment, even one whose words h
   })
 }
 
+// ## Names and comments need something to read
+
+// Sends a text as a notice's name, an account's name and a comment on paragraph 1.
+fn Team.statuses_for(self, text: Str) -> List<Int> {
+  replies = [
+    @english.post("/notices", json.object().put("name", text).finish()),
+    admin().post("/accounts", json.object().put("name", text).put("role", "reviser").finish()),
+    @reviser.post(
+      "/notices/1/paragraphs/1/comments",
+      json.object().put("version", 1).put("text", text).finish(),
+    ),
+  ]
+
+  replies.map(reply => Int(reply.status()))
+}
+
+fn Team.everything_named(self) -> List<Text> {
+  ["/notices", "/accounts", "/notices/1"].map(path => copy admin().get(path).body)
+}
+
+test "a blank name or comment is refused, and makes nothing" {
+  with_server(() => {
+    team = Team.with_confirmed(["A"])
+    before = team.everything_named()
+    for text in ["   ", "\u{a0}"] { expect team.statuses_for(text) == [400, 400, 400] }
+    expect team.everything_named() == before
+
+    texts = ["Avis nº 4", "Two\nlines"]
+    for text in texts { expect team.statuses_for(text) == [201, 201, 201] }
+    expect team.view().comments.map(each => each.text) == ["Avis nº 4", "Two\nlines"]
+  })
+}
+
+const blank_names: Sql = """
+  insert into account (name, role) values (' ', 'reviser');
+  insert into notice (name, last_id) values ('   ', 1);
+  insert into comment (notice_id, id, author_id, text, quote) values (1, 1, 2, '  ', 'A')
+  """
+
+test "blank names and comments that were already saved stay" {
+  test_db.run(main, database.Migrations.steps, inserts: [blank_names], () => {
+    expect admin().patch("/notices/1/comments/1", `{"is_resolved":true}`).status() == 204
+    shown = json.decode<View>(admin().get("/notices/1").body)
+    expect shown.name == "   "
+      and shown.comments[0].author == " "
+      and shown.comments[0].text == "  "
+    expect admin().get("/notices").text_at("items.0.name") == "   "
+    expect admin().get("/accounts").text_at("items.1.name") == " "
+  })
+}
+
 // ## Comments whose words have changed
 
 fn Team.flags(self) -> List<Bool> { @view().comments.map(each => each.words_changed) }
