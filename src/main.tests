@@ -537,6 +537,39 @@ test "a blank name or comment is refused, and makes nothing" {
   })
 }
 
+const unseen: [Str] = [
+  " ",
+  "\t",
+  "\r\n",
+  "\u{1}",
+  "\u{7f}",
+  "\u{85}",
+  "\u{a0}",
+  "\u{ad}",
+  "\u{200b}",
+  "\u{2028}",
+  "\u{202f}",
+  "\u{3000}",
+  "\u{3164}",
+  "\u{fe0f}",
+  "\u{feff}",
+]
+
+test "any text that's written is accepted just if some of it can be seen" {
+  with_server(() => {
+    team = Team.with_confirmed(["A"])
+    for at, first in unseen {
+      second = unseen[(at + 7) % unseen.size]
+      for blank in [Text(first), "{first}{second}", "{first} {second}"] {
+        expect team.statuses_for(blank) == [400, 400, 400]
+        expect add(team.english, blank).status() == 400
+      }
+
+      expect team.statuses_for("{first}é{second}") == [201, 201, 201]
+    }
+  })
+}
+
 const blank_names: Sql = """
   insert into account (name, role) values (' ', 'reviser');
   insert into notice (name, last_id) values ('   ', 1);
