@@ -7,6 +7,7 @@ import server/owned
 import server/row
 import server/verbs { Verbs }
 import ./access { AccountSummary, Role }
+import ./words
 
 pub fn add_routes(edit router: http.Router<Text>) {
   router.change("POST /accounts", add_account)
@@ -17,7 +18,7 @@ pub fn add_routes(edit router: http.Router<Text>) {
   router.change("POST /accounts/:id/token", replace_token, key: :ignored)
 }
 
-type Name = Text where 1 <= it.char_count() <= 100
+type Name = Text where 1 <= it.char_count() <= 100, words.is_readable(it), "needs something to read"
 
 data NewAccount is Json { name: Name, role: Role }
 

@@ -10,6 +10,7 @@ import ./access
 import ./limits
 import ./paragraph { CommentId, ParagraphId }
 import ./store
+import ./words
 
 pub fn add_routes(edit router: http.Router<Text>) {
   router.change("POST /notices/:notice_id/paragraphs/:id/comments", add)
@@ -38,7 +39,8 @@ pub fn of_notice(edit tx: Tx, notice_id: Int) -> List<Comment> {
     """)
 }
 
-type Remark = Text where 1 <= it.char_count() <= 2000
+type Remark = Text
+  where 1 <= it.char_count() <= 2000, words.is_readable(it), "needs something to read"
 
 data NewComment is Json { version: Int, text: Remark, start: Size = 0, end: Size? = none }
 data Added is Json { id: CommentId }

@@ -530,6 +530,9 @@ test "a blank name or comment is refused, and makes nothing" {
     before = team.everything_named()
     for text in ["   ", "\u{a0}"] { expect team.statuses_for(text) == [400, 400, 400] }
     expect team.everything_named() == before
+    expect team.english.post("/notices", `{"name":" "}`).contains("needs something to read")
+    too_long = team.english.post("/notices", json.object().put("name", "a".repeat(201)).finish())
+    expect too_long.status() == 400 and too_long.contains("200")
 
     texts = ["Avis nº 4", "Two\nlines"]
     for text in texts { expect team.statuses_for(text) == [201, 201, 201] }

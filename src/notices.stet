@@ -14,6 +14,7 @@ import ./limits
 import ./pages
 import ./side_by_side
 import ./view { View }
+import ./words
 
 pub fn add_routes(edit router: http.Router<Text>) {
   router.change("POST /notices", add_notice)
@@ -28,7 +29,7 @@ pub fn add_routes(edit router: http.Router<Text>) {
 }
 
 // A working name. It isn't published, so a notice's title is a paragraph like any other.
-type Name = Text where 1 <= it.char_count() <= 200
+type Name = Text where 1 <= it.char_count() <= 200, words.is_readable(it), "needs something to read"
 
 data NewNotice is Json { name: Name }
 data Added is Json, Row { id: Int }

@@ -20,18 +20,23 @@ pub fn of_spelling(text: Str) -> List<Text> {
 }
 
 // Whether a reader would see nothing, as with no words, or only a no-break space.
-pub fn is_blank(words: [Text]) -> Bool { words.all(is_invisible) }
+pub fn is_blank(words: [Text]) -> Bool { not words.any(word => is_readable(word)) }
+
+// Whether a reader would see anything besides spaces, of any width.
+pub fn is_readable(text: Str) -> Bool {
+  unicode.words(text).any(part => part.chars.any(is_visible))
+}
 
 // Whether there's something to read both in the first `at` words and in the rest.
 pub fn can_split(words: [Text], at: Size) -> Bool {
   0 < at < words.size and not is_blank(words[..at]) and not is_blank(words[at..])
 }
 
-fn is_invisible(word: Text) -> Bool {
-  unicode.words(word).all(part => part.chars.all(unicode.is_default_ignorable))
-}
+fn is_visible(c: Char) -> Bool { not (unicode.is_default_ignorable(c) or is_control(c)) }
 
-fn has_control(word: Text) -> Bool { word.chars.any(c => Int(c) is 0..=0x1f | 0x7f..=0x9f) }
+fn has_control(word: Text) -> Bool { word.chars.any(is_control) }
+
+fn is_control(c: Char) -> Bool { Int(c) is 0..=0x1f | 0x7f..=0x9f }
 
 test "spacing and the encoding of accents aren't kept" {
   expect parse("  Route \t fermée\r\n") == parse("Route ferme\u{301}e")
