@@ -76,9 +76,10 @@ def run():
     # The notice would be twice as large as it may be.
     call(english, "POST", f"{NOTICE}/pairings/{whole['id']}/restore", {"version": whole["version"]}, 422)
 
+    # The second half has none of the confirmed paragraphs, so the first gets them all.
     act("divide", whole, version=whole["version"], en=25, fr=1)
     halves = pairings()
-    assert " ".join(half["en"]["confirmed_text"] for half in halves) == whole["en"]["confirmed_text"]
+    assert [half["en"]["confirmed_text"] for half in halves] == [whole["en"]["confirmed_text"], ""]
     for half in halves:
         confirm(half)
     assert b"<del>" not in call(reviser, "GET", f"{NOTICE}/side-by-side")

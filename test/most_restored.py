@@ -60,9 +60,10 @@ def run():
     written = [rewrite(paragraph, drawn(at)) for at, paragraph in enumerate([first] + written)]
     written += [add(drawn(at)) for at in range(5, 55)]
     confirm()
+    confirmed = [(each["id"], each["text"]) for each in shown()["en"]["paragraphs"]]
     for at, paragraph in enumerate(written):
         rewrite(paragraph, drawn(at))
-    assert len(restore(204)) == 55
+    assert [(each["id"], each["text"]) for each in restore(204)] == confirmed and len(confirmed) == 55
 
     # Each paragraph would fit, but the notice wouldn't.
     rewrite(restore(204)[-1], "a")
