@@ -44,8 +44,11 @@ pub spec fn Paragraph.is_rewrite_of(self, before: Paragraph) -> Bool {
 pub fn Paragraph.rewrite(edit self, take words: Words) {
   claim @is_rewrite_of(old self) and @words == old words
 
-  comparison = Rewrite(@words, words)
-  for _, edit span in @comments { span = comparison.follow(span) }
+  if not @comments.is_empty() {
+    comparison = Rewrite(@words, words)
+    for _, edit span in @comments { span = comparison.follow(span) }
+  }
+
   @words = words
   @version += 1
 }
