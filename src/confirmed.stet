@@ -1,7 +1,7 @@
 // A side's paragraphs as a reviser confirmed them, and how they follow splits, joins and
 // regrouping.
 import ./changes
-import ./paragraph { Paragraph, ParagraphId }
+import ./paragraph { Paragraph, ParagraphId, has_blank }
 import ./words { Words }
 
 // `id` is the paragraph that stands for it, which may have been removed or have moved away.
@@ -19,7 +19,7 @@ pub fn is_same(list: [Confirmed], paragraphs: [Paragraph]) -> Bool {
 }
 
 pub fn of(paragraphs: [Paragraph]) -> List<Confirmed> {
-  claim is_same(result, paragraphs)
+  claim is_same(result, paragraphs) and words_in(result) == paragraphs.flat_map(each => each.words)
 
   paragraphs.map(each => Confirmed { id: each.id, words: each.words })
 }
@@ -81,6 +81,9 @@ pub fn join(edit list: List<Confirmed>, first: ParagraphId, next: ParagraphId, a
   if second == own + 1 {
     joined = list.remove(second)
     list[own].words.append(joined.words)
+    spec before = old list
+    prove identical(before, before[..own] + [before[own]] + [before[own + 1]] + before[own + 2..])
+    prove identical(list, before[..own] + [list[own]] + before[own + 2..])
   }
 }
 
@@ -104,11 +107,39 @@ pub fn count_before(list: [Confirmed], paragraphs: [Paragraph]) -> Size {
   list.find_where(each => each.id is some(id) and ids.has(id)) else list.size
 }
 
+pub spec fn Confirmed.is_among(self, paragraphs: [Paragraph]) -> Bool {
+  any own in paragraphs { own.id == @id }
+}
+
 // ## Restoring
+
+// Whether these have just the words, breaks and order of `list`. A paragraph that was there keeps
+// its id, and is untouched if its words were right. One that wasn't is new, and has this mark.
+pub spec fn are_restored(
+  paragraphs: [Paragraph],
+  list: [Confirmed],
+  before: [Paragraph],
+  last_id: Int,
+  mark: Bool,
+) -> Bool {
+  paragraphs.size == list.size and every at, now in paragraphs {
+    now.words == list[at].words
+      and if not list[at].is_among(before) {
+        Int(now.id) > last_id and now.comments.is_empty() and now.is_out_of_date == mark
+      } else {
+        (any earlier in 0..at { list[earlier].id == list[at].id })
+          or (now.id == list[at].id and any was in before {
+            identical(now, was) or (now.is_rewrite_of(was) and now.words != was.words)
+          })
+      }
+  }
+}
 
 // Whether a restore has nothing to put back. A paragraph that was removed and typed again in its
 // place will do for the confirmed one.
 pub fn is_in_place(list: [Confirmed], paragraphs: [Paragraph]) -> Bool {
+  claim not result or words_in(list) == paragraphs.flat_map(each => each.words)
+
   list.size == paragraphs.size and every at, each in list {
     each.words == paragraphs[at].words
       and (each.id == paragraphs[at].id or not paragraphs.any(own => own.id == each.id))
@@ -118,8 +149,22 @@ pub fn is_in_place(list: [Confirmed], paragraphs: [Paragraph]) -> Bool {
 // A split can leave one with nothing to read. Its words go to the one before it, or else the next.
 // An older draft may have a blank paragraph, which stays if it's unchanged.
 pub fn readable(list: [Confirmed], paragraphs: [Paragraph]) -> List<Confirmed> {
+  proved require any each in list { words.can_be_read(each.words) }
+  claim words_in(result) == words_in(list) and not result.is_empty()
+  claim identical(result, list) or any each in list { not words.can_be_read(each.words) }
+  claim every each in result { words.can_be_read(each.words) or has_blank(paragraphs) }
+
   var made = List<Confirmed>(), leading = List<Text>()
-  for each in list {
+  for at, each in list {
+    invariant words_in(made) + leading == words_in(list[..at])
+    invariant leading.is_empty() or made.is_empty()
+    invariant every earlier in made { words.can_be_read(earlier.words) or has_blank(paragraphs) }
+
+    invariant not made.is_empty()
+      or every earlier in list[..at] { not words.can_be_read(earlier.words) }
+    invariant (identical(made, list[..at]) and leading.is_empty())
+      or any earlier in list[..at] { not words.can_be_read(earlier.words) }
+
     stays = not words.is_blank(each.words)
       or paragraphs.any(own => own.id == each.id and own.words == each.words)
     if stays {
@@ -128,7 +173,9 @@ pub fn readable(list: [Confirmed], paragraphs: [Paragraph]) -> List<Confirmed> {
     } else if made.is_empty() {
       leading.extend(each.words)
     } else {
+      spec host = made[made.size - 1]
       made[made.size - 1].words.extend(each.words)
+      prove every word in host.words { made[made.size - 1].words.has(word) }
     }
   }
 

@@ -133,6 +133,12 @@ test "each side's confirmed paragraphs follow it through any edits" (seed: u64) 
     for language in Language.all {
       expect notice.pairings.map(each => copy each.side(language).confirmed)
         == expected(before, step, notice, language)
+
+      // A paragraph stands for at most one on a side.
+      for each in notice.pairings {
+        ids = each.side(language).confirmed.filter_map(one => one.id)
+        expect Set.of(ids).size == ids.size
+      }
     }
   }
 }

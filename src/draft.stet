@@ -6,7 +6,9 @@ import ./confirmed
 import ./language { Language }
 import ./lists
 import ./pairing { Pairing, PairingId }
-import ./paragraph { CommentId, Paragraph, ParagraphId, has_joined, has_split }
+import ./paragraph {
+  CommentId, Paragraph, ParagraphId, has_blank, has_joined, has_split, keeps_track,
+}
 import ./refusal { Refusal }
 import ./spans { Span }
 import ./words { Words }
@@ -358,7 +360,11 @@ fn Draft.put(edit self, language: Language, gap: Gap, take paragraph: Paragraph)
       id = PairingId(@new_id())
       @pairings.insert(at, Pairing.untranslated(id, language, paragraph))
     }
-    :inside(at, index) => @pairings[at].insert(language, index, paragraph)
+    :inside(at, index) => {
+      @pairings[at].insert(language, index, paragraph)
+      proof contents_around(old @pairings, at, language)
+      proof contents_around(@pairings, at, language)
+    }
   }
 }
 
@@ -482,12 +488,18 @@ pub fn Draft.put_back(edit self, language: Language, id: PairingId, version: Int
 
   // Other paragraphs mark their counterparts. The same ones change nothing.
   claim if succeeds and (old self).find_pairing(id) returns at {
-    was = (old @pairings)[at].side(language)
+    (was, now) = ((old @pairings)[at].side(language), @pairings[at].side(language))
     if confirmed.is_in_place(was.confirmed, was.paragraphs) {
       identical(self, old self)
     } else {
-      @pairings[at].has_stale_counterparts(language)
+      @pairings[at].has_stale_counterparts(language) and now.is_restore_of(was, old @last_id)
     }
+  }
+
+  // No paragraph is left blank, unless the side is from an older draft that had such a one.
+  claim if succeeds and (old self).find_pairing(id) returns at {
+    has_blank((old @pairings)[at].side(language).paragraphs)
+      or not has_blank(@pairings[at].side(language).paragraphs)
   }
 
   // A comment that's put on other words, or whose paragraph goes, says so. No other is flagged.
@@ -862,6 +874,8 @@ pub fn Draft.divide(edit self, id: PairingId, version: Int, en: Size, fr: Size) 
       and @pairings[at].fr.paragraphs.size == fr
       and @pairings[at].en.needs_look == @pairings[at + 1].en.needs_look
       and @pairings[at].fr.needs_look == @pairings[at + 1].fr.needs_look
+      and (old @pairings)[at].en.divides_into(@pairings[at].en, @pairings[at + 1].en)
+      and (old @pairings)[at].fr.divides_into(@pairings[at].fr, @pairings[at + 1].fr)
   }
 
   at = @find_pairing(id)

@@ -374,21 +374,6 @@ proof fn local_change_keeps_track(
   local_change_in_list(before, last_before, after, last_after, language, start.size + spot.index)
 }
 
-// Whether each paragraph is a later state of one that was there or has a new id, and none is
-// repeated.
-spec fn keeps_track(
-  before: [Paragraph],
-  last_before: Int,
-  after: [Paragraph],
-  last_after: Int,
-) -> Bool {
-  last_before <= last_after
-    and (after.all_distinct(each => each.id) or not before.all_distinct(each => each.id))
-    and every now in after {
-      last_before < Int(now.id) <= last_after or any was in before { now.follows(was) }
-    }
-}
-
 proof fn keeps_track_within(
   start: [Paragraph],
   before: [Paragraph],

@@ -6,7 +6,10 @@ import ./confirmed { Confirmed }
 import ./language { Language }
 import ./limits
 import ./lists
-import ./paragraph { CommentId, Paragraph, ParagraphId, has_joined, has_split }
+import ./paragraph {
+  CommentId, Paragraph, ParagraphId, has_joined, has_split, are_new_or_rewrites, are_unique,
+  has_blank, keeps_track,
+}
 import ./refusal { Refusal }
 import ./spans { Span }
 import ./words { Words }
@@ -124,25 +127,76 @@ fn Side.append(edit self, take next: Side) {
   @confirmed.append(next.confirmed)
 }
 
+// Whether the confirmed paragraphs are cut just before the first that the second half has. If it
+// has none, the first half has them all.
+pub spec fn Side.divides_into(self, first: Side, second: Side) -> Bool {
+  first.confirmed + second.confirmed == @confirmed
+    and if @is_unchanged() {
+      first.is_unchanged() and second.is_unchanged()
+    } else {
+      (every each in first.confirmed { not each.is_among(second.paragraphs) })
+        and (second.confirmed.is_empty() or second.confirmed[0].is_among(second.paragraphs))
+    }
+}
+
 fn Side.split_off(edit self, at: Size) -> Side {
   require at <= @paragraphs.size
   claim identical(@paragraphs + result.paragraphs, old @paragraphs) and @paragraphs.size == at
   claim @needs_look == old @needs_look and result.needs_look == old @needs_look
-  claim @confirmed + result.confirmed == old @confirmed
-  claim if (old self).is_unchanged() { @is_unchanged() and result.is_unchanged() }
+  claim (old self).divides_into(self, result)
 
   staying = if @is_unchanged() { at } else { confirmed.count_before(@confirmed, @paragraphs[at..]) }
   paragraphs = @paragraphs.split_off(at)
   Side { paragraphs, needs_look: @needs_look, confirmed: @confirmed.split_off(staying) }
 }
 
+// Whether it has just the paragraphs that `before` had confirmed, unless one of those is blank.
+pub spec fn Side.is_restore_of(self, before: Side, last_id: Int) -> Bool {
+  are_new_or_rewrites(@paragraphs, before.paragraphs, last_id)
+    and (confirmed.are_restored(
+      @paragraphs, before.confirmed, before.paragraphs, last_id, @needs_look,
+    ) or any each in before.confirmed { not words.can_be_read(each.words) })
+}
+
 // A paragraph that comes back takes the id after `last_id`.
 fn Side.put_back(edit self, wanted: [Confirmed], edit last_id: Int) {
-  claim @words() == confirmed.words_in(wanted) and @is_unchanged()
+  claim @words() == confirmed.words_in(wanted) and @confirmed_words() == confirmed.words_in(wanted)
+  claim confirmed.are_restored(@paragraphs, wanted, old @paragraphs, old last_id, @needs_look)
+  claim are_new_or_rewrites(@paragraphs, old @paragraphs, old last_id)
+  claim keeps_track(old @paragraphs, old last_id, @paragraphs, last_id)
   claim @shows_its_marks() or not (old self).shows_its_marks()
 
   var restored = List<Paragraph>()
-  for each in wanted {
+  for done, each in wanted {
+    invariant restored.flat_map(own => own.words) == confirmed.words_in(wanted[..done])
+    invariant confirmed.are_restored(
+      restored,
+      wanted[..done],
+      old @paragraphs,
+      old last_id,
+      @needs_look,
+    )
+    invariant are_new_or_rewrites(restored, old @paragraphs, old last_id)
+    invariant keeps_track(old @paragraphs, old last_id, restored, last_id)
+    invariant every own in @paragraphs {
+      any was in old @paragraphs { identical(own, was) }
+    }
+
+    invariant every was in old @paragraphs {
+      (any own in @paragraphs { own.id == was.id })
+        or any earlier in 0..done { wanted[earlier].id == was.id }
+    }
+
+    invariant if are_unique(old @paragraphs, old last_id) {
+      are_unique(@paragraphs, old last_id) and every now in restored {
+        every own in @paragraphs { own.id != now.id }
+      }
+    }
+
+    invariant @needs_look
+      or not (old self).shows_its_marks()
+      or every now in restored { not now.is_out_of_date }
+
     at = @paragraphs.find_where(own => own.id == each.id) else {
       last_id += 1
       id = ParagraphId(last_id)
@@ -171,6 +225,11 @@ pub type Pairing {
   claim every pub method except [confirm, absorb, divide] {
     @en.confirmed_words() == (old @en).confirmed_words()
       and @fr.confirmed_words() == (old @fr).confirmed_words()
+  }
+
+  // Rewriting, adding, removing and reordering leave the confirmed paragraphs exactly as they were.
+  claim every pub method except [confirm, absorb, divide, split, join, put_back] {
+    @en.confirmed == (old @en).confirmed and @fr.confirmed == (old @fr).confirmed
   }
 
 // Whether it's a later state of `before`. If the version is the same, so is all that a reviser
@@ -329,7 +388,12 @@ pub spec fn Pairing.has_restored(self, before: Pairing, language: Language) -> B
 pub fn Pairing.put_back(edit self, language: Language, edit last_id: Int) {
   require not words.is_blank(@side(language).past())
   claim if succeeds {
+    (was, now) = ((old self).side(language), @side(language))
     @has_restored(old self, language)
+      and now.is_restore_of(was, old last_id)
+      and (has_blank(was.paragraphs) or not has_blank(now.paragraphs))
+      and keeps_track(was.paragraphs, old last_id, now.paragraphs, last_id)
+      and not now.is_empty()
       and @has_stale_counterparts(language)
       and @version > old @version
   } else {
@@ -436,8 +500,7 @@ pub fn Pairing.divide(edit self, version_read: Int, en: Size, fr: Size, id: Pair
       )
         and @side(language).needs_look == (old self).side(language).needs_look
         and result.side(language).needs_look == (old self).side(language).needs_look
-        and @side(language).confirmed + result.side(language).confirmed
-          == (old self).side(language).confirmed
+        and (old self).side(language).divides_into(@side(language), result.side(language))
     }
   }
 

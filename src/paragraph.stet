@@ -214,6 +214,36 @@ pub spec fn has_joined(before: [Paragraph], after: [Paragraph], at: Int) -> Bool
     and after[at].is_join_of(before[at], before[at + 1])
 }
 
+// Whether each paragraph is a later state of one that was there or has a new id, and none is
+// repeated.
+pub spec fn keeps_track(
+  before: [Paragraph],
+  last_before: Int,
+  after: [Paragraph],
+  last_after: Int,
+) -> Bool {
+  last_before <= last_after
+    and (after.all_distinct(each => each.id) or not are_unique(before, last_before))
+    and every now in after {
+      last_before < Int(now.id) <= last_after or any was in before { now.follows(was) }
+    }
+}
+
+pub spec fn has_blank(paragraphs: [Paragraph]) -> Bool {
+  any each in paragraphs { not words.can_be_read(each.words) }
+}
+
+// Whether each either has a new id, or has the mark and the comments of one that was there.
+pub spec fn are_new_or_rewrites(after: [Paragraph], before: [Paragraph], last_id: Int) -> Bool {
+  every now in after {
+    Int(now.id) > last_id or any was in before { now.is_rewrite_of(was) }
+  }
+}
+
+pub spec fn are_unique(paragraphs: [Paragraph], last_id: Int) -> Bool {
+  paragraphs.all_distinct(each => each.id) and every each in paragraphs { Int(each.id) <= last_id }
+}
+
 // Whether a comment that was on it is now on other words there, or it has gone.
 pub spec fn Paragraph.displaces(self, comment: CommentId, after: [Paragraph]) -> Bool {
   at = after.find_where(each => each.id == @id) else return @comments.has(comment)

@@ -20,7 +20,15 @@ pub fn of_spelling(text: Str) -> List<Text> {
 }
 
 // Whether a reader would see nothing, as with no words, or only a no-break space.
-pub fn is_blank(words: [Text]) -> Bool { not words.any(word => is_readable(word)) }
+pub fn is_blank(words: [Text]) -> Bool {
+  claim result == not can_be_read(words)
+
+  not words.any(word => is_readable(word))
+}
+
+pub spec fn can_be_read(words: [Text]) -> Bool {
+  any word in words { is_readable(word) }
+}
 
 // Whether a reader would see anything besides spaces, of any width.
 pub fn is_readable(text: Str) -> Bool {
