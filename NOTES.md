@@ -3,9 +3,11 @@
 ## Open questions
 The spec is a short brief. These are the choices that its owner is likeliest to want otherwise.
 
-- **What should a restore do with a paragraph that would be left with only no-break or zero-width spaces?**
-  A paragraph needs something to read, so here it goes, and those confirmed words join the paragraph before
-  it, or else the next. If they're all that was confirmed, a changed side gets 409 `nothing_confirmed`.
+- **Does a paragraph that was removed and typed again, word for word and in its place, count as the confirmed
+  one?** Here it does if the rest of the side is right too, so a restore leaves the side and its comments alone.
+  If anything else has to be restored, it goes like any added paragraph, and the confirmed one comes back as new.
+- **Should later splits and joins in a paragraph stay, if a restore undoes the join that made it?** Here its
+  second part counts as removed and typed into the first, so that part comes back whole, as it was confirmed.
 
 ## Rules that must always hold
 1. Every paragraph belongs to exactly one pairing, and pairings run in the same order in both
@@ -26,6 +28,11 @@ The spec is a short brief. These are the choices that its owner is likeliest to 
     changes.
 12. After a restore, the side has exactly its confirmed words, and the other language's words are as they were.
 13. Lining changes up with sentences never keeps fewer words.
+14. If a side's paragraphs have only been rewritten, added, removed or reordered since its confirmation, a
+    restore that's accepted gives back exactly the paragraphs that were confirmed.
+15. Unless paragraphs were reordered, words deleted from a paragraph that remains stay with it through merges
+    and divisions.
+16. A restore never leaves a blank paragraph. Only an older draft's may stay, if it's confirmed and unchanged.
 
 ## Other rules
 Words and marks:
@@ -33,6 +40,8 @@ Words and marks:
   A no-break space is part of its word. Case and punctuation count. Control characters are refused.
 - A paragraph needs something to read, and so does each half of a split. No-break and zero-width spaces
   aren't enough. Blank paragraphs in older drafts are left as they are.
+- So do a notice's name, an account's name and a comment, or they get 400. They're kept as they were sent,
+  and control characters are allowed in them, but aren't anything to read. Older blank ones stay.
 - Adding or removing a paragraph, or reordering a pairing's paragraphs, changes that side's words. So a
   first translation is `both_rewritten` until it's confirmed.
 - A paragraph that's added to a side that needs a look, or moves there without its counterparts, is
@@ -55,9 +64,9 @@ Places, when no `pairing` is named:
   counterparts to the end of that pairing. If the editor names a `pairing`, they stay behind.
 
 Changes since a confirmation:
-- A new pairing has no confirmed words. Adding, rewriting, removing, splitting and reordering leave them
+- A new pairing has no confirmed paragraphs. Adding, rewriting, removing and reordering leave them
   alone, so changes build up. A paragraph that moves alone is removed from one pairing and added to another.
-- A pairing's confirmed words move with it, and go when it does. When pairings become one, theirs run on
+- A pairing's confirmed paragraphs move with it, and go when it does. When pairings become one, theirs run on
   in order, and those of a pairing that moved into another come last.
 - A run that only removes words, or only adds them, can sometimes sit earlier or later with as many words
   kept. If any such place makes it finish at a sentence's end, it takes the first of those, even if that's
@@ -65,24 +74,28 @@ Changes since a confirmation:
   run, and the present ones for an added run.
 - A removed run belongs with the first word that replaced it, or else with the word before it, or else
   at the side's start. The page shows it in that word's paragraph.
-- A division shares the confirmed words out, losing and repeating none. Kept words go with their
-  paragraph, and a removed run with the word that it belongs with.
+- A split shares a paragraph's confirmed words between its halves, comparing that paragraph alone. Kept words
+  go with their half, and a removed run with the word that it belongs with. A half that gets none counts as added.
+- A join runs the two paragraphs' confirmed words on. If they had been swapped, or another confirmed paragraph
+  lay between them, they're remembered apart, and the second counts as removed.
+- A paragraph that moves to another pairing is still itself if it comes back, or the two are merged. If both
+  had confirmed it, it stands for the one in the pairing that had it, and the other counts as removed.
 - The page strikes removed words through and underlines added ones, and has a key if it shows either.
   Removed words are never highlighted, even in the middle of a comment's. A side with no paragraphs left
   still shows them.
 - A side with words but no confirmed ones says "New", and isn't underlined. An unconfirmed pairing with
   both languages and no changes says "No words have changed since confirmation", and still needs a reviser.
 - In a draft from before there were confirmed words, a side's start as its present ones, or as none if the
-  other side needs a look.
+  other side needs a look. README.md says how an older draft's are shared among its paragraphs.
 
-Restoring a side's confirmed words:
-- Each paragraph keeps its id and place, loses its added words, and gets back the removed runs that belong
-  with its words. One that's left with no words goes. A side with no paragraphs gets one, with all the words.
+Restoring a side's confirmed paragraphs:
+- If one has nothing to read, as a split can leave, its words join the paragraph before it, or else the next.
+  So do those of an older draft's blank paragraph, once it has been rewritten or removed.
 - For versions, marks and comments, that's a rewrite of each paragraph that changes, a removal of each that
   goes, or an addition. So the pairing still waits for a reviser.
 - Other pairings are left alone, so the words of a paragraph that moved to one are then in both.
-- A side with no confirmed words gets 409 `nothing_confirmed`, once the version has been checked. Any other
-  side with no changes is left alone, and no version or revision rises.
+- A side that already has its confirmed paragraphs is left alone, and no version or revision rises. Any other
+  gets 409 `nothing_confirmed` if it has no confirmed word that can be read, once the version has been checked.
 - The size limits apply, and a refusal changes nothing.
 
 Comments:
@@ -113,6 +126,7 @@ Browsers and accounts:
 - A browser that isn't signed in is led to the form, whether or not the notice exists. It then lands on
   the page that it asked for, or else at the top of the list, and never on another site. Once it's
   signed in, a notice that doesn't exist gets the API's usual 404.
+- Signing out leads to the form, even if the sign-in has already ended. Another site's request gets 403.
 - A request with an `Authorization` header is judged by that alone, whatever cookie it has. It's never
   led to the form, its side-by-side page has no sign-out button, and it isn't shown the list at `/`.
 - Only admins list accounts. `has_token` is false while a token is revoked, and always true for account 1.

@@ -33,9 +33,15 @@ reviser's token. That signs it in for 12 hours. If browsers reach the server by 
 in HOSTS. Behind a proxy with TLS, set `STET_BEHIND_PROXY=https`, so that the sign-in's cookie is never
 sent without it.
 
-When you upgrade from a build without `confirmed_text`, stop its copies first. They can't save a pairing
-once the database is upgraded, they don't end sign-ins on time, and they won't start again. The upgrade
-signs every browser out.
+When you upgrade from a build that didn't remember confirmed paragraphs, stop its copies first. They can't
+save a pairing once the database is upgraded, and they won't start again. Those without `confirmed_text` don't
+end sign-ins on time either, and an upgrade from one of them signs every browser out.
+
+An older draft knows its confirmed words, but not their paragraphs. A side with no changes starts with its
+present paragraphs. In any other, each paragraph starts with the confirmed words that the page shows in it, and
+a side with no paragraphs has them as one. **That's a guess,** so until such a side is confirmed again, a restore
+may put its breaks in the wrong places, or be refused as too large, and a division may misplace removed words.
+The guess is saved with the notice's next change. Until then, a full notice can take twice as long to open.
 
 ## The API
 A *pairing* is some English paragraphs and the French ones that match them. Its `status` is
@@ -48,10 +54,11 @@ Each side also has `confirmed_text`, its words when they were last confirmed, an
 compares those with its present words, ignoring paragraph breaks. That's `[]` if they're the same, and
 otherwise runs in reading order, such as `{"type":"removed","text":"30"}`, whose types are `kept`,
 `removed` and `added`. The side-by-side page strikes removed words through, and underlines added ones.
+Each of its rows says "Version N", which is the version that confirms just the words that it shows.
 
 The runs keep as many words as possible, **as long as that leaves at most 500 words removed or added on
 that side.** Past that limit they may keep fewer, and still spell both texts exactly. A full notice that
-has changed all through opens or is restored in about 2 s, and may take 260 MB to do so.
+has changed all through opens or is restored in about 2 s, and may take 290 MB to do so.
 
 A run that only removes words, or only adds them, can sometimes sit earlier or later with as many words
 kept. It takes the first such place where it finishes at a sentence's end, if there is one. A sentence ends
@@ -62,10 +69,20 @@ at `.`, `?`, `!` or `…`, after any closing quotes or brackets. That rule doesn
 - **Paragraph breaks and abbreviations.** A heading with no stop doesn't end a sentence, and "Mr." does.
 - **Which words are kept.** If a removed sentence shares words with its neighbors, it may be shown in pieces.
 
-A *restore* puts back the confirmed words of the editor's own side, and the pairing still waits for a
-reviser. Words go to the paragraph in which the page shows them. Paragraph breaks aren't confirmed, so a
-removed paragraph comes back as part of a neighbor. If that would pass a size limit, the restore gets 422
-`too_large` and changes nothing. NOTES.md has the details.
+A confirmation remembers each side's paragraphs. A *restore* brings back those of the editor's own side, with
+their words, breaks and order, and the pairing still waits for a reviser. One that's still on that side keeps its
+id, and its version and comments too if its words are right. One that has gone comes back as a new paragraph, and
+any other goes. Splits and joins since the confirmation stay, unless the joined paragraphs had been swapped, or
+had another confirmed one between them. If that would pass a size limit, the restore gets 422 `too_large` and
+changes nothing. NOTES.md has the details.
+
+**A restore discards added words for good,** even those that a merge or a join brought in from a pairing that
+was never confirmed. Copy any that you want to keep first.
+
+A *division* cuts each side's confirmed paragraphs just before the first one that the second half still has. If
+it has none, the first half gets them all. **So a whole paragraph that was removed at the cut stays with the
+first half.** That's a guess: if its translation is in the second half, that half doesn't show the removal,
+though both wait for a reviser. If paragraphs were reordered, one's confirmed words may end up in the other half.
 
 Send the `version` of the paragraph or pairing, or the `revision` of the notice, that you read. If it
 has changed since, you get 409 `changed_since_read`. Words are separated by spaces and counted from 0.
@@ -91,7 +108,7 @@ A browser's sign-in opens only the routes that say *browser*, which lead to the 
 | Editor | `POST …/paragraphs/:id/join` | `version`, `next`, `next_version` | Joins it to the next, and merges their pairings |
 | Editor | `POST …/paragraphs/:id/move` | `version`, `before?`, `pairing?` | Moves it (see NOTES.md) |
 | Editor | `POST …/pairings/:id/move` | `before?` | Moves a pairing before another, or last |
-| Editor | `POST …/pairings/:id/restore` | `version` | Puts back the confirmed words of the editor's side. If it has none, that's 409 `nothing_confirmed` |
+| Editor | `POST …/pairings/:id/restore` | `version` | Puts back the confirmed paragraphs of the editor's side. If it has none, that's 409 `nothing_confirmed` |
 | Reviser | `POST …/pairings/:id/confirm` | `version` | Confirms that its sides match |
 | Reviser | `POST …/pairings/:id/merge` | `next` | Merges it with the next |
 | Reviser | `POST …/pairings/:id/divide` | `version`, `en`, `fr` | Divides it after that many paragraphs in each language |
@@ -152,15 +169,22 @@ it's out of date, or *stale*.
   the same. Otherwise the kept and removed runs are exactly the confirmed words, and the kept and added
   ones exactly the present words. No run is empty, neighbors differ in type, and a removed run never
   directly follows an added one. A side's `changes` are empty just if its words are the confirmed ones.
-- **Only a confirmation confirms words (11).** It sets both sides' confirmed words to their present ones.
+- **Only a confirmation confirms words (11).** It sets both sides' confirmed paragraphs to their present ones.
   No other edit adds a confirmed word. Read through the whole notice, only a removal or a move drops or
-  reorders any. If a side's words aren't its confirmed ones, the other side needs a look, so a confirmed
+  reorders any. If a side's paragraphs aren't its confirmed ones, the other side needs a look, so a confirmed
   pairing's `changes` are empty.
 - **A restore gives a side exactly its confirmed words (12).** The other language's paragraphs keep their
-  words, and no other pairing changes. The paragraphs that stay keep their ids, order and marks, and a side
-  that had none gets one. The counterparts are marked, and the side needs a look if it did. A side with no
-  changes is left exactly as it is, and a refused restore changes nothing. Which paragraph gets which words
-  is only tested, and the breaks between them may not be where they were when the side was confirmed.
+  words, and no other pairing changes. The paragraphs that stay keep their marks, and the side needs a look if it
+  did. Unless the side already had its confirmed paragraphs, and so is left exactly as it is, the counterparts are
+  marked. A refused restore changes nothing.
+- **A restore gives back the paragraphs that the side remembers (14),** with their words, breaks and order, unless
+  one of them is blank. One that's still there keeps its id, and is untouched if its words are right. One that has
+  gone gets a new id. Rewriting, adding, removing or reordering a pairing's paragraphs doesn't change what it
+  remembers. Keeping an id needs a side never to remember one id twice, which is only tested.
+- **A restore leaves no blank paragraph (16),** on a side that had none.
+- **A division cuts the confirmed paragraphs just before the first that the second half has,** and loses none. If
+  the side is unchanged, so are both halves. That deleted words therefore stay with their paragraph (15) is only
+  tested.
 - **Lining changes up with sentences never keeps fewer words (13).** Where a run lands is only tested.
 - **Valid edits are accepted, apart from the size limits.** That's proved of adding, rewriting, removing,
   splitting, joining, moving and confirming. A restore at the right version is refused only as too large,
@@ -173,8 +197,8 @@ even as part of a restore.
 
 ### Where the proofs stop
 - They don't see SQL, HTTP or sign-in. So it's only tested that a route passes on the caller's language
-  and the version that was sent, and that a draft is loaded as it was saved. So is showing the runs and
-  the comments' flags in the JSON and on the page.
+  and the version that was sent, and that a draft is loaded as it was saved. So is showing the runs, the
+  versions and the comments' flags in the JSON and on the page.
 - It's only tested that an edit which makes a notice too large is refused, and isn't saved.
 - They say what an edit does if it finishes. They don't rule out its crashing or running out of time.
 - Those about ids and the revision need a draft's ids to be unique, and none above the notice's counter.
@@ -196,16 +220,18 @@ even as part of a restore.
   model.
 - Which words a comment is on after a rewrite or a restore, and that they're inside the paragraph.
   src/spans.tests works that out exactly for sentences that are moved, added or deleted.
-- Which pairing has which confirmed words after an edit, such as where a division cuts them, and that a
-  removal or a move drops only those of a pairing that goes. src/confirmed.tests works them out after each
-  generated edit, and src/side_by_side.tests checks that the page puts removed words where a division would.
+- Which confirmed paragraphs a split, a join, a merge or a move leaves, and that a removal or a move drops only
+  those of a pairing that goes. src/confirmed.tests works them out after each generated edit, and checks that
+  deleted words stay in their paragraph's pairing (15). src/side_by_side.tests checks where the page shows them.
 - That the runs keep as many words as possible, and line up with sentences. src/changes.tests compares both
   with plain searches.
-- Which words each paragraph gets back in a restore, and so which paragraphs go. src/confirmed.tests works
-  that out for every side of generated drafts.
-- The limit on confirmed words, and the confirmed words that older drafts start with.
+- Rule 14 from a confirmation through to a restore, which src/restoring.tests tries with random edits and repeated
+  words.
+- Telling that a side already has its confirmed paragraphs, and where a restore puts blank confirmed words.
+- The limit on confirmed words, and the confirmed paragraphs that older drafts start with.
 - That a new comment isn't flagged, and which older ones the upgrade flags.
-- Which text counts as blank, and that no edit besides a split leaves a blank paragraph.
+- Which text counts as blank, that no edit besides a split or a restore leaves a blank paragraph, and that blank
+  names and comments are refused.
 - That a valid merge, division or comment is accepted, and that the revision stays when nothing changes.
 - Saving and loading. Generated edits go into rows and back in src/store.tests. In src/main.tests they
   go through the server and Postgres, as far as a published edition.
@@ -214,3 +240,4 @@ even as part of a restore.
 - Reading text into words, roles, tokens, the lists, races, retries, the views and the other limits.
   test/largest.py fills a notice to its limits in the built program, and test/most_changed.py gives one
   the most confirmed words and runs that fit. test/most_restored.py restores a side that fills one.
+  slow/most_regrouped.py, which the gate leaves out, splits, joins and divides the most confirmed paragraphs.
