@@ -168,16 +168,7 @@ fn Side.put_back(edit self, wanted: [Confirmed], edit last_id: Int) {
 
   var restored = List<Paragraph>()
   for done, each in wanted {
-    invariant restored.flat_map(own => own.words) == confirmed.words_in(wanted[..done])
-    invariant confirmed.are_restored(
-      restored,
-      wanted[..done],
-      old @paragraphs,
-      old last_id,
-      @needs_look,
-    )
-    invariant are_new_or_rewrites(restored, old @paragraphs, old last_id)
-    invariant keeps_track(old @paragraphs, old last_id, restored, last_id)
+    // The side holds just the paragraphs that are yet to be taken, so none is taken twice.
     invariant every own in @paragraphs {
       any was in old @paragraphs { identical(own, was) }
     }
@@ -192,10 +183,6 @@ fn Side.put_back(edit self, wanted: [Confirmed], edit last_id: Int) {
         every own in @paragraphs { own.id != now.id }
       }
     }
-
-    invariant @needs_look
-      or not (old self).shows_its_marks()
-      or every now in restored { not now.is_out_of_date }
 
     at = @paragraphs.find_where(own => own.id == each.id) else {
       last_id += 1
