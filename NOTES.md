@@ -91,7 +91,7 @@ Changes since a confirmation:
 Restoring a side's confirmed paragraphs:
 - If one has nothing to read, as a split can leave, its words join the paragraph before it, or else the next.
   So do those of an older draft's blank paragraph, once it has been rewritten or removed.
-- For versions, marks and comments, that's a rewrite of each paragraph that changes, a removal of each that
+- For versions, marks and comments, a restore is a rewrite of each paragraph that changes, a removal of each that
   goes, or an addition. So the pairing still waits for a reviser.
 - Other pairings are left alone, so the words of a paragraph that moved to one are then in both.
 - A side that already has its confirmed paragraphs is left alone, and no version or revision rises. Any other
