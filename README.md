@@ -3,7 +3,7 @@
 An HTTP service on Postgres that keeps a notice's English and French paragraphs paired while editors
 split, join, move and rewrite them. When one language's words change, their counterparts are out of
 date until a reviser confirms them, and publication waits. SPEC.md is the brief, and NOTES.md has the
-rules and the open questions.
+rules.
 
 ## Running it
 Build it with `stet build`, and give it an empty database on Postgres 14 or later. It listens on
@@ -157,7 +157,7 @@ it's out of date, or *stale*.
   rewritten paragraph keeps all of its comments, and so does one that stays in a restore. A move, a merge,
   a division or a confirmation changes none, and a new comment is on just the words that were asked for.
   Which words a comment is on after a rewrite or a restore is only tested.
-- **A comment that a rewrite puts on other words is flagged (9).** A rewrite flags just those comments.
+- **A comment that a rewrite puts on other words is flagged (6).** A rewrite flags just those comments.
   Words are compared as text, so one that lands on the same words elsewhere in the paragraph isn't flagged.
   A removal flags just the paragraph's comments. A restore flags just those that it puts on other words,
   or whose paragraph goes. No other edit flags one, even a join that stretches it over more words, and no
@@ -165,27 +165,27 @@ it's out of date, or *stale*.
 - **An editor changes only one language's words (7).** An edit that's made for one language is
   refused for a paragraph in the other, and leaves the words of the other's paragraphs as they were.
   A move may take those paragraphs along, and so change their order.
-- **No change is hidden or invented (10).** Comparing two lists of words gives no runs just if they're
+- **No change is hidden or invented (9).** Comparing two lists of words gives no runs just if they're
   the same. Otherwise the kept and removed runs are exactly the confirmed words, and the kept and added
   ones exactly the present words. No run is empty, neighbors differ in type, and a removed run never
   directly follows an added one. A side's `changes` are empty just if its words are the confirmed ones.
-- **Only a confirmation confirms words (11).** It sets both sides' confirmed paragraphs to their present ones.
+- **Only a confirmation confirms words (10).** It sets both sides' confirmed paragraphs to their present ones.
   No other edit adds a confirmed word. Read through the whole notice, only a removal or a move drops or
   reorders any. If a side's paragraphs aren't its confirmed ones, the other side needs a look, so a confirmed
   pairing's `changes` are empty.
-- **A restore gives a side exactly its confirmed words (12).** The other language's paragraphs keep their
+- **A restore gives a side exactly its confirmed words (11).** The other language's paragraphs keep their
   words, and no other pairing changes. The paragraphs that stay keep their marks, and the side needs a look if it
   did. Unless the side already had its confirmed paragraphs, and so is left exactly as it is, the counterparts are
   marked. A refused restore changes nothing.
-- **A restore gives back the paragraphs that the side remembers (14),** with their words, breaks and order, unless
+- **A restore gives back the paragraphs that the side remembers (11),** with their words, breaks and order, unless
   one of them is blank. One that's still there keeps its id, and is untouched if its words are right. One that has
   gone gets a new id. Rewriting, adding, removing or reordering a pairing's paragraphs doesn't change what it
   remembers. Keeping an id needs a side never to remember one id twice, which is only tested.
-- **A restore leaves no blank paragraph (16),** on a side that had none.
+- **A restore leaves no blank paragraph (11),** on a side that had none.
 - **A division cuts the confirmed paragraphs just before the first that the second half has,** and loses none. If
-  the side is unchanged, so are both halves. That deleted words therefore stay with their paragraph (15) is only
+  the side is unchanged, so are both halves. That deleted words therefore stay with their paragraph (12) is only
   tested.
-- **Lining changes up with sentences never keeps fewer words (13).** Where a run lands is only tested.
+- **Lining changes up with sentences never keeps fewer words (9).** Where a run lands is only tested.
 - **Valid edits are accepted, apart from the size limits.** That's proved of adding, rewriting, removing,
   splitting, joining, moving and confirming. A restore at the right version is refused only as too large,
   or if the side has no confirmed words, or only blank ones. Which restores are too large is only tested.
@@ -222,10 +222,10 @@ even as part of a restore.
   src/spans.tests works that out exactly for sentences that are moved, added or deleted.
 - Which confirmed paragraphs a split, a join, a merge or a move leaves, and that a removal or a move drops only
   those of a pairing that goes. src/confirmed.tests works them out after each generated edit, and checks that
-  deleted words stay in their paragraph's pairing (15). src/side_by_side.tests checks where the page shows them.
+  deleted words stay in their paragraph's pairing (12). src/side_by_side.tests checks where the page shows them.
 - That the runs keep as many words as possible, and line up with sentences. src/changes.tests compares both
   with plain searches.
-- Rule 14 from a confirmation through to a restore, which src/restoring.tests tries with random edits and repeated
+- Rule 11 from a confirmation through to a restore, which src/restoring.tests tries with random edits and repeated
   words.
 - Telling that a side already has its confirmed paragraphs, and where a restore puts blank confirmed words.
 - The limit on confirmed words, and the confirmed paragraphs that older drafts start with.
