@@ -17,6 +17,11 @@ import ./language { Language }
 import ./notice { Notice }
 import ./pairing { PairingId, Side }
 import ./paragraph { Paragraph }
+import ./scenes/requests {
+  add, add_account, add_notice, beside, comment, confirm, divide, join, merge, move, move_pairing,
+  publish, remove, replace_token, restore, revoke_token, rewrite, set_resolved, sign_in, sign_out,
+  split,
+}
 import ./view { PairingView, ParagraphView, SideView, View }
 import ./words
 import ./store
@@ -38,22 +43,17 @@ fn with_token(name: Str, token: Str) -> TestClient {
 
 fn admin() -> TestClient { with_token("admin", admin_token) }
 
-fn add_account(name: Str, role: Role) -> TestClient {
-  body = json.object().put("name", name).put("role", role).finish()
-  with_token(name, admin().post("/accounts", body).text_at("token"))
+fn hire(name: Str, role: Role) -> TestClient {
+  with_token(name, add_account(admin(), name, role).text_at("token"))
 }
 
 // Two editors and a reviser, who work on notice 1.
 data Team { english: TestClient, french: TestClient, reviser: TestClient }
 
 fn Team.new() -> Team {
-  english = add_account("ann", :english_editor)
-  expect english.post("/notices", `{"name":"Roads"}`).int_at("id") == 1
-  Team {
-    english,
-    french: add_account("luc", :french_editor),
-    reviser: add_account("rae", :reviser),
-  }
+  english = hire("ann", :english_editor)
+  expect add_notice(english, "Roads").int_at("id") == 1
+  Team { english, french: hire("luc", :french_editor), reviser: hire("rae", :reviser) }
 }
 
 fn Team.view(self) -> View { json.decode<View>(@reviser.get("/notices/1").body) }
@@ -67,27 +67,15 @@ fn sketch_of(side: SideView) -> Text {
   side.paragraphs.map(each => each.text + if each.is_out_of_date { "*" } else { "" }).join(",")
 }
 
-fn add(editor: TestClient, text: Str, pairing: Int? = none) -> Reply {
-  editor.post(
-    "/notices/1/paragraphs",
-    json.object().put("text", text).put("pairing", pairing).finish(),
-  )
-}
-
 // Finds a paragraph by its text.
 fn Team.paragraph(self, text: Str) -> ParagraphView {
   all = @view().pairings.flat_map(row => row.en.paragraphs + row.fr.paragraphs)
   all.first_where(each => each.text == text) else panic("no such text")
 }
 
-fn rewrite(editor: TestClient, seen: ParagraphView, text: Str) -> Reply {
-  body = json.object().put("version", seen.version).put("text", text).finish()
-  editor.put("/notices/1/paragraphs/{seen.id}", body)
-}
-
-fn confirm(client: TestClient, seen: PairingView) -> Reply {
-  body = json.object().put("version", seen.version).finish()
-  client.post("/notices/1/pairings/{seen.id}/confirm", body)
+fn Team.confirm_first(self) -> Reply {
+  row = @view().pairings[0]
+  confirm(@reviser, row.id, row.version)
 }
 
 // A team whose notice has a confirmed pairing for each text, with its lower case as the French.
@@ -99,10 +87,13 @@ fn Team.with_confirmed(texts: [Str]) -> Team {
 fn Team.with_translated(texts: [(Str, Str)]) -> Team {
   team = Team()
   for (english, french) in texts {
-    _ = add(team.french, french, add(team.english, english).int_at("pairing_id"))
+    _ = add(team.french, french, beside(add(team.english, english)))
   }
 
-  for row in team.view().pairings { expect confirm(team.reviser, row).status() == 204 }
+  for row in team.view().pairings {
+    expect confirm(team.reviser, row.id, row.version).status() == 204
+  }
+
   team
 }
 
@@ -110,10 +101,9 @@ fn Team.with_translated(texts: [(Str, Str)]) -> Team {
 
 test "only the admin adds accounts" {
   with_server(() => {
-    body = `{"name":"eve","role":"reviser"}`
-    expect anonymous().post("/accounts", body).status() == 401
+    expect add_account(anonymous(), "eve", :reviser).status() == 401
     for role in [Role.english_editor, :french_editor, :reviser] {
-      expect add_account("ann", role).post("/accounts", body).status() == 403
+      expect add_account(hire("ann", role), "eve", :reviser).status() == 403
     }
 
     expect admin().post("/accounts", `{"name":"eve","role":"queen"}`).status() == 400
@@ -122,24 +112,24 @@ test "only the admin adds accounts" {
 
 test "a token works until it's replaced or revoked" {
   with_server(() => {
-    ann = add_account("ann", :reviser)
+    ann = hire("ann", :reviser)
     expect ann.get("/notices").status() == 200 and anonymous().get("/notices").status() == 401
-    expect ann.post("/accounts/2/token", "").status() == 403
-    expect ann.delete("/accounts/2/token").status() == 403
+    expect replace_token(ann, 2).status() == 403
+    expect revoke_token(ann, 2).status() == 403
 
-    renewed = with_token("ann", admin().post("/accounts/2/token", "").text_at("token"))
+    renewed = with_token("ann", replace_token(admin(), 2).text_at("token"))
     expect ann.get("/notices").status() == 401 and renewed.get("/notices").status() == 200
 
-    expect admin().delete("/accounts/2/token").status() == 204
+    expect revoke_token(admin(), 2).status() == 204
     expect renewed.get("/notices").status() == 401
   })
 }
 
 test "an account's only working token is the last that it was given, whichever account it is" {
   with_server(() => {
-    boss = add_account("boss", :admin)
+    boss = hire("boss", :admin)
     var holders = Map.of_pairs([(1, admin())])
-    for at, role in Role.all { holders[at + 3] = add_account(role.name, role) }
+    for at, role in Role.all { holders[at + 3] = hire(role.name, role) }
 
     for id, first in holders {
       var given = List<TestClient>(), working: Size? = 0
@@ -165,23 +155,23 @@ test "an account's only working token is the last that it was given, whichever a
 
 test "the admin isn't told that ADMIN_TOKEN was revoked or replaced, since it still works" {
   with_server(() => {
-    expect admin().delete("/accounts/1/token").status() == 409
-    expect admin().post("/accounts/1/token", "").status() == 409
+    expect revoke_token(admin(), 1).status() == 409
+    expect replace_token(admin(), 1).status() == 409
     expect admin().get("/notices").status() == 200
   })
 }
 
 test "only an admin lists accounts, and sees which have a token" {
   with_server(() => {
-    _ = add_account("Ann", :english_editor)
-    rae = add_account("Rae", :reviser)
-    _ = admin().delete("/accounts/2/token")
+    _ = hire("Ann", :english_editor)
+    rae = hire("Rae", :reviser)
+    _ = revoke_token(admin(), 2)
     expect admin().get("/accounts").json_at("items")
       == `[{"id":1,"name":"admin","role":"admin","has_token":true},`
         + `{"id":2,"name":"Ann","role":"english_editor","has_token":false},`
         + `{"id":3,"name":"Rae","role":"reviser","has_token":true}]`
 
-    ann = with_token("Ann", admin().post("/accounts/2/token", "").text_at("token"))
+    ann = with_token("Ann", replace_token(admin(), 2).text_at("token"))
     expect admin().get("/accounts").json_at("items.1.has_token") == "true"
     expect ann.get("/accounts").status() == 403 and rae.get("/accounts").status() == 403
     expect anonymous().get("/accounts").status() == 401
@@ -190,8 +180,8 @@ test "only an admin lists accounts, and sees which have a token" {
 
 test "accounts come in pages, in order of id" {
   with_server(() => {
-    (zoe, _) = (add_account("Zoe", :admin), add_account("Ann", :english_editor))
-    _ = admin().delete("/accounts/3/token")
+    (zoe, _) = (hire("Zoe", :admin), hire("Ann", :english_editor))
+    _ = revoke_token(admin(), 3)
     first = zoe.get("/accounts?limit=2")
     expect first.int_at("items.size") == 2 and first.text_at("items.1.name") == "Zoe"
 
@@ -204,10 +194,10 @@ test "accounts come in pages, in order of id" {
 
 test "editors start notices, and everyone can list them" {
   with_server(() => {
-    (ann, rae) = (add_account("ann", :english_editor), add_account("rae", :reviser))
-    expect rae.post("/notices", `{"name":"Roads"}`).status() == 403
-    expect ann.post("/notices", `{"name":"Roads"}`).int_at("id") == 1
-    expect ann.post("/notices", `{"name":"Ferries"}`).int_at("id") == 2
+    (ann, rae) = (hire("ann", :english_editor), hire("rae", :reviser))
+    expect add_notice(rae, "Roads").status() == 403
+    expect add_notice(ann, "Roads").int_at("id") == 1
+    expect add_notice(ann, "Ferries").int_at("id") == 2
 
     first = rae.get("/notices?limit=1")
     expect first.text_at("items.0.name") == "Roads"
@@ -220,7 +210,7 @@ test "editors start notices, and everyone can list them" {
 test "each editor adds paragraphs in their own language, and they outlast a restart" {
   with_server(() => {
     team = Team()
-    pairing = add(team.english, "Road  closed.").int_at("pairing_id")
+    pairing = beside(add(team.english, "Road  closed."))
     expect team.view().pairings[0].status == :french_missing
     expect add(team.french, "Route fermée.", pairing).status() == 201
     expect add(team.french, "Merci.").status() == 201
@@ -236,7 +226,8 @@ test "a paragraph that's refused leaves the notice as it was" {
     team = Team()
     expect add(team.reviser, "Hello").status() == 403
     expect add(team.english, " ").text_at("field") == "text"
-    expect add(team.english, "Hello", 7).text_at("code") == "no_such_pairing"
+    expect add(team.english, "Hello", Place { pairing: PairingId(7) }).text_at("code")
+      == "no_such_pairing"
     expect team.english.post("/notices/2/paragraphs", `{"text":"Hello"}`).status() == 404
     expect team.view().revision == 0 and team.sketch() == ""
   })
@@ -271,13 +262,13 @@ test "a rewrite leaves its counterpart out of date until a reviser confirms it" 
     stale = team.view().pairings[0]
     expect stale.status == :french_out_of_date and stale.fr.needs_look and not stale.en.needs_look
     for other in [team.english, team.french, admin()] {
-      expect confirm(other, stale).status() == 403
+      expect confirm(other, stale.id, stale.version).status() == 403
     }
 
     expect rewrite(team.french, team.paragraph("a"), "z").status() == 200
     expect team.view().pairings[0].status == :both_rewritten
-    expect confirm(team.reviser, stale).text_at("code") == "changed_since_read"
-    expect confirm(team.reviser, team.view().pairings[0]).status() == 204
+    expect confirm(team.reviser, stale.id, stale.version).text_at("code") == "changed_since_read"
+    expect team.confirm_first().status() == 204
     expect team.sketch() == "Z|z / B|b"
   })
 }
@@ -301,7 +292,11 @@ test "a confirmation never covers a rewrite that races it" {
     _ = rewrite(team.english, team.paragraph("A"), "Y")
     (row, seen) = (team.view().pairings[0], team.paragraph("Y"))
     replies = simulate(only: [], () => tasks.map_index(2, i => {
-      if i == 0 { confirm(team.reviser, row) } else { rewrite(team.english, seen, "Z") }
+      if i == 0 {
+        confirm(team.reviser, row.id, row.version)
+      } else {
+        rewrite(team.english, seen, "Z")
+      }
     }))
 
     expect team.sketch() == "Z|a*"
@@ -312,10 +307,6 @@ test "a confirmation never covers a rewrite that races it" {
 
 // ## Removing
 
-fn remove(editor: TestClient, seen: ParagraphView) -> Reply {
-  editor.delete("/notices/1/paragraphs/{seen.id}?version={seen.version}")
-}
-
 test "each editor removes their own side, as they read it" {
   with_server(() => {
     team = Team.with_confirmed(["A", "B"])
@@ -325,7 +316,7 @@ test "each editor removes their own side, as they read it" {
     expect remove(team.french, team.paragraph("Z")).status() == 403
     expect remove(team.english, team.paragraph("Z")).status() == 204
     expect team.sketch() == "|a* / B|b"
-    expect confirm(team.reviser, team.view().pairings[0]).text_at("code") == "one_sided"
+    expect team.confirm_first().text_at("code") == "one_sided"
 
     expect remove(team.french, team.paragraph("a")).status() == 204
     expect team.sketch() == "B|b"
@@ -333,19 +324,6 @@ test "each editor removes their own side, as they read it" {
 }
 
 // ## Splitting and joining
-
-fn split(editor: TestClient, seen: ParagraphView, at: Int) -> Reply {
-  body = json.object().put("version", seen.version).put("at", at).finish()
-  editor.post("/notices/1/paragraphs/{seen.id}/split", body)
-}
-
-fn join(editor: TestClient, first: ParagraphView, next: ParagraphView) -> Reply {
-  body = json.object()
-    .put("version", first.version)
-    .put("next", next.id)
-    .put("next_version", next.version)
-  editor.post("/notices/1/paragraphs/{first.id}/join", body.finish())
-}
 
 test "splits and joins regroup the pairings, and leave them confirmed" {
   with_server(() => {
@@ -386,24 +364,24 @@ test "two editors can join across the same pairing at once" {
 
 // ## Moving
 
-fn move(editor: TestClient, seen: ParagraphView, before: ParagraphView) -> Reply {
-  body = json.object().put("version", seen.version).put("before", before.id).finish()
-  editor.post("/notices/1/paragraphs/{seen.id}/move", body)
-}
-
 test "a move in one language keeps the pairings in one order" {
   with_server(() => {
     team = Team.with_confirmed(["A", "B C", "D"])
-    expect move(team.french, team.paragraph("d"), team.paragraph("a")).status() == 200
+    expect move(team.french, team.paragraph("d"), Place { before: team.paragraph("a").id }).status()
+      == 200
     expect team.sketch() == "D|d / A|a / B C|b c"
 
     _ = split(team.english, team.paragraph("B C"), 1)
     first = team.view().pairings[0].id
-    expect team.reviser.post("/notices/1/pairings/{first}/move", `{}`).status() == 403
+    expect move_pairing(team.reviser, first, none).status() == 403
+
+    // `before` may be left out, and not only null.
     expect team.english.post("/notices/1/pairings/{first}/move", `{}`).status() == 204
     expect team.sketch() == "A|a / B,C|b c / D|d"
 
-    expect move(team.english, team.paragraph("C"), team.paragraph("A")).status() == 200
+    expect move(team.english, team.paragraph("C"), Place { before: team.paragraph("A").id })
+        .status()
+      == 200
     expect team.sketch() == "C| / A|a / B|b c* / D|d"
   })
 }
@@ -414,32 +392,18 @@ test "a reviser merges and divides pairings" {
   with_server(() => {
     team = Team.with_confirmed(["A", "B", "C"])
     ids = team.view().pairings.map(row => row.id)
-    path = "/notices/1/pairings/{ids[0]}"
-    merge = json.object().put("next", ids[1]).finish()
-    expect team.english.post("{path}/merge", merge).status() == 403
-    expect team.reviser.post("{path}/merge", merge).status() == 204
+    expect merge(team.english, ids[0], ids[1]).status() == 403
+    expect merge(team.reviser, ids[0], ids[1]).status() == 204
     expect team.sketch() == "A,B|a,b / C|c"
 
-    division = json.object()
-      .put("version", team.view().pairings[0].version)
-      .put("en", 1)
-      .put("fr", 1)
-      .finish()
-    expect team.french.post("{path}/divide", division).status() == 403
-    second = team.reviser.post("{path}/divide", division).int_at("second")
+    version = team.view().pairings[0].version
+    expect divide(team.french, ids[0], version, 1, 1).status() == 403
+    second = divide(team.reviser, ids[0], version, 1, 1).int_at("second")
     expect team.sketch() == "A|a / B|b / C|c" and Int(team.view().pairings[1].id) == second
   })
 }
 
 // ## Comments
-
-fn comment(client: TestClient, seen: ParagraphView, start: Int, end: Int?) -> Reply {
-  body = json.object().put("version", seen.version).put("text", "Check this.")
-  client.post(
-    "/notices/1/paragraphs/{seen.id}/comments",
-    body.put("start", start).put("end", end).finish(),
-  )
-}
 
 fn Team.commented_words(self) -> List<Text> {
   all = @view().pairings.flat_map(row => row.en.paragraphs + row.fr.paragraphs)
@@ -474,12 +438,11 @@ test "a comment is resolved and reopened within its own notice" {
   with_server(() => {
     team = Team.with_confirmed(["A"])
     id = comment(team.reviser, team.paragraph("a"), 0, 1).int_at("id")
-    _ = team.english.post("/notices", `{"name":"Ferries"}`)
+    _ = add_notice(team.english, "Ferries")
     expect team.french.patch("/notices/2/comments/{id}", `{"is_resolved":true}`).status() == 404
 
     for is_resolved in [true, false] {
-      body = json.object().put("is_resolved", is_resolved).finish()
-      expect team.french.patch("/notices/1/comments/{id}", body).status() == 204
+      expect set_resolved(team.french, id, is_resolved).status() == 204
       expect team.view().comments[0].is_resolved == is_resolved
     }
   })
@@ -506,15 +469,12 @@ test "the database refuses to reword or delete a comment, even one whose words h
 
 // ## Names and comments need something to read
 
-// Sends a text as a notice's name, an account's name and a comment on paragraph 1.
-fn Team.statuses_for(self, text: Str) -> List<Int> {
+// Sends a text as a notice's name, an account's name and a comment on a paragraph.
+fn Team.statuses_for(self, seen: ParagraphView, text: Str) -> List<Int> {
   replies = [
-    @english.post("/notices", json.object().put("name", text).finish()),
-    admin().post("/accounts", json.object().put("name", text).put("role", "reviser").finish()),
-    @reviser.post(
-      "/notices/1/paragraphs/1/comments",
-      json.object().put("version", 1).put("text", text).finish(),
-    ),
+    add_notice(@english, text),
+    add_account(admin(), text, :reviser),
+    comment(@reviser, seen, text: text),
   ]
 
   replies.map(reply => Int(reply.status()))
@@ -527,15 +487,15 @@ fn Team.everything_named(self) -> List<Text> {
 test "a blank name or comment is refused, and makes nothing" {
   with_server(() => {
     team = Team.with_confirmed(["A"])
-    before = team.everything_named()
-    for text in ["   ", "\u{a0}"] { expect team.statuses_for(text) == [400, 400, 400] }
+    (seen, before) = (team.paragraph("A"), team.everything_named())
+    for text in ["   ", "\u{a0}"] { expect team.statuses_for(seen, text) == [400, 400, 400] }
     expect team.everything_named() == before
-    expect team.english.post("/notices", `{"name":" "}`).contains("needs something to read")
-    too_long = team.english.post("/notices", json.object().put("name", "a".repeat(201)).finish())
+    expect add_notice(team.english, " ").contains("needs something to read")
+    too_long = add_notice(team.english, "a".repeat(201))
     expect too_long.status() == 400 and too_long.contains("200")
 
     texts = ["Avis nº 4", "Two\nlines"]
-    for text in texts { expect team.statuses_for(text) == [201, 201, 201] }
+    for text in texts { expect team.statuses_for(seen, text) == [201, 201, 201] }
     expect team.view().comments.map(each => each.text) == ["Avis nº 4", "Two\nlines"]
   })
 }
@@ -561,14 +521,15 @@ const unseen: [Str] = [
 test "any text that's written is accepted just if some of it can be seen" {
   with_server(() => {
     team = Team.with_confirmed(["A"])
+    seen = team.paragraph("A")
     for at, first in unseen {
       second = unseen[(at + 7) % unseen.size]
       for blank in [Text(first), "{first}{second}", "{first} {second}"] {
-        expect team.statuses_for(blank) == [400, 400, 400]
+        expect team.statuses_for(seen, blank) == [400, 400, 400]
         expect add(team.english, blank).status() == 400
       }
 
-      expect team.statuses_for("{first}é{second}") == [201, 201, 201]
+      expect team.statuses_for(seen, "{first}é{second}") == [201, 201, 201]
     }
   })
 }
@@ -581,7 +542,7 @@ const blank_names: Sql = """
 
 test "blank names and comments that were already saved stay" {
   test_db.run(main, database.Migrations.steps, inserts: [blank_names], () => {
-    expect admin().patch("/notices/1/comments/1", `{"is_resolved":true}`).status() == 204
+    expect set_resolved(admin(), 1, true).status() == 204
     shown = json.decode<View>(admin().get("/notices/1").body)
     expect shown.name == "   "
       and shown.comments[0].author == " "
@@ -613,7 +574,7 @@ test "a comment that's put on other words says so for good, and blocks nothing" 
 
     _ = rewrite(team.english, team.paragraph(second), first)
     expect team.flags() == [true] and team.commented_words() == ["$60"]
-    _ = confirm(team.reviser, team.view().pairings[0])
+    _ = team.confirm_first()
     expect team.publish().status() == 201 and team.flags() == [true]
   })
 }
@@ -657,7 +618,7 @@ test "a rewrite that races a comment's resolution loses neither" {
     id = comment(team.reviser, seen, 0, 1).int_at("id")
     statuses = simulate(only: [], () => tasks.map_index(2, i => {
       if i == 0 { return rewrite(team.english, seen, "Z").status() }
-      team.french.patch("/notices/1/comments/{id}", `{"is_resolved":true}`).status()
+      set_resolved(team.french, id, true).status()
     }))
 
     expect statuses == [200, 204] and team.flags() == [true] and team.view().comments[0].is_resolved
@@ -701,7 +662,7 @@ const unchanged_remark: Str = "No words have changed since confirmation"
 // Divides the first pairing after one paragraph in each language.
 fn Team.divide_first(self) {
   whole = @view().pairings[0]
-  expect @send(:divide(whole.id, whole.version, 1, 1)).status() == 200
+  expect divide(@reviser, whole.id, whole.version, 1, 1).status() == 200
 }
 
 test "changes build up on each side until the next confirmation" {
@@ -709,7 +670,7 @@ test "changes build up on each side until the next confirmation" {
     english = "Apply within 30 days. The Minister may refuse."
     french = "Demandez dans les 30 jours. Le ministre peut refuser."
     team = Team()
-    _ = add(team.french, french, add(team.english, english).int_at("pairing_id"))
+    _ = add(team.french, french, beside(add(team.english, english)))
     new = team.reviser.get("/notices/1")
     for (side, text) in [("pairings.0.en", english), ("pairings.0.fr", french)] {
       expect new.json_at("{side}.confirmed_text") == `""`
@@ -719,7 +680,7 @@ test "changes build up on each side until the next confirmation" {
     expect team.page().count(new_label) == 2 and not team.page().contains("<ins>")
     expect team.page().contains(english) and not team.page().contains(unchanged_remark)
 
-    _ = confirm(team.reviser, team.view().pairings[0])
+    _ = team.confirm_first()
     confirmed = team.reviser.get("/notices/1")
     for (side, text) in [("pairings.0.en", english), ("pairings.0.fr", french)] {
       expect confirmed.text_at("{side}.confirmed_text") == text
@@ -747,8 +708,9 @@ test "changes build up on each side until the next confirmation" {
     expect runs_of(both.fr)
       == "kept <Demandez dans les>, removed <30>, added <45>, kept <jours. Le ministre peut refuser.>"
 
-    expect confirm(team.reviser, stale).status() == 409 and team.view().pairings[0] == both
-    _ = confirm(team.reviser, both)
+    expect confirm(team.reviser, stale.id, stale.version).status() == 409
+      and team.view().pairings[0] == both
+    _ = confirm(team.reviser, both.id, both.version)
     done = team.view().pairings[0]
     expect done.en.confirmed_text == "Apply within 45 days. The Minister must refuse."
     expect done.fr.confirmed_text == french.replace("30", "45")
@@ -824,9 +786,9 @@ test "words that were deleted from a paragraph's start go through a division wit
     ])
 
     [first, second] = team.view().pairings else panic("there should be two pairings")
-    if is_merged_first { _ = team.send(:merge(first.id, second.id)) }
+    if is_merged_first { _ = merge(team.reviser, first.id, second.id) }
     team.reword(:en, "{ice} {gate}", gate)
-    if not is_merged_first { _ = team.send(:merge(first.id, second.id)) }
+    if not is_merged_first { _ = merge(team.reviser, first.id, second.id) }
 
     team.divide_first()
     expect team.view().pairings.map(each => runs_of(each.en))
@@ -848,8 +810,7 @@ test "a paragraph that moves alone is removed from one pairing and added to anot
     expect rows.all(row => row.en.changes.is_empty() and row.fr.changes.is_empty())
 
     moved = team.paragraph("Use the ferry.")
-    body = json.object().put("version", moved.version).put("pairing", rows[1].id).finish()
-    expect team.english.post("/notices/1/paragraphs/{moved.id}/move", body).status() == 200
+    expect move(team.english, moved, Place { pairing: rows[1].id }).status() == 200
     expect team.view().pairings.map(row => runs_of(row.en))
       == ["kept <{closed}>, removed <Use the ferry.>", "kept <Call us.>, added <Use the ferry.>"]
 
@@ -899,17 +860,17 @@ test "of two confirmations at once that would pass 2,000,000 bytes together, one
   set_time_limit(2m)
   test_db.run(main, database.Migrations.steps, inserts: [nearly_full_of_confirmed_words], () => {
     team = Team {
-      english: add_account("ann", :english_editor),
-      french: add_account("luc", :french_editor),
-      reviser: add_account("rae", :reviser),
+      english: hire("ann", :english_editor),
+      french: hire("luc", :french_editor),
+      reviser: hire("rae", :reviser),
     }
 
     for text in ["B C", "D E"] {
-      _ = add(team.french, text.lower_ascii(), add(team.english, text).int_at("pairing_id"))
+      _ = add(team.french, text.lower_ascii(), beside(add(team.english, text)))
     }
 
     rows = team.view().pairings[1..]
-    replies = tasks.map_index(2, i => confirm(team.reviser, rows[i]))
+    replies = tasks.map_index(2, i => confirm(team.reviser, rows[i].id, rows[i].version))
     refused = if replies[0].status() == 204 { 1 } else { 0 }
     expect replies[1 - refused].status() == 204 and replies[refused].status() == 422
     expect replies[refused].text_at("code") == "too_large"
@@ -917,7 +878,7 @@ test "of two confirmations at once that would pass 2,000,000 bytes together, one
 
     // Removing the first pairing's last paragraph makes room.
     _ = remove(team.french, team.paragraph("a"))
-    expect confirm(team.reviser, rows[refused]).status() == 204
+    expect confirm(team.reviser, rows[refused].id, rows[refused].version).status() == 204
   })
 }
 
@@ -974,14 +935,17 @@ test "a saved side's confirmed words start in the paragraphs where the page show
   steps = database.Migrations.steps[..16]
   test_db.run(main, steps, inserts: [pairings_before_confirmed_paragraphs], () => {
     team = Team {
-      english: add_account("ann", :english_editor),
-      french: add_account("luc", :french_editor),
-      reviser: add_account("rae", :reviser),
+      english: hire("ann", :english_editor),
+      french: hire("luc", :french_editor),
+      reviser: hire("rae", :reviser),
     }
 
     team.reword(:en, "C", "Y")
     team.reword(:en, "A B", "A B C")
-    for row in team.view().pairings { expect restore(team.english, row).status() == 204 }
+    for row in team.view().pairings {
+      expect restore(team.english, row.id, row.version).status() == 204
+    }
+
     expect team.restore_first(:fr).status() == 204
     expect team.sketch() == "A B*,C*|z* / D,E F G|d* / H I|h*"
     expect ["A B", "C", "z", "D", "E F G", "H I"].map(text => Int(team.paragraph(text).id))
@@ -991,21 +955,17 @@ test "a saved side's confirmed words start in the paragraphs where the page show
 
 // ## Restoring
 
-fn restore(client: TestClient, seen: PairingView) -> Reply {
-  body = json.object().put("version", seen.version).finish()
-  client.post("/notices/1/pairings/{seen.id}/restore", body)
-}
-
 fn Team.restore_first(self, language: Language) -> Reply {
-  restore(@editor(language), @view().pairings[0])
+  row = @view().pairings[0]
+  restore(@editor(language), row.id, row.version)
 }
 
 // A team whose notice has one confirmed pairing, with two English paragraphs.
 fn Team.with_two_to_one(first: Str, second: Str, french: Str) -> Team {
   team = Team()
-  pairing = add(team.french, french).int_at("pairing_id")
+  pairing = beside(add(team.french, french))
   for text in [first, second] { _ = add(team.english, text, pairing) }
-  expect confirm(team.reviser, team.view().pairings[0]).status() == 204
+  expect team.confirm_first().status() == 204
   team
 }
 
@@ -1058,8 +1018,7 @@ test "an added paragraph is shown as a whole sentence, and goes in a restore" {
       ("The fee is $40.", "The Minister may refuse.", "The permit lasts one year.")
     team = Team.with_two_to_one(fee, refusal, "Droits de 40 $. Refus possible.")
     confirmed = team.view().pairings[0].en.paragraphs
-    body = json.object().put("text", permit).put("before", confirmed[1].id).finish()
-    expect team.english.post("/notices/1/paragraphs", body).status() == 201
+    expect add(team.english, permit, Place { before: confirmed[1].id }).status() == 201
     expect runs_of(team.view().pairings[0].en) == "kept <{fee}>, added <{permit}>, kept <{refusal}>"
     for text in [fee, "<ins>{permit}</ins>", refusal] { expect team.page().contains(">{text}</p>") }
 
@@ -1111,8 +1070,8 @@ test "a restore leaves the paragraphs around an added one as they are, whatever 
     team = Team.with_two_to_one("The fee is $40.", "The Minister may refuse.", "Texte.")
     _ = comment(team.reviser, team.paragraph("The Minister may refuse."), 1, 2)
     confirmed = team.first_english()
-    body = json.object().put("text", "The Deputy Minister signs it.").put("before", confirmed[1].id)
-    expect team.english.post("/notices/1/paragraphs", body.finish()).status() == 201
+    between = Place { before: confirmed[1].id }
+    expect add(team.english, "The Deputy Minister signs it.", between).status() == 201
 
     expect team.restored_english() == ["The fee is $40.", "The Minister may refuse."]
     expect team.first_english() == confirmed
@@ -1125,7 +1084,7 @@ test "a restore puts paragraphs back in order, with their comments" {
     team = Team.with_two_to_one("A one.", "B two.", "Texte.")
     for each in team.first_english() { _ = comment(team.reviser, each, 0, none) }
     confirmed = team.first_english()
-    expect move(team.english, confirmed[1], confirmed[0]).status() == 200
+    expect move(team.english, confirmed[1], Place { before: confirmed[0].id }).status() == 200
 
     expect team.restored_english() == ["A one.", "B two."]
     expect team.first_english() == confirmed and team.flags() == [false, false]
@@ -1165,17 +1124,18 @@ test "a side with no paragraphs is restored to a new one" {
 test "a restore needs confirmed words, the present version and an editor" {
   with_server(() => {
     team = Team()
-    _ = add(team.french, "Appelez-nous.", add(team.english, "Call us.").int_at("pairing_id"))
+    _ = add(team.french, "Appelez-nous.", beside(add(team.english, "Call us.")))
     too_soon = team.restore_first(:en)
     expect too_soon.status() == 409 and too_soon.text_at("code") == "nothing_confirmed"
 
-    _ = confirm(team.reviser, team.view().pairings[0])
+    _ = team.confirm_first()
     seen = team.view().pairings[0]
     team.reword(:en, "Call us.", "Write to us.")
-    too_late = restore(team.english, seen)
+    too_late = restore(team.english, seen.id, seen.version)
     expect too_late.status() == 409 and too_late.text_at("code") == "changed_since_read"
+    row = team.view().pairings[0]
     for other in [team.reviser, admin()] {
-      expect restore(other, team.view().pairings[0]).status() == 403
+      expect restore(other, row.id, row.version).status() == 403
     }
 
     expect team.sketch() == "Write to us.|Appelez-nous.*"
@@ -1220,9 +1180,9 @@ test "a restore never undoes a rewrite or a confirmation that races it" {
     team.reword(:en, "A", "Y")
     (row, seen) = (team.view().pairings[0], team.paragraph("Y"))
     statuses = simulate(only: [], () => tasks.map_index(3, i => match i {
-      0 => restore(team.english, row).status()
+      0 => restore(team.english, row.id, row.version).status()
       1 => rewrite(team.english, seen, "Z").status()
-      else => confirm(team.reviser, row).status()
+      else => confirm(team.reviser, row.id, row.version).status()
     }))
 
     // The rewrite is at the paragraph's version, which a confirmation doesn't raise.
@@ -1234,10 +1194,6 @@ test "a restore never undoes a rewrite or a confirmation that races it" {
 }
 
 // ## Publishing
-
-fn publish(client: TestClient, revision: Int) -> Reply {
-  client.post("/notices/1/publish", json.object().put("revision", revision).finish())
-}
 
 fn Team.publish(self) -> Reply { publish(@reviser, @view().revision) }
 
@@ -1281,7 +1237,7 @@ test "the view lists every blocker, and publication waits for the last" {
     for row in team.view().pairings[..3] {
       expect team.publish().text_at("code") == "blocked"
       expect anonymous().get("/published/1").status() == 404
-      _ = confirm(team.reviser, row)
+      _ = confirm(team.reviser, row.id, row.version)
     }
 
     expect team.view().blockers.is_empty()
@@ -1297,7 +1253,7 @@ test "an edition stays as it was while the draft moves on" {
     first = team.publish().int_at("revision")
     expect team.publish().text_at("code") == "already_published"
 
-    _ = move(team.english, team.paragraph("B"), team.paragraph("A"))
+    _ = move(team.english, team.paragraph("B"), Place { before: team.paragraph("A").id })
     expect published() == `["A","B"] ["a","b"]` and team.view().published_revision == first
     expect publish(team.reviser, first).text_at("code") == "changed_since_read"
     expect team.publish().status() == 201
@@ -1347,7 +1303,7 @@ test "the page shows both languages, the blockers and the open comments" {
     }
 
     resolved = comment(team.reviser, team.paragraph("e"), 0, 1).int_at("id")
-    _ = team.french.patch("/notices/1/comments/{resolved}", `{"is_resolved":true}`)
+    _ = set_resolved(team.french, resolved, true)
     _ = comment(team.french, team.paragraph("E"), 0, 1)
     _ = remove(team.english, team.paragraph("E"))
     _ = rewrite(team.english, team.paragraph("A B C D"), "<script>")
@@ -1374,10 +1330,10 @@ test "the page gives the version that confirms the words that it shows, and no o
     expect seen.version == 3 and version_shown(team.page(), seen.id) == 3
 
     team.reword(:en, "A", "Z")
-    refused = confirm(team.reviser, seen)
+    refused = confirm(team.reviser, seen.id, seen.version)
     expect refused.status() == 409 and refused.text_at("code") == "changed_since_read"
     expect version_shown(team.page(), seen.id) == 4
-    expect team.send(:confirm(seen.id, 4)).status() == 204
+    expect confirm(team.reviser, seen.id, 4).status() == 204
   })
 }
 
@@ -1397,8 +1353,7 @@ fn submit(edit browser: BrowserClient, shown: Reply, body: Str) -> Reply {
 
 // A client that sends only the cookie that this one's token gets from the form.
 fn cookie_of(client: TestClient) -> TestClient {
-  as_user("{client.name} in a browser")
-    .with_login(anonymous().post("/sign-in", "token={token_of(client)}", :form))
+  as_user("{client.name} in a browser").with_login(sign_in(anonymous(), token_of(client)))
 }
 
 test "a browser is led to the form, and then to the page that it asked for" {
@@ -1427,16 +1382,14 @@ test "a browser is led to the form, and then to the page that it asked for" {
 
 test "a browser that goes straight to the form lands on the notices, newest first" {
   with_server(() => {
-    (ann, rae) = (add_account("Ann", :english_editor), add_account("<Rae>", :reviser))
+    (ann, rae) = (hire("Ann", :english_editor), hire("<Rae>", :reviser))
     var browser = anonymous().with_cookies()
     form = browser.get("/")
     expect is_form(form) and browser.path == "/sign-in"
     empty = submit(edit browser, form, "token={token_of(rae)}")
     expect browser.path == "/" and empty.contains("There are no notices yet.")
 
-    for name in ["Road closure", "Fees", "<script>"] {
-      _ = ann.post("/notices", json.object().put("name", name).finish())
-    }
+    for name in ["Road closure", "Fees", "<script>"] { _ = add_notice(ann, name) }
 
     expect browser.get("/").body.contains(
       `<ul><li><a href="/notices/3/side-by-side">&lt;script&gt;</a></li>`
@@ -1458,7 +1411,7 @@ test "a browser that goes straight to the form lands on the notices, newest firs
 test "a long list of notices comes in pages" {
   notices: Sql = "insert into notice (name) select 'Notice ' || n from generate_series(1, 101) n"
   test_db.run(main, database.Migrations.steps, inserts: [notices], () => {
-    cookie = cookie_of(add_account("rae", :reviser))
+    cookie = cookie_of(hire("rae", :reviser))
     newest = cookie.get("/").body
     expect newest.count("<li>") == 100 and newest.contains(">Notice 101<")
 
@@ -1472,7 +1425,7 @@ test "a long list of notices comes in pages" {
 test "any other token gets the form again with a message, and signs nobody in" {
   with_server(() => {
     team = Team()
-    boss = token_of(add_account("boss", :admin))
+    boss = token_of(hire("boss", :admin))
     var browser = anonymous().with_cookies()
     var form = browser.get(first_page)
     expect not form.contains(`role="alert"`)
@@ -1497,16 +1450,17 @@ test "any other token gets the form again with a message, and signs nobody in" {
 
 test "signing in never leads to another site, and another site can't sign a browser in" {
   with_server(() => {
-    body = "token={token_of(Team().reviser)}"
+    token = token_of(Team().reviser)
     for place in [
       "//evil.test", "https://evil.test", "/\\evil.test", "1/../..//evil.test", "\r\n",
     ] {
       query = "notice={place.percent_encode()}&next={place.percent_encode()}"
-      expect anonymous().post("/sign-in?{query}", body, :form).header("location") == "/"
+      expect sign_in(anonymous(), token, "?{query}").header("location") == "/"
       expect not anonymous().get("/sign-in?{query}").contains("evil")
     }
 
     var browser = anonymous().with_cookies()
+    body = "token={token}"
     expect browser.post_cross_site("/sign-in", body).status() == 403
     expect is_form(browser.get("/sign-in?{body}")) and is_form(browser.get(first_page))
   })
@@ -1524,7 +1478,7 @@ test "a browser's sign-in doesn't open the API, and ends when its token is repla
     kill()
     start([])
     expect browser.get(first_page).contains("Roads")
-    renewed = admin().post("/accounts/4/token", "").text_at("token")
+    renewed = replace_token(admin(), 4).text_at("token")
     form = browser.get(first_page)
     expect is_form(form)
     for token in [token_of(team.reviser), admin_token.percent_encode()] {
@@ -1534,9 +1488,9 @@ test "a browser's sign-in doesn't open the API, and ends when its token is repla
     expect submit(edit browser, form, "token={renewed}").contains("Roads")
     expect cookie.get(first_page).status() == 303
 
-    _ = admin().delete("/accounts/4/token")
+    _ = revoke_token(admin(), 4)
     expect is_form(browser.get(first_page))
-    _ = admin().post("/accounts/4/token", "")
+    _ = replace_token(admin(), 4)
     expect is_form(browser.get(first_page)) and bystander.get(first_page).status() == 200
   })
 }
@@ -1581,11 +1535,11 @@ fn leads_to_form(reply: Reply) -> Bool {
 test "over plain HTTP, signing out leads to the form even if the sign-in has ended" {
   with_named_server(() => {
     cookie = cookie_of(Team().reviser)
-    expect by_name(cookie, "https://evil.example").post("/sign-out", "", :form).status() == 403
+    expect sign_out(by_name(cookie, "https://evil.example")).status() == 403
     expect by_name(cookie).get("/").status() == 200
 
     for client in [cookie, cookie, anonymous()] {
-      reply = by_name(client).post("/sign-out", "", :form)
+      reply = sign_out(by_name(client))
       expect reply.status() == 303 and reply.header("location") == "/sign-in"
     }
   })
@@ -1604,21 +1558,21 @@ test "each browser's route leads to the form, however the sign-in ended and what
     expired = cookie_of(team.french)
     move_clock(12h + 1m)
     (signed_out, revoked) = (cookie_of(team.reviser), cookie_of(team.english))
-    _ = signed_out.post("/sign-out", "", :form)
-    _ = admin().delete("/accounts/2/token")
+    _ = sign_out(signed_out)
+    _ = revoke_token(admin(), 2)
     forged = anonymous().with_header("cookie", "{access.session_cookie}=x")
 
     for client in [anonymous(), forged, expired, signed_out, revoked] {
       for browser in as_browsers(client) {
         expect leads_to_form(browser.get("/")) and leads_to_form(browser.get(first_page))
-        expect leads_to_form(browser.post("/sign-out", "", :form))
+        expect leads_to_form(sign_out(browser))
         expect browser.get("/notices/1").status() == 401
 
         with_token = browser.with_header("authorization", "Bearer not-anybody's-token")
-        expect with_token.post("/sign-out", "", :form).status() == 401
+        expect sign_out(with_token).status() == 401
       }
 
-      expect by_name(client, "https://evil.example").post("/sign-out", "", :form).status() == 403
+      expect sign_out(by_name(client, "https://evil.example")).status() == 403
     }
   })
 }
@@ -1664,13 +1618,9 @@ test "a sign-in from before they had a time limit has ended" {
 
 test "a sign-in that races its token's replacement doesn't outlast it" {
   with_server(() => {
-    body = "token={token_of(Team().reviser)}"
+    token = token_of(Team().reviser)
     replies = simulate(only: [], () => tasks.map_index(2, i => {
-      if i == 0 {
-        anonymous().post("/sign-in", body, :form)
-      } else {
-        admin().post("/accounts/4/token", "")
-      }
+      if i == 0 { sign_in(anonymous(), token) } else { replace_token(admin(), 4) }
     }))
 
     expect replies[1].status() == 201
@@ -1708,35 +1658,20 @@ fn Team.editor(self, language: Language) -> read TestClient {
 }
 
 fn Team.send(self, step: Edit) -> Reply {
-  (paragraphs, pairings) = ("/notices/1/paragraphs", "/notices/1/pairings")
   match step {
-    :add(language, written, place) => {
-      body = json.object().put("text", written.join(" ")).put("before", place.before)
-      @editor(language).post(paragraphs, body.put("pairing", place.pairing).finish())
-    }
+    :add(language, written, place) => add(@editor(language), written.join(" "), place)
     :rewrite(language, target, written) =>
       rewrite(@editor(language), as_seen(target), written.join(" "))
     :remove(language, target) => remove(@editor(language), as_seen(target))
     :split(language, target, at) => split(@editor(language), as_seen(target), at)
     :join(language, target, next) => join(@editor(language), as_seen(target), as_seen(next))
-    :move(language, target, place) => {
-      body = json.object().put("version", target.version).put("before", place.before)
-      @editor(language)
-        .post("{paragraphs}/{target.id}/move", body.put("pairing", place.pairing).finish())
-    }
+    :move(language, target, place) => move(@editor(language), as_seen(target), place)
     :comment(target, first, end) => comment(@reviser, as_seen(target), first, end)
-    :move_pairing(id, before) =>
-      @french.post("{pairings}/{id}/move", json.object().put("before", before).finish())
-    :put_back(language, id, version) => @editor(language)
-      .post("{pairings}/{id}/restore", json.object().put("version", version).finish())
-    :confirm(id, version) =>
-      @reviser.post("{pairings}/{id}/confirm", json.object().put("version", version).finish())
-    :merge(id, next) =>
-      @reviser.post("{pairings}/{id}/merge", json.object().put("next", next).finish())
-    :divide(id, version, en, fr) => {
-      body = json.object().put("version", version).put("en", en).put("fr", fr)
-      @reviser.post("{pairings}/{id}/divide", body.finish())
-    }
+    :move_pairing(id, before) => move_pairing(@french, id, before)
+    :put_back(language, id, version) => restore(@editor(language), id, version)
+    :confirm(id, version) => confirm(@reviser, id, version)
+    :merge(id, next) => merge(@reviser, id, next)
+    :divide(id, version, en, fr) => divide(@reviser, id, version, en, fr)
   }
 }
 
@@ -1796,7 +1731,7 @@ test "any edits are saved, shown and published as they'd be in memory" (seed: u6
     team = Team()
 
     // Each notice numbers its rows from 1, so a statement that forgot its notice would reach these.
-    _ = team.english.post("/notices", `{"name":"Ferries"}`)
+    _ = add_notice(team.english, "Ferries")
     _ = team.english.post("/notices/2/paragraphs", `{"text":"A B"}`)
     expect team.french.post("/notices/2/paragraphs/1/comments", `{"version":1,"text":"Why?"}`)
         .status()
@@ -1833,7 +1768,8 @@ test "any edits are saved, shown and published as they'd be in memory" (seed: u6
 // ## Every route
 
 // One or more requests for each route that changes a notice, which work in this order. Pairings,
-// paragraphs and comments are numbered from 1 in each notice.
+// paragraphs and comments are numbered from 1 in each notice. They're written out as data, so that
+// a test can send each one as another client, or to another notice.
 fn changes_by(
   english: TestClient,
   french: TestClient,
@@ -1873,8 +1809,8 @@ test "a browser's cookie is refused for each request that works with its owner's
 
     cookie = cookie_of(team.english)
     for path in ["/notices", "/notices/1", "/accounts"] { expect cookie.get(path).status() == 401 }
-    expect cookie.post("/notices", `{"name":"Fees"}`).status() == 401
-    expect cookie.post("/accounts", `{"name":"eve","role":"admin"}`).status() == 401
+    expect add_notice(cookie, "Fees").status() == 401
+    expect add_account(cookie, "eve", :admin).status() == 401
     for method in ["POST", "DELETE"] {
       expect cookie.call(method, "/accounts/2/token", "").status() == 401
     }
@@ -1883,10 +1819,10 @@ test "a browser's cookie is refused for each request that works with its owner's
 
 // The requests here are the examples that the two tests below start from.
 fn set_up(name: Str) -> Customer {
-  english = add_account("{name} in English", :english_editor)
-  french = add_account("{name} in French", :french_editor)
-  reviser = add_account("{name} revising", :reviser)
-  notice_id = english.post("/notices", json.object().put("name", name).finish()).int_at("id")
+  english = hire("{name} in English", :english_editor)
+  french = hire("{name} in French", :french_editor)
+  reviser = hire("{name} revising", :reviser)
+  notice_id = add_notice(english, name).int_at("id")
   path = "/notices/{notice_id}"
 
   for (client, method, route, body) in changes_by(english, french, reviser) {
@@ -1899,9 +1835,9 @@ fn set_up(name: Str) -> Customer {
     """.replace("\n", " ")
 
   // Without an example of each browser's route, the searches spend minutes looking for one.
-  login = reviser.post("/sign-in?notice={notice_id}", "token={token_of(reviser)}", :form)
+  login = sign_in(reviser, token_of(reviser), "?notice={notice_id}")
   browser = as_user("{name} in a browser").with_login(login)
-  expect browser.get("/").status() == 200 and browser.post("/sign-out", "", :form).status() == 303
+  expect browser.get("/").status() == 200 and sign_out(browser).status() == 303
 
   Customer {
     people: [english, french, reviser],
