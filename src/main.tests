@@ -22,6 +22,10 @@ import ./scenes/requests {
   publish, remove, replace_token, restore, revoke_token, rewrite, set_resolved, sign_in, sign_out,
   split,
 }
+import ./scenes/team {
+  Team, admin, admin_token, cookie_of, first_page, hire, published, runs_of, token_of,
+  version_shown, with_token,
+}
 import ./view { PairingView, ParagraphView, SideView, View }
 import ./words
 import ./store
@@ -29,73 +33,11 @@ import ./changes
 
 with scenarios
 
-const admin_token: Str = "the admin's token for tests"
-
 // The test database accepts any client, so its password is empty.
 with Keys, KeyChecks =
   FakeKeys.with_keys([("DATABASE_URL", "".bytes), ("ADMIN_TOKEN", admin_token.bytes)])
 
 fn with_server(scene: fn()) { test_db.run(main, database.Migrations.steps, scene) }
-
-fn with_token(name: Str, token: Str) -> TestClient {
-  as_user(name).with_header("authorization", "Bearer {token}")
-}
-
-fn admin() -> TestClient { with_token("admin", admin_token) }
-
-fn hire(name: Str, role: Role) -> TestClient {
-  with_token(name, add_account(admin(), name, role).text_at("token"))
-}
-
-// Two editors and a reviser, who work on notice 1.
-data Team { english: TestClient, french: TestClient, reviser: TestClient }
-
-fn Team.new() -> Team {
-  english = hire("ann", :english_editor)
-  expect add_notice(english, "Roads").int_at("id") == 1
-  Team { english, french: hire("luc", :french_editor), reviser: hire("rae", :reviser) }
-}
-
-fn Team.view(self) -> View { json.decode<View>(@reviser.get("/notices/1").body) }
-
-// The notice in the notation of sketch.tests.
-fn Team.sketch(self) -> Text {
-  @view().pairings.map(row => "{sketch_of(row.en)}|{sketch_of(row.fr)}").join(" / ")
-}
-
-fn sketch_of(side: SideView) -> Text {
-  side.paragraphs.map(each => each.text + if each.is_out_of_date { "*" } else { "" }).join(",")
-}
-
-// Finds a paragraph by its text.
-fn Team.paragraph(self, text: Str) -> ParagraphView {
-  all = @view().pairings.flat_map(row => row.en.paragraphs + row.fr.paragraphs)
-  all.first_where(each => each.text == text) else panic("no such text")
-}
-
-fn Team.confirm_first(self) -> Reply {
-  row = @view().pairings[0]
-  confirm(@reviser, row.id, row.version)
-}
-
-// A team whose notice has a confirmed pairing for each text, with its lower case as the French.
-fn Team.with_confirmed(texts: [Str]) -> Team {
-  french = texts.map(text => text.lower_ascii())
-  Team.with_translated(List.filled_by(texts.size, at => (texts[at], french[at][..])))
-}
-
-fn Team.with_translated(texts: [(Str, Str)]) -> Team {
-  team = Team()
-  for (english, french) in texts {
-    _ = add(team.french, french, beside(add(team.english, english)))
-  }
-
-  for row in team.view().pairings {
-    expect confirm(team.reviser, row.id, row.version).status() == 204
-  }
-
-  team
-}
 
 // ## Accounts
 
@@ -405,13 +347,6 @@ test "a reviser merges and divides pairings" {
 
 // ## Comments
 
-fn Team.commented_words(self) -> List<Text> {
-  all = @view().pairings.flat_map(row => row.en.paragraphs + row.fr.paragraphs)
-  all.flat_map(each => {
-    each.comments.map(anchor => words.spell(words.of_spelling(each.text)[anchor.start..anchor.end]))
-  })
-}
-
 test "a comment follows its words, and outlasts them" {
   with_server(() => {
     team = Team.with_confirmed(["A", "B C D"])
@@ -554,8 +489,6 @@ test "blank names and comments that were already saved stay" {
 
 // ## Comments whose words have changed
 
-fn Team.flags(self) -> List<Bool> { @view().comments.map(each => each.words_changed) }
-
 const warning: Str = "The words have changed since this comment"
 
 test "a comment that's put on other words says so for good, and blocks nothing" {
@@ -645,16 +578,6 @@ test "a comment that was already saved starts unflagged, unless it's on no parag
 }
 
 // ## Changes since a confirmation
-
-fn runs_of(side: SideView) -> Text {
-  side.changes.map(run => "{run.kind.name} <{run.text}>").join(", ")
-}
-
-fn Team.reword(self, language: Language, from: Str, to: Str) {
-  expect rewrite(@editor(language), @paragraph(from), to).status() == 200
-}
-
-fn Team.page(self) -> Text { copy @reviser.get(first_page).body }
 
 const new_label: Str = `<p class="label" lang="en">New</p>`
 const unchanged_remark: Str = "No words have changed since confirmation"
@@ -859,11 +782,7 @@ const nearly_full_of_confirmed_words: Sql = """
 test "of two confirmations at once that would pass 2,000,000 bytes together, one is refused" {
   set_time_limit(2m)
   test_db.run(main, database.Migrations.steps, inserts: [nearly_full_of_confirmed_words], () => {
-    team = Team {
-      english: hire("ann", :english_editor),
-      french: hire("luc", :french_editor),
-      reviser: hire("rae", :reviser),
-    }
+    team = Team.hired()
 
     for text in ["B C", "D E"] {
       _ = add(team.french, text.lower_ascii(), beside(add(team.english, text)))
@@ -934,11 +853,7 @@ const pairings_before_confirmed_paragraphs: Sql = """
 test "a saved side's confirmed words start in the paragraphs where the page shows them" {
   steps = database.Migrations.steps[..16]
   test_db.run(main, steps, inserts: [pairings_before_confirmed_paragraphs], () => {
-    team = Team {
-      english: hire("ann", :english_editor),
-      french: hire("luc", :french_editor),
-      reviser: hire("rae", :reviser),
-    }
+    team = Team.hired()
 
     team.reword(:en, "C", "Y")
     team.reword(:en, "A B", "A B C")
@@ -954,11 +869,6 @@ test "a saved side's confirmed words start in the paragraphs where the page show
 }
 
 // ## Restoring
-
-fn Team.restore_first(self, language: Language) -> Reply {
-  row = @view().pairings[0]
-  restore(@editor(language), row.id, row.version)
-}
 
 // A team whose notice has one confirmed pairing, with two English paragraphs.
 fn Team.with_two_to_one(first: Str, second: Str, french: Str) -> Team {
@@ -1195,13 +1105,6 @@ test "a restore never undoes a rewrite or a confirmation that races it" {
 
 // ## Publishing
 
-fn Team.publish(self) -> Reply { publish(@reviser, @view().revision) }
-
-fn published(query: Str = "") -> Text {
-  reply = anonymous().get("/published/1{query}")
-  "{reply.json_at("en")} {reply.json_at("fr")}"
-}
-
 test "an empty notice can't be published" {
   with_server(() => {
     team = Team()
@@ -1317,12 +1220,6 @@ test "the page shows both languages, the blockers and the open comments" {
   })
 }
 
-// The version that a pairing's row on the page gives.
-fn version_shown(page: Str, id: PairingId) -> Int? {
-  row = try page.cut_text("<tr id=\"pairing-{id}\">").1?.cut_text("</tr>").0
-  row.cut_text(">Version ").1?.cut('<').0.to_int()
-}
-
 test "the page gives the version that confirms the words that it shows, and no others" {
   with_server(() => {
     team = Team.with_confirmed(["A"])
@@ -1339,21 +1236,12 @@ test "the page gives the version that confirms the words that it shows, and no o
 
 // ## Browsers
 
-const first_page: Str = "/notices/1/side-by-side"
-
-fn token_of(client: TestClient) -> Text { client.headers[0].1.trim_prefix("Bearer ") }
-
 fn is_form(shown: Reply) -> Bool { shown.body.contains(`name="token"`) }
 
 // Posts a page's form to the address that the page gives.
 fn submit(edit browser: BrowserClient, shown: Reply, body: Str) -> Reply {
   rest = shown.body.cut_text(`<form method="post" action="`).1 else panic("the page has no form")
   browser.post(rest.cut('"').0, body)
-}
-
-// A client that sends only the cookie that this one's token gets from the form.
-fn cookie_of(client: TestClient) -> TestClient {
-  as_user("{client.name} in a browser").with_login(sign_in(anonymous(), token_of(client)))
 }
 
 test "a browser is led to the form, and then to the page that it asked for" {
@@ -1652,10 +1540,6 @@ test "a request with a bearer header is judged by that alone, and a cookie isn't
 }
 
 // ## Generated edits
-
-fn Team.editor(self, language: Language) -> read TestClient {
-  if language == :en { @english } else { @french }
-}
 
 fn Team.send(self, step: Edit) -> Reply {
   match step {
