@@ -28,16 +28,33 @@ import ./scenes/team {
 }
 import ./view { PairingView, ParagraphView, SideView, View }
 import ./words
-import ./store
 import ./changes
 
 with scenarios
+with Keys, KeyChecks = server_keys()
 
 // The test database accepts any client, so its password is empty.
-with Keys, KeyChecks =
+pub fn server_keys() -> FakeKeys {
   FakeKeys.with_keys([("DATABASE_URL", "".bytes), ("ADMIN_TOKEN", admin_token.bytes)])
+}
 
-fn with_server(scene: fn()) { test_db.run(main, database.Migrations.steps, scene) }
+// The database has had the migrations in `steps`, and the server runs the rest as it starts.
+pub fn run_scene(
+  steps: [db.Step] = database.Migrations.steps,
+  inserts: [Sql] = [],
+  settings: [Str] = [],
+  scene: fn(),
+) {
+  test_db.run(main, steps, settings: settings, inserts: inserts, scene)
+}
+
+pub fn with_server(scene: fn()) { run_scene(scene: scene) }
+
+pub fn with_saved_rows(rows: Sql, scene: fn()) { run_scene(inserts: [rows], scene: scene) }
+
+pub fn with_named_server(scene: fn()) {
+  run_scene(settings: ["HOSTS=notices.example"], scene: scene)
+}
 
 // ## Accounts
 
@@ -469,24 +486,6 @@ test "any text that's written is accepted just if some of it can be seen" {
   })
 }
 
-const blank_names: Sql = """
-  insert into account (name, role) values (' ', 'reviser');
-  insert into notice (name, last_id) values ('   ', 1);
-  insert into comment (notice_id, id, author_id, text, quote) values (1, 1, 2, '  ', 'A')
-  """
-
-test "blank names and comments that were already saved stay" {
-  test_db.run(main, database.Migrations.steps, inserts: [blank_names], () => {
-    expect set_resolved(admin(), 1, true).status() == 204
-    shown = json.decode<View>(admin().get("/notices/1").body)
-    expect shown.name == "   "
-      and shown.comments[0].author == " "
-      and shown.comments[0].text == "  "
-    expect admin().get("/notices").text_at("items.0.name") == "   "
-    expect admin().get("/accounts").text_at("items.1.name") == " "
-  })
-}
-
 // ## Comments whose words have changed
 
 const warning: Str = "The words have changed since this comment"
@@ -555,25 +554,6 @@ test "a rewrite that races a comment's resolution loses neither" {
     }))
 
     expect statuses == [200, 204] and team.flags() == [true] and team.view().comments[0].is_resolved
-  })
-}
-
-// Both notices have a comment 3, and only the first one's is still on a paragraph.
-const comments_before_flags: Sql = """
-  insert into notice (name, last_id) values ('Roads', 4), ('Ferries', 3);
-  insert into pairing values (1, 2, 0, 1, false, true);
-  insert into paragraph values (1, 1, 2, 'en', 0, 'Z', 2, false);
-  insert into comment (notice_id, id, author_id, text, quote)
-    values (1, 3, 1, 'Why?', 'A'), (1, 4, 1, 'Why?', 'B'), (2, 3, 1, 'Why?', 'C');
-  insert into anchor values (1, 1, 3, 0, 1)
-  """
-
-test "a comment that was already saved starts unflagged, unless it's on no paragraph" {
-  test_db.run(main, database.Migrations.steps[..11], inserts: [comments_before_flags], () => {
-    for (notice_id, flags) in [(1, "[false, true]"), (2, "[true]")] {
-      shown = json.decode<View>(admin().get("/notices/{notice_id}").body)
-      expect "{shown.comments.map(each => each.words_changed)}" == flags
-    }
   })
 }
 
@@ -781,7 +761,7 @@ const nearly_full_of_confirmed_words: Sql = """
 
 test "of two confirmations at once that would pass 2,000,000 bytes together, one is refused" {
   set_time_limit(2m)
-  test_db.run(main, database.Migrations.steps, inserts: [nearly_full_of_confirmed_words], () => {
+  with_saved_rows(nearly_full_of_confirmed_words, () => {
     team = Team.hired()
 
     for text in ["B C", "D E"] {
@@ -798,73 +778,6 @@ test "of two confirmations at once that would pass 2,000,000 bytes together, one
     // Removing the first pairing's last paragraph makes room.
     _ = remove(team.french, team.paragraph("a"))
     expect confirm(team.reviser, rows[refused].id, rows[refused].version).status() == 204
-  })
-}
-
-// Notice 1 has a pairing with each status, and its rows aren't in the order of their positions.
-const pairings_before_confirmed_words: Sql = """
-  insert into notice (name, last_id) values ('Roads', 30), ('Ferries', 30);
-  insert into pairing values
-    (1, 1, 0, 1, false, false), (1, 2, 1, 1, false, true), (1, 3, 2, 1, true, false),
-    (1, 4, 3, 1, true, true), (1, 5, 4, 1, false, true), (1, 6, 5, 1, true, false),
-    (2, 1, 0, 1, false, false);
-  insert into paragraph values
-    (1, 11, 1, 'en', 1, 'C', 1, false), (1, 12, 1, 'en', 0, 'A B', 1, false),
-    (1, 13, 1, 'fr', 1, 'b c', 1, false), (1, 14, 1, 'fr', 0, 'a', 1, false),
-    (1, 15, 2, 'en', 0, 'D', 1, false), (1, 16, 2, 'fr', 0, 'd', 1, true),
-    (1, 17, 3, 'en', 0, 'E', 1, true), (1, 18, 3, 'fr', 0, 'e', 1, false),
-    (1, 19, 4, 'en', 0, 'F', 1, true), (1, 20, 4, 'fr', 0, 'f', 1, true),
-    (1, 21, 5, 'en', 0, 'G', 1, false), (1, 22, 6, 'fr', 0, 'h', 1, false),
-    (2, 11, 1, 'en', 0, 'Z', 1, false), (2, 12, 1, 'fr', 0, 'z', 1, false)
-  """
-
-test "a saved side's confirmed words start as its present ones, unless the other needs a look" {
-  test_db.run(
-    main,
-    database.Migrations.steps[..14],
-    inserts: [pairings_before_confirmed_words],
-    () => {
-      with db.Pool = db.new_pool(), db.Db = test_db.of_scene() {
-        for (id, expected) in [(1, "A B C|a b c / |d / E| / | / | / |"), (2, "Z|z")] {
-          saved = db.snapshot(tx => store.read(edit tx, id)).draft.pairings
-          expect saved
-              .map(each => "{words.spell(each.en.past())}|{words.spell(each.fr.past())}")
-              .join(" / ")
-            == expected
-        }
-      }
-    },
-  )
-}
-
-// The English is unchanged in pairing 1, changed in 2, and removed in 3.
-const pairings_before_confirmed_paragraphs: Sql = """
-  insert into notice (name, last_id) values ('Roads', 30);
-  insert into pairing values
-    (1, 1, 0, 1, true, true, 'A B C', 'z'), (1, 2, 1, 1, false, true, 'D E F G', ''),
-    (1, 3, 2, 1, false, true, 'H I', '');
-  insert into paragraph values
-    (1, 11, 1, 'en', 0, 'A B', 1, true), (1, 12, 1, 'en', 1, 'C', 1, true),
-    (1, 13, 1, 'fr', 0, 'a', 1, true), (1, 14, 2, 'en', 0, 'D', 2, false),
-    (1, 15, 2, 'en', 1, 'N', 1, false), (1, 16, 2, 'en', 2, 'E X G', 2, false),
-    (1, 17, 2, 'fr', 0, 'd', 1, true), (1, 18, 3, 'fr', 0, 'h', 1, true)
-  """
-
-test "a saved side's confirmed words start in the paragraphs where the page shows them" {
-  steps = database.Migrations.steps[..16]
-  test_db.run(main, steps, inserts: [pairings_before_confirmed_paragraphs], () => {
-    team = Team.hired()
-
-    team.reword(:en, "C", "Y")
-    team.reword(:en, "A B", "A B C")
-    for row in team.view().pairings {
-      expect restore(team.english, row.id, row.version).status() == 204
-    }
-
-    expect team.restore_first(:fr).status() == 204
-    expect team.sketch() == "A B*,C*|z* / D,E F G|d* / H I|h*"
-    expect ["A B", "C", "z", "D", "E F G", "H I"].map(text => Int(team.paragraph(text).id))
-      == [11, 12, 13, 14, 16, 31]
   })
 }
 
@@ -1298,7 +1211,7 @@ test "a browser that goes straight to the form lands on the notices, newest firs
 
 test "a long list of notices comes in pages" {
   notices: Sql = "insert into notice (name) select 'Notice ' || n from generate_series(1, 101) n"
-  test_db.run(main, database.Migrations.steps, inserts: [notices], () => {
+  with_saved_rows(notices, () => {
     cookie = cookie_of(hire("rae", :reviser))
     newest = cookie.get("/").body
     expect newest.count("<li>") == 100 and newest.contains(">Notice 101<")
@@ -1405,10 +1318,6 @@ test "signing out from either page ends that browser's sign-in, and no other" {
   })
 }
 
-fn with_named_server(scene: fn()) {
-  test_db.run(main, database.Migrations.steps, settings: ["HOSTS=notices.example"], scene)
-}
-
 // A browser sends no Sec-Fetch-* headers over plain HTTP, unless it's to localhost.
 fn by_name(client: TestClient, origin: Str = "http://notices.example") -> TestClient {
   client.with_host("notices.example")
@@ -1483,24 +1392,6 @@ test "a sign-in ends 12 hours after it began, even if the browser keeps its cook
     expect is_form(form)
     expect submit(edit browser, form, "token={token_of(team.reviser)}").contains("Roads")
     expect cookie.get("/").status() == 303
-  })
-}
-
-const old_secret: Str = "0123456789abcdef0123456789abcdef0123456789abcdef0123456789abcdef"
-
-// The cookie and the token are the same text here.
-const session_before_expiry: Sql = """
-  insert into account (name, role, token_hash) values ('rae', 'reviser',
-    sha256('0123456789abcdef0123456789abcdef0123456789abcdef0123456789abcdef'));
-  insert into session (cookie_hash, token_hash) select token_hash, token_hash from account where id = 2
-  """
-
-test "a sign-in from before they had a time limit has ended" {
-  test_db.run(main, database.Migrations.steps[..14], inserts: [session_before_expiry], () => {
-    cookie = anonymous().with_header("cookie", "{access.session_cookie}={old_secret}")
-    expect cookie.get("/").header("location") == "/sign-in"
-    expect test_db.rows("select id from session").is_empty()
-    expect cookie_of(with_token("rae", old_secret)).get("/").status() == 200
   })
 }
 
