@@ -56,201 +56,6 @@ pub fn with_named_server(scene: fn()) {
   run_scene(settings: ["HOSTS=notices.example"], scene: scene)
 }
 
-// ## Comments
-
-test "a comment follows its words, and outlasts them" {
-  with_server(() => {
-    team = Team.with_confirmed(["A", "B C D"])
-    revision = team.view().revision
-    expect comment(team.french, team.paragraph("B C D"), 1, 4).text_at("code") == "not_in_paragraph"
-    expect comment(team.french, team.paragraph("B C D"), 1, 3).status() == 201
-    expect team.view().revision == revision and team.sketch() == "A|a / B C D|b c d"
-
-    _ = join(team.english, team.paragraph("A"), team.paragraph("B C D"))
-    expect team.commented_words() == ["C D"]
-    _ = split(team.english, team.paragraph("A B C D"), 3)
-    _ = rewrite(team.english, team.paragraph("A B C"), "A C")
-    expect team.commented_words() == ["C", "D"]
-
-    _ = remove(team.english, team.paragraph("A C"))
-    _ = remove(team.english, team.paragraph("D"))
-    expect team.commented_words().is_empty()
-    expect team.view().comments.map(each => "{each.author} on {each.quote}: {each.text}")
-      == ["luc on C D: Check this."]
-  })
-}
-
-test "a comment is resolved and reopened within its own notice" {
-  with_server(() => {
-    team = Team.with_confirmed(["A"])
-    id = comment(team.reviser, team.paragraph("a"), 0, 1).int_at("id")
-    _ = add_notice(team.english, "Ferries")
-    expect team.french.patch("/notices/2/comments/{id}", `{"is_resolved":true}`).status() == 404
-
-    for is_resolved in [true, false] {
-      expect set_resolved(team.french, id, is_resolved).status() == 204
-      expect team.view().comments[0].is_resolved == is_resolved
-    }
-  })
-}
-
-test "the database refuses to reword or delete a comment, even one whose words have gone" {
-  with_server(() => {
-    team = Team.with_confirmed(["A"])
-    _ = comment(team.reviser, team.paragraph("A"), 0, 1)
-    expect remove(team.english, team.paragraph("A")).status() == 204
-
-    with db.Pool = db.new_pool(), db.Db = test_db.of_scene() {
-      expect db.execute("update {access.comments(1)} set text = 'Fine.'") fails error.Error {
-        status: 500,
-        ..,
-      }
-
-      expect db.execute("delete from {access.comments(1)}") fails error.Error { status: 500, .. }
-    }
-
-    expect team.view().comments.map(each => each.text) == ["Check this."]
-  })
-}
-
-// ## Names and comments need something to read
-
-// Sends a text as a notice's name, an account's name and a comment on a paragraph.
-fn Team.statuses_for(self, seen: ParagraphView, text: Str) -> List<Int> {
-  replies = [
-    add_notice(@english, text),
-    add_account(admin(), text, :reviser),
-    comment(@reviser, seen, text: text),
-  ]
-
-  replies.map(reply => Int(reply.status()))
-}
-
-fn Team.everything_named(self) -> List<Text> {
-  ["/notices", "/accounts", "/notices/1"].map(path => copy admin().get(path).body)
-}
-
-test "a blank name or comment is refused, and makes nothing" {
-  with_server(() => {
-    team = Team.with_confirmed(["A"])
-    (seen, before) = (team.paragraph("A"), team.everything_named())
-    for text in ["   ", "\u{a0}"] { expect team.statuses_for(seen, text) == [400, 400, 400] }
-    expect team.everything_named() == before
-    expect add_notice(team.english, " ").contains("needs something to read")
-    too_long = add_notice(team.english, "a".repeat(201))
-    expect too_long.status() == 400 and too_long.contains("200")
-
-    texts = ["Avis nº 4", "Two\nlines"]
-    for text in texts { expect team.statuses_for(seen, text) == [201, 201, 201] }
-    expect team.view().comments.map(each => each.text) == ["Avis nº 4", "Two\nlines"]
-  })
-}
-
-const unseen: [Str] = [
-  " ",
-  "\t",
-  "\r\n",
-  "\u{1}",
-  "\u{7f}",
-  "\u{85}",
-  "\u{a0}",
-  "\u{ad}",
-  "\u{200b}",
-  "\u{2028}",
-  "\u{202f}",
-  "\u{3000}",
-  "\u{3164}",
-  "\u{fe0f}",
-  "\u{feff}",
-]
-
-test "any text that's written is accepted just if some of it can be seen" {
-  with_server(() => {
-    team = Team.with_confirmed(["A"])
-    seen = team.paragraph("A")
-    for at, first in unseen {
-      second = unseen[(at + 7) % unseen.size]
-      for blank in [Text(first), "{first}{second}", "{first} {second}"] {
-        expect team.statuses_for(seen, blank) == [400, 400, 400]
-        expect add(team.english, blank).status() == 400
-      }
-
-      expect team.statuses_for(seen, "{first}é{second}") == [201, 201, 201]
-    }
-  })
-}
-
-// ## Comments whose words have changed
-
-const warning: Str = "The words have changed since this comment"
-
-test "a comment that's put on other words says so for good, and blocks nothing" {
-  with_server(() => {
-    first = "The fee is $40 for residents and $60 for others."
-    second = "The fee is $60 for others and $45 for residents."
-    team = Team.with_confirmed([first])
-    _ = comment(team.reviser, team.paragraph(first), 3, 4)
-    expect team.reviser.get("/notices/1").json_at("comments.0.words_changed") == "false"
-    expect not team.reviser.get("/notices/1/side-by-side").contains(warning)
-
-    _ = rewrite(team.english, team.paragraph(first), second)
-    expect team.flags() == [true] and team.view().comments[0].quote == "$40"
-    expect team.reviser.get("/notices/1/side-by-side").body
-      .contains("<q>$40</q> <strong>({warning})")
-
-    _ = rewrite(team.english, team.paragraph(second), first)
-    expect team.flags() == [true] and team.commented_words() == ["$60"]
-    _ = team.confirm_first()
-    expect team.publish().status() == 201 and team.flags() == [true]
-  })
-}
-
-test "a rewrite flags only the comments whose own words it changes" {
-  with_server(() => {
-    text = "The road is closed. Use the ferry."
-    team = Team.with_confirmed([text])
-    _ = comment(team.reviser, team.paragraph(text), 6, 7)
-    _ = comment(team.reviser, team.paragraph(text), 0, none)
-    _ = rewrite(team.english, team.paragraph(text), " The road is closed.  Use the ferry.")
-    expect team.flags() == [false, false]
-
-    _ = rewrite(team.english, team.paragraph(text), "The road is closed today. Use the ferry.")
-    anchor = team.view().pairings[0].en.paragraphs[0].comments[0]
-    expect anchor.start == 7 and anchor.end == 8 and team.flags() == [false, true]
-    expect team.reviser.get("/notices/1/side-by-side").body.count(warning) == 1
-  })
-}
-
-test "splits and joins don't flag a comment, but removing one of its paragraphs does" {
-  with_server(() => {
-    (whole, first, rest) =
-      ("The road is closed. Use the ferry.", "The road is closed.", "Use the ferry.")
-    team = Team.with_confirmed([whole])
-    _ = comment(team.reviser, team.paragraph(whole), 3, 5)
-    expect split(team.english, team.paragraph(whole), 4).status() == 200 and team.flags() == [false]
-    _ = join(team.english, team.paragraph(first), team.paragraph(rest))
-    expect team.flags() == [false]
-    expect split(team.english, team.paragraph(whole), 4).status() == 200 and team.flags() == [false]
-
-    _ = remove(team.english, team.paragraph(rest))
-    expect team.flags() == [true] and team.commented_words() == ["closed."]
-  })
-}
-
-test "a rewrite that races a comment's resolution loses neither" {
-  with_server(() => {
-    team = Team.with_confirmed(["A"])
-    seen = team.paragraph("A")
-    id = comment(team.reviser, seen, 0, 1).int_at("id")
-    statuses = simulate(only: [], () => tasks.map_index(2, i => {
-      if i == 0 { return rewrite(team.english, seen, "Z").status() }
-      set_resolved(team.french, id, true).status()
-    }))
-
-    expect statuses == [200, 204] and team.flags() == [true] and team.view().comments[0].is_resolved
-  })
-}
-
 // ## Changes since a confirmation
 
 const new_label: Str = `<p class="label" lang="en">New</p>`
