@@ -233,7 +233,7 @@ even as part of a restore.
 - Which text counts as blank, that no edit besides a split or a restore leaves a blank paragraph, and that blank
   names and comments are refused.
 - That a valid merge, division or comment is accepted, and that the revision stays when nothing changes.
-- Saving and loading. Generated edits go into rows and back in src/store.tests. In src/main.tests they
+- Saving and loading. Generated edits go into rows and back in src/store.tests. In src/scenes/ they
   go through the server and Postgres, as far as a published edition.
 - Signing a browser in and out (8), that this ends with the token or after 12 hours, and that its cookie
   is refused on the other routes. The tests read the pages' HTML, and don't run a real browser.
