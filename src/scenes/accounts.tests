@@ -20,6 +20,13 @@ test "only the admin adds accounts" {
   })
 }
 
+test "an account's name may have 100 characters" {
+  with_server(() => {
+    expect add_account(admin(), "é".repeat(100), :reviser).status() == 201
+    expect add_account(admin(), "é".repeat(101), :reviser).status() == 400
+  })
+}
+
 test "a token works until it's replaced or revoked" {
   with_server(() => {
     ann = hire("ann", :reviser)

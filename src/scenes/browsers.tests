@@ -62,6 +62,17 @@ test "a browser is led to the form, and then to the page that it asked for" {
   })
 }
 
+test "a signed-out HEAD of a page is led to the form too, but not one of the API" {
+  with_server(() => {
+    for (path, form) in [("/", "/sign-in"), ("/notices/7/side-by-side", "/sign-in?notice=7")] {
+      reply = anonymous().call("HEAD", path, "")
+      expect reply.status() == 303 and reply.header("location") == form
+    }
+
+    expect anonymous().call("HEAD", "/notices/7", "").status() == 401
+  })
+}
+
 test "a browser that goes straight to the form lands on the notices, newest first" {
   with_server(() => {
     (ann, rae) = (hire("Ann", :english_editor), hire("<Rae>", :reviser))

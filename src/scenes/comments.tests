@@ -8,7 +8,7 @@ import server/test_db
 import /src/access
 import /src/main { server_keys, with_server }
 import ./requests { add_notice, comment, join, remove, rewrite, set_resolved, split }
-import ./team { Team }
+import ./team { Team, admin }
 
 with scenarios
 with Keys, KeyChecks = server_keys()
@@ -34,6 +34,29 @@ test "a comment follows its words, and outlasts them" {
     expect team.commented_words().is_empty()
     expect team.view().comments.map(each => "{each.author} on {each.quote}: {each.text}")
       == ["luc on C D: Check this."]
+  })
+}
+
+test "a quote is the first 300 bytes of the comment's words, with no letter cut in half" {
+  (start, quoted_letters) = each(("", 150), ("a", 149))
+  with_server(() => {
+    text = start + "é".repeat(200)
+    team = Team.with_translated([(text, "Texte.")])
+    _ = comment(team.reviser, team.paragraph(text))
+    expect team.view().comments[0].quote == start + "é".repeat(quoted_letters)
+  })
+}
+
+test "a comment may have 2,000 characters, and is kept exactly as it was sent" {
+  with_server(() => {
+    team = Team.with_translated([("A", "Texte.")])
+    seen = team.paragraph("A")
+    expect comment(team.reviser, seen, text: "é".repeat(2000)).status() == 201
+    expect comment(team.reviser, seen, text: "é".repeat(2001)).status() == 400
+
+    expect comment(admin(), seen, text: "  Check\tthis. ").status() == 201
+    saved = team.view().comments[1]
+    expect saved.text == "  Check\tthis. " and saved.author == "admin"
   })
 }
 

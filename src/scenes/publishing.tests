@@ -8,7 +8,7 @@ import server/test_db
 import /src/access
 import /src/draft { Place }
 import /src/main { server_keys, with_server }
-import ./requests { add, comment, confirm, move, publish, remove, rewrite, set_resolved }
+import ./requests { add, comment, confirm, move, publish, remove, rewrite, split, set_resolved }
 import ./team { Team, published, version_shown }
 
 with scenarios
@@ -128,6 +128,26 @@ test "the page shows both languages, the blockers and the open comments" {
     expect shown.contains("</a>: French is out of date") and shown.contains("</a>: No English")
     expect shown.count("<aside>") == 3
     expect shown.contains("Comments on removed text</h2><aside><b>luc</b> on <q>E</q>")
+  })
+}
+
+test "a new notice's page says why it can't be published" {
+  with_server(() => {
+    page = Team().page()
+    expect page.contains("Publication is blocked:")
+      and page.contains("The notice has no paragraphs")
+  })
+}
+
+test "a split after publication makes a revision that's ready, but isn't published" {
+  with_server(() => {
+    team = Team.with_translated([("The road is closed.", "Texte.")])
+    expect team.publish().status() == 201 and team.page().contains("Published.")
+
+    _ = split(team.english, team.paragraph("The road is closed."), 2)
+    expect team.page().contains("Ready to publish.") and not team.page().contains("Published.")
+    expect published() == `["The road is closed."] ["Texte."]`
+    expect anonymous().get("/published/1?revision={team.view().revision}").status() == 404
   })
 }
 

@@ -15,11 +15,11 @@ const closed: Str = "The road is closed."
 const apply_in_english: Str = "Apply within 30 days."
 const apply_in_french: Str = "Demandez dans les 30 jours."
 
-// A team whose notice has one confirmed pairing, with two English paragraphs.
-fn Team.with_two_to_one(first: Str, second: Str, french: Str) -> Team {
+// A team whose notice has one confirmed pairing, with these English paragraphs.
+fn Team.with_english(texts: [Str], french: Str = "Texte.") -> Team {
   team = Team()
-  pairing = beside(add(team.french, french))
-  for text in [first, second] { _ = add(team.english, text, pairing) }
+  place = beside(add(team.french, french))
+  for text in texts { _ = add(team.english, text, place) }
   expect team.confirm_first().status() == 204
   team
 }
@@ -68,7 +68,7 @@ test "an added paragraph is shown as a whole sentence, and goes in a restore" {
   with_server(() => {
     (fee, refusal, permit) =
       ("The fee is $40.", "The Minister may refuse.", "The permit lasts one year.")
-    team = Team.with_two_to_one(fee, refusal, "Droits de 40 $. Refus possible.")
+    team = Team.with_english([fee, refusal], "Droits de 40 $. Refus possible.")
     confirmed = team.view().pairings[0].en.paragraphs
     expect add(team.english, permit, Place { before: confirmed[1].id }).status() == 201
     expect runs_of(team.view().pairings[0].en) == "kept <{fee}>, added <{permit}>, kept <{refusal}>"
@@ -81,7 +81,7 @@ test "an added paragraph is shown as a whole sentence, and goes in a restore" {
 
 test "a removed paragraph is shown as a whole sentence, and comes back as a new one" {
   with_server(() => {
-    team = Team.with_two_to_one(closed, "The ferry runs.", "Route fermée. Le traversier circule.")
+    team = Team.with_english([closed, "The ferry runs."], "Route fermée. Le traversier circule.")
     (first, second) = (team.paragraph(closed), team.paragraph("The ferry runs."))
     _ = remove(team.english, first)
     expect runs_of(team.view().pairings[0].en) == "removed <{closed}>, kept <The ferry runs.>"
@@ -94,7 +94,7 @@ test "a removed paragraph is shown as a whole sentence, and comes back as a new 
 
 test "rewritten paragraphs get their own words back, and keep their ids" {
   with_server(() => {
-    team = Team.with_two_to_one("Road closure", "The bridge is shut.", "Texte.")
+    team = Team.with_english(["Road closure", "The bridge is shut."])
     ids = team.first_english().map(each => each.id)
     team.reword(:en, "Road closure", "Ferry notice")
     team.reword(:en, "The bridge is shut.", "A bridge is shut.")
@@ -111,7 +111,7 @@ test "rewritten paragraphs get their own words back, and keep their ids" {
 test "a paragraph's first sentence comes back to it, and not to the heading before it" {
   with_server(() => {
     permit = "A permit costs $40. It lasts a year."
-    team = Team.with_two_to_one("Fees", permit, "Texte.")
+    team = Team.with_english(["Fees", permit])
     team.reword(:en, permit, "It lasts a year.")
     expect team.restored_english() == ["Fees", permit]
   })
@@ -119,7 +119,7 @@ test "a paragraph's first sentence comes back to it, and not to the heading befo
 
 test "a restore leaves the paragraphs around an added one as they are, whatever words they share" {
   with_server(() => {
-    team = Team.with_two_to_one("The fee is $40.", "The Minister may refuse.", "Texte.")
+    team = Team.with_english(["The fee is $40.", "The Minister may refuse."])
     _ = comment(team.reviser, team.paragraph("The Minister may refuse."), 1, 2)
     confirmed = team.first_english()
     between = Place { before: confirmed[1].id }
@@ -133,7 +133,7 @@ test "a restore leaves the paragraphs around an added one as they are, whatever 
 
 test "a restore puts paragraphs back in order, with their comments" {
   with_server(() => {
-    team = Team.with_two_to_one("A one.", "B two.", "Texte.")
+    team = Team.with_english(["A one.", "B two."])
     for each in team.first_english() { _ = comment(team.reviser, each, 0, none) }
     confirmed = team.first_english()
     expect move(team.english, confirmed[1], Place { before: confirmed[0].id }).status() == 200
@@ -155,10 +155,47 @@ test "a split stays through a restore" {
 
 test "a join stays through a restore" {
   with_server(() => {
-    team = Team.with_two_to_one("Call us.", "We open at 9.", "Texte.")
+    team = Team.with_english(["Call us.", "We open at 9."])
     team.reword(:en, "We open at 9.", "We open at 8.")
     _ = join(team.english, team.paragraph("Call us."), team.paragraph("We open at 8."))
     expect team.restored_english() == ["Call us. We open at 9."]
+  })
+}
+
+test "a restore that undoes a join also undoes a later split in its second part" {
+  with_server(() => {
+    team = Team.with_english(["A one.", "X gone.", "B two. C three."])
+    first_id = team.paragraph("A one.").id
+    _ = remove(team.english, team.paragraph("X gone."))
+    _ = join(team.english, team.paragraph("A one."), team.paragraph("B two. C three."))
+    _ = split(team.english, team.paragraph("A one. B two. C three."), 4)
+    halves = team.first_english()
+    expect halves.map(each => each.text) == ["A one. B two.", "C three."]
+
+    expect team.restored_english() == ["A one.", "X gone.", "B two. C three."]
+    restored = team.first_english()
+    expect restored[0].id == first_id
+    expect restored[1..].all(each => Int(each.id) > Int(halves[1].id))
+  })
+}
+
+test "a paragraph that was typed again stays in a restore only if the rest of its side is right" {
+  with_server(() => {
+    team = Team.with_english(["A one.", "B two."])
+    confirmed = team.first_english()
+    _ = remove(team.english, confirmed[1])
+    _ = add(team.english, "B two.", Place { pairing: team.view().pairings[0].id })
+    retyped = team.paragraph("B two.")
+    _ = comment(team.reviser, retyped)
+    before = team.view()
+    expect team.restore_first(:en).status() == 204 and team.view() == before
+
+    team.reword(:en, "A one.", "A first.")
+    expect team.restored_english() == ["A one.", "B two."]
+    restored = team.first_english()
+    expect restored[0].id == confirmed[0].id
+    expect restored[1].id != confirmed[1].id and restored[1].id != retyped.id
+    expect team.commented_words().is_empty() and team.flags() == [true]
   })
 }
 
@@ -197,7 +234,7 @@ test "a restore needs confirmed words, the present version and an editor" {
 test "paragraphs that fitted when they were confirmed fit when they're restored" {
   with_server(() => {
     (first, second) = ("a".repeat(15_000), "b".repeat(15_000))
-    team = Team.with_two_to_one(first, second, "Annexe.")
+    team = Team.with_english([first, second], "Annexe.")
     team.reword(:en, first, "To come.")
     team.reword(:en, second, "To follow.")
     expect team.restored_english() == [first, second]
@@ -211,7 +248,7 @@ test "paragraphs that fitted when they were confirmed fit when they're restored"
 
 test "a restore that would make a paragraph too large changes nothing" {
   with_server(() => {
-    team = Team.with_two_to_one("a".repeat(15_000), "b".repeat(15_000), "Annexe.")
+    team = Team.with_english(["a".repeat(15_000), "b".repeat(15_000)], "Annexe.")
     team.reword(:en, "b".repeat(15_000), "b")
     _ = join(team.english, team.paragraph("a".repeat(15_000)), team.paragraph("b"))
     before = team.view()
