@@ -9,6 +9,49 @@ fn Draft.place(self, before: Str? = none, beside: Str? = none) -> Place {
   }
 }
 
+fn Draft.paragraph(self, text: Str) -> Paragraph { copy @at(@find(id_of(self, text))) }
+
+fn Draft.language_of(self, text: Str) -> Language { @find(id_of(self, text)).language }
+
+// Each of these is made by the paragraph's own editor, at its present version.
+fn Draft.reword(edit self, text: Str, to: Str) {
+  seen = @paragraph(text)
+  @rewrite(@language_of(text), seen.id, seen.version, words_of(to))
+}
+
+fn Draft.remove_text(edit self, text: Str) {
+  seen = @paragraph(text)
+  @remove(@language_of(text), seen.id, seen.version)
+}
+
+fn Draft.split_text(edit self, text: Str, at: Size) {
+  seen = @paragraph(text)
+  _ = @split(@language_of(text), seen.id, seen.version, at)
+}
+
+fn Draft.join_texts(edit self, first: Str, second: Str) {
+  (one, other) = (@paragraph(first), @paragraph(second))
+  @join(@language_of(first), one.id, one.version, other.id, other.version)
+}
+
+fn Draft.move_text(edit self, text: Str, place: Place) {
+  seen = @paragraph(text)
+  @move(@language_of(text), seen.id, seen.version, place)
+}
+
+fn Draft.comment_on(edit self, text: Str, start: Size, end: Size?) -> (CommentId, Text) {
+  seen = @paragraph(text)
+  @comment(seen.id, seen.version, start, end)
+}
+
+fn Draft.divide_first(edit self, en: Size) {
+  _ = @divide(@pairings[0].id, @pairings[0].version, en, 1)
+}
+
+fn Draft.put_back_first(edit self, language: Language) {
+  @put_back(language, @pairings[0].id, @pairings[0].version)
+}
+
 // ## Writing and confirming
 
 fn after_adding(before: Str?, beside: Str?) -> Text {
@@ -41,7 +84,7 @@ test "a first translation waits for a reviser" {
 
 test "a rewrite marks all of its counterparts, and no other pairing" {
   var notice = drawn("A,B|a,b / C|c")
-  notice.rewrite(:en, id_of(notice, "A"), 1, words_of("Z"))
+  notice.reword("A", "Z")
   expect sketch_of(notice) == "Z,B|a*,b* / C|c"
 }
 
@@ -54,13 +97,32 @@ test "an editor can't rewrite the other language, or words that they haven't rea
   expect notice.rewrite(:en, ParagraphId(99), 1, words_of("Z")) fails :no_such_paragraph
 }
 
+fn Draft.versions(self) -> Text {
+  all = listed(self, :en) + listed(self, :fr)
+  all.map(each => "{words.spell(each.words)}:{each.version}").join(",")
+}
+
+test "a paragraph's version starts at 1, and rises by one only when its own words change" {
+  var notice = drawn("A B,C|a / D|d")
+  _ = notice.add(:en, words_of("N"), notice.place(beside: "d"))
+  _ = notice.comment_on("A B", 0, none)
+  notice.reword("D", "Z")
+  notice.split_text("A B", 1)
+  expect notice.versions() == "A:2,B:1,C:1,Z:2,N:1,a:1,d:1"
+
+  notice.join_texts("A", "B")
+  notice.move_text("C", notice.place(beside: "d"))
+  notice.remove_text("N")
+  expect notice.versions() == "A B:3,Z:2,C:1,a:1,d:1"
+}
+
 test "a removal marks the counterparts, and a pairing goes with its last paragraph" {
   var notice = drawn("A,B|a / C|c")
-  notice.remove(:en, id_of(notice, "A"), 1)
-  notice.remove(:en, id_of(notice, "C"), 1)
+  notice.remove_text("A")
+  notice.remove_text("C")
   expect sketch_of(notice) == "B|a* / |c*"
 
-  notice.remove(:fr, id_of(notice, "c"), 1)
+  notice.remove_text("c")
   expect sketch_of(notice) == "B|a*"
 }
 
@@ -68,18 +130,13 @@ test "a removal marks the counterparts, and a pairing goes with its last paragra
 
 fn after_splitting(sketch: Str, text: Str, at: Size) -> Text {
   var notice = drawn(sketch)
-  _ = notice.split(:en, id_of(notice, text), 1, at)
+  notice.split_text(text, at)
   sketch_of(notice)
 }
 
 test "a split stays in its pairing, and needs a word on each side" {
   expect after_splitting("A B C,D|a / E|e", "A B C", 2) == "A B,C,D|a / E|e"
   expect after_splitting("A B|a", "A B", each(0, 2, 3)) fails :not_between_words
-}
-
-fn Draft.join_texts(edit self, first: Str, second: Str) {
-  (one, other) = (@at(@find(id_of(self, first))), @at(@find(id_of(self, second))))
-  @join(:en, one.id, one.version, other.id, other.version)
 }
 
 fn after_joining(sketch: Str) -> (Text, List<pairing.Status>) {
@@ -108,15 +165,15 @@ test "only a paragraph and the next can be joined" {
 
 test "joining to a stale pairing leaves the current translation unmarked" {
   var notice = drawn("A|a / B|b")
-  notice.rewrite(:en, id_of(notice, "B"), 1, words_of("Z"))
+  notice.reword("B", "Z")
   notice.join_texts("A", "Z")
   expect sketch_of(notice) == "A Z|a,b*"
 }
 
 test "a stale paragraph is still stale when it's split or joined" {
   var notice = drawn("A|a / B C|b")
-  notice.rewrite(:fr, id_of(notice, "b"), 1, words_of("z"))
-  _ = notice.split(:en, id_of(notice, "B C"), 1, 1)
+  notice.reword("b", "z")
+  notice.split_text("B C", 1)
   expect sketch_of(notice) == "A|a / B*,C*|z"
   notice.join_texts("A", "B")
   expect sketch_of(notice) == "A B*,C*|a,z"
@@ -126,7 +183,7 @@ test "a stale paragraph is still stale when it's split or joined" {
 
 fn after_moving(text: Str, before: Str?, beside: Str?) -> Text {
   var notice = drawn("A|a / B,C|b / |x / D|d")
-  notice.move(:en, id_of(notice, text), 1, notice.place(before, beside))
+  notice.move_text(text, notice.place(before, beside))
   sketch_of(notice)
 }
 
@@ -161,14 +218,14 @@ test "naming a pairing moves the paragraph into it, without its translation" {
 
 test "two drafts that were written apart can be paired" {
   var notice = drawn("A| / |a")
-  notice.move(:fr, id_of(notice, "a"), 1, notice.place(beside: "A"))
+  notice.move_text("a", notice.place(beside: "A"))
   expect sketch_of(notice) == "A*|a*"
 }
 
 test "a stale paragraph is still stale after a move" {
   var notice = drawn("A,B|a / C|c")
-  notice.rewrite(:fr, id_of(notice, "a"), 1, words_of("z"))
-  notice.move(:en, id_of(notice, "B"), 1, notice.place(beside: "c"))
+  notice.reword("a", "z")
+  notice.move_text("B", notice.place(beside: "c"))
   expect sketch_of(notice) == "A*|z* / C,B*|c*"
 }
 
@@ -193,7 +250,7 @@ test "a pairing is merged only with the next" {
 
 test "dividing leaves both languages in each half, and clears nothing" {
   var notice = drawn("A,B,C|a,b")
-  notice.rewrite(:en, id_of(notice, "A"), 1, words_of("Z"))
+  notice.reword("A", "Z")
   (id, version) = (notice.pairings[0].id, notice.pairings[0].version)
   (en, fr) = each((0, 1), (1, 0), (3, 1), (1, 2))
   expect notice.divide(id, version, en, fr) fails :half_is_one_sided
@@ -211,7 +268,7 @@ fn Draft.confirmed(self) -> Text {
 
 fn confirmed_after_moving(text: Str, before: Str?, beside: Str?) -> Text {
   var notice = drawn("A|a / B,C|b / D|d")
-  notice.move(:en, id_of(notice, text), 1, notice.place(before, beside))
+  notice.move_text(text, notice.place(before, beside))
   notice.confirmed()
 }
 
@@ -225,15 +282,15 @@ test confirmed_after_moving {
 
 test "a pairing that loses its last paragraph goes, with its confirmed words" {
   var notice = drawn("A|a / B|b")
-  notice.remove(:fr, id_of(notice, "a"), 1)
+  notice.remove_text("a")
   expect notice.confirmed() == "A|a / B|b"
-  notice.move(:en, id_of(notice, "A"), 1, notice.place(beside: "b"))
+  notice.move_text("A", notice.place(beside: "b"))
   expect notice.confirmed() == "B|b"
 }
 
 test "a join keeps the confirmed words of a pairing that it passes over" {
   var notice = drawn("A|a / X|x / B|b")
-  notice.remove(:en, id_of(notice, "X"), 1)
+  notice.remove_text("X")
   notice.join_texts("A", "B")
   expect notice.confirmed() == "A X B|a x b"
 }
@@ -243,13 +300,9 @@ fn Draft.confirmed_english(self) -> Text {
   @pairings.map(row => row.en.confirmed.map(each => each.words.join(" ")).join(",")).join(" / ")
 }
 
-fn Draft.divide_first(edit self, en: Size) {
-  _ = @divide(@pairings[0].id, @pairings[0].version, en, 1)
-}
-
 fn divided_without(removed: Str, at: Size) -> Text {
   var notice = drawn("A,B,C,D|a,b")
-  for text in removed.split(',') { notice.remove(:en, id_of(notice, text), 1) }
+  for text in removed.split(',') { notice.remove_text(text) }
   _ = notice.add(:en, words_of("N"), notice.place(beside: "a"))
   notice.divide_first(at)
   notice.confirmed_english()
@@ -265,7 +318,7 @@ test divided_without {
 
 test "a paragraph that was confirmed in two pairings stands for the one that has it" {
   var notice = drawn("A,B,C|a / D|d")
-  notice.move(:en, id_of(notice, "B"), 1, notice.place("D", "d"))
+  notice.move_text("B", notice.place("D", "d"))
   notice.confirm(notice.pairings[1].id, notice.pairings[1].version)
   notice.merge(notice.pairings[0].id, notice.pairings[1].id)
   notice.divide_first(2)
@@ -273,15 +326,6 @@ test "a paragraph that was confirmed in two pairings stands for the one that has
 }
 
 // ## Restoring
-
-fn Draft.reword(edit self, language: Language, from: Str, to: Str) {
-  id = id_of(self, from)
-  @rewrite(language, id, @at(@find(id)).version, words_of(to))
-}
-
-fn Draft.put_back_first(edit self, language: Language) {
-  @put_back(language, @pairings[0].id, @pairings[0].version)
-}
 
 // The English after a restore. A paragraph that's new ends with "+".
 fn Draft.restored_english(edit self) -> Text {
@@ -295,9 +339,8 @@ fn Draft.restored_english(edit self) -> Text {
 // The first paragraph is rewritten, and split after this many words.
 fn restored_after_splitting(sketch: Str, text: Str, at: Size) -> Text {
   var notice = drawn("{sketch}|a")
-  notice.reword(:en, sketch.cut(',').0, text)
-  first = copy notice.pairings[0].en.paragraphs[0]
-  _ = notice.split(:en, first.id, first.version, at)
+  notice.reword(sketch.cut(',').0, text)
+  notice.split_text(text, at)
   notice.restored_english()
 }
 
@@ -313,12 +356,12 @@ test restored_after_splitting {
 
 test "a restore undoes a join of paragraphs that were swapped, or had another between them" {
   var swapped = drawn("A,B|a")
-  swapped.move(:en, id_of(swapped, "B"), 1, swapped.place("A"))
+  swapped.move_text("B", swapped.place("A"))
   swapped.join_texts("B", "A")
   expect swapped.restored_english() == "A+,B"
 
   var parted = drawn("A,X,B|a")
-  parted.remove(:en, id_of(parted, "X"), 1)
+  parted.remove_text("X")
   parted.join_texts("A", "B")
   expect parted.restored_english() == "A,X+,B+"
 }
@@ -332,14 +375,14 @@ test "a restore discards the words that a join or a merge brought in" {
 
 test "a paragraph that moves away and comes back is still itself" {
   var notice = drawn("A,B|a / C|c")
-  notice.move(:en, id_of(notice, "B"), 1, notice.place(beside: "c"))
-  notice.move(:en, id_of(notice, "B"), 1, notice.place("A", "a"))
+  notice.move_text("B", notice.place(beside: "c"))
+  notice.move_text("B", notice.place("A", "a"))
   expect notice.restored_english() == "A,B"
 }
 
 test "a side whose paragraph was removed and typed again is left alone" {
   var notice = drawn("A,B|a")
-  notice.remove(:en, id_of(notice, "B"), 1)
+  notice.remove_text("B")
   _ = notice.add(:en, words_of("B"), notice.place(beside: "a"))
   before = copy notice
   notice.put_back_first(:en)
@@ -348,8 +391,8 @@ test "a side whose paragraph was removed and typed again is left alone" {
 
 test "a restore raises only the versions of paragraphs that it changes, and clears no mark" {
   var notice = drawn("A|a / B|b")
-  notice.reword(:en, "B", "Z")
-  notice.reword(:fr, "a", "y")
+  notice.reword("B", "Z")
+  notice.reword("a", "y")
   notice.merge(pairing_of(notice, "A"), pairing_of(notice, "Z"))
   expect sketch_of(notice) == "A*,Z|y,b*"
 
@@ -360,15 +403,15 @@ test "a restore raises only the versions of paragraphs that it changes, and clea
 
 test "a paragraph that comes back is out of date if its side needs a look" {
   var notice = drawn("A,B|a")
-  notice.reword(:fr, "a", "z")
-  for text in ["A", "B"] { notice.remove(:en, id_of(notice, text), 1) }
+  notice.reword("a", "z")
+  for text in ["A", "B"] { notice.remove_text(text) }
   notice.put_back_first(:en)
   expect sketch_of(notice) == "A*,B*|z*"
 }
 
 test "a restore leaves a paragraph that has moved to another pairing where it is" {
   var notice = drawn("A,B|a / C|c")
-  notice.move(:en, id_of(notice, "B"), 1, notice.place(beside: "c"))
+  notice.move_text("B", notice.place(beside: "c"))
   notice.put_back_first(:en)
   expect sketch_of(notice) == "A,B|a* / C,B|c*"
 }
@@ -400,18 +443,18 @@ fn Draft.commented_words(self, id: CommentId) -> List<Text> {
 
 test "a comment stays on its words through a split, a join, a move and a rewrite" {
   var notice = drawn("Z|z / A B C D|a")
-  (comment, quote) = notice.comment(id_of(notice, "A B C D"), 1, 1, 3)
+  (comment, quote) = notice.comment_on("A B C D", 1, 3)
   expect quote == "B C" and notice.pairings.all(row => row.is_confirmed())
 
-  _ = notice.split(:en, id_of(notice, "A B C D"), 1, 2)
+  notice.split_text("A B C D", 2)
   expect notice.commented_words(comment) == ["B", "C"]
   notice.join_texts("A B", "C D")
   notice.join_texts("Z", "A B C D")
   expect notice.commented_words(comment) == ["B C"]
 
-  _ = notice.split(:en, id_of(notice, "Z A B C D"), 2, 2)
-  notice.move(:en, id_of(notice, "B C D"), 1, notice.place("Z A"))
-  notice.rewrite(:en, id_of(notice, "B C D"), 1, words_of("Y B C"))
+  notice.split_text("Z A B C D", 2)
+  notice.move_text("B C D", notice.place("Z A"))
+  notice.reword("B C D", "Y B C")
   expect notice.commented_words(comment) == ["B C"]
 }
 
@@ -426,40 +469,39 @@ test "a comment is on words that are there, as its author read them" {
 
 test "a rewrite is judged by the words that a comment was on just before, in that paragraph" {
   var notice = drawn("A B C D|a")
-  (comment, _) = notice.comment(id_of(notice, "A B C D"), 1, 1, 3)
-  _ = notice.split(:en, id_of(notice, "A B C D"), 1, 2)
-  notice.rewrite(:en, id_of(notice, "A B"), 2, words_of("A B X"))
+  (comment, _) = notice.comment_on("A B C D", 1, 3)
+  notice.split_text("A B C D", 2)
+  notice.reword("A B", "A B X")
   notice.join_texts("A B X", "C D")
-  notice.rewrite(:en, id_of(notice, "A B X C D"), 4, words_of("Y B X C"))
+  notice.reword("A B X C D", "Y B X C")
   expect notice.commented_words(comment) == ["B X C"] and notice.flagged.is_empty()
 
-  notice.rewrite(:en, id_of(notice, "Y B X C"), 5, words_of("Y B C"))
+  notice.reword("Y B X C", "Y B C")
   expect notice.commented_words(comment) == ["B C"] and notice.flagged.has(comment)
 }
 
 test "a comment is flagged if its word is deleted, or changes only in case or punctuation" {
   var notice = drawn("A B C|a")
-  (comment, _) = notice.comment(id_of(notice, "A B C"), 1, 1, 2)
-  notice.rewrite(:en, id_of(notice, "A B C"), 1, words_of(each("A C", "A b C", "A B, C")))
+  (comment, _) = notice.comment_on("A B C", 1, 2)
+  notice.reword("A B C", each("A C", "A b C", "A B, C"))
   expect notice.flagged.has(comment)
 }
 
 test "a comment stays flagged when it's back on its old words" {
   var notice = drawn("A B C|a")
-  id = id_of(notice, "A B C")
-  (comment, quote) = notice.comment(id, 1, 1, 2)
-  notice.rewrite(:en, id, 1, words_of("A X C"))
-  notice.rewrite(:en, id, 2, words_of("A B C"))
+  (comment, quote) = notice.comment_on("A B C", 1, 2)
+  notice.reword("A B C", "A X C")
+  notice.reword("A X C", "A B C")
   expect notice.commented_words(comment) == [quote] and notice.flagged.has(comment)
 }
 
 test "a restore flags the comments on the words that it takes away, and keeps the rest in place" {
   var notice = drawn("A B C D|a")
-  notice.reword(:en, "A B C D", "B X D")
-  added = notice.add(:en, words_of("Y"), notice.place(beside: "a"))
-  (on_kept, _) = notice.comment(id_of(notice, "B X D"), 2, 0, 1)
-  (on_replaced, _) = notice.comment(id_of(notice, "B X D"), 2, 1, 2)
-  (on_gone, _) = notice.comment(added, 1, 0, none)
+  notice.reword("A B C D", "B X D")
+  _ = notice.add(:en, words_of("Y"), notice.place(beside: "a"))
+  (on_kept, _) = notice.comment_on("B X D", 0, 1)
+  (on_replaced, _) = notice.comment_on("B X D", 1, 2)
+  (on_gone, _) = notice.comment_on("Y", 0, none)
 
   notice.put_back_first(:en)
   expect [on_kept, on_replaced, on_gone].map(id => notice.commented_words(id).join(","))
@@ -469,10 +511,10 @@ test "a restore flags the comments on the words that it takes away, and keeps th
 
 test "a restore that reorders a comment's words treats it as retyping them would" {
   var notice = drawn("A B C D|a")
-  notice.reword(:en, "A B C D", "D X C")
-  (comment, _) = notice.comment(id_of(notice, "D X C"), 2, 0, none)
+  notice.reword("A B C D", "D X C")
+  (comment, _) = notice.comment_on("D X C", 0, none)
   var retyped = copy notice
-  retyped.reword(:en, "D X C", "A B C D")
+  retyped.reword("D X C", "A B C D")
   notice.put_back_first(:en)
   expect notice == retyped and notice.flagged.has(comment)
 }
@@ -486,8 +528,8 @@ test "a restore gives words that can't be seen to a paragraph that has something
   expect restored_after_splitting("\u{200b} A,B", "X \u{200b} A", 2) == "\u{200b} A,B"
 
   var notice = drawn("A,\u{a0} B|a")
-  notice.reword(:en, "\u{a0} B", "X \u{a0} B")
-  _ = notice.split(:en, id_of(notice, "X \u{a0} B"), 2, 2)
+  notice.reword("\u{a0} B", "X \u{a0} B")
+  notice.split_text("X \u{a0} B", 2)
   expect notice.restored_english() == "A \u{a0},B"
 }
 
@@ -495,21 +537,21 @@ test "a restore leaves an older draft's blank paragraph as it is" {
   var notice = drawn("A|a")
   _ = notice.add(:en, Words(["\u{a0}"]), notice.place(beside: "a"))
   notice.confirm(notice.pairings[0].id, notice.pairings[0].version)
-  notice.reword(:en, "A", "Z")
+  notice.reword("A", "Z")
   notice.put_back_first(:en)
   expect sketch_of(notice) == "A,\u{a0}|a*"
 
   // Once it has been removed, it doesn't come back as a paragraph.
-  notice.remove(:en, listed(notice, :en)[1].id, 1)
+  notice.remove_text("\u{a0}")
   expect notice.restored_english() == "A \u{a0}"
 }
 
 test "a side isn't restored if a division has left it no confirmed word that can be read" {
   var notice = drawn("A \u{a0}|a,b")
-  notice.reword(:en, "A \u{a0}", "A \u{a0} X")
-  _ = notice.split(:en, id_of(notice, "A \u{a0} X"), 2, 1)
+  notice.reword("A \u{a0}", "A \u{a0} X")
+  notice.split_text("A \u{a0} X", 1)
   id = notice.divide(notice.pairings[0].id, notice.pairings[0].version, 1, 1)
-  if each(false, true) { notice.remove(:en, id_of(notice, "\u{a0} X"), 1) }
+  if each(false, true) { notice.remove_text("\u{a0} X") }
   expect notice.confirmed() == "A|a / \u{a0}|b"
   expect notice.put_back(:en, id, notice.pairings[1].version) fails :nothing_confirmed
 }

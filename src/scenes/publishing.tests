@@ -8,7 +8,7 @@ import server/test_db
 import /src/access
 import /src/draft { Place }
 import /src/main { server_keys, with_server }
-import ./requests { add, comment, confirm, move, publish, remove, rewrite, split, set_resolved }
+import ./requests { add, comment, confirm, move, publish, remove, rewrite, set_resolved, split }
 import ./team { Team, published, version_shown }
 
 with scenarios
