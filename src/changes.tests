@@ -1,10 +1,11 @@
 import random
 
-fn listed(text: Str) -> List<Text> { text.words().map(word => Text(word)) }
+// Unlike `sketch.words_of`, it takes a text with no words.
+fn split_words(text: Str) -> List<Text> { text.words().map(word => Text(word)) }
 
 // A removed run is written as [-words], and an added one as [+words].
 fn compared(confirmed: Str, present: Str) -> Text {
-  (before, after) = (listed(confirmed), listed(present))
+  (before, after) = (split_words(confirmed), split_words(present))
   between(before, after)
     .map(run => match run.kind {
       :kept => run.words.join(" ")
@@ -52,8 +53,8 @@ test "a run may move next to another change or past it, but a replacement stays"
 
 // The confirmed words, with a "|" where they're shared out.
 fn shared_out(confirmed: Str, first: Str, rest: Str) -> Text {
-  (before, after) = (listed(confirmed), listed("{first} {rest}"))
-  count = confirmed_with_first(listed(first).size, before, after)
+  (before, after) = (split_words(confirmed), split_words("{first} {rest}"))
+  count = confirmed_with_first(split_words(first).size, before, after)
   "{before[..count].join(" ")}|{before[count..].join(" ")}"
 }
 
@@ -72,8 +73,8 @@ test shared_out {
 
 // The present words have a "," between their parts, and so do the confirmed ones that are returned.
 fn shared_among(confirmed: Str, parts: Str) -> Text {
-  sizes: List<Size> = parts.split(',').map(part => listed(part).size)
-  shares(listed(confirmed), listed(parts.replace(",", " ")), sizes)
+  sizes: List<Size> = parts.split(',').map(part => split_words(part).size)
+  shares(split_words(confirmed), split_words(parts.replace(",", " ")), sizes)
     .map(share => share.join(" "))
     .join(",")
 }

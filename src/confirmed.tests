@@ -1,10 +1,8 @@
 // Works out each side's confirmed paragraphs after each generated edit, from those before it.
 import ./draft { Draft }
-import ./edits { Author, Edit }
+import ./edits { Author, Edit, words_on }
 import ./language { Language }
 import ./pairing { PairingId, Side }
-
-fn words_of(side: Side) -> List<Text> { side.paragraphs.flat_map(each => copy each.words) }
 
 // The confirmed words that go with each of the present ones.
 fn shares_of(past: [Text], present: [Text]) -> List<List<Text>> {
@@ -182,8 +180,8 @@ fn check_restoring(before: Draft, at: Size, language: Language) {
   expect now.side(language).paragraphs
       .map(each => (Int(each.id), each.version, copy each.words[..]))
     == restored_paragraphs(side, before.last_id)
-  expect words_of(now.side(language)) == side.past()
-  expect words_of(now.side(language.other())) == words_of(was.side(language.other()))
+  expect words_on(now.side(language)) == side.past()
+  expect words_on(now.side(language.other())) == words_on(was.side(language.other()))
   expect now.is_confirmed() == was.is_confirmed()
   expect (after == before) == has_its_paragraphs(side)
 }

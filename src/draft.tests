@@ -1,4 +1,4 @@
-import ./edits { Author, listed }
+import ./edits { Author, paragraphs_of }
 import ./sketch { drawn, id_of, pairing_of, sketch_of, words_of }
 
 // Names a place by the texts of its paragraphs.
@@ -98,7 +98,7 @@ test "an editor can't rewrite the other language, or words that they haven't rea
 }
 
 fn Draft.versions(self) -> Text {
-  all = listed(self, :en) + listed(self, :fr)
+  all = paragraphs_of(self, :en) + paragraphs_of(self, :fr)
   all.map(each => "{words.spell(each.words)}:{each.version}").join(",")
 }
 
@@ -398,7 +398,7 @@ test "a restore raises only the versions of paragraphs that it changes, and clea
 
   notice.put_back_first(:en)
   expect sketch_of(notice) == "A*,B|y*,b*"
-  expect listed(notice, :en).map(each => each.version) == [1, 3]
+  expect paragraphs_of(notice, :en).map(each => each.version) == [1, 3]
 }
 
 test "a paragraph that comes back is out of date if its side needs a look" {
@@ -568,6 +568,8 @@ test "no edit leaves a paragraph that couldn't have been added" (seed: u64) {
       continue
     }
 
-    expect (listed(notice, :en) + listed(notice, :fr)).all(each => could_be_added(each.words))
+    expect (paragraphs_of(notice, :en) + paragraphs_of(notice, :fr)).all(
+      each => could_be_added(each.words)
+    )
   }
 }

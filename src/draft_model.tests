@@ -1,7 +1,7 @@
 // Runs generated edits on a draft, beside a model that knows nothing of pairings or marks: two
 // plain lists of paragraphs, and the passages that a reviser has approved.
 import ./draft { Draft, Place }
-import ./edits { Author, Edit, listed }
+import ./edits { Author, Edit, paragraphs_of, words_on }
 import ./language { Language }
 import ./pairing { Pairing, PairingId }
 import ./paragraph { CommentId, Paragraph, ParagraphId }
@@ -27,14 +27,11 @@ fn Model.has_approved(self, en: [Text], fr: [Text]) -> Bool {
 }
 
 fn passage_of(shown: Pairing) -> Passage {
-  Passage {
-    en: shown.en.paragraphs.flat_map(each => copy each.words),
-    fr: shown.fr.paragraphs.flat_map(each => copy each.words),
-  }
+  Passage { en: words_on(shown.en), fr: words_on(shown.fr) }
 }
 
 fn plain(notice: Draft, language: Language) -> List<Plain> {
-  listed(notice, language).map(each => Plain { id: each.id, words: each.words })
+  paragraphs_of(notice, language).map(each => Plain { id: each.id, words: each.words })
 }
 
 fn words_under(comment: CommentId, shown: Paragraph) -> Text {
@@ -65,7 +62,7 @@ fn Model.apply(edit self, edit notice: Draft, step: Edit) {
     :rewrite(language, target, words) => {
       at = @position(language, target.id)
       @sides[language][at].words = words
-      rewritten = listed(notice, language)[at]
+      rewritten = paragraphs_of(notice, language)[at]
       for id, _ in target.comments {
         if words_under(id, rewritten) != words_under(id, target) { @flagged.add(id) }
       }
@@ -120,7 +117,7 @@ fn Model.apply(edit self, edit notice: Draft, step: Edit) {
 fn Model.put_back(edit self, before: Draft, notice: Draft, language: Language, id: PairingId) {
   at = before.pairings.find_where(each => each.id == id) else panic("no such pairing")
   (was, now) = (before.pairings[at].side(language), notice.pairings[at].side(language))
-  expect now.paragraphs.flat_map(each => copy each.words) == was.past()
+  expect words_on(now) == was.past()
 
   end = @position_of_place(before, language, Place { pairing: id })
   restored = now.paragraphs.map(each => Plain { id: each.id, words: each.words })
@@ -165,7 +162,7 @@ fn Model.accept_new_order(edit self, notice: Draft, language: Language) {
 }
 
 fn Model.check(self, notice: Draft) {
-  all = listed(notice, :en) + listed(notice, :fr)
+  all = paragraphs_of(notice, :en) + paragraphs_of(notice, :fr)
   for language in Language.all { expect plain(notice, language) == @sides[language] }
   expect Set.of(all.map(each => each.id)).size == all.size
   expect Set.of(notice.pairings.map(each => each.id)).size == notice.pairings.size

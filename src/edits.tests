@@ -3,7 +3,7 @@
 import random
 import ./draft { Draft, Place }
 import ./language { Language }
-import ./pairing { PairingId }
+import ./pairing { PairingId, Side }
 import ./paragraph { Paragraph }
 import ./words { Words }
 
@@ -43,9 +43,12 @@ pub fn Edit.apply(self, edit to: Draft) -> Int? {
   none
 }
 
-pub fn listed(notice: Draft, language: Language) -> List<Paragraph> {
+pub fn paragraphs_of(notice: Draft, language: Language) -> List<Paragraph> {
   notice.pairings.flat_map(each => copy each.side(language).paragraphs)
 }
+
+// A side's present words. The models read them here, and not through the code that they check.
+pub fn words_on(side: Side) -> List<Text> { side.paragraphs.flat_map(each => copy each.words) }
 
 pub type Author { rng: random.Rng, last_word: Int = 0 }
 
@@ -77,7 +80,7 @@ fn Author.new_words(edit self, count: Int) -> List<Text> {
 
 // Goes before some paragraph or last, and half of the time names a pairing.
 fn Author.any_place(edit self, notice: Draft, language: Language) -> Place {
-  side = listed(notice, language)
+  side = paragraphs_of(notice, language)
   before = side.get(@rng.below(side.size + 1))?.id
   if @rng.below(2) == 0 or notice.pairings.is_empty() { return Place { before } }
   if before is some(id) and @rng.below(2) == 0 {
@@ -88,7 +91,7 @@ fn Author.any_place(edit self, notice: Draft, language: Language) -> Place {
 }
 
 fn Author.paragraph_edit(edit self, notice: Draft, language: Language) -> Edit? {
-  all = listed(notice, language)
+  all = paragraphs_of(notice, language)
   if all.is_empty() { return none }
   at = @rng.below(all.size)
   target = all[at]

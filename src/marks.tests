@@ -1,20 +1,16 @@
 // Works out what should be out of date after each generated edit, from the words that face each
 // other before and after it. So a mark that's missing fails, and so does one that has no reason.
 import ./draft { Draft }
-import ./edits { Author, Edit }
+import ./edits { Author, Edit, paragraphs_of, words_on }
 import ./language { Language }
 import ./pairing { Pairing }
-
-fn words_of(shown: Pairing, language: Language) -> List<Text> {
-  shown.side(language).paragraphs.flat_map(each => copy each.words)
-}
 
 // A restore may rewrite paragraphs, and leave their side with the same words.
 fn texts_of(shown: Pairing, language: Language) -> List<Text> {
   shown.side(language).paragraphs.map(each => each.words.join(" "))
 }
 
-fn all_words_of(shown: Pairing) -> List<Text> { words_of(shown, :en) + words_of(shown, :fr) }
+fn words_on_both_sides(shown: Pairing) -> List<Text> { words_on(shown.en) + words_on(shown.fr) }
 
 // The language whose words an edit may change or reorder.
 fn written_language(step: Edit) -> Language? {
@@ -32,7 +28,7 @@ fn written_language(step: Edit) -> Language? {
 // The pairings that this one came from. A paragraph that moves without its counterparts doesn't
 // make its old pairing one of them.
 fn sources_of(now: Pairing, before: Draft, step: Edit) -> List<Pairing> {
-  var words = all_words_of(now)
+  var words = words_on_both_sides(now)
   if step is :move(language, target, place) {
     left = before.pairings[before.find(target.id).pairing].side(language)
     if left.paragraphs.size > 1 or place.pairing is not none {
@@ -41,7 +37,7 @@ fn sources_of(now: Pairing, before: Draft, step: Edit) -> List<Pairing> {
   }
 
   before.pairings.filter(
-    each => each.id == now.id or all_words_of(each).any(word => words.has(word))
+    each => each.id == now.id or words_on_both_sides(each).any(word => words.has(word))
   )
 }
 
@@ -56,7 +52,7 @@ fn check_side(before: Draft, step: Edit, now: Pairing, language: Language) {
   faces_other_words = written_language(step) == other
     and (sources.is_empty() or sources.any(each => texts_of(each, other) != texts_of(now, other)))
   needed_look = sources.any(each => each.side(language).needs_look)
-  earlier = edits.listed(before, language)
+  earlier = paragraphs_of(before, language)
 
   for shown in side.paragraphs {
     // A restore rewrites a paragraph, so it doesn't take on the mark of one that had its new words.

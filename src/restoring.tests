@@ -2,7 +2,7 @@
 // a comparison of the whole side can't tell which paragraph a word came from.
 import random
 import ./draft { Draft, Place }
-import ./edits { listed }
+import ./edits { paragraphs_of }
 import ./language { Language }
 import ./paragraph { Paragraph }
 import ./sketch { drawn }
@@ -14,7 +14,7 @@ fn any_words(edit rng: random.Rng) -> Words {
 
 // Rewrites, adds, removes, reorders or comments on a paragraph of the only pairing.
 fn change_any(edit notice: Draft, language: Language, edit rng: random.Rng) {
-  all = listed(notice, language)
+  all = paragraphs_of(notice, language)
   place = Place { before: all.get(rng.below(all.size + 1))?.id, pairing: notice.pairings[0].id }
   target = all.get(rng.below(all.size + 1)) else {
     _ = notice.add(language, any_words(edit rng), place)
@@ -30,7 +30,7 @@ fn change_any(edit notice: Draft, language: Language, edit rng: random.Rng) {
 }
 
 fn check_restored(confirmed: [Paragraph], before: Draft, after: Draft, language: Language) {
-  (was, now) = (listed(before, language), listed(after, language))
+  (was, now) = (paragraphs_of(before, language), paragraphs_of(after, language))
   expect now.map(each => each.words) == confirmed.map(each => each.words)
 
   for at, each in confirmed {
@@ -59,7 +59,7 @@ test "after any rewriting, adding, removing and reordering, a restore gives just
     }
 
     notice.confirm(id, notice.pairings[0].version)
-    confirmed = listed(notice, language)
+    confirmed = paragraphs_of(notice, language)
     for _ in 0..rng.below(8) { change_any(edit notice, language, edit rng) }
 
     before = copy notice

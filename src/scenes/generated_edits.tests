@@ -4,7 +4,7 @@ import keys { KeyChecks }
 import server/scenarios { Reply, anonymous }
 import /src/changes
 import /src/draft { Draft, Place }
-import /src/edits { Author, Edit }
+import /src/edits { Author, Edit, paragraphs_of, words_on }
 import /src/language { Language }
 import /src/main { server_keys, with_server }
 import /src/notice { Notice }
@@ -34,12 +34,11 @@ fn as_seen(kept: Paragraph) -> ParagraphView {
 }
 
 fn side_as_seen(kept: Side) -> SideView {
-  present = kept.paragraphs.flat_map(each => copy each.words)
   SideView {
     needs_look: kept.needs_look,
     paragraphs: kept.paragraphs.map(as_seen),
     confirmed_text: kept.past().join(" "),
-    changes: changes.between(kept.past(), present)
+    changes: changes.between(kept.past(), words_on(kept))
       .map(run => view.RunView { kind: run.kind, text: run.words.join(" ") }),
   }
 }
@@ -124,7 +123,7 @@ test "any edits are saved, shown and published as they'd be in memory" (seed: u6
     edition = json.parse(anonymous().get("/published/1").body)
     for language in Language.all {
       expect edition.at(language.name).decode<List<Text>>()
-        == edits.listed(kept.draft, language).map(each => each.words.join(" "))
+        == paragraphs_of(kept.draft, language).map(each => each.words.join(" "))
     }
   })
 }
