@@ -2,9 +2,8 @@
 """Fills a notice to its limits, and sends every kind of change to the built server."""
 import random
 
+from notice import Notice
 from serving import ADMIN_TOKEN, call, hire_team, send, with_server
-
-NOTICE = "/notices/1"
 
 
 def sign_in(token):
@@ -17,83 +16,70 @@ def sign_in(token):
 
 def run():
     english, french, reviser = hire_team()
-    call(english, "POST", "/notices", {"name": "Largest"})
-
-    def add(editor, text, status=None, **place):
-        return call(editor, "POST", f"{NOTICE}/paragraphs", {"text": text, **place}, status)
-
-    def act(editor, action, paragraph, status=None, **body):
-        path = f"{NOTICE}/paragraphs/{paragraph['id']}/{action}"
-        return call(editor, "POST", path, {"version": paragraph["version"], **body}, status)
-
-    def rewrite(paragraph, text, status=None):
-        body = {"version": paragraph["version"], "text": text}
-        return call(english, "PUT", f"{NOTICE}/paragraphs/{paragraph['id']}", body, status)
+    notice = Notice(english, "Largest")
 
     # One-letter words are the most that fit, and repeats make comments the hardest to follow.
     longest = "a " * 9999 + "aa"
-    add(english, longest + "a", status=422)
-    add(english, "a" + "\u0301\u0323" * 10_000, status=422)
-    first = add(english, "a " * 5000 + "x" + " a" * 4999)
-    second = add(french, "b", pairing=first["pairing_id"])
+    notice.add(english, longest + "a", status=422)
+    notice.add(english, "a" + "\u0301\u0323" * 10_000, status=422)
+    first = notice.add(english, "a " * 5000 + "x" + " a" * 4999)
+    second = notice.add(french, "b", first["pairing_id"])
     for start in range(1, 2001):
-        act(reviser, "comments", first, text="é" * 2000, start=start, end=start + 5000)
-    act(reviser, "comments", first, status=422, text="One too many.")
+        notice.comment(reviser, first, "é" * 2000, start=start, end=start + 5000)
+    notice.comment(reviser, first, "One too many.", status=422)
     for _ in range(1946):
-        add(english, "c", pairing=first["pairing_id"])
+        notice.add(english, "c", first["pairing_id"])
     for _ in range(48):
-        last = add(french, longest)
+        last = notice.add(french, longest)
 
     # These are as much as a request can hold, and it would take seconds to follow the comments.
     mixed = " ".join(random.Random(1).choices("ab", k=65_000))
     for text in ("a " * 65_000, "x a " * 32_000, mixed):
-        rewrite(first, text, status=422)
+        notice.rewrite(english, first, text, status=422)
 
     # Every comment keeps its words here, so all of them have to be compared.
-    first = rewrite(first, "a " * 5000 + "x" + " a" * 4998 + " z")
-    assert not any(comment["words_changed"] for comment in call(reviser, "GET", NOTICE)["comments"])
+    first = notice.rewrite(english, first, "a " * 5000 + "x" + " a" * 4998 + " z")
+    assert not any(comment["words_changed"] for comment in notice.view(reviser)["comments"])
     for text in (longest, "b a " * 4999 + "b a", longest):
-        first = rewrite(first, text)
+        first = notice.rewrite(english, first, text)
 
     # Each split is in the middle of every comment, which makes the most anchors.
     pieces = []
     for at in (4000, 3500, 3000, 2500):
-        halves = act(english, "split", first, at=at)
+        halves = notice.split(english, first, at)
         first = halves["first"]
         pieces.append(halves["second"])
-    add(english, "One too many.", status=422)
-    call(french, "DELETE", f"{NOTICE}/paragraphs/{second['id']}?version=1")
-    act(english, "split", first, status=422, at=2250)
+    notice.add(english, "One too many.", status=422)
+    notice.remove(french, second)
+    notice.split(english, first, 2250, status=422)
     for piece in reversed(pieces):
-        first = act(english, "join", first, next=piece["id"], next_version=piece["version"])
+        first = notice.join(english, first, piece)
 
-    call(french, "POST", f"{NOTICE}/pairings/{last['pairing_id']}/move", {"before": first["pairing_id"]})
-    act(french, "move", last, pairing=first["pairing_id"])
+    notice.move_pairing(french, last["pairing_id"], first["pairing_id"])
+    notice.move(french, last, first["pairing_id"])
 
-    pairings = call(reviser, "GET", NOTICE)["pairings"]
-    whole = f"{NOTICE}/pairings/{pairings[0]['id']}"
-    for pairing in pairings[1:]:
-        call(reviser, "POST", f"{whole}/merge", {"next": pairing["id"]})
-    version = call(reviser, "GET", NOTICE)["pairings"][0]["version"]
-    call(reviser, "POST", f"{whole}/divide", {"version": version, "en": 1, "fr": 1})
-    for pairing in call(reviser, "GET", NOTICE)["pairings"]:
-        call(reviser, "POST", f"{NOTICE}/pairings/{pairing['id']}/confirm", {"version": pairing["version"]})
+    whole, *rest = notice.pairings(reviser)
+    for pairing in rest:
+        notice.merge(reviser, whole["id"], pairing["id"])
+    notice.divide(reviser, notice.pairings(reviser)[0], en=1, fr=1)
+    for pairing in notice.pairings(reviser):
+        notice.confirm(reviser, pairing)
 
-    assert b"Ready to publish." in call(reviser, "GET", f"{NOTICE}/side-by-side")
-    view = call(reviser, "GET", NOTICE)
+    assert b"Ready to publish." in notice.page(reviser)
+    view = notice.view(reviser)
     assert len(view["pairings"][0]["en"]["paragraphs"][0]["comments"]) == len(view["comments"]) == 2000
-    call(reviser, "POST", f"{NOTICE}/publish", {"revision": view["revision"]})
+    notice.publish(reviser, view["revision"])
     edition = call(reviser, "GET", "/published/1")
     assert edition["en"] == [longest] + ["c"] * 1946 and edition["fr"] == [longest] * 48
 
     browser = sign_in(reviser)
-    _, page = send(browser, "GET", f"{NOTICE}/side-by-side")
+    _, page = send(browser, "GET", f"{notice.path}/side-by-side")
     assert page.count(b"The words have changed since this comment") == 2000
-    call(english, "DELETE", f"{NOTICE}/paragraphs/{first['id']}?version={first['version']}")
+    notice.remove(english, first)
 
     # A full page of each list, with the names that take the most room.
     for _ in range(100):
-        call(english, "POST", "/notices", {"name": '"' * 200})
+        Notice(english, '"' * 200)
         call(ADMIN_TOKEN, "POST", "/accounts", {"name": "\U0001f600" * 100, "role": "reviser"})
     assert send(browser, "GET", "/")[1].count(b"<li>") == 100
     assert len(call(ADMIN_TOKEN, "GET", "/accounts")["items"]) == 100
