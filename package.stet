@@ -17,7 +17,7 @@ limits src/main.stet
   only src/publishing may use src/access.editions
 
   // The proofs are about edits, so nothing but loading may set a mark, a version or a revision.
-  only src/store may use src/notice.Notice.restore, src/draft.Draft.restore, src/pairing.Pairing.restore
+  only src/store may use src/notice.Notice.from_saved, src/draft.Draft.from_saved, src/pairing.Pairing.from_saved
 
   // Only the revisers' routes confirm or regroup, and publishing can't skip the revision's check.
   only src/revising may use src/draft.Draft.confirm, src/draft.Draft.merge, src/draft.Draft.divide

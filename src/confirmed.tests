@@ -83,7 +83,7 @@ fn expected(before: Draft, step: Edit, after: Draft, language: Language) -> List
 
   match step {
     :confirm(id, _) => kept[id] = as_they_are(side_in(before, id, language))
-    :put_back(restored, id, _) => if restored == language and after != before {
+    :restore(restored, id, _) => if restored == language and after != before {
       kept[id] = as_they_are(side_in(after, id, language))
     }
     :merge(id, _) => kept[id] = run_on([side_in(before, id, language)] + gone)
@@ -171,11 +171,11 @@ fn check_restoring(before: Draft, at: Size, language: Language) {
   var after = copy before
   (was, side) = (before.pairings[at], before.pairings[at].side(language))
   if side.past().is_empty() {
-    expect after.put_back(language, was.id, was.version) fails :nothing_confirmed
+    expect after.restore(language, was.id, was.version) fails :nothing_confirmed
     return
   }
 
-  after.put_back(language, was.id, was.version)
+  after.restore(language, was.id, was.version)
   now = after.pairings[at]
   expect now.side(language).paragraphs
       .map(each => (Int(each.id), each.version, copy each.words[..]))

@@ -42,7 +42,7 @@ pub type Draft {
 
   // A flag is never cleared, and only an edit that rewrites or removes a paragraph sets one.
   claim every method { @flagged.has_all(old @flagged) }
-  claim every method except [rewrite, remove, put_back] { @flagged == old @flagged }
+  claim every method except [rewrite, remove, restore] { @flagged == old @flagged }
 
 // Whether no two have the same id, and none has an id that's yet to be given out.
 pub spec fn has_unique_pairings(pairings: [Pairing], last_id: Int) -> Bool {
@@ -92,7 +92,7 @@ pub fn Draft.empty() -> Draft {
 }
 
 // The database's keys keep the ids apart, and `last_id` is saved with the rows that use it.
-pub fn Draft.restore(
+pub fn Draft.from_saved(
   take pairings: List<Pairing>,
   last_id: Int,
   take flagged: Set<CommentId>,
@@ -468,7 +468,7 @@ fn Draft.drop_empty_pairings(edit self) {
 }
 
 // Restores one side's confirmed paragraphs. `version` is the pairing's, as the editor read it.
-pub fn Draft.put_back(edit self, language: Language, id: PairingId, version: Int) {
+pub fn Draft.restore(edit self, language: Language, id: PairingId, version: Int) {
   claim if fails { identical(self, old self) }
   claim if (old self).find_pairing(id) returns at and (old @pairings)[at].version == version {
     succeeds
@@ -518,7 +518,7 @@ pub fn Draft.put_back(edit self, language: Language, id: PairingId, version: Int
   if not before.is_empty() and confirmed.is_in_place(before.confirmed, before.paragraphs) { return }
   if words.is_blank(before.past()) { fail Refusal.nothing_confirmed }
 
-  @pairings[at].put_back(language, edit @last_id)
+  @pairings[at].restore(language, edit @last_id)
   after = @pairings[at].side(language)
   @flagged.add_all(paragraph.displaced_comments(before.paragraphs, after.paragraphs))
   proof side_change_keeps_track(old @pairings, old @last_id, @pairings, @last_id, at, language)

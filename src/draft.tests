@@ -48,8 +48,8 @@ fn Draft.divide_first(edit self, en: Size) {
   _ = @divide(@pairings[0].id, @pairings[0].version, en, 1)
 }
 
-fn Draft.put_back_first(edit self, language: Language) {
-  @put_back(language, @pairings[0].id, @pairings[0].version)
+fn Draft.restore_first(edit self, language: Language) {
+  @restore(language, @pairings[0].id, @pairings[0].version)
 }
 
 // ## Writing and confirming
@@ -330,7 +330,7 @@ test "a paragraph that was confirmed in two pairings stands for the one that has
 // The English after a restore. A paragraph that's new ends with "+".
 fn Draft.restored_english(edit self) -> Text {
   last_id = @last_id
-  @put_back_first(:en)
+  @restore_first(:en)
   @pairings[0].en.paragraphs
     .map(each => words.spell(each.words) + if Int(each.id) > last_id { "+" } else { "" })
     .join(",")
@@ -385,7 +385,7 @@ test "a side whose paragraph was removed and typed again is left alone" {
   notice.remove_text("B")
   _ = notice.add(:en, words_of("B"), notice.place(beside: "a"))
   before = copy notice
-  notice.put_back_first(:en)
+  notice.restore_first(:en)
   expect notice == before
 }
 
@@ -396,7 +396,7 @@ test "a restore raises only the versions of paragraphs that it changes, and clea
   notice.merge(pairing_of(notice, "A"), pairing_of(notice, "Z"))
   expect sketch_of(notice) == "A*,Z|y,b*"
 
-  notice.put_back_first(:en)
+  notice.restore_first(:en)
   expect sketch_of(notice) == "A*,B|y*,b*"
   expect paragraphs_of(notice, :en).map(each => each.version) == [1, 3]
 }
@@ -405,24 +405,24 @@ test "a paragraph that comes back is out of date if its side needs a look" {
   var notice = drawn("A,B|a")
   notice.reword("a", "z")
   for text in ["A", "B"] { notice.remove_text(text) }
-  notice.put_back_first(:en)
+  notice.restore_first(:en)
   expect sketch_of(notice) == "A*,B*|z*"
 }
 
 test "a restore leaves a paragraph that has moved to another pairing where it is" {
   var notice = drawn("A,B|a / C|c")
   notice.move_text("B", notice.place(beside: "c"))
-  notice.put_back_first(:en)
+  notice.restore_first(:en)
   expect sketch_of(notice) == "A,B|a* / C,B|c*"
 }
 
 test "a side with no changes is left alone, and one with no confirmed words is refused" {
   var notice = drawn("A|a / B|")
   (before, (first, second)) = (copy notice, (copy notice.pairings[0], copy notice.pairings[1]))
-  notice.put_back(:en, first.id, first.version)
-  expect notice.put_back(:en, first.id, first.version - 1) fails :changed_since_read
-  expect notice.put_back(each(Language.all), second.id, second.version) fails :nothing_confirmed
-  expect notice.put_back(:en, PairingId(99), 1) fails :no_such_pairing
+  notice.restore(:en, first.id, first.version)
+  expect notice.restore(:en, first.id, first.version - 1) fails :changed_since_read
+  expect notice.restore(each(Language.all), second.id, second.version) fails :nothing_confirmed
+  expect notice.restore(:en, PairingId(99), 1) fails :no_such_pairing
   expect notice == before
 }
 
@@ -503,7 +503,7 @@ test "a restore flags the comments on the words that it takes away, and keeps th
   (on_replaced, _) = notice.comment_on("B X D", 1, 2)
   (on_gone, _) = notice.comment_on("Y", 0, none)
 
-  notice.put_back_first(:en)
+  notice.restore_first(:en)
   expect [on_kept, on_replaced, on_gone].map(id => notice.commented_words(id).join(","))
     == ["B", "C", ""]
   expect notice.flagged == Set.of([on_replaced, on_gone])
@@ -515,7 +515,7 @@ test "a restore that reorders a comment's words treats it as retyping them would
   (comment, _) = notice.comment_on("D X C", 0, none)
   var retyped = copy notice
   retyped.reword("D X C", "A B C D")
-  notice.put_back_first(:en)
+  notice.restore_first(:en)
   expect notice == retyped and notice.flagged.has(comment)
 }
 
@@ -538,7 +538,7 @@ test "a restore leaves an older draft's blank paragraph as it is" {
   _ = notice.add(:en, Words(["\u{a0}"]), notice.place(beside: "a"))
   notice.confirm(notice.pairings[0].id, notice.pairings[0].version)
   notice.reword("A", "Z")
-  notice.put_back_first(:en)
+  notice.restore_first(:en)
   expect sketch_of(notice) == "A,\u{a0}|a*"
 
   // Once it has been removed, it doesn't come back as a paragraph.
@@ -553,7 +553,7 @@ test "a side isn't restored if a division has left it no confirmed word that can
   id = notice.divide(notice.pairings[0].id, notice.pairings[0].version, 1, 1)
   if each(false, true) { notice.remove_text("\u{a0} X") }
   expect notice.confirmed() == "A|a / \u{a0}|b"
-  expect notice.put_back(:en, id, notice.pairings[1].version) fails :nothing_confirmed
+  expect notice.restore(:en, id, notice.pairings[1].version) fails :nothing_confirmed
 }
 
 test "no edit leaves a paragraph that couldn't have been added" (seed: u64) {

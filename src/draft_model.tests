@@ -102,7 +102,7 @@ fn Model.apply(edit self, edit notice: Draft, step: Edit) {
         if each.id == id { @approved.push_unique(passage_of(each)) }
       }
     }
-    :put_back(language, id, _) => @put_back(before, notice, language, id)
+    :restore(language, id, _) => @restore(before, notice, language, id)
     :merge(_, _) => {}
     :divide(id, _, _, _) => if before.pairings.any(each => each.id == id and each.is_confirmed()) {
       for half in notice.pairings {
@@ -114,7 +114,7 @@ fn Model.apply(edit self, edit notice: Draft, step: Edit) {
 
 // The side's paragraphs give way to ones that spell its confirmed words. confirmed.tests checks
 // which paragraph has which.
-fn Model.put_back(edit self, before: Draft, notice: Draft, language: Language, id: PairingId) {
+fn Model.restore(edit self, before: Draft, notice: Draft, language: Language, id: PairingId) {
   at = before.pairings.find_where(each => each.id == id) else panic("no such pairing")
   (was, now) = (before.pairings[at].side(language), notice.pairings[at].side(language))
   expect words_on(now) == was.past()

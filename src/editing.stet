@@ -108,5 +108,5 @@ fn move_pairing(_: Editor, edit tx: Tx, notice_id: Int, id: PairingId, sent: Pai
 data Restoration is Json { version: Int }
 
 fn restore(editor: Editor, edit tx: Tx, notice_id: Int, id: PairingId, sent: Restoration) {
-  store.change(edit tx, notice_id, notice => notice.put_back(editor.language, id, sent.version))
+  store.change(edit tx, notice_id, notice => notice.restore(editor.language, id, sent.version))
 }

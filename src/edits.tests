@@ -17,7 +17,7 @@ pub type Edit =
   | move(language: Language, target: Paragraph, place: Place)
   | comment(target: Paragraph, start: Size, end: Size?)
   | move_pairing(id: PairingId, before: PairingId?)
-  | put_back(language: Language, id: PairingId, version: Int)
+  | restore(language: Language, id: PairingId, version: Int)
   | confirm(id: PairingId, version: Int)
   | merge(id: PairingId, next: PairingId)
   | divide(id: PairingId, version: Int, en: Size, fr: Size)
@@ -34,7 +34,7 @@ pub fn Edit.apply(self, edit to: Draft) -> Int? {
     :move(language, target, place) => to.move(language, target.id, target.version, place)
     :comment(target, start, end) => return Int(to.comment(target.id, target.version, start, end).0)
     :move_pairing(id, before) => to.move_pairing(id, before)
-    :put_back(language, id, version) => to.put_back(language, id, version)
+    :restore(language, id, version) => to.restore(language, id, version)
     :confirm(id, version) => to.confirm(id, version)
     :merge(id, next) => to.merge(id, next)
     :divide(id, version, en, fr) => return Int(to.divide(id, version, en, fr))
@@ -138,5 +138,5 @@ fn Author.restoration(edit self, notice: Draft, language: Language) -> Edit? {
       and Set.of(confirmed + elsewhere).size == confirmed.size + elsewhere.size
   }))
 
-  :put_back(language, target.id, target.version)
+  :restore(language, target.id, target.version)
 }

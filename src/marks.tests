@@ -19,7 +19,7 @@ fn written_language(step: Edit) -> Language? {
       | :rewrite(language, _, _)
       | :remove(language, _)
       | :move(language, _, _)
-      | :put_back(language, _, _) => language
+      | :restore(language, _, _) => language
     :split(_, _, _) | :join(_, _, _) | :comment(_, _, _) | :move_pairing(_, _) => none
     :confirm(_, _) | :merge(_, _) | :divide(_, _, _, _) => none
   }
@@ -58,7 +58,7 @@ fn check_side(before: Draft, step: Edit, now: Pairing, language: Language) {
     // A restore rewrites a paragraph, so it doesn't take on the mark of one that had its new words.
     was_stale = earlier.any(each => {
       has_its_words =
-        step is not :put_back(_, _, _) and each.words.any(word => shown.words.has(word))
+        step is not :restore(_, _, _) and each.words.any(word => shown.words.has(word))
       each.is_out_of_date and (each.id == shown.id or has_its_words)
     })
 

@@ -12,7 +12,7 @@ pub type Notice {
   pub readonly draft: Draft,
 }
 
-pub fn Notice.restore(id: Int, take name: Text, revision: Int, take draft: Draft) -> Notice {
+pub fn Notice.from_saved(id: Int, take name: Text, revision: Int, take draft: Draft) -> Notice {
   Notice { id, name, revision, draft }
 }
 

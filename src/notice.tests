@@ -1,7 +1,7 @@
 import ./draft { Place }
 import ./sketch { drawn, id_of, words_of }
 
-fn at_revision_7(sketch: Str) -> Notice { Notice.restore(1, "Roads", 7, drawn(sketch)) }
+fn at_revision_7(sketch: Str) -> Notice { Notice.from_saved(1, "Roads", 7, drawn(sketch)) }
 
 test "a split makes a new revision, though no word or mark has changed" {
   var notice = at_revision_7("A B|a")

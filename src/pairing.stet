@@ -159,7 +159,7 @@ pub spec fn Side.is_restore_of(self, before: Side, last_id: Int) -> Bool {
 }
 
 // A paragraph that comes back takes the id after `last_id`.
-fn Side.put_back(edit self, wanted: [Confirmed], edit last_id: Int) {
+fn Side.restore(edit self, wanted: [Confirmed], edit last_id: Int) {
   claim @words() == confirmed.words_in(wanted) and @confirmed_words() == confirmed.words_in(wanted)
   claim confirmed.are_restored(@paragraphs, wanted, old @paragraphs, old last_id, @needs_look)
   claim are_new_or_rewrites(@paragraphs, old @paragraphs, old last_id)
@@ -215,7 +215,7 @@ pub type Pairing {
   }
 
   // Rewriting, adding, removing and reordering leave the confirmed paragraphs exactly as they were.
-  claim every pub method except [confirm, absorb, divide, split, join, put_back] {
+  claim every pub method except [confirm, absorb, divide, split, join, restore] {
     @en.confirmed == (old @en).confirmed and @fr.confirmed == (old @fr).confirmed
   }
 
@@ -253,7 +253,7 @@ pub fn Pairing.untranslated(id: PairingId, language: Language, take first: Parag
 
 // A side's confirmed paragraphs are its present ones unless the other side needs a look, so they
 // only have to be saved then.
-pub fn Pairing.restore(id: PairingId, version: Int, take en: Side, take fr: Side) -> Pairing? {
+pub fn Pairing.from_saved(id: PairingId, version: Int, take en: Side, take fr: Side) -> Pairing? {
   if not fr.needs_look { en.confirmed = confirmed.of(en.paragraphs) }
   if not en.needs_look { fr.confirmed = confirmed.of(fr.paragraphs) }
   if is_consistent(en, fr) { Pairing { id, version, en, fr } } else { none }
@@ -372,7 +372,7 @@ pub spec fn Pairing.has_restored(self, before: Pairing, language: Language) -> B
 }
 
 // Gives a side its confirmed paragraphs again.
-pub fn Pairing.put_back(edit self, language: Language, edit last_id: Int) {
+pub fn Pairing.restore(edit self, language: Language, edit last_id: Int) {
   require not words.is_blank(@side(language).past())
   claim if succeeds {
     (was, now) = ((old self).side(language), @side(language))
@@ -393,7 +393,7 @@ pub fn Pairing.put_back(edit self, language: Language, edit last_id: Int) {
     fail Refusal.too_large
   }
 
-  @change_words(language, side => side.put_back(wanted, edit last_id))
+  @change_words(language, side => side.restore(wanted, edit last_id))
 }
 
 // A comment isn't a change, so it leaves the versions as they are.

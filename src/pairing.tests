@@ -38,14 +38,14 @@ test "putting the old words back doesn't stand in for a reviser" {
   expect pairing.status() == :french_out_of_date
 }
 
-test "a pairing can't be restored with a change that nobody has to look at" {
+test "a loaded side's confirmed paragraphs are its present ones, unless the other needs a look" {
   (whole, other_words) = (confirmed_pairing(), words_of("Road open."))
-  expect Pairing.restore(whole.id, whole.version, whole.en, whole.fr) == whole
+  expect Pairing.from_saved(whole.id, whole.version, whole.en, whole.fr) == whole
   (en, fr) = (
     Side { ..whole.en, confirmed: [Confirmed { id: none, words: other_words }] },
     Side { ..whole.fr, confirmed: [] },
   )
-  expect Pairing.restore(whole.id, whole.version, en, fr) == whole
+  expect Pairing.from_saved(whole.id, whole.version, en, fr) == whole
 }
 
 test "when both sides are rewritten, both wait for a reviser who has read them" {

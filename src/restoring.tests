@@ -63,11 +63,11 @@ test "after any rewriting, adding, removing and reordering, a restore gives just
     for _ in 0..rng.below(8) { change_any(edit notice, language, edit rng) }
 
     before = copy notice
-    notice.put_back(language, id, notice.pairings[0].version)
+    notice.restore(language, id, notice.pairings[0].version)
     check_restored(confirmed, before, notice, language)
 
     restored = copy notice
-    notice.put_back(language, id, notice.pairings[0].version)
+    notice.restore(language, id, notice.pairings[0].version)
     expect notice == restored
   }
 }

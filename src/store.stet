@@ -54,7 +54,7 @@ data PairingRow is Row {
   english_needs_look: Bool,
   french_needs_look: Bool,
   // A side's confirmed words, and the id and number of words of each paragraph that they make up.
-  // They're empty unless the other side needs a look (see Pairing.restore).
+  // They're empty unless the other side needs a look (see Pairing.from_saved).
   english_confirmed: Text,
   english_confirmed_ids: List<ParagraphId?>,
   english_confirmed_sizes: List<Size>,
@@ -190,12 +190,13 @@ fn notice_of(notice: NoticeRow, rows: Rows) -> Notice {
     }
 
     pairings.push(
-      Pairing.restore(row.id, row.version, en, fr) else panic("a stored pairing's marks disagree")
+      Pairing.from_saved(row.id, row.version, en, fr)
+        else panic("a stored pairing's marks disagree")
     )
   }
 
-  restored = Draft.restore(pairings, notice.last_id, Set.of(rows.flagged))
-  Notice.restore(notice.id, notice.name, notice.revision, restored)
+  loaded = Draft.from_saved(pairings, notice.last_id, Set.of(rows.flagged))
+  Notice.from_saved(notice.id, notice.name, notice.revision, loaded)
 }
 
 fn confirmed_of(

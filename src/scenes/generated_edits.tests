@@ -54,7 +54,7 @@ fn Team.send(self, step: Edit) -> Reply {
     :move(language, target, place) => move(@editor(language), as_seen(target), place)
     :comment(target, first, end) => comment(@reviser, as_seen(target), first, end)
     :move_pairing(id, before) => move_pairing(@french, id, before)
-    :put_back(language, id, version) => restore(@editor(language), id, version)
+    :restore(language, id, version) => restore(@editor(language), id, version)
     :confirm(id, version) => confirm(@reviser, id, version)
     :merge(id, next) => merge(@reviser, id, next)
     :divide(id, version, en, fr) => divide(@reviser, id, version, en, fr)
@@ -102,7 +102,7 @@ test "any edits are saved, shown and published as they'd be in memory" (seed: u6
     bystander = team.reviser.get("/notices/2").body
 
     var author = Author(seed)
-    var kept = Notice.restore(1, "Roads", 0, Draft.empty())
+    var kept = Notice.from_saved(1, "Roads", 0, Draft.empty())
     var comment_count = 0
     for _ in 0..60 {
       step = author.next_edit(kept.draft)
