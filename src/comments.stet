@@ -52,8 +52,8 @@ fn add(
   id: ParagraphId,
   new: NewComment,
 ) -> Created<Added> {
-  (comment, quote) = store.change(edit tx, notice_id, notice => {
-    notice.comment(id, new.version, new.start, new.end)
+  (comment, quote) = store.change(edit tx, notice_id, draft => {
+    draft.comment(id, new.version, new.start, new.end)
   })
 
   // The change has locked the notice, so this count stays true.

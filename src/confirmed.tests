@@ -115,25 +115,25 @@ fn expected(before: Draft, step: Edit, after: Draft, language: Language) -> List
   after.pairings.map(each => copy (kept.get(each.id) else []))
 }
 
-fn side_in(notice: Draft, id: PairingId, language: Language) -> Side {
-  copy notice.pairings.first_where(each => each.id == id)?.side(language) else panic("it's there")
+fn side_in(draft: Draft, id: PairingId, language: Language) -> Side {
+  copy draft.pairings.first_where(each => each.id == id)?.side(language) else panic("it's there")
 }
 
-fn pairing_with(notice: Draft, id: ParagraphId) -> PairingId {
-  notice.pairings[notice.find(id).pairing].id
+fn pairing_with(draft: Draft, id: ParagraphId) -> PairingId {
+  draft.pairings[draft.find(id).pairing].id
 }
 
 test "each side's confirmed paragraphs follow it through any edits" (seed: u64) {
-  var author = Author(seed), notice = Draft.empty()
+  var author = Author(seed), draft = Draft.empty()
   for _ in 0..120 {
-    (before, step) = (copy notice, author.next_edit(notice))
-    _ = step.apply(edit notice)
+    (before, step) = (copy draft, author.next_edit(draft))
+    _ = step.apply(edit draft)
     for language in Language.all {
-      expect notice.pairings.map(each => copy each.side(language).confirmed)
-        == expected(before, step, notice, language)
+      expect draft.pairings.map(each => copy each.side(language).confirmed)
+        == expected(before, step, draft, language)
 
       // A paragraph stands for at most one on a side.
-      for each in notice.pairings {
+      for each in draft.pairings {
         ids = each.side(language).confirmed.filter_map(one => one.id)
         expect Set.of(ids).size == ids.size
       }
@@ -189,11 +189,11 @@ fn check_restoring(before: Draft, at: Size, language: Language) {
 test "after any edits, any side gets back its confirmed paragraphs, as they were split and joined" (
   seed: u64,
 ) {
-  var author = Author(seed), notice = Draft.empty()
+  var author = Author(seed), draft = Draft.empty()
   for _ in 0..6 {
-    for _ in 0..20 { _ = author.next_edit(notice).apply(edit notice) }
-    for at in 0..notice.pairings.size {
-      for language in Language.all { check_restoring(notice, at, language) }
+    for _ in 0..20 { _ = author.next_edit(draft).apply(edit draft) }
+    for at in 0..draft.pairings.size {
+      for language in Language.all { check_restoring(draft, at, language) }
     }
   }
 }
@@ -209,13 +209,13 @@ fn note_own_words(edit own: Map<ParagraphId, List<Text>>, step: Edit, after: Dra
 }
 
 test "unless paragraphs are moved, the words that one has lost stay in its pairing" (seed: u64) {
-  var author = Author(seed), notice = Draft.empty(), own = Map<ParagraphId, List<Text>>()
+  var author = Author(seed), draft = Draft.empty(), own = Map<ParagraphId, List<Text>>()
   for _ in 0..200 {
-    step = author.next_edit(notice)
+    step = author.next_edit(draft)
     if step is :move(_, _, _) { continue }
-    _ = step.apply(edit notice)
-    note_own_words(edit own, step, notice)
-    for side in notice.pairings.flat_map(each => [copy each.en, copy each.fr]) {
+    _ = step.apply(edit draft)
+    note_own_words(edit own, step, draft)
+    for side in draft.pairings.flat_map(each => [copy each.en, copy each.fr]) {
       for each in side.paragraphs {
         expect (own.get(each.id) else []).all(word => side.past().has(word))
       }

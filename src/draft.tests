@@ -55,9 +55,9 @@ fn Draft.restore_first(edit self, language: Language) {
 // ## Writing and confirming
 
 fn after_adding(before: Str?, beside: Str?) -> Text {
-  var notice = drawn("A|a / B,C|b")
-  _ = notice.add(:en, words_of("N"), notice.place(before, beside))
-  sketch_of(notice)
+  var draft = drawn("A|a / B,C|b")
+  _ = draft.add(:en, words_of("N"), draft.place(before, beside))
+  sketch_of(draft)
 }
 
 test after_adding {
@@ -74,27 +74,27 @@ test "a place has to be in the editor's language, and in the pairing that it nam
 }
 
 test "a first translation waits for a reviser" {
-  var notice = drawn("A|")
-  _ = notice.add(:fr, words_of("a"), notice.place(beside: "A"))
-  expect sketch_of(notice) == "A*|a*"
+  var draft = drawn("A|")
+  _ = draft.add(:fr, words_of("a"), draft.place(beside: "A"))
+  expect sketch_of(draft) == "A*|a*"
 
-  notice.confirm(notice.pairings[0].id, notice.pairings[0].version)
-  expect sketch_of(notice) == "A|a"
+  draft.confirm(draft.pairings[0].id, draft.pairings[0].version)
+  expect sketch_of(draft) == "A|a"
 }
 
 test "a rewrite marks all of its counterparts, and no other pairing" {
-  var notice = drawn("A,B|a,b / C|c")
-  notice.reword("A", "Z")
-  expect sketch_of(notice) == "Z,B|a*,b* / C|c"
+  var draft = drawn("A,B|a,b / C|c")
+  draft.reword("A", "Z")
+  expect sketch_of(draft) == "Z,B|a*,b* / C|c"
 }
 
 test "an editor can't rewrite the other language, or words that they haven't read" {
-  var notice = drawn("A|a")
-  id = id_of(notice, "A")
-  expect notice.rewrite(:fr, id, 1, words_of("Y")) fails :other_language
-  notice.rewrite(:en, id, 1, words_of("Y"))
-  expect notice.rewrite(:en, id, 1, words_of("Z")) fails :changed_since_read
-  expect notice.rewrite(:en, ParagraphId(99), 1, words_of("Z")) fails :no_such_paragraph
+  var draft = drawn("A|a")
+  id = id_of(draft, "A")
+  expect draft.rewrite(:fr, id, 1, words_of("Y")) fails :other_language
+  draft.rewrite(:en, id, 1, words_of("Y"))
+  expect draft.rewrite(:en, id, 1, words_of("Z")) fails :changed_since_read
+  expect draft.rewrite(:en, ParagraphId(99), 1, words_of("Z")) fails :no_such_paragraph
 }
 
 fn Draft.versions(self) -> Text {
@@ -103,35 +103,35 @@ fn Draft.versions(self) -> Text {
 }
 
 test "a paragraph's version starts at 1, and rises by one only when its own words change" {
-  var notice = drawn("A B,C|a / D|d")
-  _ = notice.add(:en, words_of("N"), notice.place(beside: "d"))
-  _ = notice.comment_on("A B", 0, none)
-  notice.reword("D", "Z")
-  notice.split_text("A B", 1)
-  expect notice.versions() == "A:2,B:1,C:1,Z:2,N:1,a:1,d:1"
+  var draft = drawn("A B,C|a / D|d")
+  _ = draft.add(:en, words_of("N"), draft.place(beside: "d"))
+  _ = draft.comment_on("A B", 0, none)
+  draft.reword("D", "Z")
+  draft.split_text("A B", 1)
+  expect draft.versions() == "A:2,B:1,C:1,Z:2,N:1,a:1,d:1"
 
-  notice.join_texts("A", "B")
-  notice.move_text("C", notice.place(beside: "d"))
-  notice.remove_text("N")
-  expect notice.versions() == "A B:3,Z:2,C:1,a:1,d:1"
+  draft.join_texts("A", "B")
+  draft.move_text("C", draft.place(beside: "d"))
+  draft.remove_text("N")
+  expect draft.versions() == "A B:3,Z:2,C:1,a:1,d:1"
 }
 
 test "a removal marks the counterparts, and a pairing goes with its last paragraph" {
-  var notice = drawn("A,B|a / C|c")
-  notice.remove_text("A")
-  notice.remove_text("C")
-  expect sketch_of(notice) == "B|a* / |c*"
+  var draft = drawn("A,B|a / C|c")
+  draft.remove_text("A")
+  draft.remove_text("C")
+  expect sketch_of(draft) == "B|a* / |c*"
 
-  notice.remove_text("c")
-  expect sketch_of(notice) == "B|a*"
+  draft.remove_text("c")
+  expect sketch_of(draft) == "B|a*"
 }
 
 // ## Splitting and joining
 
 fn after_splitting(sketch: Str, text: Str, at: Size) -> Text {
-  var notice = drawn(sketch)
-  notice.split_text(text, at)
-  sketch_of(notice)
+  var draft = drawn(sketch)
+  draft.split_text(text, at)
+  sketch_of(draft)
 }
 
 test "a split stays in its pairing, and needs a word on each side" {
@@ -140,9 +140,9 @@ test "a split stays in its pairing, and needs a word on each side" {
 }
 
 fn after_joining(sketch: Str) -> (Text, List<pairing.Status>) {
-  var notice = drawn(sketch)
-  notice.join_texts("A", "B")
-  (sketch_of(notice), notice.pairings.map(row => row.status()))
+  var draft = drawn(sketch)
+  draft.join_texts("A", "B")
+  (sketch_of(draft), draft.pairings.map(row => row.status()))
 }
 
 test after_joining {
@@ -164,27 +164,27 @@ test "only a paragraph and the next can be joined" {
 }
 
 test "joining to a stale pairing leaves the current translation unmarked" {
-  var notice = drawn("A|a / B|b")
-  notice.reword("B", "Z")
-  notice.join_texts("A", "Z")
-  expect sketch_of(notice) == "A Z|a,b*"
+  var draft = drawn("A|a / B|b")
+  draft.reword("B", "Z")
+  draft.join_texts("A", "Z")
+  expect sketch_of(draft) == "A Z|a,b*"
 }
 
 test "a stale paragraph is still stale when it's split or joined" {
-  var notice = drawn("A|a / B C|b")
-  notice.reword("b", "z")
-  notice.split_text("B C", 1)
-  expect sketch_of(notice) == "A|a / B*,C*|z"
-  notice.join_texts("A", "B")
-  expect sketch_of(notice) == "A B*,C*|a,z"
+  var draft = drawn("A|a / B C|b")
+  draft.reword("b", "z")
+  draft.split_text("B C", 1)
+  expect sketch_of(draft) == "A|a / B*,C*|z"
+  draft.join_texts("A", "B")
+  expect sketch_of(draft) == "A B*,C*|a,z"
 }
 
 // ## Moving
 
 fn after_moving(text: Str, before: Str?, beside: Str?) -> Text {
-  var notice = drawn("A|a / B,C|b / |x / D|d")
-  notice.move_text(text, notice.place(before, beside))
-  sketch_of(notice)
+  var draft = drawn("A|a / B,C|b / |x / D|d")
+  draft.move_text(text, draft.place(before, beside))
+  sketch_of(draft)
 }
 
 test "a paragraph that's alone on its side takes its translation along" {
@@ -217,47 +217,46 @@ test "naming a pairing moves the paragraph into it, without its translation" {
 }
 
 test "two drafts that were written apart can be paired" {
-  var notice = drawn("A| / |a")
-  notice.move_text("a", notice.place(beside: "A"))
-  expect sketch_of(notice) == "A*|a*"
+  var draft = drawn("A| / |a")
+  draft.move_text("a", draft.place(beside: "A"))
+  expect sketch_of(draft) == "A*|a*"
 }
 
 test "a stale paragraph is still stale after a move" {
-  var notice = drawn("A,B|a / C|c")
-  notice.reword("a", "z")
-  notice.move_text("B", notice.place(beside: "c"))
-  expect sketch_of(notice) == "A*|z* / C,B*|c*"
+  var draft = drawn("A,B|a / C|c")
+  draft.reword("a", "z")
+  draft.move_text("B", draft.place(beside: "c"))
+  expect sketch_of(draft) == "A*|z* / C,B*|c*"
 }
 
 test "a whole pairing moves without going stale" {
-  var notice = drawn("A|a / B,C|b / D|d")
-  notice.move_pairing(pairing_of(notice, "B"), pairing_of(notice, "A"))
-  notice.move_pairing(pairing_of(notice, "A"), none)
-  expect sketch_of(notice) == "B,C|b / D|d / A|a"
+  var draft = drawn("A|a / B,C|b / D|d")
+  draft.move_pairing(pairing_of(draft, "B"), pairing_of(draft, "A"))
+  draft.move_pairing(pairing_of(draft, "A"), none)
+  expect sketch_of(draft) == "B,C|b / D|d / A|a"
 }
 
 // ## Regrouping
 
 test "a pairing is merged only with the next" {
-  var notice = drawn("A|a / B|b / C|c")
-  (first, second, third) =
-    (pairing_of(notice, "A"), pairing_of(notice, "B"), pairing_of(notice, "C"))
-  expect notice.merge(first, each(first, third)) fails :not_adjacent
-  expect notice.merge(second, first) fails :not_adjacent
-  notice.merge(first, second)
-  expect sketch_of(notice) == "A,B|a,b / C|c" and notice.pairings[0].is_confirmed()
+  var draft = drawn("A|a / B|b / C|c")
+  (first, second, third) = (pairing_of(draft, "A"), pairing_of(draft, "B"), pairing_of(draft, "C"))
+  expect draft.merge(first, each(first, third)) fails :not_adjacent
+  expect draft.merge(second, first) fails :not_adjacent
+  draft.merge(first, second)
+  expect sketch_of(draft) == "A,B|a,b / C|c" and draft.pairings[0].is_confirmed()
 }
 
 test "dividing leaves both languages in each half, and clears nothing" {
-  var notice = drawn("A,B,C|a,b")
-  notice.reword("A", "Z")
-  (id, version) = (notice.pairings[0].id, notice.pairings[0].version)
+  var draft = drawn("A,B,C|a,b")
+  draft.reword("A", "Z")
+  (id, version) = (draft.pairings[0].id, draft.pairings[0].version)
   (en, fr) = each((0, 1), (1, 0), (3, 1), (1, 2))
-  expect notice.divide(id, version, en, fr) fails :half_is_one_sided
-  expect notice.divide(id, version - 1, 2, 1) fails :changed_since_read
+  expect draft.divide(id, version, en, fr) fails :half_is_one_sided
+  expect draft.divide(id, version - 1, 2, 1) fails :changed_since_read
 
-  _ = notice.divide(id, version, 2, 1)
-  expect sketch_of(notice) == "Z,B|a* / C|b*"
+  _ = draft.divide(id, version, 2, 1)
+  expect sketch_of(draft) == "Z,B|a* / C|b*"
 }
 
 // ## Confirmed words
@@ -267,9 +266,9 @@ fn Draft.confirmed(self) -> Text {
 }
 
 fn confirmed_after_moving(text: Str, before: Str?, beside: Str?) -> Text {
-  var notice = drawn("A|a / B,C|b / D|d")
-  notice.move_text(text, notice.place(before, beside))
-  notice.confirmed()
+  var draft = drawn("A|a / B,C|b / D|d")
+  draft.move_text(text, draft.place(before, beside))
+  draft.confirmed()
 }
 
 test confirmed_after_moving {
@@ -281,18 +280,18 @@ test confirmed_after_moving {
 }
 
 test "a pairing that loses its last paragraph goes, with its confirmed words" {
-  var notice = drawn("A|a / B|b")
-  notice.remove_text("a")
-  expect notice.confirmed() == "A|a / B|b"
-  notice.move_text("A", notice.place(beside: "b"))
-  expect notice.confirmed() == "B|b"
+  var draft = drawn("A|a / B|b")
+  draft.remove_text("a")
+  expect draft.confirmed() == "A|a / B|b"
+  draft.move_text("A", draft.place(beside: "b"))
+  expect draft.confirmed() == "B|b"
 }
 
 test "a join keeps the confirmed words of a pairing that it passes over" {
-  var notice = drawn("A|a / X|x / B|b")
-  notice.remove_text("X")
-  notice.join_texts("A", "B")
-  expect notice.confirmed() == "A X B|a x b"
+  var draft = drawn("A|a / X|x / B|b")
+  draft.remove_text("X")
+  draft.join_texts("A", "B")
+  expect draft.confirmed() == "A X B|a x b"
 }
 
 // Each confirmed English paragraph's words.
@@ -301,11 +300,11 @@ fn Draft.confirmed_english(self) -> Text {
 }
 
 fn divided_without(removed: Str, at: Size) -> Text {
-  var notice = drawn("A,B,C,D|a,b")
-  for text in removed.split(',') { notice.remove_text(text) }
-  _ = notice.add(:en, words_of("N"), notice.place(beside: "a"))
-  notice.divide_first(at)
-  notice.confirmed_english()
+  var draft = drawn("A,B,C,D|a,b")
+  for text in removed.split(',') { draft.remove_text(text) }
+  _ = draft.add(:en, words_of("N"), draft.place(beside: "a"))
+  draft.divide_first(at)
+  draft.confirmed_english()
 }
 
 test divided_without {
@@ -317,12 +316,12 @@ test divided_without {
 }
 
 test "a paragraph that was confirmed in two pairings stands for the one that has it" {
-  var notice = drawn("A,B,C|a / D|d")
-  notice.move_text("B", notice.place("D", "d"))
-  notice.confirm(notice.pairings[1].id, notice.pairings[1].version)
-  notice.merge(notice.pairings[0].id, notice.pairings[1].id)
-  notice.divide_first(2)
-  expect notice.confirmed_english() == "A,B,C / B,D"
+  var draft = drawn("A,B,C|a / D|d")
+  draft.move_text("B", draft.place("D", "d"))
+  draft.confirm(draft.pairings[1].id, draft.pairings[1].version)
+  draft.merge(draft.pairings[0].id, draft.pairings[1].id)
+  draft.divide_first(2)
+  expect draft.confirmed_english() == "A,B,C / B,D"
 }
 
 // ## Restoring
@@ -338,10 +337,10 @@ fn Draft.restored_english(edit self) -> Text {
 
 // The first paragraph is rewritten, and split after this many words.
 fn restored_after_splitting(sketch: Str, text: Str, at: Size) -> Text {
-  var notice = drawn("{sketch}|a")
-  notice.reword(sketch.cut(',').0, text)
-  notice.split_text(text, at)
-  notice.restored_english()
+  var draft = drawn("{sketch}|a")
+  draft.reword(sketch.cut(',').0, text)
+  draft.split_text(text, at)
+  draft.restored_english()
 }
 
 test restored_after_splitting {
@@ -367,63 +366,63 @@ test "a restore undoes a join of paragraphs that were swapped, or had another be
 }
 
 test "a restore discards the words that a join or a merge brought in" {
-  var notice = drawn("N| / A|a / M|")
-  notice.join_texts("N", "A")
-  notice.merge(notice.pairings[0].id, notice.pairings[1].id)
-  expect notice.restored_english() == "A"
+  var draft = drawn("N| / A|a / M|")
+  draft.join_texts("N", "A")
+  draft.merge(draft.pairings[0].id, draft.pairings[1].id)
+  expect draft.restored_english() == "A"
 }
 
 test "a paragraph that moves away and comes back is still itself" {
-  var notice = drawn("A,B|a / C|c")
-  notice.move_text("B", notice.place(beside: "c"))
-  notice.move_text("B", notice.place("A", "a"))
-  expect notice.restored_english() == "A,B"
+  var draft = drawn("A,B|a / C|c")
+  draft.move_text("B", draft.place(beside: "c"))
+  draft.move_text("B", draft.place("A", "a"))
+  expect draft.restored_english() == "A,B"
 }
 
 test "a side whose paragraph was removed and typed again is left alone" {
-  var notice = drawn("A,B|a")
-  notice.remove_text("B")
-  _ = notice.add(:en, words_of("B"), notice.place(beside: "a"))
-  before = copy notice
-  notice.restore_first(:en)
-  expect notice == before
+  var draft = drawn("A,B|a")
+  draft.remove_text("B")
+  _ = draft.add(:en, words_of("B"), draft.place(beside: "a"))
+  before = copy draft
+  draft.restore_first(:en)
+  expect draft == before
 }
 
 test "a restore raises only the versions of paragraphs that it changes, and clears no mark" {
-  var notice = drawn("A|a / B|b")
-  notice.reword("B", "Z")
-  notice.reword("a", "y")
-  notice.merge(pairing_of(notice, "A"), pairing_of(notice, "Z"))
-  expect sketch_of(notice) == "A*,Z|y,b*"
+  var draft = drawn("A|a / B|b")
+  draft.reword("B", "Z")
+  draft.reword("a", "y")
+  draft.merge(pairing_of(draft, "A"), pairing_of(draft, "Z"))
+  expect sketch_of(draft) == "A*,Z|y,b*"
 
-  notice.restore_first(:en)
-  expect sketch_of(notice) == "A*,B|y*,b*"
-  expect paragraphs_of(notice, :en).map(each => each.version) == [1, 3]
+  draft.restore_first(:en)
+  expect sketch_of(draft) == "A*,B|y*,b*"
+  expect paragraphs_of(draft, :en).map(each => each.version) == [1, 3]
 }
 
 test "a paragraph that comes back is out of date if its side needs a look" {
-  var notice = drawn("A,B|a")
-  notice.reword("a", "z")
-  for text in ["A", "B"] { notice.remove_text(text) }
-  notice.restore_first(:en)
-  expect sketch_of(notice) == "A*,B*|z*"
+  var draft = drawn("A,B|a")
+  draft.reword("a", "z")
+  for text in ["A", "B"] { draft.remove_text(text) }
+  draft.restore_first(:en)
+  expect sketch_of(draft) == "A*,B*|z*"
 }
 
 test "a restore leaves a paragraph that has moved to another pairing where it is" {
-  var notice = drawn("A,B|a / C|c")
-  notice.move_text("B", notice.place(beside: "c"))
-  notice.restore_first(:en)
-  expect sketch_of(notice) == "A,B|a* / C,B|c*"
+  var draft = drawn("A,B|a / C|c")
+  draft.move_text("B", draft.place(beside: "c"))
+  draft.restore_first(:en)
+  expect sketch_of(draft) == "A,B|a* / C,B|c*"
 }
 
 test "a side with no changes is left alone, and one with no confirmed words is refused" {
-  var notice = drawn("A|a / B|")
-  (before, (first, second)) = (copy notice, (copy notice.pairings[0], copy notice.pairings[1]))
-  notice.restore(:en, first.id, first.version)
-  expect notice.restore(:en, first.id, first.version - 1) fails :changed_since_read
-  expect notice.restore(each(Language.all), second.id, second.version) fails :nothing_confirmed
-  expect notice.restore(:en, PairingId(99), 1) fails :no_such_pairing
-  expect notice == before
+  var draft = drawn("A|a / B|")
+  (before, (first, second)) = (copy draft, (copy draft.pairings[0], copy draft.pairings[1]))
+  draft.restore(:en, first.id, first.version)
+  expect draft.restore(:en, first.id, first.version - 1) fails :changed_since_read
+  expect draft.restore(each(Language.all), second.id, second.version) fails :nothing_confirmed
+  expect draft.restore(:en, PairingId(99), 1) fails :no_such_pairing
+  expect draft == before
 }
 
 test "a restored paragraph may have 20,000 bytes, and no more" {
@@ -442,81 +441,81 @@ fn Draft.commented_words(self, id: CommentId) -> List<Text> {
 }
 
 test "a comment stays on its words through a split, a join, a move and a rewrite" {
-  var notice = drawn("Z|z / A B C D|a")
-  (comment, quote) = notice.comment_on("A B C D", 1, 3)
-  expect quote == "B C" and notice.pairings.all(row => row.is_confirmed())
+  var draft = drawn("Z|z / A B C D|a")
+  (comment, quote) = draft.comment_on("A B C D", 1, 3)
+  expect quote == "B C" and draft.pairings.all(row => row.is_confirmed())
 
-  notice.split_text("A B C D", 2)
-  expect notice.commented_words(comment) == ["B", "C"]
-  notice.join_texts("A B", "C D")
-  notice.join_texts("Z", "A B C D")
-  expect notice.commented_words(comment) == ["B C"]
+  draft.split_text("A B C D", 2)
+  expect draft.commented_words(comment) == ["B", "C"]
+  draft.join_texts("A B", "C D")
+  draft.join_texts("Z", "A B C D")
+  expect draft.commented_words(comment) == ["B C"]
 
-  notice.split_text("Z A B C D", 2)
-  notice.move_text("B C D", notice.place("Z A"))
-  notice.reword("B C D", "Y B C")
-  expect notice.commented_words(comment) == ["B C"]
+  draft.split_text("Z A B C D", 2)
+  draft.move_text("B C D", draft.place("Z A"))
+  draft.reword("B C D", "Y B C")
+  expect draft.commented_words(comment) == ["B C"]
 }
 
 test "a comment is on words that are there, as its author read them" {
-  var notice = drawn("A B|a")
-  id = id_of(notice, "A B")
+  var draft = drawn("A B|a")
+  id = id_of(draft, "A B")
   (start, end) = each((1, 1), (1, 0), (0, 3))
-  expect notice.comment(id, 1, start, end) fails :not_in_paragraph
-  expect notice.comment(id, 2, 0, 1) fails :changed_since_read
-  expect notice.comment(id, 1, 0, none).1 == "A B"
+  expect draft.comment(id, 1, start, end) fails :not_in_paragraph
+  expect draft.comment(id, 2, 0, 1) fails :changed_since_read
+  expect draft.comment(id, 1, 0, none).1 == "A B"
 }
 
 test "a rewrite is judged by the words that a comment was on just before, in that paragraph" {
-  var notice = drawn("A B C D|a")
-  (comment, _) = notice.comment_on("A B C D", 1, 3)
-  notice.split_text("A B C D", 2)
-  notice.reword("A B", "A B X")
-  notice.join_texts("A B X", "C D")
-  notice.reword("A B X C D", "Y B X C")
-  expect notice.commented_words(comment) == ["B X C"] and notice.flagged.is_empty()
+  var draft = drawn("A B C D|a")
+  (comment, _) = draft.comment_on("A B C D", 1, 3)
+  draft.split_text("A B C D", 2)
+  draft.reword("A B", "A B X")
+  draft.join_texts("A B X", "C D")
+  draft.reword("A B X C D", "Y B X C")
+  expect draft.commented_words(comment) == ["B X C"] and draft.flagged.is_empty()
 
-  notice.reword("Y B X C", "Y B C")
-  expect notice.commented_words(comment) == ["B C"] and notice.flagged.has(comment)
+  draft.reword("Y B X C", "Y B C")
+  expect draft.commented_words(comment) == ["B C"] and draft.flagged.has(comment)
 }
 
 test "a comment is flagged if its word is deleted, or changes only in case or punctuation" {
-  var notice = drawn("A B C|a")
-  (comment, _) = notice.comment_on("A B C", 1, 2)
-  notice.reword("A B C", each("A C", "A b C", "A B, C"))
-  expect notice.flagged.has(comment)
+  var draft = drawn("A B C|a")
+  (comment, _) = draft.comment_on("A B C", 1, 2)
+  draft.reword("A B C", each("A C", "A b C", "A B, C"))
+  expect draft.flagged.has(comment)
 }
 
 test "a comment stays flagged when it's back on its old words" {
-  var notice = drawn("A B C|a")
-  (comment, quote) = notice.comment_on("A B C", 1, 2)
-  notice.reword("A B C", "A X C")
-  notice.reword("A X C", "A B C")
-  expect notice.commented_words(comment) == [quote] and notice.flagged.has(comment)
+  var draft = drawn("A B C|a")
+  (comment, quote) = draft.comment_on("A B C", 1, 2)
+  draft.reword("A B C", "A X C")
+  draft.reword("A X C", "A B C")
+  expect draft.commented_words(comment) == [quote] and draft.flagged.has(comment)
 }
 
 test "a restore flags the comments on the words that it takes away, and keeps the rest in place" {
-  var notice = drawn("A B C D|a")
-  notice.reword("A B C D", "B X D")
-  _ = notice.add(:en, words_of("Y"), notice.place(beside: "a"))
-  (on_kept, _) = notice.comment_on("B X D", 0, 1)
-  (on_replaced, _) = notice.comment_on("B X D", 1, 2)
-  (on_gone, _) = notice.comment_on("Y", 0, none)
+  var draft = drawn("A B C D|a")
+  draft.reword("A B C D", "B X D")
+  _ = draft.add(:en, words_of("Y"), draft.place(beside: "a"))
+  (on_kept, _) = draft.comment_on("B X D", 0, 1)
+  (on_replaced, _) = draft.comment_on("B X D", 1, 2)
+  (on_gone, _) = draft.comment_on("Y", 0, none)
 
-  notice.restore_first(:en)
-  expect [on_kept, on_replaced, on_gone].map(id => notice.commented_words(id).join(","))
+  draft.restore_first(:en)
+  expect [on_kept, on_replaced, on_gone].map(id => draft.commented_words(id).join(","))
     == ["B", "C", ""]
-  expect notice.flagged == Set.of([on_replaced, on_gone])
+  expect draft.flagged == Set.of([on_replaced, on_gone])
 }
 
 test "a restore that reorders a comment's words treats it as retyping them would" {
-  var notice = drawn("A B C D|a")
-  notice.reword("A B C D", "D X C")
-  (comment, _) = notice.comment_on("D X C", 0, none)
-  var retyped = copy notice
+  var draft = drawn("A B C D|a")
+  draft.reword("A B C D", "D X C")
+  (comment, _) = draft.comment_on("D X C", 0, none)
+  var retyped = copy draft
   retyped.reword("D X C", "A B C D")
-  notice.restore_first(:en)
-  expect notice == retyped and notice.flagged.has(comment)
+  draft.restore_first(:en)
+  expect draft == retyped and draft.flagged.has(comment)
 }
 
 // ## Blank paragraphs
@@ -527,48 +526,48 @@ test "a restore gives words that can't be seen to a paragraph that has something
   expect restored_after_splitting("A \u{a0},B", "A \u{a0} X", 1) == "A \u{a0},B"
   expect restored_after_splitting("\u{200b} A,B", "X \u{200b} A", 2) == "\u{200b} A,B"
 
-  var notice = drawn("A,\u{a0} B|a")
-  notice.reword("\u{a0} B", "X \u{a0} B")
-  notice.split_text("X \u{a0} B", 2)
-  expect notice.restored_english() == "A \u{a0},B"
+  var draft = drawn("A,\u{a0} B|a")
+  draft.reword("\u{a0} B", "X \u{a0} B")
+  draft.split_text("X \u{a0} B", 2)
+  expect draft.restored_english() == "A \u{a0},B"
 }
 
 test "a restore leaves an older draft's blank paragraph as it is" {
-  var notice = drawn("A|a")
-  _ = notice.add(:en, Words(["\u{a0}"]), notice.place(beside: "a"))
-  notice.confirm(notice.pairings[0].id, notice.pairings[0].version)
-  notice.reword("A", "Z")
-  notice.restore_first(:en)
-  expect sketch_of(notice) == "A,\u{a0}|a*"
+  var draft = drawn("A|a")
+  _ = draft.add(:en, Words(["\u{a0}"]), draft.place(beside: "a"))
+  draft.confirm(draft.pairings[0].id, draft.pairings[0].version)
+  draft.reword("A", "Z")
+  draft.restore_first(:en)
+  expect sketch_of(draft) == "A,\u{a0}|a*"
 
   // Once it has been removed, it doesn't come back as a paragraph.
-  notice.remove_text("\u{a0}")
-  expect notice.restored_english() == "A \u{a0}"
+  draft.remove_text("\u{a0}")
+  expect draft.restored_english() == "A \u{a0}"
 }
 
 test "a side isn't restored if a division has left it no confirmed word that can be read" {
-  var notice = drawn("A \u{a0}|a,b")
-  notice.reword("A \u{a0}", "A \u{a0} X")
-  notice.split_text("A \u{a0} X", 1)
-  id = notice.divide(notice.pairings[0].id, notice.pairings[0].version, 1, 1)
-  if each(false, true) { notice.remove_text("\u{a0} X") }
-  expect notice.confirmed() == "A|a / \u{a0}|b"
-  expect notice.restore(:en, id, notice.pairings[1].version) fails :nothing_confirmed
+  var draft = drawn("A \u{a0}|a,b")
+  draft.reword("A \u{a0}", "A \u{a0} X")
+  draft.split_text("A \u{a0} X", 1)
+  id = draft.divide(draft.pairings[0].id, draft.pairings[0].version, 1, 1)
+  if each(false, true) { draft.remove_text("\u{a0} X") }
+  expect draft.confirmed() == "A|a / \u{a0}|b"
+  expect draft.restore(:en, id, draft.pairings[1].version) fails :nothing_confirmed
 }
 
 test "no edit leaves a paragraph that couldn't have been added" (seed: u64) {
   var author = Author(seed)
-  var notice = drawn("\u{a0} A \u{200b} B|a \u{202f} \u{ad} / C \u{feff}|\u{3000} c \u{a0} d")
+  var draft = drawn("\u{a0} A \u{200b} B|a \u{202f} \u{ad} / C \u{feff}|\u{3000} c \u{a0} d")
   for _ in 0..40 {
-    step = author.next_edit(notice)
+    step = author.next_edit(draft)
     if step is :rewrite(_, _, written) and not could_be_added(written) { continue }  // a 400
-    _ = step.apply(edit notice) catch :not_between_words {
+    _ = step.apply(edit draft) catch :not_between_words {
       :split(_, target, at) = step else panic("only a split is refused for that")
       expect not (could_be_added(target.words[..at]) and could_be_added(target.words[at..]))
       continue
     }
 
-    expect (paragraphs_of(notice, :en) + paragraphs_of(notice, :fr)).all(
+    expect (paragraphs_of(draft, :en) + paragraphs_of(draft, :fr)).all(
       each => could_be_added(each.words)
     )
   }

@@ -30,8 +30,8 @@ fn passage_of(shown: Pairing) -> Passage {
   Passage { en: words_on(shown.en), fr: words_on(shown.fr) }
 }
 
-fn plain(notice: Draft, language: Language) -> List<Plain> {
-  paragraphs_of(notice, language).map(each => Plain { id: each.id, words: each.words })
+fn plain(draft: Draft, language: Language) -> List<Plain> {
+  paragraphs_of(draft, language).map(each => Plain { id: each.id, words: each.words })
 }
 
 fn words_under(comment: CommentId, shown: Paragraph) -> Text {
@@ -43,17 +43,17 @@ fn Model.position(self, language: Language, id: ParagraphId) -> Size {
   @sides[language].find_where(each => each.id == id) else panic("no such paragraph")
 }
 
-fn Model.position_of_place(self, notice: Draft, language: Language, place: Place) -> Size {
+fn Model.position_of_place(self, draft: Draft, language: Language, place: Place) -> Size {
   if place.before is some(id) { return @position(language, id) }
   host =
-    notice.pairings.find_where(each => each.id == place.pairing) else return @sides[language].size
-  notice.pairings[..host + 1].sum(each => each.side(language).paragraphs.size)
+    draft.pairings.find_where(each => each.id == place.pairing) else return @sides[language].size
+  draft.pairings[..host + 1].sum(each => each.side(language).paragraphs.size)
 }
 
 // Makes the edit in both the draft and the model.
-fn Model.apply(edit self, edit notice: Draft, step: Edit) {
-  before = copy notice
-  new_id = step.apply(edit notice) else 0
+fn Model.apply(edit self, edit draft: Draft, step: Edit) {
+  before = copy draft
+  new_id = step.apply(edit draft) else 0
   match step {
     :add(language, words, place) => {
       at = @position_of_place(before, language, place)
@@ -62,7 +62,7 @@ fn Model.apply(edit self, edit notice: Draft, step: Edit) {
     :rewrite(language, target, words) => {
       at = @position(language, target.id)
       @sides[language][at].words = words
-      rewritten = paragraphs_of(notice, language)[at]
+      rewritten = paragraphs_of(draft, language)[at]
       for id, _ in target.comments {
         if words_under(id, rewritten) != words_under(id, target) { @flagged.add(id) }
       }
@@ -86,26 +86,26 @@ fn Model.apply(edit self, edit notice: Draft, step: Edit) {
       (at, to) = (@position(language, target.id), @position_of_place(before, language, place))
       moved = @sides[language].remove(at)
       @sides[language].insert(if to > at { to - 1 } else { to }, moved)
-      @accept_new_order(notice, language.other())
+      @accept_new_order(draft, language.other())
     }
     :comment(target, start, end) => for word in target.words[start..(end else target.words.size)] {
       @commented.push((CommentId(new_id), word))
     }
     :move_pairing(id, next) => {
-      ids = notice.pairings.map(each => each.id)
+      ids = draft.pairings.map(each => each.id)
       expect next == id or ids.get(1 + (ids.find(id) else panic("it has gone"))) == next
-      for language in Language.all { @accept_new_order(notice, language) }
+      for language in Language.all { @accept_new_order(draft, language) }
     }
     :confirm(id, _) => {
-      expect notice.pairings.any(each => each.id == id and each.is_confirmed())
+      expect draft.pairings.any(each => each.id == id and each.is_confirmed())
       for each in before.pairings {
         if each.id == id { @approved.push_unique(passage_of(each)) }
       }
     }
-    :restore(language, id, _) => @restore(before, notice, language, id)
+    :restore(language, id, _) => @restore(before, draft, language, id)
     :merge(_, _) => {}
     :divide(id, _, _, _) => if before.pairings.any(each => each.id == id and each.is_confirmed()) {
-      for half in notice.pairings {
+      for half in draft.pairings {
         if half.id == id or Int(half.id) == new_id { @approved.push_unique(passage_of(half)) }
       }
     }
@@ -114,9 +114,9 @@ fn Model.apply(edit self, edit notice: Draft, step: Edit) {
 
 // The side's paragraphs give way to ones that spell its confirmed words. confirmed.tests checks
 // which paragraph has which.
-fn Model.restore(edit self, before: Draft, notice: Draft, language: Language, id: PairingId) {
+fn Model.restore(edit self, before: Draft, draft: Draft, language: Language, id: PairingId) {
   at = before.pairings.find_where(each => each.id == id) else panic("no such pairing")
-  (was, now) = (before.pairings[at].side(language), notice.pairings[at].side(language))
+  (was, now) = (before.pairings[at].side(language), draft.pairings[at].side(language))
   expect words_on(now) == was.past()
 
   end = @position_of_place(before, language, Place { pairing: id })
@@ -155,19 +155,19 @@ fn Model.restore(edit self, before: Draft, notice: Draft, language: Language, id
 }
 
 // A move may reorder a language, but can't otherwise change it.
-fn Model.accept_new_order(edit self, notice: Draft, language: Language) {
-  now = plain(notice, language)
+fn Model.accept_new_order(edit self, draft: Draft, language: Language) {
+  now = plain(draft, language)
   expect now.sorted_by(each => Int(each.id)) == @sides[language].sorted_by(each => Int(each.id))
   @sides[language] = now
 }
 
-fn Model.check(self, notice: Draft) {
-  all = paragraphs_of(notice, :en) + paragraphs_of(notice, :fr)
-  for language in Language.all { expect plain(notice, language) == @sides[language] }
+fn Model.check(self, draft: Draft) {
+  all = paragraphs_of(draft, :en) + paragraphs_of(draft, :fr)
+  for language in Language.all { expect plain(draft, language) == @sides[language] }
   expect Set.of(all.map(each => each.id)).size == all.size
-  expect Set.of(notice.pairings.map(each => each.id)).size == notice.pairings.size
+  expect Set.of(draft.pairings.map(each => each.id)).size == draft.pairings.size
 
-  for each in notice.pairings {
+  for each in draft.pairings {
     passage = passage_of(each)
     expect passage.en.size + passage.fr.size > 0
     if each.is_confirmed() { expect @has_approved(passage.en, passage.fr) }
@@ -183,16 +183,16 @@ fn Model.check(self, notice: Draft) {
   }
 
   // Whatever the edits were, a comment that has lost one of its words says so.
-  expect notice.flagged == @flagged
+  expect draft.flagged == @flagged
   for (id, word) in @commented {
-    expect notice.flagged.has(id) or all.any(each => each.words.has(word))
+    expect draft.flagged.has(id) or all.any(each => each.words.has(word))
   }
 }
 
 test "any edits keep the words, the comments and the reviser's say" (seed: u64) {
-  var author = Author(seed), notice = Draft.empty(), model = Model {}
+  var author = Author(seed), draft = Draft.empty(), model = Model {}
   for _ in 0..80 {
-    model.apply(edit notice, author.next_edit(notice))
-    model.check(notice)
+    model.apply(edit draft, author.next_edit(draft))
+    model.check(draft)
   }
 }

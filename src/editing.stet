@@ -45,9 +45,9 @@ data NewParagraph is Json { text: Text, before: ParagraphId? = none, pairing: Pa
 
 fn add(editor: Editor, edit tx: Tx, notice_id: Int, new: NewParagraph) -> Created<Placed> {
   written = read_words(new.text)
-  Created(store.change(edit tx, notice_id, notice => {
-    id = notice.add(editor.language, written, Place { before: new.before, pairing: new.pairing })
-    placed(notice, id)
+  Created(store.change(edit tx, notice_id, draft => {
+    id = draft.add(editor.language, written, Place { before: new.before, pairing: new.pairing })
+    placed(draft, id)
   }))
 }
 
@@ -55,58 +55,58 @@ data Rewrite is Json { version: Int, text: Text }
 
 fn rewrite(editor: Editor, edit tx: Tx, notice_id: Int, id: ParagraphId, sent: Rewrite) -> Placed {
   written = read_words(sent.text)
-  store.change(edit tx, notice_id, notice => {
-    notice.rewrite(editor.language, id, sent.version, written)
-    placed(notice, id)
+  store.change(edit tx, notice_id, draft => {
+    draft.rewrite(editor.language, id, sent.version, written)
+    placed(draft, id)
   })
 }
 
 data Removal is http.Query { version: Int }
 
 fn remove(editor: Editor, edit tx: Tx, notice_id: Int, id: ParagraphId, sent: Removal) {
-  store.change(edit tx, notice_id, notice => notice.remove(editor.language, id, sent.version))
+  store.change(edit tx, notice_id, draft => draft.remove(editor.language, id, sent.version))
 }
 
 data Split is Json { version: Int, at: Size }
 data Halves is Json { first: Placed, second: Placed }
 
 fn split(editor: Editor, edit tx: Tx, notice_id: Int, id: ParagraphId, sent: Split) -> Halves {
-  store.change(edit tx, notice_id, notice => {
-    rest = notice.split(editor.language, id, sent.version, sent.at)
-    Halves { first: placed(notice, id), second: placed(notice, rest) }
+  store.change(edit tx, notice_id, draft => {
+    rest = draft.split(editor.language, id, sent.version, sent.at)
+    Halves { first: placed(draft, id), second: placed(draft, rest) }
   })
 }
 
 data Join is Json { version: Int, next: ParagraphId, next_version: Int }
 
 fn join(editor: Editor, edit tx: Tx, notice_id: Int, id: ParagraphId, sent: Join) -> Placed {
-  store.change(edit tx, notice_id, notice => {
-    notice.join(editor.language, id, sent.version, sent.next, sent.next_version)
-    placed(notice, id)
+  store.change(edit tx, notice_id, draft => {
+    draft.join(editor.language, id, sent.version, sent.next, sent.next_version)
+    placed(draft, id)
   })
 }
 
 data Move is Json { version: Int, before: ParagraphId? = none, pairing: PairingId? = none }
 
 fn move(editor: Editor, edit tx: Tx, notice_id: Int, id: ParagraphId, sent: Move) -> Placed {
-  store.change(edit tx, notice_id, notice => {
-    notice.move(editor.language, id, sent.version, Place {
+  store.change(edit tx, notice_id, draft => {
+    draft.move(editor.language, id, sent.version, Place {
       before: sent.before,
       pairing: sent.pairing,
     })
 
-    placed(notice, id)
+    placed(draft, id)
   })
 }
 
 data PairingMove is Json { before: PairingId? = none }
 
 fn move_pairing(_: Editor, edit tx: Tx, notice_id: Int, id: PairingId, sent: PairingMove) {
-  store.change(edit tx, notice_id, notice => notice.move_pairing(id, sent.before))
+  store.change(edit tx, notice_id, draft => draft.move_pairing(id, sent.before))
 }
 
 data Restoration is Json { version: Int }
 
 fn restore(editor: Editor, edit tx: Tx, notice_id: Int, id: PairingId, sent: Restoration) {
-  store.change(edit tx, notice_id, notice => notice.restore(editor.language, id, sent.version))
+  store.change(edit tx, notice_id, draft => draft.restore(editor.language, id, sent.version))
 }

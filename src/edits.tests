@@ -43,8 +43,8 @@ pub fn Edit.apply(self, edit to: Draft) -> Int? {
   none
 }
 
-pub fn paragraphs_of(notice: Draft, language: Language) -> List<Paragraph> {
-  notice.pairings.flat_map(each => copy each.side(language).paragraphs)
+pub fn paragraphs_of(draft: Draft, language: Language) -> List<Paragraph> {
+  draft.pairings.flat_map(each => copy each.side(language).paragraphs)
 }
 
 // A side's present words. The models read them here, and not through the code that they check.
@@ -54,15 +54,15 @@ pub type Author { rng: random.Rng, last_word: Int = 0 }
 
 pub fn Author.new(seed: u64) -> Author { Author { rng: random.new(seed) } }
 
-pub fn Author.next_edit(edit self, notice: Draft) -> Edit {
+pub fn Author.next_edit(edit self, draft: Draft) -> Edit {
   loop {
     language = Language.all[@rng.below(2)]
     chosen = match @rng.below(15) {
       0..=2 =>
-        some(Edit.add(language, Words(@new_words(1 + @rng.below(4))), @any_place(notice, language)))
-      3..=6 => @pairing_edit(notice)
-      7 => @restoration(notice, language)
-      else => @paragraph_edit(notice, language)
+        some(Edit.add(language, Words(@new_words(1 + @rng.below(4))), @any_place(draft, language)))
+      3..=6 => @pairing_edit(draft)
+      7 => @restoration(draft, language)
+      else => @paragraph_edit(draft, language)
     }
 
     if chosen is some(valid) { return valid }
@@ -79,19 +79,19 @@ fn Author.new_words(edit self, count: Int) -> List<Text> {
 }
 
 // Goes before some paragraph or last, and half of the time names a pairing.
-fn Author.any_place(edit self, notice: Draft, language: Language) -> Place {
-  side = paragraphs_of(notice, language)
+fn Author.any_place(edit self, draft: Draft, language: Language) -> Place {
+  side = paragraphs_of(draft, language)
   before = side.get(@rng.below(side.size + 1))?.id
-  if @rng.below(2) == 0 or notice.pairings.is_empty() { return Place { before } }
+  if @rng.below(2) == 0 or draft.pairings.is_empty() { return Place { before } }
   if before is some(id) and @rng.below(2) == 0 {
-    return Place { before, pairing: notice.pairings[notice.find(id).pairing].id }
+    return Place { before, pairing: draft.pairings[draft.find(id).pairing].id }
   }
 
-  Place { pairing: notice.pairings[@rng.below(notice.pairings.size)].id }
+  Place { pairing: draft.pairings[@rng.below(draft.pairings.size)].id }
 }
 
-fn Author.paragraph_edit(edit self, notice: Draft, language: Language) -> Edit? {
-  all = paragraphs_of(notice, language)
+fn Author.paragraph_edit(edit self, draft: Draft, language: Language) -> Edit? {
+  all = paragraphs_of(draft, language)
   if all.is_empty() { return none }
   at = @rng.below(all.size)
   target = all[at]
@@ -107,12 +107,12 @@ fn Author.paragraph_edit(edit self, notice: Draft, language: Language) -> Edit? 
     2 => if start > 0 { :split(language, target, start) } else { none }
     3 => :join(language, target, try all.get(at + 1))
     4 => :comment(target, start, if end > start { end } else { none })
-    else => :move(language, target, @any_place(notice, language))
+    else => :move(language, target, @any_place(draft, language))
   }
 }
 
-fn Author.pairing_edit(edit self, notice: Draft) -> Edit? {
-  all = notice.pairings
+fn Author.pairing_edit(edit self, draft: Draft) -> Edit? {
+  all = draft.pairings
   if all.is_empty() { return none }
   at = @rng.below(all.size)
   target = all[at]
@@ -128,10 +128,10 @@ fn Author.pairing_edit(edit self, notice: Draft) -> Edit? {
 
 // The words of a paragraph that has moved away would come back as a second copy, so only
 // confirmed.tests restores those.
-fn Author.restoration(edit self, notice: Draft, language: Language) -> Edit? {
-  target = try @rng.choice(notice.pairings.filter(each => {
+fn Author.restoration(edit self, draft: Draft, language: Language) -> Edit? {
+  target = try @rng.choice(draft.pairings.filter(each => {
     confirmed = each.side(language).past()
-    elsewhere = notice.pairings
+    elsewhere = draft.pairings
       .filter(other => other.id != each.id)
       .flat_map(other => other.side(language).present())
     not words.is_blank(confirmed)

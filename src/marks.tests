@@ -75,11 +75,11 @@ fn check_side(before: Draft, step: Edit, now: Pairing, language: Language) {
 test "text is out of date just when the words that it faces have changed since it was confirmed" (
   seed: u64,
 ) {
-  var author = Author(seed), notice = Draft.empty()
+  var author = Author(seed), draft = Draft.empty()
   for _ in 0..80 {
-    (before, step) = (copy notice, author.next_edit(notice))
-    _ = step.apply(edit notice)
-    for each in notice.pairings {
+    (before, step) = (copy draft, author.next_edit(draft))
+    _ = step.apply(edit draft)
+    for each in draft.pairings {
       for language in Language.all { check_side(before, step, each, language) }
     }
   }

@@ -13,19 +13,19 @@ fn any_words(edit rng: random.Rng) -> Words {
 }
 
 // Rewrites, adds, removes, reorders or comments on a paragraph of the only pairing.
-fn change_any(edit notice: Draft, language: Language, edit rng: random.Rng) {
-  all = paragraphs_of(notice, language)
-  place = Place { before: all.get(rng.below(all.size + 1))?.id, pairing: notice.pairings[0].id }
+fn change_any(edit draft: Draft, language: Language, edit rng: random.Rng) {
+  all = paragraphs_of(draft, language)
+  place = Place { before: all.get(rng.below(all.size + 1))?.id, pairing: draft.pairings[0].id }
   target = all.get(rng.below(all.size + 1)) else {
-    _ = notice.add(language, any_words(edit rng), place)
+    _ = draft.add(language, any_words(edit rng), place)
     return
   }
 
   match rng.below(4) {
-    0 => notice.rewrite(language, target.id, target.version, any_words(edit rng))
-    1 => notice.remove(language, target.id, target.version)
-    2 => notice.move(language, target.id, target.version, place)
-    else => _ = notice.comment(target.id, target.version, rng.below(target.words.size), none)
+    0 => draft.rewrite(language, target.id, target.version, any_words(edit rng))
+    1 => draft.remove(language, target.id, target.version)
+    2 => draft.move(language, target.id, target.version, place)
+    else => _ = draft.comment(target.id, target.version, rng.below(target.words.size), none)
   }
 }
 
@@ -51,23 +51,23 @@ fn check_restored(confirmed: [Paragraph], before: Draft, after: Draft, language:
 test "after any rewriting, adding, removing and reordering, a restore gives just what was confirmed" (
   seed: u64,
 ) {
-  var rng = random.new(seed), notice = drawn("A|a")
-  (id, language) = (notice.pairings[0].id, Language.all[rng.below(2)])
+  var rng = random.new(seed), draft = drawn("A|a")
+  (id, language) = (draft.pairings[0].id, Language.all[rng.below(2)])
   for _ in 0..10 {
     for _ in 0..rng.below(3) {
-      _ = notice.add(language, any_words(edit rng), Place { pairing: id })
+      _ = draft.add(language, any_words(edit rng), Place { pairing: id })
     }
 
-    notice.confirm(id, notice.pairings[0].version)
-    confirmed = paragraphs_of(notice, language)
-    for _ in 0..rng.below(8) { change_any(edit notice, language, edit rng) }
+    draft.confirm(id, draft.pairings[0].version)
+    confirmed = paragraphs_of(draft, language)
+    for _ in 0..rng.below(8) { change_any(edit draft, language, edit rng) }
 
-    before = copy notice
-    notice.restore(language, id, notice.pairings[0].version)
-    check_restored(confirmed, before, notice, language)
+    before = copy draft
+    draft.restore(language, id, draft.pairings[0].version)
+    check_restored(confirmed, before, draft, language)
 
-    restored = copy notice
-    notice.restore(language, id, notice.pairings[0].version)
-    expect notice == restored
+    restored = copy draft
+    draft.restore(language, id, draft.pairings[0].version)
+    expect draft == restored
   }
 }

@@ -21,17 +21,17 @@ pub fn add_routes(edit router: http.Router<Text>) {
 data Confirmation is Json { version: Int }
 
 fn confirm(_: Reviser, edit tx: Tx, notice_id: Int, id: PairingId, sent: Confirmation) {
-  (before, after) = store.change(edit tx, notice_id, notice => {
-    bytes_before = confirmed_bytes(notice)
-    notice.confirm(id, sent.version)
-    (bytes_before, confirmed_bytes(notice))
+  (before, after) = store.change(edit tx, notice_id, draft => {
+    bytes_before = confirmed_bytes(draft)
+    draft.confirm(id, sent.version)
+    (bytes_before, confirmed_bytes(draft))
   })
 
   limits.check_confirmation(before, after)  // A refusal rolls the change back.
 }
 
-fn confirmed_bytes(notice: Draft) -> Int {
-  notice.pairings.sum(
+fn confirmed_bytes(draft: Draft) -> Int {
+  draft.pairings.sum(
     each => confirmed.spell(each.en.confirmed).size + confirmed.spell(each.fr.confirmed).size
   )
 }
@@ -39,14 +39,14 @@ fn confirmed_bytes(notice: Draft) -> Int {
 data Merge is Json { next: PairingId }
 
 fn merge(_: Reviser, edit tx: Tx, notice_id: Int, id: PairingId, sent: Merge) {
-  store.change(edit tx, notice_id, notice => notice.merge(id, sent.next))
+  store.change(edit tx, notice_id, draft => draft.merge(id, sent.next))
 }
 
 data Division is Json { version: Int, en: Size, fr: Size }
 data Halves is Json { first: PairingId, second: PairingId }
 
 fn divide(_: Reviser, edit tx: Tx, notice_id: Int, id: PairingId, sent: Division) -> Halves {
-  store.change(edit tx, notice_id, notice => {
-    Halves { first: id, second: notice.divide(id, sent.version, sent.en, sent.fr) }
+  store.change(edit tx, notice_id, draft => {
+    Halves { first: id, second: draft.divide(id, sent.version, sent.en, sent.fr) }
   })
 }

@@ -23,10 +23,10 @@ fn escaped(written: [Text]) -> List<Text> {
 test "after any edits, a side shows its paragraphs and its confirmed words, each where it belongs" (
   seed: u64,
 ) {
-  var author = Author(seed), notice = Draft.empty()
-  for _ in 0..80 { _ = author.next_edit(notice).apply(edit notice) }
+  var author = Author(seed), draft = Draft.empty()
+  for _ in 0..80 { _ = author.next_edit(draft).apply(edit draft) }
 
-  for side in notice.pairings.flat_map(each => [copy each.en, copy each.fr]) {
+  for side in draft.pairings.flat_map(each => [copy each.en, copy each.fr]) {
     var unshown = Map<CommentId, Comment>()
     open = Set.of(side.paragraphs.flat_map(each => each.comments.keys()))
     whole = cell(view.side_view(side), :en, open, edit unshown)
