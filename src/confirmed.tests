@@ -5,9 +5,9 @@ import ./language { Language }
 import ./pairing { PairingId, Side }
 
 // The confirmed words that go with each of the present ones.
-fn shares_of(past: [Text], present: [Text]) -> List<List<Text>> {
-  runs = changes.between(past, present)
-  if runs.is_empty() { return past.map(word => [word]) }
+fn shares_of(confirmed: [Text], present: [Text]) -> List<List<Text>> {
+  runs = changes.between(confirmed, present)
+  if runs.is_empty() { return confirmed.map(word => [word]) }
 
   var shares = List.filled(present.size, List<Text>()), seen = 0
   for at, run in runs {
@@ -170,7 +170,7 @@ fn restored_paragraphs(side: Side, last_id: Int) -> List<(Int, Int, List<Text>)>
 fn check_restoring(before: Draft, at: Size, language: Language) {
   var after = copy before
   (was, side) = (before.pairings[at], before.pairings[at].side(language))
-  if side.past().is_empty() {
+  if side.copy_confirmed_words().is_empty() {
     expect after.restore(language, was.id, was.version) fails :nothing_confirmed
     return
   }
@@ -180,7 +180,7 @@ fn check_restoring(before: Draft, at: Size, language: Language) {
   expect now.side(language).paragraphs
       .map(each => (Int(each.id), each.version, copy each.words[..]))
     == restored_paragraphs(side, before.last_id)
-  expect words_on(now.side(language)) == side.past()
+  expect words_on(now.side(language)) == side.copy_confirmed_words()
   expect words_on(now.side(language.other())) == words_on(was.side(language.other()))
   expect now.is_confirmed() == was.is_confirmed()
   expect (after == before) == has_its_paragraphs(side)
@@ -217,7 +217,7 @@ test "unless paragraphs are moved, the words that one has lost stay in its pairi
     note_own_words(edit own, step, draft)
     for side in draft.pairings.flat_map(each => [copy each.en, copy each.fr]) {
       for each in side.paragraphs {
-        expect (own.get(each.id) else []).all(word => side.past().has(word))
+        expect (own.get(each.id) else []).all(word => side.copy_confirmed_words().has(word))
       }
     }
   }

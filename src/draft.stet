@@ -111,13 +111,13 @@ pub spec fn confirms_nothing(before: [Pairing], after: [Pairing]) -> Bool {
   every pairing in after { not pairing.is_confirmed() or before.has(pairing) }
 }
 
-pub spec fn confirmed_in(pairings: [Pairing], language: Language) -> [Text] {
+pub spec fn confirmed_words_in(pairings: [Pairing], language: Language) -> [Text] {
   pairings.flat_map(pairing => pairing.side(language).confirmed_words())
 }
 
 pub spec fn keeps_confirmed_words(before: [Pairing], after: [Pairing]) -> Bool {
-  confirmed_in(after, :en) == confirmed_in(before, :en)
-    and confirmed_in(after, :fr) == confirmed_in(before, :fr)
+  confirmed_words_in(after, :en) == confirmed_words_in(before, :en)
+    and confirmed_words_in(after, :fr) == confirmed_words_in(before, :fr)
 }
 
 pub spec fn times_confirmed(pairings: [Pairing], language: Language, word: Text) -> Int {
@@ -474,7 +474,7 @@ pub fn Draft.restore(edit self, language: Language, id: PairingId, version: Int)
     succeeds
       or fails Refusal.too_large
       or (fails Refusal.nothing_confirmed
-        and words.is_blank((old @pairings)[at].side(language).past()))
+        and words.is_blank((old @pairings)[at].side(language).copy_confirmed_words()))
   } else {
     fails
   }
@@ -516,7 +516,7 @@ pub fn Draft.restore(edit self, language: Language, id: PairingId, version: Int)
   if version != @pairings[at].version { fail Refusal.changed_since_read }
   before = copy @pairings[at].side(language)
   if not before.is_empty() and confirmed.is_in_place(before.confirmed, before.paragraphs) { return }
-  if words.is_blank(before.past()) { fail Refusal.nothing_confirmed }
+  if words.is_blank(before.copy_confirmed_words()) { fail Refusal.nothing_confirmed }
 
   @pairings[at].restore(language, edit @last_id)
   after = @pairings[at].side(language)
@@ -562,7 +562,7 @@ pub spec fn paragraphs_in(pairings: [Pairing], language: Language) -> [Paragraph
   pairings.flat_map(pairing => pairing.side(language).paragraphs)
 }
 
-pub spec fn words_in(pairings: [Pairing], language: Language) -> [Text] {
+pub spec fn present_words_in(pairings: [Pairing], language: Language) -> [Text] {
   pairings.flat_map(pairing => pairing.side(language).words())
 }
 
@@ -573,7 +573,7 @@ pub spec fn needs_look_in(pairings: [Pairing], language: Language) -> Bool {
 // Whether this language has the same words, the other has the same paragraphs with the same marks,
 // and each needs a look only if it did before.
 pub spec fn keeps_words_and_marks(before: [Pairing], after: [Pairing], language: Language) -> Bool {
-  words_in(after, language) == words_in(before, language)
+  present_words_in(after, language) == present_words_in(before, language)
     and identical(paragraphs_in(after, language.other()), paragraphs_in(before, language.other()))
     and needs_look_in(after, :en) == needs_look_in(before, :en)
     and needs_look_in(after, :fr) == needs_look_in(before, :fr)

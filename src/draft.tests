@@ -262,7 +262,11 @@ test "dividing leaves both languages in each half, and clears nothing" {
 // ## Confirmed words
 
 fn Draft.confirmed(self) -> Text {
-  @pairings.map(row => "{row.en.past().join(" ")}|{row.fr.past().join(" ")}").join(" / ")
+  @pairings
+    .map(
+      row => "{row.en.copy_confirmed_words().join(" ")}|{row.fr.copy_confirmed_words().join(" ")}"
+    )
+    .join(" / ")
 }
 
 fn confirmed_after_moving(text: Str, before: Str?, beside: Str?) -> Text {

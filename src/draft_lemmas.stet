@@ -9,7 +9,7 @@ proof fn merging_keeps_side(before: [Pairing], after: [Pairing], at: Int, langua
     before[at].side(language).paragraphs + before[at + 1].side(language).paragraphs,
   )
   claim identical(paragraphs_in(after, language), paragraphs_in(before, language))
-  claim words_in(after, language) == words_in(before, language)
+  claim present_words_in(after, language) == present_words_in(before, language)
   claim identical(contents_in(after, language), contents_in(before, language))
 
   prove identical(before, before[..at] + [before[at]] + [before[at + 1]] + before[at + 2..])

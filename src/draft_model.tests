@@ -117,7 +117,7 @@ fn Model.apply(edit self, edit draft: Draft, step: Edit) {
 fn Model.restore(edit self, before: Draft, draft: Draft, language: Language, id: PairingId) {
   at = before.pairings.find_where(each => each.id == id) else panic("no such pairing")
   (was, now) = (before.pairings[at].side(language), draft.pairings[at].side(language))
-  expect words_on(now) == was.past()
+  expect words_on(now) == was.copy_confirmed_words()
 
   end = @position_of_place(before, language, Place { pairing: id })
   restored = now.paragraphs.map(each => Plain { id: each.id, words: each.words })
@@ -147,7 +147,7 @@ fn Model.restore(edit self, before: Draft, draft: Draft, language: Language, id:
 
   // A comment doesn't return to a word that it had lost, or follow one to another paragraph.
   for (comment, word) in copy @commented {
-    if was.past().has(word) and not stayed.has(word) {
+    if was.copy_confirmed_words().has(word) and not stayed.has(word) {
       expect @flagged.has(comment)
       @commented.retain(each => each != (comment, word))
     }

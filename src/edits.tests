@@ -130,10 +130,10 @@ fn Author.pairing_edit(edit self, draft: Draft) -> Edit? {
 // confirmed.tests restores those.
 fn Author.restoration(edit self, draft: Draft, language: Language) -> Edit? {
   target = try @rng.choice(draft.pairings.filter(each => {
-    confirmed = each.side(language).past()
+    confirmed = each.side(language).copy_confirmed_words()
     elsewhere = draft.pairings
       .filter(other => other.id != each.id)
-      .flat_map(other => other.side(language).present())
+      .flat_map(other => other.side(language).copy_words())
     not words.is_blank(confirmed)
       and Set.of(confirmed + elsewhere).size == confirmed.size + elsewhere.size
   }))

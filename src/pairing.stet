@@ -30,8 +30,8 @@ pub fn Side.is_empty(self) -> Bool { @paragraphs.is_empty() }
 
 pub spec fn Side.words(self) -> [Text] { @paragraphs.flat_map(paragraph => paragraph.words) }
 
-// The same as `words`, for code that runs.
-pub fn Side.present(self) -> List<Text> {
+// `words` is only for claims, so code that runs takes this copy.
+pub fn Side.copy_words(self) -> List<Text> {
   claim result == @words()
 
   @paragraphs.flat_map(paragraph => copy paragraph.words)
@@ -39,8 +39,8 @@ pub fn Side.present(self) -> List<Text> {
 
 pub spec fn Side.confirmed_words(self) -> [Text] { confirmed.words_in(@confirmed) }
 
-// The same as `confirmed_words`, for code that runs.
-pub fn Side.past(self) -> List<Text> {
+// Likewise, this is `confirmed_words` for code that runs.
+pub fn Side.copy_confirmed_words(self) -> List<Text> {
   claim result == @confirmed_words()
 
   @confirmed.flat_map(each => copy each.words)
@@ -373,7 +373,7 @@ pub spec fn Pairing.has_restored(self, before: Pairing, language: Language) -> B
 
 // Gives a side its confirmed paragraphs again.
 pub fn Pairing.restore(edit self, language: Language, edit last_id: Int) {
-  require not words.is_blank(@side(language).past())
+  require not words.is_blank(@side(language).copy_confirmed_words())
   claim if succeeds {
     (was, now) = ((old self).side(language), @side(language))
     @has_restored(old self, language)

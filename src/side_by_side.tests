@@ -36,7 +36,7 @@ test "after any edits, a side shows its paragraphs and its confirmed words, each
       continue
     }
 
-    expect words_outside(whole.text(), "ins") == escaped(side.past())
+    expect words_outside(whole.text(), "ins") == escaped(side.copy_confirmed_words())
     shown = whole.text().split_text("</p>").list()
     var count = 0
     for at, each in side.paragraphs {
@@ -45,7 +45,7 @@ test "after any edits, a side shows its paragraphs and its confirmed words, each
       // Each removed run is in the paragraph of the word that it belongs with.
       count += each.words.size
       expect words_outside(shown[..at + 1].join(""), "ins").size
-        == changes.confirmed_with_first(count, side.past(), side.present())
+        == changes.confirmed_with_first(count, side.copy_confirmed_words(), side.copy_words())
     }
   }
 }

@@ -77,7 +77,7 @@ fn pairing_view(shown: Pairing) -> PairingView {
 pub fn side_view(side: Side) -> SideView {
   claim result.changes.is_empty() == (side.confirmed_words() == side.words())
 
-  (confirmed, present) = (side.past(), side.present())
+  (confirmed, present) = (side.copy_confirmed_words(), side.copy_words())
   SideView {
     needs_look: side.needs_look,
     paragraphs: side.paragraphs.map(paragraph_view),

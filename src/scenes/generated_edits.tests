@@ -37,8 +37,8 @@ fn side_as_seen(kept: Side) -> SideView {
   SideView {
     needs_look: kept.needs_look,
     paragraphs: kept.paragraphs.map(as_seen),
-    confirmed_text: kept.past().join(" "),
-    changes: changes.between(kept.past(), words_on(kept))
+    confirmed_text: kept.copy_confirmed_words().join(" "),
+    changes: changes.between(kept.copy_confirmed_words(), words_on(kept))
       .map(run => view.RunView { kind: run.kind, text: run.words.join(" ") }),
   }
 }

@@ -91,7 +91,9 @@ test "a saved side's confirmed words start as its present ones, unless the other
       for (id, expected) in [(1, "A B C|a b c / |d / E| / | / | / |"), (2, "Z|z")] {
         saved = db.snapshot(tx => store.read(edit tx, id)).draft.pairings
         expect saved
-            .map(each => "{words.spell(each.en.past())}|{words.spell(each.fr.past())}")
+            .map(
+              each => "{words.spell(each.en.copy_confirmed_words())}|{words.spell(each.fr.copy_confirmed_words())}"
+            )
             .join(" / ")
           == expected
       }
