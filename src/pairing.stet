@@ -251,14 +251,6 @@ pub fn Pairing.untranslated(id: PairingId, language: Language, take first: Parag
   }
 }
 
-// A side's confirmed paragraphs are its present ones unless the other side needs a look, so they
-// only have to be saved then.
-pub fn Pairing.from_saved(id: PairingId, version: Int, take en: Side, take fr: Side) -> Pairing? {
-  if not fr.needs_look { en.confirmed = confirmed.of(en.paragraphs) }
-  if not en.needs_look { fr.confirmed = confirmed.of(fr.paragraphs) }
-  if is_consistent(en, fr) { Pairing { id, version, en, fr } } else { none }
-}
-
 pub fn Pairing.side(self, language: Language) -> read Side {
   if language == :en { @en } else { @fr }
 }
@@ -499,6 +491,23 @@ pub fn Pairing.divide(edit self, version_read: Int, en: Size, fr: Size, id: Pair
   @version += 1
   Pairing { id, version: 1, en: @en.split_off(en), fr: @fr.split_off(fr) }
 }
+
+// ## Saving and loading
+// By `hides_no_change`, a side's confirmed paragraphs are its present ones unless the other side
+// needs a look. So they're only saved then, and otherwise loading copies the present ones.
+
+pub fn Pairing.confirmed_to_save(self, language: Language) -> [Confirmed] {
+  if @side(language.other()).needs_look { @side(language).confirmed } else { [] }
+}
+
+// Returns none if the marks disagree, which no edit can bring about.
+pub fn Pairing.from_saved(id: PairingId, version: Int, take en: Side, take fr: Side) -> Pairing? {
+  if not fr.needs_look { en.confirmed = confirmed.of(en.paragraphs) }
+  if not en.needs_look { fr.confirmed = confirmed.of(fr.paragraphs) }
+  if is_consistent(en, fr) { Pairing { id, version, en, fr } } else { none }
+}
+
+// ## Status
 
 pub type Status =
   | confirmed

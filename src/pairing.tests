@@ -48,6 +48,22 @@ test "a loaded side's confirmed paragraphs are its present ones, unless the othe
   expect Pairing.from_saved(whole.id, whole.version, en, fr) == whole
 }
 
+test "a side's confirmed paragraphs are only saved while the other side needs a look" {
+  var pairing = confirmed_pairing()
+  expect Language.all.all(language => pairing.confirmed_to_save(language).is_empty())
+
+  pairing.rewrite(:en, 0, words_of("Road open."))
+  expect confirmed.spell(pairing.confirmed_to_save(:en)) == "Road closed."
+  expect pairing.confirmed_to_save(:fr).is_empty()
+}
+
+test "a pairing can't be loaded with a stale paragraph on a side that needs no look" {
+  var pairing = confirmed_pairing()
+  pairing.rewrite(:en, 0, words_of("Road open."))
+  unmarked = Side { ..pairing.fr, needs_look: false }
+  expect Pairing.from_saved(pairing.id, pairing.version, pairing.en, unmarked) is none
+}
+
 test "when both sides are rewritten, both wait for a reviser who has read them" {
   var pairing = confirmed_pairing()
   pairing.rewrite(:en, 0, words_of("Road open."))

@@ -22,15 +22,14 @@ pub fn read(edit tx: Tx, id: Int) -> Notice {
 
 // Reads a notice, and keeps it from changing until the transaction ends.
 pub fn lock(edit tx: Tx, id: Int) -> Notice {
-  row = error.found(tx.find_for_update<NoticeRow>(access.notices(), id))
-  notice_of(row, load_rows(edit tx, id))
+  (row, rows) = lock_rows(edit tx, id)
+  notice_of(row, rows)
 }
 
 // Every change to a draft goes through here. It locks the notice first, so that changes take turns,
 // and each sees all of the last one.
 pub fn change<T: Owned>(edit tx: Tx, id: Int, apply: fn(edit Draft) -> T fails Refusal) -> T {
-  row = error.found(tx.find_for_update<NoticeRow>(access.notices(), id))
-  before = load_rows(edit tx, id)
+  (row, before) = lock_rows(edit tx, id)
   var changed = notice_of(row, before)
   outcome = changed.change(apply) catch refusal { fail refusal.error() }
 
@@ -46,6 +45,7 @@ pub fn change<T: Owned>(edit tx: Tx, id: Int, apply: fn(edit Draft) -> T fails R
 
 data NoticeRow is Row { id: Int, name: Text, revision: Int, last_id: Int }
 
+// Each language has the four columns of a SavedSide.
 data PairingRow is Row {
   notice_id: Int,
   id: PairingId,
@@ -53,8 +53,6 @@ data PairingRow is Row {
   version: Int,
   english_needs_look: Bool,
   french_needs_look: Bool,
-  // A side's confirmed words, and the id and number of words of each paragraph that they make up.
-  // They're empty unless the other side needs a look (see Pairing.from_saved).
   english_confirmed: Text,
   english_confirmed_ids: List<ParagraphId?>,
   english_confirmed_sizes: List<Size>,
@@ -87,6 +85,11 @@ data Rows {
   paragraphs: List<ParagraphRow> = [],
   anchors: List<AnchorRow> = [],
   flagged: List<CommentId> = [],
+}
+
+fn lock_rows(edit tx: Tx, id: Int) -> (NoticeRow, Rows) {
+  row = error.found(tx.find_for_update<NoticeRow>(access.notices(), id))
+  (row, load_rows(edit tx, id))
 }
 
 fn load_rows(edit tx: Tx, id: Int) -> Rows {
@@ -171,24 +174,8 @@ fn notice_of(notice: NoticeRow, rows: Rows) -> Notice {
 
   var pairings = List<Pairing>()
   for row in rows.pairings {
-    english = sides.swap_remove((row.id, :en)) else []
-    en = Side {
-      confirmed: confirmed_of(
-        english, row.english_confirmed, row.english_confirmed_ids, row.english_confirmed_sizes,
-      ),
-      paragraphs: english,
-      needs_look: row.english_needs_look,
-    }
-
-    french = sides.swap_remove((row.id, :fr)) else []
-    fr = Side {
-      confirmed: confirmed_of(
-        french, row.french_confirmed, row.french_confirmed_ids, row.french_confirmed_sizes,
-      ),
-      paragraphs: french,
-      needs_look: row.french_needs_look,
-    }
-
+    en = row.side(:en).with_paragraphs(sides.swap_remove((row.id, :en)) else [])
+    fr = row.side(:fr).with_paragraphs(sides.swap_remove((row.id, :fr)) else [])
     pairings.push(
       Pairing.from_saved(row.id, row.version, en, fr)
         else panic("a stored pairing's marks disagree")
@@ -199,46 +186,10 @@ fn notice_of(notice: NoticeRow, rows: Rows) -> Notice {
   Notice.from_saved(notice.id, notice.name, notice.revision, loaded)
 }
 
-fn confirmed_of(
-  paragraphs: [Paragraph],
-  text: Str,
-  ids: [ParagraphId?],
-  sizes: [Size],
-) -> List<Confirmed> {
-  var left = words.of_spelling(text)
-  if sizes.is_empty() {
-    return confirmed.shared_among(paragraphs, Words.of(left) else return [])
-  }
-
-  var list = List<Confirmed>()
-  for at, size in reverse sizes {
-    list.push(Confirmed { id: ids[at], words: Words(left.split_off(left.size - size)) })
-  }
-
-  list.reverse()
-  list
-}
-
 fn rows_of(notice_id: Int, saved: Draft) -> Rows {
   var rows = Rows { flagged: saved.flagged.keys() }
   for at, pairing in saved.pairings {
-    en: [Confirmed] = if pairing.fr.needs_look { pairing.en.confirmed } else { [] }
-    fr: [Confirmed] = if pairing.en.needs_look { pairing.fr.confirmed } else { [] }
-    rows.pairings.push(PairingRow {
-      notice_id,
-      id: pairing.id,
-      position: at,
-      version: pairing.version,
-      english_needs_look: pairing.en.needs_look,
-      french_needs_look: pairing.fr.needs_look,
-      english_confirmed: confirmed.spell(en),
-      english_confirmed_ids: en.map(each => each.id),
-      english_confirmed_sizes: en.map(each => each.words.size),
-      french_confirmed: confirmed.spell(fr),
-      french_confirmed_ids: fr.map(each => each.id),
-      french_confirmed_sizes: fr.map(each => each.words.size),
-    })
-
+    rows.pairings.push(pairing_row(notice_id, at, pairing))
     for language in Language.all {
       for position, paragraph in pairing.side(language).paragraphs {
         rows.paragraphs.push(ParagraphRow {
@@ -268,4 +219,81 @@ fn anchors_of(notice_id: Int, saved: Paragraph) -> List<AnchorRow> {
     start_word: span.start,
     end_word: span.end,
   })
+}
+
+// ## A side's columns
+
+// The confirmed paragraphs are saved as one text, with each one's id and number of words. So "A B"
+// and "C" are "A B C" with the sizes 2 and 1. Pairing.confirmed_to_save says when there are any.
+data SavedSide {
+  needs_look: Bool,
+  confirmed_text: Text,
+  confirmed_ids: List<ParagraphId?>,
+  confirmed_sizes: List<Size>,
+}
+
+fn SavedSide.of(pairing: Pairing, language: Language) -> SavedSide {
+  saved = pairing.confirmed_to_save(language)
+  SavedSide {
+    needs_look: pairing.side(language).needs_look,
+    confirmed_text: confirmed.spell(saved),
+    confirmed_ids: saved.map(each => each.id),
+    confirmed_sizes: saved.map(each => each.words.size),
+  }
+}
+
+fn SavedSide.with_paragraphs(self, take paragraphs: List<Paragraph>) -> Side {
+  Side { confirmed: @confirmed_paragraphs(paragraphs), paragraphs, needs_look: @needs_look }
+}
+
+fn SavedSide.confirmed_paragraphs(self, present: [Paragraph]) -> List<Confirmed> {
+  var left = words.of_spelling(@confirmed_text)
+  if left.is_empty() { return [] }
+
+  // An older build saved only the words, and the migration gave its rows no sizes.
+  if @confirmed_sizes.is_empty() { return confirmed.shared_among(present, Words(left)) }
+
+  // Taking the last paragraph first moves each word once. From the front, the rest would all move.
+  var list = List<Confirmed>()
+  for at, size in reverse @confirmed_sizes {
+    list.push(Confirmed { id: @confirmed_ids[at], words: Words(left.split_off(left.size - size)) })
+  }
+
+  list.reverse()
+  list
+}
+
+fn PairingRow.side(self, language: Language) -> SavedSide {
+  match language {
+    :en => SavedSide {
+      needs_look: @english_needs_look,
+      confirmed_text: @english_confirmed,
+      confirmed_ids: @english_confirmed_ids,
+      confirmed_sizes: @english_confirmed_sizes,
+    }
+    :fr => SavedSide {
+      needs_look: @french_needs_look,
+      confirmed_text: @french_confirmed,
+      confirmed_ids: @french_confirmed_ids,
+      confirmed_sizes: @french_confirmed_sizes,
+    }
+  }
+}
+
+fn pairing_row(notice_id: Int, position: Int, saved: Pairing) -> PairingRow {
+  (en, fr) = (SavedSide.of(saved, :en), SavedSide.of(saved, :fr))
+  PairingRow {
+    notice_id,
+    id: saved.id,
+    position,
+    version: saved.version,
+    english_needs_look: en.needs_look,
+    english_confirmed: en.confirmed_text,
+    english_confirmed_ids: en.confirmed_ids,
+    english_confirmed_sizes: en.confirmed_sizes,
+    french_needs_look: fr.needs_look,
+    french_confirmed: fr.confirmed_text,
+    french_confirmed_ids: fr.confirmed_ids,
+    french_confirmed_sizes: fr.confirmed_sizes,
+  }
 }
