@@ -27,10 +27,12 @@ pub fn check_draft(paragraph_bytes: [Int], anchor_count: Int) {
   if anchor_count > max_anchors { fail exceeded(max_anchors, "commented passages in a notice") }
 }
 
+pub fn fits_in_paragraph(bytes: Int) -> Bool { bytes <= max_paragraph_bytes }
+
 pub fn check_paragraph(bytes: Int) {
   claim succeeds == (bytes <= max_paragraph_bytes)
 
-  if bytes > max_paragraph_bytes { fail exceeded(max_paragraph_bytes, "bytes in a paragraph") }
+  if not fits_in_paragraph(bytes) { fail exceeded(max_paragraph_bytes, "bytes in a paragraph") }
 }
 
 pub fn check_comments(count: Int) {

@@ -379,9 +379,10 @@ pub fn Pairing.restore(edit self, language: Language, edit last_id: Int) {
     fails Refusal.too_large and identical(self, old self) and last_id == old last_id
   }
 
-  // A rewrite takes time for each word and each comment, so the sizes are checked first.
+  // A rewrite takes time for each word and each comment, so the sizes are checked first. A draft
+  // can only fail with a Refusal, so this has another message than limits.check_paragraph's.
   wanted = confirmed.readable(@side(language).confirmed, @side(language).paragraphs)
-  if wanted.any(each => words.spell(each.words).size > limits.max_paragraph_bytes) {
+  if not wanted.all(each => limits.fits_in_paragraph(words.spell(each.words).size)) {
     fail Refusal.too_large
   }
 

@@ -254,7 +254,12 @@ test "a restore that would make a paragraph too large changes nothing" {
     before = team.view()
     refused = team.restore_first(:en)
     expect refused.status() == 422 and refused.text_at("code") == "too_large"
+    expect refused.text_at("error") == "a paragraph would have too many bytes"
     expect team.view() == before
+
+    // The same limit has another message when it's a rewrite that passes it.
+    expect rewrite(team.english, team.first_english()[0], "a".repeat(20_001)).text_at("error")
+      == "there can be at most 20000 bytes in a paragraph"
 
     // Nor can all of the words come back in a new paragraph.
     _ = remove(team.english, team.first_english()[0])
