@@ -89,7 +89,14 @@ pub const session_cookie: Str = "paired_session"
 pub const session_lifetime = 12h
 
 // Only the routes that are added with these options accept a browser's cookie. Others answer 401.
+// Add each such route to `is_open_to_browsers` too, or a browser that's signed out gets a bare 401
+// from it, and not the form.
 pub fn open_to_browsers() -> http.Options { http.Options { caller_kinds: ["_", "browser"] } }
+
+// The same routes again, for sessions.LeadToForm, since the library doesn't tell it their options.
+pub fn is_open_to_browsers(pattern: Str) -> Bool {
+  pattern is "/" | "/notices/:id/side-by-side" | "/sign-out"
+}
 
 data SessionOwner is Row { session_id: Int, account_id: Int, role: Role }
 

@@ -214,8 +214,13 @@ pub fn confirmed_with_first(count: Size, confirmed: [Text], present: [Text]) -> 
   confirmed_counts(confirmed, present)[count]
 }
 
-// Shares the confirmed words out among parts of the present ones, which have these sizes.
-pub fn shares(confirmed: [Text], present: [Text], sizes: [Size]) -> List<List<Text>> {
+// An older draft has a side's confirmed words, but not their paragraphs. This guesses each
+// paragraph's share, given their present sizes. Newer drafts remember it, so no edit needs this.
+pub fn shares_in_older_draft(
+  confirmed: [Text],
+  present: [Text],
+  sizes: [Size],
+) -> List<List<Text>> {
   require confirmed != present and not sizes.is_empty()
   claim result.size == sizes.size and result.flat_map(share => share) == confirmed
 

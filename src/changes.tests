@@ -74,7 +74,7 @@ test shared_out {
 // The present words have a "," between their parts, and so do the confirmed ones that are returned.
 fn shared_among(confirmed: Str, parts: Str) -> Text {
   sizes: List<Size> = parts.split(',').map(part => split_words(part).size)
-  shares(split_words(confirmed), split_words(parts.replace(",", " ")), sizes)
+  shares_in_older_draft(split_words(confirmed), split_words(parts.replace(",", " ")), sizes)
     .map(share => share.join(" "))
     .join(",")
 }

@@ -32,14 +32,21 @@ pub fn shared_among(paragraphs: [Paragraph], take all: Words) -> List<Confirmed>
   if present == all { return of(paragraphs) }
 
   var list = List<Confirmed>()
-  for at, share in changes.shares(all, present, paragraphs.map(each => each.words.size)) {
+  for at, share in changes.shares_in_older_draft(
+    all,
+    present,
+    paragraphs.map(each => each.words.size),
+  ) {
     list.push(Confirmed { id: paragraphs[at].id, words: Words.of(copy share) else continue })
   }
 
   list
 }
 
-// `likely` is the paragraph's position on its side.
+// `likely` is the paragraph's position on its side, which is also its place in the list if the side
+// is unchanged. Trying that first lets the prover see that a split or a join leaves such a side
+// unchanged. A plain search would find the same one, but only because no id is in the list twice,
+// and that isn't proved.
 fn find(list: [Confirmed], id: ParagraphId, likely: Size) -> Size? {
   if list.get(likely)?.id == id { likely } else { list.find_where(each => each.id == id) }
 }

@@ -515,6 +515,8 @@ pub fn Draft.restore(edit self, language: Language, id: PairingId, version: Int)
   at = @find_pairing(id)
   if version != @pairings[at].version { fail Refusal.changed_since_read }
   before = copy @pairings[at].side(language)
+
+  // A side with no paragraphs and no confirmed ones is trivially in place, but has to be refused.
   if not before.is_empty() and confirmed.is_in_place(before.confirmed, before.paragraphs) { return }
   if words.is_blank(before.copy_confirmed_words()) { fail Refusal.nothing_confirmed }
 

@@ -19,7 +19,7 @@ pub fn add_routes(edit router: http.Router<Text>) {
   router.change("POST /notices/:notice_id/paragraphs/:id/join", join)
   router.change("POST /notices/:notice_id/paragraphs/:id/move", move)
   router.change("POST /notices/:notice_id/pairings/:id/move", move_pairing)
-  router.with(limits.for_comparing(), slow => {
+  router.with(limits.for_slow_routes(), slow => {
     slow.change("POST /notices/:notice_id/paragraphs/:id/split", split)
     slow.change("POST /notices/:notice_id/pairings/:id/restore", restore)
   })

@@ -9,9 +9,10 @@ const max_comments = 2000
 const max_anchors = 10_000  // A comment has one in each paragraph that has some of its words.
 const max_confirmed_bytes = 2_000_000
 
-// For the routes that compare confirmed words with present ones. In a full notice that has changed
-// all through, that can take about 2 s or 200 MB, which is too near the server's usual limits.
-pub fn for_comparing() -> http.Options { http.Options { cpu: 15s, memory: 512 << 20 } }
+// Showing a notice, a split and a restore compare confirmed words with present ones. In a full
+// notice that has changed all through, that can take about 2 s or 200 MB, which is too near the
+// server's usual limits.
+pub fn for_slow_routes() -> http.Options { http.Options { cpu: 15s, memory: 512 << 20 } }
 
 pub fn check_draft(paragraph_bytes: [Int], anchor_count: Int) {
   if paragraph_bytes.size > max_paragraphs {

@@ -20,7 +20,7 @@ pub fn add_routes(edit router: http.Router<Text>) {
   router.change("POST /notices", add_notice)
   router.read("GET /notices", list_notices)
   router.with(access.open_to_browsers(), group => group.query("GET /", show_list))
-  router.with(limits.for_comparing(), slow => {
+  router.with(limits.for_slow_routes(), slow => {
     slow.query("GET /notices/:id", show_notice)
     slow.with(access.open_to_browsers(), group => {
       group.query("GET /notices/:id/side-by-side", show_page)

@@ -13,7 +13,10 @@ import ./store
 pub fn add_routes(edit router: http.Router<Text>) {
   router.change("POST /notices/:notice_id/pairings/:id/confirm", confirm)
   router.change("POST /notices/:notice_id/pairings/:id/merge", merge)
-  router.with(limits.for_comparing(), slow => {
+
+  // A division compares no words itself, but loading an older draft does. It has always had these
+  // limits, and lower ones could stop a large division that works today.
+  router.with(limits.for_slow_routes(), slow => {
     slow.change("POST /notices/:notice_id/pairings/:id/divide", divide)
   })
 }

@@ -28,7 +28,7 @@ pub LeadToForm is http.Order<Text> {
   fn answer(self, edit arrived: http.Arrived<Text>, steps: http.OrderSteps<Text>) -> http.Response {
     arrived.require_path()
     route = arrived.require_route()
-    is_for_browsers = arrived.pattern(route) is "/" | "/notices/:id/side-by-side" | "/sign-out"
+    is_for_browsers = access.is_open_to_browsers(arrived.pattern(route))
     notice_id = arrived.request().path.split('/').get(2)?.to_int()
     arrived.run(steps, route) catch failure {
       if not (is_for_browsers and access.is_signed_out(failure)) { fail failure }
