@@ -7,7 +7,7 @@ import ./language { Language }
 import ./lists
 import ./pairing { Pairing, PairingId }
 import ./paragraph {
-  CommentId, Paragraph, ParagraphId, has_blank, has_joined, has_split, keeps_track,
+  CommentId, Paragraph, ParagraphId, are_unique, has_blank, has_joined, has_split, keeps_track,
 }
 import ./refusal { Refusal }
 import ./spans { Span }
@@ -57,20 +57,6 @@ pub spec fn pairings_follow(before: [Pairing], after: [Pairing], last_id: Int) -
   }
 }
 
-// Whether each paragraph is there just once, and none has an id that's yet to be given out.
-pub spec fn has_unique_paragraphs(pairings: [Pairing], last_id: Int) -> Bool {
-  all = contents_in(pairings, :en) + contents_in(pairings, :fr)
-  all.all_distinct(paragraph => paragraph.id)
-    and every paragraph in all { Int(paragraph.id) <= last_id }
-}
-
-// Whether each paragraph either has a new id, or is a later state of one that was there.
-pub spec fn paragraphs_follow(before: [Paragraph], after: [Paragraph], last_id: Int) -> Bool {
-  every paragraph in after {
-    Int(paragraph.id) > last_id or any earlier in before { paragraph.follows(earlier) }
-  }
-}
-
 // Whether no paragraph is repeated, changes its language, or has other words at the same version.
 pub spec fn keeps_track_of_paragraphs(
   before: [Pairing],
@@ -79,14 +65,14 @@ pub spec fn keeps_track_of_paragraphs(
   last_after: Int,
 ) -> Bool {
   opaque
-  paragraphs_follow(contents_in(before, :en), contents_in(after, :en), last_before)
-    and paragraphs_follow(contents_in(before, :fr), contents_in(after, :fr), last_before)
-    and (has_unique_paragraphs(after, last_after) or not has_unique_paragraphs(before, last_before))
+  keeps_track(contents_in(before, :en), last_before, contents_in(after, :en), last_after)
+    and keeps_track(contents_in(before, :fr), last_before, contents_in(after, :fr), last_after)
+    and keeps_track(all_contents(before), last_before, all_contents(after), last_after)
 }
 
 pub fn Draft.empty() -> Draft {
   claim has_unique_pairings(result.pairings, result.last_id)
-  claim has_unique_paragraphs(result.pairings, result.last_id)
+  claim are_unique(all_contents(result.pairings), result.last_id)
 
   Draft {}
 }
@@ -134,6 +120,10 @@ pub spec fn confirms_no_word(before: [Pairing], after: [Pairing]) -> Bool {
 // One language's paragraphs, as a reader sees them: in one list, with no pairings or marks.
 pub spec fn contents_in(pairings: [Pairing], language: Language) -> [Paragraph] {
   pairings.flat_map(pairing => pairing.side(language).contents())
+}
+
+pub spec fn all_contents(pairings: [Pairing]) -> [Paragraph] {
+  contents_in(pairings, :en) + contents_in(pairings, :fr)
 }
 
 // Whether one language now has these paragraphs, and the other has just those that it had.
@@ -423,14 +413,7 @@ pub fn Draft.rewrite(edit self, language: Language, id: ParagraphId, version: In
   @flagged.add_all(@at(spot).comments_on_other_words(replaced))
   proof contents_around(old @pairings, spot.pairing, language)
   proof contents_around(@pairings, spot.pairing, language)
-  proof local_change_in_list(
-    old @pairings,
-    @last_id,
-    @pairings,
-    @last_id,
-    language,
-    (old self).position(spot),
-  )
+  proof side_change_keeps_track(old self, self, spot.pairing, language)
 }
 
 // The counterparts stay, out of date, since only their own editor may remove them.
@@ -523,7 +506,7 @@ pub fn Draft.restore(edit self, language: Language, id: PairingId, version: Int)
   @pairings[at].restore(language, edit @last_id)
   after = @pairings[at].side(language)
   @flagged.add_all(paragraph.displaced_comments(before.paragraphs, after.paragraphs))
-  proof side_change_keeps_track(old @pairings, old @last_id, @pairings, @last_id, at, language)
+  proof side_change_keeps_track(old self, self, at, language)
 }
 
 // `version` is the pairing's, as the reviser read it.
@@ -637,8 +620,10 @@ pub fn Draft.split(
   spot = @find_as_read(language, id, version)
   if not words.can_split(@at(spot).words, at) { fail Refusal.not_between_words }
   rest = ParagraphId(@new_id())
+  spec was = @pairings[spot.pairing].side(language).paragraphs
   @pairings[spot.pairing].split(language, spot.index, at, rest)
-  proof local_change_keeps_track(old @pairings, old @last_id, @pairings, @last_id, spot)
+  prove keeps_track(was, old @last_id, @pairings[spot.pairing].side(language).paragraphs, @last_id)
+  proof side_change_keeps_track(old self, self, spot.pairing, language)
   rest
 }
 
@@ -682,9 +667,9 @@ pub fn Draft.join(
     @merge_with_next(first.pairing)
   }
 
-  spec merged = @pairings
+  spec merged = self
   @pairings[first.pairing].join(language, first.index)
-  proof local_change_keeps_track(merged, @last_id, @pairings, @last_id, first)
+  proof side_change_keeps_track(merged, self, first.pairing, language)
 }
 
 fn Draft.merge_with_next(edit self, at: Size) {
@@ -742,6 +727,8 @@ pub fn Draft.move(edit self, language: Language, id: ParagraphId, version: Int, 
     :inside(at, index) if is_alone and place.pairing is none => @carry_into(from, at, index)
     gap => @move_alone(from, gap)
   }
+
+  proof moving_keeps_track(old self, self)
 }
 
 fn Draft.reorder(edit self, from: Spot, index: Size) {
@@ -840,6 +827,7 @@ pub fn Draft.move_pairing(edit self, id: PairingId, before: PairingId?) {
   lists.move_before(edit @pairings, from, at)
   proof moving_a_pairing_keeps_paragraphs(old @pairings, from, at, :en)
   proof moving_a_pairing_keeps_paragraphs(old @pairings, from, at, :fr)
+  proof moving_keeps_track(old self, self)
 }
 
 fn Draft.position_before(self, next: PairingId?) -> Size {
@@ -925,6 +913,6 @@ pub fn Draft.comment(
 
   comment = CommentId(@new_id())
   @pairings[spot.pairing].attach(spot.language, spot.index, comment, Span { start, end: stop })
-  proof local_change_keeps_track(old @pairings, old @last_id, @pairings, @last_id, spot)
+  proof side_change_keeps_track(old self, self, spot.pairing, spot.language)
   (comment, words.spell(@at(spot).words[start..stop]))
 }

@@ -309,69 +309,13 @@ proof fn removal_shifts_positions(
 }
 
 // ## Ids and versions
+// An edit that only reorders paragraphs, or changes those of one side, keeps track of them all.
 
-// One paragraph became a later state of itself, and either took in the next or gave rise to one.
-spec fn is_local_change(
-  before: [Paragraph],
-  after: [Paragraph],
-  at: Int,
-  last_before: Int,
-  last_after: Int,
-) -> Bool {
-  last_before <= last_after
-    and (lists.differ_only_at(before, after, at, old_count: 1, count: 1)
-      or lists.differ_only_at(before, after, at, old_count: 2, count: 1)
-      or (lists.differ_only_at(before, after, at, old_count: 1, count: 2)
-        and last_before < Int(after[at + 1].id) <= last_after))
-    and after[at].follows(before[at])
-}
+proof fn moving_keeps_track(before: Draft, after: Draft) {
+  require keeps_every_paragraph(before.pairings, after.pairings) and before.last_id <= after.last_id
+  claim keeps_track_of_paragraphs(before.pairings, before.last_id, after.pairings, after.last_id)
 
-proof fn local_change_in_list(
-  before: [Pairing],
-  last_before: Int,
-  after: [Pairing],
-  last_after: Int,
-  language: Language,
-  at: Int,
-) {
-  require identical(contents_in(after, language.other()), contents_in(before, language.other()))
-  require is_local_change(
-    contents_in(before, language),
-    contents_in(after, language),
-    at,
-    last_before,
-    last_after,
-  )
-  claim keeps_track_of_paragraphs(before, last_before, after, last_after)
-}
-
-proof fn local_change_keeps_track(
-  before: [Pairing],
-  last_before: Int,
-  after: [Pairing],
-  last_after: Int,
-  spot: Spot,
-) {
-  require lists.differ_only_at(before, after, spot.pairing, old_count: 1, count: 1)
-  require {
-    (was, now, language) = (before[spot.pairing], after[spot.pairing], spot.language)
-    identical(now.side(language.other()).contents(), was.side(language.other()).contents())
-      and is_local_change(
-        was.side(language).paragraphs,
-        now.side(language).paragraphs,
-        spot.index,
-        last_before,
-        last_after,
-      )
-  }
-
-  claim keeps_track_of_paragraphs(before, last_before, after, last_after)
-
-  (at, language) = (spot.pairing, spot.language)
-  contents_around(before, at, language)
-  contents_around(after, at, language)
-  (start, end) = (contents_in(before[..at], language), contents_in(before[at + 1..], language))
-  local_change_in_list(before, last_before, after, last_after, language, start.size + spot.index)
+  prove is_permutation(all_contents(after.pairings), all_contents(before.pairings))
 }
 
 proof fn keeps_track_within(
@@ -383,22 +327,13 @@ proof fn keeps_track_within(
   end: [Paragraph],
 ) {
   require keeps_track(before, last_before, after, last_after)
-  claim paragraphs_follow(start + before + end, start + after + end, last_before)
-  claim if (start + before + end).all_distinct(each => each.id)
-      and every each in start + before + end { Int(each.id) <= last_before } {
-    (start + after + end).all_distinct(each => each.id)
-      and every each in start + after + end { Int(each.id) <= last_after }
-  }
+  claim keeps_track(start + before + end, last_before, start + after + end, last_after)
 }
 
-proof fn side_change_keeps_track(
-  before: [Pairing],
-  last_before: Int,
-  after: [Pairing],
-  last_after: Int,
-  at: Int,
-  language: Language,
-) {
+proof fn side_change_keeps_track(earlier: Draft, later: Draft, at: Int, language: Language) {
+  spec (before, after) = (earlier.pairings, later.pairings)
+  spec (last_before, last_after) = (earlier.last_id, later.last_id)
+
   require lists.differ_only_at(before, after, at, old_count: 1, count: 1)
   require identical(
     after[at].side(language.other()).contents(),
@@ -410,6 +345,7 @@ proof fn side_change_keeps_track(
     after[at].side(language).contents(),
     last_after,
   )
+
   claim keeps_track_of_paragraphs(before, last_before, after, last_after)
 
   contents_around(before, at, :en)

@@ -214,8 +214,13 @@ pub spec fn has_joined(before: [Paragraph], after: [Paragraph], at: Int) -> Bool
     and after[at].is_join_of(before[at], before[at + 1])
 }
 
-// Whether each paragraph is a later state of one that was there or has a new id, and none is
-// repeated.
+// Whether each is there just once, and none has an id that's yet to be given out.
+pub spec fn are_unique(paragraphs: [Paragraph], last_id: Int) -> Bool {
+  paragraphs.all_distinct(each => each.id) and every each in paragraphs { Int(each.id) <= last_id }
+}
+
+// Whether each paragraph is a later state of one that was there or has a new id, and they're still
+// unique if they were. The claims say this of a side, of a language and of a whole draft.
 pub spec fn keeps_track(
   before: [Paragraph],
   last_before: Int,
@@ -223,7 +228,7 @@ pub spec fn keeps_track(
   last_after: Int,
 ) -> Bool {
   last_before <= last_after
-    and (after.all_distinct(each => each.id) or not are_unique(before, last_before))
+    and (are_unique(after, last_after) or not are_unique(before, last_before))
     and every now in after {
       last_before < Int(now.id) <= last_after or any was in before { now.follows(was) }
     }
@@ -238,10 +243,6 @@ pub spec fn are_new_or_rewrites(after: [Paragraph], before: [Paragraph], last_id
   every now in after {
     Int(now.id) > last_id or any was in before { now.is_rewrite_of(was) }
   }
-}
-
-pub spec fn are_unique(paragraphs: [Paragraph], last_id: Int) -> Bool {
-  paragraphs.all_distinct(each => each.id) and every each in paragraphs { Int(each.id) <= last_id }
 }
 
 // Whether a comment that was on it is now on other words there, or it has gone.
