@@ -26,6 +26,8 @@ pub type Draft {
     if has_unique_pairings(old @pairings, old @last_id) { has_unique_pairings(@pairings, @last_id) }
   }
 
+  // This only binds pub methods, so the private ones that `move` calls repeat it. The prover can't
+  // prove it of `move` without that.
   claim every pub method except [confirm, split, join, merge, divide, comment] {
     confirms_nothing(old @pairings, @pairings)
   }
@@ -361,7 +363,6 @@ fn Draft.put(edit self, language: Language, gap: Gap, take paragraph: Paragraph)
 // ## Writing and confirming
 
 pub fn Draft.add(edit self, language: Language, take words: Words, place: Place) -> ParagraphId {
-  claim confirms_nothing(old @pairings, @pairings)
   claim succeeds == (old self).has_place(language, place)
   claim if succeeds {
     before = contents_in(old @pairings, language)
@@ -377,7 +378,6 @@ pub fn Draft.add(edit self, language: Language, take words: Words, place: Place)
 }
 
 pub fn Draft.rewrite(edit self, language: Language, id: ParagraphId, version: Int, words: Words) {
-  claim confirms_nothing(old @pairings, @pairings)
   claim succeeds == (old self).may_edit(language, id, version)
   claim if succeeds and (old self).find(id) returns spot {
     before = contents_in(old @pairings, language)
@@ -418,7 +418,6 @@ pub fn Draft.rewrite(edit self, language: Language, id: ParagraphId, version: In
 
 // The counterparts stay, out of date, since only their own editor may remove them.
 pub fn Draft.remove(edit self, language: Language, id: ParagraphId, version: Int) {
-  claim confirms_nothing(old @pairings, @pairings)
   claim succeeds == (old self).may_edit(language, id, version)
   claim if succeeds and (old self).find(id) returns spot {
     before = contents_in(old @pairings, language)
@@ -711,7 +710,6 @@ pub spec fn has_moved(before: [Pairing], after: [Pairing], from: Spot, to: Int) 
 // another pairing for it. One of several goes alone, since nothing says which translated words are
 // its own.
 pub fn Draft.move(edit self, language: Language, id: ParagraphId, version: Int, place: Place) {
-  claim confirms_nothing(old @pairings, @pairings)
   claim succeeds
     == ((old self).may_edit(language, id, version) and (old self).has_place(language, place))
 
