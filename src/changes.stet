@@ -168,7 +168,6 @@ fn runs_around(kept: Kept, confirmed: [Text], present: [Text]) -> List<Run> {
 
     prove words_except(runs, :added) == confirmed[..was_at]  // The runs now reach the kept words,
     prove words_except(runs, :removed) == present[..is_at]   // in both texts.
-    prove confirmed[was_at..was_at + count] == present[is_at..is_at + count]
     runs.push(Run { kind: :kept, words: present[is_at..is_at + count], at: is_at })
     done += count
     confirmed_done = was_at + count

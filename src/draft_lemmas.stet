@@ -349,7 +349,7 @@ proof fn side_change_keeps_track(earlier: Draft, later: Draft, at: Int, language
   claim keeps_track_of_paragraphs(before, last_before, after, last_after)
 
   contents_around(before, at, :en)
-  contents_around(after, at, :en)
+  contents_around(after, at, :en)  // Each language is cut around the pairing, before and after.
   contents_around(before, at, :fr)
   contents_around(after, at, :fr)
   (was, now) = (before[at].side(language).contents(), after[at].side(language).contents())
