@@ -124,9 +124,8 @@ These are the ones that neither SPEC.md nor README.md gives.
 - A revision is published once, and the draft can still be edited. Asking for the edition of a revision that
   wasn't published gets 404.
 - Everyone who's signed in sees every draft. A notice's name and comments are never published.
-- A notice has at most 2,000 paragraphs, 1,000,000 bytes of text, 2,000 comments and 10,000 commented
-  passages. A paragraph has at most 20,000 bytes, and a comment 2,000 characters. Resolved comments
-  count toward the limits. A notice's name has at most 200 characters, and an account's 100.
-- Confirmed words don't count toward those limits. A confirmation gets 422 `too_large` if it would raise
+- A notice's name has at most 200 characters, an account's name 100, and a comment 2,000. Longer ones get 400.
+- Resolved comments count toward a notice's limits.
+- Confirmed words don't count toward them. A confirmation gets 422 `too_large` if it would raise
   the bytes of all of a notice's `confirmed_text`s together, and leave them over 2,000,000. Nothing else
   is refused for that, though merging two pairings adds the space between their words.

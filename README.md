@@ -1,93 +1,78 @@
 # Paired Bilingual Paragraphs
 
-An HTTP service on Postgres that keeps a notice's English and French paragraphs paired while editors
-split, join, move and rewrite them. When one language's words change, their counterparts are out of
-date until a reviser confirms them, and publication waits. SPEC.md is the brief, and NOTES.md has the
-rules.
+This is an HTTP service for a publisher whose notices come out in both English and French. Editors work in
+their own language, and the service keeps track of which paragraphs translate which. When one language's words
+change, the translation is out of date until a reviser confirms it, and the notice can't be published until then.
+
+A *pairing* is some English paragraphs and the French ones that match them, and a notice is a list of pairings.
+Each language is one *side* of a pairing, and a paragraph's *counterparts* are the paragraphs on the other side.
+A reviser *confirms* a pairing to say that its sides match. Publishing makes an *edition*, which anyone may read
+and nobody can change.
+
+SPEC.md is the owner's brief. NOTES.md has the rules that must always hold, and the finer points.
 
 ## Running it
-Build it with `stet build`, and give it an empty database on Postgres 14 or later. It listens on
-127.0.0.1:8080, unless you set HOST or PORT.
+These commands build the server, and start it on a new development database:
 
+    stet build
     export ADMIN_TOKEN=$(openssl rand -hex 16)
-    DATABASE_URL='postgres://paired@127.0.0.1/paired?sslmode=disable' tmp/main &
+    DATA=$(mktemp -d) kit/bin/with-database tmp/main 2> server.log &
+    until curl -so /dev/null 127.0.0.1:8080/healthz; do sleep 1; done
 
-Then, with curl and jq, take a notice from its first paragraph to publication:
+The rest of the example needs bash, curl and jq. The admin adds two editors and a reviser. The editors write a
+paragraph and its translation, and the reviser confirms the pairing that they make:
 
-    api() { curl -s -H "Authorization: Bearer $1" "127.0.0.1:8080$2" "${@:3}"; echo; }
+    api() { curl -s -H "Authorization: Bearer $1" "127.0.0.1:8080$2" "${@:3}" | jq -c .; }
     hire() { api "$ADMIN_TOKEN" /accounts --json "{\"name\":\"$1\",\"role\":\"$2\"}" | jq -r .token; }
     ann=$(hire Ann english_editor) luc=$(hire Luc french_editor) rae=$(hire Rae reviser)
 
-    api "$ann" /notices --json '{"name":"Road closure"}'
-    api "$ann" /notices/1/paragraphs --json '{"text":"The road is closed. Use the ferry."}'
-    api "$luc" /notices/1/paragraphs --json '{"text":"Route fermée. Prenez le traversier.","pairing":2}'
-    api "$rae" /notices/1 | jq -c .blockers  # [{"type":"pairing","id":2,"status":"both_rewritten"}]
+    api "$ann" /notices --json '{"name":"Permits"}'
+    # {"id":1}
+    api "$ann" /notices/1/paragraphs --json '{"text":"Apply within 30 days."}'
+    # {"id":1,"version":1,"pairing_id":2}
+    api "$luc" /notices/1/paragraphs --json '{"text":"Demandez dans les 30 jours.","pairing":2}'
+    # {"id":3,"version":1,"pairing_id":2}
     api "$rae" /notices/1/pairings/2/confirm --json '{"version":2}'
-    api "$ann" /notices/1/paragraphs/1/split --json '{"version":1,"at":4}'
-    api "$rae" /notices/1 | jq -c .blockers  # [], since no word has changed
-    api "$rae" /notices/1/publish --json '{"revision":4}'
-    curl -s 127.0.0.1:8080/published/1
 
-To read notices side by side, open http://127.0.0.1:8080/ in a browser, and enter an editor's or a
-reviser's token. That signs it in for 12 hours. If browsers reach the server by another name, list that
-in HOSTS. Behind a proxy with TLS, set `STET_BEHIND_PROXY=https`, so that the sign-in's cookie is never
-sent without it.
+Now Ann rewrites the English. That leaves the French out of date, and Luc can see what has changed:
 
-When you upgrade from a build that didn't remember confirmed paragraphs, stop its copies first. They can't
-save a pairing once the database is upgraded, and they won't start again. Those without `confirmed_text` don't
-end sign-ins on time either, and an upgrade from one of them signs every browser out.
+    api "$ann" /notices/1/paragraphs/1 -X PUT --json '{"version":1,"text":"Apply within 45 days."}'
+    # {"id":1,"version":2,"pairing_id":2}
+    api "$luc" /notices/1 | jq -c '.blockers[], .pairings[0].en.changes[]'
+    # {"type":"pairing","id":2,"status":"french_out_of_date"}
+    # {"type":"kept","text":"Apply within"}
+    # {"type":"removed","text":"30"}
+    # {"type":"added","text":"45"}
+    # {"type":"kept","text":"days."}
 
-An older draft knows its confirmed words, but not their paragraphs. A side with no changes starts with its
-present paragraphs. In any other, each paragraph starts with the confirmed words that the page shows in it, and
-a side with no paragraphs has them as one. **That's a guess,** so until such a side is confirmed again, a restore
-may put its breaks in the wrong places, or be refused as too large, and a division may misplace removed words.
-The guess is saved with the notice's next change. Until then, a full notice can take twice as long to open.
+Luc updates the French. Rae reads the pairing, confirms the version that she read, and publishes the notice:
+
+    api "$luc" /notices/1/paragraphs/3 -X PUT --json '{"version":1,"text":"Demandez dans les 45 jours."}'
+    # {"id":3,"version":2,"pairing_id":2}
+    api "$rae" /notices/1 | jq -c '.pairings[0] | {status, version}'
+    # {"status":"both_rewritten","version":5}
+    api "$rae" /notices/1/pairings/2/confirm --json '{"version":5}'
+    api "$rae" /notices/1 | jq -c '{blockers, revision}'
+    # {"blockers":[],"revision":6}
+    api "$rae" /notices/1/publish --json '{"revision":6}' | jq .revision
+    # 6
+    curl -s 127.0.0.1:8080/published/1 | jq -c '{en, fr}'
+    # {"en":["Apply within 45 days."],"fr":["Demandez dans les 45 jours."]}
+
+To read notices side by side, open http://127.0.0.1:8080/ in a browser, and enter an editor's or a reviser's
+token. That signs the browser in for 12 hours. When you've finished, `kill $!` stops the server.
+
+For real use, run tmp/main with DATABASE_URL set to an empty database on Postgres 14 or later, such as
+`postgres://paired@127.0.0.1/paired?sslmode=disable`. It listens on 127.0.0.1:8080, unless you set HOST or PORT.
+If browsers reach it by another name, list that in HOSTS. Behind a proxy with TLS, set `STET_BEHIND_PROXY=https`,
+so that the sign-in's cookie is never sent without it.
 
 ## The API
-A *pairing* is some English paragraphs and the French ones that match them. Its `status` is
-`confirmed`, `english_out_of_date`, `french_out_of_date`, `both_rewritten`, `english_missing` or
-`french_missing`, and all but the first block publication. Each of its sides says if it `needs_look`,
-and each paragraph if it `is_out_of_date`. A comment's `words_changed` says that a rewrite has put it on
-other words, or that a paragraph that it was on has been removed.
+Send the `version` of the paragraph or pairing, or the `revision` of the notice, that you read. If it has changed
+since, you get 409 `changed_since_read`. Words are separated by spaces and counted from 0.
 
-Each side also has `confirmed_text`, its words when they were last confirmed, and `changes`, which
-compares those with its present words, ignoring paragraph breaks. That's `[]` if they're the same, and
-otherwise runs in reading order, such as `{"type":"removed","text":"30"}`, whose types are `kept`,
-`removed` and `added`. The side-by-side page strikes removed words through, and underlines added ones.
-Each of its rows says "Version N", which is the version that confirms just the words that it shows.
-
-The runs keep as many words as possible, **as long as that leaves at most 500 words removed or added on
-that side.** Past that limit they may keep fewer, and still spell both texts exactly. A full notice that
-has changed all through opens or is restored in about 2 s, and may take 290 MB to do so.
-
-A run that only removes words, or only adds them, can sometimes sit earlier or later with as many words
-kept. It takes the first such place where it finishes at a sentence's end, if there is one. A sentence ends
-at `.`, `?`, `!` or `…`, after any closing quotes or brackets. That rule doesn't cover:
-- **A replacement,** which is a removed run with an added one right after it. If "The road is closed. The
-  old ferry runs." becomes "The new ferry runs.", what's struck through is "road is closed. The old".
-- **A run that can't reach a sentence's end** with the same words kept. It stays as late as it can be.
-- **Paragraph breaks and abbreviations.** A heading with no stop doesn't end a sentence, and "Mr." does.
-- **Which words are kept.** If a removed sentence shares words with its neighbors, it may be shown in pieces.
-
-A confirmation remembers each side's paragraphs. A *restore* brings back those of the editor's own side, with
-their words, breaks and order, and the pairing still waits for a reviser. One that's still on that side keeps its
-id, and its version and comments too if its words are right. One that has gone comes back as a new paragraph, and
-any other goes. Splits and joins since the confirmation stay, unless the joined paragraphs had been swapped, or
-had another confirmed one between them. If that would pass a size limit, the restore gets 422 `too_large` and
-changes nothing. NOTES.md has the details.
-
-**A restore discards added words for good,** even those that a merge or a join brought in from a pairing that
-was never confirmed. Copy any that you want to keep first.
-
-A *division* cuts each side's confirmed paragraphs just before the first one that the second half still has. If
-it has none, the first half gets them all. **So a whole paragraph that was removed at the cut stays with the
-first half.** That's a guess: if its translation is in the second half, that half doesn't show the removal,
-though both wait for a reviser. If paragraphs were reordered, one's confirmed words may end up in the other half.
-
-Send the `version` of the paragraph or pairing, or the `revision` of the notice, that you read. If it
-has changed since, you get 409 `changed_since_read`. Words are separated by spaces and counted from 0.
-A `?` marks an optional field, and `…` stands for `/notices/:id`. *Signed in* means any bearer token.
-A browser's sign-in opens only the routes that say *browser*, which lead to the form without it.
+In this table, a `?` marks an optional field, and `…` stands for `/notices/:id`. *Signed in* means any bearer
+token. A browser's sign-in opens only the routes that say *browser*, which lead to the form without it.
 
 | Who | Request | Fields | What it does |
 |-|-|-|-|
@@ -117,127 +102,130 @@ A browser's sign-in opens only the routes that say *browser*, which lead to the 
 | Reviser | `POST …/publish` | `revision` | Publishes an edition |
 | Anyone | `GET /published/:id` | `revision?` | The latest edition, or an earlier one |
 
-A paragraph goes `before` another in its language, or else last. With `pairing`, that's within the
-pairing, which is how to add a translation. An error is `{"error": "…"}`, and has a `code` if it's
-one of those in src/refusal.stet. A change to a notice can be retried safely under an
-`Idempotency-Key` header.
+A paragraph goes `before` another in its language, or else last. With `pairing`, that's within the pairing, which
+is how to add a translation. An error is `{"error": "…"}`, and has a `code` if it's one of those in
+src/refusal.stet. A change to a notice can be retried safely under an `Idempotency-Key` header.
 
-## What's proved, and what's tested
-### Proved
-These hold of the editing code, for every draft. The numbers are those of the rules in NOTES.md. A
-paragraph's *counterparts* are the other language's paragraphs in its pairing. Its *mark* says whether
-it's out of date, or *stale*.
+### What a notice shows
+A pairing's `status` is `confirmed`, `english_out_of_date`, `french_out_of_date`, `both_rewritten`,
+`english_missing` or `french_missing`, and all but the first block publication. Each side says if it `needs_look`,
+and each paragraph if it `is_out_of_date`. Those two are called *marks*. A comment is *flagged* with
+`words_changed` if a rewrite has put it on other words, or a paragraph that it was on has been removed.
 
-- **Every paragraph is there once (1).** No edit repeats a paragraph or a pairing, or moves a
-  paragraph into the other language. Adding, rewriting or removing one leaves every other paragraph
-  in order, with its words, version and comments. A move keeps all of the paragraphs in both
-  languages. An added or moved paragraph, or a moved pairing, lands at the place that was asked for,
-  and the rest of the editor's language stays in order.
-- **Splits and joins change no word, and make nothing stale (2).** Both halves of a split keep the
-  paragraph's mark, and neither is blank. A joined paragraph is stale just if one of its two was. No
-  other paragraph changes. Where a join or a merge makes pairings one, a side needs a look just if it
-  did in one of them, and all other pairings are untouched. Merging and dividing change no paragraph,
-  and each half of a divided pairing needs a look where the whole did.
-- **Changed words wait for a reviser (3).** Rewriting a paragraph with other words marks all of its
-  counterparts, doesn't clear its own side, and touches no other pairing. After adding, rewriting,
-  removing, moving or restoring, any pairing that's confirmed was already there, exactly as it is. A
-  confirmation changes only the pairing that it names. A whole pairing can be moved, or emptied and so
-  removed, with no confirmation.
-- **Nothing stale is published (4).** An edition can be made exactly when the revision is the one
-  that was read, there are pairings, and all are confirmed. No paragraph is then out of date, and no
-  pairing lacks a language. Its text is the draft's paragraphs, in order. Every unconfirmed pairing is
-  among the blockers.
-- **Nobody acts on words that they haven't seen (5).** A paragraph's version rises whenever its words
-  change. A pairing's rises whenever its paragraphs, their words or their marks do, as in a split, a
-  join or a confirmation that clears a mark. The revision rises with any of those, or a change of
-  order. None of the three ever falls. A paragraph is rewritten, removed, split, joined, moved or
-  commented on, and a pairing is confirmed, divided or restored, only at the version that was read.
-  Moving a whole pairing, or merging two, asks for no version.
-- **Comments stay with their text (6).** Through a split or a join, each word keeps its comments. A
-  rewritten paragraph keeps all of its comments, and so does one that stays in a restore. A move, a merge,
-  a division or a confirmation changes none, and a new comment is on just the words that were asked for.
-  Which words a comment is on after a rewrite or a restore is only tested.
-- **A comment that a rewrite puts on other words is flagged (6).** A rewrite flags just those comments.
-  Words are compared as text, so one that lands on the same words elsewhere in the paragraph isn't flagged.
-  A removal flags just the paragraph's comments. A restore flags just those that it puts on other words,
-  or whose paragraph goes. No other edit flags one, even a join that stretches it over more words, and no
-  edit clears a flag.
-- **An editor changes only one language's words (7).** An edit that's made for one language is
-  refused for a paragraph in the other, and leaves the words of the other's paragraphs as they were.
-  A move may take those paragraphs along, and so change their order.
-- **No change is hidden or invented (9).** Comparing two lists of words gives no runs just if they're
-  the same. Otherwise the kept and removed runs are exactly the confirmed words, and the kept and added
-  ones exactly the present words. No run is empty, neighbors differ in type, and a removed run never
-  directly follows an added one. A side's `changes` are empty just if its words are the confirmed ones.
-- **Only a confirmation confirms words (10).** It sets both sides' confirmed paragraphs to their present ones.
-  No other edit adds a confirmed word. Read through the whole notice, only a removal or a move drops or
-  reorders any. If a side's paragraphs aren't its confirmed ones, the other side needs a look, so a confirmed
-  pairing's `changes` are empty.
-- **A restore gives a side exactly its confirmed words (11).** The other language's paragraphs keep their
-  words, and no other pairing changes. The paragraphs that stay keep their marks, and the side needs a look if it
-  did. Unless the side already had its confirmed paragraphs, and so is left exactly as it is, the counterparts are
-  marked. A refused restore changes nothing.
-- **A restore gives back the paragraphs that the side remembers (11),** with their words, breaks and order, unless
-  one of them is blank. One that's still there keeps its id, and is untouched if its words are right. One that has
-  gone gets a new id. Rewriting, adding, removing or reordering a pairing's paragraphs doesn't change what it
-  remembers. Keeping an id needs a side never to remember one id twice, which is only tested.
-- **A restore leaves no blank paragraph (11),** on a side that had none.
-- **A division cuts the confirmed paragraphs just before the first that the second half has,** and loses none. If
-  the side is unchanged, so are both halves. That deleted words therefore stay with their paragraph (12) is only
-  tested.
-- **Lining changes up with sentences never keeps fewer words (9).** Where a run lands is only tested.
-- **Valid edits are accepted, apart from the size limits.** That's proved of adding, rewriting, removing,
-  splitting, joining, moving and confirming. A restore at the right version is refused only as too large,
-  or if the side has no confirmed words, or only blank ones. Which restores are too large is only tested.
+Each side also has `confirmed_text`, which is its words when they were last confirmed. Its `changes` compare those
+with its present words, ignoring paragraph breaks. They're `[]` if the words are the same, and otherwise *runs* of
+`kept`, `removed` and `added` words, in reading order. The side-by-side page strikes removed words through, and
+underlines added ones. Each of its rows says "Version N", which confirms just the words that the row shows.
 
-The claims about ids, versions and confirmed words are on the draft's and the pairing's types, and the
-one about the revision is on the function that every change goes through, so they cover edits that are
-added later. It's also proved that no route starts a rewrite with more text than a paragraph may hold,
-even as part of a restore.
+### Restoring and dividing
+A confirmation remembers each side's paragraphs. A *restore* brings back those of the editor's own side, with
+their words, breaks and order, and the pairing still waits for a reviser. One that's still on that side keeps its
+id, and its version and comments too if its words are right. One that has gone comes back as a new paragraph, and
+any other goes. Splits and joins since the confirmation stay, unless the joined paragraphs had been swapped, or
+had another confirmed one between them.
+
+**A restore discards added words for good,** even those that a merge or a join brought in from a pairing that
+was never confirmed. Copy any that you want to keep first.
+
+A *division* cuts each side's confirmed paragraphs just before the first one that the second half still has. If
+it has none, the first half gets them all. **So a whole paragraph that was removed at the cut stays with the
+first half.** That's a guess: if its translation is in the second half, that half doesn't show the removal,
+though both wait for a reviser. If paragraphs were reordered, one's confirmed words may end up in the other half.
+
+## Limits
+A notice has at most 2,000 paragraphs, 1,000,000 bytes of text, 2,000 comments and 10,000 commented passages, and
+a paragraph has at most 20,000 bytes. An edit that would pass one of those, even a restore, gets 422 `too_large`
+and changes nothing. NOTES.md has the limits on names, on a comment's length and on confirmed words. A full notice
+that has changed all through opens or is restored in about 2 s, and may take 290 MB to do so.
+
+The runs keep as many words as possible, **as long as that leaves at most 500 words removed or added on that
+side.** Past that limit they may keep fewer, and still spell both texts exactly.
+
+A run that only removes words, or only adds them, can sometimes sit earlier or later with as many words
+kept. It takes the first such place where it finishes at a sentence's end, if there is one. A sentence ends
+at `.`, `?`, `!` or `…`, after any closing quotes or brackets. That rule has these limits:
+- It doesn't move a replacement, which is a removed run with an added one right after it. If "The road is closed.
+  The old ferry runs." becomes "The new ferry runs.", what's struck through is "road is closed. The old".
+- A run that can't reach a sentence's end with the same words kept stays as late as it can be.
+- It knows nothing of paragraph breaks or abbreviations. A heading with no stop doesn't end a sentence, and "Mr."
+  does.
+- It doesn't choose which words are kept. If a removed sentence shares words with its neighbors, it may be shown
+  in pieces.
+
+## Upgrading
+The server upgrades its database when it starts. When you upgrade from a build that didn't remember confirmed
+paragraphs, **stop its copies first.** They can't save a pairing once the database is upgraded, and they won't
+start again. Those without `confirmed_text` don't end sign-ins on time either, and an upgrade from one of them
+signs every browser out.
+
+An older draft knows its confirmed words, but not their paragraphs. A side with no changes starts with its
+present paragraphs. In any other, each paragraph starts with the confirmed words that the page shows in it, and
+a side with no paragraphs has them as one. **That's a guess,** so until such a side is confirmed again, a restore
+may put its breaks in the wrong places, or be refused as too large, and a division may misplace removed words.
+The guess is saved with the notice's next change. Until then, a full notice can take twice as long to open.
+
+## What's proved, and what's only tested
+`stet prove` proves what's below of the editing code, for every draft, and `stet test --scripts` runs the tests.
+The numbers are those of the rules in NOTES.md.
+
+- **Every paragraph is there once (1).** No edit repeats a paragraph or a pairing, or changes a paragraph's
+  language. Adding, rewriting, removing or moving one leaves the rest of its language in order, with their words and
+  comments. What's added or moved lands where it was asked to. *It's only tested* which pairing it goes into, where
+  its counterparts land, and that an emptied pairing goes.
+- **Splits, joins, merges and divisions change no word, and put nothing out of date (2).** The halves of a
+  paragraph or a pairing keep its mark, and a split leaves no blank half. What's joined or merged has a mark just if
+  one of its parts had. In a merge or a division, each paragraph keeps its own.
+- **Changed words wait for a reviser (3).** Giving a paragraph other words marks all of its counterparts, clears
+  no mark, and touches no other pairing. After adding, rewriting, removing, moving or restoring, any pairing that's
+  confirmed was already there, exactly as it is. A confirmation changes only its own pairing. A whole pairing can be
+  moved or emptied without one. *It's only tested* just which marks an addition, a removal or a move sets.
+- **Nothing out of date is published (4).** An edition can be made exactly when the revision is the one that was
+  read, there are pairings, and all are confirmed. It has the draft's paragraphs, in order, and every unconfirmed
+  pairing is listed as a blocker.
+- **Nobody acts on words that they haven't seen (5).** A paragraph's version rises when its words change, a pairing's
+  when its paragraphs or marks do, and the revision when those or their order do. None ever falls. An edit or a
+  comment works only at the version that was read, but adding a paragraph, moving a pairing and merging ask for none.
+- **Comments stay with their text (6).** A new one is on the words that were asked for. Each word keeps its comments
+  through a split or a join, and each paragraph that remains keeps them through any other edit. A rewrite, a removal
+  or a restore flags just those that it puts on other words, compared as text, or whose paragraph goes. Nothing else
+  sets a flag, and nothing clears one. *It's only tested* which words a comment is on after a rewrite or a restore,
+  and that a new one isn't flagged.
+- **An editor changes only one language's words (7),** though a move may take the other's paragraphs along.
+- **No change is hidden or invented (9).** A side has no runs just if its words are the confirmed ones. Otherwise
+  they spell both texts exactly, and lining them up with sentences never keeps fewer words. *It's only tested* that
+  they keep as many as possible, and where they land.
+- **Only a confirmation confirms words (10),** and a confirmed pairing shows no changes. Rewriting, adding, removing
+  or reordering within a pairing leaves what it remembers alone. Only a removal or a move drops or reorders confirmed
+  words, and a division cuts them as described above. *It's only tested* which confirmed paragraphs a split, a join,
+  a merge or a move leaves, that only a pairing that goes drops any, and that deleted words stay with their
+  paragraph (12).
+- **A restore gives a side exactly its confirmed words (11),** and leaves the other language's words and the other
+  pairings alone. A side that's already right is untouched, and so is a draft whose restore is refused. Otherwise the
+  counterparts are marked, and the side gets the paragraphs that it remembers, with the ids described above, unless
+  one is blank. No mark is cleared, and a side with no blank paragraph gets none. *It's only tested* that a side is
+  rightly judged to be right already, where blank confirmed words go, that no id is remembered twice, which keeping
+  ids depends on, and the whole path from a confirmation to a restore.
+- **Valid edits are accepted, apart from the size limits.** A restore at the right version is refused only as too
+  large, or for having no confirmed word that can be read. *It's only tested* that a valid merge, division or comment
+  is accepted, which restores are too large, and that the revision stays when nothing changes.
 
 ### Where the proofs stop
-- They don't see SQL, HTTP or sign-in. So it's only tested that a route passes on the caller's language
-  and the version that was sent, and that a draft is loaded as it was saved. So is showing the runs, the
-  versions and the comments' flags in the JSON and on the page.
-- It's only tested that an edit which makes a notice too large is refused, and isn't saved.
+- They don't see SQL, HTTP or sign-in. So saving, loading, upgrading, races, retries, roles, tokens and sign-ins (8)
+  are only tested. So is that a route passes on the caller's language and version, and what the JSON and the pages
+  show. The tests read the pages' HTML, and don't run a real browser.
+- The size limits are only tested, though it's proved that no rewrite starts with more than a paragraph may hold.
+  Reading text into words is only tested too, as is which text is blank, and that no edit besides a split or a
+  restore leaves a blank paragraph.
 - They say what an edit does if it finishes. They don't rule out its crashing or running out of time.
-- Those about ids and the revision need a draft's ids to be unique, and none above the notice's counter.
-  It's proved that an empty draft is like that, and that every edit keeps it so.
+- Those about ids and the revision need a draft's ids to be unique, and none above the notice's counter. It's
+  proved that an empty draft is like that, and that every edit keeps it so.
 
-### Checked in other ways
-- A draft is one list of pairings that hold the paragraphs, so a paragraph can't be outside a pairing,
-  and both languages have one order. The database's keys check that too.
-- At run time, the database refuses to change or delete an edition, and to reword or delete a comment.
-  Loading refuses a pairing whose marks disagree.
-- The limits in package.stet let only the revisers' modules confirm, merge, divide or publish.
-- The server library refuses a browser's cookie on every route that doesn't ask for it, and refuses to
-  redirect to another site.
+Some rules are enforced in other ways. A draft is one list of pairings that hold the paragraphs, so both languages
+have one order. The database checks that too, and refuses to change or delete an edition, or to reword or delete a
+comment. Loading refuses a pairing whose marks disagree. The limits in package.stet let only the revisers' modules
+confirm, merge, divide or publish. The server library refuses a browser's cookie on a route that doesn't ask for
+it, and never redirects to another site.
 
-### Only tested
-- Which pairing an added or moved paragraph goes into, where its counterparts land, just which marks
-  an addition, a removal or a move sets, and that an emptied pairing goes. src/marks.tests works out
-  every mark after each generated edit, and src/draft_model.tests compares the same edits with a plain
-  model.
-- Which words a comment is on after a rewrite or a restore, and that they're inside the paragraph.
-  src/spans.tests works that out exactly for sentences that are moved, added or deleted.
-- Which confirmed paragraphs a split, a join, a merge or a move leaves, and that a removal or a move drops only
-  those of a pairing that goes. src/confirmed.tests works them out after each generated edit, and checks that
-  deleted words stay in their paragraph's pairing (12). src/side_by_side.tests checks where the page shows them.
-- That the runs keep as many words as possible, and line up with sentences. src/changes.tests compares both
-  with plain searches.
-- Rule 11 from a confirmation through to a restore, which src/restoring.tests tries with random edits and repeated
-  words.
-- Telling that a side already has its confirmed paragraphs, and where a restore puts blank confirmed words.
-- The limit on confirmed words, and the confirmed paragraphs that older drafts start with.
-- That a new comment isn't flagged, and which older ones the upgrade flags.
-- Which text counts as blank, that no edit besides a split or a restore leaves a blank paragraph, and that blank
-  names and comments are refused.
-- That a valid merge, division or comment is accepted, and that the revision stays when nothing changes.
-- Saving and loading. Generated edits go into rows and back in src/store.tests. In src/scenes/ they
-  go through the server and Postgres, as far as a published edition.
-- Signing a browser in and out (8), that this ends with the token or after 12 hours, and that its cookie
-  is refused on the other routes. The tests read the pages' HTML, and don't run a real browser.
-- Reading text into words, roles, tokens, the lists, races, retries, the views and the other limits.
-  test/largest.py fills a notice to its limits in the built program, and test/most_changed.py gives one
-  the most confirmed words and runs that fit. test/most_restored.py restores a side that fills one.
-  slow/most_regrouped.py, which the gate leaves out, splits, joins and divides the most confirmed paragraphs.
+The tests in src/ compare generated edits with plain models, and those in src/scenes/ run the real server on
+Postgres. The scripts in test/ fill notices to their limits in the built program. So does slow/most_regrouped.py,
+which has to be run by hand.
