@@ -14,8 +14,8 @@ pub fn add_routes(edit router: http.Router<Text>) {
   router.change("POST /notices/:notice_id/pairings/:id/confirm", confirm)
   router.change("POST /notices/:notice_id/pairings/:id/merge", merge)
 
-  // A division compares no words itself, but loading an older draft does. It has always had these
-  // limits, and lower ones could stop a large division that works today.
+  // A division no longer compares words, though loading an older draft does. It keeps these limits,
+  // since lower ones could stop a large division that works with them.
   router.with(limits.for_slow_routes(), slow => {
     slow.change("POST /notices/:notice_id/pairings/:id/divide", divide)
   })
